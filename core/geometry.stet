@@ -1,0 +1,81 @@
+// Points, boxes and exact distances on a map that wraps from east to west.
+//
+// Coordinates here count from the map's southwest corner. Distances are always squared, which keeps
+// them whole numbers and puts them in the same order.
+
+must not panic
+
+// These are the largest powers of two for which a squared distance fits in an Int. The width can be
+// twice the height, since no two points are more than half the width apart.
+pub const max_width = 1 << 32
+pub const max_height = 1 << 31
+
+pub type Width = Int where 1 <= it <= max_width
+pub type Height = Int where 1 <= it <= max_height
+pub type X = Int where 0 <= it < max_width
+pub type Y = Int where 0 <= it < max_height
+
+pub data Point { x: X, y: Y }
+
+// A box includes all four of its edges, and never crosses the seam.
+pub data Rect { west: X, east: X, south: Y, north: Y } where west <= east and south <= north
+
+pub fn Rect.has(self, point: Point) -> Bool {
+  @west <= point.x <= @east and @south <= point.y <= @north
+}
+
+// Whether the box is to be cut by a line from north to south. Cutting the longer side keeps boxes
+// close to square, and needs no record of which side was cut.
+pub fn Rect.is_wide(self) -> Bool { @east - @west >= @north - @south }
+
+// Cuts the box through a point. Both halves include the cut, as other points may lie on it.
+pub fn Rect.split(self, median: Point) -> (Rect, Rect) {
+  require @has(median)
+
+  // The halves cover the box, and nothing outside it.
+  claim every point: Point { @has(point) == (result.0.has(point) or result.1.has(point)) }
+
+  if @is_wide() {
+    (Rect { ..self, east: median.x }, Rect { ..self, west: median.x })
+  } else {
+    (Rect { ..self, north: median.y }, Rect { ..self, south: median.y })
+  }
+}
+
+// The squared length of a straight line that doesn't wrap.
+spec fn flat_distance(x: Int, y: Int, to: Point) -> Int {
+  (x - to.x) * (x - to.x) + (y - to.y) * (y - to.y)
+}
+
+pub fn squared_distance(a: Point, b: Point, width: Width) -> Int {
+  require a.x < width, b.x < width
+
+  // It's the shortest of the direct line and the lines across the seam, one in each direction.
+  claim result == min(
+    flat_distance(a.x, a.y, b),
+    min(flat_distance(a.x - width, a.y, b), flat_distance(a.x + width, a.y, b)),
+  )
+
+  direct = (a.x - b.x).abs()
+  squared_length(min(direct, width - direct), (a.y - b.y).abs())
+}
+
+// Returns the squared distance from a point to the nearest part of the box.
+pub fn Rect.squared_gap(self, from: Point, width: Width) -> Int {
+  require from.x < width, @east < width
+
+  // So a box that's skipped as too far away holds nothing nearer.
+  claim every point: Point {
+    if @has(point) { result <= squared_distance(from, point, width) }
+  }
+
+  direct = max(max(@west - from.x, from.x - @east), 0)
+  around = width - (@east - @west) - direct
+  squared_length(min(direct, around), max(max(@south - from.y, from.y - @north), 0))
+}
+
+fn squared_length(across: Int, up: Y) -> Int {
+  require 0 <= across <= max_width / 2
+
+  across * across + up * up
+}
