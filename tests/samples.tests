@@ -1,0 +1,59 @@
+// Maps and places for the other tests.
+
+import placetable { Extent, Place }
+import random
+
+pub table Chart | extent: Extent {
+  dot           | Extent { width: 1, height: 1 }
+  ring          | Extent { width: 61, height: 1 }
+  pole          | Extent { width: 1, height: 60 }
+  small         | Extent { west: -6, south: -3, width: 12, height: 7 }
+  earth         | Extent { west: -180_000_000, south: -90_000_000, width: 360_000_000, height: 180_000_001 }
+  largest       | Extent { west: Int.min_value(), south: Int.max_value() - (1 << 31), width: 1 << 32, height: 1 << 31 }
+}
+
+// Where the places are. With `corners`, they're huddled on both sides of the seam, far from most
+// queries. With `lattice`, many of them share a point or a line.
+pub type Spread = even | corners | lattice
+
+// How important they are. With `rare`, most boxes hold nothing but places of importance 0.
+pub type Ranks = equal | few | rare | huge
+
+pub data Sample { chart: Chart, spread: Spread, ranks: Ranks, seed: u16 }
+
+const names: List<Text> = ["", "Aa", "Aar", "Zug", "aare", "Århus", "東京"]
+
+pub fn Sample.places(self, count: Size) -> List<Place> {
+  var rng = random.new(@seed)
+  List.filled_by(count, _ => {
+    (x, y) = @point(edit rng)
+    Place { name: names[rng.below(names.size)], x, y, importance: @importance(edit rng) }
+  })
+}
+
+pub fn Sample.point(self, edit rng: random.Rng) -> (Int, Int) {
+  extent = @chart.extent
+  x = extent.west + @offset(extent.width, edit rng)
+  (x, extent.south + @offset(extent.height, edit rng))
+}
+
+fn Sample.offset(self, size: Int, edit rng: random.Rng) -> Int {
+  match @spread {
+    :even => rng.below(size)
+    :corners => (rng.below(40) - 20).floor_mod(size)
+    :lattice => rng.below(5) * (size - 1) / 4
+  }
+}
+
+pub fn Sample.importance(self, edit rng: random.Rng) -> u32 {
+  match @ranks {
+    :equal => 0
+    :few => u32(rng.below(3))
+    :rare => u32(rng.next().trailing_zeros() / 3)
+    :huge => u32.max_value() >> rng.below(32)
+  }
+}
+
+pub fn in_order(places: [Place]) -> List<Place> {
+  places.sorted_by(place => (place.x, place.y, place.importance, place.name[..]))
+}
