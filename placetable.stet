@@ -3,11 +3,11 @@
 pub module
 
 import ./core/geometry { Point }
-import ./core/tree { Entry, Record, Tree }
+import ./core/tree { Entry, Query, Record, Tree }
 
-pub type Height = geometry.Height
-
+// A map can be up to 2^32 wide and 2^31 high.
 pub type Width = geometry.Width
+pub type Height = geometry.Height
 
 // A larger number is more important. It can be a rank from 0 to 5, or a population.
 pub type Importance = tree.Importance
@@ -18,6 +18,8 @@ pub data Place { name: Text, x: Int, y: Int, importance: Importance = 0 }
 // east from its last column is its first.
 pub data Extent { west: Int = 0, south: Int = 0, width: Width, height: Height }
   where west <= Int.max_value() - width and south <= Int.max_value() - height
+
+pub data Neighbor { place: Place, squared_distance: Int }
 
 pub data OffMap { x: Int, y: Int }
 
@@ -44,6 +46,28 @@ pub fn PlaceTable.size(self) -> Size { @tree.size() }
 // Returns every place, in the table's own order.
 pub fn PlaceTable.places(self) -> List<Place> { @tree.records().map(record => @place(record)) }
 
+// Returns the `count` places nearest to (x, y), or as many as there are, and the nearest first.
+// Ties go to the more important place, and then by name. With `above`, only places whose importance
+// is greater than that are considered.
+//
+// Any x is wrapped onto the map, but it fails if y is off it.
+pub fn PlaceTable.nearest(
+  self,
+  x: Int,
+  y: Int,
+  count: Size = 1,
+  above: Importance? = none,
+) -> List<Neighbor> fails OffMap {
+  from = @extent.point_at(@extent.wrapped(x), y) else fail OffMap { x, y }
+  if above == Importance.max_value() { return [] }
+
+  least_importance = if above is some(level) { level + 1 } else { 0 }
+  query = Query { from, width: @extent.width, count, least_importance }
+  @tree.nearest(query).map(found => {
+    Neighbor { place: @place(found.record), squared_distance: found.squared_distance }
+  })
+}
+
 fn PlaceTable.place(self, record: Record) -> Place {
   Place {
     name: @tree.name_of(record),
@@ -61,4 +85,13 @@ fn Extent.point_at(self, x: Int, y: Int) -> Point? {
 
   if not (@west <= x < @west + @width and @south <= y < @south + @height) { return none }
   Point { x: x - @west, y: y - @south }
+}
+
+// Moves x onto the map, by whole turns around it.
+fn Extent.wrapped(self, x: Int) -> Int {
+  claim never panics
+  claim 0 <= result - @west < @width and (x - result) % @width == 0
+
+  if @west <= x < @west + @width { return x }  // This saves most queries a wide division.
+  @west + Int((i128(x) - @west).floor_mod(@width))
 }

@@ -17,11 +17,11 @@
 // A place's position counts a box's low half, then its median, then its high half. Names are kept
 // apart, in that order, so that a search doesn't have to read past them.
 
-part builder
+part builder, search
 
 import sorted
 import cursor/low_bits
-import ./geometry { Point, Rect, X, Y }
+import ./geometry { Point, Rect, Width }
 import ./names { Names }
 
 const max_leaf_size = 15

@@ -1,4 +1,4 @@
-fn entry_at(x: X, y: Y, importance: Importance = 0) -> Entry {
+fn entry_at(x: geometry.X, y: geometry.Y, importance: Importance = 0) -> Entry {
   Entry(Point { x, y }, importance, "")
 }
 

@@ -1,0 +1,105 @@
+// Finds the nearest records, by going into the nearer half of each box first.
+
+part of tree
+
+pub data Query { from: Point, width: Width, count: Size, least_importance: Importance }
+  where from.x < width
+
+pub data Found { record: Record, squared_distance: Int }
+
+// What a place has to match to be worth a closer look: the worst of the places that are kept.
+type Cutoff { squared_distance: Int, importance: Importance }
+
+// A tie is let through, since a name may decide it. This serves for a box too, given its gap and
+// its peak.
+fn Cutoff.admits(self, squared_distance: Int, importance: Importance) -> Bool {
+  squared_distance < @squared_distance
+    or squared_distance == @squared_distance and importance >= @importance
+}
+
+type Search {
+  query: Query,
+  // The worst is first, ready to be replaced.
+  best: Heap<Found> = Heap(),
+  // It admits everything until `best` is full.
+  cutoff: Cutoff = Cutoff { squared_distance: Int.max_value(), importance: 0 },
+}
+
+// Returns the best first. The tree has to lie within the query's width.
+pub fn Tree.nearest(self, query: Query) -> List<Found> {
+  if query.count == 0 { return [] }
+
+  var search = Search { query }
+  search.visit(self, @root)
+  var found = (take search.best).into_list()
+  found.sort_with((a, b) => @is_better(a, b))
+  found
+}
+
+fn Search.visit(edit self, tree: Tree, cell: Cell) {
+  if tree.is_leaf(cell) { return @scan(tree, cell) }
+
+  median = tree.median(cell)
+  (low, high) = cell.halves(median)
+  low_gap = low.rect.squared_gap(@query.from, @query.width)
+  high_gap = high.rect.squared_gap(@query.from, @query.width)
+  if low_gap <= high_gap {
+    if @wants(low_gap, low.peak) { @visit(tree, low) }
+    if @wants(high_gap, high.peak) { @visit(tree, high) }
+  } else {
+    if @wants(high_gap, high.peak) { @visit(tree, high) }
+    if @wants(low_gap, low.peak) { @visit(tree, low) }
+  }
+
+  // The median comes last, when the cutoff is tightest.
+  @offer(tree, median.record)
+}
+
+fn Search.scan(edit self, tree: Tree, cell: Cell) {
+  leaf = tree.leaf(cell)
+  for slot in 0..cell.count {
+    record = tree.leaf_record(leaf, slot)
+    if record.importance < @query.least_importance { break }  // The rest are no more important.
+    @offer(tree, record)
+  }
+}
+
+fn Search.wants(self, squared_distance: Int, importance: Importance) -> Bool {
+  importance >= @query.least_importance and @cutoff.admits(squared_distance, importance)
+}
+
+inline fn Search.offer(edit self, tree: Tree, record: Record) {
+  squared_distance = geometry.squared_distance(@query.from, record.point, @query.width)
+  if @wants(squared_distance, record.importance) { @keep(tree, Found { record, squared_distance }) }
+}
+
+fn Search.keep(edit self, tree: Tree, found: Found) {
+  if @best.size < @query.count {
+    @best.push(found, (a, b) => tree.is_better(b, a))
+  } else if tree.is_better(found, @worst()) {
+    @best.replace_first(found, (a, b) => tree.is_better(b, a))
+  }
+
+  if @best.size == @query.count {
+    worst = @worst()
+    @cutoff = Cutoff {
+      squared_distance: worst.squared_distance,
+      importance: worst.record.importance,
+    }
+  }
+}
+
+fn Search.worst(self) -> Found {
+  @best.peek() else panic("a query asks for at least one place")
+}
+
+inline fn Tree.is_better(self, a: Found, b: Found) -> Bool {
+  if a.squared_distance != b.squared_distance { return a.squared_distance < b.squared_distance }
+  @wins_tie(a.record, b.record)
+}
+
+fn Tree.wins_tie(self, a: Record, b: Record) -> Bool {
+  if a.importance != b.importance { return a.importance > b.importance }
+  (@names.bytes_at(a.position), a.point.x, a.point.y)
+    < (@names.bytes_at(b.position), b.point.x, b.point.y)
+}

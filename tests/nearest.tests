@@ -1,0 +1,107 @@
+import placetable { Extent, Neighbor, OffMap, Place, PlaceTable }
+import random
+import ./model { measure_all }
+import ./samples { Chart, Ranks, Sample, Spread }
+
+const extent = Extent { width: 100, height: 50 }
+
+fn place(name: Str, x: Int, y: Int, importance: u32 = 0) -> Place {
+  Place { name, x, y, importance }
+}
+
+fn names(neighbors: [Neighbor]) -> List<Text> { neighbors.map(neighbor => neighbor.place.name) }
+
+test "the nearest come first, with their squared distances" {
+  table =
+    placetable.build(extent, [place("Far", 40, 10), place("Mid", 13, 14), place("Near", 9, 10)])
+  expect table.nearest(10, 10, 2) == [
+    Neighbor { place: place("Near", 9, 10), squared_distance: 1 },
+    Neighbor { place: place("Mid", 13, 14), squared_distance: 25 },
+  ]
+  expect names(table.nearest(10, 10)) == ["Near"]
+  expect names(table.nearest(10, 10, Size.largest())) == ["Near", "Mid", "Far"]
+  expect table.nearest(10, 10, 0).is_empty()
+  expect placetable.build(extent, []).nearest(10, 10).is_empty()
+}
+
+test "ties go to the more important place, then by name, and then by x and y" {
+  ranked = [
+    place("Zug", 15, 10, 2),
+    place("Bern", 10, 15, 1),
+    place("Chur", 5, 10, 1),
+    place("Chur", 13, 6, 1),
+    place("Chur", 13, 14, 1),
+    place("aare", 10, 5, 1),
+    place("Aarau", 6, 7, 0),
+  ]
+  table = placetable.build(extent, ranked.reversed())
+  count = each(1..=7)
+  expect table.nearest(10, 10, count).map(neighbor => neighbor.place) == ranked[..count]
+}
+
+test "only places strictly above the chosen importance are found" {
+  top = u32.max_value()
+  table = placetable.build(extent, [
+    place("Farm", 1, 0, 0),
+    place("Town", 2, 0, 3),
+    place("City", 3, 0, top),
+  ])
+  expect names(table.nearest(0, 0, 9)) == ["Farm", "Town", "City"]
+  expect names(table.nearest(0, 0, 9, above: 0)) == ["Town", "City"]
+  expect names(table.nearest(0, 0, 9, above: 2)) == ["Town", "City"]
+  expect names(table.nearest(0, 0, 9, above: 3)) == ["City"]
+  expect names(table.nearest(0, 0, 9, above: top - 1)) == ["City"]
+  expect table.nearest(0, 0, 9, above: top).is_empty()
+}
+
+test "a neighbor across the seam is found from either side" {
+  inland = List.filled_by(200, i => place("Inland", 10 + i % 80, i % 50))
+  table = placetable.build(extent, inland + [place("East", 99, 10), place("West", 1, 40)])
+  expect table.nearest(1, 10) == [Neighbor { place: place("East", 99, 10), squared_distance: 4 }]
+  expect table.nearest(98, 40) == [Neighbor { place: place("West", 1, 40), squared_distance: 9 }]
+}
+
+test "the map doesn't wrap from north to south" {
+  table = placetable.build(extent, [place("Top", 0, 49), place("Middle", 0, 25)])
+  expect names(table.nearest(0, 0)) == ["Middle"]
+  expect table.nearest(7, 50) fails OffMap { x: 7, y: 50 }
+  expect table.nearest(107, -1) fails OffMap { x: 107, y: -1 }
+}
+
+test "a query's x can be any number" (sample: Sample, x: Int) {
+  map = sample.chart.extent
+  places = sample.places(40)
+  table = placetable.build(map, places)
+  for far in [x, Int.min_value(), Int.max_value(), map.west + map.width] {
+    expect table.nearest(far, map.south, 3) == measure_all(map, places, far, map.south, 3, none)
+  }
+}
+
+fn expect_exact_answers(sample: Sample, size: Size) {
+  map = sample.chart.extent
+  places = sample.places(size)
+  table = placetable.build(map, places)
+  var rng = random.stream(sample.seed, 1)
+  for count in [1, 2, 5, 20, size + 1] {
+    for spread in Spread.all {
+      (x, y) = Sample { ..sample, spread }.point(edit rng)
+      above = if rng.chance(0.5) { some(sample.importance(edit rng)) } else { none }
+      expect table.nearest(x, y, count, above) == measure_all(map, places, x, y, count, above)
+    }
+  }
+}
+
+test "answers match measuring every place" (sample: Sample, size: u8) {
+  expect_exact_answers(sample, size)
+}
+
+test "answers match measuring every place, in a deeper tree of each kind" {
+  sample = Sample {
+    chart: each(Chart.all),
+    spread: each(Spread.all),
+    ranks: each(Ranks.all),
+    seed: 7,
+  }
+
+  expect_exact_answers(sample, 600)
+}
