@@ -2,6 +2,9 @@
 
 pub module
 
+import crc
+import cursor
+import leb128
 import ./core/geometry { Point }
 import ./core/tree { Entry, Query, Record, Tree }
 
@@ -25,6 +28,19 @@ pub data OffMap { x: Int, y: Int }
 
 pub OffMap is Shown {
   fn text(self) -> Text { "({@x}, {@y}) is off the map" }
+}
+
+// Only a table that was tampered with, or written by some other program, can be `malformed`.
+pub type LoadError = not_a_table | wrong_checksum | malformed
+
+pub LoadError is Shown {
+  fn text(self) -> Text {
+    match self {
+      :not_a_table => "this isn't a place table, or it's in a later format"
+      :wrong_checksum => "the place table is damaged or incomplete"
+      :malformed => "the place table's contents don't follow its format"
+    }
+  }
 }
 
 pub type PlaceTable { pub readonly extent: Extent, tree: Tree }
@@ -66,6 +82,48 @@ pub fn PlaceTable.nearest(
   @tree.nearest(query).map(found => {
     Neighbor { place: @place(found.record), squared_distance: found.squared_distance }
   })
+}
+
+// The last character is the format's version.
+const signature = "NPT1"
+
+// Returns the table as bytes for `load`. The same places give the same bytes, in any order.
+//
+// They're the signature, the map's west and south as zigzag varints, its width and height as
+// varints, the tree (see core/saved.stet), and a little-endian CRC-32 of all that.
+pub fn PlaceTable.to_bytes(self) -> List<u8> {
+  var out = copy signature.bytes
+  leb128.put_zigzag(edit out, @extent.west)
+  leb128.put_zigzag(edit out, @extent.south)
+  leb128.put(edit out, u64(@extent.width))
+  leb128.put(edit out, u64(@extent.height))
+  @tree.write(edit out)
+  out.put_le32(crc.crc32(0, out))
+  out
+}
+
+// Checks every record, so that no query on the table can go wrong later. The places stay packed.
+pub fn load(bytes: [u8]) -> PlaceTable fails LoadError {
+  if not bytes.starts_with(signature) { fail :not_a_table }
+  end = bytes.size - 4
+  if end < signature.size or bytes.load_le32(end) != crc.crc32(0, bytes[..end]) {
+    fail :wrong_checksum
+  }
+
+  (read_table(bytes[signature.size..end]) catch cursor.Error(_) { none }) else fail :malformed
+}
+
+fn read_table(bytes: [u8]) -> PlaceTable? {
+  var input = cursor.new(bytes)
+  west = input.zigzag_varint()
+  south = input.zigzag_varint()
+  width = try Width.of(input.varint_size())
+  height = try Height.of(input.varint_size())
+  if west > Int.max_value() - width or south > Int.max_value() - height { return none }
+
+  tree = try Tree.read(edit input, width, height)
+  if not input.is_at_end() { return none }
+  PlaceTable { extent: Extent { west, south, width, height }, tree }
 }
 
 fn PlaceTable.place(self, record: Record) -> Place {

@@ -9,11 +9,11 @@ pub fn Entry.new(point: Point, importance: Importance, name: Str) -> Entry {
   Entry { x: u32(point.x), y: u32(point.y), importance, name }
 }
 
-// A median's fields, which wait until its whole level is known and their widths can be chosen.
-type Draft { x: u32, y: u32, importance: Importance, low_peak: Importance, high_peak: Importance }
+fn Entry.point(self) -> Point { Point { x: @x, y: @y } }
 
 type Builder {
-  drafts: List<List<Draft>>,
+  // Each level's medians wait here until all of them are known, and their widths can be chosen.
+  rows: List<List<MedianFields>>,
   leaves: low_bits.Writer = low_bits.Writer.new(),
   leaves_end: Size = 0,
   leaf_starts: List<Size> = [],
@@ -22,9 +22,9 @@ type Builder {
 // The same places give the same tree, whatever order they come in.
 pub fn Tree.new(take entries: List<Entry>) -> Tree {
   rect = enclosing_rect(entries)
-  var builder = Builder { drafts: List.filled(level_count(entries.size), List<Draft>()) }
+  var builder = Builder { rows: List.filled(level_count(entries.size), List<MedianFields>()) }
   peak = builder.add_box(edit entries, rect, 0)
-  (levels, medians) = pack_medians(builder.drafts, bits_for(peak))
+  (levels, medians) = pack_medians(builder.rows, bits_for(peak))
 
   var names = Names.new()
   for entry in entries { names.push(entry.name) }
@@ -52,7 +52,7 @@ fn enclosing_rect(entries: [Entry]) -> Rect {
 
 // Puts a box's entries in order of position, records them, and returns the box's peak.
 fn Builder.add_box(edit self, edit entries: [Entry], rect: Rect, depth: Size) -> Importance {
-  if depth == @drafts.size { return @add_leaf(edit entries, rect) }
+  if depth == @rows.size { return @add_leaf(edit entries, rect) }
 
   middle = entries.size / 2
   if rect.is_wide() {
@@ -61,16 +61,13 @@ fn Builder.add_box(edit self, edit entries: [Entry], rect: Rect, depth: Size) ->
     sorted.select_nth(edit entries, middle, is_further_south)
   }
 
-  point = Point { x: entries[middle].x, y: entries[middle].y }
-  importance = entries[middle].importance
+  point = entries[middle].point()
+  fields = Fields(point, entries[middle].importance, rect)
   (low, high) = rect.split(point)
   low_peak = @add_box(edit entries[..middle], low, depth + 1)
   high_peak = @add_box(edit entries[middle + 1..], high, depth + 1)
-
-  x = u32(point.x - rect.west)
-  y = u32(point.y - rect.south)
-  @drafts[depth].push(Draft { x, y, importance, low_peak, high_peak })
-  max(importance, max(low_peak, high_peak))
+  @rows[depth].push(MedianFields { fields, low_peak, high_peak })
+  max(fields.importance, max(low_peak, high_peak))
 }
 
 fn Builder.add_leaf(edit self, edit entries: [Entry], rect: Rect) -> Importance {
@@ -78,9 +75,10 @@ fn Builder.add_leaf(edit self, edit entries: [Entry], rect: Rect) -> Importance 
   peak = entries.first()?.importance else 0  // Only an empty tree has an empty leaf.
   widths = LeafWidths(rect, peak)
   for entry in entries {
-    @leaves.put(entry.x - rect.west, widths.x)
-    @leaves.put(entry.y - rect.south, widths.y)
-    @leaves.put(entry.importance, widths.importance)
+    fields = Fields(entry.point(), entry.importance, rect)
+    @leaves.put(fields.x, widths.x)
+    @leaves.put(fields.y, widths.y)
+    @leaves.put(fields.importance, widths.importance)
   }
 
   @leaf_starts.push(@leaves_end)
@@ -88,20 +86,21 @@ fn Builder.add_leaf(edit self, edit entries: [Entry], rect: Rect) -> Importance 
   peak
 }
 
-fn pack_medians(drafts: [List<Draft>], peak_bits: FieldWidth) -> (List<Level>, List<u8>) {
+fn pack_medians(rows: [List<MedianFields>], peak_bits: FieldWidth) -> (List<Level>, List<u8>) {
   var levels = List<Level>(), writer = low_bits.Writer.new(), start = 0
-  for row in drafts {
+  for row in rows {
     var x_bits = 0, y_bits = 0
-    for draft in row {
-      (x_bits, y_bits) = (max(x_bits, bits_for(draft.x)), max(y_bits, bits_for(draft.y)))
+    for median in row {
+      (x_bits, y_bits) =
+        (max(x_bits, bits_for(median.fields.x)), max(y_bits, bits_for(median.fields.y)))
     }
 
-    for draft in row {
-      writer.put(draft.x, x_bits)
-      writer.put(draft.y, y_bits)
-      writer.put(draft.importance, peak_bits)
-      writer.put(draft.low_peak, peak_bits)
-      writer.put(draft.high_peak, peak_bits)
+    for median in row {
+      writer.put(median.fields.x, x_bits)
+      writer.put(median.fields.y, y_bits)
+      writer.put(median.fields.importance, peak_bits)
+      writer.put(median.low_peak, peak_bits)
+      writer.put(median.high_peak, peak_bits)
     }
 
     level = Level { start, x_bits, y_bits }

@@ -17,11 +17,13 @@
 // A place's position counts a box's low half, then its median, then its high half. Names are kept
 // apart, in that order, so that a search doesn't have to read past them.
 
-part builder, search
+part builder, saved, search
 
+import cursor { Cursor }
+import leb128
 import sorted
 import cursor/low_bits
-import ./geometry { Point, Rect, Width }
+import ./geometry { Height, Point, Rect, Width }
 import ./names { Names }
 
 const max_leaf_size = 15
@@ -85,21 +87,48 @@ fn level_count(place_count: Size) -> Size {
 
 fn Tree.is_leaf(self, cell: Cell) -> Bool { cell.depth == @levels.size }
 
+// A record's fields as they're stored, with x and y counting from the corner of its box.
+type Fields { x: u32, y: u32, importance: Importance }
+type MedianFields { fields: Fields, low_peak: Importance, high_peak: Importance }
+
+fn Fields.new(point: Point, importance: Importance, rect: Rect) -> Fields {
+  require rect.has(point)
+
+  // Counting from the corner never moves a place.
+  claim result.fits(rect) and result.point_in(rect) == point
+
+  Fields { x: u32(point.x - rect.west), y: u32(point.y - rect.south), importance }
+}
+
+fn Fields.fits(self, rect: Rect) -> Bool {
+  @x <= rect.east - rect.west and @y <= rect.north - rect.south
+}
+
+fn Fields.point_in(self, rect: Rect) -> Point { Point { x: rect.west + @x, y: rect.south + @y } }
+
 type Median { record: Record, low_peak: Importance, high_peak: Importance }
 
 fn Level.stride(self, peak_bits: FieldWidth) -> Size { @x_bits + @y_bits + 3 * peak_bits }
 
-inline fn Tree.median(self, cell: Cell) -> Median {
+inline fn Tree.median_fields(self, cell: Cell) -> MedianFields {
   level = @levels[cell.depth]
   peak_bits = bits_for(@root.peak)
   var at = level.start + cell.index * level.stride(peak_bits)
-  x = cell.rect.west + read_field(@medians, edit at, level.x_bits)
-  y = cell.rect.south + read_field(@medians, edit at, level.y_bits)
+  x = read_field(@medians, edit at, level.x_bits)
+  y = read_field(@medians, edit at, level.y_bits)
   importance = read_field(@medians, edit at, peak_bits)
   low_peak = read_field(@medians, edit at, peak_bits)
   high_peak = read_field(@medians, edit at, peak_bits)
-  position = cell.first + cell.count / 2
-  Median { record: Record { point: Point { x, y }, importance, position }, low_peak, high_peak }
+  MedianFields { fields: Fields { x, y, importance }, low_peak, high_peak }
+}
+
+inline fn Tree.median(self, cell: Cell) -> Median {
+  MedianFields { fields, low_peak, high_peak } = @median_fields(cell)
+  Median { record: cell.record(fields, cell.count / 2), low_peak, high_peak }
+}
+
+inline fn Cell.record(self, fields: Fields, slot: Size) -> Record {
+  Record { point: fields.point_in(@rect), importance: fields.importance, position: @first + slot }
 }
 
 inline fn Cell.halves(self, median: Median) -> (Cell, Cell) {
@@ -154,12 +183,15 @@ inline fn Tree.leaf(self, cell: Cell) -> Leaf {
   Leaf { cell, start: @leaf_starts[cell.index], widths: LeafWidths(cell.rect, cell.peak) }
 }
 
-inline fn Tree.leaf_record(self, leaf: Leaf, slot: Size) -> Record {
+inline fn Tree.leaf_fields(self, leaf: Leaf, slot: Size) -> Fields {
   var at = leaf.start + slot * leaf.widths.stride()
-  x = leaf.cell.rect.west + read_field(@leaves, edit at, leaf.widths.x)
-  y = leaf.cell.rect.south + read_field(@leaves, edit at, leaf.widths.y)
-  importance = read_field(@leaves, edit at, leaf.widths.importance)
-  Record { point: Point { x, y }, importance, position: leaf.cell.first + slot }
+  x = read_field(@leaves, edit at, leaf.widths.x)
+  y = read_field(@leaves, edit at, leaf.widths.y)
+  Fields { x, y, importance: read_field(@leaves, edit at, leaf.widths.importance) }
+}
+
+inline fn Tree.leaf_record(self, leaf: Leaf, slot: Size) -> Record {
+  leaf.cell.record(@leaf_fields(leaf, slot), slot)
 }
 
 fn bits_for(largest: u32) -> FieldWidth {

@@ -1,0 +1,106 @@
+import crc
+import placetable { Extent, Place }
+import random
+import ./model { measure_all }
+import ./samples { Chart, Sample, in_order }
+
+fn with_checksum(bytes: [u8]) -> List<u8> { concat([bytes, crc.crc32(0, bytes).le_bytes()]) }
+
+fn sample_bytes(chart: Chart) -> List<u8> {
+  sample = Sample { chart, spread: :even, ranks: :few, seed: 3 }
+  placetable.build(chart.extent, sample.places(33)).to_bytes()
+}
+
+test "the format, worked by hand" {
+  places = [Place { name: "Ås", x: 2, y: 6 }, Place { name: "Ry", x: -1, y: 5, importance: 1 }]
+  table = placetable.build(Extent { west: -4, width: 8, height: 9 }, places)
+
+  map: List<u8> = [7, 0, 8, 9]
+  box: List<u8> = [3, 6, 5, 6, 1]
+  names: List<u8> = [7, 2, 'R', 'y', 3, 0xc3, 0x85, 's']
+  medians_and_leaves: List<u8> = [0, 1, 0b0_1_11_1_0_00]
+  bytes = with_checksum(concat(["NPT1", map, box, names, medians_and_leaves]))
+  expect table.to_bytes() == bytes
+  expect in_order(placetable.load(bytes).places()) == in_order(places)
+}
+
+test "a loaded table has the same places and answers" (sample: Sample, size: u8) {
+  map = sample.chart.extent
+  places = sample.places(size)
+  table = placetable.load(placetable.build(map, places).to_bytes())
+  expect table.extent == map
+  expect in_order(table.places()) == in_order(places)
+  expect table.nearest(0, map.south, 5, above: 0) == measure_all(map, places, 0, map.south, 5, 0)
+}
+
+test "the order of the places doesn't change the bytes" (sample: Sample, size: u8) {
+  var places = sample.places(size), rng = random.new(1)
+  bytes = placetable.build(sample.chart.extent, places).to_bytes()
+  rng.shuffle(edit places)
+  expect placetable.build(sample.chart.extent, places).to_bytes() == bytes
+}
+
+test "a table with a flipped bit is refused" {
+  var bytes = sample_bytes(:earth)
+  for at in 0..bytes.size {
+    bytes[at] ^= u8(1) << (at % 8)
+    if at < 4 {
+      expect placetable.load(bytes) fails :not_a_table
+    } else {
+      expect placetable.load(bytes) fails :wrong_checksum
+    }
+
+    bytes[at] ^= u8(1) << (at % 8)
+  }
+}
+
+test "a table that's too short or too long is refused, even with a new checksum" {
+  bytes = sample_bytes(:earth)
+  for size in 0..4 { expect placetable.load(bytes[..size]) fails :not_a_table }
+  for size in 4..bytes.size { expect placetable.load(bytes[..size]) fails :wrong_checksum }
+  for size in 4..bytes.size - 4 {
+    expect placetable.load(with_checksum(bytes[..size])) fails :malformed
+  }
+
+  expect placetable.load(with_checksum(bytes)) fails :malformed
+}
+
+// A forger can always write different places, but mustn't be able to make a query panic or miss
+// one.
+fn expect_refused_or_sound(bytes: [u8]) {
+  table = placetable.load(with_checksum(bytes)) catch _ { return }
+  map = table.extent
+  places = table.places()
+  expect placetable.build(map, places).size() == table.size()
+  for place in places {
+    above = if place.importance == 0 { none } else { some(place.importance - 1) }
+    found = table.nearest(place.x, place.y, places.size, above)
+    expect found.size == places.count(other => other.importance >= place.importance)
+    expect table.nearest(place.x, place.y, 1, above)[0].squared_distance == 0
+  }
+
+  expect table.nearest(0, map.south, 4) == measure_all(map, places, 0, map.south, 4, none)
+}
+
+test "a table with any one bit forged is refused, or still answers exactly" {
+  set_time_limit(120s)
+  bytes = sample_bytes(each(:small, :largest))
+  var forged = copy bytes[..bytes.size - 4]
+  for bit in 0..8 * forged.size {
+    forged[bit / 8] ^= u8(1) << (bit % 8)
+    expect_refused_or_sound(forged)
+    forged[bit / 8] = bytes[bit / 8]
+  }
+}
+
+test "a table with several bytes forged is refused, or still answers exactly" (
+  chart: Chart,
+  edits: List<(u16, u8)>,
+) {
+  bytes = sample_bytes(chart)
+  var forged = copy bytes[..bytes.size - 4]
+  for (at, value) in edits {
+    forged[at % forged.size] = value
+    expect_refused_or_sound(forged)
+  }
+}
