@@ -52,6 +52,19 @@ pub fn Names.at(self, position: Size) -> Str {
   @bytes_at(position).utf8() else panic("every name is checked as it's added")
 }
 
+// Starts fetching a name. That has to wait for its group's start, which can be fetched earlier.
+pub inline fn Names.prefetch(self, position: Size) {
+  require position < @size
+
+  start = @group_starts[position / group_size]
+  @bytes.prefetch(start)
+  @bytes.prefetch(start + 64)
+}
+
+pub inline fn Names.prefetch_start(self, position: Size) {
+  @group_starts.prefetch(position / group_size)
+}
+
 inline fn Names.read_length(self, edit at: Int) -> Int {
   Int(leb128.read(@bytes, edit at) else panic("every name has a length"))
 }

@@ -36,9 +36,11 @@ pub fn Tree.nearest(self, query: Query) -> List<Found> {
   found
 }
 
-fn Search.visit(edit self, tree: Tree, cell: Cell) {
+// `simd` is here for the processor's faster shifts and masks, and not for vectors.
+simd fn Search.visit(edit self, tree: Tree, cell: Cell) {
   if tree.is_leaf(cell) { return @scan(tree, cell) }
 
+  tree.prefetch_below(cell)
   median = tree.median(cell)
   (low, high) = cell.halves(median)
   low_gap = low.rect.squared_gap(@query.from, @query.width)
@@ -51,11 +53,31 @@ fn Search.visit(edit self, tree: Tree, cell: Cell) {
     if @wants(low_gap, low.peak) { @visit(tree, low) }
   }
 
-  // The median comes last, when the cutoff is tightest.
-  @offer(tree, median.record)
+  // The median comes last, when the cutoff is tightest. It lies in both halves, so it's no nearer
+  // than either.
+  if max(low_gap, high_gap) <= @cutoff.squared_distance { @offer(tree, median.record) }
 }
 
-fn Search.scan(edit self, tree: Tree, cell: Cell) {
+// On a large table a search mostly waits for memory. The boxes below this one are next to each
+// other, so they can be fetched before it's known which of them the search will go into.
+inline fn Tree.prefetch_below(self, cell: Cell) {
+  if @levels.get(cell.depth + 2) is some(level) {
+    @medians.prefetch(level.record_start(4 * cell.index + 2, bits_for(@root.peak)) / 8)
+  }
+
+  levels_left = @levels.size - cell.depth
+  if levels_left == 3 {
+    @leaf_starts.prefetch(8 * cell.index)
+    @leaf_starts.prefetch(8 * cell.index + 7)
+  } else if levels_left == 1 {
+    start = @leaf_starts[2 * cell.index] / 8
+    for offset in 0..3 * 64 by 64 { @leaves.prefetch(start + offset) }
+    @names.prefetch_start(cell.first)
+    @names.prefetch_start(cell.first + cell.count)
+  }
+}
+
+inline fn Search.scan(edit self, tree: Tree, cell: Cell) {
   leaf = tree.leaf(cell)
   for slot in 0..cell.count {
     record = tree.leaf_record(leaf, slot)
@@ -74,6 +96,7 @@ inline fn Search.offer(edit self, tree: Tree, record: Record) {
 }
 
 fn Search.keep(edit self, tree: Tree, found: Found) {
+  tree.names.prefetch(found.record.position)
   if @best.size < @query.count {
     @best.push(found, (a, b) => tree.is_better(b, a))
   } else if tree.is_better(found, @worst()) {

@@ -26,7 +26,11 @@ import cursor/low_bits
 import ./geometry { Height, Point, Rect, Width }
 import ./names { Names }
 
+// Leaves of 7 or 31 were no faster, and made a larger table.
 const max_leaf_size = 15
+
+// A 64-bit load may start with up to 7 bits that aren't wanted.
+const bits_in_one_read = 57
 
 pub type Importance = u32
 
@@ -110,10 +114,14 @@ type Median { record: Record, low_peak: Importance, high_peak: Importance }
 
 fn Level.stride(self, peak_bits: FieldWidth) -> Size { @x_bits + @y_bits + 3 * peak_bits }
 
+fn Level.record_start(self, index: Size, peak_bits: FieldWidth) -> Int {
+  @start + index * @stride(peak_bits)
+}
+
 inline fn Tree.median_fields(self, cell: Cell) -> MedianFields {
   level = @levels[cell.depth]
   peak_bits = bits_for(@root.peak)
-  var at = level.start + cell.index * level.stride(peak_bits)
+  var at = level.record_start(cell.index, peak_bits)
   x = read_field(@medians, edit at, level.x_bits)
   y = read_field(@medians, edit at, level.y_bits)
   importance = read_field(@medians, edit at, peak_bits)
@@ -184,10 +192,20 @@ inline fn Tree.leaf(self, cell: Cell) -> Leaf {
 }
 
 inline fn Tree.leaf_fields(self, leaf: Leaf, slot: Size) -> Fields {
-  var at = leaf.start + slot * leaf.widths.stride()
-  x = read_field(@leaves, edit at, leaf.widths.x)
-  y = read_field(@leaves, edit at, leaf.widths.y)
-  Fields { x, y, importance: read_field(@leaves, edit at, leaf.widths.importance) }
+  widths = leaf.widths
+  var at = leaf.start + slot * widths.stride()
+  if widths.stride() <= bits_in_one_read {
+    word = low_bits.peek_at(@leaves, at)
+    return Fields {
+      x: low_field(word, widths.x),
+      y: low_field(word >> widths.x, widths.y),
+      importance: low_field(word >> widths.x >> widths.y, widths.importance),
+    }
+  }
+
+  x = read_field(@leaves, edit at, widths.x)
+  y = read_field(@leaves, edit at, widths.y)
+  Fields { x, y, importance: read_field(@leaves, edit at, widths.importance) }
 }
 
 inline fn Tree.leaf_record(self, leaf: Leaf, slot: Size) -> Record {
@@ -201,7 +219,9 @@ fn bits_for(largest: u32) -> FieldWidth {
 }
 
 inline fn read_field(bits: [u8], edit at: Int, width: FieldWidth) -> u32 {
-  value = low_bits.peek_at(bits, at) & ((u64(1) << width) - 1)
+  value = low_field(low_bits.peek_at(bits, at), width)
   at += width
-  u32(value)
+  value
 }
+
+inline fn low_field(word: u64, width: FieldWidth) -> u32 { u32(word & ((u64(1) << width) - 1)) }

@@ -34,3 +34,13 @@ test "coordinates take fewer bits as the boxes shrink" {
   expect tree.levels.last()?.x_bits == 11
   expect tree.leaves.size * 8 <= 24 * tree.size()
 }
+
+test "a leaf's records come back, whether or not they fit in one read" {
+  top = u32.max_value() >> each(0..32)
+  (east, north) = ((1 << 27) - 1, (1 << 26) - 1)
+  entries = [entry_at(0, 0)] + List.filled(9, entry_at(east, north, top))
+  records = Tree(entries).records()
+  expect records[..9].all(
+    record => record.point == Point { x: east, y: north } and record.importance == top
+  )
+}
