@@ -52,6 +52,8 @@ fn enclosing_rect(entries: [Entry]) -> Rect {
 
 // Puts a box's entries in order of position, records them, and returns the box's peak.
 fn Builder.add_box(edit self, edit entries: [Entry], rect: Rect, depth: Size) -> Importance {
+  decreases entries.size
+
   if depth == @rows.size { return @add_leaf(edit entries, rect) }
 
   middle = entries.size / 2

@@ -53,7 +53,10 @@ pub fn Tree.read(edit input: Cursor, width: Width, height: Height) -> Tree? {
 // Notes where a box's leaves start, given where the first does, and returns where the last ends.
 // It returns none if the box breaks what a search relies on: that no place is outside it or above
 // its peak, and that each leaf is in order of importance.
+// allow(deep-input): each level halves the number of places.
 fn Tree.index_box(edit self, cell: Cell, start: Size) -> Size? {
+  decreases @levels.size - cell.depth
+
   if @is_leaf(cell) { return @index_leaf(cell, start) }
 
   MedianFields { fields, low_peak, high_peak } = @median_fields(cell)

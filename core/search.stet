@@ -10,6 +10,10 @@ pub data Found { record: Record, squared_distance: Int }
 // What a place has to match to be worth a closer look: the worst of the places that are kept.
 type Cutoff { squared_distance: Int, importance: Importance }
 
+fn Cutoff.new(worst: Found) -> Cutoff {
+  Cutoff { squared_distance: worst.squared_distance, importance: worst.record.importance }
+}
+
 // A tie is let through, since a name may decide it. This serves for a box too, given its gap and
 // its peak.
 fn Cutoff.admits(self, squared_distance: Int, importance: Importance) -> Bool {
@@ -37,7 +41,10 @@ pub fn Tree.nearest(self, query: Query) -> List<Found> {
 }
 
 // `simd` is here for the processor's faster shifts and masks, and not for vectors.
+// allow(deep-input): each level halves the number of places.
 simd fn Search.visit(edit self, tree: Tree, cell: Cell) {
+  decreases tree.levels.size - cell.depth
+
   if tree.is_leaf(cell) { return @scan(tree, cell) }
 
   tree.prefetch_below(cell)
@@ -103,13 +110,7 @@ fn Search.keep(edit self, tree: Tree, found: Found) {
     @best.replace_first(found, (a, b) => tree.is_better(b, a))
   }
 
-  if @best.size == @query.count {
-    worst = @worst()
-    @cutoff = Cutoff {
-      squared_distance: worst.squared_distance,
-      importance: worst.record.importance,
-    }
-  }
+  if @best.size == @query.count { @cutoff = Cutoff(@worst()) }
 }
 
 fn Search.worst(self) -> Found {
@@ -117,6 +118,15 @@ fn Search.worst(self) -> Found {
 }
 
 inline fn Tree.is_better(self, a: Found, b: Found) -> Bool {
+  // Nothing comes ahead of a nearer place, or of one that's as near and more important.
+  claim if a.squared_distance != b.squared_distance {
+    result == (a.squared_distance < b.squared_distance)
+  }
+
+  claim if a.squared_distance == b.squared_distance and a.record.importance != b.record.importance {
+    result == (a.record.importance > b.record.importance)
+  }
+
   if a.squared_distance != b.squared_distance { return a.squared_distance < b.squared_distance }
   @wins_tie(a.record, b.record)
 }
@@ -125,4 +135,25 @@ fn Tree.wins_tie(self, a: Record, b: Record) -> Bool {
   if a.importance != b.importance { return a.importance > b.importance }
   (@names.bytes_at(a.position), a.point.x, a.point.y)
     < (@names.bytes_at(b.position), b.point.x, b.point.y)
+}
+
+// No place in a box that the cutoff turns away could have replaced the worst of those kept.
+pub proof fn skipping_loses_nothing(
+  tree: Tree,
+  query: Query,
+  worst: Found,
+  rect: Rect,
+  peak: Importance,
+  record: Record,
+) {
+  require rect.east < query.width, rect.has(record.point), record.importance <= peak
+  require not Cutoff(worst).admits(rect.squared_gap(query.from, query.width), peak)
+
+  claim not tree.is_better(
+    Found {
+      record,
+      squared_distance: geometry.squared_distance(query.from, record.point, query.width),
+    },
+    worst,
+  )
 }

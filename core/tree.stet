@@ -67,7 +67,10 @@ pub fn Tree.records(self) -> List<Record> {
   records
 }
 
+// allow(deep-input): each level halves the number of places.
 fn Tree.collect(self, cell: Cell, edit records: List<Record>) {
+  decreases @levels.size - cell.depth
+
   if @is_leaf(cell) {
     leaf = @leaf(cell)
     for slot in 0..cell.count { records.push(@leaf_record(leaf, slot)) }
@@ -89,7 +92,7 @@ fn level_count(place_count: Size) -> Size {
   levels
 }
 
-fn Tree.is_leaf(self, cell: Cell) -> Bool { cell.depth == @levels.size }
+fn Tree.is_leaf(self, cell: Cell) -> Bool { cell.depth >= @levels.size }
 
 // A record's fields as they're stored, with x and y counting from the corner of its box.
 type Fields { x: u32, y: u32, importance: Importance }

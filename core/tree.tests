@@ -44,3 +44,15 @@ test "a leaf's records come back, whether or not they fit in one read" {
     record => record.point == Point { x: east, y: north } and record.importance == top
   )
 }
+
+// With all but the first few leaves' starts gone, going into any other leaf panics.
+test "a search skips boxes that are too far away, or hold nothing important enough" {
+  var tree = Tree(List.filled_by(1000, x => entry_at(x, 0, if x == 3 { 1 } else { 0 })))
+  tree.leaf_starts.truncate(2)
+
+  nearby = Query { from: Point { x: 2, y: 9 }, width: 5000, count: 3, least_importance: 0 }
+  expect tree.nearest(nearby).map(found => found.record.point.x) == [2, 3, 1]
+
+  important = Query { ..nearby, from: Point { x: 900, y: 0 }, least_importance: 1 }
+  expect tree.nearest(important).map(found => found.record.point.x) == [3]
+}
