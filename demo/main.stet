@@ -1,0 +1,36 @@
+// Captions a few photos from a trip to Fiji, whose islands lie on both sides of the 180th meridian.
+
+import placetable { Extent, Place, PlaceTable }
+
+// In thousandths of a degree. The extra row is for the North Pole.
+const earth = Extent { west: -180_000, south: -90_000, width: 360_000, height: 180_001 }
+
+const village = 0
+const town = 1
+const capital = 2
+
+const places: List<Place> = [
+  Place { name: "Suva", x: 178_442, y: -18_142, importance: capital },
+  Place { name: "Nadi", x: 177_416, y: -17_803, importance: town },
+  Place { name: "Savusavu", x: 179_333, y: -16_779, importance: town },
+  Place { name: "Waiyevo", x: -179_982, y: -16_790, importance: village },
+  Place { name: "Lomaloma", x: -178_983, y: -17_288, importance: village },
+  Place { name: "Nuku'alofa", x: -175_202, y: -21_139, importance: capital },
+]
+
+fn print_caption(table: PlaceTable, photo: Str, x: Int, y: Int) {
+  nearest = table.nearest(x, y, 2).map(neighbor => neighbor.place.name).join(" and ")
+  [larger] = table.nearest(x, y, above: village) else panic("the table has towns")
+  Console.print("{photo}: near {nearest}. The nearest town is {larger.place.name}.")
+}
+
+fn main() {
+  // An app would do this once, and ship the bytes.
+  bytes = placetable.build(earth, places).to_bytes()
+  Console.print("{places.size} places in {bytes.size} bytes")
+
+  table = placetable.load(bytes)
+  print_caption(table, "reef.jpg", 179_930, -16_770)
+  print_caption(table, "lagoon.jpg", -178_900, -17_200)
+  print_caption(table, "whale.jpg", -174_400, -19_800)
+}
