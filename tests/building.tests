@@ -25,3 +25,5 @@ test "a place that's off the map is refused, and one on its edge isn't" (x: Int,
     }
   }
 }
+
+expect "{OffMap { x: 3, y: -7 }}" == "(3, -7) is off the map"

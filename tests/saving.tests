@@ -104,3 +104,5 @@ test "a table with several bytes forged is refused, or still answers exactly" (
     expect_refused_or_sound(forged)
   }
 }
+
+expect "{placetable.LoadError.wrong_checksum}" == "the place table is damaged or incomplete"
