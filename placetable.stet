@@ -47,6 +47,11 @@ pub type PlaceTable { pub readonly extent: Extent, tree: Tree }
 
 // Fails if a place is off the map. Wrapping it would change the x that comes back.
 pub fn build(extent: Extent, places: [Place]) -> PlaceTable fails OffMap {
+  claim succeeds == places.all(
+    place => 0 <= place.x - extent.west < extent.width
+      and 0 <= place.y - extent.south < extent.height
+  )
+
   var entries = List<Entry>()
   entries.reserve(places.size)
   for place in places {
