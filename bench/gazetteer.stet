@@ -29,7 +29,9 @@ fn any_city(index: Int, edit rng: random.Rng) -> City {
   spread = 5000.0 + 60_000.0 * rng.float()
   y = rng.between(-6_000_000, 7_000_000)
   if index % 100 == 0 { return City { x: extent.west, y, spread } }
-  if index % 3 == 0 { return City { x: extent.west + rng.below(extent.width), y, spread } }
+  if index % 3 == 0 {
+    return City { x: extent.west + rng.below(extent.width), y, spread }
+  }
 
   (longitude, latitude) = continents[index % continents.size]
   center = scatter(City { x: longitude * 100_000, y: latitude * 100_000, spread: 1.2e6 }, edit rng)

@@ -6,9 +6,42 @@ import ./samples { Chart, Sample, in_order }
 
 fn with_checksum(bytes: [u8]) -> List<u8> { concat([bytes, crc.crc32(0, bytes).le_bytes()]) }
 
-fn sample_bytes(chart: Chart) -> List<u8> {
-  sample = Sample { chart, spread: :even, ranks: :few, seed: 3 }
-  placetable.build(chart.extent, sample.places(33)).to_bytes()
+// These were written by the package's first version, and are never to be written again.
+const first_format_files = embed "first_format/"
+
+fn first_format_file(name: Str) -> List<u8> {
+  (_, bytes) = first_format_files.first_where(file => file.0 == "{name}.npt") else panic("no file")
+  copy bytes
+}
+
+type Writer = first_version | this_version
+
+fn sample_places(chart: Chart) -> List<Place> {
+  Sample { chart, spread: :even, ranks: :few, seed: 3 }.places(33)
+}
+
+fn sample_bytes(chart: Chart, writer: Writer) -> List<u8> {
+  match writer {
+    :first_version => first_format_file(chart.name)
+    :this_version => placetable.build(chart.extent, sample_places(chart)).to_bytes()
+  }
+}
+
+fn expect_table_of(bytes: [u8], map: Extent, places: [Place]) {
+  table = placetable.load(bytes)
+  expect table.extent == map
+  expect in_order(table.places()) == in_order(places)
+  expect table.nearest(0, map.south, 5, above: 0) == measure_all(map, places, 0, map.south, 5, 0)
+}
+
+test "a table that the first version saved still opens" {
+  for chart in Chart.all {
+    expect_table_of(first_format_file(chart.name), chart.extent, sample_places(chart))
+  }
+
+  deep = Sample { chart: :largest, spread: :even, ranks: :huge, seed: 3 }
+  expect_table_of(first_format_file("deep"), deep.chart.extent, deep.places(300))
+  expect_table_of(first_format_file("empty"), Chart.earth.extent, [])
 }
 
 test "the format, worked by hand" {
@@ -27,10 +60,7 @@ test "the format, worked by hand" {
 test "a loaded table has the same places and answers" (sample: Sample, size: u8) {
   map = sample.chart.extent
   places = sample.places(size)
-  table = placetable.load(placetable.build(map, places).to_bytes())
-  expect table.extent == map
-  expect in_order(table.places()) == in_order(places)
-  expect table.nearest(0, map.south, 5, above: 0) == measure_all(map, places, 0, map.south, 5, 0)
+  expect_table_of(placetable.build(map, places).to_bytes(), map, places)
 }
 
 test "the order of the places doesn't change the bytes" (sample: Sample, size: u8) {
@@ -41,7 +71,7 @@ test "the order of the places doesn't change the bytes" (sample: Sample, size: u
 }
 
 test "a table with a flipped bit is refused" {
-  var bytes = sample_bytes(:earth)
+  var bytes = sample_bytes(:earth, each(Writer.all))
   for at in 0..bytes.size {
     bytes[at] ^= u8(1) << (at % 8)
     if at < 4 {
@@ -55,7 +85,7 @@ test "a table with a flipped bit is refused" {
 }
 
 test "a table that's too short or too long is refused, even with a new checksum" {
-  bytes = sample_bytes(:earth)
+  bytes = sample_bytes(:earth, each(Writer.all))
   for size in 0..4 { expect placetable.load(bytes[..size]) fails :not_a_table }
   for size in 4..bytes.size { expect placetable.load(bytes[..size]) fails :wrong_checksum }
   for size in 4..bytes.size - 4 {
@@ -84,7 +114,7 @@ fn expect_refused_or_sound(bytes: [u8]) {
 
 test "a table with any one bit forged is refused, or still answers exactly" {
   set_time_limit(120s)
-  bytes = sample_bytes(each(:small, :largest))
+  bytes = sample_bytes(each(:small, :largest), each(Writer.all))
   var forged = copy bytes[..bytes.size - 4]
   for bit in 0..8 * forged.size {
     forged[bit / 8] ^= u8(1) << (bit % 8)
@@ -95,9 +125,10 @@ test "a table with any one bit forged is refused, or still answers exactly" {
 
 test "a table with several bytes forged is refused, or still answers exactly" (
   chart: Chart,
+  writer: Writer,
   edits: List<(u16, u8)>,
 ) {
-  bytes = sample_bytes(chart)
+  bytes = sample_bytes(chart, writer)
   var forged = copy bytes[..bytes.size - 4]
   for (at, value) in edits {
     forged[at % forged.size] = value
