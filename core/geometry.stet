@@ -24,6 +24,27 @@ pub fn Rect.has(self, point: Point) -> Bool {
   @west <= point.x <= @east and @south <= point.y <= @north
 }
 
+// Returns the smallest box that has every item's point, or the map's corner if there are no items.
+pub inline fn enclosing<T: Any>(items: [T], point_of: fn(T) -> Point) -> Rect {
+  var west = u32.max_value(), east: u32 = 0, south = u32.max_value(), north: u32 = 0
+  for item in items {
+    point = point_of(item)
+    (west, east) = (min(west, u32(point.x)), max(east, u32(point.x)))
+    (south, north) = (min(south, u32(point.y)), max(north, u32(point.y)))
+  }
+
+  Rect { west: min(west, east), east, south: min(south, north), north }
+}
+
+pub fn Rect.offset_of(self, point: Point) -> Point {
+  require @has(point)
+
+  // Counting from the corner never moves a place.
+  claim @west + result.x == point.x and @south + result.y == point.y
+
+  Point { x: point.x - @west, y: point.y - @south }
+}
+
 // Whether the box is to be cut by a line from north to south. Cutting the longer side keeps boxes
 // close to square, and needs no record of which side was cut.
 pub fn Rect.is_wide(self) -> Bool { @east - @west >= @north - @south }

@@ -1,0 +1,143 @@
+// A leaf: up to 16 places, each stored as an offset from the corner of the box that holds them.
+//
+//   4 + 4 bytes    the box's west and south, little-endian
+//   4 bytes        how wide the fields of the four rows are, in bits
+//   1 byte         how many places there are
+//   4 packed rows  x, y, importance, and where each name ends, counting from the leaf's first name
+//
+// A row's fields are as wide as its largest needs, so a smaller box takes fewer bits. The names
+// themselves are kept apart, end to end.
+
+import ./geometry { Point, Rect }
+import ./rows { FieldWidth, Lane, LaneCount, LaneWidth, Row }
+
+const header_size = 13
+
+pub type Importance = u32
+
+// A place, with its point counting from the map's corner.
+pub data Record { point: Point, importance: Importance, name: Str }
+
+pub data Widths { x: LaneWidth, y: LaneWidth, importance: LaneWidth }
+
+pub fn Widths.new(rect: Rect, peak: Importance) -> Widths {
+  // No place in the box loses a bit by being written at these widths.
+  claim every point: Point {
+    if rect.has(point) {
+      point.x - rect.west < 1 << result.x and point.y - rect.south < 1 << result.y
+    }
+  }
+
+  claim peak < 1 << result.importance
+
+  Widths {
+    x: bits_for(u32(rect.east - rect.west)),
+    y: bits_for(u32(rect.north - rect.south)),
+    importance: bits_for(peak),
+  }
+}
+
+pub fn bits_for(largest: u32) -> LaneWidth {
+  claim largest < 1 << result
+
+  u64(largest).bit_width()
+}
+
+// Appends a leaf to `out`, and its names to `names`.
+pub inline fn put(edit out: List<u8>, edit names: Text, records: [Record]) {
+  count = LaneCount(records.size)
+  rect = geometry.enclosing(records, record => record.point)
+  var peak: Importance = 0, names_size = 0
+  for record in records {
+    (peak, names_size) = (max(peak, record.importance), names_size + record.name.size)
+  }
+
+  widths = Widths(rect, peak)
+  end_width = FieldWidth(names_size.bit_width())
+  out.put_le32(u32(rect.west))
+  out.put_le32(u32(rect.south))
+  out.extend([u8(widths.x), u8(widths.y), u8(widths.importance), u8(end_width), u8(count)])
+  rows.pack(edit out, count, widths.x, slot => u64(rect.offset_of(records[slot].point).x))
+  rows.pack(edit out, count, widths.y, slot => u64(rect.offset_of(records[slot].point).y))
+  rows.pack(edit out, count, widths.importance, slot => records[slot].importance)
+
+  names_start = names.size
+  rows.pack(edit out, count, end_width, slot => {
+    names.add(records[slot].name)
+    u64(names.size - names_start)
+  })
+}
+
+// A leaf's header, and the bytes from its start on.
+pub type Leaf {
+  bytes: [u8],
+  pub readonly west: u32,
+  pub readonly south: u32,
+  pub readonly count: LaneCount,
+  widths: Widths,
+  end_width: FieldWidth,
+}
+
+// Returns none unless the bytes start with a whole leaf, and have `rows.padding` more after it.
+pub inline fn Leaf.checked(bytes: [u8]) -> Leaf? {
+  if bytes.size < header_size { return none }
+  if max(bytes[8], max(bytes[9], bytes[10])) > 32 { return none }
+  if FieldWidth.of(bytes[11]) is none or LaneCount.of(bytes[12]) is none { return none }
+
+  leaf = Leaf(bytes)
+  if leaf.size() + rows.padding > bytes.size { return none }
+  leaf
+}
+
+// For bytes that `put` wrote, or that have been checked.
+pub inline fn Leaf.new(bytes: [u8]) -> Leaf {
+  header = bytes[..header_size]
+  Leaf {
+    bytes,
+    west: header.load_le32(0),
+    south: header.load_le32(4),
+    widths: Widths { x: header[8], y: header[9], importance: header[10] },
+    end_width: header[11],
+    count: header[12],
+  }
+}
+
+inline fn Leaf.y_start(self) -> Int { header_size + rows.packed_size(@count, @widths.x) }
+
+inline fn Leaf.importance_start(self) -> Int { @y_start() + rows.packed_size(@count, @widths.y) }
+
+inline fn Leaf.ends_start(self) -> Int {
+  @importance_start() + rows.packed_size(@count, @widths.importance)
+}
+
+// In bytes.
+pub inline fn Leaf.size(self) -> Int { @ends_start() + rows.packed_size(@count, @end_width) }
+
+pub inline fn Leaf.x_offsets(self) -> Row { rows.unpack(@bytes, header_size, @widths.x) }
+
+pub inline fn Leaf.y_offsets(self) -> Row { rows.unpack(@bytes, @y_start(), @widths.y) }
+
+pub inline fn Leaf.importances(self) -> Row {
+  rows.unpack(@bytes, @importance_start(), @widths.importance)
+}
+
+pub inline fn Leaf.name_end(self, slot: Lane) -> Int {
+  rows.field(@bytes, @ends_start(), @end_width, slot)
+}
+
+pub inline fn Leaf.names_size(self) -> Int {
+  if @count == 0 { 0 } else { @name_end(@count - 1) }
+}
+
+// `names` has to start with the leaf's first name.
+pub inline fn Leaf.record(self, slot: Lane, names: Str) -> Record {
+  name_start = if slot == 0 { 0 } else { @name_end(slot - 1) }
+  Record {
+    point: Point {
+      x: @west + rows.field(@bytes, header_size, @widths.x, slot),
+      y: @south + rows.field(@bytes, @y_start(), @widths.y, slot),
+    },
+    importance: u32(rows.field(@bytes, @importance_start(), @widths.importance, slot)),
+    name: names[name_start..@name_end(slot)],
+  }
+}

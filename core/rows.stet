@@ -1,0 +1,86 @@
+// Rows of 16 numbers, which the processor works on all at once, and their packed form.
+//
+// A packed row is fields of one width, lowest bit first, filled out with zeros to a whole byte.
+
+import cursor/low_bits
+
+pub const lane_count = 16
+
+pub type Lane = Int where 0 <= it < lane_count
+pub type LaneCount = Int where 0 <= it <= lane_count
+pub type Row = [u32; lane_count]
+
+// A field that fits in a lane.
+pub type LaneWidth = Int where 0 <= it <= 32
+
+// A field that fits in one 64-bit load or store, wherever in a byte it starts.
+pub type FieldWidth = Int where 0 <= it <= 56
+
+// Reading packed fields may look this far past their start, so that many bytes have to be there.
+pub const padding = 64
+
+pub inline fn of(value: fn(Lane) -> u32) -> Row {
+  var row = [u32(0); lane_count]
+  for lane in 0..lane_count { row[lane] = value(lane) }
+  row
+}
+
+pub inline fn least(row: Row) -> u32 {
+  var found = u32.max_value()
+  for lane in 0..lane_count { found = min(found, row[lane]) }
+  found
+}
+
+// Returns the greatest of the first `count` lanes, or 0 if there are none.
+pub inline fn greatest(row: Row, count: LaneCount) -> u32 {
+  used = of(lane => if u32(lane) < u32(count) { row[lane] } else { 0 })
+  var found: u32 = 0
+  for lane in 0..lane_count { found = max(found, used[lane]) }
+  found
+}
+
+pub inline fn packed_size(count: Size, width: FieldWidth) -> Int { (count * width + 7) >> 3 }
+
+// Appends `count` fields. There can be more of them than a row has lanes.
+pub inline fn pack(edit out: List<u8>, count: Size, width: FieldWidth, value: fn(Int) -> u64) {
+  start = out.size
+  size = packed_size(count, width)
+  out.grow_by(size + 8, 0)
+
+  var at = start, word: u64 = 0, pending = 0
+  for index in 0..count {
+    low_bits.add_bits(edit word, edit pending, value(index), width)
+    low_bits.flush_bytes(edit out, edit at, edit word, edit pending)
+  }
+
+  out.truncate(start + size)
+}
+
+// Reads one of the fields that begin at byte `start`.
+pub inline fn field(bytes: [u8], start: Int, width: FieldWidth, index: Size) -> Int {
+  bit = index * width
+  Int((bytes.load_le64(start + (bit >> 3)) >> (bit & 7)) & ((u64(1) << width) - 1))
+}
+
+// For each lane, the 32-bit word that its field starts in, and the bit that it starts at.
+type Layout { word: Row, bit: Row }
+
+const layouts: List<Layout> = List.filled_by(33, width => Layout {
+  word: of(lane => u32(lane * width / 32)),
+  bit: of(lane => u32(lane * width % 32)),
+})
+
+// Reads all 16 fields. If fewer were packed, the other lanes get whatever bits come next.
+pub inline fn unpack(bytes: [u8], start: Int, width: LaneWidth) -> Row {
+  window = bytes[start..start + padding]
+  words = of(lane => window.load_le32(4 * lane))
+  layout = layouts[width]
+  mask = u32((u64(1) << width) - 1)
+  of(lane => {
+    // The last lane's next word wraps around only at a width of 32, where it's all shifted out.
+    low = words[Int(layout.word[lane] & 15)]
+    high = words[Int((layout.word[lane] +% 1) & 15)]
+    bit = layout.bit[lane]
+    ((low >> Int(bit & 31)) | ((high <<% 1) <<% Int(~bit & 31))) & mask
+  })
+}

@@ -1,0 +1,30 @@
+import random
+
+fn packed(values: [u64], width: FieldWidth) -> List<u8> {
+  var bytes = List<u8>()
+  pack(edit bytes, values.size, width, index => values[index])
+  bytes
+}
+
+expect packed([1, 6, 7], 3) == [0b11_110_001, 0b1]
+expect packed([0, 0], 0).is_empty()
+
+test "fields of every width come back, whatever is around them" {
+  var rng = random.new(1)
+  for width in 0..=56 {
+    for count in [0, 1, 9, lane_count] {
+      values = List.filled_by(count, _ => rng.next() & ((u64(1) << width) - 1))
+      bytes = concat([[u8(0xff)], packed(values, width), List.filled(padding, u8(0xff))])
+      expect bytes.size == 1 + packed_size(count, width) + padding
+      expect List.filled_by(count, index => u64(field(bytes, 1, width, index))) == values
+      if width <= 32 {
+        expect unpack(bytes, 1, width)[..count].map(n => u64(n)) == values
+      }
+    }
+  }
+}
+
+test "the least and the greatest lane" (row: Row, count: LaneCount) {
+  expect least(row) == row.min()
+  expect greatest(row, count) == (row[..count].max() else 0)
+}
