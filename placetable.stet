@@ -5,6 +5,7 @@ pub module
 import crc
 import cursor
 import leb128
+import ./core/first_format
 import ./core/geometry { Point }
 import ./core/tree { Entry, Query, Record, Tree }
 
@@ -107,7 +108,7 @@ pub fn PlaceTable.to_bytes(self) -> List<u8> {
   out
 }
 
-// Checks every record, so that no query on the table can go wrong later. The places stay packed.
+// Checks every record, so that no query on the table can go wrong later.
 pub fn load(bytes: [u8]) -> PlaceTable fails LoadError {
   if not bytes.starts_with(signature) { fail :not_a_table }
   end = bytes.size - 4
@@ -126,8 +127,9 @@ fn read_table(bytes: [u8]) -> PlaceTable? {
   height = try Height.of(input.varint_size())
   if west > Int.max_value() - width or south > Int.max_value() - height { return none }
 
-  tree = try Tree.read(edit input, width, height)
+  records = try first_format.read(edit input, width, height)
   if not input.is_at_end() { return none }
+  tree = Tree(records.map(record => Entry(record.point, record.importance, record.name)))
   PlaceTable { extent: Extent { west, south, width, height }, tree }
 }
 

@@ -1,6 +1,5 @@
 // A list of names, stored end to end, each after its length in bytes as a varint.
 
-import cursor
 import leb128
 
 // Only the start of each group is remembered, and a lookup steps over the names before it in there.
@@ -13,18 +12,6 @@ pub type Names {
 }
 
 pub fn Names.new() -> Names { Names {} }
-
-// Takes another list's `bytes`. Returns none if a name is cut short, or isn't UTF-8.
-pub fn Names.from_bytes(bytes: [u8]) -> Names? {
-  var names = Names.new(), input = cursor.new(bytes)
-  names.bytes.reserve(bytes.size)
-  while not input.is_at_end() {
-    name = input.length_prefixed() catch _ { return none }
-    names.push(try name.utf8())
-  }
-
-  names
-}
 
 pub fn Names.push(edit self, name: Str) {
   if @size % group_size == 0 { @group_starts.push(@bytes.size) }

@@ -19,11 +19,11 @@
 
 part builder, saved, search
 
-import cursor { Cursor }
+import cursor
 import leb128
 import sorted
 import cursor/low_bits
-import ./geometry { Height, Point, Rect, Width }
+import ./geometry { Point, Rect, Width }
 import ./names { Names }
 
 // Leaves of 7 or 31 were no faster, and made a larger table.

@@ -1,0 +1,119 @@
+// Reads the places out of a tree that was saved in the first format, NPT1. Nothing writes it now.
+//
+//   5 varints        the first box's west, east, south and north, and its peak
+//   3 sections       the names, the medians and the leaves, each after its length as a varint
+//   2 bytes a level  how many bits its medians' x and y take
+//
+// Each box was cut across its longer side, through its median place, until the boxes held at most
+// `max_leaf_size` places. A box's peak is the highest importance in it. A record is a run of bit
+// fields, lowest bit first, and its x and y count from the southwest corner of its own box.
+//
+//   names    Each after its length as a varint: a box's low half, its median, and its high half.
+//   medians  Level by level from the top: x, y, importance, and the peaks of the two halves. The
+//            last three are as wide as the whole tree's peak.
+//   leaves   Leaf by leaf, and the most important place first: x, y and importance, which are as
+//            wide as that leaf's own width, height and peak.
+
+import cursor { Cursor }
+import cursor/low_bits
+import ./geometry { Height, Point, Rect, Width }
+import ./leaf { Importance, Record, Widths, bits_for }
+import ./rows { LaneWidth }
+
+const max_leaf_size = 15
+
+// Packed fields, and the bit where the next one starts.
+type Fields { bytes: [u8], at: Int }
+
+fn Fields.next(edit self, width: LaneWidth) -> u32 {
+  value = u32(low_bits.peek_at(@bytes, @at) & ((u64(1) << width) - 1))
+  @at += width
+  value
+}
+
+// Returns none if the point is outside its box.
+fn Fields.next_point(edit self, widths: Widths, rect: Rect) -> Point? {
+  x = rect.west + @next(widths.x)
+  y = rect.south + @next(widths.y)
+  if x > rect.east or y > rect.north { return none }
+  Point { x, y }
+}
+
+type Level { medians: Fields, widths: Widths }
+
+type Reader { names: List<Str>, levels: List<Level>, leaves: Fields, records: List<Record> }
+
+// Returns none unless the bytes hold a sound tree on a map of this size.
+pub fn read(edit input: Cursor, width: Width, height: Height) -> List<Record>? {
+  (west, east) = (input.varint_size(), input.varint_size())
+  (south, north) = (input.varint_size(), input.varint_size())
+  if not (west <= east < width and south <= north < height) { return none }
+  peak = try u32.of(input.varint())
+
+  names = try split_names(input.length_prefixed())
+  medians = input.length_prefixed()
+  leaves = input.length_prefixed()
+
+  var levels = List<Level>(), medians_end = 0
+  while names.size >> levels.size > max_leaf_size {
+    x = try LaneWidth.of(input.u8())
+    y = try LaneWidth.of(input.u8())
+    widths = Widths { x, y, importance: bits_for(peak) }
+    level = Level { medians: Fields { bytes: medians, at: medians_end }, widths }
+    medians_end += (x + y + 3 * widths.importance) << levels.size
+    levels.push(level)
+  }
+
+  if medians.size != medians_end.ceil_div(8) { return none }
+
+  count = names.size
+  var reader = Reader { names, levels, leaves: Fields { bytes: leaves, at: 0 }, records: [] }
+  reader.records.reserve(count)
+  if not reader.read_box(Rect { west, east, south, north }, peak, count, 0) { return none }
+  if leaves.size != reader.leaves.at.ceil_div(8) { return none }
+  take reader.records
+}
+
+fn split_names(bytes: [u8]) -> List<Str>? {
+  var names = List<Str>(), input = cursor.new(bytes)
+  while not input.is_at_end() { names.push(try input.length_prefixed().utf8()) }
+  names
+}
+
+// Returns false if a place is outside its box or above its peak, or a leaf is out of order.
+// allow(deep-input): each level halves the number of places.
+fn Reader.read_box(edit self, rect: Rect, peak: Importance, count: Size, depth: Size) -> Bool {
+  decreases count
+
+  if depth == @levels.size { return @read_leaf(rect, peak, count) }
+
+  edit level = @levels[depth]
+  point = level.medians.next_point(level.widths, rect) else return false
+  importance = level.medians.next(level.widths.importance)
+  low_peak = level.medians.next(level.widths.importance)
+  high_peak = level.medians.next(level.widths.importance)
+  if max(importance, max(low_peak, high_peak)) > peak { return false }
+
+  (low, high) = rect.split(point)
+  if not @read_box(low, low_peak, count / 2, depth + 1) { return false }
+  @add(point, importance)
+  @read_box(high, high_peak, count - count / 2 - 1, depth + 1)
+}
+
+fn Reader.read_leaf(edit self, rect: Rect, peak: Importance, count: Size) -> Bool {
+  widths = Widths(rect, peak)
+  var previous = peak
+  for _ in 0..count {
+    point = @leaves.next_point(widths, rect) else return false
+    importance = @leaves.next(widths.importance)
+    if importance > previous { return false }
+    @add(point, importance)
+    previous = importance
+  }
+
+  true
+}
+
+fn Reader.add(edit self, point: Point, importance: Importance) {
+  @records.push(Record { point, importance, name: @names[@records.size] })
+}
