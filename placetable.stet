@@ -7,14 +7,15 @@ import cursor
 import leb128
 import ./core/first_format
 import ./core/geometry { Point }
-import ./core/tree { Entry, Query, Record, Tree }
+import ./core/leaf { Record }
+import ./core/tree { Query, Tree }
 
 // A map can be up to 2^32 wide and 2^31 high.
 pub type Width = geometry.Width
 pub type Height = geometry.Height
 
 // A larger number is more important. It can be a rank from 0 to 5, or a population.
-pub type Importance = tree.Importance
+pub type Importance = leaf.Importance
 
 pub data Place { name: Text, x: Int, y: Int, importance: Importance = 0 }
 
@@ -53,20 +54,17 @@ pub fn build(extent: Extent, places: [Place]) -> PlaceTable fails OffMap {
       and 0 <= place.y - extent.south < extent.height
   )
 
-  var entries = List<Entry>()
-  entries.reserve(places.size)
   for place in places {
-    point = extent.point_at(place.x, place.y) else fail OffMap { x: place.x, y: place.y }
-    entries.push(Entry(point, place.importance, place.name))
+    if extent.point_at(place.x, place.y) is none { fail OffMap { x: place.x, y: place.y } }
   }
 
-  PlaceTable { extent, tree: Tree(entries) }
+  PlaceTable { extent, tree: Tree(places.size, index => extent.record_of(places[index])) }
 }
 
-pub fn PlaceTable.size(self) -> Size { @tree.size() }
+pub fn PlaceTable.size(self) -> Size { @tree.size }
 
 // Returns every place, in the table's own order.
-pub fn PlaceTable.places(self) -> List<Place> { @tree.records().map(record => @place(record)) }
+pub fn PlaceTable.places(self) -> List<Place> { @tree.map(record => @place(record)) }
 
 // Returns the `count` places nearest to (x, y), or as many as there are, and the nearest first.
 // Ties go to the more important place, and then by name. With `above`, only places whose importance
@@ -91,12 +89,13 @@ pub fn PlaceTable.nearest(
 }
 
 // The last character is the format's version.
-const signature = "NPT1"
+const signature = "NPT2"
+const first_signature = "NPT1"
 
 // Returns the table as bytes for `load`. The same places give the same bytes, in any order.
 //
 // They're the signature, the map's west and south as zigzag varints, its width and height as
-// varints, the tree (see core/saved.stet), and a little-endian CRC-32 of all that.
+// varints, the tree (see core/tree.stet), and a little-endian CRC-32 of all that.
 pub fn PlaceTable.to_bytes(self) -> List<u8> {
   var out = copy signature.bytes
   leb128.put_zigzag(edit out, @extent.west)
@@ -108,18 +107,21 @@ pub fn PlaceTable.to_bytes(self) -> List<u8> {
   out
 }
 
-// Checks every record, so that no query on the table can go wrong later.
+// Checks every record, so that no query on the table can go wrong later. The places stay packed.
+// A table in the first format has to be built again, which takes longer.
 pub fn load(bytes: [u8]) -> PlaceTable fails LoadError {
-  if not bytes.starts_with(signature) { fail :not_a_table }
+  is_first_format = bytes.starts_with(first_signature)
+  if not (is_first_format or bytes.starts_with(signature)) { fail :not_a_table }
   end = bytes.size - 4
   if end < signature.size or bytes.load_le32(end) != crc.crc32(0, bytes[..end]) {
     fail :wrong_checksum
   }
 
-  (read_table(bytes[signature.size..end]) catch cursor.Error(_) { none }) else fail :malformed
+  table = read_table(bytes[signature.size..end], is_first_format) catch cursor.Error(_) { none }
+  table else fail :malformed
 }
 
-fn read_table(bytes: [u8]) -> PlaceTable? {
+fn read_table(bytes: [u8], is_first_format: Bool) -> PlaceTable? {
   var input = cursor.new(bytes)
   west = input.zigzag_varint()
   south = input.zigzag_varint()
@@ -127,19 +129,29 @@ fn read_table(bytes: [u8]) -> PlaceTable? {
   height = try Height.of(input.varint_size())
   if west > Int.max_value() - width or south > Int.max_value() - height { return none }
 
-  records = try first_format.read(edit input, width, height)
+  tree = if is_first_format {
+    records = try first_format.read(edit input, width, height)
+    Tree(records.size, index => records[index])
+  } else {
+    try Tree.read(edit input, width, height)
+  }
+
   if not input.is_at_end() { return none }
-  tree = Tree(records.map(record => Entry(record.point, record.importance, record.name)))
   PlaceTable { extent: Extent { west, south, width, height }, tree }
 }
 
 fn PlaceTable.place(self, record: Record) -> Place {
   Place {
-    name: @tree.name_of(record),
+    name: record.name,
     x: @extent.west + record.point.x,
     y: @extent.south + record.point.y,
     importance: record.importance,
   }
+}
+
+fn Extent.record_of(self, place: Place) -> Record {
+  point = Point { x: place.x - @west, y: place.y - @south }
+  Record { point, importance: place.importance, name: place.name }
 }
 
 // Counts from the map's southwest corner, or returns none if the point is off the map.

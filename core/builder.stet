@@ -2,127 +2,72 @@
 
 part of tree
 
-// A place on its way into the tree. It's kept small, since it's moved at every level.
-pub type Entry { x: u32, y: u32, importance: Importance, name: Str }
+// Stands for a place while they're put in order. It's kept small, since it's moved at every level.
+type Entry { x: u32, y: u32, index: Size }
 
-pub fn Entry.new(point: Point, importance: Importance, name: Str) -> Entry {
-  Entry { x: u32(point.x), y: u32(point.y), importance, name }
-}
+// `record_at` gives each of the places. The same places give the same tree, in any order.
+pub fn Tree.new(size: Size, record_at: fn(Size) -> Record) -> Tree {
+  var entries = List.filled_by(size, index => {
+    point = record_at(index).point
+    Entry { x: u32(point.x), y: u32(point.y), index }
+  })
 
-fn Entry.point(self) -> Point { Point { x: @x, y: @y } }
+  depth = depth_for(size)
+  arrange(edit entries, depth, record_at)
 
-type Builder {
-  // Each level's medians wait here until all of them are known, and their widths can be chosen.
-  rows: List<List<MedianFields>>,
-  leaves: low_bits.Writer = low_bits.Writer.new(),
-  leaves_end: Size = 0,
-  leaf_starts: List<Size> = [],
-}
+  var leaves = List<u8>(), names = "", records = List<Record>()
+  bounds = halving_bounds(size, depth)
+  for number in 1..bounds.size {
+    records.clear()
+    for entry in entries[bounds[number - 1]..bounds[number]] {
+      records.push(record_at(entry.index))
+    }
 
-// The same places give the same tree, whatever order they come in.
-pub fn Tree.new(take entries: List<Entry>) -> Tree {
-  rect = enclosing_rect(entries)
-  var builder = Builder { rows: List.filled(level_count(entries.size), List<MedianFields>()) }
-  peak = builder.add_box(edit entries, rect, 0)
-  (levels, medians) = pack_medians(builder.rows, bits_for(peak))
-
-  var names = Names.new()
-  for entry in entries { names.push(entry.name) }
-
-  Tree {
-    root: Cell { rect, peak, depth: 0, index: 0, first: 0, count: entries.size },
-    levels,
-    medians,
-    leaves: (take builder.leaves).finish(),
-    leaf_starts: take builder.leaf_starts,
-    names,
-  }
-}
-
-fn enclosing_rect(entries: [Entry]) -> Rect {
-  first = entries.first() else return Rect { west: 0, east: 0, south: 0, north: 0 }
-  var west = first.x, east = first.x, south = first.y, north = first.y
-  for entry in entries {
-    (west, east) = (min(west, entry.x), max(east, entry.x))
-    (south, north) = (min(south, entry.y), max(north, entry.y))
+    leaf.put(edit leaves, edit names, records)
   }
 
-  Rect { west, east, south, north }
+  leaves.grow_by(rows.padding, 0)
+  Tree.index(size, leaves, names) else panic("the leaves were just written")
 }
 
-// Puts a box's entries in order of position, records them, and returns the box's peak.
-fn Builder.add_box(edit self, edit entries: [Entry], rect: Rect, depth: Size) -> Importance {
-  decreases entries.size
+// Returns where each part starts, and where the last ends, once `size` is halved `depth` times.
+fn halving_bounds(size: Size, depth: Size) -> List<Int> {
+  var bounds: List<Int> = [0, size]
+  for _ in 0..depth {
+    bounds = List.filled_by(2 * bounds.size - 1, at => (bounds[at / 2] + bounds[(at + 1) / 2]) / 2)
+  }
 
-  if depth == @rows.size { return @add_leaf(edit entries, rect) }
+  bounds
+}
+
+// allow(deep-input): each level halves the number of places.
+fn arrange(edit entries: [Entry], depth: Size, record_at: fn(Size) -> Record) {
+  decreases depth
+
+  if depth == 0 {
+    return entries.sort_with((a, b) => is_further_west(a, b, record_at))
+  }
 
   middle = entries.size / 2
-  if rect.is_wide() {
-    sorted.select_nth(edit entries, middle, is_further_west)
+  if geometry.enclosing(entries, entry => Point { x: entry.x, y: entry.y }).is_wide() {
+    sorted.select_nth(edit entries, middle, (a, b) => is_further_west(a, b, record_at))
   } else {
-    sorted.select_nth(edit entries, middle, is_further_south)
+    sorted.select_nth(edit entries, middle, (a, b) => is_further_south(a, b, record_at))
   }
 
-  point = entries[middle].point()
-  fields = Fields(point, entries[middle].importance, rect)
-  (low, high) = rect.split(point)
-  low_peak = @add_box(edit entries[..middle], low, depth + 1)
-  high_peak = @add_box(edit entries[middle + 1..], high, depth + 1)
-  @rows[depth].push(MedianFields { fields, low_peak, high_peak })
-  max(fields.importance, max(low_peak, high_peak))
+  arrange(edit entries[..middle], depth - 1, record_at)
+  arrange(edit entries[middle..], depth - 1, record_at)
 }
 
-fn Builder.add_leaf(edit self, edit entries: [Entry], rect: Rect) -> Importance {
-  entries.sort_with(is_more_important)
-  peak = entries.first()?.importance else 0  // Only an empty tree has an empty leaf.
-  widths = LeafWidths(rect, peak)
-  for entry in entries {
-    fields = Fields(entry.point(), entry.importance, rect)
-    @leaves.put(fields.x, widths.x)
-    @leaves.put(fields.y, widths.y)
-    @leaves.put(fields.importance, widths.importance)
-  }
-
-  @leaf_starts.push(@leaves_end)
-  @leaves_end += entries.size * widths.stride()
-  peak
+// Each of these orders looks at every field, so that the input's order never decides.
+inline fn is_further_west(a: Entry, b: Entry, record_at: fn(Size) -> Record) -> Bool {
+  if a.x != b.x { return a.x < b.x }
+  if a.y != b.y { return a.y < b.y }
+  wins_tie(record_at(a.index), record_at(b.index))
 }
 
-fn pack_medians(rows: [List<MedianFields>], peak_bits: FieldWidth) -> (List<Level>, List<u8>) {
-  var levels = List<Level>(), writer = low_bits.Writer.new(), start = 0
-  for row in rows {
-    var x_bits = 0, y_bits = 0
-    for median in row {
-      (x_bits, y_bits) =
-        (max(x_bits, bits_for(median.fields.x)), max(y_bits, bits_for(median.fields.y)))
-    }
-
-    for median in row {
-      writer.put(median.fields.x, x_bits)
-      writer.put(median.fields.y, y_bits)
-      writer.put(median.fields.importance, peak_bits)
-      writer.put(median.low_peak, peak_bits)
-      writer.put(median.high_peak, peak_bits)
-    }
-
-    level = Level { start, x_bits, y_bits }
-    levels.push(level)
-    start += row.size * level.stride(peak_bits)
-  }
-
-  (levels, writer.finish())
-}
-
-// Each of these three orders looks at every field, so that the input's order never decides.
-fn is_further_west(a: Entry, b: Entry) -> Bool {
-  if a.x != b.x { a.x < b.x } else { is_more_important(a, b) }
-}
-
-fn is_further_south(a: Entry, b: Entry) -> Bool {
-  if a.y != b.y { a.y < b.y } else { is_more_important(a, b) }
-}
-
-fn is_more_important(a: Entry, b: Entry) -> Bool {
-  if a.importance != b.importance { return a.importance > b.importance }
-  (a.x, a.y, a.name) < (b.x, b.y, b.name)
+inline fn is_further_south(a: Entry, b: Entry, record_at: fn(Size) -> Record) -> Bool {
+  if a.y != b.y { return a.y < b.y }
+  if a.x != b.x { return a.x < b.x }
+  wins_tie(record_at(a.index), record_at(b.index))
 }

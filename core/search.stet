@@ -1,4 +1,4 @@
-// Finds the nearest records, by going into the nearer half of each box first.
+// Finds the nearest records, by going into the nearest of each node's boxes first.
 
 part of tree
 
@@ -34,62 +34,51 @@ pub fn Tree.nearest(self, query: Query) -> List<Found> {
   if query.count == 0 { return [] }
 
   var search = Search { query }
-  search.visit(self, @root)
+  search.visit(self, 0)
   var found = (take search.best).into_list()
-  found.sort_with((a, b) => @is_better(a, b))
+  found.sort_with(is_better)
   found
 }
 
-// `simd` is here for the processor's faster shifts and masks, and not for vectors.
-// allow(deep-input): each level halves the number of places.
-simd fn Search.visit(edit self, tree: Tree, cell: Cell) {
-  decreases tree.levels.size - cell.depth
+// Stands for the gap of a box that has been dealt with. No real one is this large.
+const done = Int.max_value()
 
-  if tree.is_leaf(cell) { return @scan(tree, cell) }
+// allow(deep-input): each level has a sixteenth of the places.
+simd fn Search.visit(edit self, tree: Tree, number: Size) {
+  from tree
 
-  tree.prefetch_below(cell)
-  median = tree.median(cell)
-  (low, high) = cell.halves(median)
-  low_gap = low.rect.squared_gap(@query.from, @query.width)
-  high_gap = high.rect.squared_gap(@query.from, @query.width)
-  if low_gap <= high_gap {
-    if @wants(low_gap, low.peak) { @visit(tree, low) }
-    if @wants(high_gap, high.peak) { @visit(tree, high) }
-  } else {
-    if @wants(high_gap, high.peak) { @visit(tree, high) }
-    if @wants(low_gap, low.peak) { @visit(tree, low) }
+  node = tree.nodes[number]
+  var gaps = [done; lane_count]
+  for lane in 0..tree.child_count(number) {
+    gaps[lane] = node.rect(lane).squared_gap(@query.from, @query.width)
   }
 
-  // The median comes last, when the cutoff is tightest. It lies in both halves, so it's no nearer
-  // than either.
-  if max(low_gap, high_gap) <= @cutoff.squared_distance { @offer(tree, median.record) }
-}
+  loop {
+    lane = gaps.find_min_by(gap => gap) else panic("there are 16 gaps")
+    gap = replace(edit gaps[lane], done)
+    if gap == done or gap > @cutoff.squared_distance { return }
+    if not @wants(gap, node.peak[lane]) { continue }
 
-// On a large table a search mostly waits for memory. The boxes below this one are next to each
-// other, so they can be fetched before it's known which of them the search will go into.
-inline fn Tree.prefetch_below(self, cell: Cell) {
-  if @levels.get(cell.depth + 2) is some(level) {
-    @medians.prefetch(level.record_start(4 * cell.index + 2, bits_for(@root.peak)) / 8)
-  }
-
-  levels_left = @levels.size - cell.depth
-  if levels_left == 3 {
-    @leaf_starts.prefetch(8 * cell.index)
-    @leaf_starts.prefetch(8 * cell.index + 7)
-  } else if levels_left == 1 {
-    start = @leaf_starts[2 * cell.index] / 8
-    for offset in 0..3 * 64 by 64 { @leaves.prefetch(start + offset) }
-    @names.prefetch_start(cell.first)
-    @names.prefetch_start(cell.first + cell.count)
+    if number < tree.first_lowest() {
+      @visit(tree, tree.first_child(number) + lane)
+    } else {
+      @scan(tree, tree.starts[number - tree.first_lowest()], lane)
+    }
   }
 }
 
-inline fn Search.scan(edit self, tree: Tree, cell: Cell) {
-  leaf = tree.leaf(cell)
-  for slot in 0..cell.count {
-    record = tree.leaf_record(leaf, slot)
-    if record.importance < @query.least_importance { break }  // The rest are no more important.
-    @offer(tree, record)
+inline fn Search.scan(edit self, tree: Tree, starts: Starts, lane: Lane) {
+  from tree
+
+  leaf = tree.leaf(starts, lane)
+  names = tree.names[starts.names[lane]..]
+  (xs, ys, importances) = (leaf.x_offsets(), leaf.y_offsets(), leaf.importances())
+  for slot in 0..leaf.count {
+    point = Point { x: leaf.west + xs[slot], y: leaf.south + ys[slot] }
+    squared_distance = geometry.squared_distance(@query.from, point, @query.width)
+    if @wants(squared_distance, importances[slot]) {
+      @keep(Found { record: leaf.record(slot, names), squared_distance })
+    }
   }
 }
 
@@ -97,17 +86,13 @@ fn Search.wants(self, squared_distance: Int, importance: Importance) -> Bool {
   importance >= @query.least_importance and @cutoff.admits(squared_distance, importance)
 }
 
-inline fn Search.offer(edit self, tree: Tree, record: Record) {
-  squared_distance = geometry.squared_distance(@query.from, record.point, @query.width)
-  if @wants(squared_distance, record.importance) { @keep(tree, Found { record, squared_distance }) }
-}
+fn Search.keep(edit self, found: Found) {
+  from found
 
-fn Search.keep(edit self, tree: Tree, found: Found) {
-  tree.names.prefetch(found.record.position)
   if @best.size < @query.count {
-    @best.push(found, (a, b) => tree.is_better(b, a))
-  } else if tree.is_better(found, @worst()) {
-    @best.replace_first(found, (a, b) => tree.is_better(b, a))
+    @best.push(found, (a, b) => is_better(b, a))
+  } else if is_better(found, @worst()) {
+    @best.replace_first(found, (a, b) => is_better(b, a))
   }
 
   if @best.size == @query.count { @cutoff = Cutoff(@worst()) }
@@ -117,7 +102,7 @@ fn Search.worst(self) -> Found {
   @best.peek() else panic("a query asks for at least one place")
 }
 
-inline fn Tree.is_better(self, a: Found, b: Found) -> Bool {
+inline fn is_better(a: Found, b: Found) -> Bool {
   // Nothing comes ahead of a nearer place, or of one that's as near and more important.
   claim if a.squared_distance != b.squared_distance {
     result == (a.squared_distance < b.squared_distance)
@@ -128,18 +113,16 @@ inline fn Tree.is_better(self, a: Found, b: Found) -> Bool {
   }
 
   if a.squared_distance != b.squared_distance { return a.squared_distance < b.squared_distance }
-  @wins_tie(a.record, b.record)
+  wins_tie(a.record, b.record)
 }
 
-fn Tree.wins_tie(self, a: Record, b: Record) -> Bool {
+fn wins_tie(a: Record, b: Record) -> Bool {
   if a.importance != b.importance { return a.importance > b.importance }
-  (@names.bytes_at(a.position), a.point.x, a.point.y)
-    < (@names.bytes_at(b.position), b.point.x, b.point.y)
+  (a.name, a.point.x, a.point.y) < (b.name, b.point.x, b.point.y)
 }
 
 // No place in a box that the cutoff turns away could have replaced the worst of those kept.
 pub proof fn skipping_loses_nothing(
-  tree: Tree,
   query: Query,
   worst: Found,
   rect: Rect,
@@ -149,7 +132,7 @@ pub proof fn skipping_loses_nothing(
   require rect.east < query.width, rect.has(record.point), record.importance <= peak
   require not Cutoff(worst).admits(rect.squared_gap(query.from, query.width), peak)
 
-  claim not tree.is_better(
+  claim not is_better(
     Found {
       record,
       squared_distance: geometry.squared_distance(query.from, record.point, query.width),

@@ -10,7 +10,8 @@ test "packing never moves a place" (sample: Sample, count: u8) {
 
 test "no place is lost at the sizes where the tree gains a level" {
   sample = Sample { chart: :largest, spread: each(:even, :lattice), ranks: :huge, seed: 1 }
-  places = sample.places(each(0, 1, 15, 16, 17, 31, 32, 33, 63, 64, 1023, 1024, 1025))
+  places =
+    sample.places(each(0, 1, 15, 16, 17, 31, 32, 33, 63, 64, 256, 257, 1023, 1024, 1025, 4097))
   expect in_order(placetable.build(sample.chart.extent, places).places()) == in_order(places)
 }
 

@@ -44,17 +44,23 @@ test "a table that the first version saved still opens" {
   expect_table_of(first_format_file("empty"), Chart.earth.extent, [])
 }
 
-test "the format, worked by hand" {
+test "both formats, worked by hand" {
   places = [Place { name: "Ås", x: 2, y: 6 }, Place { name: "Ry", x: -1, y: 5, importance: 1 }]
   table = placetable.build(Extent { west: -4, width: 8, height: 9 }, places)
 
   map: List<u8> = [7, 0, 8, 9]
-  box: List<u8> = [3, 6, 5, 6, 1]
-  names: List<u8> = [7, 2, 'R', 'y', 3, 0xc3, 0x85, 's']
-  medians_and_leaves: List<u8> = [0, 1, 0b0_1_11_1_0_00]
-  bytes = with_checksum(concat(["NPT1", map, box, names, medians_and_leaves]))
+  header: List<u8> = [3, 0, 0, 0, 5, 0, 0, 0, 2, 1, 1, 3, 2]
+  rows: List<u8> = [0b11_00, 0b1_0, 0b0_1, 0b101_010]
+  names: List<u8> = [5, 'R', 'y', 0xc3, 0x85, 's']
+  bytes = with_checksum(concat(["NPT2", map, [u8(2), 17], header, rows, names]))
   expect table.to_bytes() == bytes
   expect in_order(placetable.load(bytes).places()) == in_order(places)
+
+  box: List<u8> = [3, 6, 5, 6, 1]
+  sized_names: List<u8> = [7, 2, 'R', 'y', 3, 0xc3, 0x85, 's']
+  medians_and_leaves: List<u8> = [0, 1, 0b0_1_11_1_0_00]
+  first_bytes = with_checksum(concat(["NPT1", map, box, sized_names, medians_and_leaves]))
+  expect placetable.load(first_bytes).to_bytes() == bytes
 }
 
 test "a loaded table has the same places and answers" (sample: Sample, size: u8) {

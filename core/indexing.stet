@@ -1,0 +1,110 @@
+// Works out a tree's nodes from leaves and names that can't be trusted.
+//
+// Each box is measured from the places that are in it, so no order of the places can make a search
+// miss one. A bad order only makes it slow.
+
+part of tree
+
+// Returns none unless there are `size` places, on the largest map, and each has a whole name.
+fn Tree.index(size: Size, take leaves: List<u8>, take names: Text) -> Tree? {
+  leaf_count = 1 << depth_for(size)
+  starts = try find_starts(size, leaf_count, leaves, names.size)
+
+  var child_count = LaneCount(min(leaf_count, lane_count)), level = List<Node>()
+  for group in starts {
+    level.push(try lowest_node(group, child_count, leaves, names))
+  }
+
+  var nodes = copy level
+  while level.size > 1 {
+    child_count = min(level.size, lane_count)
+    level = level.chunks(lane_count).map(children => parent_of(children))
+    nodes = level + nodes
+  }
+
+  Tree { size, root_child_count: child_count, nodes, starts, leaves, names }
+}
+
+fn find_starts(size: Size, leaf_count: Size, leaves: [u8], names_size: Size) -> List<Starts>? {
+  var found = List<Starts>(), at: Size = 0, name_at: Size = 0, place_count = 0
+  for _ in 0..leaf_count.ceil_div(lane_count) {
+    var starts = Starts { first_leaf: at, leaf_offsets: [0; lane_count], names: [0; lane_count] }
+    for lane in 0..min(leaf_count, lane_count) {
+      leaf = try Leaf.checked(leaves[at..])
+      if leaf.names_size() > names_size - name_at { return none }
+      starts.leaf_offsets[lane] = u16(at - starts.first_leaf)
+      starts.names[lane] = name_at
+      at += leaf.size()
+      name_at += leaf.names_size()
+      place_count += leaf.count
+    }
+
+    found.push(starts)
+  }
+
+  if place_count != size or at + rows.padding != leaves.size or name_at != names_size {
+    return none
+  }
+
+  found
+}
+
+simd fn lowest_node(starts: Starts, leaf_count: LaneCount, leaves: [u8], names: [u8]) -> Node? {
+  var node = Node.empty()
+  for lane in 0..leaf_count {
+    leaf = Leaf(leaves[starts.leaf(lane)..])
+    if not has_whole_names(leaf, names[starts.names[lane]..]) { return none }
+
+    east = try geometry.X.of(Int(leaf.west) + rows.greatest(leaf.x_offsets(), leaf.count))
+    north = try geometry.Y.of(Int(leaf.south) + rows.greatest(leaf.y_offsets(), leaf.count))
+    rect = Rect { west: leaf.west, east, south: leaf.south, north }
+    node.set(lane, rect, rows.greatest(leaf.importances(), leaf.count))
+  }
+
+  node
+}
+
+// Whether the names' ends are in order, and none is in the middle of a character.
+inline fn has_whole_names(leaf: Leaf, names: [u8]) -> Bool {
+  var previous = 0
+  for slot in 0..leaf.count {
+    end = leaf.name_end(slot)
+    if end < previous or names.get(end) is some(0x80..=0xbf) { return false }
+    previous = end
+  }
+
+  true
+}
+
+simd fn parent_of(children: [Node]) -> Node {
+  var node = Node.empty()
+  for lane, child in children {
+    (rect, peak) = child.cover(lane_count)
+    node.set(lane, rect, peak)
+  }
+
+  node
+}
+
+inline fn Node.empty() -> Node {
+  zeros = [u32(0); lane_count]
+  Node { west: zeros, east: zeros, south: zeros, north: zeros, peak: zeros }
+}
+
+inline fn Node.set(edit self, lane: Lane, rect: Rect, peak: Importance) {
+  (@west[lane], @east[lane]) = (u32(rect.west), u32(rect.east))
+  (@south[lane], @north[lane]) = (u32(rect.south), u32(rect.north))
+  @peak[lane] = peak
+}
+
+// Returns the box around the first `count` children, and its peak.
+inline fn Node.cover(self, count: LaneCount) -> (Rect, Importance) {
+  rect = Rect {
+    west: rows.least(rows.of(lane => if lane < count { @west[lane] } else { @west[0] })),
+    east: rows.greatest(@east, count),
+    south: rows.least(rows.of(lane => if lane < count { @south[lane] } else { @south[0] })),
+    north: rows.greatest(@north, count),
+  }
+
+  (rect, rows.greatest(@peak, count))
+}
