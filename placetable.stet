@@ -83,7 +83,7 @@ pub fn PlaceTable.nearest(
 
   least_importance = if above is some(level) { level + 1 } else { 0 }
   query = Query { from, width: @extent.width, count, least_importance }
-  @tree.nearest(query).map(found => {
+  @tree.nearest(query, found => {
     Neighbor { place: @place(found.record), squared_distance: found.squared_distance }
   })
 }

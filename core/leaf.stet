@@ -86,6 +86,7 @@ pub inline fn Leaf.checked(bytes: [u8]) -> Leaf? {
 
   leaf = Leaf(bytes)
   if leaf.size() + rows.padding > bytes.size { return none }
+  if leaf.end_width != leaf.names_size().bit_width() { return none }  // `name_ends` relies on this.
   leaf
 }
 
@@ -120,6 +121,9 @@ pub inline fn Leaf.y_offsets(self) -> Row { rows.unpack(@bytes, @y_start(), @wid
 pub inline fn Leaf.importances(self) -> Row {
   rows.unpack(@bytes, @importance_start(), @widths.importance)
 }
+
+// Only for a leaf whose names take less than 4 GB.
+pub inline fn Leaf.name_ends(self) -> Row { rows.unpack(@bytes, @ends_start(), @end_width) }
 
 pub inline fn Leaf.name_end(self, slot: Lane) -> Int {
   rows.field(@bytes, @ends_start(), @end_width, slot)

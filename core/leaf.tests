@@ -28,6 +28,7 @@ fn expect_round_trip(records: [Record]) {
     expect leaf.record(slot, names) == record
     expect leaf.west + leaf.x_offsets()[slot] == record.point.x
     expect leaf.south + leaf.y_offsets()[slot] == record.point.y
+    expect leaf.name_ends()[slot] == leaf.name_end(slot)
     expect leaf.importances()[slot] == record.importance
   }
 }
@@ -46,7 +47,7 @@ test "fields of every width come back, and so do long names" {
 test "a leaf is refused if it's cut short, or its header is out of range" {
   bytes = padded(packed([record_at(1, 2, 3, "Aa"), record_at(4, 5, 6, "Zug")]).0)
   for size in 0..bytes.size { expect Leaf.checked(bytes[..size]) is none }
-  for (at, value) in [(8, 33), (9, 33), (10, 33), (11, 57), (12, 17)] {
+  for (at, value) in [(8, 33), (9, 33), (10, 33), (11, 4), (11, 57), (12, 17)] {
     var forged = concat([bytes, List.filled(500, u8(0))])
     forged[at] = u8(value)
     expect Leaf.checked(forged) is none

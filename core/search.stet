@@ -29,8 +29,16 @@ type Search {
   cutoff: Cutoff = Cutoff { squared_distance: Int.max_value(), importance: 0 },
 }
 
-// Returns the best first. The tree has to lie within the query's width.
-pub fn Tree.nearest(self, query: Query) -> List<Found> {
+// Returns `make` of each place, the best first. The tree has to lie within the query's width.
+pub inline fn Tree.nearest<T: Owned>(self, query: Query, make: fn(Found) -> T) -> List<T> {
+  if @has_short_names() and query.count == 1 {
+    if @quick_one(query, make) is some(answer) { return answer }
+  }
+
+  @exact_search(query).map(make)
+}
+
+fn Tree.exact_search(self, query: Query) -> List<Found> {
   if query.count == 0 { return [] }
 
   var search = Search { query }

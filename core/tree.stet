@@ -9,10 +9,11 @@
 // The root has whatever levels are left over. Nodes are numbered level by level from the root, and
 // a box's peak is the highest importance in it.
 
-part builder, indexing, search
+part builder, indexing, quick, search
 
 import cursor { Cursor }
 import leb128
+import masks
 import sorted
 import ./geometry { Height, Point, Rect, Width }
 import ./leaf { Importance, Leaf, Record }

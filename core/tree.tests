@@ -1,3 +1,5 @@
+import random
+
 fn record_at(x: geometry.X, y: geometry.Y, importance: Importance = 0) -> Record {
   Record { point: Point { x, y }, importance, name: "" }
 }
@@ -44,8 +46,52 @@ test "a search skips boxes that are too far away, or hold nothing important enou
   tree.leaves.grow_by(rows.padding, 0xff)
 
   nearby = Query { from: Point { x: 2, y: 9 }, width: 5000, count: 3, least_importance: 0 }
-  expect tree.nearest(nearby).map(found => found.record.point.x) == [2, 3, 1]
+  expect tree.nearest(nearby, found => found.record.point.x) == [2, 3, 1]
 
   important = Query { ..nearby, from: Point { x: 900, y: 0 }, least_importance: 1 }
-  expect tree.nearest(important).map(found => found.record.point.x) == [3]
+  expect tree.nearest(important, found => found.record.point.x) == [3]
+  expect tree.quick_one(Query { ..important, count: 1 }, found => found.record.point.x) == some([3])
+}
+
+// The quick search's reasoning rests on this.
+test "a key that's over `slack` above another is for a greater distance" (
+  across: u32,
+  up: u32,
+  nudges: (i8, i8),
+  lanes: (Lane, Lane),
+) {
+  for shift in 1..32 {
+    (x, y) = (Int(across >> shift), Int(up >> shift))
+    (other_x, other_y) = ((x + nudges.0).clamp(0, 1 << 31), (y + nudges.1).clamp(0, (1 << 31) - 1))
+    key = key_of(u32(x), u32(y), lanes.0) | 16
+    if key >= key_of(u32(other_x), u32(other_y), lanes.1) + slack {
+      expect x * x + y * y > other_x * other_x + other_y * other_y
+    }
+  }
+}
+
+expect key_of(1 << 31, (1 << 31) - 1, 15) + slack < beyond
+
+test "the quick search is nearly always sure, and then agrees with the exact one" {
+  set_time_limit(120s)
+  var rng = random.new(1)
+  width = each(100_000, geometry.max_width)
+  records = List.filled_by(each(0, 1, 16, 200, 5000), _ => {
+    record_at(rng.below(width), rng.below(width / 2), u32(rng.below(100)))
+  })
+
+  tree = Tree(records.size, i => records[i])
+  var sure_count = 0
+  for i in 0..100 {
+    from = Point { x: rng.below(width), y: rng.below(width / 2) }
+    query = Query { from, width, count: 1, least_importance: u32(i % 2 * i) }
+    quick = tree.quick_one(query, found => (found.record.point, found.squared_distance))
+    if quick is some(answer) {
+      sure_count += 1
+      expect answer
+        == tree.exact_search(query).map(found => (found.record.point, found.squared_distance))
+    }
+  }
+
+  expect sure_count >= 95
 }

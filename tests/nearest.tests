@@ -105,3 +105,20 @@ test "answers match measuring every place, in a deeper tree of each kind" {
 
   expect_exact_answers(sample, 600)
 }
+
+// An F32 can't tell these distances apart, or has them in the wrong order.
+test "a place that's nearer by a hair comes first" {
+  map = Chart.largest.extent
+  radius = each(1 << 12, 1 << 20, (1 << 30) - 1)
+  (x, y) = (map.west + each(0, 1 << 31), map.south + (1 << 30))
+  places = List.filled_by(each(2, 16, 40, 300), i => {
+    up = i * 7919 % (radius / 100)
+    across = (radius * radius - up * up).isqrt() * (if i % 2 == 0 { 1 } else { -1 })
+    place("Rim", map.west + (x - map.west + across).floor_mod(map.width), y + up)
+  })
+
+  table = placetable.build(map, places)
+  for count in [1, 2, 5, 15, 16] {
+    expect table.nearest(x, y, count) == measure_all(map, places, x, y, count, none)
+  }
+}

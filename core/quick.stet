@@ -1,0 +1,217 @@
+// Answers most queries without leaving the vector registers, or else says that it isn't sure.
+//
+// It ranks boxes and places by a key, which is the bits of their squared distance as an F32, with
+// the lowest five replaced by a lane's number. Rounding moves a key by at most 5, and the lane by
+// at most 31. So if one key is over `slack` more than another, its exact distance is greater too.
+// If two places that matter are any closer than that, the exact search has to rank them.
+
+part of tree
+
+const slack: u32 = 64
+const lane_bits: u32 = 31
+
+// For a lane that's empty, isn't important enough, or has been dealt with.
+const no_key = u32.max_value()
+
+// Far above every distance's key, and far below `no_key`.
+const beyond: u32 = 0x7000_0000
+
+// A tree of 2^56 places has this many levels of nodes above the lowest.
+const max_upper_levels = 12
+
+// A query, in the lanes' type. Differences of x wrap, so the widest map's width can be 0.
+type Probe { x: u32, y: u32, width: u32, least_importance: Importance }
+
+inline fn Probe.new(query: Query) -> Probe {
+  Probe {
+    x: u32(query.from.x),
+    y: u32(query.from.y),
+    width: u32.wrap(query.width),
+    least_importance: query.least_importance,
+  }
+}
+
+// Either distance may be negated. One of 2^31 is read as -2^31, which has the same square.
+inline fn key_of(across: u32, up: u32, lane: Lane) -> u32 {
+  (x, y) = (F32(i32.wrap(across)), F32(i32.wrap(up)))
+  ((x * x + y * y).bits() & ~lane_bits) | u32(lane)
+}
+
+inline fn lane_of(key: u32) -> Lane { Int(key & 15) }
+
+inline fn without(keys: Row, key: u32) -> Row {
+  rows.of(lane => if u32(lane) == key & 15 { no_key } else { keys[lane] })
+}
+
+// Returns the keys of the gaps to a node's children, and the least of them.
+inline fn Probe.gaps(self, node: Node, count: LaneCount) -> (Row, u32) {
+  direct = rows.of(lane => max(node.west[lane], @x) -% min(node.east[lane], @x))
+  around = rows.of(lane => @width -% (node.east[lane] -% node.west[lane]) -% direct[lane])
+  up = rows.of(lane => max(node.south[lane], @y) -% min(node.north[lane], @y))
+
+  // The peaks are a cache line of their own, which most queries needn't wait for.
+  var left_out = rows.of(lane => if u32(lane) < u32(count) { 0 } else { no_key })
+  if @least_importance > 0 {
+    left_out =
+      rows.of(lane => if node.peak[lane] < @least_importance { no_key } else { left_out[lane] })
+  }
+
+  keys = rows.of(lane => key_of(min(direct[lane], around[lane]), up[lane], lane) | left_out[lane])
+
+  // A box that has the point is known much sooner than the least key is, and there usually is one.
+  inside = masks.bitmask_x16(lane => direct[lane] | up[lane] | left_out[lane] == 0)
+  if inside != 0 { return (keys, u32(inside.trailing_zeros())) }
+  (keys, rows.least(keys))
+}
+
+// Unpacked places. A name is a range of the tree's names.
+type Places { x: Row, y: Row, importance: Row, name_start: Row, name_end: Row }
+
+const no_places = Places {
+  x: [0; lane_count],
+  y: [0; lane_count],
+  importance: [0; lane_count],
+  name_start: [0; lane_count],
+  name_end: [0; lane_count],
+}
+
+// Whether a lane can say where any name is.
+inline fn Tree.has_short_names(self) -> Bool { @names.size <= u32.max_value() }
+
+inline fn Places.new(leaf: Leaf, names_start: u32) -> Places {
+  (xs, ys, ends) = (leaf.x_offsets(), leaf.y_offsets(), leaf.name_ends())
+  Places {
+    x: rows.of(lane => leaf.west +% xs[lane]),
+    y: rows.of(lane => leaf.south +% ys[lane]),
+    importance: leaf.importances(),
+    name_start: rows.of(lane => names_start +% (if lane == 0 { 0 } else { ends[(lane - 1) & 15] })),
+    name_end: rows.of(lane => names_start +% ends[lane]),
+  }
+}
+
+// Makes each of the five rows from the same row of `a` and of `b`.
+inline fn Places.combined(a: Places, b: Places, combine: fn(Row, Row) -> Row) -> Places {
+  Places {
+    x: combine(a.x, b.x),
+    y: combine(a.y, b.y),
+    importance: combine(a.importance, b.importance),
+    name_start: combine(a.name_start, b.name_start),
+    name_end: combine(a.name_end, b.name_end),
+  }
+}
+
+inline fn Probe.keys(self, places: Places, count: LaneCount) -> Row {
+  rows.of(lane => {
+    direct = max(places.x[lane], @x) -% min(places.x[lane], @x)
+    key = key_of(min(direct, @width -% direct), places.y[lane] -% @y, lane)
+    if u32(lane) < u32(count) and places.importance[lane] >= @least_importance {
+      key
+    } else {
+      no_key
+    }
+  })
+}
+
+inline fn Tree.found(self, query: Query, places: Places, lane: Lane) -> Found {
+  from self
+
+  point = Point { x: places.x[lane], y: places.y[lane] }
+  name = @names[places.name_start[lane]..places.name_end[lane]]
+  Found {
+    record: Record { point, importance: places.importance[lane], name },
+    squared_distance: geometry.squared_distance(query.from, point, query.width),
+  }
+}
+
+// Calls `visit` with each leaf's places and their keys, the nearest leaf first. It returns a bound,
+// and from then on only boxes with a lower key are gone into.
+inline fn Tree.walk(self, probe: Probe, visit: fn(Places, Row) -> u32) {
+  // For each node on the way down, the keys of the children that are left, and its first child.
+  var waiting = [[no_key; lane_count]; max_upper_levels], first_children = [0; max_upper_levels]
+  var depth = 0, number: Size = 0, bound = beyond
+  loop {
+    if number >= @first_lowest() {
+      bound = @walk_leaves(number, probe, bound, visit)
+    } else {
+      (keys, nearest) = probe.gaps(@nodes[number], @child_count(number))
+      if nearest < bound {
+        waiting[depth] = without(keys, nearest)
+        first_children[depth] = @first_child(number)
+        number = @first_child(number) + lane_of(nearest)
+        depth += 1
+        continue
+      }
+    }
+
+    while depth > 0 and masks.bitmask_x16(lane => waiting[depth - 1][lane] < bound) == 0 {
+      depth -= 1
+    }
+
+    if depth == 0 { return }
+
+    next = rows.least(waiting[depth - 1])
+    waiting[depth - 1] = without(waiting[depth - 1], next)
+    number = first_children[depth - 1] + lane_of(next)
+  }
+}
+
+// Does the same for the leaves of one node, and returns the last bound.
+inline fn Tree.walk_leaves(
+  self,
+  number: Size,
+  probe: Probe,
+  first_bound: u32,
+  visit: fn(Places, Row) -> u32,
+) -> u32 {
+  @starts.prefetch(number - @first_lowest())
+  starts = @starts[number - @first_lowest()]
+  (gaps, first) = probe.gaps(@nodes[number], @child_count(number))
+
+  var keys = copy gaps, nearest = first, bound = first_bound
+  while nearest < bound {
+    // On a large table all of these come from main memory, so they're asked for together.
+    lane = lane_of(nearest)
+    @prefetch_leaf(starts, lane)
+    @prefetch_names(starts, lane)
+    keys = without(keys, nearest)
+    nearest = rows.least(keys)
+    @prefetch_leaf(starts, lane_of(nearest))
+
+    leaf = @leaf(starts, lane)
+    places = Places(leaf, u32(starts.names[lane]))
+    bound = visit(places, probe.keys(places, leaf.count))
+  }
+
+  bound
+}
+
+inline fn Tree.prefetch_leaf(self, starts: Starts, lane: Lane) {
+  for line in 0..3 { @leaves.prefetch(starts.leaf(lane) + 64 * line) }
+}
+
+inline fn Tree.prefetch_names(self, starts: Starts, lane: Lane) {
+  for line in 0..4 { @names.bytes.prefetch(starts.names[lane] + 64 * line) }
+}
+
+// Returns `make` of the nearest place, if there is one. It returns none if it isn't sure.
+simd fn Tree.quick_one<T>(self, query: Query, make: fn(Found) -> T) -> List<T>? {
+  var best = beyond, kept = no_places, is_sure = true
+  @walk(Probe(query), (places, keys) => {
+    least = rows.least(keys)
+    is_better = least < best
+    chosen = [u32(is_better); lane_count]
+    kept = Places.combined(places, kept, (a, b) => {
+      rows.of(lane => if chosen[lane] != 0 { a[lane] } else { b[lane] })
+    })
+
+    // Only the best itself may be close to the best.
+    previous = replace(edit best, min(best, least))
+    close = masks.bitmask_x16(lane => keys[lane] <= best +% slack).count_ones()
+    is_sure = close + Int(previous <= best +% slack) == 1
+    if is_sure { best +% slack } else { 0 }
+  })
+
+  if not is_sure { return none }
+  if best == beyond { return List<T>() }
+  some([make(@found(query, kept, lane_of(best)))])
+}
