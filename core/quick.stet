@@ -19,6 +19,20 @@ const beyond: u32 = 0x7000_0000
 // A tree of 2^56 places has this many levels of nodes above the lowest.
 const max_upper_levels = 12
 
+// One more lane than this is needed, to be sure that the next place isn't close.
+const max_quick_count = lane_count - 1
+
+// Returns `make` of each place, the best first, or none if it isn't sure.
+inline fn Tree.quick_search<T>(self, query: Query, make: fn(Found) -> T) -> List<T>? {
+  if @names.size > u32.max_value() { return none }  // A lane couldn't say where a name is.
+
+  match query.count {
+    1 => @quick_one(query, make)
+    count if 1 < count <= max_quick_count => @quick_few(query, make)
+    else => none
+  }
+}
+
 // A query, in the lanes' type. Differences of x wrap, so the widest map's width can be 0.
 type Probe { x: u32, y: u32, width: u32, least_importance: Importance }
 
@@ -74,9 +88,6 @@ const no_places = Places {
   name_start: [0; lane_count],
   name_end: [0; lane_count],
 }
-
-// Whether a lane can say where any name is.
-inline fn Tree.has_short_names(self) -> Bool { @names.size <= u32.max_value() }
 
 inline fn Places.new(leaf: Leaf, names_start: u32) -> Places {
   (xs, ys, ends) = (leaf.x_offsets(), leaf.y_offsets(), leaf.name_ends())
@@ -193,7 +204,6 @@ inline fn Tree.prefetch_names(self, starts: Starts, lane: Lane) {
   for line in 0..4 { @names.bytes.prefetch(starts.names[lane] + 64 * line) }
 }
 
-// Returns `make` of the nearest place, if there is one. It returns none if it isn't sure.
 simd fn Tree.quick_one<T>(self, query: Query, make: fn(Found) -> T) -> List<T>? {
   var best = beyond, kept = no_places, is_sure = true
   @walk(Probe(query), (places, keys) => {
@@ -214,4 +224,31 @@ simd fn Tree.quick_one<T>(self, query: Query, make: fn(Found) -> T) -> List<T>? 
   if not is_sure { return none }
   if best == beyond { return List<T>() }
   some([make(@found(query, kept, lane_of(best)))])
+}
+
+// Marks the key of a place that's already kept, and not in the leaf being read.
+const kept_bit: u32 = 16
+
+// Keeps the nearest places so far in order, in one row.
+simd fn Tree.quick_few<T>(self, query: Query, make: fn(Found) -> T) -> List<T>? {
+  require 1 <= query.count <= max_quick_count
+
+  var best = [no_key; lane_count], kept = no_places, is_sure = true
+  @walk(Probe(query), (places, keys) => {
+    merged = rows.least_of_both(best, rows.sorted(keys))
+    kept = Places.combined(places, kept, (fresh, earlier) => rows.of(lane => {
+      source = lane_of(merged[lane])
+      if merged[lane] & kept_bit != 0 { earlier[source] } else { fresh[source] }
+    }))
+
+    best = rows.of(lane => (merged[lane] & ~lane_bits) | kept_bit | u32(lane))
+    next = rows.of(lane => merged[(lane + 1) & 15])
+    close = masks.bitmask_x16(lane => (next[lane] < beyond) & (next[lane] -% merged[lane] <= slack))
+    is_sure = close.trailing_zeros() >= query.count
+    if is_sure { min(merged[query.count - 1], beyond) + slack } else { 0 }
+  })
+
+  if not is_sure { return none }
+  count = min(query.count, masks.bitmask_x16(lane => best[lane] < beyond).count_ones())
+  List.filled_by(count, lane => make(@found(query, kept, lane)))
 }

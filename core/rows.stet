@@ -39,6 +39,33 @@ pub inline fn greatest(row: Row, count: LaneCount) -> u32 {
   found
 }
 
+// A bitonic sorting network, which has no branches.
+pub inline fn sorted(row: Row) -> Row {
+  twos = exchange(row, 1, 1)
+  fours = exchange(exchange(twos, 3, 2), 1, 1)
+  eights = sort_fours(exchange(fours, 7, 4))
+  sort_fours(exchange(exchange(eights, 15, 8), 4, 4))
+}
+
+// Returns the least 16 of two sorted rows' numbers, sorted.
+pub inline fn least_of_both(a: Row, b: Row) -> Row {
+  bitonic = of(lane => min(a[lane], b[15 - lane]))
+  sort_fours(exchange(exchange(bitonic, 8, 8), 4, 4))
+}
+
+// Each run of four lanes has to be bitonic.
+inline fn sort_fours(row: Row) -> Row { exchange(exchange(row, 2, 2), 1, 1) }
+
+// Compares each lane with lane `lane ^ flip`. The one whose number has `upper` gets the greater.
+inline fn exchange(row: Row, flip: Lane, upper: Lane) -> Row {
+  other = of(lane => row[(lane ^ flip) & 15])
+  of(lane => if lane & upper == 0 {
+    min(row[lane], other[lane])
+  } else {
+    max(row[lane], other[lane])
+  })
+}
+
 pub inline fn packed_size(count: Size, width: FieldWidth) -> Int { (count * width + 7) >> 3 }
 
 // Appends `count` fields. There can be more of them than a row has lanes.

@@ -28,3 +28,17 @@ test "the least and the greatest lane" (row: Row, count: LaneCount) {
   expect least(row) == row.min()
   expect greatest(row, count) == (row[..count].max() else 0)
 }
+
+test "sorting and merging match a list's sort" (a: Row, b: Row) {
+  expect sorted(a)[..] == a[..].sorted()
+  expect least_of_both(sorted(a), sorted(b))[..] == (a.list() + b.list()).sorted()[..lane_count]
+}
+
+// A network that sorts every row of zeros and ones sorts every row.
+test "every row of zeros and ones is sorted" {
+  set_time_limit(120s)
+  for bits in 0..1 << lane_count {
+    zeros = lane_count - bits.count_ones()
+    expect sorted(of(lane => u32((bits >> lane) & 1))) == of(lane => u32(lane >= zeros))
+  }
+}

@@ -31,11 +31,7 @@ type Search {
 
 // Returns `make` of each place, the best first. The tree has to lie within the query's width.
 pub inline fn Tree.nearest<T: Owned>(self, query: Query, make: fn(Found) -> T) -> List<T> {
-  if @has_short_names() and query.count == 1 {
-    if @quick_one(query, make) is some(answer) { return answer }
-  }
-
-  @exact_search(query).map(make)
+  @quick_search(query, make) else @exact_search(query).map(make)
 }
 
 fn Tree.exact_search(self, query: Query) -> List<Found> {

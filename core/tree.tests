@@ -4,6 +4,8 @@ fn record_at(x: geometry.X, y: geometry.Y, importance: Importance = 0) -> Record
   Record { point: Point { x, y }, importance, name: "" }
 }
 
+fn x_of(found: Found) -> Int { found.record.point.x }
+
 fn square_grid(side: Size, step: Size) -> Tree {
   Tree(side * side, i => record_at(i % side * step, i / side * step))
 }
@@ -46,11 +48,15 @@ test "a search skips boxes that are too far away, or hold nothing important enou
   tree.leaves.grow_by(rows.padding, 0xff)
 
   nearby = Query { from: Point { x: 2, y: 9 }, width: 5000, count: 3, least_importance: 0 }
-  expect tree.nearest(nearby, found => found.record.point.x) == [2, 3, 1]
+  expect tree.exact_search(nearby).map(x_of) == [2, 3, 1]
 
-  important = Query { ..nearby, from: Point { x: 900, y: 0 }, least_importance: 1 }
-  expect tree.nearest(important, found => found.record.point.x) == [3]
-  expect tree.quick_one(Query { ..important, count: 1 }, found => found.record.point.x) == some([3])
+  // Unlike the last, this has no tie.
+  from_corner = Query { ..nearby, from: Point { x: 0, y: 0 }, count: each(1, 3) }
+  expect tree.quick_search(from_corner, x_of) == some(List.filled_by(from_corner.count, x => x))
+
+  important = Query { ..from_corner, from: Point { x: 900, y: 0 }, least_importance: 1 }
+  expect tree.exact_search(important).map(x_of) == [3]
+  expect tree.quick_search(important, x_of) == some([3])
 }
 
 // The quick search's reasoning rests on this.
@@ -84,8 +90,14 @@ test "the quick search is nearly always sure, and then agrees with the exact one
   var sure_count = 0
   for i in 0..100 {
     from = Point { x: rng.below(width), y: rng.below(width / 2) }
-    query = Query { from, width, count: 1, least_importance: u32(i % 2 * i) }
-    quick = tree.quick_one(query, found => (found.record.point, found.squared_distance))
+    query = Query {
+      from,
+      width,
+      count: 1 + i % 3 * i % max_quick_count,
+      least_importance: u32(i % 2 * i),
+    }
+
+    quick = tree.quick_search(query, found => (found.record.point, found.squared_distance))
     if quick is some(answer) {
       sure_count += 1
       expect answer
