@@ -8,6 +8,7 @@ import leb128
 import ./core/first_format
 import ./core/geometry { Point }
 import ./core/leaf { Record }
+import ./core/tiers { Tiers }
 import ./core/tree { Query, Tree }
 
 // A map can be up to 2^32 wide and 2^31 high.
@@ -45,7 +46,7 @@ pub LoadError is Shown {
   }
 }
 
-pub type PlaceTable { pub readonly extent: Extent, tree: Tree }
+pub type PlaceTable { pub readonly extent: Extent, tiers: Tiers }
 
 // Fails if a place is off the map. Wrapping it would change the x that comes back.
 pub fn build(extent: Extent, places: [Place]) -> PlaceTable fails OffMap {
@@ -58,13 +59,14 @@ pub fn build(extent: Extent, places: [Place]) -> PlaceTable fails OffMap {
     if extent.point_at(place.x, place.y) is none { fail OffMap { x: place.x, y: place.y } }
   }
 
-  PlaceTable { extent, tree: Tree(places.size, index => extent.record_of(places[index])) }
+  whole = Tree(places.size, index => extent.record_of(places[index]))
+  PlaceTable { extent, tiers: Tiers(whole) }
 }
 
-pub fn PlaceTable.size(self) -> Size { @tree.size }
+pub fn PlaceTable.size(self) -> Size { @tiers.whole.size }
 
 // Returns every place, in the table's own order.
-pub fn PlaceTable.places(self) -> List<Place> { @tree.map(record => @place(record)) }
+pub fn PlaceTable.places(self) -> List<Place> { @tiers.whole.map(record => @place(record)) }
 
 // Returns the `count` places nearest to (x, y), or as many as there are, and the nearest first.
 // Ties go to the more important place, and then by name. With `above`, only places whose importance
@@ -83,7 +85,7 @@ pub fn PlaceTable.nearest(
 
   least_importance = if above is some(level) { level + 1 } else { 0 }
   query = Query { from, width: @extent.width, count, least_importance }
-  @tree.nearest(query, found => {
+  @tiers.tree_for(least_importance).nearest(query, found => {
     Neighbor { place: @place(found.record), squared_distance: found.squared_distance }
   })
 }
@@ -95,14 +97,14 @@ const first_signature = "NPT1"
 // Returns the table as bytes for `load`. The same places give the same bytes, in any order.
 //
 // They're the signature, the map's west and south as zigzag varints, its width and height as
-// varints, the tree (see core/tree.stet), and a little-endian CRC-32 of all that.
+// varints, the trees (see core/tiers.stet), and a little-endian CRC-32 of all that.
 pub fn PlaceTable.to_bytes(self) -> List<u8> {
   var out = copy signature.bytes
   leb128.put_zigzag(edit out, @extent.west)
   leb128.put_zigzag(edit out, @extent.south)
   leb128.put(edit out, u64(@extent.width))
   leb128.put(edit out, u64(@extent.height))
-  @tree.write(edit out)
+  @tiers.write(edit out)
   out.put_le32(crc.crc32(0, out))
   out
 }
@@ -129,15 +131,15 @@ fn read_table(bytes: [u8], is_first_format: Bool) -> PlaceTable? {
   height = try Height.of(input.varint_size())
   if west > Int.max_value() - width or south > Int.max_value() - height { return none }
 
-  tree = if is_first_format {
+  trees = if is_first_format {
     records = try first_format.read(edit input, width, height)
-    Tree(records.size, index => records[index])
+    Tiers(Tree(records.size, index => records[index]))
   } else {
-    try Tree.read(edit input, width, height)
+    try Tiers.read(edit input, width, height)
   }
 
   if not input.is_at_end() { return none }
-  PlaceTable { extent: Extent { west, south, width, height }, tree }
+  PlaceTable { extent: Extent { west, south, width, height }, tiers: trees }
 }
 
 fn PlaceTable.place(self, record: Record) -> Place {

@@ -3,26 +3,32 @@
 part of tree
 
 // Stands for a place while they're put in order. It's kept small, since it's moved at every level.
-type Entry { x: u32, y: u32, index: Size }
+pub type Entry { x: u32, y: u32, pub readonly index: Size }
 
 // `record_at` gives each of the places. The same places give the same tree, in any order.
 pub fn Tree.new(size: Size, record_at: fn(Size) -> Record) -> Tree {
+  entries = arrangement(size, record_at)
+  Tree.packed(size, at => record_at(entries[at].index))
+}
+
+// Returns the places' indexes, in the tree's order.
+pub fn arrangement(size: Size, record_at: fn(Size) -> Record) -> List<Entry> {
   var entries = List.filled_by(size, index => {
     point = record_at(index).point
     Entry { x: u32(point.x), y: u32(point.y), index }
   })
 
-  depth = depth_for(size)
-  arrange(edit entries, depth, record_at)
+  arrange(edit entries, depth_for(size), record_at)
+  entries
+}
 
+// Makes a tree of places that are already in order.
+pub fn Tree.packed(size: Size, record_at: fn(Size) -> Record) -> Tree {
   var leaves = List<u8>(), names = "", records = List<Record>()
-  bounds = halving_bounds(size, depth)
+  bounds = halving_bounds(size, depth_for(size))
   for number in 1..bounds.size {
     records.clear()
-    for entry in entries[bounds[number - 1]..bounds[number]] {
-      records.push(record_at(entry.index))
-    }
-
+    for at in bounds[number - 1]..bounds[number] { records.push(record_at(at)) }
     leaf.put(edit leaves, edit names, records)
   }
 

@@ -69,19 +69,50 @@ inline fn Tree.leaf(self, starts: Starts, lane: Lane) -> Leaf {
   Leaf(@leaves[starts.leaf(lane)..])
 }
 
+pub fn Tree.leaf_count(self) -> Size { @starts.size * @child_count(@first_lowest()) }
+
+inline fn Tree.numbered_leaf(self, number: Size) -> Leaf {
+  @leaf(@starts[number / lane_count], number % lane_count)
+}
+
+// A place's position is 16 times its leaf's number, plus its slot in the leaf.
+pub inline fn Tree.record(self, position: Size) -> Record {
+  number = position / lane_count
+  names = @names[@starts[number / lane_count].names[number % lane_count]..]
+  @numbered_leaf(number).record(position % lane_count, names)
+}
+
 // Returns `make` of every place, in the tree's order.
 pub fn Tree.map<T>(self, make: fn(Record) -> T) -> List<T> {
   var made = List<T>()
   made.reserve(@size)
-  for index, starts in @starts {
-    for lane in 0..@child_count(@first_lowest() + index) {
-      leaf = @leaf(starts, lane)
-      names = @names[starts.names[lane]..]
-      for slot in 0..leaf.count { made.push(make(leaf.record(slot, names))) }
+  for number in 0..@leaf_count() {
+    for slot in 0..@numbered_leaf(number).count {
+      made.push(make(@record(lane_count * number + slot)))
     }
   }
 
   made
+}
+
+pub simd fn Tree.importances(self) -> List<Importance> {
+  var found = List<Importance>()
+  found.reserve(@size)
+  for number in 0..@leaf_count() {
+    leaf = @numbered_leaf(number)
+    found.extend(leaf.importances()[..leaf.count])
+  }
+
+  found
+}
+
+// For each leaf, returns a mask of the slots whose places have this importance or more.
+pub simd fn Tree.slots_at_least(self, least: Importance) -> List<u16> {
+  List.filled_by(@leaf_count(), number => {
+    leaf = @numbered_leaf(number)
+    importances = leaf.importances()
+    masks.bitmask_x16(slot => (u32(slot) < u32(leaf.count)) & (importances[slot] >= least))
+  })
 }
 
 // Appends the number of places as a varint, and then the leaves and the names, each after its

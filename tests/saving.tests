@@ -52,7 +52,9 @@ test "both formats, worked by hand" {
   header: List<u8> = [3, 0, 0, 0, 5, 0, 0, 0, 2, 1, 1, 3, 2]
   rows: List<u8> = [0b11_00, 0b1_0, 0b0_1, 0b101_010]
   names: List<u8> = [5, 'R', 'y', 0xc3, 0x85, 's']
-  bytes = with_checksum(concat(["NPT2", map, [u8(2), 17], header, rows, names]))
+
+  // No tiers follow the names.
+  bytes = with_checksum(concat(["NPT2", map, [u8(2), 17], header, rows, names, [u8(0)]]))
   expect table.to_bytes() == bytes
   expect in_order(placetable.load(bytes).places()) == in_order(places)
 
@@ -143,3 +145,24 @@ test "a table with several bytes forged is refused, or still answers exactly" (
 }
 
 expect "{placetable.LoadError.wrong_checksum}" == "the place table is damaged or incomplete"
+
+test "a loaded table gives exact answers above every importance" {
+  set_time_limit(120s)
+  sample = Sample {
+    chart: :earth,
+    spread: each(:even, :lattice),
+    ranks: each(:rare, :huge),
+    seed: 5,
+  }
+
+  map = sample.chart.extent
+  places = sample.places(1100)
+  table = placetable.load(placetable.build(map, places).to_bytes())
+  var rng = random.new(1)
+  for importance in Set.of(places.map(place => place.importance)) {
+    (x, y) = sample.point(edit rng)
+    for above in [importance, importance.saturating_sub(1)] {
+      expect table.nearest(x, y, 3, above) == measure_all(map, places, x, y, 3, above)
+    }
+  }
+}
