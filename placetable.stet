@@ -9,7 +9,7 @@ import ./core/first_format
 import ./core/geometry { Point }
 import ./core/leaf { Record }
 import ./core/tiers { Tiers }
-import ./core/tree { Query, Tree }
+import ./core/tree { Query }
 
 // A map can be up to 2^32 wide and 2^31 high.
 pub type Width = geometry.Width
@@ -59,14 +59,19 @@ pub fn build(extent: Extent, places: [Place]) -> PlaceTable fails OffMap {
     if extent.point_at(place.x, place.y) is none { fail OffMap { x: place.x, y: place.y } }
   }
 
-  whole = Tree(places.size, index => extent.record_of(places[index]))
-  PlaceTable { extent, tiers: Tiers(whole) }
+  PlaceTable { extent, tiers: Tiers(places.size, index => extent.record_of(places[index])) }
 }
 
-pub fn PlaceTable.size(self) -> Size { @tiers.whole.size }
+pub fn PlaceTable.size(self) -> Size { @tiers.whole.tree.size }
 
 // Returns every place, in the table's own order.
-pub fn PlaceTable.places(self) -> List<Place> { @tiers.whole.map(record => @place(record)) }
+pub fn PlaceTable.places(self) -> List<Place> {
+  whole = @tiers.whole
+  whole.tree.map(
+    whole.names,
+    record => @extent.place(record.text(), record.point, record.importance),
+  )
+}
 
 // Returns the `count` places nearest to (x, y), or as many as there are, and the nearest first.
 // Ties go to the more important place, and then by name. With `above`, only places whose importance
@@ -85,8 +90,10 @@ pub fn PlaceTable.nearest(
 
   least_importance = if above is some(level) { level + 1 } else { 0 }
   query = Query { from, width: @extent.width, count, least_importance }
-  @tiers.tree_for(least_importance).nearest(query, found => {
-    Neighbor { place: @place(found.record), squared_distance: found.squared_distance }
+  tier = @tiers.tier_for(least_importance)
+  tier.tree.nearest(tier.names, query, (take answer) => Neighbor {
+    place: @extent.place(take answer.name, answer.point, answer.importance),
+    squared_distance: answer.squared_distance,
   })
 }
 
@@ -133,7 +140,7 @@ fn read_table(bytes: [u8], is_first_format: Bool) -> PlaceTable? {
 
   trees = if is_first_format {
     records = try first_format.read(edit input, width, height)
-    Tiers(Tree(records.size, index => records[index]))
+    Tiers(records.size, index => records[index])
   } else {
     try Tiers.read(edit input, width, height)
   }
@@ -142,13 +149,8 @@ fn read_table(bytes: [u8], is_first_format: Bool) -> PlaceTable? {
   PlaceTable { extent: Extent { west, south, width, height }, tiers: trees }
 }
 
-fn PlaceTable.place(self, record: Record) -> Place {
-  Place {
-    name: record.name,
-    x: @extent.west + record.point.x,
-    y: @extent.south + record.point.y,
-    importance: record.importance,
-  }
+inline fn Extent.place(self, take name: Text, point: Point, importance: Importance) -> Place {
+  Place { name, x: @west + point.x, y: @south + point.y, importance }
 }
 
 fn Extent.record_of(self, place: Place) -> Record {

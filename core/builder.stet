@@ -5,10 +5,11 @@ part of tree
 // Stands for a place while they're put in order. It's kept small, since it's moved at every level.
 pub type Entry { x: u32, y: u32, pub readonly index: Size }
 
-// `record_at` gives each of the places. The same places give the same tree, in any order.
-pub fn Tree.new(size: Size, record_at: fn(Size) -> Record) -> Tree {
+// Returns the tree of the places that `record_at` gives, and its names. The same places give the
+// same tree, in any order.
+pub fn build(size: Size, record_at: fn(Size) -> Record) -> (Tree, List<u8>) {
   entries = arrangement(size, record_at)
-  Tree.packed(size, at => record_at(entries[at].index))
+  pack(size, at => record_at(entries[at].index))
 }
 
 // Returns the places' indexes, in the tree's order.
@@ -22,18 +23,24 @@ pub fn arrangement(size: Size, record_at: fn(Size) -> Record) -> List<Entry> {
   entries
 }
 
-// Makes a tree of places that are already in order.
-pub fn Tree.packed(size: Size, record_at: fn(Size) -> Record) -> Tree {
-  var leaves = List<u8>(), names = "", records = List<Record>()
+// Does the same as `build`, for places that are already in order.
+pub fn pack(size: Size, record_at: fn(Size) -> Record) -> (Tree, List<u8>) {
+  var leaves = List<u8>(), names = List<u8>(), records = List<Record>()
   bounds = halving_bounds(size, depth_for(size))
   for number in 1..bounds.size {
     records.clear()
-    for at in bounds[number - 1]..bounds[number] { records.push(record_at(at)) }
+    for at in bounds[number - 1]..bounds[number] {
+      record = record_at(at)
+      record.name.prefetch(0)
+      records.push(record)
+    }
+
     leaf.put(edit leaves, edit names, records)
   }
 
   leaves.grow_by(rows.padding, 0)
-  Tree.index(size, leaves, names) else panic("the leaves were just written")
+  tree = Tree.index(size, leaves, names) else panic("the leaves were just written")
+  (tree, names)
 }
 
 // Returns where each part starts, and where the last ends, once `size` is halved `depth` times.

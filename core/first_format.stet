@@ -115,5 +115,5 @@ fn Reader.read_leaf(edit self, rect: Rect, peak: Importance, count: Size) -> Boo
 }
 
 fn Reader.add(edit self, point: Point, importance: Importance) {
-  @records.push(Record { point, importance, name: @names[@records.size] })
+  @records.push(Record { point, importance, name: @names[@records.size].bytes })
 }

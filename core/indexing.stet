@@ -6,7 +6,7 @@
 part of tree
 
 // Returns none unless there are `size` places, on the largest map, and each has a whole name.
-fn Tree.index(size: Size, take leaves: List<u8>, take names: Text) -> Tree? {
+fn Tree.index(size: Size, take leaves: List<u8>, names: [u8]) -> Tree? {
   leaf_count = 1 << depth_for(size)
   starts = try find_starts(size, leaf_count, leaves, names.size)
 
@@ -22,7 +22,7 @@ fn Tree.index(size: Size, take leaves: List<u8>, take names: Text) -> Tree? {
     nodes = level + nodes
   }
 
-  Tree { size, root_child_count: child_count, nodes, starts, leaves, names }
+  Tree { size, root_child_count: child_count, nodes, starts, leaves }
 }
 
 fn find_starts(size: Size, leaf_count: Size, leaves: [u8], names_size: Size) -> List<Starts>? {

@@ -15,8 +15,13 @@ const header_size = 13
 
 pub type Importance = u32
 
-// A place, with its point counting from the map's corner.
-pub data Record { point: Point, importance: Importance, name: Str }
+// A place, with its point counting from the map's corner. Its name is UTF-8, but is held as bytes,
+// since slicing a Str would wait for the name to come from memory.
+pub data Record { point: Point, importance: Importance, name: [u8] }
+
+pub fn Record.text(self) -> Str {
+  @name.utf8() else panic("every name is checked as it's added")
+}
 
 pub data Widths { x: LaneWidth, y: LaneWidth, importance: LaneWidth }
 
@@ -44,7 +49,7 @@ pub fn bits_for(largest: u32) -> LaneWidth {
 }
 
 // Appends a leaf to `out`, and its names to `names`.
-pub inline fn put(edit out: List<u8>, edit names: Text, records: [Record]) {
+pub inline fn put(edit out: List<u8>, edit names: List<u8>, records: [Record]) {
   count = LaneCount(records.size)
   rect = geometry.enclosing(records, record => record.point)
   var peak: Importance = 0, names_size = 0
@@ -63,7 +68,7 @@ pub inline fn put(edit out: List<u8>, edit names: Text, records: [Record]) {
 
   names_start = names.size
   rows.pack(edit out, count, end_width, slot => {
-    names.add(records[slot].name)
+    names.extend(records[slot].name)
     u64(names.size - names_start)
   })
 }
@@ -134,7 +139,9 @@ pub inline fn Leaf.names_size(self) -> Int {
 }
 
 // `names` has to start with the leaf's first name.
-pub inline fn Leaf.record(self, slot: Lane, names: Str) -> Record {
+pub inline fn Leaf.record(self, slot: Lane, names: [u8]) -> Record {
+  from names
+
   name_start = if slot == 0 { 0 } else { @name_end(slot - 1) }
   Record {
     point: Point {

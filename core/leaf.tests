@@ -2,8 +2,8 @@ fn record_at(x: geometry.X, y: geometry.Y, importance: Importance, name: Str) ->
   Record { point: Point { x, y }, importance, name }
 }
 
-fn packed(records: [Record]) -> (List<u8>, Text) {
-  var bytes = List<u8>(), names = ""
+fn packed(records: [Record]) -> (List<u8>, List<u8>) {
+  var bytes = List<u8>(), names = List<u8>()
   put(edit bytes, edit names, records)
   (bytes, names)
 }
@@ -16,7 +16,7 @@ test "a leaf, worked by hand" {
     packed([record_at(100, 51, 0, "Ås"), record_at(103, 50, 1, ""), record_at(102, 50, 0, "Ry")])
   expect bytes[..header_size] == [100, 0, 0, 0, 50, 0, 0, 0, 2, 1, 1, 3, 3]
   expect bytes[header_size..] == [0b10_11_00, 0b0_0_1, 0b0_1_0, 0b01_011_011, 0b1]
-  expect names == "ÅsRy"
+  expect names == "ÅsRy".bytes
 }
 
 fn expect_round_trip(records: [Record]) {

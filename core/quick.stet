@@ -23,12 +23,17 @@ const max_upper_levels = 12
 const max_quick_count = lane_count - 1
 
 // Returns `make` of each place, the best first, or none if it isn't sure.
-inline fn Tree.quick_search<T>(self, query: Query, make: fn(Found) -> T) -> List<T>? {
-  if @names.size > u32.max_value() { return none }  // A lane couldn't say where a name is.
+inline fn Tree.quick_search<T>(
+  self,
+  names: Str,
+  query: Query,
+  make: fn(take Answer) -> T,
+) -> List<T>? {
+  if names.size > u32.max_value() { return none }  // A lane couldn't say where a name is.
 
   match query.count {
-    1 => @quick_one(query, make)
-    count if 1 < count <= max_quick_count => @quick_few(query, make)
+    1 => @quick_one(names, query, make)
+    count if 1 < count <= max_quick_count => @quick_few(names, query, make)
     else => none
   }
 }
@@ -123,26 +128,25 @@ inline fn Probe.keys(self, places: Places, count: LaneCount) -> Row {
   })
 }
 
-inline fn Tree.found(self, query: Query, places: Places, lane: Lane) -> Found {
-  from self
-
-  point = Point { x: places.x[lane], y: places.y[lane] }
-  name = @names[places.name_start[lane]..places.name_end[lane]]
-  Found {
-    record: Record { point, importance: places.importance[lane], name },
+inline fn Places.answer(self, names: Str, query: Query, lane: Lane) -> Answer {
+  point = Point { x: @x[lane], y: @y[lane] }
+  Answer {
+    point,
+    importance: @importance[lane],
+    name: names[@name_start[lane]..@name_end[lane]],
     squared_distance: geometry.squared_distance(query.from, point, query.width),
   }
 }
 
 // Calls `visit` with each leaf's places and their keys, the nearest leaf first. It returns a bound,
 // and from then on only boxes with a lower key are gone into.
-inline fn Tree.walk(self, probe: Probe, visit: fn(Places, Row) -> u32) {
+inline fn Tree.walk(self, names: Str, probe: Probe, visit: fn(Places, Row) -> u32) {
   // For each node on the way down, the keys of the children that are left, and its first child.
   var waiting = [[no_key; lane_count]; max_upper_levels], first_children = [0; max_upper_levels]
   var depth = 0, number: Size = 0, bound = beyond
   loop {
     if number >= @first_lowest() {
-      bound = @walk_leaves(number, probe, bound, visit)
+      bound = @walk_leaves(names, number, probe, bound, visit)
     } else {
       (keys, nearest) = probe.gaps(@nodes[number], @child_count(number))
       if nearest < bound {
@@ -169,6 +173,7 @@ inline fn Tree.walk(self, probe: Probe, visit: fn(Places, Row) -> u32) {
 // Does the same for the leaves of one node, and returns the last bound.
 inline fn Tree.walk_leaves(
   self,
+  names: Str,
   number: Size,
   probe: Probe,
   first_bound: u32,
@@ -183,7 +188,7 @@ inline fn Tree.walk_leaves(
     // On a large table all of these come from main memory, so they're asked for together.
     lane = lane_of(nearest)
     @prefetch_leaf(starts, lane)
-    @prefetch_names(starts, lane)
+    for line in 0..4 { names.bytes.prefetch(starts.names[lane] + 64 * line) }
     keys = without(keys, nearest)
     nearest = rows.least(keys)
     @prefetch_leaf(starts, lane_of(nearest))
@@ -200,13 +205,9 @@ inline fn Tree.prefetch_leaf(self, starts: Starts, lane: Lane) {
   for line in 0..3 { @leaves.prefetch(starts.leaf(lane) + 64 * line) }
 }
 
-inline fn Tree.prefetch_names(self, starts: Starts, lane: Lane) {
-  for line in 0..4 { @names.bytes.prefetch(starts.names[lane] + 64 * line) }
-}
-
-simd fn Tree.quick_one<T>(self, query: Query, make: fn(Found) -> T) -> List<T>? {
+simd fn Tree.quick_one<T>(self, names: Str, query: Query, make: fn(take Answer) -> T) -> List<T>? {
   var best = beyond, kept = no_places, is_sure = true
-  @walk(Probe(query), (places, keys) => {
+  @walk(names, Probe(query), (places, keys) => {
     least = rows.least(keys)
     is_better = least < best
     chosen = [u32(is_better); lane_count]
@@ -223,18 +224,18 @@ simd fn Tree.quick_one<T>(self, query: Query, make: fn(Found) -> T) -> List<T>? 
 
   if not is_sure { return none }
   if best == beyond { return List<T>() }
-  some([make(@found(query, kept, lane_of(best)))])
+  some([make(kept.answer(names, query, lane_of(best)))])
 }
 
 // Marks the key of a place that's already kept, and not in the leaf being read.
 const kept_bit: u32 = 16
 
 // Keeps the nearest places so far in order, in one row.
-simd fn Tree.quick_few<T>(self, query: Query, make: fn(Found) -> T) -> List<T>? {
+simd fn Tree.quick_few<T>(self, names: Str, query: Query, make: fn(take Answer) -> T) -> List<T>? {
   require 1 <= query.count <= max_quick_count
 
   var best = [no_key; lane_count], kept = no_places, is_sure = true
-  @walk(Probe(query), (places, keys) => {
+  @walk(names, Probe(query), (places, keys) => {
     merged = rows.least_of_both(best, rows.sorted(keys))
     kept = Places.combined(places, kept, (fresh, earlier) => rows.of(lane => {
       source = lane_of(merged[lane])
@@ -250,5 +251,5 @@ simd fn Tree.quick_few<T>(self, query: Query, make: fn(Found) -> T) -> List<T>? 
 
   if not is_sure { return none }
   count = min(query.count, masks.bitmask_x16(lane => best[lane] < beyond).count_ones())
-  List.filled_by(count, lane => make(@found(query, kept, lane)))
+  List.filled_by(count, lane => make(kept.answer(names, query, lane)))
 }

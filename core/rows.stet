@@ -83,6 +83,15 @@ pub inline fn pack(edit out: List<u8>, count: Size, width: FieldWidth, value: fn
   out.truncate(start + size)
 }
 
+// Returns a copy that ends with `padding` zeros, and has no room to spare.
+pub fn padded(bytes: [u8]) -> List<u8> {
+  var out = List<u8>()
+  out.reserve_exact(bytes.size + padding)
+  out.extend(bytes)
+  out.grow_by(padding, 0)
+  out
+}
+
 // Reads one of the fields that begin at byte `start`.
 pub inline fn field(bytes: [u8], start: Int, width: FieldWidth, index: Size) -> Int {
   bit = index * width

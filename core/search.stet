@@ -5,6 +5,8 @@ part of tree
 pub data Query { from: Point, width: Width, count: Size, least_importance: Importance }
   where from.x < width
 
+pub data Answer { point: Point, importance: Importance, name: Text, squared_distance: Int }
+
 pub data Found { record: Record, squared_distance: Int }
 
 // What a place has to match to be worth a closer look: the worst of the places that are kept.
@@ -23,6 +25,7 @@ fn Cutoff.admits(self, squared_distance: Int, importance: Importance) -> Bool {
 
 type Search {
   query: Query,
+  names: [u8],
   // The worst is first, ready to be replaced.
   best: Heap<Found> = Heap(),
   // It admits everything until `best` is full.
@@ -30,18 +33,35 @@ type Search {
 }
 
 // Returns `make` of each place, the best first. The tree has to lie within the query's width.
-pub inline fn Tree.nearest<T: Owned>(self, query: Query, make: fn(Found) -> T) -> List<T> {
-  @quick_search(query, make) else @exact_search(query).map(make)
+pub inline fn Tree.nearest<T: Owned>(
+  self,
+  names: Str,
+  query: Query,
+  make: fn(take Answer) -> T,
+) -> List<T> {
+  @quick_search(names, query, make) else @exact_search(names, query, make)
 }
 
-fn Tree.exact_search(self, query: Query) -> List<Found> {
+fn Tree.exact_search<T: Owned>(
+  self,
+  names: Str,
+  query: Query,
+  make: fn(take Answer) -> T,
+) -> List<T> {
   if query.count == 0 { return [] }
 
-  var search = Search { query }
+  var search = Search { query, names: names.bytes }
   search.visit(self, 0)
-  var found = (take search.best).into_list()
-  found.sort_with(is_better)
-  found
+  var best = (take search.best).into_list()
+  best.sort_with(is_better)
+  best.map((Found { record, squared_distance }) => {
+    make(Answer {
+      point: record.point,
+      importance: record.importance,
+      name: record.text(),
+      squared_distance,
+    })
+  })
 }
 
 // Stands for the gap of a box that has been dealt with. No real one is this large.
@@ -49,8 +69,6 @@ const done = Int.max_value()
 
 // allow(deep-input): each level has a sixteenth of the places.
 simd fn Search.visit(edit self, tree: Tree, number: Size) {
-  from tree
-
   node = tree.nodes[number]
   var gaps = [done; lane_count]
   for lane in 0..tree.child_count(number) {
@@ -72,10 +90,8 @@ simd fn Search.visit(edit self, tree: Tree, number: Size) {
 }
 
 inline fn Search.scan(edit self, tree: Tree, starts: Starts, lane: Lane) {
-  from tree
-
   leaf = tree.leaf(starts, lane)
-  names = tree.names[starts.names[lane]..]
+  names = @names[starts.names[lane]..]
   (xs, ys, importances) = (leaf.x_offsets(), leaf.y_offsets(), leaf.importances())
   for slot in 0..leaf.count {
     point = Point { x: leaf.west + xs[slot], y: leaf.south + ys[slot] }

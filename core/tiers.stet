@@ -15,7 +15,7 @@ import leb128
 import masks
 import sorted
 import ./geometry { Height, Width }
-import ./leaf { Importance }
+import ./leaf { Importance, Record }
 import ./rows { FieldWidth, lane_count }
 import ./tree { Tree }
 
@@ -23,44 +23,51 @@ import ./tree { Tree }
 const first_shrink = 16
 const later_shrink = 4
 
-// Its `order` ends with `rows.padding` zeros.
-type Tier { least_importance: Importance, order: List<u8>, tree: Tree }
-
-pub type Tiers { pub readonly whole: Tree, smaller: List<Tier> = [] }
-
-pub fn Tiers.new(take whole: Tree) -> Tiers {
-  var tiers = Tiers { whole }
-  loop {
-    shrink = if tiers.smaller.is_empty() { first_shrink } else { later_shrink }
-    tier = top_of(tiers.smallest(), tiers.smallest().size / shrink) else return tiers
-    tiers.smaller.push(tier)
-  }
+// The tier of every place has a least importance of 0, and no order.
+pub type Tier {
+  least_importance: Importance = 0,
+  order: List<u8> = [],
+  pub readonly tree: Tree,
+  pub readonly names: Text,
 }
 
-// Returns the smallest tree that has every place of this importance or more.
-pub inline fn Tiers.tree_for(self, least_importance: Importance) -> read Tree {
+pub type Tiers { pub readonly whole: Tier, smaller: List<Tier> }
+
+pub fn Tiers.new(size: Size, record_at: fn(Size) -> Record) -> Tiers {
+  (whole, names) = tree.build(size, record_at)
+  var tiers = Tiers { whole: Tier { tree: whole, names: text_of(names) }, smaller: [] }
+  loop {
+    parent = tiers.tier_for(Importance.max_value())
+    shrink = if tiers.smaller.is_empty() { first_shrink } else { later_shrink }
+    tier = parent.top(parent.tree.size / shrink) else break
+    tiers.smaller.push(tier)
+  }
+
+  tiers
+}
+
+fn text_of(take names: List<u8>) -> Text { names.into_text() else panic("each name is a Text") }
+
+// Returns the smallest tier that has every place of this importance or more.
+pub inline fn Tiers.tier_for(self, least_importance: Importance) -> read Tier {
   var count = 0
   while @smaller.get(count) is some(tier) and tier.least_importance <= least_importance {
     count += 1
   }
 
-  if count == 0 { @whole } else { @smaller[count - 1].tree }
+  if count == 0 { @whole } else { @smaller[count - 1] }
 }
 
-fn Tiers.smallest(self) -> read Tree {
-  if @smaller.last() is some(tier) { tier.tree } else { @whole }
-}
-
-// Makes a tier of at most `limit` places, unless it would be too small to matter.
-fn top_of(parent: Tree, limit: Size) -> Tier? {
+// Makes the next tier, of at most `limit` places, unless it would be too small to matter.
+fn Tier.top(self, limit: Size) -> Tier? {
   if limit < lane_count { return none }
 
-  var importances = parent.importances()
+  var importances = @tree.importances()
   sorted.select_nth(edit importances, limit, (a, b) => a > b)
   least_importance = try importances[limit].checked_add(1)
 
   var positions = List<Size>()
-  for number, slots in parent.slots_at_least(least_importance) {
+  for number, slots in @tree.slots_at_least(least_importance) {
     var left = u64(slots)
     while left != 0 {
       positions.push(lane_count * number + masks.first_set_bit(left))
@@ -70,47 +77,58 @@ fn top_of(parent: Tree, limit: Size) -> Tier? {
 
   if positions.is_empty() { return none }
 
-  arranged = tree.arrangement(positions.size, index => parent.record(positions[index]))
+  records = positions.map(position => @tree.record(@names, position))
+  entries = tree.arrangement(records.size, index => records[index])
+  (top, names) = tree.pack(entries.size, at => records[entries[at].index])
+
   var order = List<u8>()
   rows.pack(
     edit order,
-    arranged.size,
-    position_width(parent),
-    at => u64(positions[arranged[at].index]),
+    entries.size,
+    position_width(@tree),
+    at => u64(positions[entries[at].index]),
   )
-  order.grow_by(rows.padding, 0)
-  Tier(parent, least_importance, positions.size, order)
-}
-
-fn Tier.new(parent: Tree, least_importance: Importance, size: Size, take order: List<u8>) -> Tier {
-  width = position_width(parent)
-  copied = Tree.packed(size, at => parent.record(rows.field(order, 0, width, at)))
-  Tier { least_importance, order, tree: copied }
+  Tier { least_importance, order, tree: top, names: text_of(names) }
 }
 
 fn position_width(parent: Tree) -> FieldWidth { (lane_count * parent.leaf_count() - 1).bit_width() }
 
-// Appends the whole tree, the number of tiers as a varint, and the tiers.
+// Appends every place's name after their length as a varint, the whole tree, the number of smaller
+// tiers as a varint, and those tiers.
 pub fn Tiers.write(self, edit out: List<u8>) {
-  @whole.write(edit out)
+  cursor.put_length_prefixed(edit out, @whole.names)
+  @whole.tree.write(edit out)
   leb128.put(edit out, u64(@smaller.size))
   for tier in @smaller {
     leb128.put(edit out, tier.least_importance)
-    out.extend(tier.order[..tier.order.size - rows.padding])
+    out.extend(tier.order)
   }
 }
 
 // Returns none unless the bytes hold a tree on a map of this size, and tiers that match it.
 pub fn Tiers.read(edit input: Cursor, width: Width, height: Height) -> Tiers? {
-  var tiers = Tiers { whole: try Tree.read(edit input, width, height) }
-  for _ in 0..input.varint_size() {
-    tiers.smaller.push(try read_tier(edit input, tiers.smallest()))
-  }
-
-  tiers
+  names = input.length_prefixed()
+  whole = try Tree.read(edit input, names, width, height)
+  smaller = try read_smaller(edit input, whole, names)
+  Tiers { whole: Tier { tree: whole, names: try names.utf8() }, smaller }
 }
 
-fn read_tier(edit input: Cursor, parent: Tree) -> Tier? {
+fn read_smaller(edit input: Cursor, whole: Tree, names: [u8]) -> List<Tier>? {
+  var smaller = List<Tier>()
+  for _ in 0..input.varint_size() {
+    tier = try if smaller.last() is some(parent) {
+      read_tier(edit input, parent.tree, parent.names)
+    } else {
+      read_tier(edit input, whole, names)
+    }
+
+    smaller.push(tier)
+  }
+
+  smaller
+}
+
+fn read_tier(edit input: Cursor, parent: Tree, parent_names: [u8]) -> Tier? {
   least_importance = try u32.of(input.varint())
   var unlisted = parent.slots_at_least(least_importance)
   size = unlisted.sum(slots => slots.count_ones())
@@ -120,13 +138,16 @@ fn read_tier(edit input: Cursor, parent: Tree) -> Tier? {
 
   // The order has to list each of those places once.
   width = position_width(parent)
-  order = concat([input.bytes(rows.packed_size(size, width)), [u8(0); rows.padding]])
+  order = input.bytes(rows.packed_size(size, width))
+  positions = rows.padded(order)
   for at in 0..size {
-    position = rows.field(order, 0, width, at)
+    position = rows.field(positions, 0, width, at)
     slot = u16(1) << (position % lane_count)
     if unlisted[position / lane_count] & slot == 0 { return none }
     unlisted[position / lane_count] ^= slot
   }
 
-  Tier(parent, least_importance, size, order)
+  (top, names) =
+    tree.pack(size, at => parent.record(parent_names, rows.field(positions, 0, width, at)))
+  Tier { least_importance, order, tree: top, names: try names.into_text() }
 }

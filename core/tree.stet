@@ -2,7 +2,8 @@
 //
 // Each box is cut at its median, across its longer side, until the boxes hold at most 16 places.
 // Those are the leaves, and they're all at one depth. So the tree's shape follows from the number
-// of places, and all that's saved is the leaves and their names, in order.
+// of places, and all that's saved is the leaves, in order. Their names are kept beside the tree,
+// end to end in the same order, and are passed to the methods that need them.
 //
 // The boxes above the leaves are worked out from the places when a tree is made or loaded. They're
 // kept for every fourth level, so that a node has 16 children, which a search can measure at once.
@@ -34,7 +35,6 @@ pub type Tree {
   starts: List<Starts>,
   // These end with `rows.padding` zeros.
   leaves: List<u8>,
-  names: Text,
 }
 
 // How many times the places are halved.
@@ -76,20 +76,21 @@ inline fn Tree.numbered_leaf(self, number: Size) -> Leaf {
 }
 
 // A place's position is 16 times its leaf's number, plus its slot in the leaf.
-pub inline fn Tree.record(self, position: Size) -> Record {
+pub inline fn Tree.record(self, names: [u8], position: Size) -> Record {
+  from names
+
   number = position / lane_count
-  names = @names[@starts[number / lane_count].names[number % lane_count]..]
-  @numbered_leaf(number).record(position % lane_count, names)
+  names_start = @starts[number / lane_count].names[number % lane_count]
+  @numbered_leaf(number).record(position % lane_count, names[names_start..])
 }
 
 // Returns `make` of every place, in the tree's order.
-pub fn Tree.map<T>(self, make: fn(Record) -> T) -> List<T> {
+pub fn Tree.map<T>(self, names: [u8], make: fn(Record) -> T) -> List<T> {
   var made = List<T>()
   made.reserve(@size)
   for number in 0..@leaf_count() {
-    for slot in 0..@numbered_leaf(number).count {
-      made.push(make(@record(lane_count * number + slot)))
-    }
+    first = lane_count * number
+    for slot in 0..@numbered_leaf(number).count { made.push(make(@record(names, first + slot))) }
   }
 
   made
@@ -115,19 +116,16 @@ pub simd fn Tree.slots_at_least(self, least: Importance) -> List<u16> {
   })
 }
 
-// Appends the number of places as a varint, and then the leaves and the names, each after its
-// length as a varint.
+// Appends the number of places as a varint, and then the leaves after their length as a varint.
 pub fn Tree.write(self, edit out: List<u8>) {
   leb128.put(edit out, u64(@size))
   cursor.put_length_prefixed(edit out, @leaves[..@leaves.size - rows.padding])
-  cursor.put_length_prefixed(edit out, @names)
 }
 
-// Returns none unless the bytes hold a tree on a map of this size.
-pub fn Tree.read(edit input: Cursor, width: Width, height: Height) -> Tree? {
+// Returns none unless the bytes hold a tree of these names, on a map of this size.
+pub fn Tree.read(edit input: Cursor, names: [u8], width: Width, height: Height) -> Tree? {
   size = input.varint_size()
-  leaves = concat([input.length_prefixed(), [u8(0); rows.padding]])
-  tree = try Tree.index(size, leaves, try input.length_prefixed().utf8())
+  tree = try Tree.index(size, rows.padded(input.length_prefixed()), names)
 
   (rect, _) = tree.nodes[0].cover(tree.root_child_count)
   if rect.east >= width or rect.north >= height { return none }

@@ -4,18 +4,20 @@ fn record_at(x: geometry.X, y: geometry.Y, importance: Importance = 0) -> Record
   Record { point: Point { x, y }, importance, name: "" }
 }
 
-fn x_of(found: Found) -> Int { found.record.point.x }
+fn tree_of(size: Size, record_of: fn(Size) -> Record) -> Tree { build(size, record_of).0 }
+
+fn x_of(take answer: Answer) -> Int { answer.point.x }
 
 fn square_grid(side: Size, step: Size) -> Tree {
-  Tree(side * side, i => record_at(i % side * step, i / side * step))
+  tree_of(side * side, i => record_at(i % side * step, i / side * step))
 }
 
 expect halving_bounds(35, 2) == [0, 8, 17, 26, 35]
 
 test "a node, worked by hand" {
   // 17 places are cut in two, and each half's peak is its largest x.
-  tree = Tree(17, i => record_at(16 - i, 5, u32(16 - i)))
-  expect tree.map(record => record.point.x) == List.filled_by(17, x => x)
+  tree = tree_of(17, i => record_at(16 - i, 5, u32(16 - i)))
+  expect tree.map("", record => record.point.x) == List.filled_by(17, x => x)
   expect (tree.nodes.size, tree.root_child_count) == (1, 2)
   expect tree.nodes[0].rect(0) == Rect { west: 0, east: 7, south: 5, north: 5 }
   expect tree.nodes[0].rect(1) == Rect { west: 8, east: 16, south: 5, north: 5 }
@@ -23,7 +25,7 @@ test "a node, worked by hand" {
 }
 
 test "each box is the smallest around its children" {
-  tree = Tree(each(257, 4096, 4097), i => record_at(i * 7 % 311, i % 97, u32(i % 1000)))
+  tree = tree_of(each(257, 4096, 4097), i => record_at(i * 7 % 311, i % 97, u32(i % 1000)))
   for number in 0..tree.first_lowest() {
     node = tree.nodes[number]
     for lane in 0..tree.child_count(number) {
@@ -43,20 +45,20 @@ test "coordinates take fewer bits as the boxes shrink" {
 
 // With all but the first two leaves gone, going into any other leaf panics.
 test "a search skips boxes that are too far away, or hold nothing important enough" {
-  var tree = Tree(1000, x => record_at(x, 0, if x == 3 { 1 } else { 0 }))
+  var tree = tree_of(1000, x => record_at(x, 0, if x == 3 { 1 } else { 0 }))
   tree.leaves.truncate(tree.starts[0].leaf(2))
   tree.leaves.grow_by(rows.padding, 0xff)
 
   nearby = Query { from: Point { x: 2, y: 9 }, width: 5000, count: 3, least_importance: 0 }
-  expect tree.exact_search(nearby).map(x_of) == [2, 3, 1]
+  expect tree.exact_search("", nearby, x_of) == [2, 3, 1]
 
   // Unlike the last, this has no tie.
   from_corner = Query { ..nearby, from: Point { x: 0, y: 0 }, count: each(1, 3) }
-  expect tree.quick_search(from_corner, x_of) == some(List.filled_by(from_corner.count, x => x))
+  expect tree.quick_search("", from_corner, x_of) == some(List.filled_by(from_corner.count, x => x))
 
   important = Query { ..from_corner, from: Point { x: 900, y: 0 }, least_importance: 1 }
-  expect tree.exact_search(important).map(x_of) == [3]
-  expect tree.quick_search(important, x_of) == some([3])
+  expect tree.exact_search("", important, x_of) == [3]
+  expect tree.quick_search("", important, x_of) == some([3])
 }
 
 // The quick search's reasoning rests on this.
@@ -86,7 +88,7 @@ test "the quick search is nearly always sure, and then agrees with the exact one
     record_at(rng.below(width), rng.below(width / 2), u32(rng.below(100)))
   })
 
-  tree = Tree(records.size, i => records[i])
+  tree = tree_of(records.size, i => records[i])
   var sure_count = 0
   for i in 0..100 {
     from = Point { x: rng.below(width), y: rng.below(width / 2) }
@@ -97,11 +99,9 @@ test "the quick search is nearly always sure, and then agrees with the exact one
       least_importance: u32(i % 2 * i),
     }
 
-    quick = tree.quick_search(query, found => (found.record.point, found.squared_distance))
-    if quick is some(answer) {
+    if tree.quick_search("", query, (take answer) => answer) is some(answers) {
       sure_count += 1
-      expect answer
-        == tree.exact_search(query).map(found => (found.record.point, found.squared_distance))
+      expect answers == tree.exact_search("", query, (take answer) => answer)
     }
   }
 
