@@ -5,8 +5,10 @@ pub module
 import crc
 import cursor
 import leb128
+import parallel
 import ./core/first_format
 import ./core/geometry { Point }
+import ./core/jobs
 import ./core/leaf { Record }
 import ./core/tiers { Tiers }
 import ./core/tree { Query }
@@ -55,8 +57,9 @@ pub fn build(extent: Extent, places: [Place]) -> PlaceTable fails OffMap {
       and 0 <= place.y - extent.south < extent.height
   )
 
-  for place in places {
-    if extent.point_at(place.x, place.y) is none { fail OffMap { x: place.x, y: place.y } }
+  if parallel.find_where(places, place => extent.point_at(place.x, place.y) is none)
+      is some(index) {
+    fail OffMap { x: places[index].x, y: places[index].y }
   }
 
   PlaceTable { extent, tiers: Tiers(places.size, index => extent.record_of(places[index])) }
@@ -122,11 +125,18 @@ pub fn load(bytes: [u8]) -> PlaceTable fails LoadError {
   is_first_format = bytes.starts_with(first_signature)
   if not (is_first_format or bytes.starts_with(signature)) { fail :not_a_table }
   end = bytes.size - 4
-  if end < signature.size or bytes.load_le32(end) != crc.crc32(0, bytes[..end]) {
-    fail :wrong_checksum
-  }
+  if end < signature.size { fail :wrong_checksum }
 
-  table = read_table(bytes[signature.size..end], is_first_format) catch cursor.Error(_) { none }
+  // Reading is safe on any bytes, so it needn't wait for the checksum.
+  (checksum, table) = jobs.both(
+    bytes.size,
+    () => crc.crc32(0, bytes[..end]),
+    () => {
+      read_table(bytes[signature.size..end], is_first_format) catch cursor.Error(_) { none }
+    },
+  )
+
+  if checksum != bytes.load_le32(end) { fail :wrong_checksum }
   table else fail :malformed
 }
 
@@ -140,12 +150,12 @@ fn read_table(bytes: [u8], is_first_format: Bool) -> PlaceTable? {
 
   trees = if is_first_format {
     records = try first_format.read(edit input, width, height)
+    if not input.is_at_end() { return none }
     Tiers(records.size, index => records[index])
   } else {
-    try Tiers.read(edit input, width, height)
+    try Tiers.read(input.rest, width, height)
   }
 
-  if not input.is_at_end() { return none }
   PlaceTable { extent: Extent { west, south, width, height }, tiers: trees }
 }
 

@@ -5,24 +5,43 @@
 
 part of tree
 
+// A core takes this many nodes' leaves at a time.
+const nodes_per_job = 32
+
+type Unsound {}
+
 // Returns none unless there are `size` places, on the largest map, and each has a whole name.
 fn Tree.index(size: Size, take leaves: List<u8>, names: [u8]) -> Tree? {
   leaf_count = 1 << depth_for(size)
   starts = try find_starts(size, leaf_count, leaves, names.size)
 
-  var child_count = LaneCount(min(leaf_count, lane_count)), level = List<Node>()
-  for group in starts {
-    level.push(try lowest_node(group, child_count, leaves, names))
+  // How many nodes each level has, from the lowest up to the root.
+  var level_sizes: List<Size> = [starts.size], root_child_count = min(leaf_count, lane_count)
+  while level_sizes.last() is some(below) and below > 1 {
+    root_child_count = min(below, lane_count)
+    level_sizes.push(below / root_child_count)
   }
 
-  var nodes = copy level
-  while level.size > 1 {
-    child_count = min(level.size, lane_count)
-    level = level.chunks(lane_count).map(children => parent_of(children))
-    nodes = level + nodes
+  var tree = Tree { size, root_child_count, nodes: [], starts, leaves }
+  var nodes = List.filled(level_sizes.sum(), Node.empty())
+  first_lowest = nodes.size - tree.starts.size
+  nodes[first_lowest..].parallel_chunks(nodes_per_job, (first, edit lowest) => {
+    for index, edit node in lowest {
+      measured =
+        lowest_node(tree.starts[first + index], min(leaf_count, lane_count), tree.leaves, names)
+      node = measured else fail Unsound {}
+    }
+  }) catch _ {
+    return none
   }
 
-  Tree { size, root_child_count: child_count, nodes, starts, leaves }
+  for number in reverse 0..first_lowest {
+    first = tree.first_child(number)
+    nodes[number] = parent_of(nodes[first..first + tree.child_count(number)])
+  }
+
+  tree.nodes = nodes
+  tree
 }
 
 fn find_starts(size: Size, leaf_count: Size, leaves: [u8], names_size: Size) -> List<Starts>? {

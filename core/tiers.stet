@@ -15,6 +15,7 @@ import leb128
 import masks
 import sorted
 import ./geometry { Height, Width }
+import ./jobs
 import ./leaf { Importance, Record }
 import ./rows { FieldWidth, lane_count }
 import ./tree { Tree }
@@ -33,7 +34,7 @@ pub type Tier {
 
 pub type Tiers { pub readonly whole: Tier, smaller: List<Tier> }
 
-pub fn Tiers.new(size: Size, record_at: fn(Size) -> Record) -> Tiers {
+pub fn Tiers.new(size: Size, record_at: pure fn(Size) -> Record) -> Tiers {
   (whole, names) = tree.build(size, record_at)
   var tiers = Tiers { whole: Tier { tree: whole, names: text_of(names) }, smaller: [] }
   loop {
@@ -106,14 +107,22 @@ pub fn Tiers.write(self, edit out: List<u8>) {
 }
 
 // Returns none unless the bytes hold a tree on a map of this size, and tiers that match it.
-pub fn Tiers.read(edit input: Cursor, width: Width, height: Height) -> Tiers? {
+pub fn Tiers.read(bytes: [u8], width: Width, height: Height) -> Tiers? {
+  var input = cursor.new(bytes)
   names = input.length_prefixed()
-  whole = try Tree.read(edit input, names, width, height)
-  smaller = try read_smaller(edit input, whole, names)
-  Tiers { whole: Tier { tree: whole, names: try names.utf8() }, smaller }
+  (text, trees) = jobs.both(
+    bytes.size,
+    () => names.utf8().map(checked => Text(checked)),
+    () => read_trees(input.rest, names, width, height),
+  )
+  (whole, smaller) = try trees
+  Tiers { whole: Tier { tree: whole, names: try text }, smaller }
 }
 
-fn read_smaller(edit input: Cursor, whole: Tree, names: [u8]) -> List<Tier>? {
+fn read_trees(bytes: [u8], names: [u8], width: Width, height: Height) -> (Tree, List<Tier>)? {
+  var input = cursor.new(bytes)
+  whole = try Tree.read(edit input, names, width, height)
+
   var smaller = List<Tier>()
   for _ in 0..input.varint_size() {
     tier = try if smaller.last() is some(parent) {
@@ -125,7 +134,8 @@ fn read_smaller(edit input: Cursor, whole: Tree, names: [u8]) -> List<Tier>? {
     smaller.push(tier)
   }
 
-  smaller
+  if not input.is_at_end() { return none }
+  (whole, smaller)
 }
 
 fn read_tier(edit input: Cursor, parent: Tree, parent_names: [u8]) -> Tier? {

@@ -50,7 +50,4 @@ test "a tier is refused if it's empty, or isn't much smaller than the tree befor
   expect reread(bytes) is none
 }
 
-fn reread(bytes: [u8]) -> Tiers? {
-  var input = cursor.new(bytes)
-  Tiers.read(edit input, 311, 97)
-}
+fn reread(bytes: [u8]) -> Tiers? { Tiers.read(bytes, 311, 97) }

@@ -15,8 +15,10 @@ part builder, indexing, quick, search
 import cursor { Cursor }
 import leb128
 import masks
+import parallel
 import sorted
 import ./geometry { Height, Point, Rect, Width }
+import ./jobs
 import ./leaf { Importance, Leaf, Record }
 import ./rows { Lane, LaneCount, Row, lane_count }
 
