@@ -16,8 +16,10 @@ const no_key = u32.max_value()
 // Far above every distance's key, and far below `no_key`.
 const beyond: u32 = 0x7000_0000
 
-// A tree of 2^56 places has this many levels of nodes above the lowest.
-const max_upper_levels = 12
+// Every search clears a row for each level of nodes above the lowest, so there's room for only this
+// many. That covers 2^32 places, and the exact search takes any more.
+const max_upper_levels = 6
+const max_quick_size = 1 << 32
 
 // One more lane than this is needed, to be sure that the next place isn't close.
 const max_quick_count = lane_count - 1
@@ -29,7 +31,8 @@ inline fn Tree.quick_search<T>(
   query: Query,
   make: fn(take Answer) -> T,
 ) -> List<T>? {
-  if names.size > u32.max_value() { return none }  // A lane couldn't say where a name is.
+  // A lane has to be able to say where a name is.
+  if @size > max_quick_size or names.size > u32.max_value() { return none }
 
   match query.count {
     1 => @quick_one(names, query, make)
@@ -142,7 +145,7 @@ inline fn Places.answer(self, names: Str, query: Query, lane: Lane) -> Answer {
 // and from then on only boxes with a lower key are gone into.
 inline fn Tree.walk(self, names: Str, probe: Probe, visit: fn(Places, Row) -> u32) {
   // For each node on the way down, the keys of the children that are left, and its first child.
-  var waiting = [[no_key; lane_count]; max_upper_levels], first_children = [0; max_upper_levels]
+  var waiting = [[u32(0); lane_count]; max_upper_levels], first_children = [0; max_upper_levels]
   var depth = 0, number: Size = 0, bound = beyond
   loop {
     if number >= @first_lowest() {
@@ -188,7 +191,7 @@ inline fn Tree.walk_leaves(
     // On a large table all of these come from main memory, so they're asked for together.
     lane = lane_of(nearest)
     @prefetch_leaf(starts, lane)
-    for line in 0..4 { names.bytes.prefetch(starts.names[lane] + 64 * line) }
+    for line in 0..5 { names.bytes.prefetch(starts.names[lane] + 64 * line) }
     keys = without(keys, nearest)
     nearest = rows.least(keys)
     @prefetch_leaf(starts, lane_of(nearest))
@@ -201,8 +204,10 @@ inline fn Tree.walk_leaves(
   bound
 }
 
+// A leaf is about two cache lines. The lines on each side are fetched too, since unpacking reads
+// past a leaf's end, and the leaves beside it in memory are usually beside it on the map.
 inline fn Tree.prefetch_leaf(self, starts: Starts, lane: Lane) {
-  for line in 0..3 { @leaves.prefetch(starts.leaf(lane) + 64 * line) }
+  for line in -2..4 { @leaves.prefetch(starts.leaf(lane) + 64 * line) }
 }
 
 simd fn Tree.quick_one<T>(self, names: Str, query: Query, make: fn(take Answer) -> T) -> List<T>? {

@@ -20,8 +20,9 @@ import ./leaf { Importance, Record }
 import ./rows { FieldWidth, lane_count }
 import ./tree { Tree }
 
-// The first tier has at most this share of the places, and each later one of the tier before.
-const first_shrink = 16
+// The first tier has at most this share of the places, and each later one of the tier before. A
+// larger first tier was no faster to search than the whole tree, and took longer to load.
+const first_shrink = 32
 const later_shrink = 4
 
 // The tier of every place has a least importance of 0, and no order.

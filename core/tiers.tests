@@ -9,25 +9,25 @@ fn tiers_of(size: Size, importance_at: fn(Size) -> Importance) -> Tiers {
 fn Tiers.sizes(self) -> List<Int> { @smaller.map(tier => tier.tree.size) }
 
 test "a query gets the smallest tree that has every place that it could want" {
-  tiers = tiers_of(1024, i => u32(i))
+  tiers = tiers_of(2048, i => u32(i))
   expect tiers.sizes() == [64, 16]
-  for (least, size) in [(0, 1024), (959, 1024), (960, 64), (1007, 64), (1008, 16), (5000, 16)] {
+  for (least, size) in [(0, 2048), (1983, 2048), (1984, 64), (2031, 64), (2032, 16), (5000, 16)] {
     found = tiers.tier_for(u32(least)).tree
     expect found.size == size
-    expect found.importances().sorted() == List.filled_by(size, i => u32(1024 - size + i))
+    expect found.importances().sorted() == List.filled_by(size, i => u32(2048 - size + i))
   }
 }
 
 test "equally important places are all in a tier, or all out of it" {
-  expect tiers_of(1024, i => u32(i / 50)).sizes() == [24]
-  expect tiers_of(1024, _ => 7).sizes().is_empty()
-  expect tiers_of(1024, i => u32.max_value() - u32(i % 2)).sizes().is_empty()
+  expect tiers_of(2048, i => u32(i / 50)).sizes() == [48]
+  expect tiers_of(2048, _ => 7).sizes().is_empty()
+  expect tiers_of(2048, i => u32.max_value() - u32(i % 2)).sizes().is_empty()
 }
 
 // `write` ends with the last tier's order.
 test "a tier with any bit of its order forged is refused" {
   var bytes = List<u8>()
-  tiers = tiers_of(256, i => u32(i))
+  tiers = tiers_of(512, i => u32(i))
   tiers.write(edit bytes)
   order_size = rows.packed_size(16, position_width(tiers.whole.tree))
   for bit in 8 * (bytes.size - order_size)..8 * bytes.size {
@@ -40,9 +40,9 @@ test "a tier with any bit of its order forged is refused" {
 }
 
 test "a tier is refused if it's empty, or isn't much smaller than the tree before" {
-  var tiers = tiers_of(256, i => u32(i))
+  var tiers = tiers_of(512, i => u32(i))
   tiers.smaller = [
-    each(Tier { ..tiers.whole, least_importance: 256 }, tiers.whole.top(65) else panic("no tier")),
+    each(Tier { ..tiers.whole, least_importance: 512 }, tiers.whole.top(129) else panic("no tier")),
   ]
 
   var bytes = List<u8>()

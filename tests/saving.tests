@@ -156,7 +156,7 @@ test "a loaded table gives exact answers above every importance" {
   }
 
   map = sample.chart.extent
-  places = sample.places(1100)
+  places = sample.places(2200)
   table = placetable.load(placetable.build(map, places).to_bytes())
   var rng = random.new(1)
   for importance in Set.of(places.map(place => place.importance)) {
