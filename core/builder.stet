@@ -45,7 +45,7 @@ pub fn pack(size: Size, record_at: pure fn(Size) -> Record) -> (Tree, List<u8>) 
     () => concat(runs.map(run => run.names[..])),
   )
   tree = Tree.index(size, leaves, names) else panic("the leaves were just written")
-  (tree, names)
+  (Tree { ..tree, leaves }, names)
 }
 
 // Some leaves that are next to each other, and their names.

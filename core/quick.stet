@@ -99,11 +99,12 @@ const no_places = Places {
 
 inline fn Places.new(leaf: Leaf, names_start: u32) -> Places {
   (xs, ys, ends) = (leaf.x_offsets(), leaf.y_offsets(), leaf.name_ends())
+  starts = rows.shifted(ends)
   Places {
     x: rows.of(lane => leaf.west +% xs[lane]),
     y: rows.of(lane => leaf.south +% ys[lane]),
     importance: leaf.importances(),
-    name_start: rows.of(lane => names_start +% (if lane == 0 { 0 } else { ends[(lane - 1) & 15] })),
+    name_start: rows.of(lane => names_start +% starts[lane]),
     name_end: rows.of(lane => names_start +% ends[lane]),
   }
 }

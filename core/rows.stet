@@ -32,6 +32,11 @@ pub inline fn least(row: Row) -> u32 {
   found
 }
 
+// Moves each number up a lane, and puts 0 in the first.
+pub inline fn shifted(row: Row) -> Row {
+  of(lane => if lane == 0 { 0 } else { row[(lane - 1) & 15] })
+}
+
 // Returns the greatest of the first `count` lanes, or 0 if there are none.
 pub inline fn greatest(row: Row, count: LaneCount) -> u32 {
   used = of(lane => if u32(lane) < u32(count) { row[lane] } else { 0 })

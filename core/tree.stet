@@ -110,24 +110,37 @@ pub simd fn Tree.importances(self) -> List<Importance> {
 }
 
 // For each leaf, returns a mask of the slots whose places have this importance or more.
-pub simd fn Tree.slots_at_least(self, least: Importance) -> List<u16> {
-  List.filled_by(@leaf_count(), number => {
-    leaf = @numbered_leaf(number)
-    importances = leaf.importances()
-    masks.bitmask_x16(slot => (u32(slot) < u32(leaf.count)) & (importances[slot] >= least))
-  })
+pub fn Tree.slots_at_least(self, least: Importance) -> List<u16> {
+  var slots = List.filled(@leaf_count(), u16(0))
+  slots.parallel_chunks(
+    lane_count * nodes_per_job * 4,
+    (first, edit chunk) => @mark_slots(first, edit chunk, least),
+  )
+  slots
 }
 
-// Appends the number of places as a varint, and then the leaves after their length as a varint.
+simd fn Tree.mark_slots(self, first_leaf: Size, edit slots: [u16], least: Importance) {
+  for at, edit mask in slots {
+    leaf = @numbered_leaf(first_leaf + at)
+    importances = leaf.importances()
+    mask = masks.bitmask_x16(slot => (u32(slot) < u32(leaf.count)) & (importances[slot] >= least))
+  }
+}
+
+// Appends the number of places as a varint, and then the leaves and their padding, after their
+// length as a varint.
 pub fn Tree.write(self, edit out: List<u8>) {
   leb128.put(edit out, u64(@size))
-  cursor.put_length_prefixed(edit out, @leaves[..@leaves.size - rows.padding])
+  cursor.put_length_prefixed(edit out, @leaves)
 }
 
 // Returns none unless the bytes hold a tree of these names, on a map of this size.
 pub fn Tree.read(edit input: Cursor, names: [u8], width: Width, height: Height) -> Tree? {
   size = input.varint_size()
-  tree = try Tree.index(size, rows.padded(input.length_prefixed()), names)
+  bytes = input.length_prefixed()
+  (leaves, indexed) =
+    jobs.both(bytes.size, () => bytes.list(), () => Tree.index(size, bytes, names))
+  tree = Tree { ..try indexed, leaves }
 
   (rect, _) = tree.nodes[0].cover(tree.root_child_count)
   if rect.east >= width or rect.north >= height { return none }

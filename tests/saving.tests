@@ -53,8 +53,9 @@ test "both formats, worked by hand" {
   rows: List<u8> = [0b11_00, 0b1_0, 0b0_1, 0b101_010]
   names: List<u8> = [5, 'R', 'y', 0xc3, 0x85, 's']
 
-  // There are 2 places in 17 bytes, and no smaller tiers.
-  bytes = with_checksum(concat(["NPT2", map, names, [u8(2), 17], header, rows, [u8(0)]]))
+  // There are 2 places in 17 bytes and 64 of padding, and no smaller tiers.
+  bytes =
+    with_checksum(concat(["NPT2", map, names, [u8(2), 81], header, rows, [u8(0); 64], [u8(0)]]))
   expect table.to_bytes() == bytes
   expect in_order(placetable.load(bytes).places()) == in_order(places)
 
