@@ -32,39 +32,57 @@ pub fn arrangement(size: Size, record_at: pure fn(Size) -> Record) -> List<Entry
 // Does the same as `build`, for places that are already in order.
 pub fn pack(size: Size, record_at: pure fn(Size) -> Record) -> (Tree, List<u8>) {
   bounds = halving_bounds(size, depth_for(size))
-  leaf_count = bounds.size - 1
-  step = min(leaf_count, lane_count * nodes_per_job / 2)
-  runs = parallel.filled_by(
-    leaf_count / step,
-    job => pack_run(bounds[job * step..(job + 1) * step + 1], record_at),
-  )
+  step = min(bounds.size - 1, leaves_per_run)
+  run_count = (bounds.size - 1) / step
 
-  (leaves, names) = jobs.both(
-    16 * size,
-    () => concat(runs.map(run => run.leaves[..]) + [rows.zeros[..]]),
-    () => concat(runs.map(run => run.names[..])),
-  )
+  // The cores pack a few runs at a time, so that the whole tree is never in memory twice.
+  var runs = List.filled(min(run_count, runs_at_once), Run {}), whole = Run {}
+  for first in 0..run_count by runs_at_once {
+    runs.parallel_each((at, edit run) => {
+      first_leaf = (first + at) * step
+      run.fill(bounds[first_leaf..first_leaf + step + 1], record_at)
+    })
+
+    // Later runs are usually about as large as these, unless these have some giant names.
+    if first == 0 {
+      rounds = run_count / runs.size
+      whole.leaves.reserve(runs.sum(run => run.leaves.size) * rounds + rows.padding)
+      whole.names.reserve(min(runs.sum(run => run.names.size) * rounds, 64 * size))
+    }
+
+    for run in runs {
+      whole.leaves.extend(run.leaves)
+      whole.names.extend(run.names)
+    }
+  }
+
+  whole.leaves.grow_by(rows.padding, 0)
+  Run { leaves, names } = take whole
   tree = Tree.index(size, leaves, names) else panic("the leaves were just written")
   (Tree { ..tree, leaves }, names)
 }
 
+// Both are powers of two, as the number of leaves is.
+const leaves_per_run = 32
+const runs_at_once = 128
+
 // Some leaves that are next to each other, and their names.
 type Run { leaves: List<u8> = [], names: List<u8> = [] }
 
-simd fn pack_run(bounds: [Int], record_at: pure fn(Size) -> Record) -> Run {
-  var run = Run {}, records = List<Record>()
+simd fn Run.fill(edit self, bounds: [Int], record_at: pure fn(Size) -> Record) {
+  // The places are scattered through memory. This loop is short, so it waits for many at once.
+  first = bounds[0]
+  records = List.filled_by(bounds[bounds.size - 1] - first, at => {
+    record = record_at(first + at)
+    record.name.prefetch(0)
+    record
+  })
+
+  @leaves.clear()
+  @names.clear()
   for number in 1..bounds.size {
-    records.clear()
-    for at in bounds[number - 1]..bounds[number] {
-      record = record_at(at)
-      record.name.prefetch(0)
-      records.push(record)
-    }
-
-    leaf.put(edit run.leaves, edit run.names, records)
+    leaf.put(edit @leaves, edit @names, records[bounds[number - 1] - first..bounds[number] - first])
   }
-
-  run
 }
 
 // Returns where each part starts, and where the last ends, once `size` is halved `depth` times.

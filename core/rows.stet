@@ -18,7 +18,6 @@ pub type FieldWidth = Int where 0 <= it <= 56
 
 // Reading packed fields may look this far past their start, so that many bytes have to be there.
 pub const padding = 64
-pub const zeros = [u8(0); padding]
 
 pub inline fn of(value: fn(Lane) -> u32) -> Row {
   var row = [u32(0); lane_count]
