@@ -192,7 +192,7 @@ inline fn Tree.walk_leaves(
     // On a large table all of these come from main memory, so they're asked for together.
     lane = lane_of(nearest)
     @prefetch_leaf(starts, lane)
-    for line in 0..5 { names.bytes.prefetch(starts.names[lane] + 64 * line) }
+    prefetch_names(names, starts, lane)
     keys = without(keys, nearest)
     nearest = rows.least(keys)
     @prefetch_leaf(starts, lane_of(nearest))
@@ -203,12 +203,6 @@ inline fn Tree.walk_leaves(
   }
 
   bound
-}
-
-// A leaf is about two cache lines. The lines on each side are fetched too, since unpacking reads
-// past a leaf's end, and the leaves beside it in memory are usually beside it on the map.
-inline fn Tree.prefetch_leaf(self, starts: Starts, lane: Lane) {
-  for line in -2..4 { @leaves.prefetch(starts.leaf(lane) + 64 * line) }
 }
 
 simd fn Tree.quick_one<T>(self, names: Str, query: Query, make: fn(take Answer) -> T) -> List<T>? {

@@ -18,9 +18,9 @@ fn Cutoff.new(worst: Found) -> Cutoff {
 
 // A tie is let through, since a name may decide it. This serves for a box too, given its gap and
 // its peak.
-fn Cutoff.admits(self, squared_distance: Int, importance: Importance) -> Bool {
-  squared_distance < @squared_distance
-    or squared_distance == @squared_distance and importance >= @importance
+inline fn Cutoff.admits(self, squared_distance: Int, importance: Importance) -> Bool {
+  (squared_distance < @squared_distance)
+    | ((squared_distance == @squared_distance) & (importance >= @importance))
 }
 
 type Search {
@@ -76,34 +76,61 @@ simd fn Search.visit(edit self, tree: Tree, number: Size) {
   }
 
   loop {
-    lane = gaps.find_min_by(gap => gap) else panic("there are 16 gaps")
-    gap = replace(edit gaps[lane], done)
-    if gap == done or gap > @cutoff.squared_distance { return }
-    if not @wants(gap, node.peak[lane]) { continue }
+    // The cutoff may have tightened since the last box.
+    for lane in 0..lane_count {
+      gaps[lane] = if @wants(gaps[lane], node.peak[lane]) { gaps[lane] } else { done }
+    }
+
+    nearest = nearest_lane(gaps)
+    if gaps[nearest] == done { return }
+    gaps[nearest] = done
 
     if number < tree.first_lowest() {
-      @visit(tree, tree.first_child(number) + lane)
+      @visit(tree, tree.first_child(number) + nearest)
     } else {
-      @scan(tree, tree.starts[number - tree.first_lowest()], lane)
+      starts = tree.starts[number - tree.first_lowest()]
+      tree.prefetch_leaf(starts, nearest)
+      prefetch_names(@names, starts, nearest)
+      tree.prefetch_leaf(starts, nearest_lane(gaps))
+      @scan(tree.leaf(starts, nearest), starts.names[nearest])
     }
   }
 }
 
-inline fn Search.scan(edit self, tree: Tree, starts: Starts, lane: Lane) {
-  leaf = tree.leaf(starts, lane)
-  names = @names[starts.names[lane]..]
+inline fn nearest_lane(gaps: [Int; lane_count]) -> Lane {
+  var least = done
+  for lane in 0..lane_count { least = min(least, gaps[lane]) }
+  masks.bitmask_x16(lane => gaps[lane] == least).trailing_zeros()
+}
+
+inline fn Search.scan(edit self, leaf: Leaf, names_start: Size) {
   (xs, ys, importances) = (leaf.x_offsets(), leaf.y_offsets(), leaf.importances())
+  var distances = [done; lane_count]
   for slot in 0..leaf.count {
     point = Point { x: leaf.west + xs[slot], y: leaf.south + ys[slot] }
-    squared_distance = geometry.squared_distance(@query.from, point, @query.width)
-    if @wants(squared_distance, importances[slot]) {
-      @keep(Found { record: leaf.record(slot, names), squared_distance })
+    distances[slot] = geometry.squared_distance(@query.from, point, @query.width)
+  }
+
+  // Taking the nearest first tightens the cutoff soonest, so that fewer are kept only to be
+  // replaced.
+  loop {
+    for slot in 0..lane_count {
+      distances[slot] = if @wants(distances[slot], importances[slot]) {
+        distances[slot]
+      } else {
+        done
+      }
     }
+
+    nearest = nearest_lane(distances)
+    squared_distance = replace(edit distances[nearest], done)
+    if squared_distance == done { return }
+    @keep(Found { record: leaf.record(nearest, @names[names_start..]), squared_distance })
   }
 }
 
-fn Search.wants(self, squared_distance: Int, importance: Importance) -> Bool {
-  importance >= @query.least_importance and @cutoff.admits(squared_distance, importance)
+inline fn Search.wants(self, squared_distance: Int, importance: Importance) -> Bool {
+  (importance >= @query.least_importance) & @cutoff.admits(squared_distance, importance)
 }
 
 fn Search.keep(edit self, found: Found) {

@@ -71,6 +71,16 @@ inline fn Tree.leaf(self, starts: Starts, lane: Lane) -> Leaf {
   Leaf(@leaves[starts.leaf(lane)..])
 }
 
+// A leaf is about two cache lines. The lines on each side are fetched too, since unpacking reads
+// past a leaf's end, and the leaves beside it in memory are usually beside it on the map.
+inline fn Tree.prefetch_leaf(self, starts: Starts, lane: Lane) {
+  for line in -2..4 { @leaves.prefetch(starts.leaf(lane) + 64 * line) }
+}
+
+inline fn prefetch_names(names: [u8], starts: Starts, lane: Lane) {
+  for line in 0..5 { names.prefetch(starts.names[lane] + 64 * line) }
+}
+
 pub fn Tree.leaf_count(self) -> Size { @starts.size * @child_count(@first_lowest()) }
 
 inline fn Tree.numbered_leaf(self, number: Size) -> Leaf {
