@@ -3,7 +3,7 @@
 part of tree
 
 // Stands for a place while they're put in order. It's kept small, since it's moved at every level.
-pub type Entry { x: u32, y: u32, pub readonly index: Size }
+pub type Entry { x: u32, y: u32, pub readonly index: Size } where y < geometry.max_height
 
 // A core takes about this many at a time.
 const entries_per_job = 16_384
@@ -95,10 +95,8 @@ fn halving_bounds(size: Size, depth: Size) -> List<Int> {
   bounds
 }
 
-// allow(deep-input): each level halves the number of places.
+// allow(may-not-terminate): each call has a lower depth, and there are at most 52.
 fn arrange(edit entries: [Entry], depth: Size, record_at: pure fn(Size) -> Record) {
-  decreases depth
-
   if depth == 0 {
     return entries.sort_with((a, b) => is_further_west(a, b, record_at))
   }

@@ -83,9 +83,9 @@ fn split_names(bytes: [u8]) -> List<Str>? {
 // Returns false if a place is outside its box or above its peak, or a leaf is out of order.
 // allow(deep-input): each level halves the number of places.
 fn Reader.read_box(edit self, rect: Rect, peak: Importance, count: Size, depth: Size) -> Bool {
-  decreases count
+  decreases @levels.size - depth
 
-  if depth == @levels.size { return @read_leaf(rect, peak, count) }
+  if depth >= @levels.size { return @read_leaf(rect, peak, count) }
 
   edit level = @levels[depth]
   point = level.medians.next_point(level.widths, rect) else return false

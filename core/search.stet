@@ -67,7 +67,7 @@ fn Tree.exact_search<T: Owned>(
 // Stands for the gap of a box that has been dealt with. No real one is this large.
 const done = Int.max_value()
 
-// allow(deep-input): each level has a sixteenth of the places.
+// allow(may-not-terminate): each call goes down a level, and there are at most 13.
 simd fn Search.visit(edit self, tree: Tree, number: Size) {
   node = tree.nodes[number]
   var gaps = [done; lane_count]
