@@ -1,33 +1,43 @@
 // Builds, saves, loads and queries large tables, and compares answers with measuring every place.
 
-import placetable { Place }
+import placetable { Extent, Neighbor, Place }
+import ../bench/gazetteer
 import ../bench/world
 
-// The plain version of a query for one place. Unlike the model in tests/, it needs no sort.
-fn measure_all(places: [Place], x: Int, y: Int, above: u32?) -> Place? {
-  var best: Place? = none, best_distance = Int.max_value()
+// The plain version of a query. Unlike the model in tests/, it only sorts the best few.
+fn measure_all(
+  extent: Extent,
+  places: [Place],
+  x: Int,
+  y: Int,
+  count: Size,
+  above: u32?,
+) -> List<Neighbor> {
+  var best = List<Neighbor>()
   for place in places {
     if above is some(level) and place.importance <= level { continue }
     direct = (place.x - x).abs()
-    across = min(direct, world.extent.width - direct)
-    distance = across * across + (place.y - y) * (place.y - y)
-    if distance > best_distance { continue }
-    if distance == best_distance and best is some(other) and tie_key(other) <= tie_key(place) {
-      continue
-    }
+    across = min(direct, extent.width - direct)
+    squared_distance = across * across + (place.y - y) * (place.y - y)
+    if best.get(count - 1) is some(worst) and squared_distance > worst.squared_distance { continue }
 
-    (best, best_distance) = (place, distance)
+    best.push(Neighbor { place, squared_distance })
+    best.sort_by(
+      n => (n.squared_distance, -Int(n.place.importance), n.place.name[..], n.place.x, n.place.y)
+    )
+    best.truncate(count)
   }
 
   best
 }
 
-fn tie_key(place: Place) -> (Int, Str, Int, Int) {
-  (-Int(place.importance), place.name, place.x, place.y)
-}
+fn check(label: Str, extent: Extent, places: [Place], points: [(Int, Int)], levels: [u32]) {
+  bytes = placetable.build(extent, places).to_bytes()
+  if placetable.build(extent, places.reversed()).to_bytes() != bytes {
+    panic("{label}: the places' order changed the bytes")
+  }
 
-fn check(label: Str, places: [Place]) {
-  table = placetable.load(placetable.build(world.extent, places).to_bytes())
+  table = placetable.load(bytes)
   if table.size() != places.size { panic("{label}: places were lost") }
 
   for i in 0..places.size by 1000 {
@@ -35,26 +45,39 @@ fn check(label: Str, places: [Place]) {
     if table.nearest(place.x, place.y)[0].squared_distance != 0 { panic("{label}: {place} moved") }
   }
 
-  seam = [(world.extent.west, -30_000_000), (179_999_999, -30_000_000)]
-  for i, (x, y) in world.points_near(places, 9) + world.points_anywhere(9) + seam {
-    above = if i % 3 == 0 { some(u32(i / 3)) } else { none }
-    found = table.nearest(x, y, above: above).first()?.place
-    if found != measure_all(places, x, y, above) { panic("{label}: wrong answer at ({x}, {y})") }
+  for i, (x, y) in points {
+    above = if i % 3 == 0 { some(levels[i / 3 % levels.size]) } else { none }
+    expected = measure_all(extent, places, x, y, 20, above)
+    for count in [1, 5, 15, 20] {
+      if table.nearest(x, y, count, above) != expected.first_items(count) {
+        panic("{label}: wrong answer for the nearest {count} to ({x}, {y})")
+      }
+    }
   }
 
   Console.print("{label}: ok")
 }
 
+fn check_world(label: Str, places: [Place]) {
+  seam = [(world.extent.west, -30_000_000), (179_999_999, -30_000_000)]
+  points = world.points_near(places, 9) + world.points_anywhere(9) + seam
+  check(label, world.extent, places, points, [0, 1, 2, 3, 4, 5, 6])
+}
+
 fn main() {
+  towns = gazetteer.places(1_000_000)
+  photos = gazetteer.photos(towns, 150)
+  check("a gazetteer", gazetteer.extent, towns, photos, [0, 3000, 5000, 15_000, 500_000])
+
   places = world.places(1_000_000)
-  check("a million places", places)
+  check_world("a million places", places)
 
   // These would be slow for a builder whose medians suffered from sorted input or from ties.
-  check("on one parallel, in order", List.filled_by(200_000, i => Place {
+  check_world("on one parallel, in order", List.filled_by(200_000, i => Place {
     ..places[i],
     x: 100 * i,
     y: 0,
   }))
 
-  check("all at one point", List.filled_by(50_000, i => Place { ..places[i], x: 5, y: 5 }))
+  check_world("all at one point", List.filled_by(50_000, i => Place { ..places[i], x: 5, y: 5 }))
 }

@@ -1,4 +1,5 @@
 import crc
+import leb128
 import placetable { Extent, Place }
 import random
 import ./model { measure_all }
@@ -166,4 +167,30 @@ test "a loaded table gives exact answers above every importance" {
       expect table.nearest(x, y, 3, above) == measure_all(map, places, x, y, 3, above)
     }
   }
+}
+
+test "a forged table with several levels and a tier is refused, or still answers exactly" (
+  edits: List<(u16, u8)>,
+) {
+  set_time_limit(120s)
+  sample = Sample { chart: :small, spread: :even, ranks: :huge, seed: 3 }
+  bytes = placetable.build(sample.chart.extent, sample.places(600)).to_bytes()
+  var forged = copy bytes[..bytes.size - 4]
+
+  // Small numbers are the commonest, and the tier is at the end.
+  for (at, value) in edits.first_items(3) { forged[forged.size - 1 - at % forged.size] = value }
+
+  table = placetable.load(with_checksum(forged)) catch _ { return }
+  (map, places) = (table.extent, table.places())
+  for above in [0, 1 << 31] {
+    expect table.nearest(0, map.south, 4, u32(above))
+      == measure_all(map, places, 0, map.south, 4, u32(above))
+  }
+}
+
+test "a table that claims more places than it could hold is refused" {
+  var bytes = concat(["NPT2", [u8(0), 0, 1, 1, 0]])
+  leb128.put(edit bytes, each(1, 1 << 32, 1 << 56, u64.max_value()))
+  bytes.extend(concat([[u8(77)], [u8(0); 77], [u8(0)]]))
+  expect placetable.load(with_checksum(bytes)) fails :malformed
 }
