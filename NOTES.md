@@ -15,9 +15,11 @@
 4. A place just across the seam is as near as one on my own side.
 5. Every place that I put in comes back with the same coordinates, name and importance.
 6. A damaged table is refused when I load it. It doesn't crash my app or name the wrong town.
+7. A table that an earlier version saved still opens, with the same places.
 
 ## Other rules
 - A larger number is more important.
 - Names are compared by their UTF-8 bytes, so "Zug" comes before "aare". A name may be empty.
 - Places that tie on distance, importance and name go by the smaller x, and then the smaller y.
+- The order of `places()` is the tree's, and may change from one version to the next.
 - A place that's given twice is kept twice, and found twice.

@@ -31,44 +31,67 @@ demo/main.stet is a longer example. `stet build demo/main.stet -o tmp/demo` buil
 | `table.nearest(x, y, count, above)` | Returns up to `count` places (1 by default) with their squared distances, the nearest first. Ties go to the more important place, and then by name. With `above`, only places of greater importance count. Any x is wrapped onto the map, but a y that's off it fails with `OffMap`. |
 | `table.places()`, `table.size()`, `table.extent` | Return every place, how many there are, and the map. |
 | `table.to_bytes()` | Returns the table as bytes. The same places give the same bytes, in any order. |
-| `load(bytes)` | Checks and copies those bytes. It fails with a `LoadError` if they're damaged. |
+| `load(bytes)` | Checks and copies those bytes. It fails with a `LoadError` if they're damaged. A table from the first version still opens, but has to be built again, so save it anew to load it quickly. |
 
 A map can be up to 2^32 wide and 2^31 high, which holds the Earth in steps of 10^-7 degrees. An importance is any u32, such as a rank or a population.
 
 Distance is a straight line on your flat map. If you use plain longitude and latitude, as above, east-west distances count for more than they do on the ground, and twice as much at latitude 60. Mercator coordinates avoid that between nearby places.
 
 ## How it works
-The builder cuts the map's boxes in two at their median place, until at most 15 places are left in each. The tree's shape follows from the number of places, so it has no links. Each place is stored as an offset from its box's corner, in fewer bits as the boxes shrink. Each median also has the highest importance in its two halves, so a query can skip a box that has nothing important enough, as well as one that's too far away.
+The builder cuts the map's boxes in two at their median, until at most 16 places are left in each. The tree's shape follows from the number of places, so it has no links. Each place is stored as an offset from its leaf's corner, in fewer bits as the boxes shrink.
 
-Leaves and names vary in length, so a table in memory also remembers where each leaf and every eighth name starts, in about two bytes a place. That isn't saved. core/tree.stet and core/saved.stet describe the layout.
+Only the leaves and the names are saved. Loading measures the smallest box and the highest importance of each leaf, and of every fourth level above them, and notes where each leaf starts. That takes 2 to 4 bytes a place. A query measures 16 boxes or 16 places at once with vector instructions, and skips a box that's too far away or has nothing important enough.
+
+- A query for up to 15 places first ranks them by rounded distances. If any two that matter are too close to call, a slower search in whole numbers answers it instead. That one also takes larger counts.
+- The most important thirty-second of the places also get a small tree of their own, as does the top quarter of those, and so on. A query with a high `above` stays in one of these, and so in the processor's cache. Only their order is saved.
+- Building and loading a large table use all of the cores. A query uses one.
+
+core/leaf.stet, core/tree.stet and core/tiers.stet describe the layout.
 
 ## Size and speed
-bench/main.stet measured these on one core, with clustered places on a made-up Earth in millionths of a degree, where a plain x and y take 57 bits.
+These were measured on four cores with AVX-512, and vary by a tenth or more from run to run. With only AVX2, queries take about half as long again.
+
+bench/photos.stet plays a photo app, with a million places and a million photos:
+
+| | Now | The first version |
+|-|-:|-:|
+| Building and saving | 0.1 s | 0.17 s |
+| Loading 20 times | 0.09 s | 1 s |
+| The nearest place, the nearest five and the nearest large town, for every photo | 1.1 s | 5 s |
+| The saved table | 18.8 MB | 18.4 MB |
+| The whole program's peak memory | 128 MB | 139 MB |
+
+On one core, building takes 0.25 s and the loads 0.3 s.
+
+bench/main.stet uses clustered places on a made-up Earth in millionths of a degree, where a plain x and y take 57 bits:
 
 | | 1 million places | 12 million |
 |-|-:|-:|
-| A place's coordinates and importance, saved | 40 bits | 37 bits |
-| The saved table, with its names | 16 MB | 191 MB |
-| Building | 0.13 s | 2.5 s |
-| Loading | 0.03 s | 0.5 s |
-| The nearest place, on land | 0.9 µs | 1.3 µs |
-| The nearest ten, on land | 2.4 µs | 3.7 µs |
-| The nearest place, anywhere, and mostly far out at sea | 3 µs | 5 µs |
+| A place's coordinates and importance, saved | 45 bits | 43 bits |
+| The saved table, with its names | 17 MB | 201 MB |
+| Building | 0.09 s | 1.1 s |
+| Loading | 0.005 s | 0.06 s |
+| The nearest place, on land | 0.3 µs | 0.7 µs |
+| The nearest ten, on land | 0.7 µs | 1.3 µs |
+| The nearest place, anywhere, and mostly far out at sea | 0.4 µs | 0.6 µs |
 
-A query has to look at every place that ties for nearest, so it's slow beside thousands of equally important places at one point.
+The nearest 16 take about three times as long as the nearest 15. A query has to look at every place that ties for nearest, so it's slow beside thousands of equally important places at one point.
 
 ## What's proved
 These hold for every input, of calls that return:
 - The squared distance between two points is exact, and goes the shorter way around the map. It can't overflow.
-- No point in a box is nearer than the distance that's worked out for the box, even across the seam.
-- The ranking puts the nearer of two places first, and of two equally near, the more important.
-- The rule for skipping a distant box never skips one that could hold a better place than the worst found so far. That the search applies it to the right boxes is only tested.
 - `build` fails exactly when a place is off the map. Wrapping an x lands on the map, a whole number of turns away.
 - A point's offset from its box's corner leads back to the same point, and a leaf's fields are wide enough for any such offset. Writing and reading the bits is only tested.
 
+These cover the search in whole numbers, and not the rounded one that answers most queries:
+- No point in a box is nearer than the distance that's worked out for the box, even across the seam.
+- The ranking puts the nearer of two places first, and of two equally near, the more important.
+- The rule for skipping a distant box never skips one that could hold a better place than the worst found so far. That the search applies it to the right boxes is only tested.
+
 ## What's only tested
 - That whole queries match measuring every place, including the importance filter and ties by name. They're compared with a plain version, on maps from one point to the largest, and on a million places.
-- That every place comes back unchanged from the packed bits, before and after saving.
+- That the rounded search only answers when rounding can't have changed the answer, and that each small tree has every place that's important enough.
+- That every place comes back unchanged from the packed bits, before and after saving, and from tables that the first version saved.
 - That `load` refuses damaged or truncated bytes, which it finds by a CRC-32, and that forged bytes with a good checksum are refused or give a table that answers exactly for the places that it lists.
 
-Indexes and sums in the builder, the search and the loader aren't all proved safe. Those that aren't are checked at run time.
+Indexes and sums in the builder, the search and the loader aren't all proved safe. Those that aren't are checked at run time, apart from the vector code's arithmetic, which wraps.
