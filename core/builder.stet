@@ -31,6 +31,11 @@ pub fn arrangement(size: Size, record_at: pure fn(Size) -> Record) -> List<Entry
 
 // Does the same as `build`, for places that are already in order.
 pub fn pack(size: Size, record_at: pure fn(Size) -> Record) -> (Tree, List<u8>) {
+  checked_pack(size, record_at) else panic("each name is a Text")
+}
+
+// For names that may not be UTF-8. It may return none if one isn't.
+pub fn checked_pack(size: Size, record_at: pure fn(Size) -> Record) -> (Tree, List<u8>)? {
   bounds = halving_bounds(size, depth_for(size))
   step = min(bounds.size - 1, leaves_per_run)
   run_count = (bounds.size - 1) / step
@@ -58,7 +63,7 @@ pub fn pack(size: Size, record_at: pure fn(Size) -> Record) -> (Tree, List<u8>) 
 
   whole.leaves.grow_by(rows.padding, 0)
   Run { leaves, names } = take whole
-  tree = Tree.index(size, leaves, names) else panic("the leaves were just written")
+  tree = try Tree.index(size, leaves, names)
   (Tree { ..tree, leaves }, names)
 }
 

@@ -158,7 +158,10 @@ fn read_tier(edit input: Cursor, parent: Tree, parent_names: [u8]) -> Tier? {
     unlisted[position / lane_count] ^= slot
   }
 
-  (top, names) =
-    tree.pack(size, at => parent.record(parent_names, rows.field(positions, 0, width, at)))
+  // Another core may still be checking the parent's names.
+  (top, names) = try tree.checked_pack(
+    size,
+    at => parent.record(parent_names, rows.field(positions, 0, width, at)),
+  )
   Tier { least_importance, order, tree: top, names: try names.into_text() }
 }

@@ -194,3 +194,19 @@ test "a table that claims more places than it could hold is refused" {
   bytes.extend(concat([[u8(77)], [u8(0); 77], [u8(0)]]))
   expect placetable.load(with_checksum(bytes)) fails :malformed
 }
+
+// The tiers are packed again from the names while those are still being checked for UTF-8.
+test "a table whose first name starts in the middle of a character is refused" {
+  // The place at the corner is the tree's first. It's in the tier too, but isn't first there.
+  places = List.filled_by(512, i => Place {
+    name: if i == 0 { "?" } else { "a" },
+    x: i % 32 * 2 + Int(i == 0),
+    y: i / 32 * 100,
+    importance: u32(i == 0 or i == 32),
+  })
+
+  var bytes = placetable.build(Extent { width: 64, height: 1600 }, places).to_bytes()
+  bytes[bytes.find('?') else panic("no name")] = 0x80
+  expect placetable.load(bytes) fails :wrong_checksum
+  expect placetable.load(with_checksum(bytes[..bytes.size - 4])) fails :malformed
+}
