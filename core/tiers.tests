@@ -24,6 +24,17 @@ test "equally important places are all in a tier, or all out of it" {
   expect tiers_of(2048, i => u32.max_value() - u32(i % 2)).sizes().is_empty()
 }
 
+test "a tier's bytes, worked by hand" {
+  // The 16 places from x = 496 on fill the last of 32 leaves, so their positions are 496 to 511.
+  tiers = Tiers(512, x => Record { point: Point { x, y: 0 }, importance: u32(x), name: "" })
+  var bytes = List<u8>(), order = List<u8>()
+  tiers.write(edit bytes)
+  rows.pack(edit order, 16, 9, at => u64(496 + at))
+
+  // There's one tier, and its least importance is 496, or 3 * 128 + 112.
+  expect bytes.ends_with(concat([[u8(0), 1, 128 + 112, 3], order]))
+}
+
 // `write` ends with the last tier's order.
 test "a tier with any bit of its order forged is refused" {
   var bytes = List<u8>()

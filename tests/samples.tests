@@ -57,3 +57,15 @@ pub fn Sample.importance(self, edit rng: random.Rng) -> u32 {
 pub fn in_order(places: [Place]) -> List<Place> {
   places.sorted_by(place => (place.x, place.y, place.importance, place.name[..]))
 }
+
+// Enough for two tiers. Every importance is different, and takes more than one byte as a varint.
+pub fn ranked_places() -> List<Place> {
+  List.filled_by(2048, i => Place {
+    name: names[i % names.size],
+    x: i * 7 % 311 - 100,
+    y: i % 97,
+    importance: u32(1000 + i * 1201 % 2048),
+  })
+}
+
+pub const ranked_extent = Extent { west: -100, width: 311, height: 97 }

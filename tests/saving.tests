@@ -3,15 +3,24 @@ import leb128
 import placetable { Extent, Place }
 import random
 import ./model { measure_all }
-import ./samples { Chart, Sample, in_order }
+import ./samples { Chart, Sample, in_order, ranked_extent, ranked_places }
 
 fn with_checksum(bytes: [u8]) -> List<u8> { concat([bytes, crc.crc32(0, bytes).le_bytes()]) }
 
-// These were written by the package's first version, and are never to be written again.
+// These stand for tables that users have saved, and are never to be written again. A new format
+// gets a new folder.
 const first_format_files = embed "first_format/"
+const second_format_files = embed "second_format/"
 
-fn first_format_file(name: Str) -> List<u8> {
-  (_, bytes) = first_format_files.first_where(file => file.0 == "{name}.npt") else panic("no file")
+type Format = first | second
+
+fn saved_file(format: Format, name: Str) -> List<u8> {
+  found = match format {
+    :first => first_format_files.first_where(file => file.0 == "{name}.npt")
+    :second => second_format_files.first_where(file => file.0 == "{name}.npt")
+  }
+
+  (_, bytes) = found else panic("no file")
   copy bytes
 }
 
@@ -23,7 +32,7 @@ fn sample_places(chart: Chart) -> List<Place> {
 
 fn sample_bytes(chart: Chart, writer: Writer) -> List<u8> {
   match writer {
-    :first_version => first_format_file(chart.name)
+    :first_version => saved_file(:first, chart.name)
     :this_version => placetable.build(chart.extent, sample_places(chart)).to_bytes()
   }
 }
@@ -35,14 +44,31 @@ fn expect_table_of(bytes: [u8], map: Extent, places: [Place]) {
   expect table.nearest(0, map.south, 5, above: 0) == measure_all(map, places, 0, map.south, 5, 0)
 }
 
-test "a table that the first version saved still opens" {
+test "a table that was saved in either format still opens" {
+  format = each(Format.all)
   for chart in Chart.all {
-    expect_table_of(first_format_file(chart.name), chart.extent, sample_places(chart))
+    expect_table_of(saved_file(format, chart.name), chart.extent, sample_places(chart))
   }
 
   deep = Sample { chart: :largest, spread: :even, ranks: :huge, seed: 3 }
-  expect_table_of(first_format_file("deep"), deep.chart.extent, deep.places(300))
-  expect_table_of(first_format_file("empty"), Chart.earth.extent, [])
+  expect_table_of(saved_file(format, "deep"), deep.chart.extent, deep.places(300))
+  expect_table_of(saved_file(format, "empty"), Chart.earth.extent, [])
+}
+
+test "a table that was saved with two tiers still opens, and answers above each importance" {
+  (bytes, places) = (saved_file(:second, "ranked"), ranked_places())
+  expect_table_of(bytes, ranked_extent, places)
+
+  // The tiers start at 2,984 and 3,032.
+  table = placetable.load(bytes)
+  for above in [u32(999), 2982, 2983, 2984, 3030, 3031, 3032, 3047] {
+    expect table.nearest(7, 50, 70, above) == measure_all(ranked_extent, places, 7, 50, 70, above)
+  }
+}
+
+// If this fails, the format has changed, and needs a new signature.
+test "a table in today's format is saved again as the same bytes" {
+  for (_, bytes) in second_format_files { expect placetable.load(bytes).to_bytes() == bytes }
 }
 
 test "both formats, worked by hand" {
