@@ -9,7 +9,7 @@
 // themselves are kept apart, end to end.
 
 import ./geometry { Point, Rect }
-import ./rows { FieldWidth, Lane, LaneCount, LaneWidth, Row }
+import ./rows { FieldWidth, Lane, LaneCount, LaneWidth, Row, lane_count }
 
 const header_size = 13
 
@@ -62,15 +62,21 @@ pub inline fn put(edit out: List<u8>, edit names: List<u8>, records: [Record]) {
   out.put_le32(u32(rect.west))
   out.put_le32(u32(rect.south))
   out.extend([u8(widths.x), u8(widths.y), u8(widths.importance), u8(end_width), u8(count)])
-  rows.pack(edit out, count, widths.x, slot => u64(rect.offset_of(records[slot].point).x))
-  rows.pack(edit out, count, widths.y, slot => u64(rect.offset_of(records[slot].point).y))
-  rows.pack(edit out, count, widths.importance, slot => records[slot].importance)
 
+  var xs = [u64(0); lane_count], ys = [u64(0); lane_count]
+  var importances = [u64(0); lane_count], ends = [u64(0); lane_count]
   names_start = names.size
-  rows.pack(edit out, count, end_width, slot => {
-    names.extend(records[slot].name)
-    u64(names.size - names_start)
-  })
+  for slot, record in records {
+    offset = rect.offset_of(record.point)
+    names.extend(record.name)
+    (xs[slot], ys[slot]) = (u64(offset.x), u64(offset.y))
+    (importances[slot], ends[slot]) = (record.importance, u64(names.size - names_start))
+  }
+
+  rows.pack(edit out, xs[..count], widths.x)
+  rows.pack(edit out, ys[..count], widths.y)
+  rows.pack(edit out, importances[..count], widths.importance)
+  rows.pack(edit out, ends[..count], end_width)
 }
 
 // A leaf's header, and the bytes from its start on.

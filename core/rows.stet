@@ -2,6 +2,8 @@
 //
 // A packed row is fields of one width, lowest bit first, filled out with zeros to a whole byte.
 
+part proofs/rows
+
 import cursor/low_bits
 
 pub const lane_count = 16
@@ -73,19 +75,52 @@ inline fn exchange(row: Row, flip: Lane, upper: Lane) -> Row {
 
 pub inline fn packed_size(count: Size, width: FieldWidth) -> Int { (count * width + 7) >> 3 }
 
-// Appends `count` fields. There can be more of them than a row has lanes.
-pub inline fn pack(edit out: List<u8>, count: Size, width: FieldWidth, value: fn(Int) -> u64) {
+// The number in one of the fields that begin at byte `start`, read a bit at a time.
+pub spec fn field_at(bytes: [u8], start: Int, width: Int, index: Int) -> Int {
+  opaque
+
+  claim 0 <= result < pow2(width)
+
+  low_bits.number_at(bytes, 8 * start + index * width, width)
+}
+
+// Appends a field for each value. There can be more of them than a row has lanes.
+pub inline fn pack(edit out: List<u8>, values: [u64], width: FieldWidth) {
+  spec count = values.size
+
+  claim out.size == old out.size + packed_size(count, width) and (old out).is_prefix_of(out)
+  claim every index in 0..count {
+    field_at(out, old out.size, width, index) == values[index] % pow2(width)
+  }
+
   start = out.size
-  size = packed_size(count, width)
+  size = packed_size(values.size, width)
   out.grow_by(size + 8, 0)
 
   var at = start, word: u64 = 0, pending = 0
-  for index in 0..count {
-    low_bits.add_bits(edit word, edit pending, value(index), width)
+  for index, value in values {
+    invariant out.size == start + size + 8 and out[..start] == old out
+    invariant 0 <= pending < 8 and 8 * at + pending == 8 * start + index * width
+    invariant start <= at <= start + size
+    invariant low_bits.is_clean_word(word, pending) and out[at] == word
+    invariant every done in 0..index {
+      written_field(out, at, word, start, width, done) == values[done] % pow2(width)
+    }
+
+    prove (index + 1) * width <= count * width
+    spec (old_out, old_at, old_word) = (out, at, word)
+    proof low_bits.append_keeps_bits(out, at, word, pending, value, width)
+    low_bits.add_bits(edit word, edit pending, value, width)
+    proof fields_are_kept(out, at, word, out, at, old_word, start, width, index)
+    spec full_word = word
+    prove 8 * start + (index + 1) * width <= 8 * at + 64
     low_bits.flush_bytes(edit out, edit at, edit word, edit pending)
+    proof fields_are_kept(out, at, word, old_out, old_at, full_word, start, width, index + 1)
   }
 
+  spec whole = out
   out.truncate(start + size)
+  proof fields_read_back(out, whole, at, word, pending, start, width, count)
 }
 
 // Returns a copy that ends with `padding` zeros, and has no room to spare.
@@ -99,7 +134,21 @@ pub fn padded(bytes: [u8]) -> List<u8> {
 
 // Reads one of the fields that begin at byte `start`.
 pub inline fn field(bytes: [u8], start: Int, width: FieldWidth, index: Size) -> Int {
+  claim if start >= 0 { result == field_at(bytes, start, width, index) }
+
   bit = index * width
+  proof if 0 <= start and start + (bit >> 3) + 8 <= bytes.size {
+    low_bits.load_matches(bytes, start + (bit >> 3))
+    low_bits.field_is_number(
+      bytes.load_le64(start + (bit >> 3)),
+      bytes,
+      8 * (start + (bit >> 3)),
+      bit & 7,
+      width,
+    )
+    unfold field_at(bytes, start, width, index)
+  }
+
   Int((bytes.load_le64(start + (bit >> 3)) >> (bit & 7)) & ((u64(1) << width) - 1))
 }
 
@@ -113,15 +162,32 @@ const layouts: List<Layout> = List.filled_by(33, width => Layout {
 
 // Reads all 16 fields. If fewer were packed, the other lanes get whatever bits come next.
 pub inline fn unpack(bytes: [u8], start: Int, width: LaneWidth) -> Row {
+  claim every lane in 0..lane_count { result[lane] == field_at(bytes, start, width, lane) }
+
   window = bytes[start..start + padding]
   words = of(lane => window.load_le32(4 * lane))
   layout = layouts[width]
   mask = u32((u64(1) << width) - 1)
-  of(lane => {
-    // The last lane's next word wraps around only at a width of 32, where it's all shifted out.
-    low = words[Int(layout.word[lane] & 15)]
-    high = words[Int((layout.word[lane] +% 1) & 15)]
-    bit = layout.bit[lane]
-    ((low >> Int(bit & 31)) | ((high <<% 1) <<% Int(~bit & 31))) & mask
-  })
+  prove every lane in 0..lane_count {
+    layout.word[lane] == lane * width / 32 and layout.bit[lane] == lane * width % 32
+  } by {
+    layout_is_right(width, lane)
+  }
+
+  prove every lane in 0..lane_count {
+    straddling(words, layout.word[lane], layout.bit[lane]) & mask
+      == field_at(bytes, start, width, lane)
+  } by {
+    words_have_field(bytes, start, words, width, lane, layout.word[lane], layout.bit[lane])
+  }
+
+  of(lane => straddling(words, layout.word[lane], layout.bit[lane]) & mask)
+}
+
+// Returns the 32 bits from this bit of this word on.
+inline fn straddling(words: Row, word: u32, bit: u32) -> u32 {
+  // The last lane's next word wraps around only at a width of 32, where it's all shifted out.
+  low = words[Int(word & 15)]
+  high = words[Int((word +% 1) & 15)]
+  (low >> Int(bit & 31)) | ((high <<% 1) <<% Int(~bit & 31))
 }

@@ -2,7 +2,7 @@ import random
 
 fn packed(values: [u64], width: FieldWidth) -> List<u8> {
   var bytes = List<u8>()
-  pack(edit bytes, values.size, width, index => values[index])
+  pack(edit bytes, values, width)
   bytes
 }
 

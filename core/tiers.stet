@@ -84,12 +84,7 @@ fn Tier.top(self, limit: Size) -> Tier? {
   (top, names) = tree.pack(entries.size, at => records[entries[at].index])
 
   var order = List<u8>()
-  rows.pack(
-    edit order,
-    entries.size,
-    position_width(@tree),
-    at => u64(positions[entries[at].index]),
-  )
+  rows.pack(edit order, entries.map(entry => u64(positions[entry.index])), position_width(@tree))
   Tier { least_importance, order, tree: top, names: text_of(names) }
 }
 

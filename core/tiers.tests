@@ -29,7 +29,7 @@ test "a tier's bytes, worked by hand" {
   tiers = Tiers(512, x => Record { point: Point { x, y: 0 }, importance: u32(x), name: "" })
   var bytes = List<u8>(), order = List<u8>()
   tiers.write(edit bytes)
-  rows.pack(edit order, 16, 9, at => u64(496 + at))
+  rows.pack(edit order, List.filled_by(16, at => u64(496 + at)), 9)
 
   // There's one tier, and its least importance is 496, or 3 * 128 + 112.
   expect bytes.ends_with(concat([[u8(0), 1, 128 + 112, 3], order]))
