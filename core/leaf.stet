@@ -8,10 +8,15 @@
 // A row's fields are as wide as its largest needs, so a smaller box takes fewer bits. The names
 // themselves are kept apart, end to end.
 
+part layout
+
 import ./geometry { Point, Rect }
 import ./rows { FieldWidth, Lane, LaneCount, LaneWidth, Row, lane_count }
 
 const header_size = 13
+
+// Of a leaf whose fields are all as wide as they can be.
+pub const max_size = header_size + lane_count * (3 * 32 + 56) / 8
 
 pub type Importance = u32
 
@@ -81,16 +86,22 @@ pub inline fn put(edit out: List<u8>, edit names: List<u8>, records: [Record]) {
 
 // A leaf's header, and the bytes from its start on.
 pub type Leaf {
-  bytes: [u8],
+  pub readonly bytes: [u8],
   pub readonly west: u32,
   pub readonly south: u32,
   pub readonly count: LaneCount,
   widths: Widths,
   end_width: FieldWidth,
 }
+  claim @west == corner(@bytes, 0) and @south == corner(@bytes, 4) and @count == count_in(@bytes)
+  claim @widths.x == row_width(@bytes, 0) and @widths.y == row_width(@bytes, 1)
+  claim @widths.importance == row_width(@bytes, 2) and @end_width == row_width(@bytes, 3)
 
 // Returns none unless the bytes start with a whole leaf, and have `rows.padding` more after it.
 pub inline fn Leaf.checked(bytes: [u8]) -> Leaf? {
+  claim never panics
+  claim if result is some(leaf) { leaf.bytes == bytes and is_readable(bytes) }
+
   if bytes.size < header_size { return none }
   if max(bytes[8], max(bytes[9], bytes[10])) > 32 { return none }
   if FieldWidth.of(bytes[11]) is none or LaneCount.of(bytes[12]) is none { return none }
@@ -103,6 +114,8 @@ pub inline fn Leaf.checked(bytes: [u8]) -> Leaf? {
 
 // For bytes that `put` wrote, or that have been checked.
 pub inline fn Leaf.new(bytes: [u8]) -> Leaf {
+  claim result.bytes == bytes
+
   header = bytes[..header_size]
   Leaf {
     bytes,
@@ -114,39 +127,72 @@ pub inline fn Leaf.new(bytes: [u8]) -> Leaf {
   }
 }
 
-inline fn Leaf.y_start(self) -> Int { header_size + rows.packed_size(@count, @widths.x) }
+inline fn Leaf.y_start(self) -> Int {
+  claim result == row_start(@bytes, 1)
 
-inline fn Leaf.importance_start(self) -> Int { @y_start() + rows.packed_size(@count, @widths.y) }
+  header_size + rows.packed_size(@count, @widths.x)
+}
+
+inline fn Leaf.importance_start(self) -> Int {
+  claim result == row_start(@bytes, 2)
+
+  @y_start() + rows.packed_size(@count, @widths.y)
+}
 
 inline fn Leaf.ends_start(self) -> Int {
+  claim result == row_start(@bytes, 3)
+
   @importance_start() + rows.packed_size(@count, @widths.importance)
 }
 
 // In bytes.
-pub inline fn Leaf.size(self) -> Int { @ends_start() + rows.packed_size(@count, @end_width) }
+pub inline fn Leaf.size(self) -> Int {
+  claim result == size_of(@bytes) and result <= max_size
 
-pub inline fn Leaf.x_offsets(self) -> Row { rows.unpack(@bytes, header_size, @widths.x) }
+  @ends_start() + rows.packed_size(@count, @end_width)
+}
 
-pub inline fn Leaf.y_offsets(self) -> Row { rows.unpack(@bytes, @y_start(), @widths.y) }
+pub inline fn Leaf.x_offsets(self) -> Row {
+  claim every slot in 0..lane_count { @west + result[slot] == x_in(@bytes, slot) }
+
+  rows.unpack(@bytes, header_size, @widths.x)
+}
+
+pub inline fn Leaf.y_offsets(self) -> Row {
+  claim every slot in 0..lane_count { @south + result[slot] == y_in(@bytes, slot) }
+
+  rows.unpack(@bytes, @y_start(), @widths.y)
+}
 
 pub inline fn Leaf.importances(self) -> Row {
+  claim every slot in 0..lane_count { result[slot] == importance_in(@bytes, slot) }
+
   rows.unpack(@bytes, @importance_start(), @widths.importance)
 }
 
 // Only for a leaf whose names take less than 4 GB.
-pub inline fn Leaf.name_ends(self) -> Row { rows.unpack(@bytes, @ends_start(), @end_width) }
+pub inline fn Leaf.name_ends(self) -> Row {
+  claim every slot in 0..lane_count { result[slot] == names_before(@bytes, slot + 1) }
+
+  rows.unpack(@bytes, @ends_start(), @end_width)
+}
 
 pub inline fn Leaf.name_end(self, slot: Lane) -> Int {
+  claim result == names_before(@bytes, slot + 1)
+
   rows.field(@bytes, @ends_start(), @end_width, slot)
 }
 
 pub inline fn Leaf.names_size(self) -> Int {
+  claim result == names_size_of(@bytes)
+
   if @count == 0 { 0 } else { @name_end(@count - 1) }
 }
 
 // `names` has to start with the leaf's first name.
 pub inline fn Leaf.record(self, slot: Lane, names: [u8]) -> Record {
   from names
+  claim result.spot() == spot_in(@bytes, names, slot)
 
   name_start = if slot == 0 { 0 } else { @name_end(slot - 1) }
   Record {
