@@ -115,3 +115,45 @@ pub spec fn is_readable(bytes: [u8]) -> Bool {
     and count_in(bytes) <= lane_count
     and size_of(bytes) + rows.padding <= bytes.size
 }
+
+// No name ends before it starts, or after the leaf's last.
+pub spec fn has_ordered_names(bytes: [u8]) -> Bool {
+  opaque
+
+  every slot in 0..count_in(bytes) {
+    names_before(bytes, slot) <= names_before(bytes, slot + 1) <= names_size_of(bytes)
+  }
+}
+
+pub spec fn leaf_spots(bytes: [u8], names: [u8]) -> [Spot] {
+  opaque
+
+  claim result.size == count_in(bytes)
+  claim every slot in 0..result.size { result[slot] == spot_in(bytes, names, slot) }
+
+  range_list(0, count_in(bytes)).map(slot => spot_in(bytes, names, slot))
+}
+
+// The places in this many leaves, which lie end to end.
+pub spec fn run_spots(leaves: [u8], names: [u8], leaf_count: Int) -> [Spot] {
+  decreases leaf_count
+
+  (size, names_size) = (size_of(leaves), names_size_of(leaves))
+  if leaf_count <= 0 or size > leaves.size or names_size > names.size { return [] }
+  leaf_spots(leaves, names) + run_spots(leaves[size..], names[names_size..], leaf_count - 1)
+}
+
+// The bytes are just this many leaves, and their names.
+pub spec fn is_run(leaves: [u8], names: [u8], leaf_count: Int) -> Bool {
+  decreases leaf_count
+
+  if leaf_count <= 0 {
+    return leaf_count == 0 and leaves.size == 0 and names.size == 0
+  }
+
+  (size, names_size) = (size_of(leaves), names_size_of(leaves))
+  size <= leaves.size
+    and names_size <= names.size
+    and has_ordered_names(leaves)
+    and is_run(leaves[size..], names[names_size..], leaf_count - 1)
+}

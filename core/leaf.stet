@@ -8,7 +8,7 @@
 // A row's fields are as wide as its largest needs, so a smaller box takes fewer bits. The names
 // themselves are kept apart, end to end.
 
-part layout
+part layout, proofs/leaf
 
 import ./geometry { Point, Rect }
 import ./rows { FieldWidth, Lane, LaneCount, LaneWidth, Row, lane_count }
@@ -55,33 +55,105 @@ pub fn bits_for(largest: u32) -> LaneWidth {
 
 // Appends a leaf to `out`, and its names to `names`.
 pub inline fn put(edit out: List<u8>, edit names: List<u8>, records: [Record]) {
+  claim (old out).is_prefix_of(out) and (old names).is_prefix_of(names)
+
+  // Every place reads back with the same coordinates, importance and name.
+  claim is_run(out[old out.size..], names[old names.size..], 1)
+  claim run_spots(out[old out.size..], names[old names.size..], 1)
+    == records.map(record => record.spot())
+
   count = LaneCount(records.size)
   rect = geometry.enclosing(records, record => record.point)
-  var peak: Importance = 0, names_size = 0
-  for record in records {
-    (peak, names_size) = (max(peak, record.importance), names_size + record.name.size)
-  }
-
-  widths = Widths(rect, peak)
-  end_width = FieldWidth(names_size.bit_width())
-  out.put_le32(u32(rect.west))
-  out.put_le32(u32(rect.south))
-  out.extend([u8(widths.x), u8(widths.y), u8(widths.importance), u8(end_width), u8(count)])
-
   var xs = [u64(0); lane_count], ys = [u64(0); lane_count]
   var importances = [u64(0); lane_count], ends = [u64(0); lane_count]
+  var peak: Importance = 0
   names_start = names.size
   for slot, record in records {
+    invariant (old names).is_prefix_of(names)
+    invariant names.size == names_start + end_before(ends, slot)
+    invariant every done in 0..slot {
+      rect.has(records[done].point)
+        and rect.west + xs[done] == records[done].point.x
+        and rect.south + ys[done] == records[done].point.y
+        and importances[done] == records[done].importance
+        and importances[done] <= peak
+    }
+
+    invariant every done in 0..slot {
+      end_before(ends, done) <= ends[done] <= names.size - names_start
+        and names[names_start + end_before(ends, done)..names_start + ends[done]]
+          == records[done].name
+    }
+
     offset = rect.offset_of(record.point)
     names.extend(record.name)
     (xs[slot], ys[slot]) = (u64(offset.x), u64(offset.y))
     (importances[slot], ends[slot]) = (record.importance, u64(names.size - names_start))
+    peak = max(peak, record.importance)
   }
 
+  widths = Widths(rect, peak)
+  end_width = FieldWidth((names.size - names_start).bit_width())
+  prove every slot in 0..count {
+    xs[slot] < 1 << widths.x
+      and ys[slot] < 1 << widths.y
+      and importances[slot] < 1 << widths.importance
+      and ends[slot] < 1 << end_width
+  }
+
+  spec start = out.size
+  put_header(edit out, rect, widths, end_width, count)
+  spec header = out
   rows.pack(edit out, xs[..count], widths.x)
+  spec with_xs = out
   rows.pack(edit out, ys[..count], widths.y)
+  spec with_ys = out
   rows.pack(edit out, importances[..count], widths.importance)
+  spec with_importances = out
   rows.pack(edit out, ends[..count], end_width)
+
+  spec bytes = out[start..]
+  proof {
+    header_is_kept(header[start..], bytes)
+    prove has_header(bytes, rect, widths, end_width, count)
+    prove start + row_start(bytes, 1) == with_xs.size by { unfold row_size(bytes, 0) }
+    prove start + row_start(bytes, 2) == with_ys.size by { unfold row_size(bytes, 1) }
+    prove start + row_start(bytes, 3) == with_importances.size by { unfold row_size(bytes, 2) }
+    prove start + row_start(bytes, 4) == out.size by { unfold row_size(bytes, 3) }
+    row_is_kept(with_xs, out, start, 0, xs[..count])
+    row_is_kept(with_ys, out, start, 1, ys[..count])
+    row_is_kept(with_importances, out, start, 2, importances[..count])
+    row_is_kept(out, out, start, 3, ends[..count])
+    unfold size_of(bytes)
+    prove every slot in 0..count + 1 { names_before(bytes, slot) == end_before(ends, slot) } by {
+      unfold names_before(bytes, slot)
+    }
+
+    prove every slot in 0..count {
+      spot_in(bytes, names[names_start..], slot) == records[slot].spot()
+    } by {
+      unfold x_in(bytes, slot)
+      unfold y_in(bytes, slot)
+      unfold importance_in(bytes, slot)
+    }
+
+    one_leaf_is_run(bytes, names[names_start..], records)
+  }
+}
+
+inline fn put_header(
+  edit out: List<u8>,
+  rect: Rect,
+  widths: Widths,
+  end_width: FieldWidth,
+  count: LaneCount,
+) {
+  claim out.size == old out.size + header_size and (old out).is_prefix_of(out)
+  claim has_header(out[old out.size..], rect, widths, end_width, count)
+
+  out.put_le32(u32(rect.west))
+  out.put_le32(u32(rect.south))
+  out.extend([u8(widths.x), u8(widths.y), u8(widths.importance), u8(end_width), u8(count)])
 }
 
 // A leaf's header, and the bytes from its start on.

@@ -89,8 +89,8 @@ pub inline fn pack(edit out: List<u8>, values: [u64], width: FieldWidth) {
   spec count = values.size
 
   claim out.size == old out.size + packed_size(count, width) and (old out).is_prefix_of(out)
-  claim every index in 0..count {
-    field_at(out, old out.size, width, index) == values[index] % pow2(width)
+  claim every index, value in values {
+    if value < 1 << width { field_at(out, old out.size, width, index) == value }
   }
 
   start = out.size
@@ -104,7 +104,9 @@ pub inline fn pack(edit out: List<u8>, values: [u64], width: FieldWidth) {
     invariant start <= at <= start + size
     invariant low_bits.is_clean_word(word, pending) and out[at] == word
     invariant every done in 0..index {
-      written_field(out, at, word, start, width, done) == values[done] % pow2(width)
+      if values[done] < 1 << width {
+        written_field(out, at, word, start, width, done) == values[done]
+      }
     }
 
     prove (index + 1) * width <= count * width

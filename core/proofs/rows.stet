@@ -135,3 +135,30 @@ proof fn straddles(low: u32, high: u32, both: u64, bit: u32, width: LaneWidth, i
 proof fn masks_agree(word: u64, width: LaneWidth) {
   claim u32.wrap(word) & u32((u64(1) << width) - 1) == word & low_bits.low_mask(width)
 }
+
+// A field doesn't depend on the bytes around its row.
+pub proof fn same_bytes_same_field(
+  a: [u8],
+  a_start: Int,
+  b: [u8],
+  b_start: Int,
+  count: Int,
+  width: Int,
+  index: Int,
+) {
+  spec size = (count * width + 7) / 8
+
+  require 0 <= index < count, 0 <= width
+  require 0 <= a_start, a_start + size <= a.size, 0 <= b_start, b_start + size <= b.size
+  require every at in 0..size { a[a_start + at] == b[b_start + at] }
+
+  claim field_at(a, a_start, width, index) == field_at(b, b_start, width, index)
+
+  first = index * width
+  prove 0 <= first and first + width <= count * width
+  prove a[a_start..a_start + size] == b[b_start..b_start + size]
+  low_bits.slice_has_same_number(a, a_start, a_start + size, first, width)
+  low_bits.slice_has_same_number(b, b_start, b_start + size, first, width)
+  unfold field_at(a, a_start, width, index)
+  unfold field_at(b, b_start, width, index)
+}
