@@ -7,7 +7,7 @@ import cursor
 import leb128
 import parallel
 import ./core/first_format
-import ./core/geometry { Point }
+import ./core/geometry { MapSize, Point }
 import ./core/jobs
 import ./core/leaf { Record }
 import ./core/tiers { Tiers }
@@ -62,7 +62,10 @@ pub fn build(extent: Extent, places: [Place]) -> PlaceTable fails OffMap {
     fail OffMap { x: places[index].x, y: places[index].y }
   }
 
-  PlaceTable { extent, tiers: Tiers(places.size, index => extent.record_of(places[index])) }
+  PlaceTable {
+    extent,
+    tiers: Tiers(extent.size(), places.size, index => extent.record_of(places[index])),
+  }
 }
 
 pub fn PlaceTable.size(self) -> Size { @tiers.whole.tree.size }
@@ -151,13 +154,15 @@ fn read_table(bytes: [u8], is_first_format: Bool) -> PlaceTable? {
   trees = if is_first_format {
     records = try first_format.read(edit input, width, height)
     if not input.is_at_end() { return none }
-    Tiers(records.size, index => records[index])
+    Tiers(MapSize { width, height }, records.size, index => records[index])
   } else {
-    try Tiers.read(input.rest, width, height)
+    try Tiers.read(input.rest, MapSize { width, height })
   }
 
   PlaceTable { extent: Extent { west, south, width, height }, tiers: trees }
 }
+
+fn Extent.size(self) -> MapSize { MapSize { width: @width, height: @height } }
 
 inline fn Extent.place(self, take name: Text, point: Point, importance: Importance) -> Place {
   Place { name, x: @west + point.x, y: @south + point.y, importance }

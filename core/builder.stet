@@ -10,9 +10,13 @@ const entries_per_job = 16_384
 
 // Returns the tree of the places that `record_at` gives, and its names. The same places give the
 // same tree, in any order.
-pub fn build(size: Size, record_at: pure fn(Size) -> Record) -> (Tree, List<u8>) {
+pub fn build(
+  map_size: MapSize,
+  size: Size,
+  record_at: pure fn(Size) -> Record,
+) -> (Tree, List<u8>) {
   entries = arrangement(size, record_at)
-  pack(size, at => record_at(entries[at].index))
+  pack(map_size, size, at => record_at(entries[at].index))
 }
 
 // Returns the places' indexes, in the tree's order.
@@ -30,12 +34,17 @@ pub fn arrangement(size: Size, record_at: pure fn(Size) -> Record) -> List<Entry
 }
 
 // Does the same as `build`, for places that are already in order.
-pub fn pack(size: Size, record_at: pure fn(Size) -> Record) -> (Tree, List<u8>) {
-  checked_pack(size, record_at) else panic("each name is a Text")
+pub fn pack(map_size: MapSize, size: Size, record_at: pure fn(Size) -> Record) -> (Tree, List<u8>) {
+  checked_pack(map_size, size, record_at)
+    else panic("each name is a Text, and each place is on the map")
 }
 
 // For names that may not be UTF-8. It may return none if one isn't.
-pub fn checked_pack(size: Size, record_at: pure fn(Size) -> Record) -> (Tree, List<u8>)? {
+pub fn checked_pack(
+  map_size: MapSize,
+  size: Size,
+  record_at: pure fn(Size) -> Record,
+) -> (Tree, List<u8>)? {
   bounds = halving_bounds(size, depth_for(size))
   step = min(bounds.size - 1, leaves_per_run)
   run_count = (bounds.size - 1) / step
@@ -63,7 +72,7 @@ pub fn checked_pack(size: Size, record_at: pure fn(Size) -> Record) -> (Tree, Li
 
   whole.leaves.grow_by(rows.padding, 0)
   Run { leaves, names } = take whole
-  tree = try Tree.index(size, leaves, names)
+  tree = try Tree.index(map_size, size, leaves, names)
   (Tree { ..tree, leaves }, names)
 }
 

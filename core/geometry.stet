@@ -15,6 +15,8 @@ pub type Height = Int where 1 <= it <= max_height
 pub type X = Int where 0 <= it < max_width
 pub type Y = Int where 0 <= it < max_height
 
+pub data MapSize { width: Width, height: Height }
+
 pub data Point { x: X, y: Y }
 
 // A box includes all four of its edges, and never crosses the seam.

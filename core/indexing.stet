@@ -11,52 +11,135 @@ const nodes_per_job = 32
 // How many bytes ahead to prefetch, in a pass over the leaves or the names.
 const read_ahead = 2048
 
-type Unsound {}
-
-// Returns none unless there are `size` places, on the largest map, and each has a whole name. The
-// tree doesn't have its leaves yet, so that the caller can be copying them meanwhile.
-fn Tree.index(size: Size, leaves: [u8], names: [u8]) -> Tree? {
-  leaf_count = 1 << depth_for(size)
-  starts = try find_starts(size, leaf_count, leaves, names.size)
-
-  // How many nodes each level has, from the lowest up to the root.
-  var level_sizes: List<Size> = [starts.size], root_child_count = min(leaf_count, lane_count)
-  while level_sizes.last() is some(below) and below > 1 {
-    root_child_count = min(below, lane_count)
-    level_sizes.push(below / root_child_count)
+// Returns none unless there are `size` places, all on the map, and each has a whole name. The tree
+// doesn't have its leaves yet, so that the caller can be copying them meanwhile.
+fn Tree.index(map_size: MapSize, size: Size, leaves: [u8], names: [u8]) -> Tree? {
+  claim never panics
+  claim if result is some(tree) {
+    tree.indexes(leaves, names.size) and tree.size == size and tree.map_size == map_size
   }
 
-  var tree = Tree { size, root_child_count, nodes: [], starts, leaves: [] }
-  var nodes = List.filled(level_sizes.sum(), Node.empty())
-  first_lowest = nodes.size - tree.starts.size
-  nodes[first_lowest..].parallel_chunks(nodes_per_job, (first, edit lowest) => {
-    for index, edit node in lowest {
-      measured = lowest_node(tree.starts[first + index], min(leaf_count, lane_count), leaves, names)
-      node = measured else fail Unsound {}
-    }
-  }) catch _ {
+  Shape { root_child_count, first_lowest, lowest_count, leaves_per_node } = Shape(size)
+  starts = try find_starts(size, lowest_count, leaves_per_node, leaves, names.size)
+
+  var nodes = List.filled(first_lowest + lowest_count, Node.empty())
+  if not measure_lowest(
+    edit nodes[first_lowest..],
+    starts,
+    leaves_per_node,
+    map_size,
+    leaves,
+    names,
+  ) {
     return none
   }
 
+  var tree = Tree { size, map_size, root_child_count, nodes: [], starts, leaves: [] }
+  spec lowest = nodes[first_lowest..]
   for number in reverse 0..first_lowest {
+    invariant nodes.size == first_lowest + lowest_count and nodes[first_lowest..] == lowest
+    invariant every done in number..nodes.size {
+      nodes[done].is_all_on_map(child_count_of(root_child_count, done), map_size)
+    }
+
+    invariant every done in number..first_lowest {
+      covers_its_children(nodes, root_child_count, done)
+    }
+
     first = tree.first_child(number)
-    nodes[number] = parent_of(nodes[first..first + tree.child_count(number)])
+    nodes[number] = parent_of(nodes[first..first + tree.child_count(number)], proof_only(map_size))
   }
 
   tree.nodes = nodes
   tree
 }
 
-simd fn find_starts(size: Size, leaf_count: Size, leaves: [u8], names_size: Size) -> List<Starts>? {
+// How many nodes there are, and how many children they have.
+type Shape {
+  root_child_count: LaneCount,
+  first_lowest: Size,
+  lowest_count: Size,
+  leaves_per_node: LaneCount,
+}
+
+fn Shape.new(size: Size) -> Shape {
+  claim never panics
+  claim is_shape(size, result.root_child_count, result.first_lowest, result.lowest_count)
+  claim result.leaves_per_node == child_count_of(result.root_child_count, result.first_lowest)
+  claim result.lowest_count * result.leaves_per_node == 1 << depth_for(size)
+
+  depth = depth_for(size)
+  if depth <= 4 {
+    leaf_count = 1 << depth
+    return Shape {
+      root_child_count: leaf_count,
+      first_lowest: 0,
+      lowest_count: 1,
+      leaves_per_node: leaf_count,
+    }
+  }
+
+  // The levels below the root have 16 times as many nodes as each other.
+  (root_child_count, lowest_count) = (2 << ((depth - 1) % 4), 1 << (depth - 4))
+  first_lowest = 1 + (lowest_count - root_child_count) / (lane_count - 1)
+  prove is_shape(size, root_child_count, first_lowest, lowest_count) by {
+    unfold level_start(root_child_count, max_upper_levels) 7
+    cases depth
+  }
+
+  Shape { root_child_count, first_lowest, lowest_count, leaves_per_node: lane_count }
+}
+
+simd fn find_starts(
+  size: Size,
+  node_count: Size,
+  leaves_per_node: LaneCount,
+  leaves: [u8],
+  names_size: Size,
+) -> List<Starts>? {
+  proved require leaves_per_node == lane_count or (leaves_per_node > 0 and node_count == 1)
+  claim never panics
+  claim if result is some(found) {
+    found.size == node_count and node_count <= leaves.size / 13 and every index, starts in found {
+      are_starts(starts, lane_count * index, leaves_per_node, leaves, names_size)
+    }
+  }
+
   var found = List<Starts>(), at: Size = 0, name_at: Size = 0, place_count = 0
-  for _ in 0..leaf_count.ceil_div(lane_count) {
+  for index in 0..node_count {
+    invariant found.size == index and 13 * index <= at <= leaves.size and name_at <= names_size
+    invariant 0 <= place_count <= 2 * at
+    invariant index == node_count or at == leaf_offset(leaves, lane_count * index)
+    invariant index == node_count or name_at == names_offset(leaves, lane_count * index)
+    invariant every done, starts in found {
+      are_starts(starts, lane_count * done, leaves_per_node, leaves, names_size)
+    }
+
     var starts = Starts { first_leaf: at, leaf_offsets: [0; lane_count], names: [0; lane_count] }
-    for lane in 0..min(leaf_count, lane_count) {
+    for lane in 0..leaves_per_node {
+      invariant 13 * (index + lane) <= at <= leaves.size and name_at <= names_size
+      invariant 0 <= place_count <= 2 * at
+      invariant 0 <= at - starts.first_leaf <= lane * max_leaf_size
+      invariant at == leaf_offset(leaves, lane_count * index + lane)
+      invariant name_at == names_offset(leaves, lane_count * index + lane)
+      invariant every done in 0..lane {
+        is_start(starts, done, lane_count * index + done, leaves, names_size)
+      }
+
       leaves.prefetch(at + read_ahead)
       leaf = try Leaf.checked(leaves[at..])
       if leaf.names_size() > names_size - name_at { return none }
+      prove leaf.bytes == leaf_bytes(leaves, lane_count * index + lane)
+      spec before = starts
       starts.leaf_offsets[lane] = u16(at - starts.first_leaf)
       starts.names[lane] = name_at
+      prove every done in 0..lane + 1 {
+        is_start(starts, done, lane_count * index + done, leaves, names_size)
+      } by {
+        unfold is_start(before, done, lane_count * index + done, leaves, names_size)
+        unfold is_start(starts, done, lane_count * index + done, leaves, names_size)
+      }
+
       at += leaf.size()
       name_at += leaf.names_size()
       place_count += leaf.count
@@ -72,53 +155,101 @@ simd fn find_starts(size: Size, leaf_count: Size, leaves: [u8], names_size: Size
   found
 }
 
-simd fn lowest_node(starts: Starts, leaf_count: LaneCount, leaves: [u8], names: [u8]) -> Node? {
+// Returns false if a place is off the map, or a name isn't whole.
+fn measure_lowest(
+  edit nodes: [Node],
+  starts: [Starts],
+  leaf_count: LaneCount,
+  map_size: MapSize,
+  leaves: [u8],
+  names: [u8],
+) -> Bool {
+  proved require nodes.size == starts.size
+  proved require every index, each in starts {
+    are_starts(each, lane_count * index, leaf_count, leaves, names.size)
+  }
+
+  claim never panics
+  claim if result {
+    every index, node in nodes { node.is_lowest(index, leaf_count, map_size, leaves) }
+  }
+
+  nodes.parallel_chunks(nodes_per_job, (first, edit chunk) => {
+    invariant every done, node in nodes {
+      done >= first or node.is_refused() or node.is_lowest(done, leaf_count, map_size, leaves)
+    }
+
+    for at, edit node in chunk {
+      invariant every done in 0..at {
+        chunk[done].is_refused()
+          or chunk[done].is_lowest(first + done, leaf_count, map_size, leaves)
+      }
+
+      node =
+        lowest_node(starts, first + at, leaf_count, map_size, leaves, names) else Node.refused()
+    }
+  })
+
+  not nodes.any(node => node.is_refused())
+}
+
+// Its first box is inside out, which no real one is.
+fn Node.refused() -> Node { Node { ..Node.empty(), west: [1; lane_count] } }
+
+fn Node.is_refused(self) -> Bool { @west[0] > @east[0] }
+
+simd fn lowest_node(
+  all_starts: [Starts],
+  index: Size,
+  leaf_count: LaneCount,
+  map_size: MapSize,
+  leaves: [u8],
+  names: [u8],
+) -> Node? {
+  spec first = lane_count * index
+
+  proved require index < all_starts.size
+  proved require are_starts(all_starts[index], first, leaf_count, leaves, names.size)
+  claim never panics
+  claim if result is some(node) {
+    node.is_all_on_map(leaf_count, map_size) and node.covers_leaves(first, leaf_count, leaves)
+  }
+
+  starts = all_starts[index]
   var node = Node.empty()
   for lane in 0..leaf_count {
+    invariant every done in 0..lane { node.is_on_map(done, map_size) }
+    invariant every done in 0..lane { node.covers_leaf(done, leaf_bytes(leaves, first + done)) }
+    invariant every done in 0..lane { has_ordered_names(leaf_bytes(leaves, first + done)) }
+
+    prove is_start(starts, lane, first + lane, leaves, names.size)
+    proof unfold is_start(starts, lane, first + lane, leaves, names.size)
+    prove is_readable(leaves[starts.leaf(lane)..])
     leaf = Leaf(leaves[starts.leaf(lane)..])
     for line in 0..2 { leaves.prefetch(starts.leaf(lane) + read_ahead + 64 * line) }
     for line in 0..4 { names.prefetch(starts.names[lane] + read_ahead + 64 * line) }
-    if not has_whole_names(leaf, names[starts.names[lane]..]) { return none }
+    if not leaf.has_whole_names(names[starts.names[lane]..]) { return none }
 
-    east = try geometry.X.of(Int(leaf.west) + rows.greatest(leaf.x_offsets(), leaf.count))
-    north = try geometry.Y.of(Int(leaf.south) + rows.greatest(leaf.y_offsets(), leaf.count))
-    rect = Rect { west: leaf.west, east, south: leaf.south, north }
-    node.set(lane, rect, rows.greatest(leaf.importances(), leaf.count))
+    (rect, peak) = try leaf.cover(map_size)
+    node.set(lane, rect, peak)
   }
 
   node
 }
 
-// Whether the names' ends are in order, and none is in the middle of a character.
-inline fn has_whole_names(leaf: Leaf, names: [u8]) -> Bool {
-  size = leaf.names_size()
-  if size < min(names.size, 1 << 32) {
-    unpacked = leaf.name_ends()
-    ends = rows.of(lane => if u32(lane) < u32(leaf.count) { unpacked[lane] } else { u32(size) })
-    previous = rows.shifted(ends)
-    if masks.bitmask_x16(lane => ends[lane] < previous[lane]) != 0 { return false }
+simd fn parent_of(children: [Node], map_size: ProofOnly<MapSize>) -> Node {
+  proved require children.size <= lane_count
+  proved require every child in children { child.is_all_on_map(lane_count, map_size) }
+  claim never panics
+  claim result.is_all_on_map(children.size, map_size) and result.covers_nodes(children)
 
-    // As signed numbers, the bytes that continue a character are the lowest.
-    var lowest: i8 = 0
-    for end in ends { lowest = min(lowest, i8.wrap(names[end])) }
-    return lowest >= i8.wrap(0xc0)
-  }
-
-  // This is for the last name, which has no byte after it, and for names too long for a lane.
-  var previous = 0
-  for slot in 0..leaf.count {
-    end = leaf.name_end(slot)
-    if end < previous or names.get(end) is some(0x80..=0xbf) { return false }
-    previous = end
-  }
-
-  true
-}
-
-simd fn parent_of(children: [Node]) -> Node {
   var node = Node.empty()
   for lane, child in children {
-    (rect, peak) = child.cover(lane_count)
+    invariant every done in 0..lane { node.is_on_map(done, map_size) }
+    invariant every done in 0..lane { node.covers_node(done, children[done]) }
+
+    proof unfold child.is_all_on_map(lane_count, map_size)
+    (rect, peak) = child.cover(map_size)
     node.set(lane, rect, peak)
   }
 
@@ -136,14 +267,25 @@ inline fn Node.set(edit self, lane: Lane, rect: Rect, peak: Importance) {
   @peak[lane] = peak
 }
 
-// Returns the box around the first `count` children, and its peak.
-inline fn Node.cover(self, count: LaneCount) -> (Rect, Importance) {
-  rect = Rect {
-    west: rows.least(rows.of(lane => if lane < count { @west[lane] } else { @west[0] })),
-    east: rows.greatest(@east, count),
-    south: rows.least(rows.of(lane => if lane < count { @south[lane] } else { @south[0] })),
-    north: rows.greatest(@north, count),
+// Returns the box around all 16 children, and its peak.
+inline fn Node.cover(self, map_size: ProofOnly<MapSize>) -> (Rect, Importance) {
+  proved require every lane in 0..lane_count { @is_on_map(lane, map_size) }
+  claim never panics
+  claim result.0.east < map_size.width and result.0.north < map_size.height
+  claim every lane in 0..lane_count {
+    result.0.west <= @west[lane]
+      and @east[lane] <= result.0.east
+      and result.0.south <= @south[lane]
+      and @north[lane] <= result.0.north
+      and @peak[lane] <= result.1
   }
 
-  (rect, rows.greatest(@peak, count))
+  rect = Rect {
+    west: rows.least(@west),
+    east: rows.greatest(@east, lane_count),
+    south: rows.least(@south),
+    north: rows.greatest(@north, lane_count),
+  }
+
+  (rect, rows.greatest(@peak, lane_count))
 }

@@ -107,6 +107,10 @@ pub spec fn is_readable(bytes: [u8]) -> Bool {
     count_in(bytes) <= lane_count and size_of(bytes) + rows.padding <= bytes.size
   }
 
+  claim if result {
+    bytes[8] <= 32 and bytes[9] <= 32 and bytes[10] <= 32 and bytes[11] <= 56
+  }
+
   row_width(bytes, 0) <= 32
     and row_width(bytes, 1) <= 32
     and row_width(bytes, 2) <= 32

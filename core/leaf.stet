@@ -10,13 +10,14 @@
 
 part layout, proofs/leaf
 
-import ./geometry { Point, Rect }
+import masks
+import ./geometry { MapSize, Point, Rect }
 import ./rows { FieldWidth, Lane, LaneCount, LaneWidth, Row, lane_count }
 
 const header_size = 13
 
 // Of a leaf whose fields are all as wide as they can be.
-pub const max_size = header_size + lane_count * (3 * 32 + 56) / 8
+pub const max_leaf_size = header_size + lane_count * (3 * 32 + 56) / 8
 
 pub type Importance = u32
 
@@ -219,7 +220,7 @@ inline fn Leaf.ends_start(self) -> Int {
 
 // In bytes.
 pub inline fn Leaf.size(self) -> Int {
-  claim result == size_of(@bytes) and result <= max_size
+  claim result == size_of(@bytes) and result <= max_leaf_size
 
   @ends_start() + rows.packed_size(@count, @end_width)
 }
@@ -275,4 +276,65 @@ pub inline fn Leaf.record(self, slot: Lane, names: [u8]) -> Record {
     importance: u32(rows.field(@bytes, @importance_start(), @widths.importance, slot)),
     name: names[name_start..@name_end(slot)],
   }
+}
+
+// Returns the box around its places and their peak, or none if that box is off the map.
+pub inline fn Leaf.cover(self, map_size: MapSize) -> (Rect, Importance)? {
+  proved require is_readable(@bytes)
+  claim never panics
+  claim if result is some((rect, peak)) {
+    rect.east < map_size.width and rect.north < map_size.height and every slot in 0..@count {
+      rect.west <= x_in(@bytes, slot) <= rect.east
+        and rect.south <= y_in(@bytes, slot) <= rect.north
+        and importance_in(@bytes, slot) <= peak
+    }
+  }
+
+  proof unfold size_of(@bytes)
+  east = Int(@west) + rows.greatest(@x_offsets(), @count)
+  north = Int(@south) + rows.greatest(@y_offsets(), @count)
+  if east >= map_size.width or north >= map_size.height { return none }
+  (Rect { west: @west, east, south: @south, north }, rows.greatest(@importances(), @count))
+}
+
+// Whether the names' ends are in order, and none is in the middle of a character.
+pub inline fn Leaf.has_whole_names(self, names: [u8]) -> Bool {
+  proved require is_readable(@bytes)
+  claim never panics
+  claim if result { has_ordered_names(@bytes) }
+
+  proof {
+    unfold is_readable(@bytes)
+    unfold size_of(@bytes)
+  }
+
+  size = @names_size()
+  if size < min(names.size, 1 << 32) {
+    unpacked = @name_ends()
+    ends = rows.of(lane => if u32(lane) < u32(@count) { unpacked[lane] } else { u32(size) })
+    previous = rows.shifted(ends)
+    disordered = masks.bitmask_x16(lane => (ends[lane] < previous[lane]) | (ends[lane] > u32(size)))
+    if disordered != 0 { return false }
+    prove every lane in 0..lane_count { previous[lane] <= ends[lane] <= size }
+    prove has_ordered_names(@bytes)
+
+    // As signed numbers, the bytes that continue a character are the lowest.
+    var lowest: i8 = 0
+    for end in ends { lowest = min(lowest, i8.wrap(names[end])) }
+    return lowest >= i8.wrap(0xc0)
+  }
+
+  // This is for the last name, which has no byte after it, and for names too long for a lane.
+  var previous = 0
+  for slot in 0..@count {
+    invariant previous == names_before(@bytes, slot)
+    invariant every done in 0..slot { names_before(@bytes, done) <= names_before(@bytes, done + 1) }
+
+    end = @name_end(slot)
+    if end < previous or names.get(end) is some(0x80..=0xbf) { return false }
+    previous = end
+  }
+
+  proof ends_are_ordered(@bytes)
+  true
 }

@@ -28,6 +28,9 @@ pub inline fn of(value: fn(Lane) -> u32) -> Row {
 }
 
 pub inline fn least(row: Row) -> u32 {
+  claim every lane in 0..lane_count { result <= row[lane] }
+  claim any lane in 0..lane_count { result == row[lane] }
+
   var found = u32.max_value()
   for lane in 0..lane_count { found = min(found, row[lane]) }
   found
@@ -40,6 +43,9 @@ pub inline fn shifted(row: Row) -> Row {
 
 // Returns the greatest of the first `count` lanes, or 0 if there are none.
 pub inline fn greatest(row: Row, count: LaneCount) -> u32 {
+  claim every lane in 0..count { row[lane] <= result }
+  claim result == 0 or any lane in 0..count { result == row[lane] }
+
   used = of(lane => if u32(lane) < u32(count) { row[lane] } else { 0 })
   var found: u32 = 0
   for lane in 0..lane_count { found = max(found, used[lane]) }

@@ -65,12 +65,12 @@ fn Tree.exact_search<T: Owned>(
 }
 
 // Stands for the gap of a box that has been dealt with. No real one is this large.
-const done = Int.max_value()
+const dealt_with = Int.max_value()
 
 // allow(may-not-terminate): each call goes down a level, and there are at most 13.
 simd fn Search.visit(edit self, tree: Tree, number: Size) {
   node = tree.nodes[number]
-  var gaps = [done; lane_count]
+  var gaps = [dealt_with; lane_count]
   for lane in 0..tree.child_count(number) {
     gaps[lane] = node.rect(lane).squared_gap(@query.from, @query.width)
   }
@@ -78,12 +78,12 @@ simd fn Search.visit(edit self, tree: Tree, number: Size) {
   loop {
     // The cutoff may have tightened since the last box.
     for lane in 0..lane_count {
-      gaps[lane] = if @wants(gaps[lane], node.peak[lane]) { gaps[lane] } else { done }
+      gaps[lane] = if @wants(gaps[lane], node.peak[lane]) { gaps[lane] } else { dealt_with }
     }
 
     nearest = nearest_lane(gaps)
-    if gaps[nearest] == done { return }
-    gaps[nearest] = done
+    if gaps[nearest] == dealt_with { return }
+    gaps[nearest] = dealt_with
 
     if number < tree.first_lowest() {
       @visit(tree, tree.first_child(number) + nearest)
@@ -98,14 +98,14 @@ simd fn Search.visit(edit self, tree: Tree, number: Size) {
 }
 
 inline fn nearest_lane(gaps: [Int; lane_count]) -> Lane {
-  var least = done
+  var least = dealt_with
   for lane in 0..lane_count { least = min(least, gaps[lane]) }
   masks.bitmask_x16(lane => gaps[lane] == least).trailing_zeros()
 }
 
 inline fn Search.scan(edit self, leaf: Leaf, names_start: Size) {
   (xs, ys, importances) = (leaf.x_offsets(), leaf.y_offsets(), leaf.importances())
-  var distances = [done; lane_count]
+  var distances = [dealt_with; lane_count]
   for slot in 0..leaf.count {
     point = Point { x: leaf.west + xs[slot], y: leaf.south + ys[slot] }
     distances[slot] = geometry.squared_distance(@query.from, point, @query.width)
@@ -118,13 +118,13 @@ inline fn Search.scan(edit self, leaf: Leaf, names_start: Size) {
       distances[slot] = if @wants(distances[slot], importances[slot]) {
         distances[slot]
       } else {
-        done
+        dealt_with
       }
     }
 
     nearest = nearest_lane(distances)
-    squared_distance = replace(edit distances[nearest], done)
-    if squared_distance == done { return }
+    squared_distance = replace(edit distances[nearest], dealt_with)
+    if squared_distance == dealt_with { return }
     @keep(Found { record: leaf.record(nearest, @names[names_start..]), squared_distance })
   }
 }

@@ -14,7 +14,7 @@ import cursor { Cursor }
 import leb128
 import masks
 import sorted
-import ./geometry { Height, Width }
+import ./geometry { MapSize }
 import ./jobs
 import ./leaf { Importance, Record }
 import ./rows { FieldWidth, lane_count }
@@ -35,8 +35,8 @@ pub type Tier {
 
 pub type Tiers { pub readonly whole: Tier, smaller: List<Tier> }
 
-pub fn Tiers.new(size: Size, record_at: pure fn(Size) -> Record) -> Tiers {
-  (whole, names) = tree.build(size, record_at)
+pub fn Tiers.new(map_size: MapSize, size: Size, record_at: pure fn(Size) -> Record) -> Tiers {
+  (whole, names) = tree.build(map_size, size, record_at)
   var tiers = Tiers { whole: Tier { tree: whole, names: text_of(names) }, smaller: [] }
   loop {
     parent = tiers.tier_for(Importance.max_value())
@@ -81,7 +81,7 @@ fn Tier.top(self, limit: Size) -> Tier? {
 
   records = positions.map(position => @tree.record(@names, position))
   entries = tree.arrangement(records.size, index => records[index])
-  (top, names) = tree.pack(entries.size, at => records[entries[at].index])
+  (top, names) = tree.pack(@tree.map_size, entries.size, at => records[entries[at].index])
 
   var order = List<u8>()
   rows.pack(edit order, entries.map(entry => u64(positions[entry.index])), position_width(@tree))
@@ -103,21 +103,21 @@ pub fn Tiers.write(self, edit out: List<u8>) {
 }
 
 // Returns none unless the bytes hold a tree on a map of this size, and tiers that match it.
-pub fn Tiers.read(bytes: [u8], width: Width, height: Height) -> Tiers? {
+pub fn Tiers.read(bytes: [u8], map_size: MapSize) -> Tiers? {
   var input = cursor.new(bytes)
   names = input.length_prefixed()
   (text, trees) = jobs.both(
     bytes.size,
     () => names.utf8().map(checked => Text(checked)),
-    () => read_trees(input.rest, names, width, height),
+    () => read_trees(input.rest, names, map_size),
   )
   (whole, smaller) = try trees
   Tiers { whole: Tier { tree: whole, names: try text }, smaller }
 }
 
-fn read_trees(bytes: [u8], names: [u8], width: Width, height: Height) -> (Tree, List<Tier>)? {
+fn read_trees(bytes: [u8], names: [u8], map_size: MapSize) -> (Tree, List<Tier>)? {
   var input = cursor.new(bytes)
-  whole = try Tree.read(edit input, names, width, height)
+  whole = try Tree.read(edit input, names, map_size)
 
   var smaller = List<Tier>()
   for _ in 0..input.varint_size() {
@@ -155,6 +155,7 @@ fn read_tier(edit input: Cursor, parent: Tree, parent_names: [u8]) -> Tier? {
 
   // Another core may still be checking the parent's names.
   (top, names) = try tree.checked_pack(
+    parent.map_size,
     size,
     at => parent.record(parent_names, rows.field(positions, 0, width, at)),
   )

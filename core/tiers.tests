@@ -1,7 +1,9 @@
 import ./geometry { Point }
 
+const map_size = MapSize { width: 311, height: 97 }
+
 fn tiers_of(size: Size, importance_at: fn(Size) -> Importance) -> Tiers {
-  Tiers(size, i => {
+  Tiers(map_size, size, i => {
     Record { point: Point { x: i * 7 % 311, y: i % 97 }, importance: importance_at(i), name: "Ås" }
   })
 }
@@ -26,7 +28,12 @@ test "equally important places are all in a tier, or all out of it" {
 
 test "a tier's bytes, worked by hand" {
   // The 16 places from x = 496 on fill the last of 32 leaves, so their positions are 496 to 511.
-  tiers = Tiers(512, x => Record { point: Point { x, y: 0 }, importance: u32(x), name: "" })
+  tiers = Tiers(MapSize { width: 512, height: 1 }, 512, x => Record {
+    point: Point { x, y: 0 },
+    importance: u32(x),
+    name: "",
+  })
+
   var bytes = List<u8>(), order = List<u8>()
   tiers.write(edit bytes)
   rows.pack(edit order, List.filled_by(16, at => u64(496 + at)), 9)
@@ -61,4 +68,4 @@ test "a tier is refused if it's empty, or isn't much smaller than the tree befor
   expect reread(bytes) is none
 }
 
-fn reread(bytes: [u8]) -> Tiers? { Tiers.read(bytes, 311, 97) }
+fn reread(bytes: [u8]) -> Tiers? { Tiers.read(bytes, map_size) }

@@ -10,16 +10,19 @@
 // The root has whatever levels are left over. Nodes are numbered level by level from the root, and
 // a box's peak is the highest importance in it.
 
-part builder, indexing, quick, search
+part builder, indexing, quick, search, soundness
 
 import cursor { Cursor }
 import leb128
 import masks
 import parallel
 import sorted
-import ./geometry { Height, Point, Rect, Width }
+import ./geometry { MapSize, Point, Rect, Width }
 import ./jobs
-import ./leaf { Importance, Leaf, Record }
+import ./leaf {
+  Importance, Leaf, Record, count_in, has_ordered_names, importance_in, is_readable, max_leaf_size,
+  names_size_of, size_of, x_in, y_in,
+}
 import ./rows { Lane, LaneCount, Row, lane_count }
 
 // The smallest box around each child's places, and its peak.
@@ -31,6 +34,7 @@ type Starts { first_leaf: Size, leaf_offsets: [u16; lane_count], names: [Size; l
 
 pub type Tree {
   pub readonly size: Size,
+  pub readonly map_size: MapSize,
   root_child_count: LaneCount,
   nodes: List<Node>,
   // One for each of the last nodes.
@@ -39,11 +43,16 @@ pub type Tree {
   leaves: List<u8>,
 }
 
-// How many times the places are halved.
-fn depth_for(place_count: Size) -> Size {
-  claim place_count <= lane_count << result
+// The most is for the largest Size.
+type Depth = Int where 0 <= it <= 52
 
-  var depth = 0
+// How many times the places are halved.
+fn depth_for(place_count: Size) -> Depth {
+  claim never panics
+  claim place_count <= lane_count << result
+  claim result == 0 or place_count > lane_count << (result - 1)
+
+  var depth: Depth = 0
   while place_count > lane_count << depth { depth += 1 }
   depth
 }
@@ -145,14 +154,15 @@ pub fn Tree.write(self, edit out: List<u8>) {
 }
 
 // Returns none unless the bytes hold a tree of these names, on a map of this size.
-pub fn Tree.read(edit input: Cursor, names: [u8], width: Width, height: Height) -> Tree? {
+pub fn Tree.read(edit input: Cursor, names: [u8], map_size: MapSize) -> Tree? {
+  claim never panics
+  claim if succeeds and result is some(tree) {
+    tree.is_sound(names.size) and tree.map_size == map_size
+  }
+
   size = input.varint_size()
   bytes = input.length_prefixed()
   (leaves, indexed) =
-    jobs.both(bytes.size, () => bytes.list(), () => Tree.index(size, bytes, names))
-  tree = Tree { ..try indexed, leaves }
-
-  (rect, _) = tree.nodes[0].cover(tree.root_child_count)
-  if rect.east >= width or rect.north >= height { return none }
-  tree
+    jobs.both(bytes.size, () => bytes.list(), () => Tree.index(map_size, size, bytes, names))
+  Tree { ..try indexed, leaves }
 }

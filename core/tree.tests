@@ -4,7 +4,11 @@ fn record_at(x: geometry.X, y: geometry.Y, importance: Importance = 0) -> Record
   Record { point: Point { x, y }, importance, name: "" }
 }
 
-fn tree_of(size: Size, record_of: fn(Size) -> Record) -> Tree { build(size, record_of).0 }
+const largest_map = MapSize { width: geometry.max_width, height: geometry.max_height }
+
+fn tree_of(size: Size, record_of: fn(Size) -> Record) -> Tree {
+  build(largest_map, size, record_of).0
+}
 
 fn x_of(take answer: Answer) -> Int { answer.point.x }
 
@@ -30,7 +34,7 @@ test "each box is the smallest around its children" {
     node = tree.nodes[number]
     for lane in 0..tree.child_count(number) {
       child = tree.nodes[tree.first_child(number) + lane]
-      expect child.cover(lane_count) == (node.rect(lane), node.peak[lane])
+      expect child.cover(proof_only(largest_map)) == (node.rect(lane), node.peak[lane])
     }
   }
 }

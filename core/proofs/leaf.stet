@@ -119,3 +119,22 @@ pub proof fn runs_join(a: [u8], a_names: [u8], a_count: Int, b: [u8], b_names: [
     prove a + b == b and a_names + b_names == b_names
   }
 }
+
+proof fn ends_are_ordered(bytes: [u8]) {
+  require every slot in 0..count_in(bytes) {
+    names_before(bytes, slot) <= names_before(bytes, slot + 1)
+  }
+
+  claim has_ordered_names(bytes)
+
+  prove every left in 0..count_in(bytes) + 1 {
+    names_before(bytes, count_in(bytes) - left) <= names_size_of(bytes)
+  }
+
+  prove every slot in 0..count_in(bytes) {
+    names_before(bytes, slot + 1) <= names_size_of(bytes)
+  } by {
+    left = count_in(bytes) - slot - 1
+    prove names_before(bytes, count_in(bytes) - left) <= names_size_of(bytes)
+  }
+}
