@@ -2,7 +2,7 @@
 //
 // A packed row is fields of one width, lowest bit first, filled out with zeros to a whole byte.
 
-part proofs/rows
+part proofs/rows, proofs/sorting
 
 import cursor/low_bits
 
@@ -52,18 +52,66 @@ pub inline fn greatest(row: Row, count: LaneCount) -> u32 {
   found
 }
 
+// A bit for each lane whose number is below the limit.
+spec fn lanes_below(row: Row, limit: Int) -> u16 {
+  opaque
+
+  claim every lane in 0..lane_count { has_bit(result, lane) == (row[lane] < limit) }
+
+  lanes_where(lane => row[lane] < limit)
+}
+
+pub spec fn is_sorted(row: Row) -> Bool {
+  every later in 0..lane_count {
+    every earlier in 0..later { row[earlier] <= row[later] }
+  }
+}
+
+pub spec fn has(row: Row, value: Int) -> Bool {
+  any lane in 0..lane_count { row[lane] == value }
+}
+
 // A bitonic sorting network, which has no branches.
 pub inline fn sorted(row: Row) -> Row {
+  claim is_sorted(result)
+  claim every lane in 0..lane_count { has(row, result[lane]) and has(result, row[lane]) }
+
   twos = exchange(row, 1, 1)
   fours = exchange(exchange(twos, 3, 2), 1, 1)
   eights = sort_fours(exchange(fours, 7, 4))
-  sort_fours(exchange(exchange(eights, 15, 8), 4, 4))
+  all = sort_fours(exchange(exchange(eights, 15, 8), 4, 4))
+  prove every limit: Int {
+    lanes_below(all, limit) == first_lanes(count_lanes(lanes_below(row, limit)))
+  } by {
+    network_sorts_bits(lanes_below(row, limit))
+  }
+
+  proof counts_give_order(row, all)
+  all
 }
 
 // Returns the least 16 of two sorted rows' numbers, sorted.
 pub inline fn least_of_both(a: Row, b: Row) -> Row {
+  proved require is_sorted(a), is_sorted(b)
+  claim is_sorted(result)
+  claim every lane in 0..lane_count { has(a, result[lane]) or has(b, result[lane]) }
+  claim every lane in 0..lane_count { result[lane] <= a[lane] }
+  claim every lane in 0..lane_count {
+    (has(result, a[lane]) or result[15] <= a[lane])
+      and (has(result, b[lane]) or result[15] <= b[lane])
+  }
+
   bitonic = of(lane => min(a[lane], b[15 - lane]))
-  sort_fours(exchange(exchange(bitonic, 8, 8), 4, 4))
+  merged = sort_fours(exchange(exchange(bitonic, 8, 8), 4, 4))
+  prove every limit: Int {
+    lanes_below(merged, limit)
+      == first_lanes(count_lanes(lanes_below(a, limit)) + count_lanes(lanes_below(b, limit)))
+  } by {
+    network_merges_bits(a, b, bitonic, limit)
+  }
+
+  proof counts_give_merge(a, b, merged)
+  merged
 }
 
 // Each run of four lanes has to be bitonic.
@@ -71,12 +119,24 @@ inline fn sort_fours(row: Row) -> Row { exchange(exchange(row, 2, 2), 1, 1) }
 
 // Compares each lane with lane `lane ^ flip`. The one whose number has `upper` gets the greater.
 inline fn exchange(row: Row, flip: Lane, upper: Lane) -> Row {
+  claim every limit: Int {
+    lanes_below(result, limit) == exchanged(lanes_below(row, limit), flip, upper)
+  }
+
   other = of(lane => row[(lane ^ flip) & 15])
-  of(lane => if lane & upper == 0 {
+  swapped = of(lane => if lane & upper == 0 {
     min(row[lane], other[lane])
   } else {
     max(row[lane], other[lane])
   })
+
+  prove every limit: Int {
+    lanes_below(swapped, limit) == exchanged(lanes_below(row, limit), flip, upper)
+  } by {
+    same_lanes(lanes_below(swapped, limit), exchanged(lanes_below(row, limit), flip, upper))
+  }
+
+  swapped
 }
 
 pub inline fn packed_size(count: Size, width: FieldWidth) -> Int { (count * width + 7) >> 3 }
