@@ -70,6 +70,18 @@ spec fn flat_distance(x: Int, y: Int, to: Point) -> Int {
   (x - to.x) * (x - to.x) + (y - to.y) * (y - to.y)
 }
 
+// The shortest of the direct line and the lines across the seam, one in each direction.
+pub spec fn exact_distance(from: Point, x: Int, y: Int, width: Int) -> Int {
+  opaque
+
+  claim result >= 0
+
+  min(
+    flat_distance(x, y, from),
+    min(flat_distance(x - width, y, from), flat_distance(x + width, y, from)),
+  )
+}
+
 pub fn squared_distance(a: Point, b: Point, width: Width) -> Int {
   require a.x < width, b.x < width
 
@@ -78,6 +90,8 @@ pub fn squared_distance(a: Point, b: Point, width: Width) -> Int {
     flat_distance(a.x, a.y, b),
     min(flat_distance(a.x - width, a.y, b), flat_distance(a.x + width, a.y, b)),
   )
+
+  claim result == exact_distance(a, b.x, b.y, width)
 
   direct = (a.x - b.x).abs()
   squared_length(min(direct, width - direct), (a.y - b.y).abs())
@@ -101,4 +115,19 @@ fn squared_length(across: Int, up: Y) -> Int {
   require 0 <= across <= max_width / 2
 
   across * across + up * up
+}
+
+// How far apart two columns are, the shorter way around.
+pub spec fn columns_apart(a: Int, b: Int, width: Int) -> Int {
+  min((a - b).abs(), width - (a - b).abs())
+}
+
+pub proof fn distance_has_sides(from: Point, x: Int, y: Int, width: Width) {
+  spec (across, up) = (columns_apart(from.x, x, width), (y - from.y).abs())
+
+  require from.x < width, 0 <= x < width, 0 <= y < max_height
+
+  claim exact_distance(from, x, y, width) == across * across + up * up
+
+  prove squared_distance(from, Point { x, y }, width) == across * across + up * up
 }

@@ -5,6 +5,14 @@ part of tree
 pub data Query { from: Point, width: Width, count: Size, least_importance: Importance }
   where from.x < width
 
+pub spec fn Query.distance(self, x: Int, y: Int) -> Int {
+  geometry.exact_distance(@from, x, y, @width)
+}
+
+spec fn Query.largest_map(self) -> MapSize {
+  MapSize { width: @width, height: geometry.max_height }
+}
+
 pub data Answer { point: Point, importance: Importance, name: Text, squared_distance: Int }
 
 pub data Found { record: Record, squared_distance: Int }

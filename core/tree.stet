@@ -10,7 +10,7 @@
 // The root has whatever levels are left over. Nodes are numbered level by level from the root, and
 // a box's peak is the highest importance in it.
 
-part builder, indexing, quick, search, soundness
+part builder, indexing, keys, quick, search, soundness, proofs/rounding
 
 import cursor { Cursor }
 import leb128
