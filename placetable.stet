@@ -6,12 +6,12 @@ import crc
 import cursor
 import leb128
 import parallel
+import ./core/answers { Query }
 import ./core/first_format
 import ./core/geometry { MapSize, Point }
 import ./core/jobs
 import ./core/leaf { Record }
 import ./core/tiers { Tiers }
-import ./core/tree { Query }
 
 // A map can be up to 2^32 wide and 2^31 high.
 pub type Width = geometry.Width
@@ -20,14 +20,16 @@ pub type Height = geometry.Height
 // A larger number is more important. It can be a rank from 0 to 5, or a population.
 pub type Importance = leaf.Importance
 
-pub data Place { name: Text, x: Int, y: Int, importance: Importance = 0 }
+// It has a `name`, an `x`, a `y` and an `importance`, which is 0 if it's left out.
+pub type Place = answers.Place
 
 // The map. It has the x in `west..west + width`, and the y in `south..south + height`. One step
 // east from its last column is its first.
 pub data Extent { west: Int = 0, south: Int = 0, width: Width, height: Height }
   where west <= Int.max_value() - width and south <= Int.max_value() - height
 
-pub data Neighbor { place: Place, squared_distance: Int }
+// It has a `place`, and its `squared_distance`.
+pub type Neighbor = answers.Neighbor
 
 pub data OffMap { x: Int, y: Int }
 
@@ -95,12 +97,9 @@ pub fn PlaceTable.nearest(
   if above == Importance.max_value() { return [] }
 
   least_importance = if above is some(level) { level + 1 } else { 0 }
-  query = Query { from, width: @extent.width, count, least_importance }
+  Extent { west, south, width, .. } = @extent
   tier = @tiers.tier_for(least_importance)
-  tier.tree.nearest(tier.names, query, (take answer) => Neighbor {
-    place: @extent.place(take answer.name, answer.point, answer.importance),
-    squared_distance: answer.squared_distance,
-  })
+  tier.tree.nearest(tier.names, Query { from, west, south, width, count, least_importance })
 }
 
 // The last character is the format's version.

@@ -63,6 +63,10 @@ inline fn without(keys: Row, key: u32) -> Row {
   rows.of(lane => if u32(lane) == key & 15 { no_key } else { keys[lane] })
 }
 
+spec fn largest_map_for(query: Query) -> MapSize {
+  MapSize { width: query.width, height: geometry.max_height }
+}
+
 // Each key names its own lane, and only the first `count` lanes have one.
 spec fn are_lanes(keys: Row, count: Int) -> Bool {
   every lane in 0..lane_count {
@@ -85,7 +89,7 @@ spec fn is_gap_key(key: u32, node: Node, lane: Lane, query: Query) -> Bool {
 // Returns the keys of the gaps to a node's children, and the least of them.
 inline fn Probe.gaps(self, node: Node, count: LaneCount, query: ProofOnly<Query>) -> (Row, u32) {
   proved require @is_for(query)
-  proved require every lane in 0..count { node.is_on_map(lane, query.largest_map()) }
+  proved require every lane in 0..count { node.is_on_map(lane, largest_map_for(query)) }
   claim are_lanes(result.0, count) and (result.1 == no_key or result.1 % 16 < count)
   claim every lane in 0..lane_count { block(result.1) <= block(result.0[lane]) }
   claim every lane in 0..count { is_gap_key(result.0[lane], node, lane, query) }

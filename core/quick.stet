@@ -13,19 +13,14 @@ const max_quick_size = 1 << 32
 // One more lane than this is needed, to be sure that the next place isn't close.
 const max_quick_count = lane_count - 1
 
-// Returns `make` of each place, the best first, or none if it isn't sure.
-inline fn Tree.quick_search<T>(
-  self,
-  names: Str,
-  query: Query,
-  make: fn(take Answer) -> T,
-) -> List<T>? {
+// Returns none if it isn't sure.
+inline fn Tree.quick_search(self, names: Str, query: Query) -> List<Neighbor>? {
   // A lane has to be able to say where a name is.
   if @size > max_quick_size or names.size > u32.max_value() { return none }
 
   match query.count {
-    1 => @quick_one(names, query, make)
-    count if 1 < count <= max_quick_count => @quick_few(names, query, make)
+    1 => @quick_one(names, query)
+    count if 1 < count <= max_quick_count => @quick_few(names, query)
     else => none
   }
 }
@@ -64,14 +59,9 @@ inline fn Places.combined(a: Places, b: Places, combine: fn(Row, Row) -> Row) ->
   }
 }
 
-inline fn Places.answer(self, names: Str, query: Query, lane: Lane) -> Answer {
-  point = Point { x: @x[lane], y: @y[lane] }
-  Answer {
-    point,
-    importance: @importance[lane],
-    name: names[@name_start[lane]..@name_end[lane]],
-    squared_distance: geometry.squared_distance(query.from, point, query.width),
-  }
+inline fn Places.neighbor(self, names: Str, query: Query, lane: Lane) -> Neighbor {
+  name = names[@name_start[lane]..@name_end[lane]]
+  query.neighbor(name, Point { x: @x[lane], y: @y[lane] }, @importance[lane])
 }
 
 // Calls `visit` with each leaf's places and their keys, the nearest leaf first. It returns a bound,
@@ -137,7 +127,7 @@ inline fn Tree.walk_leaves(
   bound
 }
 
-simd fn Tree.quick_one<T>(self, names: Str, query: Query, make: fn(take Answer) -> T) -> List<T>? {
+simd fn Tree.quick_one(self, names: Str, query: Query) -> List<Neighbor>? {
   var best = beyond, kept = no_places, is_sure = true
   @walk(names, query, (places, keys) => {
     least = rows.least(keys)
@@ -155,15 +145,15 @@ simd fn Tree.quick_one<T>(self, names: Str, query: Query, make: fn(take Answer) 
   })
 
   if not is_sure { return none }
-  if best == beyond { return List<T>() }
-  some([make(kept.answer(names, query, lane_of(best)))])
+  if best == beyond { return List<Neighbor>() }
+  some([kept.neighbor(names, query, lane_of(best))])
 }
 
 // Marks the key of a place that's already kept, and not in the leaf being read.
 const kept_bit: u32 = 16
 
 // Keeps the nearest places so far in order, in one row.
-simd fn Tree.quick_few<T>(self, names: Str, query: Query, make: fn(take Answer) -> T) -> List<T>? {
+simd fn Tree.quick_few(self, names: Str, query: Query) -> List<Neighbor>? {
   require 1 <= query.count <= max_quick_count
 
   var best = [no_key; lane_count], kept = no_places, is_sure = true
@@ -183,5 +173,5 @@ simd fn Tree.quick_few<T>(self, names: Str, query: Query, make: fn(take Answer) 
 
   if not is_sure { return none }
   count = min(query.count, masks.bitmask_x16(lane => best[lane] < beyond).count_ones())
-  List.filled_by(count, lane => make(kept.answer(names, query, lane)))
+  List.filled_by(count, lane => kept.neighbor(names, query, lane))
 }

@@ -2,19 +2,6 @@
 
 part of tree
 
-pub data Query { from: Point, width: Width, count: Size, least_importance: Importance }
-  where from.x < width
-
-pub spec fn Query.distance(self, x: Int, y: Int) -> Int {
-  geometry.exact_distance(@from, x, y, @width)
-}
-
-spec fn Query.largest_map(self) -> MapSize {
-  MapSize { width: @width, height: geometry.max_height }
-}
-
-pub data Answer { point: Point, importance: Importance, name: Text, squared_distance: Int }
-
 pub data Found { record: Record, squared_distance: Int }
 
 // What a place has to match to be worth a closer look: the worst of the places that are kept.
@@ -40,36 +27,19 @@ type Search {
   cutoff: Cutoff = Cutoff { squared_distance: Int.max_value(), importance: 0 },
 }
 
-// Returns `make` of each place, the best first. The tree has to lie within the query's width.
-pub inline fn Tree.nearest<T: Owned>(
-  self,
-  names: Str,
-  query: Query,
-  make: fn(take Answer) -> T,
-) -> List<T> {
-  @quick_search(names, query, make) else @exact_search(names, query, make)
+// Returns the best first. The query has to be for the tree's map.
+pub inline fn Tree.nearest(self, names: Str, query: Query) -> List<Neighbor> {
+  @quick_search(names, query) else @exact_search(names, query)
 }
 
-fn Tree.exact_search<T: Owned>(
-  self,
-  names: Str,
-  query: Query,
-  make: fn(take Answer) -> T,
-) -> List<T> {
+fn Tree.exact_search(self, names: Str, query: Query) -> List<Neighbor> {
   if query.count == 0 { return [] }
 
   var search = Search { query, names: names.bytes }
   search.visit(self, 0)
   var best = (take search.best).into_list()
   best.sort_with(is_better)
-  best.map((Found { record, squared_distance }) => {
-    make(Answer {
-      point: record.point,
-      importance: record.importance,
-      name: record.text(),
-      squared_distance,
-    })
-  })
+  best.map((Found { record, .. }) => query.neighbor(record.text(), record.point, record.importance))
 }
 
 // Stands for the gap of a box that has been dealt with. No real one is this large.

@@ -17,7 +17,8 @@ import leb128
 import masks
 import parallel
 import sorted
-import ./geometry { MapSize, Point, Rect, Width }
+import ./answers { Neighbor, Query }
+import ./geometry { MapSize, Point, Rect }
 import ./jobs
 import ./leaf {
   Importance, Leaf, Record, count_in, has_ordered_names, importance_in, is_readable, max_leaf_size,

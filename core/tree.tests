@@ -10,7 +10,7 @@ fn tree_of(size: Size, record_of: fn(Size) -> Record) -> Tree {
   build(largest_map, size, record_of).0
 }
 
-fn x_of(take answer: Answer) -> Int { answer.point.x }
+fn xs_of(neighbors: [Neighbor]) -> List<Int> { neighbors.map(neighbor => neighbor.place.x) }
 
 fn square_grid(side: Size, step: Size) -> Tree {
   tree_of(side * side, i => record_at(i % side * step, i / side * step))
@@ -53,16 +53,23 @@ test "a search skips boxes that are too far away, or hold nothing important enou
   tree.leaves.truncate(tree.starts[0].leaf(2))
   tree.leaves.grow_by(rows.padding, 0xff)
 
-  nearby = Query { from: Point { x: 2, y: 9 }, width: 5000, count: 3, least_importance: 0 }
-  expect tree.exact_search("", nearby, x_of) == [2, 3, 1]
+  nearby = Query {
+    from: Point { x: 2, y: 9 },
+    width: largest_map.width,
+    count: 3,
+    least_importance: 0,
+  }
+
+  expect xs_of(tree.exact_search("", nearby)) == [2, 3, 1]
 
   // Unlike the last, this has no tie.
   from_corner = Query { ..nearby, from: Point { x: 0, y: 0 }, count: each(1, 3) }
-  expect tree.quick_search("", from_corner, x_of) == some(List.filled_by(from_corner.count, x => x))
+  expect tree.quick_search("", from_corner).map(found => xs_of(found))
+    == some(List.filled_by(from_corner.count, x => x))
 
   important = Query { ..from_corner, from: Point { x: 900, y: 0 }, least_importance: 1 }
-  expect tree.exact_search("", important, x_of) == [3]
-  expect tree.quick_search("", important, x_of) == some([3])
+  expect xs_of(tree.exact_search("", important)) == [3]
+  expect tree.quick_search("", important).map(found => xs_of(found)) == some([3])
 }
 
 // The quick search's reasoning rests on this.
@@ -92,7 +99,7 @@ test "the quick search is nearly always sure, and then agrees with the exact one
     record_at(rng.below(width), rng.below(width / 2), u32(rng.below(100)))
   })
 
-  tree = tree_of(records.size, i => records[i])
+  (tree, _) = build(MapSize { width, height: width / 2 }, records.size, i => records[i])
   var sure_count = 0
   for i in 0..100 {
     from = Point { x: rng.below(width), y: rng.below(width / 2) }
@@ -103,9 +110,9 @@ test "the quick search is nearly always sure, and then agrees with the exact one
       least_importance: u32(i % 2 * i),
     }
 
-    if tree.quick_search("", query, (take answer) => answer) is some(answers) {
+    if tree.quick_search("", query) is some(found) {
       sure_count += 1
-      expect answers == tree.exact_search("", query, (take answer) => answer)
+      expect found == tree.exact_search("", query)
     }
   }
 

@@ -157,7 +157,7 @@ proof fn gap_key_is_low(
   up: u32,
   key: u32,
 ) {
-  require probe.is_for(query), node.is_on_map(lane, query.largest_map())
+  require probe.is_for(query), node.is_on_map(lane, largest_map_for(query))
   require direct == gap_between(node.west[lane], node.east[lane], probe.x)
   require around == probe.width -% (node.east[lane] -% node.west[lane]) -% direct
   require up == gap_between(node.south[lane], node.north[lane], probe.y)

@@ -1,0 +1,86 @@
+// A query, what comes back, and what it takes for that to be right.
+
+import ./geometry { Point, Width }
+import ./leaf { Importance, Spot }
+
+pub data Place { name: Text, x: Int, y: Int, importance: Importance = 0 }
+
+pub data Neighbor { place: Place, squared_distance: Int }
+
+// `from` counts from the map's corner, which is at (`west`, `south`).
+pub data Query {
+  from: Point,
+  west: Int = 0,
+  south: Int = 0,
+  width: Width,
+  count: Size,
+  least_importance: Importance,
+} where from.x < width
+
+pub inline fn Query.neighbor(
+  self,
+  take name: Text,
+  point: Point,
+  importance: Importance,
+) -> Neighbor {
+  claim @is_neighbor(result, Spot { x: point.x, y: point.y, importance, name: name.bytes })
+
+  Neighbor {
+    place: Place { name, x: @west + point.x, y: @south + point.y, importance },
+    squared_distance: geometry.squared_distance(@from, point, @width),
+  }
+}
+
+pub spec fn spot_of(place: Place, west: Int, south: Int) -> Spot {
+  Spot {
+    x: place.x - west,
+    y: place.y - south,
+    importance: place.importance,
+    name: place.name.bytes,
+  }
+}
+
+pub spec fn Query.distance(self, x: Int, y: Int) -> Int {
+  geometry.exact_distance(@from, x, y, @width)
+}
+
+pub spec fn Query.is_neighbor(self, neighbor: Neighbor, spot: Spot) -> Bool {
+  spot_of(neighbor.place, @west, @south) == spot
+    and neighbor.squared_distance == @distance(spot.x, spot.y)
+}
+
+// The nearer place comes first, then the more important, then the earlier name.
+pub spec fn Query.outranks(self, a: Spot, b: Spot) -> Bool {
+  opaque
+
+  if @distance(a.x, a.y) != @distance(b.x, b.y) { return @distance(a.x, a.y) < @distance(b.x, b.y) }
+  if a.importance != b.importance { return a.importance > b.importance }
+  if a.name != b.name { return a.name < b.name }
+  if a.x != b.x { a.x < b.x } else { a.y < b.y }
+}
+
+// `found` is what you'd get by measuring all of the places that are important enough, sorting them,
+// and keeping the first few.
+pub spec fn Query.is_best_of(self, all: [Spot], found: [Spot]) -> Bool {
+  opaque
+
+  found.size <= @count
+    and (every spot in found { spot.importance >= @least_importance })
+    and (every later in 0..found.size {
+      every earlier in 0..later { not @outranks(found[later], found[earlier]) }
+    })
+    and every spot: Spot {
+      if spot.importance >= @least_importance {
+        // A place is found no more often than it's there, and is only left out for better ones.
+        found.count_of(spot) == all.count_of(spot)
+          or (found.count_of(spot) < all.count_of(spot)
+            and found.size == @count
+            and every kept in found { not @outranks(spot, kept) })
+      }
+    }
+}
+
+pub spec fn Query.is_answer(self, all: [Spot], neighbors: [Neighbor]) -> Bool {
+  found = neighbors.map(neighbor => spot_of(neighbor.place, @west, @south))
+  @is_best_of(all, found) and every at, neighbor in neighbors { @is_neighbor(neighbor, found[at]) }
+}
