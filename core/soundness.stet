@@ -173,3 +173,29 @@ spec fn Tree.indexes(self, leaves: [u8], names_size: Int) -> Bool {
 
 // Every leaf can be read, and each box and peak covers what's directly under it.
 pub spec fn Tree.is_sound(self, names_size: Int) -> Bool { @indexes(@leaves, names_size) }
+
+spec fn Tree.leaf_total(self) -> Int {
+  if @nodes.size == @starts.size { @root_child_count } else { lane_count * @starts.size }
+}
+
+// The places in the tree's leaves, in order. It doesn't look at the nodes.
+pub spec fn Tree.spots(self, names: [u8]) -> [Spot] {
+  leaf.run_spots(@leaves, names, @leaf_total())
+}
+
+// Whether there's a place at this position.
+spec fn Tree.has_position(self, position: Int) -> Bool {
+  0 <= position < lane_count * @leaf_total()
+    and position % lane_count < count_in(leaf_bytes(@leaves, position / lane_count))
+}
+
+pub spec fn Tree.spot_at(self, names: [u8], position: Int) -> Spot {
+  opaque
+
+  number = position / lane_count
+  leaf.spot_in(
+    leaf_bytes(@leaves, number),
+    from_byte(names, names_offset(@leaves, number)),
+    position % lane_count,
+  )
+}

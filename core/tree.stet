@@ -10,7 +10,7 @@
 // The root has whatever levels are left over. Nodes are numbered level by level from the root, and
 // a box's peak is the highest importance in it.
 
-part builder, indexing, keys, quick, search, soundness, proofs/rounding
+part builder, indexing, keys, quick, search, soundness, proofs/paths, proofs/rounding, proofs/scene
 
 import cursor { Cursor }
 import leb128
@@ -21,8 +21,8 @@ import ./answers { Neighbor, Query }
 import ./geometry { MapSize, Point, Rect }
 import ./jobs
 import ./leaf {
-  Importance, Leaf, Record, count_in, has_ordered_names, importance_in, is_readable, max_leaf_size,
-  names_size_of, size_of, x_in, y_in,
+  Importance, Leaf, Record, Spot, count_in, has_ordered_names, importance_in, is_readable,
+  max_leaf_size, names_size_of, size_of, x_in, y_in,
 }
 import ./rows { Lane, LaneCount, Row, lane_count }
 
