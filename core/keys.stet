@@ -74,6 +74,12 @@ spec fn are_lanes(keys: Row, count: Int) -> Bool {
   }
 }
 
+// It's the least of the keys, apart from their lanes.
+spec fn is_least(key: u32, keys: Row, count: Int) -> Bool {
+  (key == no_key or key % 16 < count)
+    and every lane in 0..lane_count { block(key) <= block(keys[lane]) }
+}
+
 // No place that the query wants, in the lane's box, is nearer than the key says.
 spec fn is_gap_key(key: u32, node: Node, lane: Lane, query: Query) -> Bool {
   opaque
@@ -90,8 +96,7 @@ spec fn is_gap_key(key: u32, node: Node, lane: Lane, query: Query) -> Bool {
 inline fn Probe.gaps(self, node: Node, count: LaneCount, query: ProofOnly<Query>) -> (Row, u32) {
   proved require @is_for(query)
   proved require every lane in 0..count { node.is_on_map(lane, largest_map_for(query)) }
-  claim are_lanes(result.0, count) and (result.1 == no_key or result.1 % 16 < count)
-  claim every lane in 0..lane_count { block(result.1) <= block(result.0[lane]) }
+  claim are_lanes(result.0, count) and is_least(result.1, result.0, count)
   claim every lane in 0..count { is_gap_key(result.0[lane], node, lane, query) }
 
   direct = rows.of(lane => gap_between(node.west[lane], node.east[lane], @x))

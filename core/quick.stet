@@ -5,16 +5,14 @@
 
 part of tree
 
-// Every search clears a row for each level of nodes above the lowest, so there's room for only this
-// many. That covers 2^32 places, and the exact search takes any more.
-const max_upper_levels = 6
-const max_quick_size = 1 << 32
-
 // One more lane than this is needed, to be sure that the next place isn't close.
 const max_quick_count = lane_count - 1
 
 // Returns none if it isn't sure.
 inline fn Tree.quick_search(self, names: Str, query: Query) -> List<Neighbor>? {
+  proved require @scene(names, query).is_sound()
+  claim if floats_are_spaced() and result is some(found) { query.is_answer(@spots(names), found) }
+
   // A lane has to be able to say where a name is.
   if @size > max_quick_size or names.size > u32.max_value() { return none }
 
@@ -25,27 +23,12 @@ inline fn Tree.quick_search(self, names: Str, query: Query) -> List<Neighbor>? {
   }
 }
 
-// Unpacked places. A name is a range of the tree's names.
-type Places { x: Row, y: Row, importance: Row, name_start: Row, name_end: Row }
-
 const no_places = Places {
   x: [0; lane_count],
   y: [0; lane_count],
   importance: [0; lane_count],
   name_start: [0; lane_count],
   name_end: [0; lane_count],
-}
-
-inline fn Places.new(leaf: Leaf, names_start: u32) -> Places {
-  (xs, ys, ends) = (leaf.x_offsets(), leaf.y_offsets(), leaf.name_ends())
-  starts = rows.shifted(ends)
-  Places {
-    x: rows.of(lane => leaf.west +% xs[lane]),
-    y: rows.of(lane => leaf.south +% ys[lane]),
-    importance: leaf.importances(),
-    name_start: rows.of(lane => names_start +% starts[lane]),
-    name_end: rows.of(lane => names_start +% ends[lane]),
-  }
 }
 
 // Makes each of the five rows from the same row of `a` and of `b`.
@@ -60,118 +43,192 @@ inline fn Places.combined(a: Places, b: Places, combine: fn(Row, Row) -> Row) ->
 }
 
 inline fn Places.neighbor(self, names: Str, query: Query, lane: Lane) -> Neighbor {
+  claim query.is_neighbor(result, @spot(names, lane))
+
   name = names[@name_start[lane]..@name_end[lane]]
   query.neighbor(name, Point { x: @x[lane], y: @y[lane] }, @importance[lane])
 }
 
-// Calls `visit` with each leaf's places and their keys, the nearest leaf first. It returns a bound,
-// and from then on only boxes with a lower key are gone into.
-inline fn Tree.walk(self, names: Str, query: Query, visit: fn(Places, Row) -> u32) {
-  // For each node on the way down, the keys of the children that are left, and its first child.
-  var waiting = [[u32(0); lane_count]; max_upper_levels], first_children = [0; max_upper_levels]
-  var depth = 0, number: Size = 0, bound = beyond
-  loop {
-    if number >= @first_lowest() {
-      bound = @walk_leaves(names, number, query, bound, visit)
-    } else {
-      (keys, nearest) = Probe(query).gaps(@nodes[number], @child_count(number), proof_only(query))
-      if nearest < bound {
-        waiting[depth] = without(keys, nearest)
-        first_children[depth] = @first_child(number)
-        number = @first_child(number) + lane_of(nearest)
-        depth += 1
-        continue
-      }
-    }
-
-    while depth > 0 and masks.bitmask_x16(lane => waiting[depth - 1][lane] < bound) == 0 {
-      depth -= 1
-    }
-
-    if depth == 0 { return }
-
-    next = rows.least(waiting[depth - 1])
-    waiting[depth - 1] = without(waiting[depth - 1], next)
-    number = first_children[depth - 1] + lane_of(next)
-  }
-}
-
-// Does the same for the leaves of one node, and returns the last bound.
-inline fn Tree.walk_leaves(
-  self,
-  names: Str,
-  number: Size,
-  query: Query,
-  first_bound: u32,
-  visit: fn(Places, Row) -> u32,
-) -> u32 {
-  @starts.prefetch(number - @first_lowest())
-  starts = @starts[number - @first_lowest()]
-  (gaps, first) = Probe(query).gaps(@nodes[number], @child_count(number), proof_only(query))
-
-  var keys = copy gaps, nearest = first, bound = first_bound
-  while nearest < bound {
-    // On a large table all of these come from main memory, so they're asked for together.
-    lane = lane_of(nearest)
-    @prefetch_leaf(starts, lane)
-    prefetch_names(names, starts, lane)
-    keys = without(keys, nearest)
-    nearest = rows.least(keys)
-    @prefetch_leaf(starts, lane_of(nearest))
-
-    leaf = @leaf(starts, lane)
-    places = Places(leaf, u32(starts.names[lane]))
-    bound = visit(places, Probe(query).keys(places, leaf.count, proof_only(query)))
-  }
-
-  bound
-}
-
 simd fn Tree.quick_one(self, names: Str, query: Query) -> List<Neighbor>? {
-  var best = beyond, kept = no_places, is_sure = true
-  @walk(names, query, (places, keys) => {
+  spec scene = @scene(names, query)
+
+  proved require scene.suits_quick_search(), query.count == 1
+  claim if floats_are_spaced() and result is some(found) { query.is_answer(@spots(names), found) }
+
+  var one = Nearest {}
+  @walk(names, query, edit one)
+  if not one.is_sure { return none }
+
+  found: List<Neighbor> = if one.best == beyond {
+    []
+  } else {
+    [one.kept.neighbor(names, query, lane_of(one.best))]
+  }
+
+  proof if floats_are_spaced() { nearest_is_answer(scene, one, found) }
+  found
+}
+
+// The nearest place so far. It's kept with the rest of its leaf.
+type Nearest {
+  best: u32 = beyond,
+  kept: Places = no_places,
+  is_sure: Bool = true,
+  position: ProofOnly<Int> = proof_only(0),
+}
+
+Nearest is Keeper {
+  spec fn is_right(self, scene: Scene) -> Bool {
+    @best == beyond or scene.is_kept(@position, @best, @kept, @best % 16)
+  }
+
+  spec fn has_settled(self, scene: Scene, position: Int) -> Bool {
+    not @is_sure
+      or (@best < beyond and position == @position)
+      or scene.may_have_key(position, @best + slack)
+  }
+
+  inline fn visit(
+    edit self,
+    places: Places,
+    keys: Row,
+    scene: ProofOnly<Scene>,
+    number: ProofOnly<Int>,
+  ) -> u32 {
     least = rows.least(keys)
-    is_better = least < best
+    is_better = least < @best
     chosen = [u32(is_better); lane_count]
-    kept = Places.combined(places, kept, (a, b) => {
+    spec earlier = @kept
+    @kept = Places.combined(places, @kept, (a, b) => {
       rows.of(lane => if chosen[lane] != 0 { a[lane] } else { b[lane] })
     })
 
-    // Only the best itself may be close to the best.
-    previous = replace(edit best, min(best, least))
-    close = masks.bitmask_x16(lane => keys[lane] <= best +% slack).count_ones()
-    is_sure = close + Int(previous <= best +% slack) == 1
-    if is_sure { best +% slack } else { 0 }
-  })
+    prove @kept.has_lane(
+      if is_better { least % 16 } else { @best % 16 },
+      if is_better { places } else { earlier },
+      if is_better { least % 16 } else { @best % 16 },
+    )
+    @position = proof_only(if is_better { lane_count * number + least % 16 } else { @position })
 
-  if not is_sure { return none }
-  if best == beyond { return List<Neighbor>() }
-  some([kept.neighbor(names, query, lane_of(best))])
+    // Only the best itself may be close to the best.
+    previous = replace(edit @best, min(@best, least))
+    close = masks.bitmask_x16(lane => keys[lane] <= @best +% slack)
+    @is_sure = @is_sure & (close.count_ones() + Int(previous <= @best +% slack) == 1)
+    proof few_bits(close)
+    proof nearest_is_settled(scene, old self, self, number, places, keys, least, close)
+    if @is_sure { @best +% slack } else { 0 }
+  }
+}
+
+simd fn Tree.quick_few(self, names: Str, query: Query) -> List<Neighbor>? {
+  spec scene = @scene(names, query)
+
+  require 1 <= query.count <= max_quick_count
+  proved require scene.suits_quick_search()
+  claim if floats_are_spaced() and result is some(found) { query.is_answer(@spots(names), found) }
+
+  var few = NearestFew { count: query.count }
+  @walk(names, query, edit few)
+  if not few.is_sure { return none }
+
+  filled = masks.bitmask_x16(lane => few.best[lane] < beyond)
+  proof rows.first_bits_are_counted(filled)
+  count = min(query.count, filled.count_ones())
+  found = List.filled_by(count, lane => few.kept.neighbor(names, query, lane))
+  proof if floats_are_spaced() { few_are_answer(scene, few, found) }
+  found
 }
 
 // Marks the key of a place that's already kept, and not in the leaf being read.
 const kept_bit: u32 = 16
 
-// Keeps the nearest places so far in order, in one row.
-simd fn Tree.quick_few(self, names: Str, query: Query) -> List<Neighbor>? {
-  require 1 <= query.count <= max_quick_count
+// The nearest places so far in order, in one row.
+type NearestFew {
+  count: Lane,
+  best: Row = [no_key; lane_count],
+  kept: Places = no_places,
+  is_sure: Bool = true,
+  positions: ProofOnly<Positions> = proof_only(Positions { items: range_list(0, lane_count) }),
+} where count > 0
 
-  var best = [no_key; lane_count], kept = no_places, is_sure = true
-  @walk(names, query, (places, keys) => {
-    merged = rows.least_of_both(best, rows.sorted(keys))
-    kept = Places.combined(places, kept, (fresh, earlier) => rows.of(lane => {
-      source = lane_of(merged[lane])
-      if merged[lane] & kept_bit != 0 { earlier[source] } else { fresh[source] }
-    }))
+NearestFew is Keeper {
+  spec fn is_right(self, scene: Scene) -> Bool {
+    @count == scene.query.count
+      and rows.is_sorted(@best)
+      and @keeps_its_places(scene)
+      and (not @is_sure or are_apart(@best, @count))
+  }
 
-    best = rows.of(lane => (merged[lane] & ~lane_bits) | kept_bit | u32(lane))
-    next = rows.of(lane => merged[(lane + 1) & 15])
-    close = masks.bitmask_x16(lane => (next[lane] < beyond) & (next[lane] -% merged[lane] <= slack))
-    is_sure = close.trailing_zeros() >= query.count
-    if is_sure { min(merged[query.count - 1], beyond) + slack } else { 0 }
+  spec fn has_settled(self, scene: Scene, position: Int) -> Bool {
+    not @is_sure or @has(position) or scene.may_have_key(position, @best[@count - 1] + slack)
+  }
+
+  inline fn visit(
+    edit self,
+    places: Places,
+    keys: Row,
+    scene: ProofOnly<Scene>,
+    number: ProofOnly<Int>,
+  ) -> u32 {
+    merged = merged_keys(@best, keys)
+    @kept = gathered(merged, places, @kept)
+    @positions = proof_only(Positions { items: moved_positions(merged, number, @positions.items) })
+    @best = renumbered(merged)
+    @is_sure = @is_sure & is_spread(merged, @count)
+    proof few_are_settled(scene, old self, self, number, places, keys, merged)
+    if @is_sure { min(merged[@count - 1], beyond) + slack } else { 0 }
+  }
+}
+
+inline fn merged_keys(best: Row, keys: Row) -> Row {
+  proved require rows.is_sorted(best)
+  claim is_merge(result, best, keys)
+
+  rows.least_of_both(best, rows.sorted(keys))
+}
+
+// Puts each place in the lane that its key has moved to.
+inline fn gathered(merged: Row, fresh: Places, earlier: Places) -> Places {
+  claim every lane in 0..lane_count {
+    result.has_lane(
+      lane,
+      if merged[lane] % 32 >= kept_bit { earlier } else { fresh },
+      merged[lane] % 16,
+    )
+  }
+
+  Places.combined(fresh, earlier, (a, b) => gathered_row(merged, a, b))
+}
+
+inline fn gathered_row(merged: Row, fresh: Row, earlier: Row) -> Row {
+  claim every lane in 0..lane_count {
+    result[lane]
+      == if merged[lane] % 32 >= kept_bit {
+        earlier[merged[lane] % 16]
+      } else {
+        fresh[merged[lane] % 16]
+      }
+  }
+
+  rows.of(lane => {
+    source = lane_of(merged[lane])
+    if merged[lane] & kept_bit != 0 { earlier[source] } else { fresh[source] }
   })
+}
 
-  if not is_sure { return none }
-  count = min(query.count, masks.bitmask_x16(lane => best[lane] < beyond).count_ones())
-  List.filled_by(count, lane => kept.neighbor(names, query, lane))
+inline fn renumbered(merged: Row) -> Row {
+  claim every lane in 0..lane_count { result[lane] == block(merged[lane]) + kept_bit + lane }
+
+  rows.of(lane => (merged[lane] & ~lane_bits) | kept_bit | u32(lane))
+}
+
+// Whether each of the first `count` keys is far enough below the next.
+inline fn is_spread(merged: Row, count: Lane) -> Bool {
+  proved require rows.is_sorted(merged)
+  claim if result { are_apart(merged, count) }
+
+  next = rows.of(lane => merged[(lane + 1) & 15])
+  close = masks.bitmask_x16(lane => (next[lane] < beyond) & (next[lane] -% merged[lane] <= slack))
+  proof low_bits_are_clear(close)
+  close.trailing_zeros() >= count
 }

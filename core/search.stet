@@ -29,6 +29,8 @@ type Search {
 
 // Returns the best first. The query has to be for the tree's map.
 pub inline fn Tree.nearest(self, names: Str, query: Query) -> List<Neighbor> {
+  proved require @is_sound(names.size), query.width == @map_size.width
+
   @quick_search(names, query) else @exact_search(names, query)
 }
 

@@ -10,7 +10,17 @@
 // The root has whatever levels are left over. Nodes are numbered level by level from the root, and
 // a box's peak is the highest importance in it.
 
-part builder, indexing, keys, quick, search, soundness, proofs/paths, proofs/rounding, proofs/scene
+part builder
+part indexing
+part keys
+part quick
+part search
+part soundness
+part walk
+part proofs/paths
+part proofs/quick
+part proofs/rounding
+part proofs/scene
 
 import cursor { Cursor }
 import leb128
@@ -22,7 +32,7 @@ import ./geometry { MapSize, Point, Rect }
 import ./jobs
 import ./leaf {
   Importance, Leaf, Record, Spot, count_in, has_ordered_names, importance_in, is_readable,
-  max_leaf_size, names_size_of, size_of, x_in, y_in,
+  max_leaf_size, names_before, names_size_of, size_of, x_in, y_in,
 }
 import ./rows { Lane, LaneCount, Row, lane_count }
 

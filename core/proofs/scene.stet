@@ -101,6 +101,8 @@ proof fn lane_covers_spot(scene: Scene, node: Int, position: Int) {
   box_covers_place(scene.tree, scene.names.size, node, position / lane_count, position % lane_count)
 }
 
+spec data Positions { items: List<Int> }
+
 spec fn are_distinct(positions: [Int]) -> Bool {
   every later in 0..positions.size {
     every earlier in 0..later { positions[earlier] != positions[later] }

@@ -192,3 +192,11 @@ proof fn counts_give_merge(a: Row, b: Row, merged: Row) {
     prove has_bit(lanes_below(merged, merged[later] + 1), later)
   }
 }
+
+// The lanes of a sorted row that are below a limit are the first so many.
+pub proof fn first_bits_are_counted(bits: u16) {
+  require every lane in 0..15 { has_bit(bits, lane) or not has_bit(bits, lane + 1) }
+  claim every lane in 0..lane_count { has_bit(bits, lane) == (lane < bits.count_ones()) }
+
+  sorted_bits(bits)
+}
