@@ -50,13 +50,17 @@ pub spec fn Query.is_neighbor(self, neighbor: Neighbor, spot: Spot) -> Bool {
 }
 
 // The nearer place comes first, then the more important, then the earlier name.
-pub spec fn Query.outranks(self, a: Spot, b: Spot) -> Bool {
+pub spec fn ranks_before(a_distance: Int, a: Spot, b_distance: Int, b: Spot) -> Bool {
   opaque
 
-  if @distance(a.x, a.y) != @distance(b.x, b.y) { return @distance(a.x, a.y) < @distance(b.x, b.y) }
+  if a_distance != b_distance { return a_distance < b_distance }
   if a.importance != b.importance { return a.importance > b.importance }
   if a.name != b.name { return a.name < b.name }
   if a.x != b.x { a.x < b.x } else { a.y < b.y }
+}
+
+pub spec fn Query.outranks(self, a: Spot, b: Spot) -> Bool {
+  ranks_before(@distance(a.x, a.y), a, @distance(b.x, b.y), b)
 }
 
 // `found` is what you'd get by measuring all of the places that are important enough, sorting them,

@@ -91,7 +91,7 @@ pub fn squared_distance(a: Point, b: Point, width: Width) -> Int {
     min(flat_distance(a.x - width, a.y, b), flat_distance(a.x + width, a.y, b)),
   )
 
-  claim result == exact_distance(a, b.x, b.y, width)
+  claim result == exact_distance(a, b.x, b.y, width) and result < Int.max_value()
 
   direct = (a.x - b.x).abs()
   squared_length(min(direct, width - direct), (a.y - b.y).abs())
@@ -105,6 +105,8 @@ pub fn Rect.squared_gap(self, from: Point, width: Width) -> Int {
   claim every point: Point {
     if @has(point) { result <= squared_distance(from, point, width) }
   }
+
+  claim result < Int.max_value()
 
   direct = max(max(@west - from.x, from.x - @east), 0)
   around = width - (@east - @west) - direct

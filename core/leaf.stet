@@ -26,6 +26,8 @@ pub type Importance = u32
 pub data Record { point: Point, importance: Importance, name: [u8] }
 
 pub fn Record.text(self) -> Str {
+  claim result.bytes == @name
+
   @name.utf8() else panic("every name is checked as it's added")
 }
 

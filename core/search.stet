@@ -2,7 +2,7 @@
 
 part of tree
 
-pub data Found { record: Record, squared_distance: Int }
+pub data Found { record: Record, squared_distance: Int, position: ProofOnly<Int> = proof_only(0) }
 
 // What a place has to match to be worth a closer look: the worst of the places that are kept.
 type Cutoff { squared_distance: Int, importance: Importance }
@@ -27,109 +27,315 @@ type Search {
   cutoff: Cutoff = Cutoff { squared_distance: Int.max_value(), importance: 0 },
 }
 
-// Returns the best first. The query has to be for the tree's map.
+// Returns the best first.
 pub inline fn Tree.nearest(self, names: Str, query: Query) -> List<Neighbor> {
   proved require @is_sound(names.size), query.width == @map_size.width
+  claim if floats_are_spaced() { query.is_answer(@spots(names), result) }
 
   @quick_search(names, query) else @exact_search(names, query)
 }
 
 fn Tree.exact_search(self, names: Str, query: Query) -> List<Neighbor> {
-  if query.count == 0 { return [] }
+  spec scene = @scene(names, query)
+
+  proved require scene.is_sound()
+  claim query.is_answer(@spots(names), result)
+
+  if query.count == 0 {
+    proof choice_is_answer(scene, [], [])
+    return []
+  }
 
   var search = Search { query, names: names.bytes }
-  search.visit(self, 0)
+  proof {
+    root_has_all(scene)
+    search_starts_right(scene, search)
+  }
+
+  spec fresh = search
+  search.visit(self, 0, proof_only(scene))
+  prove every position in 0..scene.end() {
+    if scene.wants(position) { search.has_settled(scene, position) }
+  } by {
+    unfold is_searched(fresh, search, scene, scene.lanes_of(0))
+    prove scene.lanes_of(0)[position] >= 0
+  }
+
+  spec finished = search
   var best = (take search.best).into_list()
+  proof ranking_is_order(best)
   best.sort_with(is_better)
-  best.map((Found { record, .. }) => query.neighbor(record.text(), record.point, record.importance))
+  neighbors = List.filled_by(best.size, at => best[at].neighbor(query))
+  proof kept_are_answer(scene, finished, best, neighbors)
+  neighbors
+}
+
+inline fn Found.neighbor(self, query: Query) -> Neighbor {
+  claim query.is_neighbor(result, @record.spot())
+
+  query.neighbor(@record.text(), @record.point, @record.importance)
 }
 
 // Stands for the gap of a box that has been dealt with. No real one is this large.
 const dealt_with = Int.max_value()
 
-// allow(may-not-terminate): each call goes down a level, and there are at most 13.
-simd fn Search.visit(edit self, tree: Tree, number: Size) {
-  node = tree.nodes[number]
-  var gaps = [dealt_with; lane_count]
-  for lane in 0..tree.child_count(number) {
-    gaps[lane] = node.rect(lane).squared_gap(@query.from, @query.width)
-  }
+type Gaps = [Int; lane_count]
 
+// allow(may-not-terminate): each call goes down a level, and there are at most 13.
+simd fn Search.visit(edit self, tree: Tree, number: Size, scene: ProofOnly<Scene>) {
+  spec lanes = scene.lanes_of(number)
+
+  proved require scene.is_sound(), identical(tree, scene.tree), number < tree.nodes.size
+  proved require @is_right(scene), @has_none_in(lanes)
+  claim @is_right(scene) and is_searched(old self, self, scene, lanes)
+
+  node = tree.nodes[number]
+  var gaps = node.exact_gaps(tree.child_count(number), @query)
+  proof exact_gaps_are_low(scene, number, gaps)
+  proof search_begins(scene, self, lanes, gaps, node.peak)
   loop {
+    invariant @is_right(scene) and is_part_searched(old self, self, scene, lanes, gaps, node.peak)
+    invariant every lane in tree.child_count(number)..lane_count { gaps[lane] == dealt_with }
+
     // The cutoff may have tightened since the last box.
-    for lane in 0..lane_count {
-      gaps[lane] = if @wants(gaps[lane], node.peak[lane]) { gaps[lane] } else { dealt_with }
-    }
+    spec all_gaps = gaps
+    @drop_unwanted(edit gaps, node.peak)
+    proof dropping_loses_nothing(old self, self, scene, lanes, all_gaps, gaps, node.peak)
 
     nearest = nearest_lane(gaps)
-    if gaps[nearest] == dealt_with { return }
-    gaps[nearest] = dealt_with
+    if gaps[nearest] == dealt_with {
+      proof search_ends(old self, self, scene, lanes, gaps, node.peak)
+      return
+    }
 
+    spec (before, old_gaps) = (self, gaps)
+    gaps[nearest] = dealt_with
     if number < tree.first_lowest() {
-      @visit(tree, tree.first_child(number) + nearest)
+      child = tree.first_child(number) + nearest
+      spec inner = scene.lanes_of(child)
+      proof node_is_in_lane(scene, number, nearest)
+      proof lane_is_fresh(old self, self, scene, lanes, old_gaps, node.peak, nearest, inner)
+      @visit(tree, child, scene)
+      proof lane_is_searched(
+        old self,
+        before,
+        self,
+        scene,
+        lanes,
+        old_gaps,
+        gaps,
+        node.peak,
+        nearest,
+        inner,
+      )
     } else {
       starts = tree.starts[number - tree.first_lowest()]
       tree.prefetch_leaf(starts, nearest)
       prefetch_names(@names, starts, nearest)
       tree.prefetch_leaf(starts, nearest_lane(gaps))
-      @scan(tree.leaf(starts, nearest), starts.names[nearest])
+
+      spec leaf_number = lane_count * (number - tree.first_lowest()) + nearest
+      spec inner = scene.slots_of(leaf_number)
+      proof leaf_is_in_lane(scene, number, nearest)
+      proof lane_is_fresh(old self, self, scene, lanes, old_gaps, node.peak, nearest, inner)
+      @scan(tree.leaf(starts, nearest), starts.names[nearest], scene, proof_only(leaf_number))
+      proof lane_is_searched(
+        old self,
+        before,
+        self,
+        scene,
+        lanes,
+        old_gaps,
+        gaps,
+        node.peak,
+        nearest,
+        inner,
+      )
     }
   }
 }
 
-inline fn nearest_lane(gaps: [Int; lane_count]) -> Lane {
-  var least = dealt_with
-  for lane in 0..lane_count { least = min(least, gaps[lane]) }
-  masks.bitmask_x16(lane => gaps[lane] == least).trailing_zeros()
+inline fn Node.exact_gaps(self, count: LaneCount, query: Query) -> Gaps {
+  claim every lane in 0..lane_count { (result[lane] == dealt_with) == (lane >= count) }
+  claim every lane in 0..count { @is_gap(lane, query, result[lane]) }
+
+  var gaps = [dealt_with; lane_count]
+  for lane in 0..count {
+    invariant every other in 0..lane_count { (gaps[other] == dealt_with) == (other >= lane) }
+    invariant every done in 0..lane { @is_gap(done, query, gaps[done]) }
+
+    gaps[lane] = @exact_gap(lane, query)
+  }
+
+  gaps
 }
 
-inline fn Search.scan(edit self, leaf: Leaf, names_start: Size) {
-  (xs, ys, importances) = (leaf.x_offsets(), leaf.y_offsets(), leaf.importances())
-  var distances = [dealt_with; lane_count]
-  for slot in 0..leaf.count {
-    point = Point { x: leaf.west + xs[slot], y: leaf.south + ys[slot] }
-    distances[slot] = geometry.squared_distance(@query.from, point, @query.width)
+inline fn Node.exact_gap(self, lane: Lane, query: Query) -> Int {
+  claim result < dealt_with and @is_gap(lane, query, result)
+
+  rect = @rect(lane)
+  gap = rect.squared_gap(query.from, query.width)
+  prove every point: Point {
+    if rect.has(point) { gap <= query.distance(point.x, point.y) }
+  } by {
+    prove gap <= geometry.squared_distance(query.from, point, query.width)
   }
+
+  gap
+}
+
+// For boxes and their peaks, or for places and their importances.
+inline fn Search.drop_unwanted(self, edit gaps: Gaps, peaks: Row) {
+  claim every lane in 0..lane_count {
+    gaps[lane] == if @wants((old gaps)[lane], peaks[lane]) { (old gaps)[lane] } else { dealt_with }
+  }
+
+  for lane in 0..lane_count {
+    gaps[lane] = if @wants(gaps[lane], peaks[lane]) { gaps[lane] } else { dealt_with }
+  }
+}
+
+inline fn nearest_lane(gaps: Gaps) -> Lane {
+  claim every lane in 0..lane_count { gaps[result] <= gaps[lane] }
+
+  var least = dealt_with
+  for lane in 0..lane_count { least = min(least, gaps[lane]) }
+  nearest = masks.bitmask_x16(lane => gaps[lane] == least)
+  proof first_bit_is_set(nearest)
+  nearest.trailing_zeros()
+}
+
+inline fn Search.scan(
+  edit self,
+  leaf: Leaf,
+  names_start: Size,
+  scene: ProofOnly<Scene>,
+  number: ProofOnly<Int>,
+) {
+  spec slots = scene.slots_of(number)
+
+  proved require scene.is_leaf(number, leaf.bytes, names_start),
+    @is_right(scene),
+    @has_none_in(slots)
+  claim @is_right(scene) and is_searched(old self, self, scene, slots)
+
+  importances = leaf.importances()
+  var distances = exact_distances(leaf, @query)
+  proof distances_are_low(scene, number, distances, importances)
+  proof search_begins(scene, self, slots, distances, importances)
 
   // Taking the nearest first tightens the cutoff soonest, so that fewer are kept only to be
   // replaced.
   loop {
-    for slot in 0..lane_count {
-      distances[slot] = if @wants(distances[slot], importances[slot]) {
-        distances[slot]
-      } else {
-        dealt_with
-      }
+    invariant @is_right(scene)
+      and is_part_searched(old self, self, scene, slots, distances, importances)
+    invariant every slot in 0..lane_count {
+      distances[slot] == dealt_with
+        or is_slot_distance(leaf.bytes, slot, scene.query, distances[slot])
     }
 
+    spec all_distances = distances
+    @drop_unwanted(edit distances, importances)
+    proof dropping_loses_nothing(
+      old self,
+      self,
+      scene,
+      slots,
+      all_distances,
+      distances,
+      importances,
+    )
+
     nearest = nearest_lane(distances)
-    squared_distance = replace(edit distances[nearest], dealt_with)
-    if squared_distance == dealt_with { return }
-    @keep(Found { record: leaf.record(nearest, @names[names_start..]), squared_distance })
+    squared_distance = distances[nearest]
+    if squared_distance == dealt_with {
+      proof search_ends(old self, self, scene, slots, distances, importances)
+      return
+    }
+
+    spec (before, old_distances) = (self, distances)
+    distances[nearest] = dealt_with
+    record = leaf.record(nearest, @names[names_start..])
+    found = Found { record, squared_distance, position: proof_only(lane_count * number + nearest) }
+    spec inner = scene.just(found.position)
+    proof slot_is_found(scene, number, nearest, found)
+    proof lane_is_fresh(old self, self, scene, slots, old_distances, importances, nearest, inner)
+    @keep(found, scene)
+    proof lane_is_searched(
+      old self,
+      before,
+      self,
+      scene,
+      slots,
+      old_distances,
+      distances,
+      importances,
+      nearest,
+      inner,
+    )
   }
+}
+
+inline fn exact_distances(leaf: Leaf, query: Query) -> Gaps {
+  claim every slot in 0..lane_count {
+    if slot < leaf.count {
+      is_slot_distance(leaf.bytes, slot, query, result[slot])
+    } else {
+      result[slot] == dealt_with
+    }
+  }
+
+  (xs, ys) = (leaf.x_offsets(), leaf.y_offsets())
+  var distances = [dealt_with; lane_count]
+  for slot in 0..leaf.count {
+    invariant every other in slot..lane_count { distances[other] == dealt_with }
+    invariant every done in 0..slot { is_slot_distance(leaf.bytes, done, query, distances[done]) }
+
+    point = Point { x: leaf.west + xs[slot], y: leaf.south + ys[slot] }
+    distances[slot] = geometry.squared_distance(query.from, point, query.width)
+  }
+
+  distances
 }
 
 inline fn Search.wants(self, squared_distance: Int, importance: Importance) -> Bool {
   (importance >= @query.least_importance) & @cutoff.admits(squared_distance, importance)
 }
 
-fn Search.keep(edit self, found: Found) {
+fn Search.keep(edit self, found: Found, scene: ProofOnly<Scene>) {
   from found
+  proved require @is_right(scene), scene.is_found(found), @has_none_in(scene.just(found.position))
+  claim @is_right(scene) and is_searched(old self, self, scene, scene.just(found.position))
+
+  spec items = @best.items()
+  proof {
+    unfold @is_right(scene)
+    ranking_is_order(items)
+    ranking_is_order(items + [found])
+    if items.size > 0 { ranking_is_order(items.with_item_at(0, found)) }
+  }
 
   if @best.size < @query.count {
-    @best.push(found, (a, b) => is_better(b, a))
+    @best.push(found, is_worse)
   } else if is_better(found, @worst()) {
-    @best.replace_first(found, (a, b) => is_better(b, a))
+    @best.replace_first(found, is_worse)
   }
 
   if @best.size == @query.count { @cutoff = Cutoff(@worst()) }
+  proof keeping_is_right(scene, old self, self, found)
 }
 
 fn Search.worst(self) -> Found {
+  claim @best.size > 0 and identical(result, @best.items()[0])
+
   @best.peek() else panic("a query asks for at least one place")
 }
 
+inline fn is_worse(a: Found, b: Found) -> Bool { is_better(b, a) }
+
 inline fn is_better(a: Found, b: Found) -> Bool {
+  claim result == a.ranks_before(b)
+
   // Nothing comes ahead of a nearer place, or of one that's as near and more important.
   claim if a.squared_distance != b.squared_distance {
     result == (a.squared_distance < b.squared_distance)

@@ -20,14 +20,14 @@ part walk
 part proofs/paths
 part proofs/quick
 part proofs/rounding
-part proofs/scene
+part proofs/scene, proofs/search
 
 import cursor { Cursor }
 import leb128
 import masks
 import parallel
 import sorted
-import ./answers { Neighbor, Query }
+import ./answers { Neighbor, Query, ranks_before }
 import ./geometry { MapSize, Point, Rect }
 import ./jobs
 import ./leaf {

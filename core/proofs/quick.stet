@@ -388,7 +388,7 @@ proof fn far_ranks_after(scene: Scene, near: Int, key: u32, far: Int) {
   unfold scene.has_block(near, block(key))
   unfold scene.highest(far)
   slack_separates(block(key), scene.distance(near), scene.distance(far))
-  unfold scene.query.outranks(scene.spot(far), scene.spot(near))
+  unfold ranks_before(scene.distance(far), scene.spot(far), scene.distance(near), scene.spot(near))
 }
 
 proof fn nearest_is_answer(scene: Scene, one: Nearest, found: [Neighbor]) {

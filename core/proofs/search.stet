@@ -1,0 +1,692 @@
+// Why the exact search keeps just the best places.
+//
+// A node, a leaf and a single place are all searched alike here. Each is given as a list of
+// `lanes`, which says for every position which of its lanes that's in, or has -1.
+
+part of tree
+
+spec fn Scene.lanes_of(self, node: Int) -> [Int] {
+  opaque
+
+  claim result.size == max(@end(), 0)
+  claim every position, lane in result { lane == @lane(node, position) }
+
+  range_list(0, @end()).map(position => @lane(node, position))
+}
+
+spec fn Scene.slots_of(self, number: Int) -> [Int] {
+  opaque
+
+  claim result.size == max(@end(), 0)
+  claim every position, slot in result {
+    slot == if position / lane_count == number { position % lane_count } else { -1 }
+  }
+
+  range_list(0, @end())
+    .map(position => if position / lane_count == number { position % lane_count } else { -1 })
+}
+
+spec fn Scene.just(self, only: Int) -> [Int] {
+  opaque
+
+  claim result.size == max(@end(), 0)
+  claim every position, lane in result {
+    lane == if position == only { 0 } else { -1 }
+  }
+
+  range_list(0, @end()).map(position => if position == only { 0 } else { -1 })
+}
+
+spec fn Found.ranks_before(self, other: Found) -> Bool {
+  ranks_before(@squared_distance, @record.spot(), other.squared_distance, other.record.spot())
+}
+
+proof fn ranks_are_ordered(
+  a_distance: Int,
+  a: Spot,
+  b_distance: Int,
+  b: Spot,
+  c_distance: Int,
+  c: Spot,
+) {
+  claim not (ranks_before(a_distance, a, b_distance, b)
+    and ranks_before(b_distance, b, a_distance, a))
+  claim not ranks_before(a_distance, a, c_distance, c)
+    or ranks_before(a_distance, a, b_distance, b)
+    or ranks_before(b_distance, b, c_distance, c)
+
+  unfold ranks_before(a_distance, a, b_distance, b)
+  unfold ranks_before(b_distance, b, a_distance, a)
+  unfold ranks_before(a_distance, a, c_distance, c)
+  unfold ranks_before(b_distance, b, c_distance, c)
+}
+
+proof fn finds_are_ordered(a: Found, b: Found, c: Found) {
+  claim not (is_better(a, b) and is_better(b, a))
+  claim not is_better(a, c) or is_better(a, b) or is_better(b, c)
+
+  ranks_are_ordered(
+    a.squared_distance,
+    a.record.spot(),
+    b.squared_distance,
+    b.record.spot(),
+    c.squared_distance,
+    c.record.spot(),
+  )
+}
+
+proof fn ranking_is_order(items: [Found]) {
+  claim is_strict_weak_order(items, is_better) and is_strict_weak_order(items, is_worse)
+
+  prove every a in items {
+    every b in items { not (is_better(a, b) and is_better(b, a)) }
+  } by {
+    finds_are_ordered(a, b, b)
+  }
+
+  prove every a in items {
+    every b in items {
+      every c in items { not is_better(a, c) or is_better(a, b) or is_better(b, c) }
+    }
+  } by {
+    finds_are_ordered(a, b, c)
+  }
+}
+
+spec fn Scene.is_found(self, found: Found) -> Bool {
+  @wants(found.position)
+    and found.record.spot() == @spot(found.position)
+    and found.squared_distance == @distance(found.position)
+}
+
+spec fn times_in(items: [Found], position: Int) -> Int {
+  items.count(found => found.position == position)
+}
+
+spec fn Search.times_kept(self, position: Int) -> Int {
+  opaque
+
+  claim result >= 0
+
+  times_in(@best.items(), position)
+}
+
+spec fn Search.has_cutoff(self) -> Bool {
+  items = @best.items()
+  if items.size > 0 and items.size == @query.count {
+    @cutoff.squared_distance == items[0].squared_distance
+      and @cutoff.importance == items[0].record.importance
+  } else {
+    @cutoff.squared_distance == dealt_with and @cutoff.importance == 0
+  }
+}
+
+spec fn Search.is_right(self, scene: Scene) -> Bool {
+  opaque
+
+  claim if result { @query == scene.query and @names == scene.names }
+
+  items = @best.items()
+  @query == scene.query
+    and @names == scene.names
+    and 0 < @query.count
+    and items.size <= @query.count
+    and is_heap(items, is_worse)
+    and @has_cutoff()
+    and (every found in items { scene.is_found(found) })
+    and every position in 0..scene.end() { @times_kept(position) <= 1 }
+}
+
+// The place is kept, or else there are enough, and it's no better than the worst of them.
+spec fn Search.has_settled(self, scene: Scene, position: Int) -> Bool {
+  opaque
+
+  items = @best.items()
+  @times_kept(position) > 0
+    or (items.size > 0 and items.size == @query.count and not scene.beats(position, items[0]))
+}
+
+spec fn Scene.beats(self, position: Int, found: Found) -> Bool {
+  ranks_before(@distance(position), @spot(position), found.squared_distance, found.record.spot())
+}
+
+spec fn Search.has_none_in(self, lanes: [Int]) -> Bool {
+  opaque
+
+  every position, lane in lanes { lane < 0 or @times_kept(position) == 0 }
+}
+
+// Every place in the lanes is now settled, and no other has been taken or lost.
+spec fn is_searched(before: Search, after: Search, scene: Scene, lanes: [Int]) -> Bool {
+  opaque
+
+  every position, lane in lanes {
+    (lane >= 0 or after.times_kept(position) <= before.times_kept(position))
+      and if scene.wants(position) and (lane >= 0 or before.has_settled(scene, position)) {
+        after.has_settled(scene, position)
+      }
+  }
+}
+
+// The place is no nearer than its lane's gap, and no more important than its peak.
+spec fn Scene.is_within(self, position: Int, lane: Int, gaps: Gaps, peaks: Row) -> Bool {
+  0 <= lane < lane_count
+    and gaps[lane] != dealt_with
+    and gaps[lane] <= @distance(position)
+    and @spot(position).importance <= peaks[lane]
+}
+
+spec fn Scene.is_all_within(self, lanes: [Int], gaps: Gaps, peaks: Row) -> Bool {
+  opaque
+
+  every position, lane in lanes {
+    lane < lane_count
+      and if lane >= 0 and @wants(position) { @is_within(position, lane, gaps, peaks) }
+  }
+}
+
+// The same as `is_searched`, for just the lanes that have been dealt with.
+spec fn is_part_searched(
+  before: Search,
+  after: Search,
+  scene: Scene,
+  lanes: [Int],
+  gaps: Gaps,
+  peaks: Row,
+) -> Bool {
+  opaque
+
+  every position, lane in lanes {
+    is_on_course(before, after, scene, position, lane, gaps, peaks)
+  }
+}
+
+spec fn is_on_course(
+  before: Search,
+  after: Search,
+  scene: Scene,
+  position: Int,
+  lane: Int,
+  gaps: Gaps,
+  peaks: Row,
+) -> Bool {
+  if lane >= lane_count { return false }
+  if lane < 0 {
+    after.times_kept(position) <= before.times_kept(position)
+      and if scene.wants(position) and before.has_settled(scene, position) {
+        after.has_settled(scene, position)
+      }
+  } else if gaps[lane] == dealt_with {
+    not scene.wants(position) or after.has_settled(scene, position)
+  } else {
+    after.times_kept(position) == 0
+      and (not scene.wants(position) or scene.is_within(position, lane, gaps, peaks))
+  }
+}
+
+proof fn search_starts_right(scene: Scene, search: Search) {
+  require search.query == scene.query, search.names == scene.names, search.query.count > 0
+  require search.best.items().size == 0, search.has_cutoff()
+  claim search.is_right(scene) and search.has_none_in(scene.lanes_of(0))
+
+  prove every position in 0..scene.end() { search.times_kept(position) == 0 } by {
+    unfold search.times_kept(position)
+  }
+}
+
+proof fn search_begins(scene: Scene, search: Search, lanes: [Int], gaps: Gaps, peaks: Row) {
+  require search.has_none_in(lanes), scene.is_all_within(lanes, gaps, peaks)
+  claim is_part_searched(search, search, scene, lanes, gaps, peaks)
+
+  unfold search.has_none_in(lanes)
+  unfold scene.is_all_within(lanes, gaps, peaks)
+}
+
+proof fn search_ends(
+  before: Search,
+  after: Search,
+  scene: Scene,
+  lanes: [Int],
+  gaps: Gaps,
+  peaks: Row,
+) {
+  require is_part_searched(before, after, scene, lanes, gaps, peaks)
+  require every lane in 0..lane_count { gaps[lane] == dealt_with }
+  claim is_searched(before, after, scene, lanes)
+
+  unfold is_part_searched(before, after, scene, lanes, gaps, peaks)
+}
+
+proof fn unwanted_is_settled(search: Search, scene: Scene, position: Int, gap: Int, peak: u32) {
+  require search.is_right(scene),
+    scene.wants(position),
+    0 <= position,
+    Int.min_value() <= gap < dealt_with
+  require not search.wants(gap, peak),
+    gap <= scene.distance(position),
+    scene.spot(position).importance <= peak
+  claim search.has_settled(scene, position)
+
+  unfold scene.wants(position)
+  unfold search.is_right(scene)
+  worst = search.best.items()[0]
+  unfold ranks_before(
+    scene.distance(position),
+    scene.spot(position),
+    worst.squared_distance,
+    worst.record.spot(),
+  )
+  unfold search.has_settled(scene, position)
+}
+
+proof fn dropping_loses_nothing(
+  before: Search,
+  after: Search,
+  scene: Scene,
+  lanes: [Int],
+  old_gaps: Gaps,
+  gaps: Gaps,
+  peaks: Row,
+) {
+  require after.is_right(scene), is_part_searched(before, after, scene, lanes, old_gaps, peaks)
+  require every lane in 0..lane_count {
+    gaps[lane] == if after.wants(old_gaps[lane], peaks[lane]) { old_gaps[lane] } else { dealt_with }
+  }
+
+  claim is_part_searched(before, after, scene, lanes, gaps, peaks)
+
+  unfold is_part_searched(before, after, scene, lanes, old_gaps, peaks)
+  prove every position, lane in lanes {
+    is_on_course(before, after, scene, position, lane, gaps, peaks)
+  } by {
+    prove is_on_course(before, after, scene, position, lane, old_gaps, peaks)
+    if lane >= 0 and gaps[lane] != old_gaps[lane] and scene.wants(position) {
+      unwanted_is_settled(after, scene, position, old_gaps[lane], peaks[lane])
+    }
+  }
+}
+
+// The inner lanes have just the positions of this one of the outer lanes.
+spec fn fills_lane(inner: [Int], lanes: [Int], taken: Int) -> Bool {
+  opaque
+
+  inner.size == lanes.size
+    and every position, lane in lanes { (lane == taken) == (inner[position] >= 0) }
+}
+
+proof fn lane_is_fresh(
+  before: Search,
+  after: Search,
+  scene: Scene,
+  lanes: [Int],
+  gaps: Gaps,
+  peaks: Row,
+  taken: Lane,
+  inner: [Int],
+) {
+  require is_part_searched(before, after, scene, lanes, gaps, peaks)
+  require gaps[taken] != dealt_with, fills_lane(inner, lanes, taken)
+  claim after.has_none_in(inner)
+
+  unfold is_part_searched(before, after, scene, lanes, gaps, peaks)
+  unfold fills_lane(inner, lanes, taken)
+  prove every position, lane in inner { lane < 0 or after.times_kept(position) == 0 } by {
+    prove is_on_course(before, after, scene, position, lanes[position], gaps, peaks)
+  }
+}
+
+proof fn lane_is_searched(
+  first: Search,
+  before: Search,
+  after: Search,
+  scene: Scene,
+  lanes: [Int],
+  old_gaps: Gaps,
+  gaps: Gaps,
+  peaks: Row,
+  taken: Lane,
+  inner: [Int],
+) {
+  require is_part_searched(first, before, scene, lanes, old_gaps, peaks)
+  require fills_lane(inner, lanes, taken), is_searched(before, after, scene, inner)
+  require every lane in 0..lane_count {
+    gaps[lane] == if lane == taken { dealt_with } else { old_gaps[lane] }
+  }
+
+  claim is_part_searched(first, after, scene, lanes, gaps, peaks)
+
+  unfold is_part_searched(first, before, scene, lanes, old_gaps, peaks)
+  unfold fills_lane(inner, lanes, taken)
+  unfold is_searched(before, after, scene, inner)
+  prove every position, lane in lanes {
+    is_on_course(first, after, scene, position, lane, gaps, peaks)
+  } by {
+    prove is_on_course(first, before, scene, position, lane, old_gaps, peaks)
+    prove (lane == taken) == (inner[position] >= 0)
+  }
+}
+
+// No point in the lane's box is nearer than this.
+spec fn Node.is_gap(self, lane: Lane, query: Query, gap: Int) -> Bool {
+  opaque
+
+  every point: Point {
+    if @west[lane] <= point.x <= @east[lane] and @south[lane] <= point.y <= @north[lane] {
+      gap <= query.distance(point.x, point.y)
+    }
+  }
+}
+
+proof fn gap_has_point(node: Node, lane: Lane, query: Query, gap: Int, point: Point) {
+  require node.is_gap(lane, query, gap)
+  require node.west[lane] <= point.x <= node.east[lane],
+    node.south[lane] <= point.y <= node.north[lane]
+  claim gap <= query.distance(point.x, point.y)
+
+  unfold node.is_gap(lane, query, gap)
+}
+
+proof fn exact_gaps_are_low(scene: Scene, number: Int, gaps: Gaps) {
+  require scene.is_sound(), 0 <= number < scene.tree.nodes.size
+  require every lane in 0..child_count_of(scene.tree.root_child_count, number) {
+    gaps[lane] != dealt_with and scene.tree.nodes[number].is_gap(lane, scene.query, gaps[lane])
+  }
+
+  claim scene.is_all_within(scene.lanes_of(number), gaps, scene.tree.nodes[number].peak)
+
+  node = scene.tree.nodes[number]
+  prove every position, lane in scene.lanes_of(number) {
+    if lane >= 0 and scene.wants(position) { scene.is_within(position, lane, gaps, node.peak) }
+  } by {
+    spot = scene.spot(position)
+    lane_covers_spot(scene, number, position)
+    gap_has_point(node, lane, scene.query, gaps[lane], Point { x: spot.x, y: spot.y })
+  }
+}
+
+proof fn node_is_in_lane(scene: Scene, node: Int, lane: Int) {
+  spec child = first_child_of(scene.tree.root_child_count, node) + lane
+
+  require scene.is_sound(), 0 <= node < scene.tree.nodes.size - scene.tree.starts.size
+  require 0 <= lane < child_count_of(scene.tree.root_child_count, node)
+
+  claim child < scene.tree.nodes.size
+    and fills_lane(scene.lanes_of(child), scene.lanes_of(node), lane)
+
+  lane_has_node(scene, node, lane)
+}
+
+// This is the leaf's number, its bytes and where its names start.
+spec fn Scene.is_leaf(self, number: Int, bytes: [u8], names_start: Int) -> Bool {
+  0 <= number < @tree.leaf_total()
+    and bytes == leaf_bytes(@tree.leaves, number)
+    and names_start == names_offset(@tree.leaves, number)
+}
+
+proof fn leaf_is_in_lane(scene: Scene, node: Int, lane: Int) {
+  spec index = node - (scene.tree.nodes.size - scene.tree.starts.size)
+  spec number = lane_count * index + lane
+
+  require scene.is_sound(), 0 <= index < scene.tree.starts.size
+  require 0 <= lane < child_count_of(scene.tree.root_child_count, node)
+
+  claim fills_lane(scene.slots_of(number), scene.lanes_of(node), lane)
+  claim scene.is_leaf(
+    number,
+    from_byte(
+      scene.tree.leaves,
+      scene.tree.starts[index].first_leaf + scene.tree.starts[index].leaf_offsets[lane],
+    ),
+    scene.tree.starts[index].names[lane],
+  )
+
+  lane_has_leaf(scene, node, lane)
+  leaf_is_sound(scene.tree, scene.names.size, number)
+  unfold is_start(scene.tree.starts[index], lane, number, scene.tree.leaves, scene.names.size)
+}
+
+spec fn is_slot_distance(bytes: [u8], slot: Int, query: Query, distance: Int) -> Bool {
+  slot < count_in(bytes)
+    and distance < dealt_with
+    and distance == query.distance(x_in(bytes, slot), y_in(bytes, slot))
+}
+
+proof fn distances_are_low(scene: Scene, number: Int, distances: Gaps, importances: Row) {
+  spec bytes = leaf_bytes(scene.tree.leaves, number)
+
+  require every slot in 0..lane_count {
+    importances[slot] == importance_in(bytes, slot)
+      and (slot >= count_in(bytes) or is_slot_distance(bytes, slot, scene.query, distances[slot]))
+  }
+
+  claim scene.is_all_within(scene.slots_of(number), distances, importances)
+
+  prove every position, slot in scene.slots_of(number) {
+    if slot >= 0 and scene.wants(position) {
+      scene.is_within(position, slot, distances, importances)
+    }
+  } by {
+    unfold scene.wants(position)
+    unfold scene.tree.spot_at(scene.names, position)
+  }
+}
+
+proof fn slot_is_found(scene: Scene, number: Int, slot: Lane, found: Found) {
+  spec bytes = leaf_bytes(scene.tree.leaves, number)
+  spec names = from_byte(scene.names, names_offset(scene.tree.leaves, number))
+
+  require 0 <= number < scene.tree.leaf_total(), found.position == lane_count * number + slot
+  require is_slot_distance(bytes, slot, scene.query, found.squared_distance)
+  require found.record.spot() == leaf.spot_in(bytes, names, slot)
+  require importance_in(bytes, slot) >= scene.query.least_importance
+
+  claim scene.is_found(found)
+    and fills_lane(scene.just(found.position), scene.slots_of(number), slot)
+
+  prove found.position / lane_count == number and found.position % lane_count == slot
+  unfold scene.wants(found.position)
+  unfold scene.tree.spot_at(scene.names, found.position)
+}
+
+// The heap has taken the place if there was room, or else in place of a worse one.
+spec fn is_offered(items: [Found], kept: [Found], count: Int, found: Found) -> Bool {
+  if items.size < count { return is_permutation(kept, items + [found]) }
+  if items.size > 0 and found.ranks_before(items[0]) {
+    is_permutation(kept, items.with_item_at(0, found))
+  } else {
+    identical(kept, items)
+  }
+}
+
+proof fn offer_counts(items: [Found], kept: [Found], count: Int, found: Found, position: Int) {
+  require is_offered(items, kept, count, found)
+  claim if items.size < count {
+    times_in(kept, position) == times_in(items, position) + Int(found.position == position)
+  } else if items.size > 0 and found.ranks_before(items[0]) {
+    times_in(kept, position)
+      == times_in(items, position)
+        + Int(found.position == position)
+        - Int(items[0].position == position)
+  } else {
+    times_in(kept, position) == times_in(items, position)
+  }
+}
+
+proof fn offer_items(items: [Found], kept: [Found], count: Int, found: Found) {
+  require is_offered(items, kept, count, found), items.size <= count
+  claim kept.size == min(items.size + 1, count)
+  claim every item in kept {
+    (identical(item, found) and (items.size < count or found.ranks_before(items[0])))
+      or any earlier in items { identical(earlier, item) }
+  }
+}
+
+proof fn worst_is_first(items: [Found]) {
+  require is_heap(items, is_worse)
+  claim every item in items { not items[0].ranks_before(item) }
+
+  ranking_is_order(items)
+  heap_root_is_minimum(items, is_worse)
+  prove every at in 0..items.size { not items[0].ranks_before(items[at]) } by {
+    prove not is_worse(items[at], items[0])
+  }
+}
+
+proof fn keeping_is_right(scene: Scene, before: Search, after: Search, found: Found) {
+  spec (items, kept, count) = (before.best.items(), after.best.items(), before.query.count)
+
+  require before.is_right(scene),
+    scene.is_found(found),
+    before.has_none_in(scene.just(found.position))
+  require after.query == before.query, after.names == before.names, after.has_cutoff()
+  require is_heap(kept, is_worse), is_offered(items, kept, count, found)
+
+  claim after.is_right(scene) and is_searched(before, after, scene, scene.just(found.position))
+
+  unfold before.is_right(scene)
+  prove before.times_kept(found.position) == 0 by {
+    unfold before.has_none_in(scene.just(found.position))
+    prove scene.just(found.position)[found.position] == 0
+  }
+
+  offer_items(items, kept, count, found)
+  prove every item in kept { scene.is_found(item) }
+  prove every position in 0..scene.end() {
+    after.times_kept(position) <= before.times_kept(position) + Int(position == found.position)
+  } by {
+    offer_counts(items, kept, count, found, position)
+    unfold before.times_kept(position)
+    unfold after.times_kept(position)
+  }
+
+  // The worst gets no worse.
+  if items.size == count {
+    worst_is_first(items)
+    finds_are_ordered(found, items[0], items[0])
+    prove not items[0].ranks_before(kept[0])
+  }
+
+  prove every position in 0..scene.end() {
+    if position == found.position or before.has_settled(scene, position) {
+      after.has_settled(scene, position)
+    }
+  } by {
+    offer_settles(scene, before, after, found, position)
+  }
+
+  prove after.is_right(scene) by { unfold after.is_right(scene) }
+}
+
+proof fn offer_settles(scene: Scene, before: Search, after: Search, found: Found, position: Int) {
+  spec (items, kept, count) = (before.best.items(), after.best.items(), before.query.count)
+
+  require is_offered(items, kept, count, found), after.query == before.query, scene.is_found(found)
+  require 0 < count, items.size <= count, kept.size == min(items.size + 1, count)
+  require items.size < count or (scene.is_found(items[0]) and not items[0].ranks_before(kept[0]))
+  require position == found.position or before.has_settled(scene, position)
+
+  claim after.has_settled(scene, position)
+
+  offer_counts(items, kept, count, found, position)
+  unfold before.times_kept(position)
+  unfold after.times_kept(position)
+  unfold before.has_settled(scene, position)
+  unfold after.has_settled(scene, position)
+  if items.size == count {
+    ranks_are_ordered(
+      scene.distance(position),
+      scene.spot(position),
+      items[0].squared_distance,
+      items[0].record.spot(),
+      kept[0].squared_distance,
+      kept[0].record.spot(),
+    )
+  }
+}
+
+proof fn twice_is_counted(items: [Found], earlier: Int, later: Int) {
+  require 0 <= earlier < later < items.size, items[earlier].position == items[later].position
+  claim times_in(items, items[later].position) > 1
+
+  position = items[later].position
+  prove items == items[..later] + items[later..]
+  prove items[..later][earlier].position == position and items[later..][0].position == position
+  prove times_in(items[..later], position) > 0 and times_in(items[later..], position) > 0
+}
+
+proof fn kept_are_answer(scene: Scene, search: Search, best: [Found], neighbors: [Neighbor]) {
+  spec items = search.best.items()
+
+  require scene.is_sound(), search.is_right(scene), is_permutation(best, items)
+  require every position in 0..scene.end() {
+    if scene.wants(position) { search.has_settled(scene, position) }
+  }
+
+  require every later in 0..best.size {
+    every earlier in 0..later { not is_better(best[later], best[earlier]) }
+  }
+
+  require neighbors.size == best.size
+  require every at, neighbor in neighbors {
+    scene.query.is_neighbor(neighbor, best[at].record.spot())
+  }
+
+  claim scene.query.is_answer(scene.tree.spots(scene.names), neighbors)
+
+  unfold search.is_right(scene)
+  worst_is_first(items)
+  chosen = best.map(found => Int(found.position))
+  prove best.size == items.size
+  prove every found in best { scene.is_found(found) and not items[0].ranks_before(found) }
+  prove every position in 0..scene.end() {
+    times_in(best, position) == search.times_kept(position)
+  } by {
+    unfold search.times_kept(position)
+  }
+
+  prove every later in 0..best.size {
+    every earlier in 0..later { chosen[earlier] != chosen[later] }
+  } by {
+    twice_is_counted(best, earlier, later)
+  }
+
+  prove every later in 0..best.size {
+    every earlier in 0..later {
+      not scene.query.outranks(scene.spot(chosen[later]), scene.spot(chosen[earlier]))
+    }
+  } by {
+    prove not is_better(best[later], best[earlier])
+  }
+
+  prove every position in 0..scene.end() {
+    if scene.wants(position) and not chosen.has(position) {
+      items.size == scene.query.count and not scene.beats(position, items[0])
+    }
+  } by {
+    prove every at, found in best { found.position != position } by {
+      prove chosen[at] == found.position
+    }
+
+    prove times_in(best, position) == 0
+    unfold search.has_settled(scene, position)
+  }
+
+  prove every position in 0..scene.end() {
+    every at in 0..best.size {
+      if scene.wants(position) and not chosen.has(position) {
+        not scene.query.outranks(scene.spot(position), scene.spot(chosen[at]))
+      }
+    }
+  } by {
+    ranks_are_ordered(
+      scene.distance(position),
+      scene.spot(position),
+      items[0].squared_distance,
+      items[0].record.spot(),
+      best[at].squared_distance,
+      best[at].record.spot(),
+    )
+  }
+
+  choice_is_answer(scene, chosen, neighbors)
+}
