@@ -6,12 +6,13 @@ import crc
 import cursor
 import leb128
 import parallel
-import ./core/answers { Query }
+import ./core/answers { Query, spot_of }
 import ./core/first_format
 import ./core/geometry { MapSize, Point }
 import ./core/jobs
-import ./core/leaf { Record }
+import ./core/leaf { Record, Spot }
 import ./core/tiers { Tiers }
+import ./core/tree { Spots, floats_are_spaced }
 
 // A map can be up to 2^32 wide and 2^31 high.
 pub type Width = geometry.Width
@@ -51,6 +52,14 @@ pub LoadError is Shown {
 }
 
 pub type PlaceTable { pub readonly extent: Extent, tiers: Tiers }
+  claim @tiers.whole.tree.map_size == @extent.size()
+
+// What's in the table's leaves. `build`, `places` and `nearest` all make their claims about this.
+spec fn PlaceTable.spots(self) -> [Spot] { @tiers.whole.spots() }
+
+spec fn Extent.spots_of(self, places: [Place]) -> [Spot] {
+  places.map(place => spot_of(place, @west, @south))
+}
 
 // Fails if a place is off the map. Wrapping it would change the x that comes back.
 pub fn build(extent: Extent, places: [Place]) -> PlaceTable fails OffMap {
@@ -59,14 +68,20 @@ pub fn build(extent: Extent, places: [Place]) -> PlaceTable fails OffMap {
       and 0 <= place.y - extent.south < extent.height
   )
 
+  // The table has just these places, each as often as it was given.
+  claim if succeeds {
+    result.extent == extent and is_permutation(result.spots(), extent.spots_of(places))
+  }
+
   if parallel.find_where(places, place => extent.point_at(place.x, place.y) is none)
       is some(index) {
     fail OffMap { x: places[index].x, y: places[index].y }
   }
 
+  spots: ProofOnly<Spots> = proof_only(Spots { items: extent.spots_of(places) })
   PlaceTable {
     extent,
-    tiers: Tiers(extent.size(), places.size, index => extent.record_of(places[index])),
+    tiers: Tiers(extent.size(), places.size, index => extent.record_of(places[index]), spots),
   }
 }
 
@@ -74,11 +89,9 @@ pub fn PlaceTable.size(self) -> Size { @tiers.whole.tree.size }
 
 // Returns every place, in the table's own order.
 pub fn PlaceTable.places(self) -> List<Place> {
-  whole = @tiers.whole
-  whole.tree.map(
-    whole.names,
-    record => @extent.place(record.text(), record.point, record.importance),
-  )
+  claim @extent.spots_of(result) == @spots()
+
+  @tiers.whole.tree.places(@tiers.whole.names, @extent.west, @extent.south)
 }
 
 // Returns the `count` places nearest to (x, y), or as many as there are, and the nearest first.
@@ -93,13 +106,53 @@ pub fn PlaceTable.nearest(
   count: Size = 1,
   above: Importance? = none,
 ) -> List<Neighbor> fails OffMap {
+  claim succeeds == (0 <= y - @extent.south < @extent.height)
+
+  // The answer is what measuring every place would give.
+  claim if succeeds and floats_are_spaced() and above != Importance.max_value() {
+    @extent.query(x, y, count, above).is_answer(@spots(), result)
+  }
+
+  // Whatever that means, it's never too long, out of order, or of a place that's too unimportant.
+  claim if succeeds and floats_are_spaced() {
+    result.size <= count
+      and (every at in 1..result.size {
+        result[at - 1].squared_distance <= result[at].squared_distance
+      })
+      and every neighbor in result {
+        if above is some(level) { neighbor.place.importance > level }
+      }
+  }
+
   from = @extent.point_at(@extent.wrapped(x), y) else fail OffMap { x, y }
   if above == Importance.max_value() { return [] }
 
   least_importance = if above is some(level) { level + 1 } else { 0 }
   Extent { west, south, width, .. } = @extent
+  query = Query { from, west, south, width, count, least_importance }
+  prove query == @extent.query(x, y, count, above)
+
   tier = @tiers.tier_for(least_importance)
-  tier.tree.nearest(tier.names, Query { from, west, south, width, count, least_importance })
+  neighbors = tier.tree.nearest(tier.names, query)
+  proof if floats_are_spaced() {
+    tiers.same_answer(query, tier.spots(), @spots(), neighbors)
+    answers.answer_is_harmless(query, @spots(), neighbors)
+  }
+
+  neighbors
+}
+
+spec fn Extent.query(self, x: Int, y: Int, count: Size, above: Importance?) -> Query {
+  require 0 <= y - @south < @height, above != Importance.max_value()
+
+  Query {
+    from: Point { x: (x - @west).floor_mod(@width), y: y - @south },
+    west: @west,
+    south: @south,
+    width: @width,
+    count,
+    least_importance: if above is some(level) { level + 1 } else { 0 },
+  }
 }
 
 // The last character is the format's version.
@@ -153,7 +206,8 @@ fn read_table(bytes: [u8], is_first_format: Bool) -> PlaceTable? {
   trees = if is_first_format {
     records = try first_format.read(edit input, width, height)
     if not input.is_at_end() { return none }
-    Tiers(MapSize { width, height }, records.size, index => records[index])
+    spots: ProofOnly<Spots> = proof_only(Spots { items: records.map(record => record.spot()) })
+    Tiers(MapSize { width, height }, records.size, index => records[index], spots)
   } else {
     try Tiers.read(input.rest, MapSize { width, height })
   }
@@ -162,10 +216,6 @@ fn read_table(bytes: [u8], is_first_format: Bool) -> PlaceTable? {
 }
 
 fn Extent.size(self) -> MapSize { MapSize { width: @width, height: @height } }
-
-inline fn Extent.place(self, take name: Text, point: Point, importance: Importance) -> Place {
-  Place { name, x: @west + point.x, y: @south + point.y, importance }
-}
 
 fn Extent.record_of(self, place: Place) -> Record {
   point = Point { x: place.x - @west, y: place.y - @south }
@@ -186,6 +236,7 @@ fn Extent.point_at(self, x: Int, y: Int) -> Point? {
 fn Extent.wrapped(self, x: Int) -> Int {
   claim never panics
   claim 0 <= result - @west < @width and (x - result) % @width == 0
+  claim result - @west == (x - @west).floor_mod(@width)
 
   if @west <= x < @west + @width { return x }  // This saves most queries a wide division.
   @west + Int((i128(x) - @west).floor_mod(@width))

@@ -8,19 +8,62 @@ pub type Entry { x: u32, y: u32, pub readonly index: Size } where y < geometry.m
 // A core takes about this many at a time.
 const entries_per_job = 16_384
 
+// The places that a `record_at` gives, for claims.
+pub spec data Spots { items: List<Spot> }
+
+pub spec fn gives(record_at: pure fn(Size) -> Record, size: Size, spots: [Spot]) -> Bool {
+  spots.size == size and every index in 0..size {
+    record_from(record_at, index) returns _ and record_from(record_at, index).spot() == spots[index]
+  }
+}
+
+// A claim can only ask whether a named function returns.
+fn record_from(record_at: pure fn(Size) -> Record, index: Size) -> Record { record_at(index) }
+
 // Returns the tree of the places that `record_at` gives, and its names. The same places give the
 // same tree, in any order.
 pub fn build(
   map_size: MapSize,
   size: Size,
   record_at: pure fn(Size) -> Record,
+  spots: ProofOnly<Spots>,
 ) -> (Tree, List<u8>) {
+  proved require gives(record_at, size, spots.items)
+  claim result.0.is_sound(result.1.size) and result.0.map_size == map_size
+
+  // No place is lost, repeated or changed.
+  claim is_permutation(result.0.spots(result.1), spots.items)
+
   entries = arrangement(size, record_at)
-  pack(map_size, size, at => record_at(entries[at].index))
+  arranged: ProofOnly<Spots> = proof_only(Spots { items: spots_of_entries(entries, spots.items) })
+  proof arranging_keeps_spots(entries, spots.items)
+  prove every at in 0..size { arranged_record(record_at, entries, at) returns _ } by {
+    entry_gives_spot(record_at, entries, spots.items, at)
+  }
+
+  prove every at in 0..size {
+    arranged_record(record_at, entries, at).spot() == arranged.items[at]
+  } by {
+    entry_gives_spot(record_at, entries, spots.items, at)
+  }
+
+  pack(map_size, size, at => arranged_record(record_at, entries, at), arranged) else {
+    panic("each name is a Text, and each place is on the map")
+  }
+}
+
+inline fn arranged_record(
+  record_at: pure fn(Size) -> Record,
+  entries: [Entry],
+  at: Size,
+) -> Record {
+  record_at(entries[at].index)
 }
 
 // Returns the places' indexes, in the tree's order.
 pub fn arrangement(size: Size, record_at: pure fn(Size) -> Record) -> List<Entry> {
+  claim is_arrangement(result, size)
+
   var entries = List.filled(size, Entry { x: 0, y: 0, index: 0 })
   entries.parallel_chunks(entries_per_job, (first, edit chunk) => {
     for at, edit entry in chunk {
@@ -30,83 +73,241 @@ pub fn arrangement(size: Size, record_at: pure fn(Size) -> Record) -> List<Entry
   })
 
   arrange(edit entries, depth_for(size), record_at)
+
+  // The prover can't show that `sorted.select_nth` only moves items of this size.
+  if not has_each_index_once(entries) { panic("arranging only moves the entries") }
   entries
 }
 
-// Does the same as `build`, for places that are already in order.
-pub fn pack(map_size: MapSize, size: Size, record_at: pure fn(Size) -> Record) -> (Tree, List<u8>) {
-  checked_pack(map_size, size, record_at)
-    else panic("each name is a Text, and each place is on the map")
+fn has_each_index_once(entries: [Entry]) -> Bool {
+  spec indexes = entries.map(entry => Int(entry.index))
+
+  claim if result { is_arrangement(entries, entries.size) }
+
+  var is_seen = List.filled(entries.size, false)
+  for at, entry in entries {
+    invariant is_seen.size == entries.size and is_seen.count(seen => seen) == at
+    invariant every done in 0..at { entries[done].index < entries.size }
+    invariant every index, seen in is_seen { indexes[..at].count_of(index) == Int(seen) }
+
+    if entry.index >= entries.size or is_seen[entry.index] { return false }
+    is_seen[entry.index] = true
+    prove indexes[..at + 1] == indexes[..at] + [Int(entry.index)]
+  }
+
+  prove every seen in is_seen { seen }
+  proof each_once_is_range(indexes)
+  true
 }
 
-// For names that may not be UTF-8. It may return none if one isn't.
-pub fn checked_pack(
+// Does the same as `build`, for places that are already in order. It returns none if one is off the
+// map, and may if a name isn't UTF-8.
+pub fn pack(
   map_size: MapSize,
   size: Size,
   record_at: pure fn(Size) -> Record,
+  spots: ProofOnly<Spots>,
 ) -> (Tree, List<u8>)? {
-  bounds = halving_bounds(size, depth_for(size))
-  step = min(bounds.size - 1, leaves_per_run)
-  run_count = (bounds.size - 1) / step
-
-  // The cores pack a few runs at a time, so that the whole tree is never in memory twice.
-  var runs = List.filled(min(run_count, runs_at_once), Run {}), whole = Run {}
-  for first in 0..run_count by runs_at_once {
-    runs.parallel_each((at, edit run) => {
-      first_leaf = (first + at) * step
-      run.fill(bounds[first_leaf..first_leaf + step + 1], record_at)
-    })
-
-    // Later runs are usually about as large as these, unless these have some giant names.
-    if first == 0 {
-      rounds = run_count / runs.size
-      whole.leaves.reserve(runs.sum(run => run.leaves.size) * rounds + rows.padding)
-      whole.names.reserve(min(runs.sum(run => run.names.size) * rounds, 64 * size))
-    }
-
-    for run in runs {
-      whole.leaves.extend(run.leaves)
-      whole.names.extend(run.names)
-    }
+  proved require gives(record_at, size, spots.items)
+  claim if result is some((tree, names)) {
+    tree.is_sound(names.size) and tree.map_size == map_size and tree.spots(names) == spots.items
   }
 
+  var whole = packed_leaves(halving_bounds(size, depth_for(size)), record_at, spots)
+  spec leaf_count = 1 << depth_for(size)
+  proof leaf.runs_join(whole.leaves, whole.names, leaf_count, repeated_byte(0, rows.padding), [], 0)
+  spec bare = whole.leaves
   whole.leaves.grow_by(rows.padding, 0)
+  prove whole.leaves == bare + repeated_byte(0, rows.padding) and whole.names + [] == whole.names
+
   Run { leaves, names } = take whole
   tree = try Tree.index(map_size, size, leaves, names)
   (Tree { ..tree, leaves }, names)
+}
+
+// Makes a leaf of the places between each bound and the next.
+fn packed_leaves(
+  bounds: [Size],
+  record_at: pure fn(Size) -> Record,
+  spots: ProofOnly<Spots>,
+) -> Run {
+  proved require are_bounds(bounds, spots.items.size),
+    gives(record_at, spots.items.size, spots.items)
+  proved require bounds[0] == 0, bounds[bounds.size - 1] == spots.items.size
+  claim result.holds(bounds, 0, bounds.size - 1, spots.items)
+
+  // The cores pack a few runs at a time, so that the whole tree is never in memory twice.
+  leaf_count = bounds.size - 1
+  var runs = List.filled(min(leaf_count.ceil_div(leaves_per_run), runs_at_once), Run {})
+  var whole = Run {}, first = 0
+  proof empty_run_holds(whole, bounds, 0, spots.items)
+  while first < leaf_count {
+    invariant 0 <= first <= leaf_count and (runs.size > 0 or leaf_count == 0)
+    invariant whole.holds(bounds, 0, first, spots.items)
+
+    fill_runs(edit runs, bounds, first, record_at, spots)
+    if first == 0 { whole.reserve_for(runs, leaf_count, bounds[leaf_count]) }
+    for at, run in runs {
+      invariant whole.holds(bounds, 0, run_start(bounds, first, at), spots.items)
+
+      spec before = whole
+      whole.leaves.extend(run.leaves)
+      whole.names.extend(run.names)
+      proof runs_hold_both(
+        before,
+        run,
+        whole,
+        bounds,
+        0,
+        run_start(bounds, first, at),
+        run_start(bounds, first, at + 1),
+        spots.items,
+      )
+    }
+
+    first = run_start(bounds, first, runs.size)
+  }
+
+  whole
 }
 
 // Both are powers of two, as the number of leaves is.
 const leaves_per_run = 32
 const runs_at_once = 128
 
+// The first leaf of a run, among those that begin at leaf `first`.
+inline fn run_start(bounds: [Size], first: Size, at: Size) -> Int {
+  min(first + leaves_per_run * at, bounds.size - 1)
+}
+
+fn fill_runs(
+  edit runs: [Run],
+  bounds: [Size],
+  first: Size,
+  record_at: pure fn(Size) -> Record,
+  spots: ProofOnly<Spots>,
+) {
+  proved require are_bounds(bounds, spots.items.size),
+    gives(record_at, spots.items.size, spots.items)
+  claim every at, run in runs {
+    run.holds(bounds, run_start(bounds, first, at), run_start(bounds, first, at + 1), spots.items)
+  }
+
+  runs.parallel_each((at, edit run) => {
+    invariant every done, filled in runs {
+      done >= at
+        or filled.holds(
+          bounds,
+          run_start(bounds, first, done),
+          run_start(bounds, first, done + 1),
+          spots.items,
+        )
+    }
+
+    run.fill(
+      bounds,
+      run_start(bounds, first, at),
+      run_start(bounds, first, at + 1),
+      record_at,
+      spots,
+    )
+  })
+}
+
 // Some leaves that are next to each other, and their names.
 type Run { leaves: List<u8> = [], names: List<u8> = [] }
 
-simd fn Run.fill(edit self, bounds: [Int], record_at: pure fn(Size) -> Record) {
+// Later runs are usually about as large as the first, unless those have some giant names.
+fn Run.reserve_for(edit self, first_runs: [Run], leaf_count: Size, place_count: Size) {
+  claim identical(self, old self)
+
+  rounds = leaf_count.ceil_div(leaves_per_run * runs_at_once)
+  var leaves_size = 0, names_size = 0
+  for run in first_runs {
+    leaves_size = leaves_size.saturating_add(run.leaves.size.saturating_mul(rounds))
+    names_size = names_size.saturating_add(run.names.size.saturating_mul(rounds))
+  }
+
+  @leaves.reserve(leaves_size.saturating_add(rows.padding))
+  @names.reserve(min(names_size, 64 * place_count))
+}
+
+// Makes the leaves from number `start` up to `end`.
+simd fn Run.fill(
+  edit self,
+  bounds: [Size],
+  start: Size,
+  end: Size,
+  record_at: pure fn(Size) -> Record,
+  spots: ProofOnly<Spots>,
+) {
+  proved require are_bounds(bounds, spots.items.size),
+    gives(record_at, spots.items.size, spots.items)
+  proved require start <= end < bounds.size
+  claim @holds(bounds, start, end, spots.items)
+
   // The places are scattered through memory. This loop is short, so it waits for many at once.
-  first = bounds[0]
-  records = List.filled_by(bounds[bounds.size - 1] - first, at => {
+  first = bounds[start]
+  proof bounds_rise(bounds, spots.items.size, start, end)
+  records = List.filled_by(bounds[end] - first, at => {
     record = record_at(first + at)
     record.name.prefetch(0)
     record
   })
 
+  prove every at, record in records { record.spot() == spots.items[first + at] }
   @leaves.clear()
   @names.clear()
-  for number in 1..bounds.size {
-    leaf.put(edit @leaves, edit @names, records[bounds[number - 1] - first..bounds[number] - first])
+  proof empty_run_holds(self, bounds, start, spots.items)
+  for number in start..end {
+    invariant @holds(bounds, start, number, spots.items)
+
+    proof {
+      bounds_rise(bounds, spots.items.size, start, number)
+      bounds_rise(bounds, spots.items.size, number, number + 1)
+      bounds_rise(bounds, spots.items.size, number + 1, end)
+    }
+
+    own = records[bounds[number] - first..bounds[number + 1] - first]
+    prove own.map(record => record.spot()) == spots.items[bounds[number]..bounds[number + 1]]
+    spec before = self
+    leaf.put(edit @leaves, edit @names, own)
+    proof run_holds_one_more(before, self, bounds, start, number, spots.items)
   }
 }
 
 // Returns where each part starts, and where the last ends, once `size` is halved `depth` times.
-fn halving_bounds(size: Size, depth: Size) -> List<Int> {
-  var bounds: List<Int> = [0, size]
-  for _ in 0..depth {
-    bounds = List.filled_by(2 * bounds.size - 1, at => (bounds[at / 2] + bounds[(at + 1) / 2]) / 2)
+fn halving_bounds(size: Size, depth: Depth) -> List<Size> {
+  proved require size <= lane_count << depth
+  claim result.size == (1 << depth) + 1 and result[0] == 0 and result[result.size - 1] == size
+  claim are_bounds(result, size)
+
+  var bounds: List<Size> = [0, size]
+  for level in 0..depth {
+    invariant bounds.size == (1 << level) + 1 and bounds[0] == 0 and bounds[bounds.size - 1] == size
+    invariant are_steps(bounds, size, lane_count << (depth - level))
+
+    bounds = halved(bounds, proof_only(size), proof_only(lane_count << (depth - level - 1)))
   }
 
   bounds
+}
+
+// Puts another bound midway between each two.
+fn halved(bounds: [Size], size: ProofOnly<Int>, half_step: ProofOnly<Int>) -> List<Size> {
+  proved require are_steps(bounds, size, 2 * half_step)
+  claim result.size == 2 * bounds.size - 1 and are_steps(result, size, half_step)
+  claim result[0] == bounds[0] and result[result.size - 1] == bounds[bounds.size - 1]
+
+  proof unfold are_steps(bounds, size, 2 * half_step)
+  more =
+    List.filled_by(2 * bounds.size - 1, at => Size((bounds[at / 2] + bounds[(at + 1) / 2]) / 2))
+  prove every at in 0..more.size - 1 { is_step(more, at, size, half_step) } by {
+    prove is_step(bounds, at / 2, size, 2 * half_step)
+    cases at % 2 == 0
+  }
+
+  more
 }
 
 // allow(may-not-terminate): each call has a lower depth, and there are at most 52.

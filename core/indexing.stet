@@ -16,7 +16,10 @@ const read_ahead = 2048
 fn Tree.index(map_size: MapSize, size: Size, leaves: [u8], names: [u8]) -> Tree? {
   claim never panics
   claim if result is some(tree) {
-    tree.indexes(leaves, names.size) and tree.size == size and tree.map_size == map_size
+    tree.indexes(leaves, names.size)
+      and tree.size == size
+      and tree.map_size == map_size
+      and tree.leaf_total() == 1 << depth_for(size)
   }
 
   Shape { root_child_count, first_lowest, lowest_count, leaves_per_node } = Shape(size)

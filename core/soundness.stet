@@ -166,15 +166,18 @@ spec fn is_index(
     }
 }
 
-spec fn Tree.indexes(self, leaves: [u8], names_size: Int) -> Bool {
+pub spec fn Tree.has_shape(self) -> Bool {
   is_shape(@size, @root_child_count, @nodes.size - @starts.size, @starts.size)
-    and is_index(@nodes, @starts, @root_child_count, @map_size, leaves, names_size)
+}
+
+spec fn Tree.indexes(self, leaves: [u8], names_size: Int) -> Bool {
+  @has_shape() and is_index(@nodes, @starts, @root_child_count, @map_size, leaves, names_size)
 }
 
 // Every leaf can be read, and each box and peak covers what's directly under it.
 pub spec fn Tree.is_sound(self, names_size: Int) -> Bool { @indexes(@leaves, names_size) }
 
-spec fn Tree.leaf_total(self) -> Int {
+pub spec fn Tree.leaf_total(self) -> Int {
   if @nodes.size == @starts.size { @root_child_count } else { lane_count * @starts.size }
 }
 
@@ -184,7 +187,7 @@ pub spec fn Tree.spots(self, names: [u8]) -> [Spot] {
 }
 
 // Whether there's a place at this position.
-spec fn Tree.has_position(self, position: Int) -> Bool {
+pub spec fn Tree.has_position(self, position: Int) -> Bool {
   0 <= position < lane_count * @leaf_total()
     and position % lane_count < count_in(leaf_bytes(@leaves, position / lane_count))
 }
@@ -198,4 +201,21 @@ pub spec fn Tree.spot_at(self, names: [u8], position: Int) -> Spot {
     from_byte(names, names_offset(@leaves, number)),
     position % lane_count,
   )
+}
+
+pub spec fn Tree.spots_at(self, names: [u8], positions: [Int]) -> [Spot] {
+  positions.map(position => @spot_at(names, position))
+}
+
+// There's a place at the position, of this importance or more.
+pub spec fn Tree.has_at_least(self, names: [u8], position: Int, least: Int) -> Bool {
+  @has_position(position) and @spot_at(names, position).importance >= least
+}
+
+pub spec fn Tree.is_mask(self, names: [u8], number: Int, least: Int, mask: u16) -> Bool {
+  opaque
+
+  every slot in 0..lane_count {
+    has_bit(mask, slot) == @has_at_least(names, lane_count * number + slot, least)
+  }
 }

@@ -10,15 +10,18 @@
 //   packed fields  each place's position in the tree before, which is 16 times its leaf's number
 //                  plus its slot. They're as wide as that tree's last position needs.
 
+part proofs/tiers
+
 import cursor { Cursor }
 import leb128
 import masks
 import sorted
+import ./answers { Neighbor, Query }
 import ./geometry { MapSize }
 import ./jobs
-import ./leaf { Importance, Record }
+import ./leaf { Importance, Record, Spot }
 import ./rows { FieldWidth, lane_count }
-import ./tree { Tree }
+import ./tree { Spots, Tree }
 
 // The first tier has at most this share of the places, and each later one of the tier before. A
 // larger first tier was no faster to search than the whole tree, and took longer to load.
@@ -32,28 +35,83 @@ pub type Tier {
   pub readonly tree: Tree,
   pub readonly names: Text,
 }
+  claim @tree.is_sound(@names.size)
+
+pub spec fn Tier.spots(self) -> [Spot] { @tree.spots(@names) }
 
 pub type Tiers { pub readonly whole: Tier, smaller: List<Tier> }
+  claim are_tiers(@whole.spots(), @whole.tree.map_size, @smaller)
 
-pub fn Tiers.new(map_size: MapSize, size: Size, record_at: pure fn(Size) -> Record) -> Tiers {
-  (whole, names) = tree.build(map_size, size, record_at)
-  var tiers = Tiers { whole: Tier { tree: whole, names: text_of(names) }, smaller: [] }
-  loop {
-    parent = tiers.tier_for(Importance.max_value())
-    shrink = if tiers.smaller.is_empty() { first_shrink } else { later_shrink }
-    tier = parent.top(parent.tree.size / shrink) else break
-    tiers.smaller.push(tier)
+// Both lists have the same places of this importance or more, and as many of each.
+pub spec fn agree_from(least_importance: Int, a: [Spot], b: [Spot]) -> Bool {
+  every spot: Spot {
+    if spot.importance >= least_importance { a.count_of(spot) == b.count_of(spot) }
   }
-
-  tiers
 }
 
-fn text_of(take names: List<u8>) -> Text { names.into_text() else panic("each name is a Text") }
+// Each tier has every place of the one before that's important enough.
+spec fn are_tiers(whole: [Spot], map_size: MapSize, smaller: [Tier]) -> Bool {
+  every at, tier in smaller {
+    tier.is_top_of(if at == 0 { whole } else { smaller[at - 1].spots() }, map_size)
+  }
+}
+
+spec fn Tier.is_top_of(self, parent: [Spot], map_size: MapSize) -> Bool {
+  opaque
+
+  claim if result { @tree.map_size == map_size }
+
+  @tree.map_size == map_size and agree_from(@least_importance, @spots(), parent)
+}
+
+pub fn Tiers.new(
+  map_size: MapSize,
+  size: Size,
+  record_at: pure fn(Size) -> Record,
+  spots: ProofOnly<Spots>,
+) -> Tiers {
+  proved require tree.gives(record_at, size, spots.items)
+  claim result.whole.tree.map_size == map_size and is_permutation(result.whole.spots(), spots.items)
+
+  (all, names) = tree.build(map_size, size, record_at, spots)
+  whole = Tier { tree: all, names: text_of(names) }
+  var smaller = List<Tier>()
+  loop {
+    invariant are_tiers(whole.spots(), map_size, smaller)
+
+    next = if smaller.last() is some(parent) {
+      parent.top(parent.tree.size / later_shrink)
+    } else {
+      whole.top(size / first_shrink)
+    }
+
+    smaller.push(next else break)
+  }
+
+  Tiers { whole, smaller }
+}
+
+fn text_of(take names: List<u8>) -> Text {
+  claim result.bytes == old names
+
+  names.into_text() else panic("each name is a Text")
+}
 
 // Returns the smallest tier that has every place of this importance or more.
 pub inline fn Tiers.tier_for(self, least_importance: Importance) -> read Tier {
+  claim result.tree.map_size == @whole.tree.map_size
+  claim agree_from(least_importance, result.spots(), @whole.spots())
+
   var count = 0
   while @smaller.get(count) is some(tier) and tier.least_importance <= least_importance {
+    invariant 0 <= count <= @smaller.size
+    invariant count == 0
+      or agree_from(least_importance, @smaller[count - 1].spots(), @whole.spots())
+
+    proof unfold tier.is_top_of(
+      if count == 0 { @whole.spots() } else { @smaller[count - 1].spots() },
+      @whole.tree.map_size,
+    )
     count += 1
   }
 
@@ -62,33 +120,117 @@ pub inline fn Tiers.tier_for(self, least_importance: Importance) -> read Tier {
 
 // Makes the next tier, of at most `limit` places, unless it would be too small to matter.
 fn Tier.top(self, limit: Size) -> Tier? {
+  claim if result is some(tier) { tier.is_top_of(@spots(), @tree.map_size) }
+
   if limit < lane_count { return none }
 
   var importances = @tree.importances()
   sorted.select_nth(edit importances, limit, (a, b) => a > b)
   least_importance = try importances[limit].checked_add(1)
 
+  slots = @tree.slots_at_least(least_importance, proof_only(@names.bytes))
+  positions = marked_positions(slots)
+  if positions.is_empty() { return none }
+
+  proof marks_are_places(@tree, @names, least_importance, slots)
+  records = positions.map(position => @tree.record(@names, position))
+  entries = tree.arrangement(records.size, index => records[index])
+  var order = List<u8>()
+  rows.pack(edit order, entries.map(entry => u64(positions[entry.index])), position_width(@tree))
+  Tier.from_order(@tree, @names, least_importance, slots, entries.size, order) else {
+    panic("the order lists each of those places once")
+  }
+}
+
+fn marked_positions(slots: [u16]) -> List<Size> {
+  claim every position in result { is_marked(slots, position) }
+
   var positions = List<Size>()
-  for number, slots in @tree.slots_at_least(least_importance) {
-    var left = u64(slots)
+  for number, mask in slots {
+    invariant every position in positions { is_marked(slots, position) }
+
+    var left = u64(mask)
     while left != 0 {
+      invariant every position in positions { is_marked(slots, position) }
+      invariant left & mask == left
+
+      proof first_bit_is_in_mask(left, mask)
       positions.push(lane_count * number + masks.first_set_bit(left))
       left = masks.clear_first_set_bit(left)
     }
   }
 
-  if positions.is_empty() { return none }
-
-  records = positions.map(position => @tree.record(@names, position))
-  entries = tree.arrangement(records.size, index => records[index])
-  (top, names) = tree.pack(@tree.map_size, entries.size, at => records[entries[at].index])
-
-  var order = List<u8>()
-  rows.pack(edit order, entries.map(entry => u64(positions[entry.index])), position_width(@tree))
-  Tier { least_importance, order, tree: top, names: text_of(names) }
+  positions
 }
 
-fn position_width(parent: Tree) -> FieldWidth { (lane_count * parent.leaf_count() - 1).bit_width() }
+// Makes a tier of the `size` places that `order` lists. It returns none unless those are just the
+// ones that `slots` marks, each once.
+fn Tier.from_order(
+  parent: Tree,
+  parent_names: [u8],
+  least_importance: Importance,
+  take slots: List<u16>,
+  size: Size,
+  order: [u8],
+) -> Tier? {
+  proved require parent.is_sound(parent_names.size),
+    are_masks(parent, parent_names, least_importance, slots)
+  proved require order.size == rows.packed_size(size, position_width(parent))
+  claim if result is some(tier) { tier.is_top_of(parent.spots(parent_names), parent.map_size) }
+
+  width = position_width(parent)
+  padded = rows.padded(order)
+  positions = List.filled_by(size, at => Size(rows.field(padded, 0, width, at)))
+  spec marks = slots
+  if not lists_each_once(positions, slots) { return none }
+
+  proof marks_are_places(parent, parent_names, least_importance, marks)
+  spots: ProofOnly<Spots> = proof_only(Spots { items: parent.spots_at(parent_names, positions) })
+  prove every at in 0..size { parent.has_position(positions[at]) }
+  prove every at in 0..size { parent.record(parent_names, positions[at]) returns _ } by {
+    tree.record_returns(parent, parent_names, positions[at])
+  }
+
+  prove every at in 0..size {
+    parent.record(parent_names, positions[at]).spot() == spots.items[at]
+  }
+
+  // While a table is loading, another core may still be checking the parent's names.
+  (top, names) =
+    try tree.pack(parent.map_size, size, at => parent.record(parent_names, positions[at]), spots)
+  proof listed_places_agree(parent, parent_names, least_importance, marks, positions)
+  Tier { least_importance, order, tree: top, names: try names.into_text() }
+}
+
+fn lists_each_once(positions: [Size], take slots: List<u16>) -> Bool {
+  claim if result { is_listing(positions, old slots) }
+
+  spec marks = slots
+  for at, position in positions {
+    invariant slots.size == marks.size and tree.are_distinct(positions[..at])
+    invariant every listed in positions[..at] { is_marked(marks, listed) }
+    invariant every other in 0..lane_count * slots.size {
+      is_marked(slots, other) == (is_marked(marks, other) and not positions[..at].has(other))
+    }
+
+    (number, bit) = (position / lane_count, u16(1) << (position % lane_count))
+    if number >= slots.size or slots[number] & bit == 0 { return false }
+
+    spec before = slots
+    slots[number] ^= bit
+    proof one_mark_less(before, slots, position)
+    prove positions[..at + 1] == positions[..at] + [position]
+  }
+
+  // The caller counted them, so this only saves a proof from doing that too.
+  slots.all(mask => mask == 0)
+}
+
+fn position_width(parent: Tree) -> FieldWidth {
+  proved require parent.has_shape()
+
+  (lane_count * parent.leaf_count() - 1).bit_width()
+}
 
 // Appends every place's name after their length as a varint, the whole tree, the number of smaller
 // tiers as a varint, and those tiers.
@@ -104,6 +246,8 @@ pub fn Tiers.write(self, edit out: List<u8>) {
 
 // Returns none unless the bytes hold a tree on a map of this size, and tiers that match it.
 pub fn Tiers.read(bytes: [u8], map_size: MapSize) -> Tiers? {
+  claim if succeeds and result is some(tiers) { tiers.whole.tree.map_size == map_size }
+
   var input = cursor.new(bytes)
   names = input.length_prefixed()
   (text, trees) = jobs.both(
@@ -116,11 +260,19 @@ pub fn Tiers.read(bytes: [u8], map_size: MapSize) -> Tiers? {
 }
 
 fn read_trees(bytes: [u8], names: [u8], map_size: MapSize) -> (Tree, List<Tier>)? {
+  claim if succeeds and result is some((whole, smaller)) {
+    whole.is_sound(names.size)
+      and whole.map_size == map_size
+      and are_tiers(whole.spots(names), map_size, smaller)
+  }
+
   var input = cursor.new(bytes)
   whole = try Tree.read(edit input, names, map_size)
 
   var smaller = List<Tier>()
   for _ in 0..input.varint_size() {
+    invariant are_tiers(whole.spots(names), map_size, smaller)
+
     tier = try if smaller.last() is some(parent) {
       read_tier(edit input, parent.tree, parent.names)
     } else {
@@ -135,29 +287,18 @@ fn read_trees(bytes: [u8], names: [u8], map_size: MapSize) -> (Tree, List<Tier>)
 }
 
 fn read_tier(edit input: Cursor, parent: Tree, parent_names: [u8]) -> Tier? {
+  proved require parent.is_sound(parent_names.size)
+  claim if succeeds and result is some(tier) {
+    tier.is_top_of(parent.spots(parent_names), parent.map_size)
+  }
+
   least_importance = try u32.of(input.varint())
-  var unlisted = parent.slots_at_least(least_importance)
-  size = unlisted.sum(slots => slots.count_ones())
+  slots = parent.slots_at_least(least_importance, proof_only(parent_names))
+  size = slots.sum(mask => mask.count_ones())
 
   // Otherwise a small file could ask for any number of copies of its names.
   if not (0 < size <= parent.size / later_shrink) { return none }
 
-  // The order has to list each of those places once.
-  width = position_width(parent)
-  order = input.bytes(rows.packed_size(size, width))
-  positions = rows.padded(order)
-  for at in 0..size {
-    position = rows.field(positions, 0, width, at)
-    slot = u16(1) << (position % lane_count)
-    if unlisted[position / lane_count] & slot == 0 { return none }
-    unlisted[position / lane_count] ^= slot
-  }
-
-  // Another core may still be checking the parent's names.
-  (top, names) = try tree.checked_pack(
-    parent.map_size,
-    size,
-    at => parent.record(parent_names, rows.field(positions, 0, width, at)),
-  )
-  Tier { least_importance, order, tree: top, names: try names.into_text() }
+  order = input.bytes(rows.packed_size(size, position_width(parent)))
+  Tier.from_order(parent, parent_names, least_importance, slots, size, order)
 }

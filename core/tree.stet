@@ -17,7 +17,7 @@ part quick
 part search
 part soundness
 part walk
-part proofs/paths
+part proofs/builder, proofs/paths
 part proofs/quick
 part proofs/rounding
 part proofs/scene, proofs/search
@@ -27,12 +27,12 @@ import leb128
 import masks
 import parallel
 import sorted
-import ./answers { Neighbor, Query, ranks_before }
+import ./answers { Neighbor, Place, Query, ranks_before }
 import ./geometry { MapSize, Point, Rect }
 import ./jobs
 import ./leaf {
-  Importance, Leaf, Record, Spot, count_in, has_ordered_names, importance_in, is_readable,
-  max_leaf_size, names_before, names_size_of, size_of, x_in, y_in,
+  Importance, Leaf, Record, Spot, count_in, is_run, run_spots, has_ordered_names, importance_in,
+  is_readable, max_leaf_size, names_before, names_size_of, size_of, x_in, y_in,
 }
 import ./rows { Lane, LaneCount, Row, lane_count }
 
@@ -101,7 +101,12 @@ inline fn prefetch_names(names: [u8], starts: Starts, lane: Lane) {
   for line in 0..5 { names.prefetch(starts.names[lane] + 64 * line) }
 }
 
-pub fn Tree.leaf_count(self) -> Size { @starts.size * @child_count(@first_lowest()) }
+pub fn Tree.leaf_count(self) -> Size {
+  proved require @has_shape()
+  claim result == @leaf_total()
+
+  if @first_lowest() == 0 { @root_child_count } else { lane_count * @starts.size }
+}
 
 inline fn Tree.numbered_leaf(self, number: Size) -> Leaf {
   @leaf(@starts[number / lane_count], number % lane_count)
@@ -110,25 +115,68 @@ inline fn Tree.numbered_leaf(self, number: Size) -> Leaf {
 // A place's position is 16 times its leaf's number, plus its slot in the leaf.
 pub inline fn Tree.record(self, names: [u8], position: Size) -> Record {
   from names
+  claim if @is_sound(names.size) and @has_position(position) {
+    result.spot() == @spot_at(names, position)
+  }
 
   number = position / lane_count
+  proof if @is_sound(names.size) and @has_position(position) {
+    leaf_is_sound(self, names.size, number)
+    unfold is_start(@starts[number / lane_count], number % lane_count, number, @leaves, names.size)
+    unfold @spot_at(names, position)
+  }
+
   names_start = @starts[number / lane_count].names[number % lane_count]
   @numbered_leaf(number).record(position % lane_count, names[names_start..])
 }
 
-// Returns `make` of every place, in the tree's order.
-pub fn Tree.map<T>(self, names: [u8], make: fn(Record) -> T) -> List<T> {
-  var made = List<T>()
-  made.reserve(@size)
+// Returns every place in the tree's order, on a map whose corner is at (`west`, `south`).
+pub fn Tree.places(self, names: [u8], west: Int, south: Int) -> List<Place> {
+  proved require @is_sound(names.size)
+  claim result.map(place => answers.spot_of(place, west, south)) == @spots(names)
+
+  var places = List<Place>()
+  places.reserve(@size)
   for number in 0..@leaf_count() {
+    invariant places.map(place => answers.spot_of(place, west, south))
+        + @spots_at(names, @positions_from(number))
+      == @spots_at(names, @positions_from(0))
+
+    proof {
+      leaf_is_sound(self, names.size, number)
+      unfold is_start(
+        @starts[number / lane_count],
+        number % lane_count,
+        number,
+        @leaves,
+        names.size,
+      )
+    }
+
     first = lane_count * number
-    for slot in 0..@numbered_leaf(number).count { made.push(make(@record(names, first + slot))) }
+    spec before = places.map(place => answers.spot_of(place, west, south))
+    for slot in 0..@numbered_leaf(number).count {
+      invariant places.map(place => answers.spot_of(place, west, south))
+        == before + @spots_at(names, range_list(first, first + slot))
+
+      record = @record(names, first + slot)
+      (x, y) = (west + record.point.x, south + record.point.y)
+      places.push(Place { name: record.text(), x, y, importance: record.importance })
+      prove range_list(first, first + slot + 1) == range_list(first, first + slot) + [first + slot]
+    }
   }
 
-  made
+  proof {
+    positions_give_spots(self, names, 0)
+    unfold leaf_bytes(@leaves, 0)
+  }
+
+  places
 }
 
 pub simd fn Tree.importances(self) -> List<Importance> {
+  proved require @has_shape()
+
   var found = List<Importance>()
   found.reserve(@size)
   for number in 0..@leaf_count() {
@@ -140,21 +188,61 @@ pub simd fn Tree.importances(self) -> List<Importance> {
 }
 
 // For each leaf, returns a mask of the slots whose places have this importance or more.
-pub fn Tree.slots_at_least(self, least: Importance) -> List<u16> {
+pub fn Tree.slots_at_least(self, least: Importance, names: ProofOnly<List<u8>>) -> List<u16> {
+  proved require @is_sound(names.size)
+  claim result.size == @leaf_total()
+  claim every number, mask in result { @is_mask(names, number, least, mask) }
+
   var slots = List.filled(@leaf_count(), u16(0))
-  slots.parallel_chunks(
-    lane_count * nodes_per_job * 4,
-    (first, edit chunk) => @mark_slots(first, edit chunk, least),
-  )
+  slots.parallel_chunks(lane_count * nodes_per_job * 4, (first, edit chunk) => {
+    invariant every number, mask in slots {
+      number >= first or @is_mask(names, number, least, mask)
+    }
+
+    @mark_slots(first, edit chunk, least, names)
+  })
+
   slots
 }
 
-simd fn Tree.mark_slots(self, first_leaf: Size, edit slots: [u16], least: Importance) {
+simd fn Tree.mark_slots(
+  self,
+  first_leaf: Size,
+  edit slots: [u16],
+  least: Importance,
+  names: ProofOnly<List<u8>>,
+) {
+  proved require @is_sound(names.size), first_leaf + slots.size <= @leaf_total()
+  claim every at, mask in slots { @is_mask(names, first_leaf + at, least, mask) }
+
   for at, edit mask in slots {
-    leaf = @numbered_leaf(first_leaf + at)
-    importances = leaf.importances()
-    mask = masks.bitmask_x16(slot => (u32(slot) < u32(leaf.count)) & (importances[slot] >= least))
+    invariant every done in 0..at { @is_mask(names, first_leaf + done, least, slots[done]) }
+
+    mask = @mask_of(first_leaf + at, least, names)
   }
+}
+
+inline fn Tree.mask_of(self, number: Size, least: Importance, names: ProofOnly<List<u8>>) -> u16 {
+  proved require @is_sound(names.size), number < @leaf_total()
+  claim @is_mask(names, number, least, result)
+
+  proof {
+    leaf_is_sound(self, names.size, number)
+    unfold is_start(@starts[number / lane_count], number % lane_count, number, @leaves, names.size)
+  }
+
+  leaf = @numbered_leaf(number)
+  importances = leaf.importances()
+  mask = masks.bitmask_x16(slot => (u32(slot) < u32(leaf.count)) & (importances[slot] >= least))
+  prove every slot in 0..lane_count {
+    has_bit(mask, slot) == @has_at_least(names, lane_count * number + slot, least)
+  } by {
+    prove (lane_count * number + slot) / lane_count == number
+      and (lane_count * number + slot) % lane_count == slot
+    unfold @spot_at(names, lane_count * number + slot)
+  }
+
+  mask
 }
 
 // Appends the number of places as a varint, and then the leaves and their padding, after their

@@ -4,10 +4,13 @@ fn record_at(x: geometry.X, y: geometry.Y, importance: Importance = 0) -> Record
   Record { point: Point { x, y }, importance, name: "" }
 }
 
+// Tests don't keep what's only for proofs.
+fn any_spots() -> ProofOnly<Spots> { proof_only(Spots { items: [] }) }
+
 const largest_map = MapSize { width: geometry.max_width, height: geometry.max_height }
 
 fn tree_of(size: Size, record_of: fn(Size) -> Record) -> Tree {
-  build(largest_map, size, record_of).0
+  build(largest_map, size, record_of, any_spots()).0
 }
 
 fn xs_of(neighbors: [Neighbor]) -> List<Int> { neighbors.map(neighbor => neighbor.place.x) }
@@ -21,7 +24,7 @@ expect halving_bounds(35, 2) == [0, 8, 17, 26, 35]
 test "a node, worked by hand" {
   // 17 places are cut in two, and each half's peak is its largest x.
   tree = tree_of(17, i => record_at(16 - i, 5, u32(16 - i)))
-  expect tree.map("", record => record.point.x) == List.filled_by(17, x => x)
+  expect tree.places("", 0, 0).map(place => place.x) == List.filled_by(17, x => x)
   expect (tree.nodes.size, tree.root_child_count) == (1, 2)
   expect tree.nodes[0].rect(0) == Rect { west: 0, east: 7, south: 5, north: 5 }
   expect tree.nodes[0].rect(1) == Rect { west: 8, east: 16, south: 5, north: 5 }
@@ -99,7 +102,8 @@ test "the quick search is nearly always sure, and then agrees with the exact one
     record_at(rng.below(width), rng.below(width / 2), u32(rng.below(100)))
   })
 
-  (tree, _) = build(MapSize { width, height: width / 2 }, records.size, i => records[i])
+  (tree, _) =
+    build(MapSize { width, height: width / 2 }, records.size, i => records[i], any_spots())
   var sure_count = 0
   for i in 0..100 {
     from = Point { x: rng.below(width), y: rng.below(width / 2) }

@@ -138,3 +138,24 @@ proof fn ends_are_ordered(bytes: [u8]) {
     prove names_before(bytes, count_in(bytes) - left) <= names_size_of(bytes)
   }
 }
+
+pub proof fn slot_is_readable(leaf: Leaf, slot: Lane, names: [u8]) {
+  spec bytes = leaf.bytes
+
+  require is_readable(bytes), slot < count_in(bytes)
+  require has_ordered_names(bytes), names_size_of(bytes) <= names.size
+  require x_in(bytes, slot) < geometry.max_width, y_in(bytes, slot) < geometry.max_height
+  require importance_in(bytes, slot) <= u32.max_value()
+
+  claim leaf.record(slot, names) returns _
+
+  unfold has_ordered_names(bytes)
+  unfold size_of(bytes)
+  unfold x_in(bytes, slot)
+  unfold y_in(bytes, slot)
+  unfold importance_in(bytes, slot)
+  prove names_before(bytes, slot) <= names_before(bytes, slot + 1) <= names.size
+  prove every row in 0..4 { slot * row_width(bytes, row) / 8 <= row_size(bytes, row) } by {
+    unfold row_size(bytes, row)
+  }
+}

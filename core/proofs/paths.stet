@@ -214,3 +214,26 @@ proof fn positions_give_spots(tree: Tree, names: [u8], number: Int) {
     prove own.map(position => tree.spot_at(names, position)) == leaf.leaf_spots(bytes, own_names)
   }
 }
+
+pub proof fn record_returns(tree: Tree, names: [u8], position: Size) {
+  require tree.is_sound(names.size), tree.has_position(position)
+  claim tree.record(names, position) returns _
+
+  (number, slot) = (position / lane_count, position % lane_count)
+  leaf_is_sound(tree, names.size, number)
+  unfold is_start(
+    tree.starts[number / lane_count],
+    number % lane_count,
+    number,
+    tree.leaves,
+    names.size,
+  )
+  bytes = leaf_bytes(tree.leaves, number)
+  prove x_in(bytes, slot) < geometry.max_width and y_in(bytes, slot) < geometry.max_height
+  prove importance_in(bytes, slot) <= u32.max_value()
+  leaf.slot_is_readable(
+    tree.numbered_leaf(number),
+    slot,
+    names[names_offset(tree.leaves, number)..],
+  )
+}

@@ -103,7 +103,7 @@ proof fn lane_covers_spot(scene: Scene, node: Int, position: Int) {
 
 spec data Positions { items: List<Int> }
 
-spec fn are_distinct(positions: [Int]) -> Bool {
+pub spec fn are_distinct(positions: [Int]) -> Bool {
   every later in 0..positions.size {
     every earlier in 0..later { positions[earlier] != positions[later] }
   }
@@ -125,10 +125,6 @@ spec fn Scene.is_choice(self, chosen: [Int]) -> Bool {
           and every kept in chosen { not @query.outranks(@spot(position), @spot(kept)) }
       }
     }
-}
-
-spec fn Tree.spots_at(self, names: [u8], positions: [Int]) -> [Spot] {
-  positions.map(position => @spot_at(names, position))
 }
 
 // Some of the positions have a place as often as all of them do, unless one that has it is left
@@ -168,7 +164,7 @@ proof fn counts_of_spots(tree: Tree, names: [u8], all: [Int], spot: Spot) {
     == all.count(position => tree.spot_at(names, position) == spot)
 }
 
-proof fn counts_in_tree(tree: Tree, names: [u8], chosen: [Int], spot: Spot) {
+pub proof fn counts_in_tree(tree: Tree, names: [u8], chosen: [Int], spot: Spot) {
   spec (found_count, full_count) =
     (tree.spots_at(names, chosen).count_of(spot), tree.spots(names).count_of(spot))
 

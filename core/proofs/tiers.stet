@@ -1,0 +1,94 @@
+// Why a tier has every place that's important enough.
+
+part of tiers
+
+spec fn is_marked(slots: [u16], position: Int) -> Bool {
+  0 <= position < lane_count * slots.size
+    and has_bit(slots[position / lane_count], position % lane_count)
+}
+
+spec fn are_masks(parent: Tree, names: [u8], least: Int, slots: [u16]) -> Bool {
+  slots.size == parent.leaf_total()
+    and every number, mask in slots { parent.is_mask(names, number, least, mask) }
+}
+
+// Each marked position is listed once, and no other is.
+spec fn is_listing(positions: [Int], slots: [u16]) -> Bool {
+  tree.are_distinct(positions)
+    and (every position in positions { is_marked(slots, position) })
+    and every position in 0..lane_count * slots.size {
+      if is_marked(slots, position) { positions.has(position) }
+    }
+}
+
+proof fn first_bit_is_in_mask(left: u64, mask: u16) {
+  require left != 0, left & mask == left
+  claim masks.first_set_bit(left) < lane_count and has_bit(mask, masks.first_set_bit(left)) by bits
+  claim masks.clear_first_set_bit(left) & mask == masks.clear_first_set_bit(left) by bits
+}
+
+proof fn one_bit_less(mask: u16, slot: rows.Lane, other: rows.Lane) {
+  require mask & (u16(1) << slot) != 0
+  claim has_bit(mask, slot) by bits
+  claim has_bit(mask ^ (u16(1) << slot), other) == (has_bit(mask, other) and other != slot) by bits
+}
+
+proof fn one_mark_less(before: [u16], after: [u16], position: Size) {
+  spec (number, slot) = (position / lane_count, position % lane_count)
+
+  require number < before.size, before[number] & (u16(1) << slot) != 0
+  require after == before.with_item_at(number, before[number] ^ (u16(1) << slot))
+
+  claim is_marked(before, position)
+  claim every other in 0..lane_count * before.size {
+    is_marked(after, other) == (is_marked(before, other) and other != position)
+  } by {
+    one_bit_less(before[number], slot, other % lane_count)
+  }
+
+  one_bit_less(before[number], slot, 0)
+}
+
+proof fn marks_are_places(parent: Tree, names: [u8], least: Int, slots: [u16]) {
+  require are_masks(parent, names, least, slots)
+  claim every position in 0..lane_count * slots.size {
+    is_marked(slots, position) == parent.has_at_least(names, position, least)
+  } by {
+    (number, slot) = (position / lane_count, position % lane_count)
+    unfold parent.is_mask(names, number, least, slots[number])
+    prove has_bit(slots[number], slot)
+      == parent.has_at_least(names, lane_count * number + slot, least)
+  }
+}
+
+proof fn listed_places_agree(
+  parent: Tree,
+  names: [u8],
+  least: Int,
+  slots: [u16],
+  positions: [Int],
+) {
+  require parent.is_sound(names.size),
+    are_masks(parent, names, least, slots),
+    is_listing(positions, slots)
+  claim agree_from(least, parent.spots_at(names, positions), parent.spots(names))
+
+  marks_are_places(parent, names, least, slots)
+  prove every spot: Spot {
+    if spot.importance >= least {
+      parent.spots_at(names, positions).count_of(spot) == parent.spots(names).count_of(spot)
+    }
+  } by {
+    tree.counts_in_tree(parent, names, positions, spot)
+  }
+}
+
+// A tier's answer is the whole table's.
+pub proof fn same_answer(query: Query, tier: [Spot], whole: [Spot], neighbors: [Neighbor]) {
+  require query.is_answer(tier, neighbors), agree_from(query.least_importance, tier, whole)
+  claim query.is_answer(whole, neighbors)
+
+  found = neighbors.map(neighbor => answers.spot_of(neighbor.place, query.west, query.south))
+  unfold query.is_best_of(tier, found)
+  unfold query.is_best_of(whole, found)
+}
