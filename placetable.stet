@@ -12,7 +12,7 @@ import ./core/geometry { MapSize, Point }
 import ./core/jobs
 import ./core/leaf { Record, Spot }
 import ./core/tiers { Tiers }
-import ./core/tree { Spots, floats_are_spaced }
+import ./core/tree { Records, Source, floats_are_spaced }
 
 // A map can be up to 2^32 wide and 2^31 high.
 pub type Width = geometry.Width
@@ -78,10 +78,23 @@ pub fn build(extent: Extent, places: [Place]) -> PlaceTable fails OffMap {
     fail OffMap { x: places[index].x, y: places[index].y }
   }
 
-  spots: ProofOnly<Spots> = proof_only(Spots { items: extent.spots_of(places) })
-  PlaceTable {
-    extent,
-    tiers: Tiers(extent.size(), places.size, index => extent.record_of(places[index]), spots),
+  PlaceTable { extent, tiers: Tiers(extent.size(), PlacesOnMap { extent, places }) }
+}
+
+type PlacesOnMap { extent: Extent, places: [Place] }
+  claim every place in @places {
+    0 <= place.x - @extent.west < @extent.width and 0 <= place.y - @extent.south < @extent.height
+  }
+
+PlacesOnMap is Source {
+  spec fn spots(self) -> [Spot] { @extent.spots_of(@places) }
+
+  inline fn size(self) -> Size { @places.size }
+
+  inline fn record(self, index: Size) -> Record {
+    place = @places[index]
+    point = Point { x: place.x - @extent.west, y: place.y - @extent.south }
+    Record { point, importance: place.importance, name: place.name }
   }
 }
 
@@ -177,50 +190,83 @@ pub fn PlaceTable.to_bytes(self) -> List<u8> {
 // Checks every record, so that no query on the table can go wrong later. The places stay packed.
 // A table in the first format has to be built again, which takes longer.
 pub fn load(bytes: [u8]) -> PlaceTable fails LoadError {
-  is_first_format = bytes.starts_with(first_signature)
-  if not (is_first_format or bytes.starts_with(signature)) { fail :not_a_table }
-  end = bytes.size - 4
-  if end < signature.size { fail :wrong_checksum }
+  claim if succeeds { has_checksum(bytes) }
+
+  if not bytes.starts_with(first_signature) { return read_table(bytes) }
+
+  (extent, records) = read_first_format(bytes)
+  PlaceTable { extent, tiers: Tiers(extent.size(), Records { items: records }) }
+}
+
+fn read_table(bytes: [u8]) -> PlaceTable fails LoadError {
+  claim never panics
+  claim if succeeds { has_checksum(bytes) }
+
+  if not bytes.starts_with(signature) { fail :not_a_table }
+  contents = contents_of(bytes)
 
   // Reading is safe on any bytes, so it needn't wait for the checksum.
-  (checksum, table) = jobs.both(
+  (is_intact, table) = jobs.both(
     bytes.size,
-    () => crc.crc32(0, bytes[..end]),
+    () => has_checksum(bytes),
     () => {
-      read_table(bytes[signature.size..end], is_first_format) catch cursor.Error(_) { none }
+      read_contents(contents) catch cursor.Error(_) { none }
     },
   )
 
-  if checksum != bytes.load_le32(end) { fail :wrong_checksum }
+  if not is_intact { fail :wrong_checksum }
   table else fail :malformed
 }
 
-fn read_table(bytes: [u8], is_first_format: Bool) -> PlaceTable? {
+fn read_contents(bytes: [u8]) -> PlaceTable? {
   var input = cursor.new(bytes)
+  extent = try read_extent(edit input)
+  PlaceTable { extent, tiers: try Tiers.read(input.rest, extent.size()) }
+}
+
+fn read_first_format(bytes: [u8]) -> (Extent, List<Record>) fails LoadError {
+  // Its reader calls itself, once for each time that the places were halved.
+  claim never panics except ["deep recursion"]
+  claim if succeeds { has_checksum(bytes) }
+
+  contents = contents_of(bytes)
+  if not has_checksum(bytes) { fail :wrong_checksum }
+
+  found = read_records(contents) catch cursor.Error(_) { none }
+  found else fail :malformed
+}
+
+fn read_records(bytes: [u8]) -> (Extent, List<Record>)? {
+  var input = cursor.new(bytes)
+  extent = try read_extent(edit input)
+  records = try first_format.read(edit input, extent.width, extent.height)
+  if not input.is_at_end() { return none }
+  (extent, records)
+}
+
+const checksum_size = 4
+
+// Returns what's between the signature and the checksum.
+fn contents_of(bytes: [u8]) -> [u8] fails LoadError {
+  if bytes.size < signature.size + checksum_size { fail :wrong_checksum }
+  bytes[signature.size..bytes.size - checksum_size]
+}
+
+fn has_checksum(bytes: [u8]) -> Bool {
+  end = bytes.size - checksum_size
+  end >= 0 and bytes.load_le32(end) == crc.crc32(0, bytes[..end])
+}
+
+fn read_extent(edit input: cursor.Cursor) -> Extent? {
   west = input.zigzag_varint()
   south = input.zigzag_varint()
   width = try Width.of(input.varint_size())
   height = try Height.of(input.varint_size())
   if west > Int.max_value() - width or south > Int.max_value() - height { return none }
-
-  trees = if is_first_format {
-    records = try first_format.read(edit input, width, height)
-    if not input.is_at_end() { return none }
-    spots: ProofOnly<Spots> = proof_only(Spots { items: records.map(record => record.spot()) })
-    Tiers(MapSize { width, height }, records.size, index => records[index], spots)
-  } else {
-    try Tiers.read(input.rest, MapSize { width, height })
-  }
-
-  PlaceTable { extent: Extent { west, south, width, height }, tiers: trees }
+  Extent { west, south, width, height }
 }
 
 fn Extent.size(self) -> MapSize { MapSize { width: @width, height: @height } }
-
-fn Extent.record_of(self, place: Place) -> Record {
-  point = Point { x: place.x - @west, y: place.y - @south }
-  Record { point, importance: place.importance, name: place.name }
-}
 
 // Counts from the map's southwest corner, or returns none if the point is off the map.
 fn Extent.point_at(self, x: Int, y: Int) -> Point? {

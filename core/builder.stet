@@ -8,56 +8,55 @@ pub type Entry { x: u32, y: u32, pub readonly index: Size } where y < geometry.m
 // A core takes about this many at a time.
 const entries_per_job = 16_384
 
-// The places that a `record_at` gives, for claims.
-pub spec data Spots { items: List<Spot> }
+// Numbered places to make a tree of. Several cores may be asking for them at once.
+pub trait Source {
+  spec spots(self) -> [Spot]
 
-pub spec fn gives(record_at: pure fn(Size) -> Record, size: Size, spots: [Spot]) -> Bool {
-  spots.size == size and every index in 0..size {
-    record_from(record_at, index) returns _ and record_from(record_at, index).spot() == spots[index]
-  }
+  size(self) -> Size
+    claim never panics
+    claim result == @spots().size
+
+  record(self, index: Size) -> Record
+    from self
+    require index < @size()
+    claim never panics
+    claim result.spot() == @spots()[index]
 }
 
-// A claim can only ask whether a named function returns.
-fn record_from(record_at: pure fn(Size) -> Record, index: Size) -> Record { record_at(index) }
+pub data Records { items: [Record] }
 
-// Returns the tree of the places that `record_at` gives, and its names. The same places give the
-// same tree, in any order.
-pub fn build(
-  map_size: MapSize,
-  size: Size,
-  record_at: pure fn(Size) -> Record,
-  spots: ProofOnly<Spots>,
-) -> (Tree, List<u8>) {
-  proved require gives(record_at, size, spots.items)
+pub Records is Source {
+  spec fn spots(self) -> [Spot] { @items.map(record => record.spot()) }
+
+  inline fn size(self) -> Size { @items.size }
+
+  inline fn record(self, index: Size) -> Record { @items[index] }
+}
+
+// Another source's places, in the entries' order.
+type Arranged<S: Source> { source: read S, entries: [Entry] }
+  claim every entry in @entries { entry.index < @source.spots().size }
+
+Arranged<S> is Source {
+  spec fn spots(self) -> [Spot] { spots_of_entries(@entries, @source.spots()) }
+
+  inline fn size(self) -> Size { @entries.size }
+
+  inline fn record(self, index: Size) -> Record { @source.record(@entries[index].index) }
+}
+
+// Returns the tree of the places, and its names. The same places give the same tree, in any order.
+pub fn build<S: Source>(map_size: MapSize, source: S) -> (Tree, List<u8>) {
   claim result.0.is_sound(result.1.size) and result.0.map_size == map_size
 
   // No place is lost, repeated or changed.
-  claim is_permutation(result.0.spots(result.1), spots.items)
+  claim is_permutation(result.0.spots(result.1), source.spots())
 
-  entries = arrangement(size, record_at)
-  arranged: ProofOnly<Spots> = proof_only(Spots { items: spots_of_entries(entries, spots.items) })
-  proof arranging_keeps_spots(entries, spots.items)
-  prove every at in 0..size { arranged_record(record_at, entries, at) returns _ } by {
-    entry_gives_spot(record_at, entries, spots.items, at)
-  }
-
-  prove every at in 0..size {
-    arranged_record(record_at, entries, at).spot() == arranged.items[at]
-  } by {
-    entry_gives_spot(record_at, entries, spots.items, at)
-  }
-
-  pack(map_size, size, at => arranged_record(record_at, entries, at), arranged) else {
+  entries = arrangement(source.size(), index => source.record(index))
+  proof arranging_keeps_spots(entries, source.spots())
+  pack(map_size, Arranged { source, entries }) else {
     panic("each name is a Text, and each place is on the map")
   }
-}
-
-inline fn arranged_record(
-  record_at: pure fn(Size) -> Record,
-  entries: [Entry],
-  at: Size,
-) -> Record {
-  record_at(entries[at].index)
 }
 
 // Returns the places' indexes, in the tree's order.
@@ -102,18 +101,14 @@ fn has_each_index_once(entries: [Entry]) -> Bool {
 
 // Does the same as `build`, for places that are already in order. It returns none if one is off the
 // map, and may if a name isn't UTF-8.
-pub fn pack(
-  map_size: MapSize,
-  size: Size,
-  record_at: pure fn(Size) -> Record,
-  spots: ProofOnly<Spots>,
-) -> (Tree, List<u8>)? {
-  proved require gives(record_at, size, spots.items)
+pub fn pack<S: Source>(map_size: MapSize, source: S) -> (Tree, List<u8>)? {
+  claim never panics
   claim if result is some((tree, names)) {
-    tree.is_sound(names.size) and tree.map_size == map_size and tree.spots(names) == spots.items
+    tree.is_sound(names.size) and tree.map_size == map_size and tree.spots(names) == source.spots()
   }
 
-  var whole = packed_leaves(halving_bounds(size, depth_for(size)), record_at, spots)
+  size = source.size()
+  var whole = packed_leaves(halving_bounds(size, depth_for(size)), source)
   spec leaf_count = 1 << depth_for(size)
   proof leaf.runs_join(whole.leaves, whole.names, leaf_count, repeated_byte(0, rows.padding), [], 0)
   spec bare = whole.leaves
@@ -126,29 +121,25 @@ pub fn pack(
 }
 
 // Makes a leaf of the places between each bound and the next.
-fn packed_leaves(
-  bounds: [Size],
-  record_at: pure fn(Size) -> Record,
-  spots: ProofOnly<Spots>,
-) -> Run {
-  proved require are_bounds(bounds, spots.items.size),
-    gives(record_at, spots.items.size, spots.items)
-  proved require bounds[0] == 0, bounds[bounds.size - 1] == spots.items.size
-  claim result.holds(bounds, 0, bounds.size - 1, spots.items)
+fn packed_leaves<S: Source>(bounds: [Size], source: S) -> Run {
+  proved require are_bounds(bounds, source.spots().size)
+  proved require bounds[0] == 0, bounds[bounds.size - 1] == source.spots().size
+  claim never panics
+  claim result.holds(bounds, 0, bounds.size - 1, source.spots())
 
   // The cores pack a few runs at a time, so that the whole tree is never in memory twice.
   leaf_count = bounds.size - 1
   var runs = List.filled(min(leaf_count.ceil_div(leaves_per_run), runs_at_once), Run {})
   var whole = Run {}, first = 0
-  proof empty_run_holds(whole, bounds, 0, spots.items)
+  proof empty_run_holds(whole, bounds, 0, source.spots())
   while first < leaf_count {
     invariant 0 <= first <= leaf_count and (runs.size > 0 or leaf_count == 0)
-    invariant whole.holds(bounds, 0, first, spots.items)
+    invariant whole.holds(bounds, 0, first, source.spots())
 
-    fill_runs(edit runs, bounds, first, record_at, spots)
+    fill_runs(edit runs, bounds, first, source)
     if first == 0 { whole.reserve_for(runs, leaf_count, bounds[leaf_count]) }
     for at, run in runs {
-      invariant whole.holds(bounds, 0, run_start(bounds, first, at), spots.items)
+      invariant whole.holds(bounds, 0, run_start(bounds, first, at), source.spots())
 
       spec before = whole
       whole.leaves.extend(run.leaves)
@@ -161,7 +152,7 @@ fn packed_leaves(
         0,
         run_start(bounds, first, at),
         run_start(bounds, first, at + 1),
-        spots.items,
+        source.spots(),
       )
     }
 
@@ -180,17 +171,16 @@ inline fn run_start(bounds: [Size], first: Size, at: Size) -> Int {
   min(first + leaves_per_run * at, bounds.size - 1)
 }
 
-fn fill_runs(
-  edit runs: [Run],
-  bounds: [Size],
-  first: Size,
-  record_at: pure fn(Size) -> Record,
-  spots: ProofOnly<Spots>,
-) {
-  proved require are_bounds(bounds, spots.items.size),
-    gives(record_at, spots.items.size, spots.items)
+fn fill_runs<S: Source>(edit runs: [Run], bounds: [Size], first: Size, source: S) {
+  proved require are_bounds(bounds, source.spots().size)
+  claim never panics
   claim every at, run in runs {
-    run.holds(bounds, run_start(bounds, first, at), run_start(bounds, first, at + 1), spots.items)
+    run.holds(
+      bounds,
+      run_start(bounds, first, at),
+      run_start(bounds, first, at + 1),
+      source.spots(),
+    )
   }
 
   runs.parallel_each((at, edit run) => {
@@ -200,17 +190,11 @@ fn fill_runs(
           bounds,
           run_start(bounds, first, done),
           run_start(bounds, first, done + 1),
-          spots.items,
+          source.spots(),
         )
     }
 
-    run.fill(
-      bounds,
-      run_start(bounds, first, at),
-      run_start(bounds, first, at + 1),
-      record_at,
-      spots,
-    )
+    run.fill(bounds, run_start(bounds, first, at), run_start(bounds, first, at + 1), source)
   })
 }
 
@@ -219,6 +203,7 @@ type Run { leaves: List<u8> = [], names: List<u8> = [] }
 
 // Later runs are usually about as large as the first, unless those have some giant names.
 fn Run.reserve_for(edit self, first_runs: [Run], leaf_count: Size, place_count: Size) {
+  claim never panics
   claim identical(self, old self)
 
   rounds = leaf_count.ceil_div(leaves_per_run * runs_at_once)
@@ -233,52 +218,46 @@ fn Run.reserve_for(edit self, first_runs: [Run], leaf_count: Size, place_count: 
 }
 
 // Makes the leaves from number `start` up to `end`.
-simd fn Run.fill(
-  edit self,
-  bounds: [Size],
-  start: Size,
-  end: Size,
-  record_at: pure fn(Size) -> Record,
-  spots: ProofOnly<Spots>,
-) {
-  proved require are_bounds(bounds, spots.items.size),
-    gives(record_at, spots.items.size, spots.items)
+simd fn Run.fill<S: Source>(edit self, bounds: [Size], start: Size, end: Size, source: S) {
+  proved require are_bounds(bounds, source.spots().size)
   proved require start <= end < bounds.size
-  claim @holds(bounds, start, end, spots.items)
+  claim never panics
+  claim @holds(bounds, start, end, source.spots())
 
   // The places are scattered through memory. This loop is short, so it waits for many at once.
   first = bounds[start]
-  proof bounds_rise(bounds, spots.items.size, start, end)
+  proof bounds_rise(bounds, source.spots().size, start, end)
   records = List.filled_by(bounds[end] - first, at => {
-    record = record_at(first + at)
+    record = source.record(first + at)
     record.name.prefetch(0)
     record
   })
 
-  prove every at, record in records { record.spot() == spots.items[first + at] }
+  prove every at, record in records { record.spot() == source.spots()[first + at] }
   @leaves.clear()
   @names.clear()
-  proof empty_run_holds(self, bounds, start, spots.items)
+  proof empty_run_holds(self, bounds, start, source.spots())
   for number in start..end {
-    invariant @holds(bounds, start, number, spots.items)
+    invariant @holds(bounds, start, number, source.spots())
 
     proof {
-      bounds_rise(bounds, spots.items.size, start, number)
-      bounds_rise(bounds, spots.items.size, number, number + 1)
-      bounds_rise(bounds, spots.items.size, number + 1, end)
+      bounds_rise(bounds, source.spots().size, start, number)
+      bounds_rise(bounds, source.spots().size, number, number + 1)
+      bounds_rise(bounds, source.spots().size, number + 1, end)
     }
 
     own = records[bounds[number] - first..bounds[number + 1] - first]
-    prove own.map(record => record.spot()) == spots.items[bounds[number]..bounds[number + 1]]
+    prove own.map(record => record.spot()) == source.spots()[bounds[number]..bounds[number + 1]]
     spec before = self
     leaf.put(edit @leaves, edit @names, own)
-    proof run_holds_one_more(before, self, bounds, start, number, spots.items)
+    proof run_holds_one_more(before, self, bounds, start, number, source.spots())
   }
 }
 
 // Returns where each part starts, and where the last ends, once `size` is halved `depth` times.
 fn halving_bounds(size: Size, depth: Depth) -> List<Size> {
   proved require size <= lane_count << depth
+  claim never panics
   claim result.size == (1 << depth) + 1 and result[0] == 0 and result[result.size - 1] == size
   claim are_bounds(result, size)
 
@@ -296,6 +275,7 @@ fn halving_bounds(size: Size, depth: Depth) -> List<Size> {
 // Puts another bound midway between each two.
 fn halved(bounds: [Size], size: ProofOnly<Int>, half_step: ProofOnly<Int>) -> List<Size> {
   proved require are_steps(bounds, size, 2 * half_step)
+  claim never panics
   claim result.size == 2 * bounds.size - 1 and are_steps(result, size, half_step)
   claim result[0] == bounds[0] and result[result.size - 1] == bounds[bounds.size - 1]
 

@@ -23,9 +23,12 @@ import ./rows { LaneWidth }
 const max_leaf_size = 15
 
 // Packed fields, and the bit where the next one starts.
-type Fields { bytes: [u8], at: Int }
+type Fields { bytes: [u8], at: Int } where 0 <= at <= 8 * bytes.size
 
-fn Fields.next(edit self, width: LaneWidth) -> u32 {
+// Returns none if the bytes have run out.
+fn Fields.next(edit self, width: LaneWidth) -> u32? {
+  if @at + width > 8 * @bytes.size { return none }
+
   value = u32(low_bits.peek_at(@bytes, @at) & ((u64(1) << width) - 1))
   @at += width
   value
@@ -33,8 +36,10 @@ fn Fields.next(edit self, width: LaneWidth) -> u32 {
 
 // Returns none if the point is outside its box.
 fn Fields.next_point(edit self, widths: Widths, rect: Rect) -> Point? {
-  x = rect.west + @next(widths.x)
-  y = rect.south + @next(widths.y)
+  claim if result is some(point) { rect.has(point) }
+
+  x = rect.west + (try @next(widths.x))
+  y = rect.south + (try @next(widths.y))
   if x > rect.east or y > rect.north { return none }
   Point { x, y }
 }
@@ -45,6 +50,8 @@ type Reader { names: List<Str>, levels: List<Level>, leaves: Fields, records: Li
 
 // Returns none unless the bytes hold a sound tree on a map of this size.
 pub fn read(edit input: Cursor, width: Width, height: Height) -> List<Record>? {
+  claim never panics except ["deep recursion"]
+
   (west, east) = (input.varint_size(), input.varint_size())
   (south, north) = (input.varint_size(), input.varint_size())
   if not (west <= east < width and south <= north < height) { return none }
@@ -56,11 +63,15 @@ pub fn read(edit input: Cursor, width: Width, height: Height) -> List<Record>? {
 
   var levels = List<Level>(), medians_end = 0
   while names.size >> levels.size > max_leaf_size {
+    invariant 0 <= medians_end <= 8 * medians.size
+    invariant levels.size <= 56 and names.size + 1 >= 1 << levels.size
+
     x = try LaneWidth.of(input.u8())
     y = try LaneWidth.of(input.u8())
     widths = Widths { x, y, importance: bits_for(peak) }
     level = Level { medians: Fields { bytes: medians, at: medians_end }, widths }
     medians_end += (x + y + 3 * widths.importance) << levels.size
+    if medians_end > 8 * medians.size { return none }
     levels.push(level)
   }
 
@@ -83,15 +94,20 @@ fn split_names(bytes: [u8]) -> List<Str>? {
 // Returns false if a place is outside its box or above its peak, or a leaf is out of order.
 // allow(deep-input): each level halves the number of places.
 fn Reader.read_box(edit self, rect: Rect, peak: Importance, count: Size, depth: Size) -> Bool {
+  proved require @records.size + count <= @names.size
+  proved require depth <= @levels.size <= 56, count + 1 >= 1 << (@levels.size - depth)
   decreases @levels.size - depth
+  claim never panics except ["deep recursion"]
+  claim @levels.size == old @levels.size and @names.size == old @names.size
+  claim if result { @records.size == old @records.size + count }
 
   if depth >= @levels.size { return @read_leaf(rect, peak, count) }
 
   edit level = @levels[depth]
   point = level.medians.next_point(level.widths, rect) else return false
-  importance = level.medians.next(level.widths.importance)
-  low_peak = level.medians.next(level.widths.importance)
-  high_peak = level.medians.next(level.widths.importance)
+  importance = level.medians.next(level.widths.importance) else return false
+  low_peak = level.medians.next(level.widths.importance) else return false
+  high_peak = level.medians.next(level.widths.importance) else return false
   if max(importance, max(low_peak, high_peak)) > peak { return false }
 
   (low, high) = rect.split(point)
@@ -101,11 +117,17 @@ fn Reader.read_box(edit self, rect: Rect, peak: Importance, count: Size, depth: 
 }
 
 fn Reader.read_leaf(edit self, rect: Rect, peak: Importance, count: Size) -> Bool {
+  proved require @records.size + count <= @names.size
+  claim never panics
+  claim if result { @records.size == old @records.size + count }
+
   widths = Widths(rect, peak)
   var previous = peak
-  for _ in 0..count {
+  for _done in 0..count {
+    invariant @records.size == old @records.size + _done
+
     point = @leaves.next_point(widths, rect) else return false
-    importance = @leaves.next(widths.importance)
+    importance = @leaves.next(widths.importance) else return false
     if importance > previous { return false }
     @add(point, importance)
     previous = importance

@@ -28,8 +28,14 @@ pub fn Rect.has(self, point: Point) -> Bool {
 
 // Returns the smallest box that has every item's point, or the map's corner if there are no items.
 pub inline fn enclosing<T: Any>(items: [T], point_of: fn(T) -> Point) -> Rect {
+  claim every item in items { result.has(point_of(item)) }
+
   var west = u32.max_value(), east: u32 = 0, south = u32.max_value(), north: u32 = 0
-  for item in items {
+  for at, item in items {
+    invariant every done in 0..at {
+      west <= point_of(items[done]).x <= east and south <= point_of(items[done]).y <= north
+    }
+
     point = point_of(item)
     (west, east) = (min(west, u32(point.x)), max(east, u32(point.x)))
     (south, north) = (min(south, u32(point.y)), max(north, u32(point.y)))

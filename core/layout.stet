@@ -161,3 +161,13 @@ pub spec fn is_run(leaves: [u8], names: [u8], leaf_count: Int) -> Bool {
     and has_ordered_names(leaves)
     and is_run(leaves[size..], names[names_size..], leaf_count - 1)
 }
+
+// The slot has a place whose numbers are in range, and whose name is there.
+pub spec fn is_sound_slot(bytes: [u8], slot: Int, names_size: Int) -> Bool {
+  is_readable(bytes)
+    and 0 <= slot < count_in(bytes)
+    and has_ordered_names(bytes)
+    and names_size_of(bytes) <= names_size
+    and x_in(bytes, slot) < geometry.max_width
+    and y_in(bytes, slot) < geometry.max_height
+}

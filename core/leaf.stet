@@ -58,6 +58,8 @@ pub fn bits_for(largest: u32) -> LaneWidth {
 
 // Appends a leaf to `out`, and its names to `names`.
 pub inline fn put(edit out: List<u8>, edit names: List<u8>, records: [Record]) {
+  proved require records.size <= lane_count
+  claim never panics
   claim (old out).is_prefix_of(out) and (old names).is_prefix_of(names)
 
   // Every place reads back with the same coordinates, importance and name.
@@ -267,8 +269,19 @@ pub inline fn Leaf.names_size(self) -> Int {
 // `names` has to start with the leaf's first name.
 pub inline fn Leaf.record(self, slot: Lane, names: [u8]) -> Record {
   from names
+  proved require is_sound_slot(@bytes, slot, names.size)
+  claim never panics
   claim result.spot() == spot_in(@bytes, names, slot)
 
+  proof {
+    cells_are_in_leaf(@bytes, slot)
+    if slot > 0 { cells_are_in_leaf(@bytes, slot - 1) }
+    unfold has_ordered_names(@bytes)
+    unfold x_in(@bytes, slot)
+    unfold y_in(@bytes, slot)
+  }
+
+  prove names_before(@bytes, slot) <= names_before(@bytes, slot + 1) <= names.size
   name_start = if slot == 0 { 0 } else { @name_end(slot - 1) }
   Record {
     point: Point {

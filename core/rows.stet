@@ -154,6 +154,7 @@ pub spec fn field_at(bytes: [u8], start: Int, width: Int, index: Int) -> Int {
 pub inline fn pack(edit out: List<u8>, values: [u64], width: FieldWidth) {
   spec count = values.size
 
+  claim never panics
   claim out.size == old out.size + packed_size(count, width) and (old out).is_prefix_of(out)
   claim every index, value in values {
     if value < 1 << width { field_at(out, old out.size, width, index) == value }

@@ -214,7 +214,8 @@ inline fn Search.scan(
 ) {
   spec slots = scene.slots_of(number)
 
-  proved require scene.is_leaf(number, leaf.bytes, names_start),
+  proved require scene.is_sound(),
+    scene.is_leaf(number, leaf.bytes, names_start),
     @is_right(scene),
     @has_none_in(slots)
   claim @is_right(scene) and is_searched(old self, self, scene, slots)
@@ -255,6 +256,7 @@ inline fn Search.scan(
 
     spec (before, old_distances) = (self, distances)
     distances[nearest] = dealt_with
+    proof slot_is_sound(scene.tree, scene.names.size, number, nearest)
     record = leaf.record(nearest, @names[names_start..])
     found = Found { record, squared_distance, position: proof_only(lane_count * number + nearest) }
     spec inner = scene.just(found.position)

@@ -21,7 +21,7 @@ import ./geometry { MapSize }
 import ./jobs
 import ./leaf { Importance, Record, Spot }
 import ./rows { FieldWidth, lane_count }
-import ./tree { Spots, Tree }
+import ./tree { Source, Tree }
 
 // The first tier has at most this share of the places, and each later one of the tier before. A
 // larger first tier was no faster to search than the whole tree, and took longer to load.
@@ -64,16 +64,11 @@ spec fn Tier.is_top_of(self, parent: [Spot], map_size: MapSize) -> Bool {
   @tree.map_size == map_size and agree_from(@least_importance, @spots(), parent)
 }
 
-pub fn Tiers.new(
-  map_size: MapSize,
-  size: Size,
-  record_at: pure fn(Size) -> Record,
-  spots: ProofOnly<Spots>,
-) -> Tiers {
-  proved require tree.gives(record_at, size, spots.items)
-  claim result.whole.tree.map_size == map_size and is_permutation(result.whole.spots(), spots.items)
+pub fn Tiers.new<S: Source>(map_size: MapSize, source: S) -> Tiers {
+  claim result.whole.tree.map_size == map_size
+    and is_permutation(result.whole.spots(), source.spots())
 
-  (all, names) = tree.build(map_size, size, record_at, spots)
+  (all, names) = tree.build(map_size, source)
   whole = Tier { tree: all, names: text_of(names) }
   var smaller = List<Tier>()
   loop {
@@ -82,7 +77,7 @@ pub fn Tiers.new(
     next = if smaller.last() is some(parent) {
       parent.top(parent.tree.size / later_shrink)
     } else {
-      whole.top(size / first_shrink)
+      whole.top(whole.tree.size / first_shrink)
     }
 
     smaller.push(next else break)
@@ -133,7 +128,8 @@ fn Tier.top(self, limit: Size) -> Tier? {
   if positions.is_empty() { return none }
 
   proof marks_are_places(@tree, @names, least_importance, slots)
-  records = positions.map(position => @tree.record(@names, position))
+  listed = Listed { parent: @tree, names: @names, positions }
+  records = List.filled_by(positions.size, index => listed.record(index))
   entries = tree.arrangement(records.size, index => records[index])
   var order = List<u8>()
   rows.pack(edit order, entries.map(entry => u64(positions[entry.index])), position_width(@tree))
@@ -176,6 +172,7 @@ fn Tier.from_order(
   proved require parent.is_sound(parent_names.size),
     are_masks(parent, parent_names, least_importance, slots)
   proved require order.size == rows.packed_size(size, position_width(parent))
+  claim never panics
   claim if result is some(tier) { tier.is_top_of(parent.spots(parent_names), parent.map_size) }
 
   width = position_width(parent)
@@ -185,24 +182,28 @@ fn Tier.from_order(
   if not lists_each_once(positions, slots) { return none }
 
   proof marks_are_places(parent, parent_names, least_importance, marks)
-  spots: ProofOnly<Spots> = proof_only(Spots { items: parent.spots_at(parent_names, positions) })
-  prove every at in 0..size { parent.has_position(positions[at]) }
-  prove every at in 0..size { parent.record(parent_names, positions[at]) returns _ } by {
-    tree.record_returns(parent, parent_names, positions[at])
-  }
-
-  prove every at in 0..size {
-    parent.record(parent_names, positions[at]).spot() == spots.items[at]
-  }
 
   // While a table is loading, another core may still be checking the parent's names.
-  (top, names) =
-    try tree.pack(parent.map_size, size, at => parent.record(parent_names, positions[at]), spots)
+  (top, names) = try tree.pack(parent.map_size, Listed { parent, names: parent_names, positions })
   proof listed_places_agree(parent, parent_names, least_importance, marks, positions)
   Tier { least_importance, order, tree: top, names: try names.into_text() }
 }
 
+// The places at some of a tree's positions.
+type Listed { parent: read Tree, names: [u8], positions: [Size] }
+  claim @parent.is_sound(@names.size)
+  claim every position in @positions { @parent.has_position(position) }
+
+Listed is Source {
+  spec fn spots(self) -> [Spot] { @parent.spots_at(@names, @positions) }
+
+  inline fn size(self) -> Size { @positions.size }
+
+  inline fn record(self, index: Size) -> Record { @parent.record(@names, @positions[index]) }
+}
+
 fn lists_each_once(positions: [Size], take slots: List<u16>) -> Bool {
+  claim never panics
   claim if result { is_listing(positions, old slots) }
 
   spec marks = slots
@@ -228,6 +229,7 @@ fn lists_each_once(positions: [Size], take slots: List<u16>) -> Bool {
 
 fn position_width(parent: Tree) -> FieldWidth {
   proved require parent.has_shape()
+  claim never panics
 
   (lane_count * parent.leaf_count() - 1).bit_width()
 }
@@ -246,6 +248,7 @@ pub fn Tiers.write(self, edit out: List<u8>) {
 
 // Returns none unless the bytes hold a tree on a map of this size, and tiers that match it.
 pub fn Tiers.read(bytes: [u8], map_size: MapSize) -> Tiers? {
+  claim never panics
   claim if succeeds and result is some(tiers) { tiers.whole.tree.map_size == map_size }
 
   var input = cursor.new(bytes)
@@ -260,6 +263,7 @@ pub fn Tiers.read(bytes: [u8], map_size: MapSize) -> Tiers? {
 }
 
 fn read_trees(bytes: [u8], names: [u8], map_size: MapSize) -> (Tree, List<Tier>)? {
+  claim never panics
   claim if succeeds and result is some((whole, smaller)) {
     whole.is_sound(names.size)
       and whole.map_size == map_size
@@ -288,6 +292,7 @@ fn read_trees(bytes: [u8], names: [u8], map_size: MapSize) -> (Tree, List<Tier>)
 
 fn read_tier(edit input: Cursor, parent: Tree, parent_names: [u8]) -> Tier? {
   proved require parent.is_sound(parent_names.size)
+  claim never panics
   claim if succeeds and result is some(tier) {
     tier.is_top_of(parent.spots(parent_names), parent.map_size)
   }

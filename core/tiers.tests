@@ -1,14 +1,13 @@
 import ./geometry { Point }
 
-// Tests don't keep what's only for proofs.
-fn any_spots() -> ProofOnly<Spots> { proof_only(Spots { items: [] }) }
-
 const map_size = MapSize { width: 311, height: 97 }
 
 fn tiers_of(size: Size, importance_at: fn(Size) -> Importance) -> Tiers {
-  Tiers(map_size, size, i => {
+  items = List.filled_by(size, i => {
     Record { point: Point { x: i * 7 % 311, y: i % 97 }, importance: importance_at(i), name: "Ås" }
-  }, any_spots())
+  })
+
+  Tiers(map_size, tree.Records { items })
 }
 
 fn Tiers.sizes(self) -> List<Int> { @smaller.map(tier => tier.tree.size) }
@@ -31,13 +30,9 @@ test "equally important places are all in a tier, or all out of it" {
 
 test "a tier's bytes, worked by hand" {
   // The 16 places from x = 496 on fill the last of 32 leaves, so their positions are 496 to 511.
-  tiers = Tiers(
-    MapSize { width: 512, height: 1 },
-    512,
-    x => Record { point: Point { x, y: 0 }, importance: u32(x), name: "" },
-    any_spots(),
-  )
-
+  items =
+    List.filled_by(512, x => Record { point: Point { x, y: 0 }, importance: u32(x), name: "" })
+  tiers = Tiers(MapSize { width: 512, height: 1 }, tree.Records { items })
   var bytes = List<u8>(), order = List<u8>()
   tiers.write(edit bytes)
   rows.pack(edit order, List.filled_by(16, at => u64(496 + at)), 9)

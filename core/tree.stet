@@ -103,6 +103,7 @@ inline fn prefetch_names(names: [u8], starts: Starts, lane: Lane) {
 
 pub fn Tree.leaf_count(self) -> Size {
   proved require @has_shape()
+  claim never panics
   claim result == @leaf_total()
 
   if @first_lowest() == 0 { @root_child_count } else { lane_count * @starts.size }
@@ -115,14 +116,15 @@ inline fn Tree.numbered_leaf(self, number: Size) -> Leaf {
 // A place's position is 16 times its leaf's number, plus its slot in the leaf.
 pub inline fn Tree.record(self, names: [u8], position: Size) -> Record {
   from names
-  claim if @is_sound(names.size) and @has_position(position) {
-    result.spot() == @spot_at(names, position)
-  }
+  proved require @is_sound(names.size), @has_position(position)
+  claim never panics
+  claim result.spot() == @spot_at(names, position)
 
   number = position / lane_count
-  proof if @is_sound(names.size) and @has_position(position) {
+  proof {
     leaf_is_sound(self, names.size, number)
     unfold is_start(@starts[number / lane_count], number % lane_count, number, @leaves, names.size)
+    slot_is_sound(self, names.size, number, position % lane_count)
     unfold @spot_at(names, position)
   }
 
@@ -190,6 +192,7 @@ pub simd fn Tree.importances(self) -> List<Importance> {
 // For each leaf, returns a mask of the slots whose places have this importance or more.
 pub fn Tree.slots_at_least(self, least: Importance, names: ProofOnly<List<u8>>) -> List<u16> {
   proved require @is_sound(names.size)
+  claim never panics
   claim result.size == @leaf_total()
   claim every number, mask in result { @is_mask(names, number, least, mask) }
 
@@ -213,6 +216,7 @@ simd fn Tree.mark_slots(
   names: ProofOnly<List<u8>>,
 ) {
   proved require @is_sound(names.size), first_leaf + slots.size <= @leaf_total()
+  claim never panics
   claim every at, mask in slots { @is_mask(names, first_leaf + at, least, mask) }
 
   for at, edit mask in slots {
@@ -224,6 +228,7 @@ simd fn Tree.mark_slots(
 
 inline fn Tree.mask_of(self, number: Size, least: Importance, names: ProofOnly<List<u8>>) -> u16 {
   proved require @is_sound(names.size), number < @leaf_total()
+  claim never panics
   claim @is_mask(names, number, least, result)
 
   proof {

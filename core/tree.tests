@@ -4,13 +4,10 @@ fn record_at(x: geometry.X, y: geometry.Y, importance: Importance = 0) -> Record
   Record { point: Point { x, y }, importance, name: "" }
 }
 
-// Tests don't keep what's only for proofs.
-fn any_spots() -> ProofOnly<Spots> { proof_only(Spots { items: [] }) }
-
 const largest_map = MapSize { width: geometry.max_width, height: geometry.max_height }
 
 fn tree_of(size: Size, record_of: fn(Size) -> Record) -> Tree {
-  build(largest_map, size, record_of, any_spots()).0
+  build(largest_map, Records { items: List.filled_by(size, i => record_of(i)) }).0
 }
 
 fn xs_of(neighbors: [Neighbor]) -> List<Int> { neighbors.map(neighbor => neighbor.place.x) }
@@ -102,8 +99,7 @@ test "the quick search is nearly always sure, and then agrees with the exact one
     record_at(rng.below(width), rng.below(width / 2), u32(rng.below(100)))
   })
 
-  (tree, _) =
-    build(MapSize { width, height: width / 2 }, records.size, i => records[i], any_spots())
+  (tree, _) = build(MapSize { width, height: width / 2 }, Records { items: records })
   var sure_count = 0
   for i in 0..100 {
     from = Point { x: rng.below(width), y: rng.below(width / 2) }

@@ -165,17 +165,3 @@ proof fn arranging_keeps_spots(entries: [Entry], spots: [Spot]) {
   prove spots_of_entries(entries, spots) == indexes.map(index => spot_or_blank(spots, index))
   prove spots == range_list(0, spots.size).map(index => spot_or_blank(spots, index))
 }
-
-proof fn entry_gives_spot(
-  record_at: pure fn(Size) -> Record,
-  entries: [Entry],
-  spots: [Spot],
-  at: Size,
-) {
-  require at < entries.size, entries[at].index < spots.size, gives(record_at, entries.size, spots)
-  claim arranged_record(record_at, entries, at) returns _
-  claim arranged_record(record_at, entries, at).spot() == spots[entries[at].index]
-
-  prove record_from(record_at, entries[at].index) returns _
-  prove record_from(record_at, entries[at].index).spot() == spots[entries[at].index]
-}

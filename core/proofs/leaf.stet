@@ -139,23 +139,13 @@ proof fn ends_are_ordered(bytes: [u8]) {
   }
 }
 
-pub proof fn slot_is_readable(leaf: Leaf, slot: Lane, names: [u8]) {
-  spec bytes = leaf.bytes
-
-  require is_readable(bytes), slot < count_in(bytes)
-  require has_ordered_names(bytes), names_size_of(bytes) <= names.size
-  require x_in(bytes, slot) < geometry.max_width, y_in(bytes, slot) < geometry.max_height
-  require importance_in(bytes, slot) <= u32.max_value()
-
-  claim leaf.record(slot, names) returns _
-
-  unfold has_ordered_names(bytes)
-  unfold size_of(bytes)
-  unfold x_in(bytes, slot)
-  unfold y_in(bytes, slot)
-  unfold importance_in(bytes, slot)
-  prove names_before(bytes, slot) <= names_before(bytes, slot + 1) <= names.size
-  prove every row in 0..4 { slot * row_width(bytes, row) / 8 <= row_size(bytes, row) } by {
+proof fn cells_are_in_leaf(bytes: [u8], slot: Int) {
+  require 0 <= slot < count_in(bytes)
+  claim every row in 0..4 {
+    row_start(bytes, row) + slot * row_width(bytes, row) / 8 <= size_of(bytes)
+  } by {
     unfold row_size(bytes, row)
+    unfold size_of(bytes)
+    prove slot * row_width(bytes, row) <= count_in(bytes) * row_width(bytes, row)
   }
 }

@@ -215,25 +215,19 @@ proof fn positions_give_spots(tree: Tree, names: [u8], number: Int) {
   }
 }
 
-pub proof fn record_returns(tree: Tree, names: [u8], position: Size) {
-  require tree.is_sound(names.size), tree.has_position(position)
-  claim tree.record(names, position) returns _
+proof fn slot_is_sound(tree: Tree, names_size: Int, number: Int, slot: Int) {
+  spec (bytes, names_start) = (leaf_bytes(tree.leaves, number), names_offset(tree.leaves, number))
 
-  (number, slot) = (position / lane_count, position % lane_count)
-  leaf_is_sound(tree, names.size, number)
+  require tree.is_sound(names_size), 0 <= number < tree.leaf_total(), 0 <= slot < count_in(bytes)
+
+  claim leaf.is_sound_slot(bytes, slot, names_size - names_start)
+
+  leaf_is_sound(tree, names_size, number)
   unfold is_start(
     tree.starts[number / lane_count],
     number % lane_count,
     number,
     tree.leaves,
-    names.size,
-  )
-  bytes = leaf_bytes(tree.leaves, number)
-  prove x_in(bytes, slot) < geometry.max_width and y_in(bytes, slot) < geometry.max_height
-  prove importance_in(bytes, slot) <= u32.max_value()
-  leaf.slot_is_readable(
-    tree.numbered_leaf(number),
-    slot,
-    names[names_offset(tree.leaves, number)..],
+    names_size,
   )
 }
