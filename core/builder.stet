@@ -47,7 +47,9 @@ Arranged<S> is Source {
 
 // Returns the tree of the places, and its names. The same places give the same tree, in any order.
 pub fn build<S: Source>(map_size: MapSize, source: S) -> (Tree, List<u8>) {
-  claim result.0.is_sound(result.1.size) and result.0.map_size == map_size
+  claim result.0.is_sound(result.1.size)
+    and result.0.has_whole_names(result.1)
+    and result.0.map_size == map_size
 
   // No place is lost, repeated or changed.
   claim is_permutation(result.0.spots(result.1), source.spots())
@@ -104,7 +106,10 @@ fn has_each_index_once(entries: [Entry]) -> Bool {
 pub fn pack<S: Source>(map_size: MapSize, source: S) -> (Tree, List<u8>)? {
   claim never panics
   claim if result is some((tree, names)) {
-    tree.is_sound(names.size) and tree.map_size == map_size and tree.spots(names) == source.spots()
+    tree.is_sound(names.size)
+      and tree.has_whole_names(names)
+      and tree.map_size == map_size
+      and tree.spots(names) == source.spots()
   }
 
   size = source.size()

@@ -19,6 +19,7 @@ fn Tree.index(map_size: MapSize, size: Size, leaves: [u8], names: [u8]) -> Tree?
     tree.indexes(leaves, names.size)
       and tree.size == size
       and tree.map_size == map_size
+      and are_whole_names(leaves, names, 0, tree.leaf_total())
       and tree.leaf_total() == 1 << depth_for(size)
   }
 
@@ -39,6 +40,13 @@ fn Tree.index(map_size: MapSize, size: Size, leaves: [u8], names: [u8]) -> Tree?
 
   var tree = Tree { size, map_size, root_child_count, nodes: [], starts, leaves: [] }
   spec lowest = nodes[first_lowest..]
+  prove every index in 0..lowest_count {
+    are_whole_names(leaves, names, lane_count * index, leaves_per_node)
+  } by {
+    prove lowest[index].is_lowest(index, leaves_per_node, map_size, leaves, names)
+  }
+
+  proof all_names_are_whole(leaves, names, lowest_count, leaves_per_node)
   for number in reverse 0..first_lowest {
     invariant nodes.size == first_lowest + lowest_count and nodes[first_lowest..] == lowest
     invariant every done in number..nodes.size {
@@ -174,18 +182,20 @@ fn measure_lowest(
 
   claim never panics
   claim if result {
-    every index, node in nodes { node.is_lowest(index, leaf_count, map_size, leaves) }
+    every index, node in nodes { node.is_lowest(index, leaf_count, map_size, leaves, names) }
   }
 
   nodes.parallel_chunks(nodes_per_job, (first, edit chunk) => {
     invariant every done, node in nodes {
-      done >= first or node.is_refused() or node.is_lowest(done, leaf_count, map_size, leaves)
+      done >= first
+        or node.is_refused()
+        or node.is_lowest(done, leaf_count, map_size, leaves, names)
     }
 
     for at, edit node in chunk {
       invariant every done in 0..at {
         chunk[done].is_refused()
-          or chunk[done].is_lowest(first + done, leaf_count, map_size, leaves)
+          or chunk[done].is_lowest(first + done, leaf_count, map_size, leaves, names)
       }
 
       node =
@@ -214,15 +224,14 @@ simd fn lowest_node(
   proved require index < all_starts.size
   proved require are_starts(all_starts[index], first, leaf_count, leaves, names.size)
   claim never panics
-  claim if result is some(node) {
-    node.is_all_on_map(leaf_count, map_size) and node.covers_leaves(first, leaf_count, leaves)
-  }
+  claim if result is some(node) { node.is_lowest(index, leaf_count, map_size, leaves, names) }
 
   starts = all_starts[index]
   var node = Node.empty()
   for lane in 0..leaf_count {
     invariant every done in 0..lane { node.is_on_map(done, map_size) }
     invariant every done in 0..lane { node.covers_leaf(done, leaf_bytes(leaves, first + done)) }
+    invariant every done in 0..lane { has_whole_leaf_names(leaves, names, first + done) }
     invariant every done in 0..lane { has_ordered_names(leaf_bytes(leaves, first + done)) }
 
     prove is_start(starts, lane, first + lane, leaves, names.size)

@@ -171,3 +171,12 @@ pub spec fn is_sound_slot(bytes: [u8], slot: Int, names_size: Int) -> Bool {
     and x_in(bytes, slot) < geometry.max_width
     and y_in(bytes, slot) < geometry.max_height
 }
+
+// No name ends in the middle of a character.
+pub spec fn has_whole_ends(bytes: [u8], names: [u8]) -> Bool {
+  opaque
+
+  every slot in 0..count_in(bytes) {
+    not is_continuation_byte(names, names_before(bytes, slot + 1))
+  }
+}

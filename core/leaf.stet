@@ -316,7 +316,7 @@ pub inline fn Leaf.cover(self, map_size: MapSize) -> (Rect, Importance)? {
 pub inline fn Leaf.has_whole_names(self, names: [u8]) -> Bool {
   proved require is_readable(@bytes)
   claim never panics
-  claim if result { has_ordered_names(@bytes) }
+  claim if result { has_ordered_names(@bytes) and has_whole_ends(@bytes, names) }
 
   proof {
     unfold is_readable(@bytes)
@@ -333,9 +333,17 @@ pub inline fn Leaf.has_whole_names(self, names: [u8]) -> Bool {
     prove every lane in 0..lane_count { previous[lane] <= ends[lane] <= size }
     prove has_ordered_names(@bytes)
 
+    prove every slot in 0..@count { ends[slot] == names_before(@bytes, slot + 1) }
+
     // As signed numbers, the bytes that continue a character are the lowest.
     var lowest: i8 = 0
-    for end in ends { lowest = min(lowest, i8.wrap(names[end])) }
+    for lane in 0..lane_count {
+      invariant lowest < i8.wrap(0xc0)
+        or every done in 0..lane { not is_continuation_byte(names, ends[done]) }
+
+      lowest = min(lowest, i8.wrap(names[ends[lane]]))
+    }
+
     return lowest >= i8.wrap(0xc0)
   }
 
@@ -343,6 +351,10 @@ pub inline fn Leaf.has_whole_names(self, names: [u8]) -> Bool {
   var previous = 0
   for slot in 0..@count {
     invariant previous == names_before(@bytes, slot)
+    invariant every done in 0..slot {
+      not is_continuation_byte(names, names_before(@bytes, done + 1))
+    }
+
     invariant every done in 0..slot { names_before(@bytes, done) <= names_before(@bytes, done + 1) }
 
     end = @name_end(slot)

@@ -121,8 +121,28 @@ spec fn Node.covers_leaves(self, first: Int, count: Int, leaves: [u8]) -> Bool {
   }
 }
 
-spec fn Node.is_lowest(self, index: Int, count: Int, map_size: MapSize, leaves: [u8]) -> Bool {
-  @is_all_on_map(count, map_size) and @covers_leaves(lane_count * index, count, leaves)
+spec fn has_whole_leaf_names(leaves: [u8], names: [u8], number: Int) -> Bool {
+  leaf.has_whole_ends(leaf_bytes(leaves, number), from_byte(names, names_offset(leaves, number)))
+}
+
+// It's so of `count` leaves, from number `first` on.
+spec fn are_whole_names(leaves: [u8], names: [u8], first: Int, count: Int) -> Bool {
+  opaque
+
+  every lane in 0..count { has_whole_leaf_names(leaves, names, first + lane) }
+}
+
+spec fn Node.is_lowest(
+  self,
+  index: Int,
+  count: Int,
+  map_size: MapSize,
+  leaves: [u8],
+  names: [u8],
+) -> Bool {
+  @is_all_on_map(count, map_size)
+    and @covers_leaves(lane_count * index, count, leaves)
+    and are_whole_names(leaves, names, lane_count * index, count)
 }
 
 spec fn Node.covers_nodes(self, children: [Node]) -> Bool {
@@ -179,6 +199,11 @@ pub spec fn Tree.is_sound(self, names_size: Int) -> Bool { @indexes(@leaves, nam
 
 pub spec fn Tree.leaf_total(self) -> Int {
   if @nodes.size == @starts.size { @root_child_count } else { lane_count * @starts.size }
+}
+
+// No name ends in the middle of a character.
+pub spec fn Tree.has_whole_names(self, names: [u8]) -> Bool {
+  are_whole_names(@leaves, names, 0, @leaf_total())
 }
 
 // The places in the tree's leaves, in order. It doesn't look at the nodes.

@@ -18,6 +18,7 @@ part search
 part soundness
 part walk
 part proofs/builder, proofs/paths
+part proofs/names
 part proofs/quick
 part proofs/rounding
 part proofs/scene, proofs/search
@@ -261,7 +262,7 @@ pub fn Tree.write(self, edit out: List<u8>) {
 pub fn Tree.read(edit input: Cursor, names: [u8], map_size: MapSize) -> Tree? {
   claim never panics
   claim if succeeds and result is some(tree) {
-    tree.is_sound(names.size) and tree.map_size == map_size
+    tree.is_sound(names.size) and tree.has_whole_names(names) and tree.map_size == map_size
   }
 
   size = input.varint_size()
