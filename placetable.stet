@@ -102,6 +102,7 @@ pub fn PlaceTable.size(self) -> Size { @tiers.whole.tree.size }
 
 // Returns every place, in the table's own order.
 pub fn PlaceTable.places(self) -> List<Place> {
+  claim never panics
   claim @extent.spots_of(result) == @spots()
 
   @tiers.whole.tree.places(@tiers.whole.names, @extent.west, @extent.south)
@@ -119,6 +120,8 @@ pub fn PlaceTable.nearest(
   count: Size = 1,
   above: Importance? = none,
 ) -> List<Neighbor> fails OffMap {
+  // The exact search calls itself, once for each level of nodes.
+  claim never panics except ["deep recursion"]
   claim succeeds == (0 <= y - @extent.south < @extent.height)
 
   // The answer is what measuring every place would give.

@@ -17,12 +17,22 @@ pub data Query {
   least_importance: Importance,
 } where from.x < width
 
+// A place here has coordinates that fit in an Int.
+pub spec fn Query.fits(self, x: Int, y: Int) -> Bool {
+  0 <= x < @width
+    and 0 <= y < geometry.max_height
+    and @west + x <= Int.max_value()
+    and @south + y <= Int.max_value()
+}
+
 pub inline fn Query.neighbor(
   self,
   take name: Text,
   point: Point,
   importance: Importance,
 ) -> Neighbor {
+  proved require @fits(point.x, point.y)
+  claim never panics
   claim @is_neighbor(result, Spot { x: point.x, y: point.y, importance, name: name.bytes })
 
   Neighbor {

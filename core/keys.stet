@@ -96,6 +96,7 @@ spec fn is_gap_key(key: u32, node: Node, lane: Lane, query: Query) -> Bool {
 inline fn Probe.gaps(self, node: Node, count: LaneCount, query: ProofOnly<Query>) -> (Row, u32) {
   proved require @is_for(query)
   proved require every lane in 0..count { node.is_on_map(lane, largest_map_for(query)) }
+  claim never panics
   claim are_lanes(result.0, count) and is_least(result.1, result.0, count)
   claim every lane in 0..count { is_gap_key(result.0[lane], node, lane, query) }
 

@@ -26,6 +26,8 @@ pub type Importance = u32
 pub data Record { point: Point, importance: Importance, name: [u8] }
 
 pub fn Record.text(self) -> Str {
+  proved require is_utf8(@name)
+  claim never panics
   claim result.bytes == @name
 
   @name.utf8() else panic("every name is checked as it's added")
@@ -230,18 +232,24 @@ pub inline fn Leaf.size(self) -> Int {
 }
 
 pub inline fn Leaf.x_offsets(self) -> Row {
+  proved require is_readable(@bytes)
+  claim never panics
   claim every slot in 0..lane_count { @west + result[slot] == x_in(@bytes, slot) }
 
   rows.unpack(@bytes, header_size, @widths.x)
 }
 
 pub inline fn Leaf.y_offsets(self) -> Row {
+  proved require is_readable(@bytes)
+  claim never panics
   claim every slot in 0..lane_count { @south + result[slot] == y_in(@bytes, slot) }
 
   rows.unpack(@bytes, @y_start(), @widths.y)
 }
 
 pub inline fn Leaf.importances(self) -> Row {
+  proved require is_readable(@bytes)
+  claim never panics
   claim every slot in 0..lane_count { result[slot] == importance_in(@bytes, slot) }
 
   rows.unpack(@bytes, @importance_start(), @widths.importance)
@@ -249,6 +257,8 @@ pub inline fn Leaf.importances(self) -> Row {
 
 // Only for a leaf whose names take less than 4 GB.
 pub inline fn Leaf.name_ends(self) -> Row {
+  proved require is_readable(@bytes), names_size_of(@bytes) <= u32.max_value()
+  claim never panics
   claim every slot in 0..lane_count { result[slot] == names_before(@bytes, slot + 1) }
 
   rows.unpack(@bytes, @ends_start(), @end_width)

@@ -11,6 +11,7 @@ const max_quick_count = lane_count - 1
 // Returns none if it isn't sure.
 inline fn Tree.quick_search(self, names: Str, query: Query) -> List<Neighbor>? {
   proved require @scene(names, query).is_sound()
+  claim never panics
   claim if floats_are_spaced() and result is some(found) { query.is_answer(@spots(names), found) }
 
   // A lane has to be able to say where a name is.
@@ -43,6 +44,8 @@ inline fn Places.combined(a: Places, b: Places, combine: fn(Row, Row) -> Row) ->
 }
 
 inline fn Places.neighbor(self, names: Str, query: Query, lane: Lane) -> Neighbor {
+  proved require @is_whole(names, query, lane)
+  claim never panics
   claim query.is_neighbor(result, @spot(names, lane))
 
   name = names[@name_start[lane]..@name_end[lane]]
@@ -53,11 +56,16 @@ simd fn Tree.quick_one(self, names: Str, query: Query) -> List<Neighbor>? {
   spec scene = @scene(names, query)
 
   proved require scene.suits_quick_search(), query.count == 1
+  claim never panics
   claim if floats_are_spaced() and result is some(found) { query.is_answer(@spots(names), found) }
 
   var one = Nearest {}
   @walk(names, query, edit one)
   if not one.is_sure { return none }
+
+  proof if one.best != beyond {
+    kept_is_whole(scene, one.position, one.best, one.kept, one.best % 16)
+  }
 
   found: List<Neighbor> = if one.best == beyond {
     []
@@ -98,16 +106,10 @@ Nearest is Keeper {
     least = rows.least(keys)
     is_better = least < @best
     chosen = [u32(is_better); lane_count]
-    spec earlier = @kept
     @kept = Places.combined(places, @kept, (a, b) => {
       rows.of(lane => if chosen[lane] != 0 { a[lane] } else { b[lane] })
     })
 
-    prove @kept.has_lane(
-      if is_better { least % 16 } else { @best % 16 },
-      if is_better { places } else { earlier },
-      if is_better { least % 16 } else { @best % 16 },
-    )
     @position = proof_only(if is_better { lane_count * number + least % 16 } else { @position })
 
     // Only the best itself may be close to the best.
@@ -125,6 +127,7 @@ simd fn Tree.quick_few(self, names: Str, query: Query) -> List<Neighbor>? {
 
   require 1 <= query.count <= max_quick_count
   proved require scene.suits_quick_search()
+  claim never panics
   claim if floats_are_spaced() and result is some(found) { query.is_answer(@spots(names), found) }
 
   var few = NearestFew { count: query.count }
@@ -134,6 +137,11 @@ simd fn Tree.quick_few(self, names: Str, query: Query) -> List<Neighbor>? {
   filled = masks.bitmask_x16(lane => few.best[lane] < beyond)
   proof rows.first_bits_are_counted(filled)
   count = min(query.count, filled.count_ones())
+  prove every lane in 0..count { few.kept.is_whole(names, query, lane) } by {
+    prove few.keeps_lane(scene, lane) and few.best[lane] < beyond
+    kept_is_whole(scene, few.positions.items[lane], few.best[lane], few.kept, lane)
+  }
+
   found = List.filled_by(count, lane => few.kept.neighbor(names, query, lane))
   proof if floats_are_spaced() { few_are_answer(scene, few, found) }
   found

@@ -29,9 +29,11 @@ type Search {
 
 // Returns the best first.
 pub inline fn Tree.nearest(self, names: Str, query: Query) -> List<Neighbor> {
-  proved require @is_sound(names.size), query.width == @map_size.width
+  proved require @is_sound(names.size), @has_whole_names(names), @suits(query)
+  claim never panics except ["deep recursion"]
   claim if floats_are_spaced() { query.is_answer(@spots(names), result) }
 
+  prove is_text(names)
   @quick_search(names, query) else @exact_search(names, query)
 }
 
@@ -39,6 +41,7 @@ fn Tree.exact_search(self, names: Str, query: Query) -> List<Neighbor> {
   spec scene = @scene(names, query)
 
   proved require scene.is_sound()
+  claim never panics except ["deep recursion"]
   claim query.is_answer(@spots(names), result)
 
   if query.count == 0 {
@@ -65,12 +68,15 @@ fn Tree.exact_search(self, names: Str, query: Query) -> List<Neighbor> {
   var best = (take search.best).into_list()
   proof ranking_is_order(best)
   best.sort_with(is_better)
+  proof kept_are_whole(scene, finished, best)
   neighbors = List.filled_by(best.size, at => best[at].neighbor(query))
   proof kept_are_answer(scene, finished, best, neighbors)
   neighbors
 }
 
 inline fn Found.neighbor(self, query: Query) -> Neighbor {
+  proved require @is_whole(query)
+  claim never panics
   claim query.is_neighbor(result, @record.spot())
 
   query.neighbor(@record.text(), @record.point, @record.importance)
@@ -87,9 +93,11 @@ simd fn Search.visit(edit self, tree: Tree, number: Size, scene: ProofOnly<Scene
 
   proved require scene.is_sound(), identical(tree, scene.tree), number < tree.nodes.size
   proved require @is_right(scene), @has_none_in(lanes)
+  claim never panics except ["deep recursion"]
   claim @is_right(scene) and is_searched(old self, self, scene, lanes)
 
   node = tree.nodes[number]
+  proof node_is_on_map(tree, scene.names.size, number)
   var gaps = node.exact_gaps(tree.child_count(number), @query)
   proof exact_gaps_are_low(scene, number, gaps)
   proof search_begins(scene, self, lanes, gaps, node.peak)
@@ -138,6 +146,8 @@ simd fn Search.visit(edit self, tree: Tree, number: Size, scene: ProofOnly<Scene
       spec inner = scene.slots_of(leaf_number)
       proof leaf_is_in_lane(scene, number, nearest)
       proof lane_is_fresh(old self, self, scene, lanes, old_gaps, node.peak, nearest, inner)
+      proof leaf_is_on_map(scene, leaf_number)
+      prove is_readable(tree.leaves[starts.leaf(nearest)..])
       @scan(tree.leaf(starts, nearest), starts.names[nearest], scene, proof_only(leaf_number))
       proof lane_is_searched(
         old self,
@@ -156,6 +166,8 @@ simd fn Search.visit(edit self, tree: Tree, number: Size, scene: ProofOnly<Scene
 }
 
 inline fn Node.exact_gaps(self, count: LaneCount, query: Query) -> Gaps {
+  proved require every lane in 0..count { @is_on_map(lane, largest_map_for(query)) }
+  claim never panics
   claim every lane in 0..lane_count { (result[lane] == dealt_with) == (lane >= count) }
   claim every lane in 0..count { @is_gap(lane, query, result[lane]) }
 
@@ -171,6 +183,8 @@ inline fn Node.exact_gaps(self, count: LaneCount, query: Query) -> Gaps {
 }
 
 inline fn Node.exact_gap(self, lane: Lane, query: Query) -> Int {
+  proved require @is_on_map(lane, largest_map_for(query))
+  claim never panics
   claim result < dealt_with and @is_gap(lane, query, result)
 
   rect = @rect(lane)
@@ -196,6 +210,7 @@ inline fn Search.drop_unwanted(self, edit gaps: Gaps, peaks: Row) {
 }
 
 inline fn nearest_lane(gaps: Gaps) -> Lane {
+  claim never panics
   claim every lane in 0..lane_count { gaps[result] <= gaps[lane] }
 
   var least = dealt_with
@@ -218,8 +233,10 @@ inline fn Search.scan(
     scene.is_leaf(number, leaf.bytes, names_start),
     @is_right(scene),
     @has_none_in(slots)
+  claim never panics
   claim @is_right(scene) and is_searched(old self, self, scene, slots)
 
+  proof leaf_is_on_map(scene, number)
   importances = leaf.importances()
   var distances = exact_distances(leaf, @query)
   proof distances_are_low(scene, number, distances, importances)
@@ -279,6 +296,8 @@ inline fn Search.scan(
 }
 
 inline fn exact_distances(leaf: Leaf, query: Query) -> Gaps {
+  proved require is_leaf_on_map(leaf.bytes, query)
+  claim never panics
   claim every slot in 0..lane_count {
     if slot < leaf.count {
       is_slot_distance(leaf.bytes, slot, query, result[slot])
@@ -307,6 +326,7 @@ inline fn Search.wants(self, squared_distance: Int, importance: Importance) -> B
 fn Search.keep(edit self, found: Found, scene: ProofOnly<Scene>) {
   from found
   proved require @is_right(scene), scene.is_found(found), @has_none_in(scene.just(found.position))
+  claim never panics
   claim @is_right(scene) and is_searched(old self, self, scene, scene.just(found.position))
 
   spec items = @best.items()

@@ -244,3 +244,10 @@ pub spec fn Tree.is_mask(self, names: [u8], number: Int, least: Int, mask: u16) 
     has_bit(mask, slot) == @has_at_least(names, lane_count * number + slot, least)
   }
 }
+
+// The query is for the tree's map.
+pub spec fn Tree.suits(self, query: Query) -> Bool {
+  query.width == @map_size.width
+    and query.west + @map_size.width <= Int.max_value()
+    and query.south + @map_size.height <= Int.max_value()
+}

@@ -119,7 +119,7 @@ fn Tier.top(self, limit: Size) -> Tier? {
 
   if limit < lane_count { return none }
 
-  var importances = @tree.importances()
+  var importances = @tree.importances(proof_only(@names.bytes))
   sorted.select_nth(edit importances, limit, (a, b) => a > b)
   least_importance = try importances[limit].checked_add(1)
 

@@ -18,7 +18,8 @@ test "a query gets the smallest tree that has every place that it could want" {
   for (least, size) in [(0, 2048), (1983, 2048), (1984, 64), (2031, 64), (2032, 16), (5000, 16)] {
     found = tiers.tier_for(u32(least)).tree
     expect found.size == size
-    expect found.importances().sorted() == List.filled_by(size, i => u32(2048 - size + i))
+    expect found.importances(proof_only([])).sorted()
+      == List.filled_by(size, i => u32(2048 - size + i))
   }
 }
 

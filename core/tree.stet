@@ -110,7 +110,18 @@ pub fn Tree.leaf_count(self) -> Size {
   if @first_lowest() == 0 { @root_child_count } else { lane_count * @starts.size }
 }
 
-inline fn Tree.numbered_leaf(self, number: Size) -> Leaf {
+inline fn Tree.numbered_leaf(self, number: Size, names: ProofOnly<List<u8>>) -> Leaf {
+  from self
+  proved require @is_sound(names.size), number < @leaf_total()
+  claim never panics
+  claim result.bytes == leaf_bytes(@leaves, number) and is_readable(result.bytes)
+
+  proof {
+    leaf_is_sound(self, names.size, number)
+    unfold is_start(@starts[number / lane_count], number % lane_count, number, @leaves, names.size)
+  }
+
+  prove is_readable(@leaves[@starts[number / lane_count].leaf(number % lane_count)..])
   @leaf(@starts[number / lane_count], number % lane_count)
 }
 
@@ -130,12 +141,15 @@ pub inline fn Tree.record(self, names: [u8], position: Size) -> Record {
   }
 
   names_start = @starts[number / lane_count].names[number % lane_count]
-  @numbered_leaf(number).record(position % lane_count, names[names_start..])
+  @numbered_leaf(number, proof_only(names)).record(position % lane_count, names[names_start..])
 }
 
 // Returns every place in the tree's order, on a map whose corner is at (`west`, `south`).
-pub fn Tree.places(self, names: [u8], west: Int, south: Int) -> List<Place> {
-  proved require @is_sound(names.size)
+pub fn Tree.places(self, names: Str, west: Int, south: Int) -> List<Place> {
+  proved require @is_sound(names.size), @has_whole_names(names)
+  proved require west + @map_size.width <= Int.max_value(),
+    south + @map_size.height <= Int.max_value()
+  claim never panics
   claim result.map(place => answers.spot_of(place, west, south)) == @spots(names)
 
   var places = List<Place>()
@@ -145,23 +159,13 @@ pub fn Tree.places(self, names: [u8], west: Int, south: Int) -> List<Place> {
         + @spots_at(names, @positions_from(number))
       == @spots_at(names, @positions_from(0))
 
-    proof {
-      leaf_is_sound(self, names.size, number)
-      unfold is_start(
-        @starts[number / lane_count],
-        number % lane_count,
-        number,
-        @leaves,
-        names.size,
-      )
-    }
-
     first = lane_count * number
     spec before = places.map(place => answers.spot_of(place, west, south))
-    for slot in 0..@numbered_leaf(number).count {
+    for slot in 0..@numbered_leaf(number, proof_only(names.bytes)).count {
       invariant places.map(place => answers.spot_of(place, west, south))
         == before + @spots_at(names, range_list(first, first + slot))
 
+      proof spot_is_whole(self, names, first + slot)
       record = @record(names, first + slot)
       (x, y) = (west + record.point.x, south + record.point.y)
       places.push(Place { name: record.text(), x, y, importance: record.importance })
@@ -177,13 +181,13 @@ pub fn Tree.places(self, names: [u8], west: Int, south: Int) -> List<Place> {
   places
 }
 
-pub simd fn Tree.importances(self) -> List<Importance> {
-  proved require @has_shape()
+pub simd fn Tree.importances(self, names: ProofOnly<List<u8>>) -> List<Importance> {
+  proved require @is_sound(names.size)
 
   var found = List<Importance>()
   found.reserve(@size)
   for number in 0..@leaf_count() {
-    leaf = @numbered_leaf(number)
+    leaf = @numbered_leaf(number, names)
     found.extend(leaf.importances()[..leaf.count])
   }
 
@@ -232,12 +236,7 @@ inline fn Tree.mask_of(self, number: Size, least: Importance, names: ProofOnly<L
   claim never panics
   claim @is_mask(names, number, least, result)
 
-  proof {
-    leaf_is_sound(self, names.size, number)
-    unfold is_start(@starts[number / lane_count], number % lane_count, number, @leaves, names.size)
-  }
-
-  leaf = @numbered_leaf(number)
+  leaf = @numbered_leaf(number, names)
   importances = leaf.importances()
   mask = masks.bitmask_x16(slot => (u32(slot) < u32(leaf.count)) & (importances[slot] >= least))
   prove every slot in 0..lane_count {

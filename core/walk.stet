@@ -27,6 +27,7 @@ trait Keeper {
     number: ProofOnly<Int>,
   ) -> u32
     proved require @is_right(scene), scene.are_keys(number, places, keys)
+    claim never panics
     claim @is_right(scene) and is_visit(old self, self, scene, number, result)
 }
 
@@ -43,6 +44,7 @@ inline fn Tree.walk<K: Keeper>(self, names: Str, query: Query, edit keeper: K) {
   spec scene = @scene(names, query)
 
   proved require scene.suits_quick_search(), keeper.is_right(scene)
+  claim never panics
   claim keeper.is_right(scene)
 
   // No place is passed over.
@@ -140,6 +142,7 @@ inline fn Tree.walk_leaves<K: Keeper>(
 
   proved require scene.suits_quick_search(), @first_lowest() <= number < @nodes.size
   proved require keeper.is_right(scene), allows_bound(keeper, scene, first_bound)
+  claim never panics
   claim keeper.is_right(scene) and allows_bound(keeper, scene, result)
   claim every position in 0..scene.end() {
     if scene.wants(position)
@@ -193,6 +196,7 @@ inline fn Tree.gaps(self, number: Size, query: Query, scene: ProofOnly<Scene>) -
   proved require identical(scene, @scene(scene.names, query)),
     scene.is_sound(),
     number < @nodes.size
+  claim never panics
   claim are_lanes(result.0, @child_count(number))
     and is_least(result.1, result.0, @child_count(number))
   claim every position in 0..scene.end() {
@@ -220,6 +224,7 @@ inline fn Tree.keyed_places(
   proved require 0 <= number < @leaf_total(),
     lane == number % lane_count,
     starts == @starts[number / lane_count]
+  claim never panics
   claim scene.are_keys(number, result.0, result.1)
 
   proof {
@@ -227,6 +232,7 @@ inline fn Tree.keyed_places(
     unfold is_start(starts, lane, number, @leaves, scene.names.size)
   }
 
+  prove is_readable(@leaves[starts.leaf(lane)..])
   leaf = @leaf(starts, lane)
   places = Places(leaf, u32(starts.names[lane]))
   keys = Probe(query).keys(places, leaf.count, proof_only(query))
@@ -240,6 +246,8 @@ inline fn Tree.keyed_places(
 }
 
 inline fn Places.new(leaf: Leaf, names_start: u32) -> Places {
+  proved require is_readable(leaf.bytes), names_size_of(leaf.bytes) <= u32.max_value()
+  claim never panics
   claim every slot in 0..lane_count { result.is_slot(slot, leaf.bytes, names_start) }
 
   (xs, ys, ends) = (leaf.x_offsets(), leaf.y_offsets(), leaf.name_ends())

@@ -248,6 +248,27 @@ spec fn Scene.is_kept(self, position: Int, key: Int, places: Places, lane: Lane)
   @wants(position)
     and @has_block(position, block(key))
     and places.spot(@names, lane) == @spot(position)
+    and is_name(@names, places.name_start[lane], places.name_end[lane])
+}
+
+// A Neighbor can be made of the lane.
+spec fn Places.is_whole(self, names: [u8], query: Query, lane: Lane) -> Bool {
+  query.fits(@x[lane], @y[lane]) and is_name(names, @name_start[lane], @name_end[lane])
+}
+
+proof fn kept_is_whole(scene: Scene, position: Int, key: Int, places: Places, lane: Lane) {
+  require scene.is_sound(), scene.is_kept(position, key, places, lane)
+  claim places.is_whole(scene.names, scene.query, lane)
+
+  wanted_is_whole(scene, position)
+  unfold named_spot(
+    scene.names,
+    places.x[lane],
+    places.y[lane],
+    places.importance[lane],
+    places.name_start[lane],
+    places.name_end[lane],
+  )
 }
 
 spec fn Scene.is_keyed(self, position: Int, places: Places, keys: Row, slot: Lane) -> Bool {
@@ -297,6 +318,8 @@ proof fn slot_is_keyed(scene: Scene, number: Int, places: Places, keys: Row, slo
     prove places.name_end[slot]
       == names_offset(scene.tree.leaves, number) + names_before(bytes, slot + 1)
     prove places.spot(scene.names, slot) == scene.spot(position)
+    unfold is_text(scene.names)
+    name_is_whole(scene.tree, scene.names, number, slot)
     unfold scene.highest(position)
     unfold scene.has_block(position, block(keys[slot]))
   }

@@ -7,7 +7,29 @@ spec data Scene { tree: Tree, names: List<u8>, query: Query }
 spec fn Tree.scene(self, names: [u8], query: Query) -> Scene { Scene { tree: self, names, query } }
 
 spec fn Scene.is_sound(self) -> Bool {
-  @tree.is_sound(@names.size) and @query.width == @tree.map_size.width
+  @tree.is_sound(@names.size)
+    and @tree.has_whole_names(@names)
+    and is_text(@names)
+    and @tree.suits(@query)
+}
+
+// This keeps UTF-8's rules out of the proofs that don't need them.
+spec fn is_text(names: [u8]) -> Bool {
+  opaque
+
+  is_utf8(names)
+}
+
+proof fn wanted_is_whole(scene: Scene, position: Int) {
+  spec spot = scene.spot(position)
+
+  require scene.is_sound(), scene.wants(position)
+
+  claim scene.query.fits(spot.x, spot.y) and is_utf8(spot.name)
+
+  unfold scene.wants(position)
+  unfold is_text(scene.names)
+  spot_is_whole(scene.tree, scene.names, position)
 }
 
 spec fn Scene.spot(self, position: Int) -> Spot { @tree.spot_at(@names, position) }

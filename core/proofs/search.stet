@@ -445,6 +445,27 @@ proof fn leaf_is_in_lane(scene: Scene, node: Int, lane: Int) {
   unfold is_start(scene.tree.starts[index], lane, number, scene.tree.leaves, scene.names.size)
 }
 
+spec fn is_leaf_on_map(bytes: [u8], query: Query) -> Bool {
+  is_readable(bytes) and every slot in 0..count_in(bytes) {
+    x_in(bytes, slot) < query.width and y_in(bytes, slot) < geometry.max_height
+  }
+}
+
+proof fn leaf_is_on_map(scene: Scene, number: Int) {
+  require scene.is_sound(), 0 <= number < scene.tree.leaf_total()
+  claim is_leaf_on_map(leaf_bytes(scene.tree.leaves, number), scene.query)
+  claim names_offset(scene.tree.leaves, number) <= scene.names.size
+
+  leaf_is_sound(scene.tree, scene.names.size, number)
+  unfold is_start(
+    scene.tree.starts[number / lane_count],
+    number % lane_count,
+    number,
+    scene.tree.leaves,
+    scene.names.size,
+  )
+}
+
 spec fn is_slot_distance(bytes: [u8], slot: Int, query: Query, distance: Int) -> Bool {
   slot < count_in(bytes)
     and distance < dealt_with
@@ -612,6 +633,20 @@ proof fn twice_is_counted(items: [Found], earlier: Int, later: Int) {
   prove items == items[..later] + items[later..]
   prove items[..later][earlier].position == position and items[later..][0].position == position
   prove times_in(items[..later], position) > 0 and times_in(items[later..], position) > 0
+}
+
+// A Neighbor can be made of it.
+spec fn Found.is_whole(self, query: Query) -> Bool {
+  query.fits(@record.point.x, @record.point.y) and is_utf8(@record.name)
+}
+
+proof fn kept_are_whole(scene: Scene, search: Search, best: [Found]) {
+  require scene.is_sound(), search.is_right(scene), is_permutation(best, search.best.items())
+  claim every found in best { found.is_whole(scene.query) } by {
+    unfold search.is_right(scene)
+    prove scene.is_found(found)
+    wanted_is_whole(scene, found.position)
+  }
 }
 
 proof fn kept_are_answer(scene: Scene, search: Search, best: [Found], neighbors: [Neighbor]) {
