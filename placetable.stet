@@ -70,7 +70,9 @@ pub fn build(extent: Extent, places: [Place]) -> PlaceTable fails OffMap {
 
   // The table has just these places, each as often as it was given.
   claim if succeeds {
-    result.extent == extent and is_permutation(result.spots(), extent.spots_of(places))
+    result.extent == extent
+      and result.size() == places.size
+      and is_permutation(result.spots(), extent.spots_of(places))
   }
 
   if parallel.find_where(places, place => extent.point_at(place.x, place.y) is none)

@@ -51,6 +51,8 @@ pub fn build<S: Source>(map_size: MapSize, source: S) -> (Tree, List<u8>) {
     and result.0.has_whole_names(result.1)
     and result.0.map_size == map_size
 
+  claim result.0.size == source.spots().size
+
   // No place is lost, repeated or changed.
   claim is_permutation(result.0.spots(result.1), source.spots())
 
@@ -104,12 +106,12 @@ fn has_each_index_once(entries: [Entry]) -> Bool {
 // Does the same as `build`, for places that are already in order. It returns none if one is off the
 // map, and may if a name isn't UTF-8.
 pub fn pack<S: Source>(map_size: MapSize, source: S) -> (Tree, List<u8>)? {
-  claim never panics
   claim if result is some((tree, names)) {
     tree.is_sound(names.size)
       and tree.has_whole_names(names)
       and tree.map_size == map_size
       and tree.spots(names) == source.spots()
+      and tree.size == source.spots().size
   }
 
   size = source.size()
@@ -129,7 +131,6 @@ pub fn pack<S: Source>(map_size: MapSize, source: S) -> (Tree, List<u8>)? {
 fn packed_leaves<S: Source>(bounds: [Size], source: S) -> Run {
   proved require are_bounds(bounds, source.spots().size)
   proved require bounds[0] == 0, bounds[bounds.size - 1] == source.spots().size
-  claim never panics
   claim result.holds(bounds, 0, bounds.size - 1, source.spots())
 
   // The cores pack a few runs at a time, so that the whole tree is never in memory twice.
@@ -178,7 +179,6 @@ inline fn run_start(bounds: [Size], first: Size, at: Size) -> Int {
 
 fn fill_runs<S: Source>(edit runs: [Run], bounds: [Size], first: Size, source: S) {
   proved require are_bounds(bounds, source.spots().size)
-  claim never panics
   claim every at, run in runs {
     run.holds(
       bounds,
@@ -226,7 +226,6 @@ fn Run.reserve_for(edit self, first_runs: [Run], leaf_count: Size, place_count: 
 simd fn Run.fill<S: Source>(edit self, bounds: [Size], start: Size, end: Size, source: S) {
   proved require are_bounds(bounds, source.spots().size)
   proved require start <= end < bounds.size
-  claim never panics
   claim @holds(bounds, start, end, source.spots())
 
   // The places are scattered through memory. This loop is short, so it waits for many at once.

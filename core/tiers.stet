@@ -68,6 +68,8 @@ pub fn Tiers.new<S: Source>(map_size: MapSize, source: S) -> Tiers {
   claim result.whole.tree.map_size == map_size
     and is_permutation(result.whole.spots(), source.spots())
 
+  claim result.whole.tree.size == source.spots().size
+
   (all, names) = tree.build(map_size, source)
   whole = Tier { tree: all, names: text_of(names) }
   var smaller = List<Tier>()
