@@ -148,11 +148,11 @@ pub fn PlaceTable.nearest(
   least_importance = if above is some(level) { level + 1 } else { 0 }
   Extent { west, south, width, .. } = @extent
   query = Query { from, west, south, width, count, least_importance }
-  prove query == @extent.query(x, y, count, above)
 
   tier = @tiers.tier_for(least_importance)
   neighbors = tier.tree.nearest(tier.names, query)
   proof if floats_are_spaced() {
+    // The tier has every place that this query could want.
     tiers.same_answer(query, tier.spots(), @spots(), neighbors)
     answers.answer_is_harmless(query, @spots(), neighbors)
   }

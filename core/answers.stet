@@ -106,19 +106,4 @@ pub proof fn answer_is_harmless(query: Query, all: [Spot], neighbors: [Neighbor]
   claim every at in 1..neighbors.size {
     neighbors[at - 1].squared_distance <= neighbors[at].squared_distance
   }
-
-  found = neighbors.map(neighbor => spot_of(neighbor.place, query.west, query.south))
-  unfold query.is_best_of(all, found)
-  prove every at in 0..found.size { found[at].importance >= query.least_importance }
-  prove every at in 1..found.size {
-    neighbors[at - 1].squared_distance <= neighbors[at].squared_distance
-  } by {
-    prove not query.outranks(found[at], found[at - 1])
-    unfold ranks_before(
-      neighbors[at].squared_distance,
-      found[at],
-      neighbors[at - 1].squared_distance,
-      found[at - 1],
-    )
-  }
 }

@@ -90,15 +90,12 @@ fn has_each_index_once(entries: [Entry]) -> Bool {
   var is_seen = List.filled(entries.size, false)
   for at, entry in entries {
     invariant is_seen.size == entries.size and is_seen.count(seen => seen) == at
-    invariant every done in 0..at { entries[done].index < entries.size }
     invariant every index, seen in is_seen { indexes[..at].count_of(index) == Int(seen) }
 
     if entry.index >= entries.size or is_seen[entry.index] { return false }
     is_seen[entry.index] = true
-    prove indexes[..at + 1] == indexes[..at] + [Int(entry.index)]
   }
 
-  prove every seen in is_seen { seen }
   proof each_once_is_range(indexes)
   true
 }
@@ -118,9 +115,7 @@ pub fn pack<S: Source>(map_size: MapSize, source: S) -> (Tree, List<u8>)? {
   var whole = packed_leaves(halving_bounds(size, depth_for(size)), source)
   spec leaf_count = 1 << depth_for(size)
   proof leaf.runs_join(whole.leaves, whole.names, leaf_count, repeated_byte(0, rows.padding), [], 0)
-  spec bare = whole.leaves
   whole.leaves.grow_by(rows.padding, 0)
-  prove whole.leaves == bare + repeated_byte(0, rows.padding) and whole.names + [] == whole.names
 
   Run { leaves, names } = take whole
   tree = try Tree.index(map_size, size, leaves, names)
@@ -137,16 +132,13 @@ fn packed_leaves<S: Source>(bounds: [Size], source: S) -> Run {
   leaf_count = bounds.size - 1
   var runs = List.filled(min(leaf_count.ceil_div(leaves_per_run), runs_at_once), Run {})
   var whole = Run {}, first = 0
-  proof empty_run_holds(whole, bounds, 0, source.spots())
   while first < leaf_count {
-    invariant 0 <= first <= leaf_count and (runs.size > 0 or leaf_count == 0)
+    // The leaves so far read back as the places so far.
     invariant whole.holds(bounds, 0, first, source.spots())
 
     fill_runs(edit runs, bounds, first, source)
     if first == 0 { whole.reserve_for(runs, leaf_count, bounds[leaf_count]) }
     for at, run in runs {
-      invariant whole.holds(bounds, 0, run_start(bounds, first, at), source.spots())
-
       spec before = whole
       whole.leaves.extend(run.leaves)
       whole.names.extend(run.names)
@@ -230,28 +222,16 @@ simd fn Run.fill<S: Source>(edit self, bounds: [Size], start: Size, end: Size, s
 
   // The places are scattered through memory. This loop is short, so it waits for many at once.
   first = bounds[start]
-  proof bounds_rise(bounds, source.spots().size, start, end)
   records = List.filled_by(bounds[end] - first, at => {
     record = source.record(first + at)
     record.name.prefetch(0)
     record
   })
 
-  prove every at, record in records { record.spot() == source.spots()[first + at] }
   @leaves.clear()
   @names.clear()
-  proof empty_run_holds(self, bounds, start, source.spots())
   for number in start..end {
-    invariant @holds(bounds, start, number, source.spots())
-
-    proof {
-      bounds_rise(bounds, source.spots().size, start, number)
-      bounds_rise(bounds, source.spots().size, number, number + 1)
-      bounds_rise(bounds, source.spots().size, number + 1, end)
-    }
-
     own = records[bounds[number] - first..bounds[number + 1] - first]
-    prove own.map(record => record.spot()) == source.spots()[bounds[number]..bounds[number + 1]]
     spec before = self
     leaf.put(edit @leaves, edit @names, own)
     proof run_holds_one_more(before, self, bounds, start, number, source.spots())
@@ -267,9 +247,6 @@ fn halving_bounds(size: Size, depth: Depth) -> List<Size> {
 
   var bounds: List<Size> = [0, size]
   for level in 0..depth {
-    invariant bounds.size == (1 << level) + 1 and bounds[0] == 0 and bounds[bounds.size - 1] == size
-    invariant are_steps(bounds, size, lane_count << (depth - level))
-
     bounds = halved(bounds, proof_only(size), proof_only(lane_count << (depth - level - 1)))
   }
 
@@ -283,15 +260,7 @@ fn halved(bounds: [Size], size: ProofOnly<Int>, half_step: ProofOnly<Int>) -> Li
   claim result.size == 2 * bounds.size - 1 and are_steps(result, size, half_step)
   claim result[0] == bounds[0] and result[result.size - 1] == bounds[bounds.size - 1]
 
-  proof unfold are_steps(bounds, size, 2 * half_step)
-  more =
-    List.filled_by(2 * bounds.size - 1, at => Size((bounds[at / 2] + bounds[(at + 1) / 2]) / 2))
-  prove every at in 0..more.size - 1 { is_step(more, at, size, half_step) } by {
-    prove is_step(bounds, at / 2, size, 2 * half_step)
-    cases at % 2 == 0
-  }
-
-  more
+  List.filled_by(2 * bounds.size - 1, at => Size((bounds[at / 2] + bounds[(at + 1) / 2]) / 2))
 }
 
 // allow(may-not-terminate): each call has a lower depth, and there are at most 52.

@@ -123,9 +123,7 @@ fn Reader.read_leaf(edit self, rect: Rect, peak: Importance, count: Size) -> Boo
 
   widths = Widths(rect, peak)
   var previous = peak
-  for _done in 0..count {
-    invariant @records.size == old @records.size + _done
-
+  for _ in 0..count {
     point = @leaves.next_point(widths, rect) else return false
     importance = @leaves.next(widths.importance) else return false
     if importance > previous { return false }

@@ -40,11 +40,6 @@ fn Tree.index(map_size: MapSize, size: Size, leaves: [u8], names: [u8]) -> Tree?
 
   var tree = Tree { size, map_size, root_child_count, nodes: [], starts, leaves: [] }
   spec lowest = nodes[first_lowest..]
-  prove every index in 0..lowest_count {
-    are_whole_names(leaves, names, lane_count * index, leaves_per_node)
-  } by {
-    prove lowest[index].is_lowest(index, leaves_per_node, map_size, leaves, names)
-  }
 
   proof all_names_are_whole(leaves, names, lowest_count, leaves_per_node)
   for number in reverse 0..first_lowest {
@@ -193,11 +188,6 @@ fn measure_lowest(
     }
 
     for at, edit node in chunk {
-      invariant every done in 0..at {
-        chunk[done].is_refused()
-          or chunk[done].is_lowest(first + done, leaf_count, map_size, leaves, names)
-      }
-
       node =
         lowest_node(starts, first + at, leaf_count, map_size, leaves, names) else Node.refused()
     }
@@ -234,9 +224,6 @@ simd fn lowest_node(
     invariant every done in 0..lane { has_whole_leaf_names(leaves, names, first + done) }
     invariant every done in 0..lane { has_ordered_names(leaf_bytes(leaves, first + done)) }
 
-    prove is_start(starts, lane, first + lane, leaves, names.size)
-    proof unfold is_start(starts, lane, first + lane, leaves, names.size)
-    prove is_readable(leaves[starts.leaf(lane)..])
     leaf = Leaf(leaves[starts.leaf(lane)..])
     for line in 0..2 { leaves.prefetch(starts.leaf(lane) + read_ahead + 64 * line) }
     for line in 0..4 { names.prefetch(starts.names[lane] + read_ahead + 64 * line) }
@@ -257,10 +244,6 @@ simd fn parent_of(children: [Node], map_size: ProofOnly<MapSize>) -> Node {
 
   var node = Node.empty()
   for lane, child in children {
-    invariant every done in 0..lane { node.is_on_map(done, map_size) }
-    invariant every done in 0..lane { node.covers_node(done, children[done]) }
-
-    proof unfold child.is_all_on_map(lane_count, map_size)
     (rect, peak) = child.cover(map_size)
     node.set(lane, rect, peak)
   }

@@ -133,11 +133,7 @@ inline fn Probe.gaps(self, node: Node, count: LaneCount, query: ProofOnly<Query>
 
   // A box that has the point is known much sooner than the least key is, and there usually is one.
   inside = masks.bitmask_x16(lane => direct[lane] | up[lane] | left_out[lane] == 0)
-  if inside != 0 {
-    proof first_bit_is_set(inside)
-    prove left_out[inside.trailing_zeros()] == 0
-    return (keys, u32(inside.trailing_zeros()))
-  }
+  if inside != 0 { return (keys, u32(inside.trailing_zeros())) }
 
   (keys, rows.least(keys))
 }

@@ -76,7 +76,6 @@ pub inline fn put(edit out: List<u8>, edit names: List<u8>, records: [Record]) {
   var peak: Importance = 0
   names_start = names.size
   for slot, record in records {
-    invariant (old names).is_prefix_of(names)
     invariant names.size == names_start + end_before(ends, slot)
     invariant every done in 0..slot {
       rect.has(records[done].point)
@@ -123,7 +122,7 @@ pub inline fn put(edit out: List<u8>, edit names: List<u8>, records: [Record]) {
   proof {
     header_is_kept(header[start..], bytes)
     prove has_header(bytes, rect, widths, end_width, count)
-    prove start + row_start(bytes, 1) == with_xs.size by { unfold row_size(bytes, 0) }
+    prove start + row_start(bytes, 1) == with_xs.size
     prove start + row_start(bytes, 2) == with_ys.size by { unfold row_size(bytes, 1) }
     prove start + row_start(bytes, 3) == with_importances.size by { unfold row_size(bytes, 2) }
     prove start + row_start(bytes, 4) == out.size by { unfold row_size(bytes, 3) }
@@ -131,10 +130,7 @@ pub inline fn put(edit out: List<u8>, edit names: List<u8>, records: [Record]) {
     row_is_kept(with_ys, out, start, 1, ys[..count])
     row_is_kept(with_importances, out, start, 2, importances[..count])
     row_is_kept(out, out, start, 3, ends[..count])
-    unfold size_of(bytes)
-    prove every slot in 0..count + 1 { names_before(bytes, slot) == end_before(ends, slot) } by {
-      unfold names_before(bytes, slot)
-    }
+    prove every slot in 0..count + 1 { names_before(bytes, slot) == end_before(ends, slot) }
 
     prove every slot in 0..count {
       spot_in(bytes, names[names_start..], slot) == records[slot].spot()
@@ -315,7 +311,6 @@ pub inline fn Leaf.cover(self, map_size: MapSize) -> (Rect, Importance)? {
     }
   }
 
-  proof unfold size_of(@bytes)
   east = Int(@west) + rows.greatest(@x_offsets(), @count)
   north = Int(@south) + rows.greatest(@y_offsets(), @count)
   if east >= map_size.width or north >= map_size.height { return none }

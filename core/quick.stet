@@ -138,7 +138,6 @@ simd fn Tree.quick_few(self, names: Str, query: Query) -> List<Neighbor>? {
   proof rows.first_bits_are_counted(filled)
   count = min(query.count, filled.count_ones())
   prove every lane in 0..count { few.kept.is_whole(names, query, lane) } by {
-    prove few.keeps_lane(scene, lane) and few.best[lane] < beyond
     kept_is_whole(scene, few.positions.items[lane], few.best[lane], few.kept, lane)
   }
 

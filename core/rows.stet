@@ -239,8 +239,6 @@ pub inline fn unpack(bytes: [u8], start: Int, width: LaneWidth) -> Row {
   mask = u32((u64(1) << width) - 1)
   prove every lane in 0..lane_count {
     layout.word[lane] == lane * width / 32 and layout.bit[lane] == lane * width % 32
-  } by {
-    layout_is_right(width, lane)
   }
 
   prove every lane in 0..lane_count {

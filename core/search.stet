@@ -33,7 +33,6 @@ pub inline fn Tree.nearest(self, names: Str, query: Query) -> List<Neighbor> {
   claim never panics except ["deep recursion"]
   claim if floats_are_spaced() { query.is_answer(@spots(names), result) }
 
-  prove is_text(names)
   @quick_search(names, query) else @exact_search(names, query)
 }
 
@@ -44,25 +43,12 @@ fn Tree.exact_search(self, names: Str, query: Query) -> List<Neighbor> {
   claim never panics except ["deep recursion"]
   claim query.is_answer(@spots(names), result)
 
-  if query.count == 0 {
-    proof choice_is_answer(scene, [], [])
-    return []
-  }
+  if query.count == 0 { return [] }
 
   var search = Search { query, names: names.bytes }
-  proof {
-    root_has_all(scene)
-    search_starts_right(scene, search)
-  }
+  proof root_has_all(scene)
 
-  spec fresh = search
   search.visit(self, 0, proof_only(scene))
-  prove every position in 0..scene.end() {
-    if scene.wants(position) { search.has_settled(scene, position) }
-  } by {
-    unfold is_searched(fresh, search, scene, scene.lanes_of(0))
-    prove scene.lanes_of(0)[position] >= 0
-  }
 
   spec finished = search
   var best = (take search.best).into_list()
@@ -97,11 +83,10 @@ simd fn Search.visit(edit self, tree: Tree, number: Size, scene: ProofOnly<Scene
   claim @is_right(scene) and is_searched(old self, self, scene, lanes)
 
   node = tree.nodes[number]
-  proof node_is_on_map(tree, scene.names.size, number)
   var gaps = node.exact_gaps(tree.child_count(number), @query)
   proof exact_gaps_are_low(scene, number, gaps)
-  proof search_begins(scene, self, lanes, gaps, node.peak)
   loop {
+    // A place in a box that has been dealt with is kept, or can't be among the best.
     invariant @is_right(scene) and is_part_searched(old self, self, scene, lanes, gaps, node.peak)
     invariant every lane in tree.child_count(number)..lane_count { gaps[lane] == dealt_with }
 
@@ -111,12 +96,9 @@ simd fn Search.visit(edit self, tree: Tree, number: Size, scene: ProofOnly<Scene
     proof dropping_loses_nothing(old self, self, scene, lanes, all_gaps, gaps, node.peak)
 
     nearest = nearest_lane(gaps)
-    if gaps[nearest] == dealt_with {
-      proof search_ends(old self, self, scene, lanes, gaps, node.peak)
-      return
-    }
+    if gaps[nearest] == dealt_with { return }
 
-    spec (before, old_gaps) = (self, gaps)
+    spec old_gaps = gaps
     gaps[nearest] = dealt_with
     if number < tree.first_lowest() {
       child = tree.first_child(number) + nearest
@@ -124,18 +106,6 @@ simd fn Search.visit(edit self, tree: Tree, number: Size, scene: ProofOnly<Scene
       proof node_is_in_lane(scene, number, nearest)
       proof lane_is_fresh(old self, self, scene, lanes, old_gaps, node.peak, nearest, inner)
       @visit(tree, child, scene)
-      proof lane_is_searched(
-        old self,
-        before,
-        self,
-        scene,
-        lanes,
-        old_gaps,
-        gaps,
-        node.peak,
-        nearest,
-        inner,
-      )
     } else {
       starts = tree.starts[number - tree.first_lowest()]
       tree.prefetch_leaf(starts, nearest)
@@ -149,18 +119,6 @@ simd fn Search.visit(edit self, tree: Tree, number: Size, scene: ProofOnly<Scene
       proof leaf_is_on_map(scene, leaf_number)
       prove is_readable(tree.leaves[starts.leaf(nearest)..])
       @scan(tree.leaf(starts, nearest), starts.names[nearest], scene, proof_only(leaf_number))
-      proof lane_is_searched(
-        old self,
-        before,
-        self,
-        scene,
-        lanes,
-        old_gaps,
-        gaps,
-        node.peak,
-        nearest,
-        inner,
-      )
     }
   }
 }
@@ -172,12 +130,7 @@ inline fn Node.exact_gaps(self, count: LaneCount, query: Query) -> Gaps {
   claim every lane in 0..count { @is_gap(lane, query, result[lane]) }
 
   var gaps = [dealt_with; lane_count]
-  for lane in 0..count {
-    invariant every other in 0..lane_count { (gaps[other] == dealt_with) == (other >= lane) }
-    invariant every done in 0..lane { @is_gap(done, query, gaps[done]) }
-
-    gaps[lane] = @exact_gap(lane, query)
-  }
+  for lane in 0..count { gaps[lane] = @exact_gap(lane, query) }
 
   gaps
 }
@@ -187,15 +140,7 @@ inline fn Node.exact_gap(self, lane: Lane, query: Query) -> Int {
   claim never panics
   claim result < dealt_with and @is_gap(lane, query, result)
 
-  rect = @rect(lane)
-  gap = rect.squared_gap(query.from, query.width)
-  prove every point: Point {
-    if rect.has(point) { gap <= query.distance(point.x, point.y) }
-  } by {
-    prove gap <= geometry.squared_distance(query.from, point, query.width)
-  }
-
-  gap
+  @rect(lane).squared_gap(query.from, query.width)
 }
 
 // For boxes and their peaks, or for places and their importances.
@@ -215,9 +160,7 @@ inline fn nearest_lane(gaps: Gaps) -> Lane {
 
   var least = dealt_with
   for lane in 0..lane_count { least = min(least, gaps[lane]) }
-  nearest = masks.bitmask_x16(lane => gaps[lane] == least)
-  proof first_bit_is_set(nearest)
-  nearest.trailing_zeros()
+  masks.bitmask_x16(lane => gaps[lane] == least).trailing_zeros()
 }
 
 inline fn Search.scan(
@@ -240,11 +183,11 @@ inline fn Search.scan(
   importances = leaf.importances()
   var distances = exact_distances(leaf, @query)
   proof distances_are_low(scene, number, distances, importances)
-  proof search_begins(scene, self, slots, distances, importances)
 
   // Taking the nearest first tightens the cutoff soonest, so that fewer are kept only to be
   // replaced.
   loop {
+    // A place that has been dealt with is kept, or can't be among the best.
     invariant @is_right(scene)
       and is_part_searched(old self, self, scene, slots, distances, importances)
     invariant every slot in 0..lane_count {
@@ -266,12 +209,9 @@ inline fn Search.scan(
 
     nearest = nearest_lane(distances)
     squared_distance = distances[nearest]
-    if squared_distance == dealt_with {
-      proof search_ends(old self, self, scene, slots, distances, importances)
-      return
-    }
+    if squared_distance == dealt_with { return }
 
-    spec (before, old_distances) = (self, distances)
+    spec old_distances = distances
     distances[nearest] = dealt_with
     proof slot_is_sound(scene.tree, scene.names.size, number, nearest)
     record = leaf.record(nearest, @names[names_start..])
@@ -280,18 +220,6 @@ inline fn Search.scan(
     proof slot_is_found(scene, number, nearest, found)
     proof lane_is_fresh(old self, self, scene, slots, old_distances, importances, nearest, inner)
     @keep(found, scene)
-    proof lane_is_searched(
-      old self,
-      before,
-      self,
-      scene,
-      slots,
-      old_distances,
-      distances,
-      importances,
-      nearest,
-      inner,
-    )
   }
 }
 
@@ -309,9 +237,6 @@ inline fn exact_distances(leaf: Leaf, query: Query) -> Gaps {
   (xs, ys) = (leaf.x_offsets(), leaf.y_offsets())
   var distances = [dealt_with; lane_count]
   for slot in 0..leaf.count {
-    invariant every other in slot..lane_count { distances[other] == dealt_with }
-    invariant every done in 0..slot { is_slot_distance(leaf.bytes, done, query, distances[done]) }
-
     point = Point { x: leaf.west + xs[slot], y: leaf.south + ys[slot] }
     distances[slot] = geometry.squared_distance(query.from, point, query.width)
   }
@@ -331,8 +256,6 @@ fn Search.keep(edit self, found: Found, scene: ProofOnly<Scene>) {
 
   spec items = @best.items()
   proof {
-    unfold @is_right(scene)
-    ranking_is_order(items)
     ranking_is_order(items + [found])
     if items.size > 0 { ranking_is_order(items.with_item_at(0, found)) }
   }

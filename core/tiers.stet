@@ -74,8 +74,6 @@ pub fn Tiers.new<S: Source>(map_size: MapSize, source: S) -> Tiers {
   whole = Tier { tree: all, names: text_of(names) }
   var smaller = List<Tier>()
   loop {
-    invariant are_tiers(whole.spots(), map_size, smaller)
-
     next = if smaller.last() is some(parent) {
       parent.top(parent.tree.size / later_shrink)
     } else {
@@ -101,14 +99,9 @@ pub inline fn Tiers.tier_for(self, least_importance: Importance) -> read Tier {
 
   var count = 0
   while @smaller.get(count) is some(tier) and tier.least_importance <= least_importance {
-    invariant 0 <= count <= @smaller.size
     invariant count == 0
       or agree_from(least_importance, @smaller[count - 1].spots(), @whole.spots())
 
-    proof unfold tier.is_top_of(
-      if count == 0 { @whole.spots() } else { @smaller[count - 1].spots() },
-      @whole.tree.map_size,
-    )
     count += 1
   }
 
@@ -145,14 +138,10 @@ fn marked_positions(slots: [u16]) -> List<Size> {
 
   var positions = List<Size>()
   for number, mask in slots {
-    invariant every position in positions { is_marked(slots, position) }
-
     var left = u64(mask)
     while left != 0 {
-      invariant every position in positions { is_marked(slots, position) }
       invariant left & mask == left
 
-      proof first_bit_is_in_mask(left, mask)
       positions.push(lane_count * number + masks.first_set_bit(left))
       left = masks.clear_first_set_bit(left)
     }
@@ -219,10 +208,7 @@ fn lists_each_once(positions: [Size], take slots: List<u16>) -> Bool {
     (number, bit) = (position / lane_count, u16(1) << (position % lane_count))
     if number >= slots.size or slots[number] & bit == 0 { return false }
 
-    spec before = slots
     slots[number] ^= bit
-    proof one_mark_less(before, slots, position)
-    prove positions[..at + 1] == positions[..at] + [position]
   }
 
   // The caller counted them, so this only saves a proof from doing that too.
@@ -278,8 +264,6 @@ fn read_trees(bytes: [u8], names: [u8], map_size: MapSize) -> (Tree, List<Tier>)
 
   var smaller = List<Tier>()
   for _ in 0..input.varint_size() {
-    invariant are_tiers(whole.spots(names), map_size, smaller)
-
     tier = try if smaller.last() is some(parent) {
       read_tier(edit input, parent.tree, parent.names)
     } else {

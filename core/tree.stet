@@ -10,18 +10,9 @@
 // The root has whatever levels are left over. Nodes are numbered level by level from the root, and
 // a box's peak is the highest importance in it.
 
-part builder
-part indexing
-part keys
-part quick
-part search
-part soundness
-part walk
-part proofs/builder, proofs/paths
-part proofs/names
-part proofs/quick
-part proofs/rounding
-part proofs/scene, proofs/search
+part builder, indexing, keys, quick, search, soundness, walk
+part proofs/builder, proofs/names, proofs/paths, proofs/quick, proofs/rounding, proofs/scene
+part proofs/search
 
 import cursor { Cursor }
 import leb128
@@ -116,12 +107,8 @@ inline fn Tree.numbered_leaf(self, number: Size, names: ProofOnly<List<u8>>) -> 
   claim never panics
   claim result.bytes == leaf_bytes(@leaves, number) and is_readable(result.bytes)
 
-  proof {
-    leaf_is_sound(self, names.size, number)
-    unfold is_start(@starts[number / lane_count], number % lane_count, number, @leaves, names.size)
-  }
+  proof leaf_is_sound(self, names.size, number)
 
-  prove is_readable(@leaves[@starts[number / lane_count].leaf(number % lane_count)..])
   @leaf(@starts[number / lane_count], number % lane_count)
 }
 
@@ -133,12 +120,7 @@ pub inline fn Tree.record(self, names: [u8], position: Size) -> Record {
   claim result.spot() == @spot_at(names, position)
 
   number = position / lane_count
-  proof {
-    leaf_is_sound(self, names.size, number)
-    unfold is_start(@starts[number / lane_count], number % lane_count, number, @leaves, names.size)
-    slot_is_sound(self, names.size, number, position % lane_count)
-    unfold @spot_at(names, position)
-  }
+  proof leaf_is_sound(self, names.size, number)
 
   names_start = @starts[number / lane_count].names[number % lane_count]
   @numbered_leaf(number, proof_only(names)).record(position % lane_count, names[names_start..])
@@ -173,10 +155,7 @@ pub fn Tree.places(self, names: Str, west: Int, south: Int) -> List<Place> {
     }
   }
 
-  proof {
-    positions_give_spots(self, names, 0)
-    unfold leaf_bytes(@leaves, 0)
-  }
+  proof positions_give_spots(self, names, 0)
 
   places
 }
@@ -203,10 +182,6 @@ pub fn Tree.slots_at_least(self, least: Importance, names: ProofOnly<List<u8>>) 
 
   var slots = List.filled(@leaf_count(), u16(0))
   slots.parallel_chunks(lane_count * nodes_per_job * 4, (first, edit chunk) => {
-    invariant every number, mask in slots {
-      number >= first or @is_mask(names, number, least, mask)
-    }
-
     @mark_slots(first, edit chunk, least, names)
   })
 
@@ -224,11 +199,7 @@ simd fn Tree.mark_slots(
   claim never panics
   claim every at, mask in slots { @is_mask(names, first_leaf + at, least, mask) }
 
-  for at, edit mask in slots {
-    invariant every done in 0..at { @is_mask(names, first_leaf + done, least, slots[done]) }
-
-    mask = @mask_of(first_leaf + at, least, names)
-  }
+  for at, edit mask in slots { mask = @mask_of(first_leaf + at, least, names) }
 }
 
 inline fn Tree.mask_of(self, number: Size, least: Importance, names: ProofOnly<List<u8>>) -> u16 {
@@ -242,8 +213,6 @@ inline fn Tree.mask_of(self, number: Size, least: Importance, names: ProofOnly<L
   prove every slot in 0..lane_count {
     has_bit(mask, slot) == @has_at_least(names, lane_count * number + slot, least)
   } by {
-    prove (lane_count * number + slot) / lane_count == number
-      and (lane_count * number + slot) % lane_count == slot
     unfold @spot_at(names, lane_count * number + slot)
   }
 

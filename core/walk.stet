@@ -63,6 +63,7 @@ inline fn Tree.walk<K: Keeper>(self, names: Str, query: Query, edit keeper: K) {
       scene.is_level(level, first_children[level], waiting[level])
     }
 
+    // Each place is settled, or is under this node, or is under a box that's waiting.
     invariant keeper.is_right(scene) and allows_bound(keeper, scene, bound)
     invariant every position in 0..scene.end() {
       if scene.wants(position) {
@@ -103,7 +104,6 @@ inline fn Tree.walk<K: Keeper>(self, names: Str, query: Query, edit keeper: K) {
     }
 
     while depth > 0 and masks.bitmask_x16(lane => waiting[depth - 1][lane] < bound) == 0 {
-      invariant 0 <= depth <= max_upper_levels
       invariant every level in 0..depth {
         scene.is_level(level, first_children[level], waiting[level])
       }
@@ -159,7 +159,6 @@ inline fn Tree.walk_leaves<K: Keeper>(
   while nearest < bound {
     invariant are_lanes(keys, @child_count(number))
       and is_least(nearest, keys, @child_count(number))
-    invariant keeper.is_right(scene) and allows_bound(keeper, scene, bound)
     invariant every position in 0..scene.end() {
       if scene.wants(position)
           and ((old keeper).has_settled(scene, position) or scene.lane(number, position) >= 0) {
@@ -205,7 +204,6 @@ inline fn Tree.gaps(self, number: Size, query: Query, scene: ProofOnly<Scene>) -
     }
   }
 
-  proof node_is_on_map(self, scene.names.size, number)
   (keys, nearest) = Probe(query).gaps(@nodes[number], @child_count(number), proof_only(query))
   proof gap_keys_are_gaps(scene, number, keys)
   (keys, nearest)
@@ -227,12 +225,8 @@ inline fn Tree.keyed_places(
   claim never panics
   claim scene.are_keys(number, result.0, result.1)
 
-  proof {
-    leaf_is_sound(self, scene.names.size, number)
-    unfold is_start(starts, lane, number, @leaves, scene.names.size)
-  }
+  proof leaf_is_sound(self, scene.names.size, number)
 
-  prove is_readable(@leaves[starts.leaf(lane)..])
   leaf = @leaf(starts, lane)
   places = Places(leaf, u32(starts.names[lane]))
   keys = Probe(query).keys(places, leaf.count, proof_only(query))

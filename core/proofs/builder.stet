@@ -17,16 +17,6 @@ spec fn are_steps(bounds: [Size], size: Int, longest: Int) -> Bool {
 // The bounds are in order, and a leaf has room for what's between each two.
 spec fn are_bounds(bounds: [Size], size: Int) -> Bool { are_steps(bounds, size, lane_count) }
 
-proof fn bounds_rise(bounds: [Size], size: Int, start: Int, end: Int) {
-  require are_bounds(bounds, size), 0 <= start <= end < bounds.size
-  decreases end
-  claim bounds[start] <= bounds[end] <= min(size, bounds[start] + lane_count * (end - start))
-
-  unfold are_steps(bounds, size, lane_count)
-  prove is_step(bounds, max(end - 1, 0), size, lane_count)
-  if start < end { bounds_rise(bounds, size, start, end - 1) }
-}
-
 // It's the leaves from number `start` up to `end`.
 spec fn Run.holds(self, bounds: [Size], start: Int, end: Int, spots: [Spot]) -> Bool {
   are_leaves(@leaves, @names, bounds, start, end, spots)
@@ -48,16 +38,6 @@ spec fn are_leaves(
     and run_spots(leaves, names, end - start) == spots[bounds[start]..bounds[end]]
 }
 
-proof fn empty_run_holds(run: Run, bounds: [Size], start: Int, spots: [Spot]) {
-  require run.leaves.size == 0,
-    run.names.size == 0,
-    are_bounds(bounds, spots.size),
-    0 <= start < bounds.size
-  claim run.holds(bounds, start, start, spots)
-
-  bounds_rise(bounds, spots.size, start, start)
-}
-
 proof fn leaves_join(
   a: [u8],
   a_names: [u8],
@@ -73,11 +53,7 @@ proof fn leaves_join(
     are_leaves(b, b_names, bounds, middle, end, spots)
   claim are_leaves(a + b, a_names + b_names, bounds, start, end, spots)
 
-  unfold are_leaves(a, a_names, bounds, start, middle, spots)
-  unfold are_leaves(b, b_names, bounds, middle, end, spots)
   leaf.runs_join(a, a_names, middle - start, b, b_names, end - middle)
-  prove spots[bounds[start]..bounds[middle]] + spots[bounds[middle]..bounds[end]]
-    == spots[bounds[start]..bounds[end]]
 }
 
 proof fn runs_hold_both(
@@ -115,7 +91,6 @@ proof fn run_holds_one_more(
 
   claim after.holds(bounds, start, end + 1, spots)
 
-  prove after.leaves == before.leaves + leaves and after.names == before.names + names
   leaves_join(before.leaves, before.names, leaves, names, bounds, start, end, end + 1, spots)
 }
 
@@ -131,10 +106,7 @@ proof fn range_has_each_once(size: Int, index: Int) {
   decreases size
   claim range_list(0, size).count_of(index) == Int(0 <= index < size)
 
-  if size > 0 {
-    range_has_each_once(size - 1, index)
-    prove range_list(0, size) == range_list(0, size - 1) + [size - 1]
-  }
+  if size > 0 { range_has_each_once(size - 1, index) }
 }
 
 proof fn each_once_is_range(indexes: [Int]) {

@@ -20,10 +20,7 @@ proof fn header_is_kept(a: [u8], b: [u8]) {
   require header_size <= a.size, a.is_prefix_of(b)
   claim every at in 0..header_size { header_byte(a, at) == header_byte(b, at) }
   claim corner(a, 0) == corner(b, 0) and corner(a, 4) == corner(b, 4) and count_in(a) == count_in(b)
-  claim every row in 0..4 { row_size(a, row) == row_size(b, row) } by {
-    unfold row_size(a, row)
-    unfold row_size(b, row)
-  }
+  claim every row in 0..4 { row_size(a, row) == row_size(b, row) }
 }
 
 // `before` ends with a row of the leaf that begins at `start`.
@@ -43,7 +40,6 @@ proof fn row_is_kept(before: [u8], after: [u8], start: Int, row: Int, values: [u
   claim every slot, value in values { cell(after[start..], row, slot) == value } by {
     bytes = after[start..]
     first = row_start(bytes, row)
-    unfold row_size(bytes, row)
     rows.same_bytes_same_field(
       before,
       start + first,
@@ -62,16 +58,11 @@ proof fn one_leaf_is_run(bytes: [u8], names: [u8], records: [Record]) {
   require every slot, record in records { spot_in(bytes, names, slot) == record.spot() }
   claim is_run(bytes, names, 1)
   claim run_spots(bytes, names, 1) == records.map(record => record.spot())
-
-  prove leaf_spots(bytes, names) == records.map(record => record.spot())
 }
 
 proof fn cells_are_kept(a: [u8], b: [u8], row: Int) {
   require size_of(a) <= a.size, a.is_prefix_of(b), 0 <= row < 4
   claim every slot in 0..count_in(a) { cell(a, row, slot) == cell(b, row, slot) } by {
-    header_is_kept(a, b)
-    unfold size_of(a)
-    unfold row_size(a, row)
     first = row_start(a, row)
     rows.same_bytes_same_field(a, first, b, first, count_in(a), row_width(a, row), slot)
   }
@@ -88,17 +79,7 @@ proof fn leaf_is_kept(a: [u8], a_names: [u8], b: [u8], b_names: [u8]) {
   cells_are_kept(a, b, 1)
   cells_are_kept(a, b, 2)
   cells_are_kept(a, b, 3)
-  prove every slot in 0..count_in(a) + 1 { names_before(a, slot) == names_before(b, slot) } by {
-    unfold names_before(a, slot)
-    unfold names_before(b, slot)
-  }
-
-  unfold has_ordered_names(a)
-  prove every slot in 0..count_in(a) { spot_in(a, a_names, slot) == spot_in(b, b_names, slot) } by {
-    prove x_in(a, slot) == x_in(b, slot)
-    prove y_in(a, slot) == y_in(b, slot)
-    prove importance_in(a, slot) == importance_in(b, slot)
-  }
+  prove every slot in 0..count_in(a) + 1 { names_before(a, slot) == names_before(b, slot) }
 }
 
 // Whatever follows a run leaves its places as they were.
@@ -112,11 +93,7 @@ pub proof fn runs_join(a: [u8], a_names: [u8], a_count: Int, b: [u8], b_names: [
   if a_count > 0 {
     (size, names_size) = (size_of(a), names_size_of(a))
     leaf_is_kept(a, a_names, a + b, a_names + b_names)
-    prove (a + b)[size..] == a[size..] + b
-    prove (a_names + b_names)[names_size..] == a_names[names_size..] + b_names
     runs_join(a[size..], a_names[names_size..], a_count - 1, b, b_names, b_count)
-  } else {
-    prove a + b == b and a_names + b_names == b_names
   }
 }
 
@@ -130,22 +107,11 @@ proof fn ends_are_ordered(bytes: [u8]) {
   prove every left in 0..count_in(bytes) + 1 {
     names_before(bytes, count_in(bytes) - left) <= names_size_of(bytes)
   }
-
-  prove every slot in 0..count_in(bytes) {
-    names_before(bytes, slot + 1) <= names_size_of(bytes)
-  } by {
-    left = count_in(bytes) - slot - 1
-    prove names_before(bytes, count_in(bytes) - left) <= names_size_of(bytes)
-  }
 }
 
 proof fn cells_are_in_leaf(bytes: [u8], slot: Int) {
   require 0 <= slot < count_in(bytes)
   claim every row in 0..4 {
     row_start(bytes, row) + slot * row_width(bytes, row) / 8 <= size_of(bytes)
-  } by {
-    unfold row_size(bytes, row)
-    unfold size_of(bytes)
-    prove slot * row_width(bytes, row) <= count_in(bytes) * row_width(bytes, row)
   }
 }

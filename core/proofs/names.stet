@@ -15,7 +15,6 @@ proof fn all_names_are_whole(leaves: [u8], names: [u8], node_count: Int, per_nod
   prove every number in 0..total { has_whole_leaf_names(leaves, names, number) } by {
     first = lane_count * (number / lane_count)
     unfold are_whole_names(leaves, names, first, per_node)
-    prove has_whole_leaf_names(leaves, names, first + number % lane_count)
   }
 }
 
@@ -44,13 +43,7 @@ proof fn name_starts_whole(tree: Tree, names: [u8], number: Int, slot: Int) {
 
   claim not is_continuation_byte(names, first + names_before(bytes, slot))
 
-  if slot > 0 {
-    slot_is_sound(tree, names.size, number, slot - 1)
-    unfold are_whole_names(tree.leaves, names, 0, tree.leaf_total())
-    prove has_whole_leaf_names(tree.leaves, names, number)
-    unfold leaf.has_whole_ends(bytes, names[first..])
-    prove not is_continuation_byte(names[first..], names_before(bytes, (slot - 1) + 1))
-  } else if number > 0 {
+  if slot > 0 {} else if number > 0 {
     name_starts_whole(tree, names, number - 1, count_in(leaf_bytes(tree.leaves, number - 1)))
   }
 }
@@ -64,9 +57,7 @@ proof fn name_is_whole(tree: Tree, names: [u8], number: Int, slot: Int) {
   claim is_name(names, first + names_before(bytes, slot), first + names_before(bytes, slot + 1))
 
   slot_is_sound(tree, names.size, number, slot)
-  unfold has_ordered_names(bytes)
   name_starts_whole(tree, names, number, slot)
-  name_starts_whole(tree, names, number, slot + 1)
 }
 
 // The place is on the map, and its name is a text.
@@ -83,11 +74,6 @@ proof fn spot_is_whole(tree: Tree, names: [u8], position: Int) {
     and is_utf8(spot.name)
 
   (number, slot) = (position / lane_count, position % lane_count)
-  (bytes, first) = (leaf_bytes(tree.leaves, number), names_offset(tree.leaves, number))
-  (start, end) = (first + names_before(bytes, slot), first + names_before(bytes, slot + 1))
-  unfold tree.spot_at(names, position)
   leaf_is_sound(tree, names.size, number)
   name_is_whole(tree, names, number, slot)
-  utf8_part(names, start, end)
-  prove spot.name == names[start..end]
 }

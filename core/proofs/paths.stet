@@ -43,25 +43,9 @@ proof fn lane_leads_down(root_child_count: LaneCount, node: Int, lane: Int, id: 
   claim (lane_toward(root_child_count, node, id) == lane)
     == (id == child or lane_toward(root_child_count, child, id) >= 0)
 
-  prove parent_id(root_child_count, child) == node
   if id > 0 {
     lane_leads_down(root_child_count, node, lane, parent_id(root_child_count, id))
   }
-}
-
-proof fn node_is_on_map(tree: Tree, names_size: Int, number: Int) {
-  require tree.is_sound(names_size), 0 <= number < tree.nodes.size
-  claim every lane in 0..child_count_of(tree.root_child_count, number) {
-    tree.nodes[number].is_on_map(lane, tree.map_size)
-  }
-
-  unfold is_index(
-    tree.nodes, tree.starts, tree.root_child_count, tree.map_size, tree.leaves, names_size,
-  )
-  unfold tree.nodes[number].is_all_on_map(
-    child_count_of(tree.root_child_count, number),
-    tree.map_size,
-  )
 }
 
 proof fn leaf_is_sound(tree: Tree, names_size: Int, number: Int) {
@@ -74,33 +58,6 @@ proof fn leaf_is_sound(tree: Tree, names_size: Int, number: Int) {
   claim has_ordered_names(leaf_bytes(tree.leaves, number))
   claim tree.nodes[first_lowest + index].covers_leaf(lane, leaf_bytes(tree.leaves, number))
   claim tree.nodes[first_lowest + index].is_on_map(lane, tree.map_size)
-
-  per_node = child_count_of(tree.root_child_count, first_lowest)
-  prove index < tree.starts.size and lane < per_node and lane_count * index + lane == number
-  node_is_on_map(tree, names_size, first_lowest + index)
-  unfold is_index(
-    tree.nodes, tree.starts, tree.root_child_count, tree.map_size, tree.leaves, names_size,
-  )
-  unfold are_starts(tree.starts[index], lane_count * index, per_node, tree.leaves, names_size)
-  unfold tree.nodes[first_lowest + index].covers_leaves(lane_count * index, per_node, tree.leaves)
-}
-
-proof fn node_covers_child(tree: Tree, names_size: Int, node: Int, lane: Int) {
-  spec child = first_child_of(tree.root_child_count, node) + lane
-
-  require tree.is_sound(names_size), 0 <= node < tree.nodes.size - tree.starts.size
-  require 0 <= lane < child_count_of(tree.root_child_count, node)
-
-  claim child < tree.nodes.size and tree.nodes[node].covers_node(lane, tree.nodes[child])
-
-  unfold is_index(
-    tree.nodes, tree.starts, tree.root_child_count, tree.map_size, tree.leaves, names_size,
-  )
-  prove covers_its_children(tree.nodes, tree.root_child_count, node)
-  first = first_child_of(tree.root_child_count, node)
-  children = tree.nodes[first..first + child_count_of(tree.root_child_count, node)]
-  unfold tree.nodes[node].covers_nodes(children)
-  prove tree.nodes[node].covers_node(lane, children[lane])
 }
 
 // Each box and peak covers every place that's under it, however far down.
@@ -115,17 +72,9 @@ proof fn box_covers_place(tree: Tree, names_size: Int, node: Int, number: Int, s
     and tree.nodes[node].covers_place(lane, leaf_bytes(tree.leaves, number), slot)
 
   id = tree.nodes.size + number
-  first_lowest = tree.nodes.size - tree.starts.size
   child = first_child_of(tree.root_child_count, node) + lane
-  prove parent_id(tree.root_child_count, id) == first_lowest + number / lane_count < tree.nodes.size
   lane_leads_down(tree.root_child_count, node, lane, id)
-  if child == id {
-    leaf_is_sound(tree, names_size, number)
-    prove node == first_lowest + number / lane_count and lane == number % lane_count
-  } else {
-    box_covers_place(tree, names_size, child, number, slot)
-    node_covers_child(tree, names_size, node, lane)
-  }
+  if child == id {} else { box_covers_place(tree, names_size, child, number, slot) }
 }
 
 // Every position that has a place, in order, in the leaves from this one on.
@@ -160,22 +109,12 @@ proof fn positions_are_listed(tree: Tree, names_size: Int, number: Int) {
 
   if number < tree.leaf_total() {
     leaf_is_sound(tree, names_size, number)
-    unfold is_start(
-      tree.starts[number / lane_count],
-      number % lane_count,
-      number,
-      tree.leaves,
-      names_size,
-    )
-    prove count_in(leaf_bytes(tree.leaves, number)) <= lane_count
     positions_are_listed(tree, names_size, number + 1)
     prove every position in lane_count * number..lane_count * (number + 1) {
       if tree.has_position(position) { positions.has(position) }
     } by {
       prove positions[position - lane_count * number] == position
     }
-
-    prove every position in tree.positions_from(number + 1) { positions.has(position) }
   }
 }
 
@@ -189,29 +128,9 @@ proof fn positions_give_spots(tree: Tree, names: [u8], number: Int) {
     == leaf.run_spots(leaf_bytes(tree.leaves, number), own_names, tree.leaf_total() - number)
 
   if number < tree.leaf_total() {
-    bytes = leaf_bytes(tree.leaves, number)
     leaf_is_sound(tree, names.size, number)
-    unfold is_start(
-      tree.starts[number / lane_count],
-      number % lane_count,
-      number,
-      tree.leaves,
-      names.size,
-    )
     unfold leaf_bytes(tree.leaves, number + 1)
-    prove bytes[size_of(bytes)..] == leaf_bytes(tree.leaves, number + 1)
-    prove own_names[names_size_of(bytes)..]
-      == from_byte(names, names_offset(tree.leaves, number + 1))
     positions_give_spots(tree, names, number + 1)
-
-    own = range_list(lane_count * number, lane_count * number + count_in(bytes))
-    prove every slot in 0..count_in(bytes) {
-      tree.spot_at(names, own[slot]) == leaf.spot_in(bytes, own_names, slot)
-    } by {
-      unfold tree.spot_at(names, own[slot])
-    }
-
-    prove own.map(position => tree.spot_at(names, position)) == leaf.leaf_spots(bytes, own_names)
   }
 }
 
@@ -223,11 +142,4 @@ proof fn slot_is_sound(tree: Tree, names_size: Int, number: Int, slot: Int) {
   claim leaf.is_sound_slot(bytes, slot, names_size - names_start)
 
   leaf_is_sound(tree, names_size, number)
-  unfold is_start(
-    tree.starts[number / lane_count],
-    number % lane_count,
-    number,
-    tree.leaves,
-    names_size,
-  )
 }

@@ -37,32 +37,14 @@ proof fn gap_keys_are_gaps(scene: Scene, node: Int, keys: Row) {
       scene.has_gap(node, keys, position)
     }
   } by {
-    (lane, spot) = (scene.lane(node, position), scene.spot(position))
     lane_covers_spot(scene, node, position)
-    gap_key_has_point(keys[lane], scene.tree.nodes[node], lane, scene.query, Point {
-      x: spot.x,
-      y: spot.y,
-    })
-
-    unfold scene.highest(position)
   }
-}
-
-proof fn gap_key_has_point(key: u32, node: Node, lane: Lane, query: Query, point: Point) {
-  require is_gap_key(key, node, lane, query), node.peak[lane] >= query.least_importance
-  require node.west[lane] <= point.x <= node.east[lane],
-    node.south[lane] <= point.y <= node.north[lane]
-  claim block(key) <= highest_key(query.distance(point.x, point.y))
-
-  unfold is_gap_key(key, node, lane, query)
 }
 
 proof fn all_too_far(scene: Scene, node: Int, keys: Row, bound: u32) {
   require every lane in 0..lane_count { block(bound) <= block(keys[lane]) }
   claim every position in 0..scene.end() {
     if scene.has_gap(node, keys, position) { scene.may_have_key(position, bound) }
-  } by {
-    unfold scene.has_gap(node, keys, position)
   }
 }
 
@@ -72,9 +54,6 @@ proof fn one_gap_less(scene: Scene, node: Int, keys: Row, left: Row, taken: Int)
     if scene.has_gap(node, keys, position) {
       scene.has_gap(node, left, position) or scene.lane(node, position) == taken
     }
-  } by {
-    unfold scene.has_gap(node, keys, position)
-    unfold scene.has_gap(node, left, position)
   }
 }
 
@@ -143,11 +122,6 @@ proof fn going_down(
         or scene.has_gap(node, keys, position) {
       scene.is_waiting(position, firsts, waiting, depth + 1) or scene.lane(node, position) == taken
     }
-  } by {
-    prove scene.parent(firsts[depth]) == node
-    one_gap_less(scene, node, keys, waiting[depth], taken)
-    unfold scene.is_waiting(position, old_firsts, old_waiting, depth)
-    unfold scene.is_waiting(position, firsts, waiting, depth + 1)
   }
 }
 
@@ -158,10 +132,6 @@ proof fn going_up(scene: Scene, firsts: Firsts, waiting: Waiting, depth: Int, bo
     if scene.is_waiting(position, firsts, waiting, depth) {
       scene.is_waiting(position, firsts, waiting, depth - 1) or scene.may_have_key(position, bound)
     }
-  } by {
-    all_too_far(scene, scene.parent(firsts[depth - 1]), waiting[depth - 1], bound)
-    unfold scene.is_waiting(position, firsts, waiting, depth)
-    unfold scene.is_waiting(position, firsts, waiting, depth - 1)
   }
 }
 
@@ -193,14 +163,9 @@ proof fn going_across(
       scene.is_waiting(position, firsts, waiting, depth)
         or scene.lane(firsts[top] + taken, position) >= 0
     }
-  } by {
-    unfold scene.is_waiting(position, firsts, old_waiting, depth)
-    unfold scene.is_waiting(position, firsts, waiting, depth)
   }
 
-  unfold scene.is_level(top, firsts[top], old_waiting[top])
   lane_has_node(scene, scene.parent(firsts[top]), taken)
-  one_gap_less(scene, scene.parent(firsts[top]), old_waiting[top], waiting[top], taken)
 }
 
 // The lane has the slot's place, but for any wrapping.
@@ -261,14 +226,6 @@ proof fn kept_is_whole(scene: Scene, position: Int, key: Int, places: Places, la
   claim places.is_whole(scene.names, scene.query, lane)
 
   wanted_is_whole(scene, position)
-  unfold named_spot(
-    scene.names,
-    places.x[lane],
-    places.y[lane],
-    places.importance[lane],
-    places.name_start[lane],
-    places.name_end[lane],
-  )
 }
 
 spec fn Scene.is_keyed(self, position: Int, places: Places, keys: Row, slot: Lane) -> Bool {
@@ -299,29 +256,9 @@ proof fn slot_is_keyed(scene: Scene, number: Int, places: Places, keys: Row, slo
 
   claim scene.is_keyed(position, places, keys, slot)
 
-  prove position / lane_count == number and position % lane_count == slot
-  unfold scene.wants(position)
-  unfold scene.tree.spot_at(scene.names, position)
   if scene.wants(position) {
     leaf_is_sound(scene.tree, scene.names.size, number)
-    unfold is_start(
-      scene.tree.starts[number / lane_count],
-      number % lane_count,
-      number,
-      scene.tree.leaves,
-      scene.names.size,
-    )
-    unfold has_ordered_names(bytes)
-    prove places.x[slot] == x_in(bytes, slot) and places.y[slot] == y_in(bytes, slot)
-    prove places.name_start[slot]
-      == names_offset(scene.tree.leaves, number) + names_before(bytes, slot)
-    prove places.name_end[slot]
-      == names_offset(scene.tree.leaves, number) + names_before(bytes, slot + 1)
-    prove places.spot(scene.names, slot) == scene.spot(position)
-    unfold is_text(scene.names)
     name_is_whole(scene.tree, scene.names, number, slot)
-    unfold scene.highest(position)
-    unfold scene.has_block(position, block(keys[slot]))
   }
 }
 
@@ -377,25 +314,12 @@ proof fn nearest_is_settled(
   claim after.is_right(scene)
   claim is_visit(before, after, scene, number, if after.is_sure { after.best + slack } else { 0 })
 
-  unfold scene.are_keys(number, places, keys)
-  few_bits(close)
   if is_better {
     prove keys[least % 16] == least and scene.is_keyed(after.position, places, keys, least % 16)
-    prove has_bit(close, least % 16)
   }
 
   prove every position in 0..scene.end() {
     if scene.wants(position) and position / lane_count == number {
-      after.has_settled(scene, position)
-    }
-  } by {
-    slot = position % lane_count
-    prove scene.is_keyed(position, places, keys, slot)
-    cases has_bit(close, slot)
-  }
-
-  prove every position in 0..scene.end() {
-    if scene.wants(position) and before.has_settled(scene, position) {
       after.has_settled(scene, position)
     }
   }
@@ -408,10 +332,7 @@ proof fn far_ranks_after(scene: Scene, near: Int, key: u32, far: Int) {
     scene.may_have_key(far, key + slack)
   claim near != far and not scene.query.outranks(scene.spot(far), scene.spot(near))
 
-  unfold scene.has_block(near, block(key))
-  unfold scene.highest(far)
   slack_separates(block(key), scene.distance(near), scene.distance(far))
-  unfold ranks_before(scene.distance(far), scene.spot(far), scene.distance(near), scene.spot(near))
 }
 
 proof fn nearest_is_answer(scene: Scene, one: Nearest, found: [Neighbor]) {
@@ -525,19 +446,6 @@ proof fn lane_is_kept(
   require after.kept.has_lane(lane, if key % 32 >= kept_bit { before.kept } else { places }, source)
 
   claim after.keeps_lane(scene, lane)
-
-  prove block(after.best[lane]) == block(key) and after.best[lane] % 32 == kept_bit + lane
-  if key < beyond {
-    if rows.has(before.best, key) {
-      prove every other in 0..lane_count { before.best[other] != key or other == source }
-      prove before.best[source] == key and before.keeps_lane(scene, source)
-    } else {
-      unfold scene.are_keys(number, places, keys)
-      prove every other in 0..lane_count { keys[other] != key or other == source }
-      prove keys[source] == key
-        and scene.is_keyed(lane_count * number + source, places, keys, source)
-    }
-  }
 }
 
 // A key that went into the merge is among the first, or else is well above the last of those.
@@ -555,20 +463,6 @@ proof fn key_is_settled(
   require scene.may_have_key(position, key),
     position == source_of(key, number, before.positions.items)
   claim after.has_settled(scene, position)
-
-  count = after.count
-  if after.is_sure {
-    if merged[count] <= key {
-      prove block(merged[count - 1]) + slack <= block(merged[count])
-    } else {
-      prove every lane in 0..lane_count { merged[lane] != key or after.has(position) } by {
-        prove lane < count
-          and after.best[lane] < beyond
-          and after.positions.items.get(lane) == position
-        unfold after.has(position)
-      }
-    }
-  }
 }
 
 proof fn few_are_settled(
@@ -599,11 +493,7 @@ proof fn few_are_settled(
     if after.is_sure { min(merged[after.count - 1], beyond) + slack } else { 0 },
   )
 
-  prove every lane in 0..lane_count { block(after.best[lane]) == block(merged[lane]) }
-  prove rows.is_sorted(after.best)
-  prove not after.is_sure or are_apart(after.best, after.count)
   prove every lane in 0..lane_count { after.keeps_lane(scene, lane) } by {
-    merge_has_lane(merged, before.best, keys, lane)
     lane_is_kept(scene, before, after, number, places, keys, merged, lane)
   }
 
@@ -613,11 +503,7 @@ proof fn few_are_settled(
     }
   } by {
     slot = position % lane_count
-    prove scene.is_keyed(position, places, keys, slot) by {
-      unfold scene.are_keys(number, places, keys)
-    }
 
-    merge_has_lane(merged, before.best, keys, slot)
     key_is_settled(scene, before, after, number, merged, keys[slot], position)
   }
 
@@ -626,16 +512,6 @@ proof fn few_are_settled(
   } by {
     stays_settled(scene, before, after, number, keys, merged, position)
   }
-}
-
-proof fn merge_has_lane(merged: Row, best: Row, keys: Row, lane: Lane) {
-  require is_merge(merged, best, keys)
-  claim merged[lane] <= best[lane]
-    and (rows.has(best, merged[lane]) or rows.has(keys, merged[lane]))
-  claim rows.has(merged, best[lane]) or merged[15] <= best[lane]
-  claim rows.has(merged, keys[lane]) or merged[15] <= keys[lane]
-
-  unfold is_merge(merged, best, keys)
 }
 
 proof fn stays_settled(
@@ -651,20 +527,7 @@ proof fn stays_settled(
   require is_merge(merged, before.best, keys), has_taken(before, after, number, merged)
   claim after.has_settled(scene, position)
 
-  if before.has(position) {
-    unfold before.has(position)
-    prove every lane in 0..before.count {
-      if before.best[lane] < beyond and before.positions.items.get(lane) == position {
-        after.has_settled(scene, position)
-      }
-    } by {
-      prove before.keeps_lane(scene, lane)
-      merge_has_lane(merged, before.best, keys, lane)
-      key_is_settled(scene, before, after, number, merged, before.best[lane], position)
-    }
-  } else {
-    merge_has_lane(merged, before.best, keys, before.count - 1)
-  }
+  if before.has(position) { unfold before.has(position) }
 }
 
 proof fn few_are_answer(scene: Scene, few: NearestFew, found: [Neighbor]) {
@@ -684,11 +547,7 @@ proof fn few_are_answer(scene: Scene, few: NearestFew, found: [Neighbor]) {
   prove few.keeps_lane(scene, 0)
 
   chosen = few.positions.items[..found.size]
-  prove every lane in 0..found.size {
-    scene.is_kept(chosen[lane], few.best[lane], few.kept, lane)
-  } by {
-    prove few.keeps_lane(scene, lane)
-  }
+  prove every lane in 0..found.size { scene.is_kept(chosen[lane], few.best[lane], few.kept, lane) }
 
   prove every later in 0..found.size {
     every earlier in 0..later {
@@ -696,8 +555,6 @@ proof fn few_are_answer(scene: Scene, few: NearestFew, found: [Neighbor]) {
         and not scene.query.outranks(scene.spot(chosen[later]), scene.spot(chosen[earlier]))
     }
   } by {
-    prove few.best[earlier + 1] <= few.best[later]
-    prove block(few.best[earlier]) + slack <= block(few.best[later])
     far_ranks_after(scene, chosen[earlier], few.best[earlier], chosen[later])
   }
 
@@ -705,19 +562,6 @@ proof fn few_are_answer(scene: Scene, few: NearestFew, found: [Neighbor]) {
     if scene.wants(position) and not chosen.has(position) {
       found.size == few.count and scene.may_have_key(position, few.best[few.count - 1] + slack)
     }
-  } by {
-    unfold few.has(position)
-  }
-
-  prove every position in 0..scene.end() {
-    every lane in 0..found.size {
-      if scene.wants(position) and not chosen.has(position) {
-        not scene.query.outranks(scene.spot(position), scene.spot(chosen[lane]))
-      }
-    }
-  } by {
-    prove few.best[lane] <= few.best[few.count - 1]
-    far_ranks_after(scene, chosen[lane], few.best[lane], position)
   }
 
   choice_is_answer(scene, chosen, found)

@@ -55,8 +55,6 @@ proof fn bits_rise(near: Int, far: Int) {
   claim rounded_bits(near) <= rounded_bits(far)
   claim highest_key(near) <= highest_key(far)
 
-  unfold rounded_bits(near)
-  unfold rounded_bits(far)
   if near > 0 {
     prove 0.5 <= F32(min(near, Int.max_value())) <= F32(min(far, Int.max_value()))
   }
@@ -70,17 +68,7 @@ proof fn slack_separates(key: Int, near: Int, far: Int) {
     block(key + slack) <= highest_key(far)
   claim near < far
 
-  unfold highest_key(far)
-  unfold lowest_key(near)
   if far <= near { bits_rise(far, near) }
-}
-
-proof fn close_floats_have_close_bits(a: F32, b: F32) {
-  require floats_are_spaced(), 0.5 <= a <= 1e19, 0.5 <= b <= a * 1.0000007
-  claim b.bits() <= a.bits() + max_drift
-
-  unfold floats_are_spaced()
-  prove is_spaced(a)
 }
 
 proof fn rounding_is_small(across: i32, up: i32, distance: Int) {
@@ -97,20 +85,11 @@ proof fn key_is_close(across: u32, up: u32, lane: Lane, distance: Int) {
 
   claim is_key_for(key_of(across, up, lane), distance)
 
-  unfold highest_key(distance)
-  unfold lowest_key(distance)
-  unfold rounded_bits(distance)
   if distance == 0 {
-    prove x == 0 and y == 0
     prove rounded_square(0, 0).bits() == 0
-    prove key_of(across, up, lane) == key_of(0, 0, lane)
   } else {
     rounding_is_small(x, y, distance)
     prove rounded_square(x, y).bits() <= 0x6000_0000
-    if floats_are_spaced() {
-      close_floats_have_close_bits(rounded_square(x, y), F32(distance))
-      close_floats_have_close_bits(F32(distance), rounded_square(x, y))
-    }
   }
 }
 
@@ -124,8 +103,6 @@ proof fn sides_give_key(across: u32, up: u32, lane: Lane, long_across: Int, long
   claim block(key_of(across, up, lane)) <= highest_key(distance)
   claim if x == long_across and y == long_up { is_key_for(key_of(across, up, lane), distance) }
 
-  prove x * x <= long_across * long_across <= 1 << 62
-  prove y * y <= long_up * long_up < 1 << 62
   key_is_close(across, up, lane, x * x + y * y)
   bits_rise(x * x + y * y, distance)
 }
@@ -136,7 +113,6 @@ proof fn place_key_is_close(probe: Probe, query: Query, x: u32, y: u32, lane: La
 
   direct = gap_between(x, x, probe.x)
   across = geometry.columns_apart(query.from.x, x, query.width)
-  prove min(direct, probe.width -% direct) == across
   geometry.distance_has_sides(query.from, x, y, query.width)
   sides_give_key(
     min(direct, probe.width -% direct),
@@ -171,13 +147,7 @@ proof fn gap_key_is_low(
     }
   } by {
     across = geometry.columns_apart(query.from.x, point.x, query.width)
-    prove min(direct, around) <= across <= 1 << 31
-    prove up <= (point.y - query.from.y).abs()
     geometry.distance_has_sides(query.from, point.x, point.y, query.width)
     sides_give_key(min(direct, around), up, lane, across, (point.y - query.from.y).abs())
   }
-}
-
-proof fn first_bit_is_set(bits: u16) {
-  claim bits == 0 or has_bit(bits, bits.trailing_zeros()) by bits
 }

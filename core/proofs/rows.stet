@@ -32,7 +32,6 @@ proof fn fields_are_kept(
     written_field(out, at, word, start, width, index)
       == written_field(old_out, old_at, old_word, start, width, index)
   } by {
-    prove (index + 1) * width <= count * width
     low_bits.matching_bits_give_same_number(
       out,
       at,
@@ -62,22 +61,7 @@ proof fn fields_read_back(
   claim every index in 0..count {
     field_at(out, start, width, index) == written_field(whole, at, word, start, width, index)
   } by {
-    prove (index + 1) * width <= count * width
-    prove every bit in 0..8 * at + pending {
-      low_bits.bit_at(out, bit) == low_bits.written_bit(whole, at, word, bit)
-    } by {
-      cases bit < 8 * at
-    }
-
     low_bits.written_number_reads_back(out, whole, at, word, 8 * start + index * width, width)
-    unfold field_at(out, start, width, index)
-  }
-}
-
-proof fn layout_is_right(width: LaneWidth, lane: Lane) {
-  claim layouts[width].word[lane] == lane * width / 32
-      and layouts[width].bit[lane] == lane * width % 32 by {
-    cases width
   }
 }
 
@@ -96,23 +80,13 @@ proof fn words_have_field(
   claim straddling(words, word, bit) & u32((u64(1) << width) - 1)
     == field_at(bytes, start, width, lane)
 
-  prove lane * width <= 15 * 32
-
   // The last word is read as the high half of the two before the window's end.
   first = min(Int(word), 14)
   both = bytes.load_le64(start + 4 * first)
   shift = bit + 32 * (word - first)
-  halves_of_load(bytes, start, first)
   low_bits.load_matches(bytes, start + 4 * first)
   low_bits.field_is_number(both, bytes, 8 * (start + 4 * first), shift, width)
-  unfold field_at(bytes, start, width, lane)
   straddles(words[word], words[(word + 1) % 16], both, bit, width, word == 15)
-}
-
-proof fn halves_of_load(bytes: [u8], start: Int, k: Int) {
-  require 0 <= start, start + padding <= bytes.size, 0 <= k < 15
-  claim bytes[start..start + padding].load_le32(4 * k) == u32.wrap(bytes.load_le64(start + 4 * k))
-  claim bytes[start..start + padding].load_le32(4 * k + 4) == bytes.load_le64(start + 4 * k) >> 32
 }
 
 proof fn straddles(low: u32, high: u32, both: u64, bit: u32, width: LaneWidth, is_last: Bool) {
@@ -155,10 +129,6 @@ pub proof fn same_bytes_same_field(
   claim field_at(a, a_start, width, index) == field_at(b, b_start, width, index)
 
   first = index * width
-  prove 0 <= first and first + width <= count * width
-  prove a[a_start..a_start + size] == b[b_start..b_start + size]
   low_bits.slice_has_same_number(a, a_start, a_start + size, first, width)
   low_bits.slice_has_same_number(b, b_start, b_start + size, first, width)
-  unfold field_at(a, a_start, width, index)
-  unfold field_at(b, b_start, width, index)
 }

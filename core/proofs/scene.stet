@@ -27,8 +27,6 @@ proof fn wanted_is_whole(scene: Scene, position: Int) {
 
   claim scene.query.fits(spot.x, spot.y) and is_utf8(spot.name)
 
-  unfold scene.wants(position)
-  unfold is_text(scene.names)
   spot_is_whole(scene.tree, scene.names, position)
 }
 
@@ -94,10 +92,6 @@ proof fn lane_has_leaf(scene: Scene, node: Int, lane: Int) {
   claim 0 <= number < scene.tree.leaf_total()
   claim every position in 0..scene.end() {
     (scene.lane(node, position) == lane) == (position / lane_count == number)
-  } by {
-    id = scene.tree.nodes.size + position / lane_count
-    prove parent_id(scene.tree.root_child_count, id) < scene.tree.nodes.size
-    lane_leads_down(scene.tree.root_child_count, node, lane, id)
   }
 }
 
@@ -116,10 +110,6 @@ proof fn lane_covers_spot(scene: Scene, node: Int, position: Int) {
     < geometry.max_height
   claim scene.query.least_importance <= spot.importance <= scene.tree.nodes[node].peak[lane]
 
-  unfold scene.wants(position)
-  unfold scene.lane(node, position)
-  unfold scene.tree.spot_at(scene.names, position)
-  node_is_on_map(scene.tree, scene.names.size, node)
   box_covers_place(scene.tree, scene.names.size, node, position / lane_count, position % lane_count)
 }
 
@@ -161,8 +151,6 @@ proof fn counts_of_subset(tree: Tree, names: [u8], all: [Int], chosen: [Int], sp
   if chosen.last() is some(last) {
     rest = chosen[..chosen.size - 1]
     counts_of_subset(tree, names, all, rest, spot)
-    prove chosen == rest + [last] and not rest.has(last)
-    prove tree.spots_at(names, chosen) == tree.spots_at(names, rest) + [tree.spot_at(names, last)]
     if all.find(last) is some(at) {
       count_differs_at(
         all,
@@ -171,19 +159,7 @@ proof fn counts_of_subset(tree: Tree, names: [u8], all: [Int], chosen: [Int], sp
         position => tree.spot_at(names, position) == spot and not rest.has(position),
       )
     }
-  } else {
-    counts_of_spots(tree, names, all, spot)
-    count_same(
-      all,
-      position => tree.spot_at(names, position) == spot and not chosen.has(position),
-      position => tree.spot_at(names, position) == spot,
-    )
   }
-}
-
-proof fn counts_of_spots(tree: Tree, names: [u8], all: [Int], spot: Spot) {
-  claim tree.spots_at(names, all).count_of(spot)
-    == all.count(position => tree.spot_at(names, position) == spot)
 }
 
 pub proof fn counts_in_tree(tree: Tree, names: [u8], chosen: [Int], spot: Spot) {
@@ -223,8 +199,6 @@ proof fn choice_is_answer(scene: Scene, chosen: [Int], neighbors: [Neighbor]) {
   prove every position in chosen {
     scene.tree.has_position(position)
       and scene.spot(position).importance >= scene.query.least_importance
-  } by {
-    unfold scene.wants(position)
   }
 
   prove every spot: Spot {
@@ -236,14 +210,7 @@ proof fn choice_is_answer(scene: Scene, chosen: [Int], neighbors: [Neighbor]) {
     }
   } by {
     counts_in_tree(scene.tree, scene.names, chosen, spot)
-    prove every position in 0..scene.end() {
-      if scene.tree.has_position(position) and scene.spot(position) == spot {
-        scene.wants(position)
-      }
-    } by {
-      unfold scene.wants(position)
-    }
   }
 
-  prove scene.query.is_best_of(all, found) by { unfold scene.query.is_best_of(all, found) }
+  prove scene.query.is_best_of(all, found)
 }

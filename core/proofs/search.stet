@@ -41,56 +41,13 @@ spec fn Found.ranks_before(self, other: Found) -> Bool {
   ranks_before(@squared_distance, @record.spot(), other.squared_distance, other.record.spot())
 }
 
-proof fn ranks_are_ordered(
-  a_distance: Int,
-  a: Spot,
-  b_distance: Int,
-  b: Spot,
-  c_distance: Int,
-  c: Spot,
-) {
-  claim not (ranks_before(a_distance, a, b_distance, b)
-    and ranks_before(b_distance, b, a_distance, a))
-  claim not ranks_before(a_distance, a, c_distance, c)
-    or ranks_before(a_distance, a, b_distance, b)
-    or ranks_before(b_distance, b, c_distance, c)
-
-  unfold ranks_before(a_distance, a, b_distance, b)
-  unfold ranks_before(b_distance, b, a_distance, a)
-  unfold ranks_before(a_distance, a, c_distance, c)
-  unfold ranks_before(b_distance, b, c_distance, c)
-}
-
 proof fn finds_are_ordered(a: Found, b: Found, c: Found) {
   claim not (is_better(a, b) and is_better(b, a))
   claim not is_better(a, c) or is_better(a, b) or is_better(b, c)
-
-  ranks_are_ordered(
-    a.squared_distance,
-    a.record.spot(),
-    b.squared_distance,
-    b.record.spot(),
-    c.squared_distance,
-    c.record.spot(),
-  )
 }
 
 proof fn ranking_is_order(items: [Found]) {
   claim is_strict_weak_order(items, is_better) and is_strict_weak_order(items, is_worse)
-
-  prove every a in items {
-    every b in items { not (is_better(a, b) and is_better(b, a)) }
-  } by {
-    finds_are_ordered(a, b, b)
-  }
-
-  prove every a in items {
-    every b in items {
-      every c in items { not is_better(a, c) or is_better(a, b) or is_better(b, c) }
-    }
-  } by {
-    finds_are_ordered(a, b, c)
-  }
 }
 
 spec fn Scene.is_found(self, found: Found) -> Bool {
@@ -224,61 +181,6 @@ spec fn is_on_course(
   }
 }
 
-proof fn search_starts_right(scene: Scene, search: Search) {
-  require search.query == scene.query, search.names == scene.names, search.query.count > 0
-  require search.best.items().size == 0, search.has_cutoff()
-  claim search.is_right(scene) and search.has_none_in(scene.lanes_of(0))
-
-  prove every position in 0..scene.end() { search.times_kept(position) == 0 } by {
-    unfold search.times_kept(position)
-  }
-}
-
-proof fn search_begins(scene: Scene, search: Search, lanes: [Int], gaps: Gaps, peaks: Row) {
-  require search.has_none_in(lanes), scene.is_all_within(lanes, gaps, peaks)
-  claim is_part_searched(search, search, scene, lanes, gaps, peaks)
-
-  unfold search.has_none_in(lanes)
-  unfold scene.is_all_within(lanes, gaps, peaks)
-}
-
-proof fn search_ends(
-  before: Search,
-  after: Search,
-  scene: Scene,
-  lanes: [Int],
-  gaps: Gaps,
-  peaks: Row,
-) {
-  require is_part_searched(before, after, scene, lanes, gaps, peaks)
-  require every lane in 0..lane_count { gaps[lane] == dealt_with }
-  claim is_searched(before, after, scene, lanes)
-
-  unfold is_part_searched(before, after, scene, lanes, gaps, peaks)
-}
-
-proof fn unwanted_is_settled(search: Search, scene: Scene, position: Int, gap: Int, peak: u32) {
-  require search.is_right(scene),
-    scene.wants(position),
-    0 <= position,
-    Int.min_value() <= gap < dealt_with
-  require not search.wants(gap, peak),
-    gap <= scene.distance(position),
-    scene.spot(position).importance <= peak
-  claim search.has_settled(scene, position)
-
-  unfold scene.wants(position)
-  unfold search.is_right(scene)
-  worst = search.best.items()[0]
-  unfold ranks_before(
-    scene.distance(position),
-    scene.spot(position),
-    worst.squared_distance,
-    worst.record.spot(),
-  )
-  unfold search.has_settled(scene, position)
-}
-
 proof fn dropping_loses_nothing(
   before: Search,
   after: Search,
@@ -294,16 +196,6 @@ proof fn dropping_loses_nothing(
   }
 
   claim is_part_searched(before, after, scene, lanes, gaps, peaks)
-
-  unfold is_part_searched(before, after, scene, lanes, old_gaps, peaks)
-  prove every position, lane in lanes {
-    is_on_course(before, after, scene, position, lane, gaps, peaks)
-  } by {
-    prove is_on_course(before, after, scene, position, lane, old_gaps, peaks)
-    if lane >= 0 and gaps[lane] != old_gaps[lane] and scene.wants(position) {
-      unwanted_is_settled(after, scene, position, old_gaps[lane], peaks[lane])
-    }
-  }
 }
 
 // The inner lanes have just the positions of this one of the outer lanes.
@@ -327,43 +219,6 @@ proof fn lane_is_fresh(
   require is_part_searched(before, after, scene, lanes, gaps, peaks)
   require gaps[taken] != dealt_with, fills_lane(inner, lanes, taken)
   claim after.has_none_in(inner)
-
-  unfold is_part_searched(before, after, scene, lanes, gaps, peaks)
-  unfold fills_lane(inner, lanes, taken)
-  prove every position, lane in inner { lane < 0 or after.times_kept(position) == 0 } by {
-    prove is_on_course(before, after, scene, position, lanes[position], gaps, peaks)
-  }
-}
-
-proof fn lane_is_searched(
-  first: Search,
-  before: Search,
-  after: Search,
-  scene: Scene,
-  lanes: [Int],
-  old_gaps: Gaps,
-  gaps: Gaps,
-  peaks: Row,
-  taken: Lane,
-  inner: [Int],
-) {
-  require is_part_searched(first, before, scene, lanes, old_gaps, peaks)
-  require fills_lane(inner, lanes, taken), is_searched(before, after, scene, inner)
-  require every lane in 0..lane_count {
-    gaps[lane] == if lane == taken { dealt_with } else { old_gaps[lane] }
-  }
-
-  claim is_part_searched(first, after, scene, lanes, gaps, peaks)
-
-  unfold is_part_searched(first, before, scene, lanes, old_gaps, peaks)
-  unfold fills_lane(inner, lanes, taken)
-  unfold is_searched(before, after, scene, inner)
-  prove every position, lane in lanes {
-    is_on_course(first, after, scene, position, lane, gaps, peaks)
-  } by {
-    prove is_on_course(first, before, scene, position, lane, old_gaps, peaks)
-    prove (lane == taken) == (inner[position] >= 0)
-  }
 }
 
 // No point in the lane's box is nearer than this.
@@ -375,15 +230,6 @@ spec fn Node.is_gap(self, lane: Lane, query: Query, gap: Int) -> Bool {
       gap <= query.distance(point.x, point.y)
     }
   }
-}
-
-proof fn gap_has_point(node: Node, lane: Lane, query: Query, gap: Int, point: Point) {
-  require node.is_gap(lane, query, gap)
-  require node.west[lane] <= point.x <= node.east[lane],
-    node.south[lane] <= point.y <= node.north[lane]
-  claim gap <= query.distance(point.x, point.y)
-
-  unfold node.is_gap(lane, query, gap)
 }
 
 proof fn exact_gaps_are_low(scene: Scene, number: Int, gaps: Gaps) {
@@ -398,9 +244,7 @@ proof fn exact_gaps_are_low(scene: Scene, number: Int, gaps: Gaps) {
   prove every position, lane in scene.lanes_of(number) {
     if lane >= 0 and scene.wants(position) { scene.is_within(position, lane, gaps, node.peak) }
   } by {
-    spot = scene.spot(position)
     lane_covers_spot(scene, number, position)
-    gap_has_point(node, lane, scene.query, gaps[lane], Point { x: spot.x, y: spot.y })
   }
 }
 
@@ -440,9 +284,7 @@ proof fn leaf_is_in_lane(scene: Scene, node: Int, lane: Int) {
     scene.tree.starts[index].names[lane],
   )
 
-  lane_has_leaf(scene, node, lane)
   leaf_is_sound(scene.tree, scene.names.size, number)
-  unfold is_start(scene.tree.starts[index], lane, number, scene.tree.leaves, scene.names.size)
 }
 
 spec fn is_leaf_on_map(bytes: [u8], query: Query) -> Bool {
@@ -457,13 +299,6 @@ proof fn leaf_is_on_map(scene: Scene, number: Int) {
   claim names_offset(scene.tree.leaves, number) <= scene.names.size
 
   leaf_is_sound(scene.tree, scene.names.size, number)
-  unfold is_start(
-    scene.tree.starts[number / lane_count],
-    number % lane_count,
-    number,
-    scene.tree.leaves,
-    scene.names.size,
-  )
 }
 
 spec fn is_slot_distance(bytes: [u8], slot: Int, query: Query, distance: Int) -> Bool {
@@ -481,15 +316,6 @@ proof fn distances_are_low(scene: Scene, number: Int, distances: Gaps, importanc
   }
 
   claim scene.is_all_within(scene.slots_of(number), distances, importances)
-
-  prove every position, slot in scene.slots_of(number) {
-    if slot >= 0 and scene.wants(position) {
-      scene.is_within(position, slot, distances, importances)
-    }
-  } by {
-    unfold scene.wants(position)
-    unfold scene.tree.spot_at(scene.names, position)
-  }
 }
 
 proof fn slot_is_found(scene: Scene, number: Int, slot: Lane, found: Found) {
@@ -503,10 +329,6 @@ proof fn slot_is_found(scene: Scene, number: Int, slot: Lane, found: Found) {
 
   claim scene.is_found(found)
     and fills_lane(scene.just(found.position), scene.slots_of(number), slot)
-
-  prove found.position / lane_count == number and found.position % lane_count == slot
-  unfold scene.wants(found.position)
-  unfold scene.tree.spot_at(scene.names, found.position)
 }
 
 // The heap has taken the place if there was room, or else in place of a worse one.
@@ -533,24 +355,9 @@ proof fn offer_counts(items: [Found], kept: [Found], count: Int, found: Found, p
   }
 }
 
-proof fn offer_items(items: [Found], kept: [Found], count: Int, found: Found) {
-  require is_offered(items, kept, count, found), items.size <= count
-  claim kept.size == min(items.size + 1, count)
-  claim every item in kept {
-    (identical(item, found) and (items.size < count or found.ranks_before(items[0])))
-      or any earlier in items { identical(earlier, item) }
-  }
-}
-
 proof fn worst_is_first(items: [Found]) {
   require is_heap(items, is_worse)
   claim every item in items { not items[0].ranks_before(item) }
-
-  ranking_is_order(items)
-  heap_root_is_minimum(items, is_worse)
-  prove every at in 0..items.size { not items[0].ranks_before(items[at]) } by {
-    prove not is_worse(items[at], items[0])
-  }
 }
 
 proof fn keeping_is_right(scene: Scene, before: Search, after: Search, found: Found) {
@@ -564,20 +371,10 @@ proof fn keeping_is_right(scene: Scene, before: Search, after: Search, found: Fo
 
   claim after.is_right(scene) and is_searched(before, after, scene, scene.just(found.position))
 
-  unfold before.is_right(scene)
-  prove before.times_kept(found.position) == 0 by {
-    unfold before.has_none_in(scene.just(found.position))
-    prove scene.just(found.position)[found.position] == 0
-  }
-
-  offer_items(items, kept, count, found)
-  prove every item in kept { scene.is_found(item) }
   prove every position in 0..scene.end() {
     after.times_kept(position) <= before.times_kept(position) + Int(position == found.position)
   } by {
     offer_counts(items, kept, count, found, position)
-    unfold before.times_kept(position)
-    unfold after.times_kept(position)
   }
 
   // The worst gets no worse.
@@ -591,48 +388,12 @@ proof fn keeping_is_right(scene: Scene, before: Search, after: Search, found: Fo
     if position == found.position or before.has_settled(scene, position) {
       after.has_settled(scene, position)
     }
-  } by {
-    offer_settles(scene, before, after, found, position)
-  }
-
-  prove after.is_right(scene) by { unfold after.is_right(scene) }
-}
-
-proof fn offer_settles(scene: Scene, before: Search, after: Search, found: Found, position: Int) {
-  spec (items, kept, count) = (before.best.items(), after.best.items(), before.query.count)
-
-  require is_offered(items, kept, count, found), after.query == before.query, scene.is_found(found)
-  require 0 < count, items.size <= count, kept.size == min(items.size + 1, count)
-  require items.size < count or (scene.is_found(items[0]) and not items[0].ranks_before(kept[0]))
-  require position == found.position or before.has_settled(scene, position)
-
-  claim after.has_settled(scene, position)
-
-  offer_counts(items, kept, count, found, position)
-  unfold before.times_kept(position)
-  unfold after.times_kept(position)
-  unfold before.has_settled(scene, position)
-  unfold after.has_settled(scene, position)
-  if items.size == count {
-    ranks_are_ordered(
-      scene.distance(position),
-      scene.spot(position),
-      items[0].squared_distance,
-      items[0].record.spot(),
-      kept[0].squared_distance,
-      kept[0].record.spot(),
-    )
   }
 }
 
 proof fn twice_is_counted(items: [Found], earlier: Int, later: Int) {
   require 0 <= earlier < later < items.size, items[earlier].position == items[later].position
   claim times_in(items, items[later].position) > 1
-
-  position = items[later].position
-  prove items == items[..later] + items[later..]
-  prove items[..later][earlier].position == position and items[later..][0].position == position
-  prove times_in(items[..later], position) > 0 and times_in(items[later..], position) > 0
 }
 
 // A Neighbor can be made of it.
@@ -643,8 +404,6 @@ spec fn Found.is_whole(self, query: Query) -> Bool {
 proof fn kept_are_whole(scene: Scene, search: Search, best: [Found]) {
   require scene.is_sound(), search.is_right(scene), is_permutation(best, search.best.items())
   claim every found in best { found.is_whole(scene.query) } by {
-    unfold search.is_right(scene)
-    prove scene.is_found(found)
     wanted_is_whole(scene, found.position)
   }
 }
@@ -668,16 +427,10 @@ proof fn kept_are_answer(scene: Scene, search: Search, best: [Found], neighbors:
 
   claim scene.query.is_answer(scene.tree.spots(scene.names), neighbors)
 
-  unfold search.is_right(scene)
   worst_is_first(items)
   chosen = best.map(found => Int(found.position))
-  prove best.size == items.size
   prove every found in best { scene.is_found(found) and not items[0].ranks_before(found) }
-  prove every position in 0..scene.end() {
-    times_in(best, position) == search.times_kept(position)
-  } by {
-    unfold search.times_kept(position)
-  }
+  prove every position in 0..scene.end() { times_in(best, position) == search.times_kept(position) }
 
   prove every later in 0..best.size {
     every earlier in 0..later { chosen[earlier] != chosen[later] }
@@ -685,25 +438,10 @@ proof fn kept_are_answer(scene: Scene, search: Search, best: [Found], neighbors:
     twice_is_counted(best, earlier, later)
   }
 
-  prove every later in 0..best.size {
-    every earlier in 0..later {
-      not scene.query.outranks(scene.spot(chosen[later]), scene.spot(chosen[earlier]))
-    }
-  } by {
-    prove not is_better(best[later], best[earlier])
-  }
-
   prove every position in 0..scene.end() {
     if scene.wants(position) and not chosen.has(position) {
       items.size == scene.query.count and not scene.beats(position, items[0])
     }
-  } by {
-    prove every at, found in best { found.position != position } by {
-      prove chosen[at] == found.position
-    }
-
-    prove times_in(best, position) == 0
-    unfold search.has_settled(scene, position)
   }
 
   prove every position in 0..scene.end() {
@@ -712,15 +450,6 @@ proof fn kept_are_answer(scene: Scene, search: Search, best: [Found], neighbors:
         not scene.query.outranks(scene.spot(position), scene.spot(chosen[at]))
       }
     }
-  } by {
-    ranks_are_ordered(
-      scene.distance(position),
-      scene.spot(position),
-      items[0].squared_distance,
-      items[0].record.spot(),
-      best[at].squared_distance,
-      best[at].record.spot(),
-    )
   }
 
   choice_is_answer(scene, chosen, neighbors)

@@ -110,9 +110,6 @@ proof fn count_steps(row: Row, value: u32) {
   claim has(row, value) == (count_below(row, value) < count_below(row, value + 1))
 
   more_bits(lanes_below(row, value), lanes_below(row, value + 1))
-  if not has(row, value) {
-    same_lanes(lanes_below(row, value), lanes_below(row, value + 1))
-  }
 }
 
 proof fn counts_give_order(row: Row, all: Row) {
@@ -129,18 +126,13 @@ proof fn counts_give_order(row: Row, all: Row) {
     prove has_bit(lanes_below(all, all[later] + 1), later)
   }
 
-  prove every lane in 0..lane_count { has(row, all[lane]) } by {
-    count_steps(row, all[lane])
-    prove has_bit(lanes_below(all, all[lane] + 1), lane)
-      and not has_bit(lanes_below(all, all[lane]), lane)
-  }
+  prove every lane in 0..lane_count { has(row, all[lane]) } by { count_steps(row, all[lane]) }
 
   prove every lane in 0..lane_count { has(all, row[lane]) } by {
     count_steps(row, row[lane])
     at = count_below(row, row[lane])
     prove has_bit(lanes_below(all, row[lane] + 1), at)
       and not has_bit(lanes_below(all, row[lane]), at)
-    prove all[at] == row[lane]
   }
 }
 
@@ -159,7 +151,6 @@ proof fn merge_keeps(a: Row, b: Row, merged: Row, value: u32) {
   at = min(count_below(a, value) + count_below(b, value), 15)
   prove has_bit(lanes_below(merged, value + 1), at)
   prove at == 15 or not has_bit(lanes_below(merged, value), at)
-  prove at == 15 or merged[at] == value
 }
 
 proof fn counts_give_merge(a: Row, b: Row, merged: Row) {
@@ -168,8 +159,6 @@ proof fn counts_give_merge(a: Row, b: Row, merged: Row) {
   claim every lane in 0..lane_count { has(a, merged[lane]) or has(b, merged[lane]) } by {
     count_steps(a, merged[lane])
     count_steps(b, merged[lane])
-    prove has_bit(lanes_below(merged, merged[lane] + 1), lane)
-      and not has_bit(lanes_below(merged, merged[lane]), lane)
   }
 
   claim every lane in 0..lane_count { merged[lane] <= a[lane] } by {
@@ -183,7 +172,6 @@ proof fn counts_give_merge(a: Row, b: Row, merged: Row) {
       and (has(merged, b[lane]) or merged[15] <= b[lane])
   } by {
     merge_keeps(a, b, merged, a[lane])
-    merge_keeps(a, b, merged, b[lane])
   }
 
   prove every later in 0..lane_count {
@@ -197,6 +185,4 @@ proof fn counts_give_merge(a: Row, b: Row, merged: Row) {
 pub proof fn first_bits_are_counted(bits: u16) {
   require every lane in 0..15 { has_bit(bits, lane) or not has_bit(bits, lane + 1) }
   claim every lane in 0..lane_count { has_bit(bits, lane) == (lane < bits.count_ones()) }
-
-  sorted_bits(bits)
 }

@@ -21,43 +21,10 @@ spec fn is_listing(positions: [Int], slots: [u16]) -> Bool {
     }
 }
 
-proof fn first_bit_is_in_mask(left: u64, mask: u16) {
-  require left != 0, left & mask == left
-  claim masks.first_set_bit(left) < lane_count and has_bit(mask, masks.first_set_bit(left)) by bits
-  claim masks.clear_first_set_bit(left) & mask == masks.clear_first_set_bit(left) by bits
-}
-
-proof fn one_bit_less(mask: u16, slot: rows.Lane, other: rows.Lane) {
-  require mask & (u16(1) << slot) != 0
-  claim has_bit(mask, slot) by bits
-  claim has_bit(mask ^ (u16(1) << slot), other) == (has_bit(mask, other) and other != slot) by bits
-}
-
-proof fn one_mark_less(before: [u16], after: [u16], position: Size) {
-  spec (number, slot) = (position / lane_count, position % lane_count)
-
-  require number < before.size, before[number] & (u16(1) << slot) != 0
-  require after == before.with_item_at(number, before[number] ^ (u16(1) << slot))
-
-  claim is_marked(before, position)
-  claim every other in 0..lane_count * before.size {
-    is_marked(after, other) == (is_marked(before, other) and other != position)
-  } by {
-    one_bit_less(before[number], slot, other % lane_count)
-  }
-
-  one_bit_less(before[number], slot, 0)
-}
-
 proof fn marks_are_places(parent: Tree, names: [u8], least: Int, slots: [u16]) {
   require are_masks(parent, names, least, slots)
   claim every position in 0..lane_count * slots.size {
     is_marked(slots, position) == parent.has_at_least(names, position, least)
-  } by {
-    (number, slot) = (position / lane_count, position % lane_count)
-    unfold parent.is_mask(names, number, least, slots[number])
-    prove has_bit(slots[number], slot)
-      == parent.has_at_least(names, lane_count * number + slot, least)
   }
 }
 
@@ -87,8 +54,4 @@ proof fn listed_places_agree(
 pub proof fn same_answer(query: Query, tier: [Spot], whole: [Spot], neighbors: [Neighbor]) {
   require query.is_answer(tier, neighbors), agree_from(query.least_importance, tier, whole)
   claim query.is_answer(whole, neighbors)
-
-  found = neighbors.map(neighbor => answers.spot_of(neighbor.place, query.west, query.south))
-  unfold query.is_best_of(tier, found)
-  unfold query.is_best_of(whole, found)
 }
