@@ -78,20 +78,26 @@ bench/main.stet uses clustered places on a made-up Earth in millionths of a degr
 The nearest 16 take about three times as long as the nearest 15. A query has to look at every place that ties for nearest, so it's slow beside thousands of equally important places at one point.
 
 ## What's proved
-These hold for every input, of calls that return:
-- The squared distance between two points is exact, and goes the shorter way around the map. It can't overflow.
-- `build` fails exactly when a place is off the map. Wrapping an x lands on the map, a whole number of turns away.
-- A point's offset from its box's corner leads back to the same point, and a leaf's fields are wide enough for any such offset. Writing and reading the bits is only tested.
+These hold for every input. The claims are on the functions in placetable.stet, core/answers.stet says what a right answer is, and the lemmas are in core/proofs/.
 
-These cover the search in whole numbers, and not the rounded one that answers most queries:
-- No point in a box is nearer than the distance that's worked out for the box, even across the seam.
-- The ranking puts the nearer of two places first, and of two equally near, the more important.
-- The rule for skipping a distant box never skips one that could hold a better place than the worst found so far. That the search applies it to the right boxes is only tested.
+- **`nearest` gives what measuring every place in the table would.** That covers the seam, the order, ties by importance, name, x and y, how many places come back, repeated places and the squared distances. No place is at or below the chosen importance. It holds for both searches and every small tree, and for any table that `build` or `load` returns, even a forged one.
+- **`build` loses and changes nothing.** It fails exactly when a place is off the map. Otherwise the table has just the places that were given, each as often as it was given, and `places()` lists those. That covers writing and reading the packed bits.
+- **`nearest` and `places()` never panic,** and `nearest` fails exactly when y is off the map.
+- **Reading saved bytes never panics,** in either format, however they were damaged or forged.
+
+Where those proofs stop:
+- The first rests on one fact that the prover doesn't know: multiplying an F32 by 1.0000007 moves its bits by at most 13. test/float_spacing.stet tries that on every F32 in range.
+- Nothing is proved to finish, or to fit in memory. The exact search and the first format's reader call themselves once for each level of the tree, and aren't proved to fit on the stack.
+- Building isn't proved never to panic, and `load` builds a table that was in the first format once it has read it.
+
+## What's checked at run time
+The claims on `build` rely on three checks that it makes on every call, and it panics if one fails: that ordering the places only moved them, that the leaves which it packed pass the same checks as loaded ones, and that each small tree lists every important place once.
 
 ## What's only tested
-- That whole queries match measuring every place, including the importance filter and ties by name. They're compared with a plain version, on maps from one point to the largest, and on a million places.
-- That the rounded search only answers when rounding can't have changed the answer, and that each small tree has every place that's important enough.
-- That every place comes back unchanged from the packed bits, before and after saving, and from tables that the first version saved.
-- That `load` refuses damaged or truncated bytes, which it finds by a CRC-32, and that forged bytes with a good checksum are refused or give a table that answers exactly for the places that it lists.
+- That saving and loading gives back the same places, and that `load` accepts what `to_bytes` wrote. tests/ keeps saved tables in both formats, which have to go on opening with the same places.
+- That `load` refuses damaged or truncated bytes. It's proved to accept only bytes that pass its CRC-32 check, but what that check catches is only tested.
+- That a loaded table's `size()` is the number of its places.
+- That the same places give the same bytes, in any order.
+- That boxes are tight and get skipped, and that the rounded search answers nearly every query itself. Only speed depends on those.
 
-Indexes and sums in the builder, the search and the loader aren't all proved safe. Those that aren't are checked at run time, apart from the vector code's arithmetic, which wraps.
+Whole queries are also compared with a plain version, on maps from one point to the largest, and on a million places.
