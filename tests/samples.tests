@@ -69,3 +69,27 @@ pub fn ranked_places() -> List<Place> {
 }
 
 pub const ranked_extent = Extent { west: -100, width: 311, height: 97 }
+
+// The first place is in the southwest corner and has a long name. The rest are in the northeast
+// one, so their offsets need every bit.
+pub fn far_places(count: Size) -> List<Place> {
+  Extent { west, south, width, height } = far_extent
+  List.filled_by(count, i => if i == 0 {
+    Place { name: "é".repeat(100), x: west, y: south }
+  } else {
+    Place {
+      name: names[i % names.size],
+      x: west + width - i,
+      y: south + height - 1 - i * i % 7,
+      importance: u32(i % 3),
+    }
+  })
+}
+
+// As large and as far east as a map can be.
+pub const far_extent = Extent {
+  west: Int.max_value() - (1 << 32),
+  south: Int.min_value(),
+  width: 1 << 32,
+  height: 1 << 31,
+}

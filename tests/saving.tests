@@ -3,7 +3,7 @@ import leb128
 import placetable { Extent, Place }
 import random
 import ./model { measure_all }
-import ./samples { Chart, Sample, in_order, ranked_extent, ranked_places }
+import ./samples { Chart, Sample, far_extent, far_places, in_order, ranked_extent, ranked_places }
 
 fn with_checksum(bytes: [u8]) -> List<u8> { concat([bytes, crc.crc32(0, bytes).le_bytes()]) }
 
@@ -53,6 +53,11 @@ test "a table that was saved in either format still opens" {
   deep = Sample { chart: :largest, spread: :even, ranks: :huge, seed: 3 }
   expect_table_of(saved_file(format, "deep"), deep.chart.extent, deep.places(300))
   expect_table_of(saved_file(format, "empty"), Chart.earth.extent, [])
+}
+
+test "a table in the first format opens at the sizes where its tree gained a level" {
+  size = each(15, 16, 31, 32)
+  expect_table_of(saved_file(:first, "far_{size}"), far_extent, far_places(size))
 }
 
 test "a table that was saved with two tiers still opens, and answers above each importance" {
