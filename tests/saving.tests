@@ -111,6 +111,29 @@ test "the order of the places doesn't change the bytes" (sample: Sample, size: u
   expect placetable.build(sample.chart.extent, places).to_bytes() == bytes
 }
 
+// A table needs 512 places to have a tier, and 2,048 to have two.
+test "a table with tiers loads with the same places, and their order doesn't change its bytes" (
+  sample: Sample,
+  extra: u8,
+) {
+  set_time_limit(120s)
+  map = sample.chart.extent
+  places = sample.places(512 + 9 * Int(extra))
+  bytes = placetable.build(map, places).to_bytes()
+  expect_table_of(bytes, map, places)
+  expect placetable.build(map, places.reversed()).to_bytes() == bytes
+}
+
+test "a table loads however few of its places are important" {
+  important_count = each(0..=17)
+  places = List.filled_by(512, x => {
+    Place { name: "Ås", x, y: 0, importance: u32(x < important_count) }
+  })
+
+  map = Extent { width: 512, height: 1 }
+  expect_table_of(placetable.build(map, places).to_bytes(), map, places)
+}
+
 test "a table with a flipped bit is refused" {
   var bytes = sample_bytes(:earth, each(Writer.all))
   for at in 0..bytes.size {
