@@ -249,6 +249,24 @@ test "a table that claims more places than it could hold is refused" {
   expect placetable.load(with_checksum(bytes)) fails :malformed
 }
 
+test "a table that says it has more or fewer places than it does is refused" {
+  places = List.filled_by(20, x => Place { name: "", x, y: 0 })
+  var bytes = placetable.build(Extent { width: 20, height: 1 }, places).to_bytes()
+  bytes.truncate(bytes.size - 4)
+
+  // The number of places follows the signature, the map and the length of the names.
+  size_at = 9
+  expect bytes[size_at] == 20
+  for size in 0..128 {
+    bytes[size_at] = u8(size)
+    if size == 20 {
+      expect placetable.load(with_checksum(bytes)).size() == 20
+    } else {
+      expect placetable.load(with_checksum(bytes)) fails :malformed
+    }
+  }
+}
+
 // The tiers are packed again from the names while those are still being checked for UTF-8.
 test "a table whose first name starts in the middle of a character is refused" {
   // The place at the corner is the tree's first. It's in the tier too, but isn't first there.
