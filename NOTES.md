@@ -7,6 +7,10 @@
   east to west. It isn't the distance over a globe, and nothing wraps from north to south.
 - **How large is a map?** The caller says, up to 2^32 wide and 2^31 high. That holds the Earth in
   steps of 10^-7 degrees, and lets every squared distance fit in an Int.
+- **Does a query have to be fast beside many places at one point?** It's taken not to, since their
+  boxes are neither too far away nor too unimportant to skip. It compares the names of all that are
+  equally important. The alternative is for each box to know its earliest name, which would make
+  every table larger in memory and slower to load.
 
 ## Rules that must always hold
 1. I get the same places, in the same order, as if I'd measured the distance to every one.

@@ -75,7 +75,7 @@ bench/main.stet uses clustered places on a made-up Earth in millionths of a degr
 | The nearest ten, on land | 0.7 µs | 1.3 µs |
 | The nearest place, anywhere, and mostly far out at sea | 0.4 µs | 0.6 µs |
 
-The nearest 16 take about three times as long as the nearest 15. A query has to look at every place that ties for nearest, so it's slow beside thousands of equally important places at one point.
+The nearest 16 take about three times as long as the nearest 15. A query has to look at every place that ties for nearest, at about 50 ns each. Beside 10,000 equally important places at one point it takes 0.5 ms, so leave out places whose unknown position is given as (0, 0). The middle of a ring of places is slow too, and takes 8 ms if there are a million.
 
 ## What's proved
 These hold for every input. The claims are on the functions in placetable.stet, core/answers.stet says what a right answer is, and the lemmas are in core/proofs/.
@@ -88,14 +88,15 @@ These hold for every input. The claims are on the functions in placetable.stet, 
 Where those proofs stop:
 - The first rests on one fact that the prover doesn't know: multiplying an F32 by 1.0000007 moves its bits by at most 13. test/float_spacing.stet tries that on every F32 in range.
 - Nothing is proved to finish, or to fit in memory. The exact search and the first format's reader call themselves once for each level of the tree, and aren't proved to fit on the stack.
-- Building isn't proved never to panic, and `load` builds a table that was in the first format once it has read it.
+- Building isn't proved never to panic, and `load` builds a table that was in the first format once it has read it. So only the two readers have that claim, and `load` itself doesn't.
+- A program that says `must not panic` can't use this package, not even `nearest` or `places()`. One that says `must only panic explicitly` can.
 
 ## What's checked at run time
 The claims on `build` rely on three checks that it makes on every call, and it panics if one fails: that ordering the places only moved them, that the leaves which it packed pass the same checks as loaded ones, and that each small tree lists every important place once.
 
 ## What's only tested
 - That saving and loading gives back the same places, and that `load` accepts what `to_bytes` wrote. tests/ keeps saved tables in both formats, which have to go on opening with the same places.
-- That `load` refuses damaged or truncated bytes. It's proved to accept only bytes that pass its CRC-32 check, but what that check catches is only tested.
+- That `load` refuses damaged or truncated bytes. It's proved to accept only bytes that pass its CRC-32 check, but what that check catches is only tested. It's no defense against someone who changes the places on purpose and writes a new checksum.
 - That a loaded table's `size()` is the number of its places.
 - That the same places give the same bytes, in any order.
 - That boxes are tight and get skipped, and that the rounded search answers nearly every query itself. Only speed depends on those.
