@@ -32,6 +32,9 @@ pub data Extent { west: Int = 0, south: Int = 0, width: Width, height: Height }
 // It has a `place`, and its `squared_distance`.
 pub type Neighbor = answers.Neighbor
 
+// A whole number from 0 up.
+pub type Distance = answers.Distance
+
 pub data OffMap { x: Int, y: Int }
 
 pub OffMap is Shown {
@@ -112,7 +115,7 @@ pub fn PlaceTable.places(self) -> List<Place> {
 
 // Returns the `count` places nearest to (x, y), or as many as there are, and the nearest first.
 // Ties go to the more important place, and then by name. With `above`, only places whose importance
-// is greater than that are considered.
+// is greater than that are considered. With `within`, only places at most that many steps away are.
 //
 // Any x is wrapped onto the map, but it fails if y is off it.
 pub fn PlaceTable.nearest(
@@ -121,6 +124,7 @@ pub fn PlaceTable.nearest(
   y: Int,
   count: Size = 1,
   above: Importance? = none,
+  within: Distance? = none,
 ) -> List<Neighbor> fails OffMap {
   // The exact search calls itself, once for each level of nodes.
   claim never panics except ["deep recursion"]
@@ -128,17 +132,19 @@ pub fn PlaceTable.nearest(
 
   // The answer is what measuring every place would give.
   claim if succeeds and floats_are_spaced() and above != Importance.max_value() {
-    @extent.query(x, y, count, above).is_answer(@spots(), result)
+    @extent.query(x, y, count, above, within).is_answer(@spots(), result)
   }
 
-  // Whatever that means, it's never too long, out of order, or of a place that's too unimportant.
+  // Whatever that means, it's never too long, out of order, or of a place that's too unimportant or
+  // too far away.
   claim if succeeds and floats_are_spaced() {
     result.size <= count
       and (every at in 1..result.size {
         result[at - 1].squared_distance <= result[at].squared_distance
       })
       and every neighbor in result {
-        if above is some(level) { neighbor.place.importance > level }
+        (if above is some(level) { neighbor.place.importance > level })
+          and if within is some(limit) { neighbor.squared_distance <= limit * limit }
       }
   }
 
@@ -147,7 +153,7 @@ pub fn PlaceTable.nearest(
 
   least_importance = if above is some(level) { level + 1 } else { 0 }
   Extent { west, south, width, .. } = @extent
-  query = Query { from, west, south, width, count, least_importance }
+  query = Query { from, west, south, width, count, least_importance, within }
 
   tier = @tiers.tier_for(least_importance)
   neighbors = tier.tree.nearest(tier.names, query)
@@ -160,7 +166,14 @@ pub fn PlaceTable.nearest(
   neighbors
 }
 
-spec fn Extent.query(self, x: Int, y: Int, count: Size, above: Importance?) -> Query {
+spec fn Extent.query(
+  self,
+  x: Int,
+  y: Int,
+  count: Size,
+  above: Importance?,
+  within: Distance?,
+) -> Query {
   require 0 <= y - @south < @height, above != Importance.max_value()
 
   Query {
@@ -170,6 +183,7 @@ spec fn Extent.query(self, x: Int, y: Int, count: Size, above: Importance?) -> Q
     width: @width,
     count,
     least_importance: if above is some(level) { level + 1 } else { 0 },
+    within,
   }
 }
 

@@ -7,6 +7,8 @@ pub data Place { name: Text, x: Int, y: Int, importance: Importance = 0 }
 
 pub data Neighbor { place: Place, squared_distance: Int }
 
+pub type Distance = Int where it >= 0
+
 // `from` counts from the map's corner, which is at (`west`, `south`).
 pub data Query {
   from: Point,
@@ -15,7 +17,33 @@ pub data Query {
   width: Width,
   count: Size,
   least_importance: Importance,
+  within: Distance? = none,
 } where from.x < width
+
+// Whether a place this far away is near enough.
+pub spec fn Query.reaches(self, squared_distance: Int) -> Bool {
+  if @within is some(limit) { squared_distance <= limit * limit } else { true }
+}
+
+// The greatest squared distance that counts. A limit that's too large to square leaves nothing out.
+pub inline fn Query.squared_reach(self) -> Int {
+  claim never panics
+  claim every squared_distance: Int { @reaches(squared_distance) == (squared_distance <= result) }
+
+  limit = @within else return Int.max_value()
+  limit.checked_mul(limit) else Int.max_value()
+}
+
+pub inline fn Query.unlimited(self) -> Query { Query { ..self, within: none } }
+
+// Turns the answer to the unlimited query into the answer to this one.
+pub inline fn Query.drop_too_far(self, edit neighbors: List<Neighbor>) {
+  claim never panics
+  claim neighbors == (old neighbors).filter(neighbor => @reaches(neighbor.squared_distance))
+
+  squared_reach = @squared_reach()
+  neighbors.retain(neighbor => neighbor.squared_distance <= squared_reach)
+}
 
 // A place here has coordinates that fit in an Int.
 pub spec fn Query.fits(self, x: Int, y: Int) -> Bool {
@@ -73,18 +101,23 @@ pub spec fn Query.outranks(self, a: Spot, b: Spot) -> Bool {
   ranks_before(@distance(a.x, a.y), a, @distance(b.x, b.y), b)
 }
 
-// `found` is what you'd get by measuring all of the places that are important enough, sorting them,
-// and keeping the first few.
+// The place is important enough, and near enough.
+pub spec fn Query.wants(self, spot: Spot) -> Bool {
+  spot.importance >= @least_importance and @reaches(@distance(spot.x, spot.y))
+}
+
+// `found` is what you'd get by measuring all of the places, sorting those that are wanted, and
+// keeping the first few.
 pub spec fn Query.is_best_of(self, all: [Spot], found: [Spot]) -> Bool {
   opaque
 
   found.size <= @count
-    and (every spot in found { spot.importance >= @least_importance })
+    and (every spot in found { @wants(spot) })
     and (every later in 0..found.size {
       every earlier in 0..later { not @outranks(found[later], found[earlier]) }
     })
     and every spot: Spot {
-      if spot.importance >= @least_importance {
+      if @wants(spot) {
         // A place is found no more often than it's there, and is only left out for better ones.
         found.count_of(spot) == all.count_of(spot)
           or (found.count_of(spot) < all.count_of(spot)
@@ -103,6 +136,7 @@ pub proof fn answer_is_harmless(query: Query, all: [Spot], neighbors: [Neighbor]
   require query.is_answer(all, neighbors)
   claim neighbors.size <= query.count
   claim every neighbor in neighbors { neighbor.place.importance >= query.least_importance }
+  claim every neighbor in neighbors { query.reaches(neighbor.squared_distance) }
   claim every at in 1..neighbors.size {
     neighbors[at - 1].squared_distance <= neighbors[at].squared_distance
   }

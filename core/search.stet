@@ -23,8 +23,8 @@ type Search {
   names: [u8],
   // The worst is first, ready to be replaced.
   best: Heap<Found> = Heap(),
-  // It admits everything until `best` is full.
-  cutoff: Cutoff = Cutoff { squared_distance: Int.max_value(), importance: 0 },
+  // Until `best` is full, it admits everything within the query's reach.
+  cutoff: Cutoff,
 }
 
 // Returns the best first.
@@ -33,7 +33,10 @@ pub inline fn Tree.nearest(self, names: Str, query: Query) -> List<Neighbor> {
   claim never panics except ["deep recursion"]
   claim if floats_are_spaced() { query.is_answer(@spots(names), result) }
 
-  @quick_search(names, query) else @exact_search(names, query)
+  // The quick search can't tell just where a limit falls, and finds too few places to need one.
+  var neighbors = @quick_search(names, query.unlimited()) else return @exact_search(names, query)
+  if query.within is not none { query.drop_too_far(edit neighbors) }
+  neighbors
 }
 
 fn Tree.exact_search(self, names: Str, query: Query) -> List<Neighbor> {
@@ -45,7 +48,8 @@ fn Tree.exact_search(self, names: Str, query: Query) -> List<Neighbor> {
 
   if query.count == 0 { return [] }
 
-  var search = Search { query, names: names.bytes }
+  cutoff = Cutoff { squared_distance: query.squared_reach(), importance: 0 }
+  var search = Search { query, names: names.bytes, cutoff }
   proof root_has_all(scene)
 
   search.visit(self, 0, proof_only(scene))

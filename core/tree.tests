@@ -70,6 +70,9 @@ test "a search skips boxes that are too far away, or hold nothing important enou
   important = Query { ..from_corner, from: Point { x: 900, y: 0 }, least_importance: 1 }
   expect xs_of(tree.exact_search("", important)) == [3]
   expect tree.quick_search("", important).map(found => xs_of(found)) == some([3])
+
+  all_close_by = Query { ..nearby, from: Point { x: 0, y: 0 }, count: 1000, within: 2 }
+  expect xs_of(tree.nearest("", all_close_by)) == [0, 1, 2]
 }
 
 // The quick search's reasoning rests on this.

@@ -10,6 +10,7 @@ pub fn measure_all(
   y: Int,
   count: Size,
   above: u32?,
+  within: Int? = none,
 ) -> List<Neighbor> {
   var neighbors = List<Neighbor>()
   for place in places {
@@ -25,5 +26,9 @@ pub fn measure_all(
     n => (n.squared_distance, -Int(n.place.importance), n.place.name[..], n.place.x, n.place.y)
   )
   neighbors.truncate(count)
+  if within is some(limit) {
+    neighbors.retain(n => n.squared_distance <= i128(limit) * limit)
+  }
+
   neighbors
 }

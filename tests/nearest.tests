@@ -54,6 +54,29 @@ test "only places strictly above the chosen importance are found" {
   expect table.nearest(0, 0, 9, above: top).is_empty()
 }
 
+test "a place at the greatest distance counts, and a farther one doesn't" {
+  (p, q) = (place("P", 3, 4), place("Q", 98, 0))
+  table = placetable.build(Extent { width: 100, height: 100 }, [p, q])
+  both = [Neighbor { place: q, squared_distance: 4 }, Neighbor { place: p, squared_distance: 25 }]
+
+  // The exact search takes the larger count.
+  count = each(2, 20)
+  expect table.nearest(0, 0, count, within: 5) == both
+  expect table.nearest(0, 0, count, within: 4) == both[..1]
+  expect table.nearest(0, 0, count, within: 1).is_empty()
+  expect table.nearest(0, 0, count, within: Int.max_value()) == both
+  expect names(table.nearest(3, 4, count, within: 0)) == ["P"]
+}
+
+// Its distance is 3,037,000,499.3, and no greater whole number's square fits in an Int.
+test "a greatest distance is exact for the farthest place that a map can have" {
+  map = Extent { width: 1 << 32, height: 1 << 31 }
+  table = placetable.build(map, [place("Far", 1 << 31, (1 << 31) - 1)])
+  count = each(1, 20)
+  expect table.nearest(0, 0, count, within: 3_037_000_499).is_empty()
+  expect names(table.nearest(0, 0, count, within: each(3_037_000_500, 1 << 32))) == ["Far"]
+}
+
 test "a neighbor across the seam is found from either side" {
   inland = List.filled_by(200, i => place("Inland", 10 + i % 80, i % 50))
   table = placetable.build(extent, inland + [place("East", 99, 10), place("West", 1, 40)])
@@ -86,7 +109,14 @@ fn expect_exact_answers(sample: Sample, size: Size) {
     for spread in Spread.all {
       (x, y) = Sample { ..sample, spread }.point(edit rng)
       above = if rng.chance(0.5) { some(sample.importance(edit rng)) } else { none }
-      expect table.nearest(x, y, count, above) == measure_all(map, places, x, y, count, above)
+      expected = measure_all(map, places, x, y, count, above)
+      expect table.nearest(x, y, count, above) == expected
+
+      // This is at one of those places, or a step to either side of it.
+      edge = rng.choice(expected) else continue
+      within = (edge.squared_distance.isqrt() + rng.between(-1, 1)).abs()
+      expect table.nearest(x, y, count, above, within)
+        == measure_all(map, places, x, y, count, above, within)
     }
   }
 }
