@@ -11,6 +11,7 @@ import ./core/first_format
 import ./core/geometry { MapSize, Point }
 import ./core/jobs
 import ./core/leaf { Record, Spot }
+import ./core/sphere { Sphere }
 import ./core/tiers { Tiers }
 import ./core/tree { Records, Source, floats_are_spaced }
 
@@ -28,6 +29,13 @@ pub type Place = answers.Place
 // east from its last column is its first.
 pub data Extent { west: Int = 0, south: Int = 0, width: Width, height: Height }
   where west <= Int.max_value() - width and south <= Int.max_value() - height
+
+// From 1 to 10,000,000.
+pub type StepsPerDegree = sphere.StepsPerDegree
+
+// A sphere of radius 6,371,000 metres. On it x is longitude, from -180 degrees up to but not
+// including 180, and y is latitude, from -90 to 90 degrees.
+pub data Globe { steps_per_degree: StepsPerDegree }
 
 // It has a `place`, and its `squared_distance`.
 pub type Neighbor = answers.Neighbor
@@ -148,7 +156,7 @@ pub fn PlaceTable.nearest(
       }
   }
 
-  from = @extent.point_at(@extent.wrapped(x), y) else fail OffMap { x, y }
+  from = @extent.locate(x, y)
   if above == Importance.max_value() { return [] }
 
   least_importance = if above is some(level) { level + 1 } else { 0 }
@@ -185,6 +193,13 @@ spec fn Extent.query(
     least_importance: if above is some(level) { level + 1 } else { 0 },
     within,
   }
+}
+
+// Returns the whole metres between two points, along the great circle. Any x is wrapped, but it
+// fails if a y is beyond a pole.
+pub fn Globe.distance(self, x: Int, y: Int, other_x: Int, other_y: Int) -> Distance fails OffMap {
+  extent = @extent()
+  @sphere().metres(extent.locate(x, y), extent.locate(other_x, other_y))
 }
 
 // The last character is the format's version.
@@ -285,7 +300,20 @@ fn read_extent(edit input: cursor.Cursor) -> Extent? {
   Extent { west, south, width, height }
 }
 
+fn Globe.sphere(self) -> Sphere { Sphere { steps_per_degree: @steps_per_degree } }
+
+// The extra row is for the North Pole.
+fn Globe.extent(self) -> Extent {
+  steps = @steps_per_degree
+  Extent { west: -180 * steps, south: -90 * steps, width: 360 * steps, height: 180 * steps + 1 }
+}
+
 fn Extent.size(self) -> MapSize { MapSize { width: @width, height: @height } }
+
+// Returns the point that a query means by (x, y).
+inline fn Extent.locate(self, x: Int, y: Int) -> Point fails OffMap {
+  @point_at(@wrapped(x), y) else fail OffMap { x, y }
+}
 
 // Counts from the map's southwest corner, or returns none if the point is off the map.
 fn Extent.point_at(self, x: Int, y: Int) -> Point? {

@@ -1,7 +1,7 @@
 // The plain version: measure the distance to every place, and sort. It shares no code with the
 // package.
 
-import placetable { Extent, Neighbor, Place }
+import placetable { Extent, Globe, Neighbor, Place }
 
 pub fn measure_all(
   extent: Extent,
@@ -31,4 +31,17 @@ pub fn measure_all(
   }
 
   neighbors
+}
+
+// The great circle in metres, unrounded. It's the angle between two vectors from the centre.
+pub fn true_distance(globe: Globe, a: (Int, Int), b: (Int, Int)) -> F64 {
+  ((ax, ay, az), (bx, by, bz)) = (unit_vector(globe, a), unit_vector(globe, b))
+  cross = (ay * bz - az * by).hypot(az * bx - ax * bz).hypot(ax * by - ay * bx)
+  6_371_000.0 * cross.atan2(ax * bx + ay * by + az * bz)
+}
+
+fn unit_vector(globe: Globe, point: (Int, Int)) -> (F64, F64, F64) {
+  longitude = (F64(point.0) / F64(globe.steps_per_degree)).to_radians()
+  latitude = (F64(point.1) / F64(globe.steps_per_degree)).to_radians()
+  (latitude.cos() * longitude.cos(), latitude.cos() * longitude.sin(), latitude.sin())
 }

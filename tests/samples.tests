@@ -1,6 +1,6 @@
 // Maps and places for the other tests.
 
-import placetable { Extent, Place }
+import placetable { Extent, Globe, Place }
 import random
 
 pub table Chart | extent: Extent {
@@ -92,4 +92,30 @@ pub const far_extent = Extent {
   south: Int.min_value(),
   width: 1 << 32,
   height: 1 << 31,
+}
+
+// Where points are on a globe. The `landmarks` are every 45 degrees, so they include the poles, the
+// seam and each other's opposites. A `huddle` is close to one of those.
+pub type Region = anywhere | landmarks | huddle | polar | seam
+
+pub fn Region.point(self, globe: Globe, edit rng: random.Rng) -> (Int, Int) {
+  steps = globe.steps_per_degree
+  (x, y) = (rng.below(360 * steps) - 180 * steps, rng.between(-90 * steps, 90 * steps))
+  landmark = (45 * steps * rng.between(-4, 3), 45 * steps * rng.between(-2, 2))
+  nudge = rng.below(1 + (steps >> rng.below(24)) + rng.below(4))
+  match self {
+    :anywhere => (x, y)
+    :landmarks => landmark
+    :huddle => {
+      east = landmark.0 + rng.between(-nudge, nudge)
+      on_globe(globe, east, landmark.1 + rng.between(-nudge, nudge))
+    }
+    :polar => (x, y.sign() * (90 * steps - nudge))
+    :seam => on_globe(globe, 180 * steps + rng.between(-nudge, nudge), y)
+  }
+}
+
+pub fn on_globe(globe: Globe, x: Int, y: Int) -> (Int, Int) {
+  steps = globe.steps_per_degree
+  ((x + 180 * steps).floor_mod(360 * steps) - 180 * steps, y.clamp(-90 * steps, 90 * steps))
 }

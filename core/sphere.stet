@@ -1,0 +1,52 @@
+// Distances on a globe, in whole metres along the great circle.
+//
+// Coordinates count from longitude -180 and the South Pole. Angles stay in whole steps for as long
+// as they can, so that the seam, the poles and the order of two points can't change a rounding.
+
+import math { pi }
+import ./geometry { Point }
+
+pub type StepsPerDegree = Int where 1 <= it <= 10_000_000
+
+const radius = 6_371_000.0
+
+// Half of the way around, rounded.
+const max_metres = 20_015_087
+
+pub type Metres = Int where 0 <= it <= max_metres
+
+pub data Sphere { steps_per_degree: StepsPerDegree }
+
+// The steps in 180 degrees.
+pub inline fn Sphere.half_turn(self) -> Int { 180 * @steps_per_degree }
+
+pub inline fn Sphere.metres(self, a: Point, b: Point) -> Metres {
+  direct = (a.x - b.x).abs()
+  across = min(direct, 2 * @half_turn() - direct)
+  whole_metres(@unrounded(across, min(a.y, b.y), max(a.y, b.y)))
+}
+
+// The haversine formula alone is centimetres out for points that are nearly opposite. So this also
+// applies it to one point and the other's opposite, and takes the angle from both results.
+inline fn Sphere.unrounded(self, across: Int, south: Int, north: Int) -> F64 {
+  radii = @parallel_radius(south) * @parallel_radius(north)
+  near = @haversine(north - south) + radii * @haversine(across)
+  far = @haversine(north + south - @half_turn()) + radii * @haversine(@half_turn() - across)
+  2.0 * radius * near.sqrt().atan2(far.sqrt())
+}
+
+// The latitude's cosine. It's exactly 0 at a pole, so that x makes no difference there.
+inline fn Sphere.parallel_radius(self, y: Int) -> F64 { @half_sine(2 * min(y, @half_turn() - y)) }
+
+inline fn Sphere.haversine(self, steps: Int) -> F64 {
+  sine = @half_sine(steps)
+  sine * sine
+}
+
+// The sine of half of an angle, which is at most 180 degrees either way.
+inline fn Sphere.half_sine(self, steps: Int) -> F64 {
+  (F64(steps) * (pi / F64(2 * @half_turn()))).sin()
+}
+
+// No distance is out of this range, so nothing is really clamped.
+inline fn whole_metres(metres: F64) -> Metres { metres.round().to_int_clamped(0, max_metres) }
