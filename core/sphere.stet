@@ -4,7 +4,7 @@
 // as they can, so that the seam, the poles and the order of two points can't change a rounding.
 
 import math { pi }
-import ./geometry { Point }
+import ./geometry { Point, Rect }
 
 pub type StepsPerDegree = Int where 1 <= it <= 10_000_000
 
@@ -33,6 +33,43 @@ inline fn Sphere.unrounded(self, across: Int, south: Int, north: Int) -> F64 {
   near = @haversine(north - south) + radii * @haversine(across)
   far = @haversine(north + south - @half_turn()) + radii * @haversine(@half_turn() - across)
   2.0 * radius * near.sqrt().atan2(far.sqrt())
+}
+
+// Rounding errors come to under a micrometre, so taking this off keeps a gap from being too large.
+const margin = 0.001
+
+// Returns the distance from a point to the nearest part of the box, or rarely a metre less.
+//
+// That part is on the box's nearest meridian, but usually not due east or west.
+pub inline fn Sphere.gap(self, rect: Rect, from: Point) -> Metres {
+  direct = max(max(rect.west - from.x, from.x - rect.east), 0)
+  across = min(direct, 2 * @half_turn() - (rect.east - rect.west) - direct)
+
+  // The point as a vector. The first two parts are in that meridian's plane.
+  outward = @parallel_radius(from.y) * @half_sine(@half_turn() - 2 * across)
+  upward = @half_sine(2 * from.y - @half_turn())
+  aside = @parallel_radius(from.y) * @half_sine(2 * min(across, @half_turn() - across))
+
+  middle = @seen_from(rect.south + rect.north, outward, upward)
+  is_north = middle.northward > 0.0
+  corner = @seen_from(2 * if is_north { rect.north } else { rect.south }, outward, upward)
+  beyond = if is_north { corner.northward } else { -corner.northward }
+
+  // The nearest part is that corner, unless the point is alongside the box's edge.
+  is_alongside = (beyond <= 0.0) & (middle.overhead >= 0.0)
+  cosine = if is_alongside { (outward * outward + upward * upward).sqrt() } else { corner.overhead }
+  sine = (aside * aside + if is_alongside { 0.0 } else { beyond * beyond }).sqrt()
+  whole_metres(radius * sine.atan2(cosine) - margin)
+}
+
+// A vector in a meridian's plane, as it looks to someone who stands on that meridian.
+type View { overhead: F64, northward: F64 }
+
+// They stand halfway from the South Pole to `twice_y`.
+inline fn Sphere.seen_from(self, twice_y: Int, outward: F64, upward: F64) -> View {
+  sine = @half_sine(twice_y - @half_turn())
+  cosine = @half_sine(min(twice_y, 2 * @half_turn() - twice_y))
+  View { overhead: outward * cosine + upward * sine, northward: upward * cosine - outward * sine }
 }
 
 // The latitude's cosine. It's exactly 0 at a pole, so that x makes no difference there.
