@@ -2,14 +2,17 @@
 
 import ./geometry { Point, Width }
 import ./leaf { Importance, Spot }
+import ./sphere { Sphere }
 
 pub data Place { name: Text, x: Int, y: Int, importance: Importance = 0 }
 
+// On a globe, `squared_distance` is the square of the whole metres. So one search ranks the places
+// of either kind of table.
 pub data Neighbor { place: Place, squared_distance: Int }
 
 pub type Distance = Int where it >= 0
 
-// `from` counts from the map's corner, which is at (`west`, `south`).
+// `from` counts from the map's corner, which is at (`west`, `south`). A flat map has no `sphere`.
 pub data Query {
   from: Point,
   west: Int = 0,
@@ -18,6 +21,7 @@ pub data Query {
   count: Size,
   least_importance: Importance,
   within: Distance? = none,
+  sphere: Sphere? = none,
 } where from.x < width
 
 // Whether a place this far away is near enough.
@@ -58,14 +62,15 @@ pub inline fn Query.neighbor(
   take name: Text,
   point: Point,
   importance: Importance,
+  squared_distance: Int,
 ) -> Neighbor {
-  proved require @fits(point.x, point.y)
+  proved require @fits(point.x, point.y), squared_distance == @distance(point.x, point.y)
   claim never panics
   claim @is_neighbor(result, Spot { x: point.x, y: point.y, importance, name: name.bytes })
 
   Neighbor {
     place: Place { name, x: @west + point.x, y: @south + point.y, importance },
-    squared_distance: geometry.squared_distance(@from, point, @width),
+    squared_distance,
   }
 }
 
@@ -79,6 +84,7 @@ pub spec fn spot_of(place: Place, west: Int, south: Int) -> Spot {
 }
 
 pub spec fn Query.distance(self, x: Int, y: Int) -> Int {
+  if @sphere is some(globe) { return globe.exact_distance(@from, x, y) }
   geometry.exact_distance(@from, x, y, @width)
 }
 

@@ -14,6 +14,9 @@ inline fn Tree.quick_search(self, names: Str, query: Query) -> List<Neighbor>? {
   claim never panics
   claim if floats_are_spaced() and result is some(found) { query.is_answer(@spots(names), found) }
 
+  // Its keys are for a flat map.
+  if query.sphere is not none { return none }
+
   // A lane has to be able to say where a name is.
   if @size > max_quick_size or names.size > u32.max_value() { return none }
 
@@ -49,7 +52,9 @@ inline fn Places.neighbor(self, names: Str, query: Query, lane: Lane) -> Neighbo
   claim query.is_neighbor(result, @spot(names, lane))
 
   name = names[@name_start[lane]..@name_end[lane]]
-  query.neighbor(name, Point { x: @x[lane], y: @y[lane] }, @importance[lane])
+  point = Point { x: @x[lane], y: @y[lane] }
+  squared_distance = geometry.squared_distance(query.from, point, query.width)
+  query.neighbor(name, point, @importance[lane], squared_distance)
 }
 
 simd fn Tree.quick_one(self, names: Str, query: Query) -> List<Neighbor>? {

@@ -69,7 +69,7 @@ inline fn Found.neighbor(self, query: Query) -> Neighbor {
   claim never panics
   claim query.is_neighbor(result, @record.spot())
 
-  query.neighbor(@record.text(), @record.point, @record.importance)
+  query.neighbor(@record.text(), @record.point, @record.importance, @squared_distance)
 }
 
 // Stands for the gap of a box that has been dealt with. No real one is this large.
@@ -133,8 +133,20 @@ inline fn Node.exact_gaps(self, count: LaneCount, query: Query) -> Gaps {
   claim every lane in 0..lane_count { (result[lane] == dealt_with) == (lane >= count) }
   claim every lane in 0..count { @is_gap(lane, query, result[lane]) }
 
+  if query.sphere is some(globe) { return @gaps_on(globe, count, query.from) }
+
   var gaps = [dealt_with; lane_count]
   for lane in 0..count { gaps[lane] = @exact_gap(lane, query) }
+
+  gaps
+}
+
+simd fn Node.gaps_on(self, globe: Sphere, count: LaneCount, from: Point) -> Gaps {
+  var gaps = [dealt_with; lane_count]
+  for lane in 0..count {
+    metres = globe.gap(@rect(lane), from)
+    gaps[lane] = metres * metres
+  }
 
   gaps
 }
@@ -238,11 +250,24 @@ inline fn exact_distances(leaf: Leaf, query: Query) -> Gaps {
     }
   }
 
+  if query.sphere is some(globe) { return distances_on(globe, leaf, query.from) }
+
   (xs, ys) = (leaf.x_offsets(), leaf.y_offsets())
   var distances = [dealt_with; lane_count]
   for slot in 0..leaf.count {
     point = Point { x: leaf.west + xs[slot], y: leaf.south + ys[slot] }
     distances[slot] = geometry.squared_distance(query.from, point, query.width)
+  }
+
+  distances
+}
+
+simd fn distances_on(globe: Sphere, leaf: Leaf, from: Point) -> Gaps {
+  (xs, ys) = (leaf.x_offsets(), leaf.y_offsets())
+  var distances = [dealt_with; lane_count]
+  for slot in 0..leaf.count {
+    metres = globe.metres(from, Point { x: leaf.west + xs[slot], y: leaf.south + ys[slot] })
+    distances[slot] = metres * metres
   }
 
   distances

@@ -26,6 +26,16 @@ pub inline fn Sphere.metres(self, a: Point, b: Point) -> Metres {
   whole_metres(@unrounded(across, min(a.y, b.y), max(a.y, b.y)))
 }
 
+// The square of `metres`, for claims.
+pub spec fn Sphere.exact_distance(self, from: Point, x: Int, y: Int) -> Int {
+  opaque
+
+  claim 0 <= result < Int.max_value()
+
+  if not (0 <= x < geometry.max_width and 0 <= y < geometry.max_height) { return 0 }
+  @metres(from, Point { x, y }) * @metres(from, Point { x, y })
+}
+
 // The haversine formula alone is centimetres out for points that are nearly opposite. So this also
 // applies it to one point and the other's opposite, and takes the angle from both results.
 inline fn Sphere.unrounded(self, across: Int, south: Int, north: Int) -> F64 {

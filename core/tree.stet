@@ -27,6 +27,7 @@ import ./leaf {
   is_readable, max_leaf_size, names_before, names_size_of, size_of, x_in, y_in,
 }
 import ./rows { Lane, LaneCount, Row, lane_count }
+import ./sphere { Sphere }
 
 // The smallest box around each child's places, and its peak.
 type Node { west: Row, east: Row, south: Row, north: Row, peak: Row }

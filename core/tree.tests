@@ -75,6 +75,33 @@ test "a search skips boxes that are too far away, or hold nothing important enou
   expect xs_of(tree.nearest("", all_close_by)) == [0, 1, 2]
 }
 
+// The places are along the equator, 111 m apart. As above, only the first two leaves can be read.
+test "a search of a globe skips such boxes too, from any side" {
+  (equator, sphere) = (90_000, Sphere { steps_per_degree: 1000 })
+  records = List.filled_by(1000, x => record_at(x, equator, if x == 3 { 1 } else { 0 }))
+  var tree = build(MapSize { width: 360_000, height: 180_001 }, Records { items: records }).0
+  tree.leaves.truncate(tree.starts[0].leaf(2))
+  tree.leaves.grow_by(rows.padding, 0xff)
+
+  nearby = Query {
+    from: Point { x: 2, y: equator },
+    width: 360_000,
+    count: 3,
+    least_importance: 0,
+    sphere,
+  }
+
+  expect xs_of(tree.nearest("", nearby)) == [2, 3, 1]
+  expect xs_of(tree.nearest("", Query { ..nearby, count: 1000, within: 222 })) == [2, 3, 1, 0, 4]
+
+  for from in [Point { x: 359_000, y: equator }, Point { x: 200_000, y: equator + 20_000 }] {
+    expect xs_of(tree.nearest("", Query { ..nearby, from })) == [0, 1, 2]
+  }
+
+  important = Query { ..nearby, from: Point { x: 900, y: equator }, least_importance: 1 }
+  expect xs_of(tree.nearest("", important)) == [3]
+}
+
 // The quick search's reasoning rests on this.
 test "a key that's over `slack` above another is for a greater distance" (
   across: u32,
