@@ -37,10 +37,10 @@ pub type StepsPerDegree = sphere.StepsPerDegree
 // including 180, and y is latitude, from -90 to 90 degrees.
 pub data Globe { steps_per_degree: StepsPerDegree }
 
-// It has a `place`, and its `squared_distance`.
+// It has a `place`, its `distance()` and its `squared_distance`.
 pub type Neighbor = answers.Neighbor
 
-// A whole number from 0 up.
+// A whole number from 0 up, of metres on a globe and of steps on a flat map.
 pub type Distance = answers.Distance
 
 pub data OffMap { x: Int, y: Int }
@@ -62,8 +62,10 @@ pub LoadError is Shown {
   }
 }
 
-pub type PlaceTable { pub readonly extent: Extent, tiers: Tiers }
+// A flat table has no `globe`. A globe's `extent` is the whole Earth.
+pub type PlaceTable { pub readonly extent: Extent, pub readonly globe: Globe? = none, tiers: Tiers }
   claim @tiers.whole.tree.map_size == @extent.size()
+  claim if @globe is some(globe) { @extent == globe.extent() }
 
 // What's in the table's leaves. `build`, `places` and `nearest` all make their claims about this.
 spec fn PlaceTable.spots(self) -> [Spot] { @tiers.whole.spots() }
@@ -82,6 +84,7 @@ pub fn build(extent: Extent, places: [Place]) -> PlaceTable fails OffMap {
   // The table has just these places, each as often as it was given.
   claim if succeeds {
     result.extent == extent
+      and result.globe is none
       and result.size() == places.size
       and is_permutation(result.spots(), extent.spots_of(places))
   }
@@ -92,6 +95,24 @@ pub fn build(extent: Extent, places: [Place]) -> PlaceTable fails OffMap {
   }
 
   PlaceTable { extent, tiers: Tiers(extent.size(), PlacesOnMap { extent, places }) }
+}
+
+// Makes a table whose distances are metres on the ground. Like `build`, it fails if a place is off
+// the map, as one at longitude 180 is.
+pub fn build_globe(globe: Globe, places: [Place]) -> PlaceTable fails OffMap {
+  spec steps = globe.steps_per_degree
+
+  claim succeeds == places.all(
+    place => -180 * steps <= place.x < 180 * steps and -90 * steps <= place.y <= 90 * steps
+  )
+
+  claim if succeeds {
+    result.globe == globe
+      and result.size() == places.size
+      and is_permutation(result.spots(), result.extent.spots_of(places))
+  }
+
+  PlaceTable { ..build(globe.extent(), places), globe }
 }
 
 type PlacesOnMap { extent: Extent, places: [Place] }
@@ -123,7 +144,7 @@ pub fn PlaceTable.places(self) -> List<Place> {
 
 // Returns the `count` places nearest to (x, y), or as many as there are, and the nearest first.
 // Ties go to the more important place, and then by name. With `above`, only places whose importance
-// is greater than that are considered. With `within`, only places at most that many steps away are.
+// is greater than that are considered. With `within`, only places at most that far away are.
 //
 // Any x is wrapped onto the map, but it fails if y is off it.
 pub fn PlaceTable.nearest(
@@ -140,7 +161,7 @@ pub fn PlaceTable.nearest(
 
   // The answer is what measuring every place would give.
   claim if succeeds and floats_are_spaced() and above != Importance.max_value() {
-    @extent.query(x, y, count, above, within).is_answer(@spots(), result)
+    @query(x, y, count, above, within).is_answer(@spots(), result)
   }
 
   // Whatever that means, it's never too long, out of order, or of a place that's too unimportant or
@@ -161,7 +182,8 @@ pub fn PlaceTable.nearest(
 
   least_importance = if above is some(level) { level + 1 } else { 0 }
   Extent { west, south, width, .. } = @extent
-  query = Query { from, west, south, width, count, least_importance, within }
+  surface = @globe.map(globe => globe.sphere())
+  query = Query { from, west, south, width, count, least_importance, within, sphere: surface }
 
   tier = @tiers.tier_for(least_importance)
   neighbors = tier.tree.nearest(tier.names, query)
@@ -174,7 +196,7 @@ pub fn PlaceTable.nearest(
   neighbors
 }
 
-spec fn Extent.query(
+spec fn PlaceTable.query(
   self,
   x: Int,
   y: Int,
@@ -182,16 +204,18 @@ spec fn Extent.query(
   above: Importance?,
   within: Distance?,
 ) -> Query {
-  require 0 <= y - @south < @height, above != Importance.max_value()
+  require 0 <= y - @extent.south < @extent.height, above != Importance.max_value()
 
+  Extent { west, south, width, .. } = @extent
   Query {
-    from: Point { x: (x - @west).floor_mod(@width), y: y - @south },
-    west: @west,
-    south: @south,
-    width: @width,
+    from: Point { x: (x - west).floor_mod(width), y: y - south },
+    west,
+    south,
+    width,
     count,
     least_importance: if above is some(level) { level + 1 } else { 0 },
     within,
+    sphere: @globe.map(globe => globe.sphere()),
   }
 }
 
@@ -206,16 +230,27 @@ pub fn Globe.distance(self, x: Int, y: Int, other_x: Int, other_y: Int) -> Dista
 const signature = "NPT2"
 const first_signature = "NPT1"
 
+// A version from before globes refuses this, since it knows only the other two.
+const globe_signature = "NPG2"
+
 // Returns the table as bytes for `load`. The same places give the same bytes, in any order.
 //
 // They're the signature, the map's west and south as zigzag varints, its width and height as
-// varints, the trees (see core/tiers.stet), and a little-endian CRC-32 of all that.
+// varints, the trees (see core/tiers.stet), and a little-endian CRC-32 of all that. A globe has
+// its own signature, and in place of the map, its steps in a degree as a varint.
 pub fn PlaceTable.to_bytes(self) -> List<u8> {
-  var out = copy signature.bytes
-  leb128.put_zigzag(edit out, @extent.west)
-  leb128.put_zigzag(edit out, @extent.south)
-  leb128.put(edit out, u64(@extent.width))
-  leb128.put(edit out, u64(@extent.height))
+  var out = List<u8>()
+  if @globe is some(globe) {
+    out.extend(globe_signature)
+    leb128.put(edit out, u64(globe.steps_per_degree))
+  } else {
+    out.extend(signature)
+    leb128.put_zigzag(edit out, @extent.west)
+    leb128.put_zigzag(edit out, @extent.south)
+    leb128.put(edit out, u64(@extent.width))
+    leb128.put(edit out, u64(@extent.height))
+  }
+
   @tiers.write(edit out)
   out.put_le32(crc.crc32(0, out))
   out
@@ -236,7 +271,8 @@ fn read_table(bytes: [u8]) -> PlaceTable fails LoadError {
   claim never panics
   claim if succeeds { has_checksum(bytes) }
 
-  if not bytes.starts_with(signature) { fail :not_a_table }
+  is_globe = bytes.starts_with(globe_signature)
+  if not (is_globe or bytes.starts_with(signature)) { fail :not_a_table }
   contents = contents_of(bytes)
 
   // Reading is safe on any bytes, so it needn't wait for the checksum.
@@ -244,7 +280,7 @@ fn read_table(bytes: [u8]) -> PlaceTable fails LoadError {
     bytes.size,
     () => has_checksum(bytes),
     () => {
-      read_contents(contents) catch cursor.Error(_) { none }
+      read_contents(contents, is_globe) catch cursor.Error(_) { none }
     },
   )
 
@@ -252,10 +288,11 @@ fn read_table(bytes: [u8]) -> PlaceTable fails LoadError {
   table else fail :malformed
 }
 
-fn read_contents(bytes: [u8]) -> PlaceTable? {
+fn read_contents(bytes: [u8], is_globe: Bool) -> PlaceTable? {
   var input = cursor.new(bytes)
-  extent = try read_extent(edit input)
-  PlaceTable { extent, tiers: try Tiers.read(input.rest, extent.size()) }
+  globe = if is_globe { some(try read_globe(edit input)) } else { none }
+  extent = if globe is some(found) { found.extent() } else { try read_extent(edit input) }
+  PlaceTable { extent, globe, tiers: try Tiers.read(input.rest, extent.size()) }
 }
 
 fn read_first_format(bytes: [u8]) -> (Extent, List<Record>) fails LoadError {
@@ -289,6 +326,10 @@ fn contents_of(bytes: [u8]) -> [u8] fails LoadError {
 fn has_checksum(bytes: [u8]) -> Bool {
   end = bytes.size - checksum_size
   end >= 0 and bytes.load_le32(end) == crc.crc32(0, bytes[..end])
+}
+
+fn read_globe(edit input: cursor.Cursor) -> Globe? {
+  Globe { steps_per_degree: try StepsPerDegree.of(input.varint_size()) }
 }
 
 fn read_extent(edit input: cursor.Cursor) -> Extent? {

@@ -12,6 +12,13 @@ pub data Neighbor { place: Place, squared_distance: Int }
 
 pub type Distance = Int where it >= 0
 
+// On a globe it's the whole metres. On a flat map it's in steps, and is rounded up, so on either
+// it's the least `within` that finds the place.
+pub fn Neighbor.distance(self) -> Distance {
+  root = @squared_distance.isqrt()
+  if root * root == @squared_distance { root } else { root + 1 }
+}
+
 // `from` counts from the map's corner, which is at (`west`, `south`). A flat map has no `sphere`.
 pub data Query {
   from: Point,

@@ -68,6 +68,11 @@ test "a place at the greatest distance counts, and a farther one doesn't" {
   expect names(table.nearest(3, 4, count, within: 0)) == ["P"]
 }
 
+test "a flat map's distance in whole steps is rounded up" {
+  table = placetable.build(extent, [place("A", 0, 0), place("B", 3, 4), place("C", 1, 5)])
+  expect table.nearest(0, 0, 3).map(neighbor => neighbor.distance()) == [0, 5, 6]
+}
+
 // Its distance is 3,037,000,499.3, and no greater whole number's square fits in an Int.
 test "a greatest distance is exact for the farthest place that a map can have" {
   map = Extent { width: 1 << 32, height: 1 << 31 }

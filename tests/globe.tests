@@ -1,0 +1,87 @@
+import placetable { Extent, Globe, Neighbor, OffMap, Place, PlaceTable }
+
+const earth = Globe { steps_per_degree: 1000 }
+
+fn place(name: Str, x: Int, y: Int, importance: u32 = 0) -> Place {
+  Place { name, x, y, importance }
+}
+
+// The test runs both with this table and with the one that its bytes load as.
+fn built_or_loaded(take table: PlaceTable) -> PlaceTable {
+  if each(false, true) { placetable.load(table.to_bytes()) } else { table }
+}
+
+fn globe_of(places: [Place], globe: Globe = earth) -> PlaceTable {
+  built_or_loaded(placetable.build_globe(globe, places))
+}
+
+fn metres(neighbors: [Neighbor]) -> List<Text> {
+  neighbors.map(neighbor => "{neighbor.place.name} {neighbor.distance()}")
+}
+
+test "a globe names the nearest town on the ground, and a flat map of the Earth another" {
+  (east, north) = (place("East", 10_800, 60_000, 1), place("North", 10_000, 60_500, 1))
+  round = globe_of([east, north])
+  expect round.globe == earth
+  expect metres(round.nearest(10_000, 60_000, 2)) == ["East 44478", "North 55597"]
+
+  extent = Extent { west: -180_000, south: -90_000, width: 360_000, height: 180_001 }
+  flat = built_or_loaded(placetable.build(extent, [east, north]))
+  expect flat.globe is none and round.extent == extent
+  expect flat.nearest(10_000, 60_000, 2) == [
+    Neighbor { place: north, squared_distance: 250_000 },
+    Neighbor { place: east, squared_distance: 640_000 },
+  ]
+}
+
+test "across the seam, within a distance and above an importance" {
+  table = globe_of([place("Savusavu", 179_333, -16_779, 1), place("Waiyevo", -179_982, -16_790)])
+  (x, y) = (each(179_930, 539_930), -16_770)
+  both: List<Text> = ["Waiyevo 9629", "Savusavu 63566"]
+  expect metres(table.nearest(x, y, 2)) == both
+  expect metres(table.nearest(x, y, 2, within: Int.max_value())) == both
+  expect metres(table.nearest(x, y, 2, within: 9629)) == ["Waiyevo 9629"]
+  expect table.nearest(x, y, 2, within: 9628).is_empty()
+  expect metres(table.nearest(x, y, 2, above: 0)) == ["Savusavu 63566"]
+  expect table.nearest(x, y, 2, above: 0, within: 50_000).is_empty()
+  expect metres(table.nearest(-179_982, -16_790, 2, within: 0)) == ["Waiyevo 0"]
+  expect table.nearest(x, y, 0).is_empty()
+  expect table.nearest(x, y, above: u32.max_value()).is_empty()
+}
+
+test "the shortest way may cross a pole, but a query can't be beyond one" {
+  table = globe_of([place("Across", -180_000, 89_900), place("Along", 0, 89_500)])
+  expect metres(table.nearest(0, 89_900, 2)) == ["Across 22239", "Along 44478"]
+  expect table.nearest(0, 90_001) fails OffMap { x: 0, y: 90_001 }
+  expect table.nearest(0, -90_001) fails OffMap { x: 0, y: -90_001 }
+}
+
+test "a place beyond a pole or at longitude 180 is refused, and one on an edge isn't" {
+  for (x, y) in [(0, -90_001), (0, 90_001), (180_000, 0), (-180_001, 0)] {
+    expect placetable.build_globe(earth, [place("Off", x, y)]) fails OffMap { x, y }
+  }
+
+  for (x, y) in [(0, -90_000), (0, 90_000), (179_999, 0), (-180_000, 0)] {
+    expect placetable.build_globe(earth, [place("On", x, y)]).places() == [place("On", x, y)]
+  }
+}
+
+test "places around a pole tie, from any of its longitudes" {
+  table = globe_of([
+    place("B", 0, 89_000, 1),
+    place("A", 90_000, 89_000, 1),
+    place("C", -120_000, 89_000, 2),
+  ])
+  expect metres(table.nearest(each(0, 45_000), 90_000, 3)) == ["C 111195", "A 111195", "B 111195"]
+}
+
+// Their true distances are 99.96, 100.35 and 100.52 m.
+test "places are ranked by their whole metres" {
+  places = [place("Near", 8990, 0, 1), place("Big", -9025, 0, 2), place("Far", 0, 9040, 3)]
+  table = globe_of(places, Globe { steps_per_degree: 10_000_000 })
+  expect metres(table.nearest(0, 0, 3)) == ["Big 100", "Near 100", "Far 101"]
+  expect metres(table.nearest(0, 0)) == ["Big 100"]
+  expect metres(table.nearest(0, 0, within: 100)) == ["Big 100"]
+}
+
+expect placetable.build_globe(earth, []).nearest(0, 0).is_empty()
