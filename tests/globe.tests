@@ -1,4 +1,7 @@
 import placetable { Extent, Globe, Neighbor, OffMap, Place, PlaceTable }
+import random
+import ./model { ask_all, with_metres }
+import ./samples { Region, in_order, on_globe }
 
 const earth = Globe { steps_per_degree: 1000 }
 
@@ -85,3 +88,54 @@ test "places are ranked by their whole metres" {
 }
 
 expect placetable.build_globe(earth, []).nearest(0, 0).is_empty()
+
+fn expect_exact_answers(globe: Globe, places: [Place], seed: u16) {
+  table = globe_of(places, globe)
+  expect table.globe == globe and in_order(table.places()) == in_order(places)
+
+  var rng = random.stream(seed, 1)
+  var points = Region.all.map(region => region.point(globe, edit rng))
+  if rng.choice(places) is some(one) {
+    points.extend([(one.x, one.y), (one.x + 180 * globe.steps_per_degree, -one.y)])
+  }
+
+  for (x, y) in points {
+    above = if rng.chance(0.5) { some(u32(rng.below(5))) } else { none }
+    all = ask_all(globe, places, x, y, places.size, above)
+    for count in [1, 2, 20, places.size + 1] {
+      expect with_metres(table.nearest(x, y, count, above)) == all.first_items(count)
+    }
+
+    // This is at one of the places, or a metre to either side of it.
+    (edge, _) = rng.choice(all.first_items(30)) else continue
+    (count, within) = (1 + rng.below(40), (edge + rng.between(-1, 1)).abs())
+    expect with_metres(table.nearest(x, y, count, above, within))
+      == ask_all(globe, places, x, y, count, above, within)
+  }
+}
+
+test "answers match asking for every distance" (globe: Globe, region: Region, size: u8, seed: u16) {
+  set_time_limit(120s)
+  expect_exact_answers(globe, region.places(globe, size, seed), seed)
+}
+
+test "answers match asking for every distance, in a deeper tree with a tier" {
+  set_time_limit(120s)
+  globe = Globe { steps_per_degree: each(1, 1000, 10_000_000) }
+  expect_exact_answers(globe, each(Region.all).places(globe, 600, 7), 7)
+}
+
+// They're within 20 m of one point, so most of them tie with others.
+test "answers match asking for every distance, in a crowd" {
+  set_time_limit(120s)
+  globe = Globe { steps_per_degree: 10_000_000 }
+  centre = each((0, 0), (1_800_000_000, 600_000_000), (0, -900_000_000))
+  var rng = random.new(1)
+  places = Region.anywhere.places(globe, 300, 1).map(one => {
+    east = centre.0 + rng.between(-1000, 1000)
+    (x, y) = on_globe(globe, east, centre.1 + rng.between(-1000, 1000))
+    Place { ..one, x, y }
+  })
+
+  expect_exact_answers(globe, places, 1)
+}

@@ -33,6 +33,33 @@ pub fn measure_all(
   neighbors
 }
 
+// On a globe, it asks the package for each distance. tests/distance.tests checks those.
+pub fn ask_all(
+  globe: Globe,
+  places: [Place],
+  x: Int,
+  y: Int,
+  count: Size,
+  above: u32? = none,
+  within: Int? = none,
+) -> List<(Int, Place)> {
+  var found = List<(Int, Place)>()
+  for place in places {
+    if above is some(level) and place.importance <= level { continue }
+    found.push((globe.distance(x, y, place.x, place.y), place))
+  }
+
+  found.sort_by(((metres, p)) => (metres, -Int(p.importance), p.name[..], p.x, p.y))
+  found.truncate(count)
+  if within is some(limit) { found.retain(((metres, _)) => metres <= limit) }
+  found
+}
+
+// Puts an answer in the form that `ask_all` returns.
+pub fn with_metres(neighbors: [Neighbor]) -> List<(Int, Place)> {
+  neighbors.map(neighbor => (neighbor.distance(), neighbor.place))
+}
+
 // The great circle in metres, unrounded. It's the angle between two vectors from the centre.
 pub fn true_distance(globe: Globe, a: (Int, Int), b: (Int, Int)) -> F64 {
   ((ax, ay, az), (bx, by, bz)) = (unit_vector(globe, a), unit_vector(globe, b))

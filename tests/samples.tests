@@ -115,6 +115,15 @@ pub fn Region.point(self, globe: Globe, edit rng: random.Rng) -> (Int, Int) {
   }
 }
 
+pub fn Region.places(self, globe: Globe, count: Size, seed: u16) -> List<Place> {
+  var rng = random.new(seed)
+  List.filled_by(count, _ => {
+    (x, y) = @point(globe, edit rng)
+    importance = u32(rng.next().trailing_zeros() / 2)
+    Place { name: names[rng.below(names.size)], x, y, importance }
+  })
+}
+
 pub fn on_globe(globe: Globe, x: Int, y: Int) -> (Int, Int) {
   steps = globe.steps_per_degree
   ((x + 180 * steps).floor_mod(360 * steps) - 180 * steps, y.clamp(-90 * steps, 90 * steps))
