@@ -1,9 +1,11 @@
 import crc
 import leb128
-import placetable { Extent, Place }
+import placetable { Extent, Globe, Place }
 import random
-import ./model { measure_all }
-import ./samples { Chart, Sample, far_extent, far_places, in_order, ranked_extent, ranked_places }
+import ./model { ask_all, measure_all, with_metres }
+import ./samples {
+  Chart, Region, Sample, far_extent, far_places, in_order, ranked_extent, ranked_places,
+}
 
 fn with_checksum(bytes: [u8]) -> List<u8> { concat([bytes, crc.crc32(0, bytes).le_bytes()]) }
 
@@ -11,6 +13,7 @@ fn with_checksum(bytes: [u8]) -> List<u8> { concat([bytes, crc.crc32(0, bytes).l
 // gets a new folder.
 const first_format_files = embed "first_format/"
 const second_format_files = embed "second_format/"
+const globe_file: [u8] = embed "globe_format/ranked.npt"
 
 type Format = first | second
 
@@ -39,7 +42,7 @@ fn sample_bytes(chart: Chart, writer: Writer) -> List<u8> {
 
 fn expect_table_of(bytes: [u8], map: Extent, places: [Place]) {
   table = placetable.load(bytes)
-  expect table.extent == map
+  expect table.extent == map and table.globe is none
   expect in_order(table.places()) == in_order(places)
   expect table.nearest(0, map.south, 5, above: 0) == measure_all(map, places, 0, map.south, 5, 0)
 }
@@ -74,6 +77,15 @@ test "a table that was saved with two tiers still opens, and answers above each 
 // If this fails, the format has changed, and needs a new signature.
 test "a table in today's format is saved again as the same bytes" {
   for (_, bytes) in second_format_files { expect placetable.load(bytes).to_bytes() == bytes }
+}
+
+test "a flat table is built and saved as the bytes that it was before there were globes" {
+  for chart in Chart.all {
+    expect sample_bytes(chart, :this_version) == saved_file(:second, chart.name)
+  }
+
+  expect placetable.build(ranked_extent, ranked_places()).to_bytes()
+    == saved_file(:second, "ranked")
 }
 
 test "both formats, worked by hand" {
@@ -281,4 +293,73 @@ test "a table whose first name starts in the middle of a character is refused" {
   bytes[bytes.find('?') else panic("no name")] = 0x80
   expect placetable.load(bytes) fails :wrong_checksum
   expect placetable.load(with_checksum(bytes[..bytes.size - 4])) fails :malformed
+}
+
+test "a globe that was saved with two tiers still opens, and is saved again as the same bytes" {
+  (globe, places) = (Globe { steps_per_degree: 2 }, ranked_places())
+  table = placetable.load(globe_file)
+  expect table.globe == globe and in_order(table.places()) == in_order(places)
+  expect table.to_bytes() == globe_file
+  for above in [u32(999), 2983, 3031] {
+    expect with_metres(table.nearest(7, 150, 70, above))
+      == ask_all(globe, places, 7, 150, 70, above)
+  }
+}
+
+const earth = Globe { steps_per_degree: 1000 }
+
+fn globe_bytes() -> List<u8> {
+  placetable.build_globe(earth, Region.anywhere.places(earth, 33, 3)).to_bytes()
+}
+
+// The versions before globes refuse whatever doesn't start with NPT1 or NPT2.
+test "a saved globe has its own signature and its steps, and then a flat table's trees" {
+  bytes = globe_bytes()
+  table = placetable.load(bytes)
+  flat = placetable.build(table.extent, table.places()).to_bytes()
+
+  // The flat map's four varints take three bytes each.
+  expect bytes == with_checksum(concat(["NPG2", [u8(0xe8), 0x07], flat[16..flat.size - 4]]))
+}
+
+test "a globe that's damaged, cut short or given a flat table's signature is refused" {
+  bytes = globe_bytes()
+  for bit in 0..8 * bytes.size {
+    var damaged = copy bytes
+    damaged[bit / 8] ^= u8(1) << (bit % 8)
+    if bit < 32 {
+      expect placetable.load(damaged) fails :not_a_table
+    } else {
+      expect placetable.load(damaged) fails :wrong_checksum
+    }
+  }
+
+  for size in 4..bytes.size { expect placetable.load(bytes[..size]) fails :wrong_checksum }
+  for size in 4..bytes.size - 4 {
+    expect placetable.load(with_checksum(bytes[..size])) fails :malformed
+  }
+
+  expect placetable.load(concat([each("NPT1", "NPT2"), bytes[4..]])) fails :wrong_checksum
+}
+
+// With 500 steps in a degree, some of the places would be beyond a pole.
+test "a globe whose steps are out of range, or too few for its places, is refused" {
+  bytes = globe_bytes()
+  var forged = concat(["NPG2"])
+  leb128.put(edit forged, each(0, 500, 10_000_001, u64.max_value()))
+  forged.extend(bytes[6..bytes.size - 4])
+  expect placetable.load(with_checksum(forged)) fails :malformed
+}
+
+test "a globe with any one bit forged is refused, or still answers exactly" {
+  set_time_limit(120s)
+  bytes = globe_bytes()
+  for bit in 0..8 * (bytes.size - 4) {
+    var forged = copy bytes[..bytes.size - 4]
+    forged[bit / 8] ^= u8(1) << (bit % 8)
+    table = placetable.load(with_checksum(forged)) catch _ { continue }
+    globe = table.globe else panic("it was opened as flat")
+    expect with_metres(table.nearest(bit * 97, 0, 4))
+      == ask_all(globe, table.places(), bit * 97, 0, 4)
+  }
 }
