@@ -1,7 +1,7 @@
 // A made-up Earth, in millionths of a degree. Its places cluster around cities on a few continents,
 // one of which lies across the seam, and most of it is empty sea.
 
-import placetable { Extent, Place }
+import placetable { Extent, Globe, Place }
 import random
 
 pub const extent = Extent {
@@ -10,6 +10,8 @@ pub const extent = Extent {
   width: 360_000_000,
   height: 180_000_001,
 }
+
+pub const globe = Globe { steps_per_degree: 1_000_000 }
 
 const continents = [(-100, 40), (-60, -15), (15, 48), (22, 2), (78, 22), (112, 32), (178, -30)]
 
@@ -34,6 +36,27 @@ pub fn places(count: Size) -> List<Place> {
   })
 }
 
+// Moves the places to anywhere that's at most this many degrees from the equator.
+pub fn scattered(towns: [Place], latitude: Int) -> List<Place> {
+  var rng = random.new(4)
+  towns.map(town => Place {
+    ..town,
+    x: extent.west + rng.below(extent.width),
+    y: rng.between(-latitude * 1_000_000, latitude * 1_000_000),
+  })
+}
+
+// Moves the places to an island that's 20 degrees across. From far away, much of its coast is almost
+// equally near.
+pub fn on_island(towns: [Place]) -> List<Place> {
+  var rng = random.new(5)
+  towns.map(town => {
+    (reach, angle) = (10_000_000.0 * rng.float().sqrt(), (360.0 * rng.float()).to_radians())
+    x = 15_000_000 + (reach * angle.cos()).to_int_clamped()
+    Place { ..town, x, y: 48_000_000 + (reach * angle.sin()).to_int_clamped() }
+  })
+}
+
 // Where photos are taken: a few kilometers from some place.
 pub fn points_near(places: [Place], count: Size) -> List<(Int, Int)> {
   var rng = random.new(2)
@@ -50,6 +73,20 @@ pub fn points_anywhere(count: Size) -> List<(Int, Int)> {
     count,
     _ => (extent.west + rng.below(extent.width), extent.south + rng.below(extent.height)),
   )
+}
+
+// These are within a degree of it, on either side.
+pub fn points_by_seam(count: Size) -> List<(Int, Int)> {
+  points_anywhere(count).map(((x, y)) => (180_000_000 + x / 180, y))
+}
+
+// These are from 0.1 m to a degree away from one.
+pub fn points_by_poles(count: Size) -> List<(Int, Int)> {
+  var rng = random.new(6)
+  points_anywhere(count).map(((x, y)) => {
+    north = 90_000_000 - rng.below(1_000_000 >> rng.below(20))
+    (x, if y < 0 { -north } else { north })
+  })
 }
 
 fn scatter(x: Int, y: Int, spread: F64, edit rng: random.Rng) -> (Int, Int) {
