@@ -223,7 +223,8 @@ spec fn PlaceTable.query(
 // fails if a y is beyond a pole.
 pub fn Globe.distance(self, x: Int, y: Int, other_x: Int, other_y: Int) -> Distance fails OffMap {
   extent = @extent()
-  @sphere().metres(extent.locate(x, y), extent.locate(other_x, other_y))
+  (from, to) = (extent.locate(x, y), extent.locate(other_x, other_y))
+  @sphere().metres(from, u32(to.x), u32(to.y))
 }
 
 // The last character is the format's version.

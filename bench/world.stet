@@ -46,8 +46,8 @@ pub fn scattered(towns: [Place], latitude: Int) -> List<Place> {
   })
 }
 
-// Moves the places to an island that's 20 degrees across. From far away, much of its coast is almost
-// equally near.
+// Moves the places to an island that's 20 degrees across. From far away, much of its coast is
+// almost equally near.
 pub fn on_island(towns: [Place]) -> List<Place> {
   var rng = random.new(5)
   towns.map(town => {

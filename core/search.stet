@@ -141,11 +141,13 @@ inline fn Node.exact_gaps(self, count: LaneCount, query: Query) -> Gaps {
   gaps
 }
 
+// This and `distances_on` measure the unused lanes too, since a whole row is faster than part of
+// one.
 simd fn Node.gaps_on(self, globe: Sphere, count: LaneCount, from: Point) -> Gaps {
   var gaps = [dealt_with; lane_count]
-  for lane in 0..count {
-    metres = globe.gap(@rect(lane), from)
-    gaps[lane] = metres * metres
+  for lane in 0..lane_count {
+    metres = globe.gap(@west[lane], @east[lane], @south[lane], @north[lane], from)
+    gaps[lane] = if lane < count { metres * metres } else { dealt_with }
   }
 
   gaps
@@ -265,9 +267,9 @@ inline fn exact_distances(leaf: Leaf, query: Query) -> Gaps {
 simd fn distances_on(globe: Sphere, leaf: Leaf, from: Point) -> Gaps {
   (xs, ys) = (leaf.x_offsets(), leaf.y_offsets())
   var distances = [dealt_with; lane_count]
-  for slot in 0..leaf.count {
-    metres = globe.metres(from, Point { x: leaf.west + xs[slot], y: leaf.south + ys[slot] })
-    distances[slot] = metres * metres
+  for slot in 0..lane_count {
+    metres = globe.metres(from, leaf.west +% xs[slot], leaf.south +% ys[slot])
+    distances[slot] = if slot < leaf.count { metres * metres } else { dealt_with }
   }
 
   distances

@@ -4,7 +4,7 @@
 // as they can, so that the seam, the poles and the order of two points can't change a rounding.
 
 import math { pi }
-import ./geometry { Point, Rect }
+import ./geometry { Point }
 
 pub type StepsPerDegree = Int where 1 <= it <= 10_000_000
 
@@ -20,10 +20,10 @@ pub data Sphere { steps_per_degree: StepsPerDegree }
 // The steps in 180 degrees.
 pub inline fn Sphere.half_turn(self) -> Int { 180 * @steps_per_degree }
 
-pub inline fn Sphere.metres(self, a: Point, b: Point) -> Metres {
-  direct = (a.x - b.x).abs()
+pub inline fn Sphere.metres(self, from: Point, x: u32, y: u32) -> Metres {
+  direct = (from.x - x).abs()
   across = min(direct, 2 * @half_turn() - direct)
-  whole_metres(@unrounded(across, min(a.y, b.y), max(a.y, b.y)))
+  whole_metres(@unrounded(across, min(from.y, y), max(from.y, y)))
 }
 
 // The square of `metres`, for claims.
@@ -33,7 +33,7 @@ pub spec fn Sphere.exact_distance(self, from: Point, x: Int, y: Int) -> Int {
   claim 0 <= result < Int.max_value()
 
   if not (0 <= x < geometry.max_width and 0 <= y < geometry.max_height) { return 0 }
-  @metres(from, Point { x, y }) * @metres(from, Point { x, y })
+  @metres(from, u32(x), u32(y)) * @metres(from, u32(x), u32(y))
 }
 
 // The haversine formula alone is centimetres out for points that are nearly opposite. So this also
@@ -51,18 +51,25 @@ const margin = 0.001
 // Returns the distance from a point to the nearest part of the box, or rarely a metre less.
 //
 // That part is on the box's nearest meridian, but usually not due east or west.
-pub inline fn Sphere.gap(self, rect: Rect, from: Point) -> Metres {
-  direct = max(max(rect.west - from.x, from.x - rect.east), 0)
-  across = min(direct, 2 * @half_turn() - (rect.east - rect.west) - direct)
+pub inline fn Sphere.gap(
+  self,
+  west: u32,
+  east: u32,
+  south: u32,
+  north: u32,
+  from: Point,
+) -> Metres {
+  direct = max(max(west - from.x, from.x - east), 0)
+  across = min(direct, 2 * @half_turn() - (Int(east) - west) - direct)
 
   // The point as a vector. The first two parts are in that meridian's plane.
   outward = @parallel_radius(from.y) * @half_sine(@half_turn() - 2 * across)
   upward = @half_sine(2 * from.y - @half_turn())
   aside = @parallel_radius(from.y) * @half_sine(2 * min(across, @half_turn() - across))
 
-  middle = @seen_from(rect.south + rect.north, outward, upward)
+  middle = @seen_from(Int(south) + north, outward, upward)
   is_north = middle.northward > 0.0
-  corner = @seen_from(2 * if is_north { rect.north } else { rect.south }, outward, upward)
+  corner = @seen_from(2 * Int(if is_north { north } else { south }), outward, upward)
   beyond = if is_north { corner.northward } else { -corner.northward }
 
   // The nearest part is that corner, unless the point is alongside the box's edge.

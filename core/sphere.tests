@@ -1,4 +1,5 @@
 import random
+import ./geometry { Rect }
 
 // A gap that was too large would lose places, and one that was too small would skip too few boxes.
 test "a box's gap is the distance to its nearest point, for every box on a coarse grid" {
@@ -64,11 +65,12 @@ fn expect_gap(sphere: Sphere, rect: Rect, from: Point) {
     foot = (latitude.sin().atan2(latitude.cos() * across.cos()) / step).round().to_int_clamped()
       + sphere.half_turn() / 2
     for y in [rect.south, rect.north, foot - 1, foot, foot + 1] {
-      nearest = min(nearest, sphere.metres(from, Point { x, y: y.clamp(rect.south, rect.north) }))
+      nearest = min(nearest, sphere.metres(from, u32(x), u32(y.clamp(rect.south, rect.north))))
     }
   }
 
   // The foot may be half of a step from the nearest whole point.
   half_step = 55_598 / sphere.steps_per_degree
-  expect nearest - half_step - 1 <= sphere.gap(rect, from) <= nearest
+  gap = sphere.gap(u32(rect.west), u32(rect.east), u32(rect.south), u32(rect.north), from)
+  expect nearest - half_step - 1 <= gap <= nearest
 }
