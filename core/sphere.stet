@@ -99,7 +99,19 @@ inline fn Sphere.haversine(self, steps: Int) -> F64 {
 
 // The sine of half of an angle, which is at most 180 degrees either way.
 inline fn Sphere.half_sine(self, steps: Int) -> F64 {
-  (F64(steps) * (pi / F64(2 * @half_turn()))).sin()
+  small_sine(F64(steps) * (pi / F64(2 * @half_turn())))
+}
+
+// Taylor's series up to the 19th power, which is within 1e-15 for up to a right angle either way.
+// `sin` would spend most of a query's time on being ready for larger angles.
+inline fn small_sine(angle: F64) -> F64 {
+  square = angle * angle
+  var sum = 1.0
+  for term in reverse 1..10 {
+    sum = 1.0 - sum * (square * (1.0 / F64(2 * term * (2 * term + 1))))
+  }
+
+  angle * sum
 }
 
 // No distance is out of this range, so nothing is really clamped.

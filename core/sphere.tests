@@ -1,6 +1,13 @@
 import random
 import ./geometry { Rect }
 
+test "the series is the sine, for up to a right angle either way" {
+  for step in -1000..=1000 {
+    angle = F64(step) * pi / 2000.0
+    expect small_sine(angle).is_near(angle.sin(), 1e-15 * angle.abs())
+  }
+}
+
 // A gap that was too large would lose places, and one that was too small would skip too few boxes.
 test "a box's gap is the distance to its nearest point, for every box on a coarse grid" {
   set_time_limit(120s)
