@@ -221,7 +221,7 @@ spec fn PlaceTable.query(
 
 // Returns the whole metres between two points, along the great circle. Any x is wrapped, but it
 // fails if a y is beyond a pole.
-pub fn Globe.distance(self, x: Int, y: Int, other_x: Int, other_y: Int) -> Distance fails OffMap {
+pub fn Globe.distance(self, x: Int, y: Int, other_x: Int, other_y: Int) -> Int fails OffMap {
   extent = @extent()
   (from, to) = (extent.locate(x, y), extent.locate(other_x, other_y))
   @sphere().metres(from, u32(to.x), u32(to.y))

@@ -14,7 +14,7 @@ pub type Distance = Int where it >= 0
 
 // On a globe it's the whole metres. On a flat map it's in steps, and is rounded up, so on either
 // it's the least `within` that finds the place.
-pub fn Neighbor.distance(self) -> Distance {
+pub fn Neighbor.distance(self) -> Int {
   root = @squared_distance.isqrt()
   if root * root == @squared_distance { root } else { root + 1 }
 }

@@ -64,6 +64,51 @@ fn check_world(label: Str, places: [Place]) {
   check(label, world.extent, places, points, [0, 1, 2, 3, 4, 5, 6])
 }
 
+// Returns the best 20, with their metres.
+fn ask_all(places: [Place], x: Int, y: Int, above: u32?) -> List<(Int, Place)> {
+  var best = List<(Int, Place)>()
+  for place in places {
+    if above is some(level) and place.importance <= level { continue }
+    metres = world.globe.distance(x, y, place.x, place.y)
+    if best.get(19) is some(worst) and metres > worst.0 { continue }
+
+    best.push((metres, place))
+    best.sort_by(((away, p)) => (away, -Int(p.importance), p.name[..], p.x, p.y))
+    best.truncate(20)
+  }
+
+  best
+}
+
+// Unlike a test, this runs the search's vector instructions.
+fn check_globe(label: Str, places: [Place]) {
+  table = placetable.load(placetable.build_globe(world.globe, places).to_bytes())
+  if table.globe != world.globe or table.size() != places.size { panic("{label}: it changed") }
+
+  // The last point is opposite the island.
+  points = world.points_near(places, 6)
+    + world.points_anywhere(6)
+    + world.points_by_seam(6)
+    + world.points_by_poles(6)
+    + [(0, 90_000_000), (7, -90_000_000), (-165_000_000, -48_000_000)]
+  for i, (x, y) in points {
+    above = if i % 4 == 1 { some(u32(i / 4)) } else { none }
+    expected = ask_all(places, x, y, above)
+    within = expected[9].0
+    for (found, wanted) in [
+      (table.nearest(x, y, 1, above), copy expected[..1]),
+      (table.nearest(x, y, 20, above), expected),
+      (table.nearest(x, y, 20, above, within), expected.filter(((away, _)) => away <= within)),
+    ] {
+      if found.map(neighbor => (neighbor.distance(), neighbor.place)) != wanted {
+        panic("{label}: wrong answer for ({x}, {y})")
+      }
+    }
+  }
+
+  Console.print("{label}: ok")
+}
+
 fn main() {
   towns = gazetteer.places(1_000_000)
   photos = gazetteer.photos(towns, 150)
@@ -71,6 +116,9 @@ fn main() {
 
   places = world.places(1_000_000)
   check_world("a million places", places)
+  check_globe("a globe", places)
+  check_globe("a globe, from pole to pole", world.scattered(places, 90))
+  check_globe("a globe with one island", world.on_island(places))
 
   // These would be slow for a builder whose medians suffered from sorted input or from ties.
   check_world("on one parallel, in order", List.filled_by(200_000, i => Place {
