@@ -160,13 +160,13 @@ pub fn PlaceTable.nearest(
   claim succeeds == (0 <= y - @extent.south < @extent.height)
 
   // The answer is what measuring every place would give.
-  claim if succeeds and floats_are_spaced() and above != Importance.max_value() {
+  claim if succeeds and @has_trusted_floats() and above != Importance.max_value() {
     @query(x, y, count, above, within).is_answer(@spots(), result)
   }
 
   // Whatever that means, it's never too long, out of order, or of a place that's too unimportant or
   // too far away.
-  claim if succeeds and floats_are_spaced() {
+  claim if succeeds and @has_trusted_floats() {
     result.size <= count
       and (every at in 1..result.size {
         result[at - 1].squared_distance <= result[at].squared_distance
@@ -187,13 +187,18 @@ pub fn PlaceTable.nearest(
 
   tier = @tiers.tier_for(least_importance)
   neighbors = tier.tree.nearest(tier.names, query)
-  proof if floats_are_spaced() {
+  proof if @has_trusted_floats() {
     // The tier has every place that this query could want.
     tiers.same_answer(query, tier.spots(), @spots(), neighbors)
     answers.answer_is_harmless(query, @spots(), neighbors)
   }
 
   neighbors
+}
+
+// The facts about floats that the prover doesn't know, and that are tested instead.
+spec fn PlaceTable.has_trusted_floats(self) -> Bool {
+  floats_are_spaced() and if @globe is some(globe) { globe.sphere().has_low_gaps() } else { true }
 }
 
 spec fn PlaceTable.query(

@@ -15,6 +15,9 @@ pub type Distance = Int where it >= 0
 // On a globe it's the whole metres. On a flat map it's in steps, and is rounded up, so on either
 // it's the least `within` that finds the place.
 pub fn Neighbor.distance(self) -> Int {
+  claim result >= 0 and @squared_distance <= result * result
+  claim result == 0 or (result - 1) * (result - 1) < @squared_distance
+
   root = @squared_distance.isqrt()
   if root * root == @squared_distance { root } else { root + 1 }
 }
@@ -54,6 +57,11 @@ pub inline fn Query.drop_too_far(self, edit neighbors: List<Neighbor>) {
 
   squared_reach = @squared_reach()
   neighbors.retain(neighbor => neighbor.squared_distance <= squared_reach)
+}
+
+// It's always so on a flat map.
+pub spec fn Query.has_low_gaps(self) -> Bool {
+  if @sphere is some(globe) { globe.has_low_gaps() } else { true }
 }
 
 // A place here has coordinates that fit in an Int.
@@ -153,4 +161,25 @@ pub proof fn answer_is_harmless(query: Query, all: [Spot], neighbors: [Neighbor]
   claim every at in 1..neighbors.size {
     neighbors[at - 1].squared_distance <= neighbors[at].squared_distance
   }
+}
+
+// A limit only removes the places beyond it.
+pub proof fn near_part_is_answer(
+  query: Query,
+  all: [Spot],
+  neighbors: [Neighbor],
+  near: [Neighbor],
+) {
+  require query.unlimited().is_answer(all, neighbors)
+  require near == neighbors.filter(neighbor => query.reaches(neighbor.squared_distance))
+  claim query.is_answer(all, near)
+
+  found = neighbors.map(neighbor => spot_of(neighbor.place, query.west, query.south))
+  kept = found.filter(spot => query.wants(spot))
+  prove near.map(neighbor => spot_of(neighbor.place, query.west, query.south)) == kept
+  prove every spot: Spot {
+    if query.wants(spot) { kept.count_of(spot) == found.count_of(spot) }
+  }
+
+  prove query.is_best_of(all, kept)
 }

@@ -19,7 +19,7 @@ const beyond: u32 = 0x7000_0000
 type Probe { x: u32, y: u32, width: u32, least_importance: Importance }
 
 inline fn Probe.new(query: Query) -> Probe {
-  claim result.is_for(query)
+  claim if query.sphere is none { result.is_for(query) }
 
   Probe {
     x: u32(query.from.x),
@@ -30,7 +30,8 @@ inline fn Probe.new(query: Query) -> Probe {
 }
 
 spec fn Probe.is_for(self, query: Query) -> Bool {
-  @x == query.from.x
+  query.sphere is none
+    and @x == query.from.x
     and @y == query.from.y
     and @width == query.width % (1 << 32)
     and @least_importance == query.least_importance
@@ -64,7 +65,8 @@ inline fn without(keys: Row, key: u32) -> Row {
 }
 
 spec fn largest_map_for(query: Query) -> MapSize {
-  MapSize { width: query.width, height: geometry.max_height }
+  height = if query.sphere is some(globe) { globe.half_turn() + 1 } else { geometry.max_height }
+  MapSize { width: query.width, height }
 }
 
 // Each key names its own lane, and only the first `count` lanes have one.

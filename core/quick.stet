@@ -10,7 +10,7 @@ const max_quick_count = lane_count - 1
 
 // Returns none if it isn't sure.
 inline fn Tree.quick_search(self, names: Str, query: Query) -> List<Neighbor>? {
-  proved require @scene(names, query).is_sound()
+  proved require @scene(names, query).is_sound(), query.within is none
   claim never panics
   claim if floats_are_spaced() and result is some(found) { query.is_answer(@spots(names), found) }
 
@@ -47,7 +47,7 @@ inline fn Places.combined(a: Places, b: Places, combine: fn(Row, Row) -> Row) ->
 }
 
 inline fn Places.neighbor(self, names: Str, query: Query, lane: Lane) -> Neighbor {
-  proved require @is_whole(names, query, lane)
+  proved require @is_whole(names, query, lane), query.sphere is none
   claim never panics
   claim query.is_neighbor(result, @spot(names, lane))
 

@@ -31,11 +31,16 @@ type Search {
 pub inline fn Tree.nearest(self, names: Str, query: Query) -> List<Neighbor> {
   proved require @is_sound(names.size), @has_whole_names(names), @suits(query)
   claim never panics except ["deep recursion"]
-  claim if floats_are_spaced() { query.is_answer(@spots(names), result) }
+  claim if floats_are_spaced() and query.has_low_gaps() { query.is_answer(@spots(names), result) }
 
   // The quick search can't tell just where a limit falls, and finds too few places to need one.
   var neighbors = @quick_search(names, query.unlimited()) else return @exact_search(names, query)
+  spec unlimited = neighbors
   if query.within is not none { query.drop_too_far(edit neighbors) }
+  proof if floats_are_spaced() {
+    answers.near_part_is_answer(query, @spots(names), unlimited, neighbors)
+  }
+
   neighbors
 }
 
@@ -44,7 +49,7 @@ fn Tree.exact_search(self, names: Str, query: Query) -> List<Neighbor> {
 
   proved require scene.is_sound()
   claim never panics except ["deep recursion"]
-  claim query.is_answer(@spots(names), result)
+  claim if query.has_low_gaps() { query.is_answer(@spots(names), result) }
 
   if query.count == 0 { return [] }
 
@@ -60,7 +65,7 @@ fn Tree.exact_search(self, names: Str, query: Query) -> List<Neighbor> {
   best.sort_with(is_better)
   proof kept_are_whole(scene, finished, best)
   neighbors = List.filled_by(best.size, at => best[at].neighbor(query))
-  proof kept_are_answer(scene, finished, best, neighbors)
+  proof if query.has_low_gaps() { kept_are_answer(scene, finished, best, neighbors) }
   neighbors
 }
 
@@ -128,12 +133,20 @@ simd fn Search.visit(edit self, tree: Tree, number: Size, scene: ProofOnly<Scene
 }
 
 inline fn Node.exact_gaps(self, count: LaneCount, query: Query) -> Gaps {
+  proved require is_on_its_sphere(query)
   proved require every lane in 0..count { @is_on_map(lane, largest_map_for(query)) }
   claim never panics
   claim every lane in 0..lane_count { (result[lane] == dealt_with) == (lane >= count) }
   claim every lane in 0..count { @is_gap(lane, query, result[lane]) }
 
-  if query.sphere is some(globe) { return @gaps_on(globe, count, query.from) }
+  if query.sphere is some(globe) {
+    measured = @gaps_on(globe, count, query.from)
+    prove every lane in 0..count { @is_gap(lane, query, measured[lane]) } by {
+      globe_gap_is_low(self, lane, query, globe, measured[lane])
+    }
+
+    return measured
+  }
 
   var gaps = [dealt_with; lane_count]
   for lane in 0..count { gaps[lane] = @exact_gap(lane, query) }
@@ -144,6 +157,10 @@ inline fn Node.exact_gaps(self, count: LaneCount, query: Query) -> Gaps {
 // This and `distances_on` measure the unused lanes too, since a whole row is faster than part of
 // one.
 simd fn Node.gaps_on(self, globe: Sphere, count: LaneCount, from: Point) -> Gaps {
+  claim never panics
+  claim every lane in 0..lane_count { (result[lane] == dealt_with) == (lane >= count) }
+  claim every lane in 0..count { result[lane] == @squared_gap_on(globe, lane, from) }
+
   var gaps = [dealt_with; lane_count]
   for lane in 0..lane_count {
     metres = globe.gap(@west[lane], @east[lane], @south[lane], @north[lane], from)
@@ -154,7 +171,7 @@ simd fn Node.gaps_on(self, globe: Sphere, count: LaneCount, from: Point) -> Gaps
 }
 
 inline fn Node.exact_gap(self, lane: Lane, query: Query) -> Int {
-  proved require @is_on_map(lane, largest_map_for(query))
+  proved require @is_on_map(lane, largest_map_for(query)), query.sphere is none
   claim never panics
   claim result < dealt_with and @is_gap(lane, query, result)
 
@@ -235,6 +252,7 @@ inline fn Search.scan(
     record = leaf.record(nearest, @names[names_start..])
     found = Found { record, squared_distance, position: proof_only(lane_count * number + nearest) }
     spec inner = scene.just(found.position)
+    proof cutoff_is_in_reach(self, scene, squared_distance)
     proof slot_is_found(scene, number, nearest, found)
     proof lane_is_fresh(old self, self, scene, slots, old_distances, importances, nearest, inner)
     @keep(found, scene)
@@ -265,6 +283,21 @@ inline fn exact_distances(leaf: Leaf, query: Query) -> Gaps {
 }
 
 simd fn distances_on(globe: Sphere, leaf: Leaf, from: Point) -> Gaps {
+  proved require is_readable(leaf.bytes)
+  proved require every slot in 0..leaf.count {
+    x_in(leaf.bytes, slot) < geometry.max_width and y_in(leaf.bytes, slot) < geometry.max_height
+  }
+
+  claim never panics
+  claim every slot in 0..lane_count {
+    result[slot]
+      == if slot < leaf.count {
+        globe.exact_distance(from, x_in(leaf.bytes, slot), y_in(leaf.bytes, slot))
+      } else {
+        dealt_with
+      }
+  }
+
   (xs, ys) = (leaf.x_offsets(), leaf.y_offsets())
   var distances = [dealt_with; lane_count]
   for slot in 0..lane_count {

@@ -250,4 +250,14 @@ pub spec fn Tree.suits(self, query: Query) -> Bool {
   query.width == @map_size.width
     and query.west + @map_size.width <= Int.max_value()
     and query.south + @map_size.height <= Int.max_value()
+    and @map_size.height <= largest_map_for(query).height
+    and is_on_its_sphere(query)
+}
+
+spec fn is_on_its_sphere(query: Query) -> Bool {
+  if query.sphere is some(globe) {
+    query.width == 2 * globe.half_turn() and query.from.y <= globe.half_turn()
+  } else {
+    true
+  }
 }

@@ -4,7 +4,7 @@
 // as they can, so that the seam, the poles and the order of two points can't change a rounding.
 
 import math { pi }
-import ./geometry { Point }
+import ./geometry { Point, Rect }
 
 pub type StepsPerDegree = Int where 1 <= it <= 10_000_000
 
@@ -21,6 +21,8 @@ pub data Sphere { steps_per_degree: StepsPerDegree }
 pub inline fn Sphere.half_turn(self) -> Int { 180 * @steps_per_degree }
 
 pub inline fn Sphere.metres(self, from: Point, x: u32, y: u32) -> Metres {
+  claim never panics
+
   direct = (from.x - x).abs()
   across = min(direct, 2 * @half_turn() - direct)
   whole_metres(@unrounded(across, min(from.y, y), max(from.y, y)))
@@ -59,6 +61,8 @@ pub inline fn Sphere.gap(
   north: u32,
   from: Point,
 ) -> Metres {
+  claim never panics
+
   direct = max(max(west - from.x, from.x - east), 0)
   across = min(direct, 2 * @half_turn() - (Int(east) - west) - direct)
 
@@ -77,6 +81,38 @@ pub inline fn Sphere.gap(
   cosine = if is_alongside { (outward * outward + upward * upward).sqrt() } else { corner.overhead }
   sine = (aside * aside + if is_alongside { 0.0 } else { beyond * beyond }).sqrt()
   whole_metres(radius * sine.atan2(cosine) - margin)
+}
+
+pub spec fn Sphere.has(self, x: Int, y: Int) -> Bool {
+  0 <= x < 2 * @half_turn() and 0 <= y <= @half_turn()
+}
+
+// No point in a box is nearer than its gap. The prover can't follow the trigonometry, so claims
+// about a globe's answers have this as a condition. sphere.tests tries it.
+pub spec fn Sphere.has_low_gaps(self) -> Bool {
+  opaque
+
+  every from: Point {
+    every rect: Rect {
+      every point: Point {
+        if @has(from.x, from.y) and @has(rect.east, rect.north) and rect.has(point) {
+          @gap(u32(rect.west), u32(rect.east), u32(rect.south), u32(rect.north), from)
+            <= @metres(from, u32(point.x), u32(point.y))
+        }
+      }
+    }
+  }
+}
+
+pub proof fn squared_gap_is_low(sphere: Sphere, from: Point, rect: Rect, point: Point) {
+  spec gap = sphere.gap(u32(rect.west), u32(rect.east), u32(rect.south), u32(rect.north), from)
+
+  require sphere.has_low_gaps(), sphere.has(from.x, from.y), sphere.has(rect.east, rect.north)
+  require rect.has(point)
+
+  claim gap * gap <= sphere.exact_distance(from, point.x, point.y)
+
+  prove gap <= sphere.metres(from, u32(point.x), u32(point.y))
 }
 
 // A vector in a meridian's plane, as it looks to someone who stands on that meridian.

@@ -193,7 +193,7 @@ inline fn Tree.walk_leaves<K: Keeper>(
 // Returns the keys of the gaps to a node's children, and the least of them.
 inline fn Tree.gaps(self, number: Size, query: Query, scene: ProofOnly<Scene>) -> (Row, u32) {
   proved require identical(scene, @scene(scene.names, query)),
-    scene.is_sound(),
+    scene.suits_quick_search(),
     number < @nodes.size
   claim never panics
   claim are_lanes(result.0, @child_count(number))

@@ -3,7 +3,11 @@
 part of tree
 
 spec fn Scene.suits_quick_search(self) -> Bool {
-  @is_sound() and @tree.size <= max_quick_size and @names.size <= u32.max_value()
+  @is_sound()
+    and @tree.size <= max_quick_size
+    and @names.size <= u32.max_value()
+    and @query.sphere is none
+    and @query.within is none
 }
 
 // The place's key could be this one, or a greater one.

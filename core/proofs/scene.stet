@@ -38,13 +38,13 @@ spec fn Scene.distance(self, position: Int) -> Int {
 
 spec fn Scene.end(self) -> Int { lane_count * @tree.leaf_total() }
 
-// There's a place at the position, and it's important enough.
+// There's a place at the position, and it's important enough and near enough.
 spec fn Scene.wants(self, position: Int) -> Bool {
   opaque
 
   claim if result { 0 <= position < @end() }
 
-  @tree.has_position(position) and @spot(position).importance >= @query.least_importance
+  @tree.has_position(position) and @query.wants(@spot(position))
 }
 
 // Which of a node's lanes leads to the position, or -1 if none does.
@@ -197,12 +197,11 @@ proof fn choice_is_answer(scene: Scene, chosen: [Int], neighbors: [Neighbor]) {
     neighbor => answers.spot_of(neighbor.place, scene.query.west, scene.query.south)
   ) == found
   prove every position in chosen {
-    scene.tree.has_position(position)
-      and scene.spot(position).importance >= scene.query.least_importance
+    scene.tree.has_position(position) and scene.query.wants(scene.spot(position))
   }
 
   prove every spot: Spot {
-    if spot.importance >= scene.query.least_importance {
+    if scene.query.wants(spot) {
       found.count_of(spot) == all.count_of(spot)
         or (found.count_of(spot) < all.count_of(spot)
           and found.size == scene.query.count

@@ -74,7 +74,7 @@ spec fn Search.has_cutoff(self) -> Bool {
     @cutoff.squared_distance == items[0].squared_distance
       and @cutoff.importance == items[0].record.importance
   } else {
-    @cutoff.squared_distance == dealt_with and @cutoff.importance == 0
+    @cutoff.squared_distance == @query.squared_reach() and @cutoff.importance == 0
   }
 }
 
@@ -95,11 +95,13 @@ spec fn Search.is_right(self, scene: Scene) -> Bool {
 }
 
 // The place is kept, or else there are enough, and it's no better than the worst of them.
+// Nothing is promised if a gap can be too large.
 spec fn Search.has_settled(self, scene: Scene, position: Int) -> Bool {
   opaque
 
   items = @best.items()
-  @times_kept(position) > 0
+  not scene.query.has_low_gaps()
+    or @times_kept(position) > 0
     or (items.size > 0 and items.size == @query.count and not scene.beats(position, items[0]))
 }
 
@@ -129,7 +131,7 @@ spec fn is_searched(before: Search, after: Search, scene: Scene, lanes: [Int]) -
 spec fn Scene.is_within(self, position: Int, lane: Int, gaps: Gaps, peaks: Row) -> Bool {
   0 <= lane < lane_count
     and gaps[lane] != dealt_with
-    and gaps[lane] <= @distance(position)
+    and (gaps[lane] <= @distance(position) or not @query.has_low_gaps())
     and @spot(position).importance <= peaks[lane]
 }
 
@@ -206,6 +208,11 @@ spec fn fills_lane(inner: [Int], lanes: [Int], taken: Int) -> Bool {
     and every position, lane in lanes { (lane == taken) == (inner[position] >= 0) }
 }
 
+proof fn cutoff_is_in_reach(search: Search, scene: Scene, squared_distance: Int) {
+  require search.is_right(scene), squared_distance <= search.cutoff.squared_distance
+  claim scene.query.reaches(squared_distance)
+}
+
 proof fn lane_is_fresh(
   before: Search,
   after: Search,
@@ -225,10 +232,31 @@ proof fn lane_is_fresh(
 spec fn Node.is_gap(self, lane: Lane, query: Query, gap: Int) -> Bool {
   opaque
 
-  every point: Point {
+  not query.has_low_gaps() or every point: Point {
     if @west[lane] <= point.x <= @east[lane] and @south[lane] <= point.y <= @north[lane] {
       gap <= query.distance(point.x, point.y)
     }
+  }
+}
+
+spec fn Node.squared_gap_on(self, globe: Sphere, lane: Lane, from: Point) -> Int {
+  metres = globe.gap(@west[lane], @east[lane], @south[lane], @north[lane], from)
+  metres * metres
+}
+
+proof fn globe_gap_is_low(node: Node, lane: Lane, query: Query, globe: Sphere, gap: Int) {
+  require query.sphere == globe,
+    is_on_its_sphere(query),
+    node.is_on_map(lane, largest_map_for(query))
+  require gap == node.squared_gap_on(globe, lane, query.from)
+  claim node.is_gap(lane, query, gap)
+
+  prove every point: Point {
+    if globe.has_low_gaps() and node.rect(lane).has(point) {
+      gap <= query.distance(point.x, point.y)
+    }
+  } by {
+    sphere.squared_gap_is_low(globe, query.from, node.rect(lane), point)
   }
 }
 
@@ -326,6 +354,7 @@ proof fn slot_is_found(scene: Scene, number: Int, slot: Lane, found: Found) {
   require is_slot_distance(bytes, slot, scene.query, found.squared_distance)
   require found.record.spot() == leaf.spot_in(bytes, names, slot)
   require importance_in(bytes, slot) >= scene.query.least_importance
+  require scene.query.reaches(found.squared_distance)
 
   claim scene.is_found(found)
     and fills_lane(scene.just(found.position), scene.slots_of(number), slot)
@@ -398,7 +427,9 @@ proof fn twice_is_counted(items: [Found], earlier: Int, later: Int) {
 
 // A Neighbor can be made of it.
 spec fn Found.is_whole(self, query: Query) -> Bool {
-  query.fits(@record.point.x, @record.point.y) and is_utf8(@record.name)
+  query.fits(@record.point.x, @record.point.y)
+    and is_utf8(@record.name)
+    and @squared_distance == query.distance(@record.point.x, @record.point.y)
 }
 
 proof fn kept_are_whole(scene: Scene, search: Search, best: [Found]) {
@@ -412,6 +443,7 @@ proof fn kept_are_answer(scene: Scene, search: Search, best: [Found], neighbors:
   spec items = search.best.items()
 
   require scene.is_sound(), search.is_right(scene), is_permutation(best, items)
+  require scene.query.has_low_gaps()
   require every position in 0..scene.end() {
     if scene.wants(position) { search.has_settled(scene, position) }
   }
