@@ -196,6 +196,29 @@ pub fn PlaceTable.nearest(
   neighbors
 }
 
+// A greatest distance removes the places beyond it, and changes nothing else.
+pub proof fn within_only_removes(
+  table: PlaceTable,
+  x: Int,
+  y: Int,
+  count: Size,
+  above: Importance?,
+  limit: Distance,
+) {
+  require table.has_trusted_floats(), 0 <= y - table.extent.south < table.extent.height
+  claim table.nearest(x, y, count, above, limit)
+    == table.nearest(x, y, count, above).filter(found => found.squared_distance <= limit * limit)
+
+  if above != Importance.max_value() {
+    answers.limit_changes_nothing_else(
+      table.query(x, y, count, above, limit),
+      table.spots(),
+      table.nearest(x, y, count, above),
+      table.nearest(x, y, count, above, limit),
+    )
+  }
+}
+
 // The facts about floats that the prover doesn't know, and that are tested instead.
 spec fn PlaceTable.has_trusted_floats(self) -> Bool {
   floats_are_spaced() and if @globe is some(globe) { globe.sphere().has_low_gaps() } else { true }
@@ -227,9 +250,31 @@ spec fn PlaceTable.query(
 // Returns the whole metres between two points, along the great circle. Any x is wrapped, but it
 // fails if a y is beyond a pole.
 pub fn Globe.distance(self, x: Int, y: Int, other_x: Int, other_y: Int) -> Int fails OffMap {
+  spec pole = 90 * @steps_per_degree
+
+  claim never panics
+  claim succeeds == (-pole <= y <= pole and -pole <= other_y <= pole)
+  claim if succeeds { result >= 0 }
+
   extent = @extent()
   (from, to) = (extent.locate(x, y), extent.locate(other_x, other_y))
   @sphere().metres(from, u32(to.x), u32(to.y))
+}
+
+pub proof fn distance_is_symmetric(globe: Globe, x: Int, y: Int, other_x: Int, other_y: Int) {
+  require y.abs() <= 90 * globe.steps_per_degree, other_y.abs() <= 90 * globe.steps_per_degree
+  claim globe.distance(x, y, other_x, other_y) == globe.distance(other_x, other_y, x, y)
+}
+
+// What `nearest` ranks a globe's places by, and returns, is the distance that a caller can ask for.
+pub proof fn answers_use_distance(table: PlaceTable, globe: Globe, x: Int, y: Int, place: Place) {
+  spec (west, south) = (table.extent.west, table.extent.south)
+
+  require table.globe == globe, 0 <= y - south < table.extent.height
+  require table.extent.point_at(place.x, place.y) is not none
+
+  claim table.query(x, y, 1, none, none).distance(place.x - west, place.y - south)
+    == globe.distance(x, y, place.x, place.y) * globe.distance(x, y, place.x, place.y)
 }
 
 // The last character is the format's version.
@@ -245,6 +290,8 @@ const globe_signature = "NPG2"
 // varints, the trees (see core/tiers.stet), and a little-endian CRC-32 of all that. A globe has
 // its own signature, and in place of the map, its steps in a degree as a varint.
 pub fn PlaceTable.to_bytes(self) -> List<u8> {
+  claim result.starts_with(if @globe is none { signature } else { globe_signature })
+
   var out = List<u8>()
   if @globe is some(globe) {
     out.extend(globe_signature)
@@ -267,6 +314,11 @@ pub fn PlaceTable.to_bytes(self) -> List<u8> {
 pub fn load(bytes: [u8]) -> PlaceTable fails LoadError {
   claim if succeeds { has_checksum(bytes) }
 
+  // With the claim on `to_bytes`, a table never loads as the other kind.
+  claim if succeeds {
+    (result.globe is not none) == bytes.starts_with(globe_signature)
+  }
+
   if not bytes.starts_with(first_signature) { return read_table(bytes) }
 
   (extent, records) = read_first_format(bytes)
@@ -276,6 +328,9 @@ pub fn load(bytes: [u8]) -> PlaceTable fails LoadError {
 fn read_table(bytes: [u8]) -> PlaceTable fails LoadError {
   claim never panics
   claim if succeeds { has_checksum(bytes) }
+  claim if succeeds {
+    (result.globe is not none) == bytes.starts_with(globe_signature)
+  }
 
   is_globe = bytes.starts_with(globe_signature)
   if not (is_globe or bytes.starts_with(signature)) { fail :not_a_table }

@@ -1,5 +1,7 @@
 // A query, what comes back, and what it takes for that to be right.
 
+part proofs/answers
+
 import ./geometry { Point, Width }
 import ./leaf { Importance, Spot }
 import ./sphere { Sphere }
@@ -161,25 +163,4 @@ pub proof fn answer_is_harmless(query: Query, all: [Spot], neighbors: [Neighbor]
   claim every at in 1..neighbors.size {
     neighbors[at - 1].squared_distance <= neighbors[at].squared_distance
   }
-}
-
-// A limit only removes the places beyond it.
-pub proof fn near_part_is_answer(
-  query: Query,
-  all: [Spot],
-  neighbors: [Neighbor],
-  near: [Neighbor],
-) {
-  require query.unlimited().is_answer(all, neighbors)
-  require near == neighbors.filter(neighbor => query.reaches(neighbor.squared_distance))
-  claim query.is_answer(all, near)
-
-  found = neighbors.map(neighbor => spot_of(neighbor.place, query.west, query.south))
-  kept = found.filter(spot => query.wants(spot))
-  prove near.map(neighbor => spot_of(neighbor.place, query.west, query.south)) == kept
-  prove every spot: Spot {
-    if query.wants(spot) { kept.count_of(spot) == found.count_of(spot) }
-  }
-
-  prove query.is_best_of(all, kept)
 }
