@@ -51,7 +51,7 @@ The builder cuts the map's boxes in two at their median, until at most 16 places
 Only the leaves and the names are saved. Loading measures the smallest box and the highest importance of each leaf, and of every fourth level above them, and notes where each leaf starts. That takes 2 to 4 bytes a place. A query measures 16 boxes or 16 places at once with vector instructions, and skips a box that's too far away or has nothing important enough.
 
 - On a flat map, a query for up to 15 places first ranks them by rounded distances. If any two that matter are too close to call, a slower search in whole numbers answers it instead. That one also takes larger counts.
-- A globe has the same trees as a flat table, and is saved in as many bytes, or a few less. Its queries all take that slower search, which measures to each box and place along the sphere.
+- A globe has the same trees as a flat table, and is saved in a few bytes less. Its queries all take that slower search, which measures to each box and place along the sphere.
 - The most important thirty-second of the places also get a small tree of their own, as does the top quarter of those, and so on. A query with a high `above` stays in one of these, and so in the processor's cache. Only their order is saved.
 - Building and loading a large table use all of the cores. A query uses one.
 

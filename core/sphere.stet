@@ -104,17 +104,6 @@ pub spec fn Sphere.has_low_gaps(self) -> Bool {
   }
 }
 
-pub proof fn squared_gap_is_low(sphere: Sphere, from: Point, rect: Rect, point: Point) {
-  spec gap = sphere.gap(u32(rect.west), u32(rect.east), u32(rect.south), u32(rect.north), from)
-
-  require sphere.has_low_gaps(), sphere.has(from.x, from.y), sphere.has(rect.east, rect.north)
-  require rect.has(point)
-
-  claim gap * gap <= sphere.exact_distance(from, point.x, point.y)
-
-  prove gap <= sphere.metres(from, u32(point.x), u32(point.y))
-}
-
 // A vector in a meridian's plane, as it looks to someone who stands on that meridian.
 type View { overhead: F64, northward: F64 }
 

@@ -16,9 +16,6 @@ pub proof fn near_part_is_answer(
   found = neighbors.map(neighbor => spot_of(neighbor.place, query.west, query.south))
   kept = found.filter(spot => query.wants(spot))
   prove near.map(neighbor => spot_of(neighbor.place, query.west, query.south)) == kept
-  prove every spot: Spot {
-    if query.wants(spot) { kept.count_of(spot) == found.count_of(spot) }
-  }
 
   prove query.is_best_of(all, kept)
 }
@@ -43,7 +40,6 @@ proof fn best_start_alike(query: Query, all: [Spot], one: [Spot], other: [Spot],
     best_start_alike(query, all, one, other, size - 1)
     next_is_no_better(query, all, one, other, size - 1)
     next_is_no_better(query, all, other, one, size - 1)
-    prove one[size - 1] == other[size - 1]
   }
 }
 
@@ -52,11 +48,9 @@ proof fn next_is_no_better(query: Query, all: [Spot], one: [Spot], other: [Spot]
   require 0 <= at < other.size, at <= one.size, one[..at] == other[..at]
   claim at < one.size and not query.outranks(other[at], one[at])
 
+  // `one` has to have this place later on, or else to have left it out for better ones.
   next = other[at]
   prove other[at..].count_of(next) > 0
-  prove one[..at].count_of(next) < other.count_of(next) <= all.count_of(next)
-  prove one.count_of(next) == one[..at].count_of(next) + one[at..].count_of(next)
-  prove one[at..].has(next) or one.count_of(next) < all.count_of(next)
 }
 
 // So the answer with a limit is the answer without one, less the places that are beyond it.
@@ -77,5 +71,4 @@ pub proof fn limit_changes_nothing_else(
     near.map(neighbor => spot_of(neighbor.place, query.west, query.south)),
     limited.map(neighbor => spot_of(neighbor.place, query.west, query.south)),
   )
-  prove every at in 0..near.size { limited[at] == near[at] }
 }

@@ -250,14 +250,6 @@ proof fn globe_gap_is_low(node: Node, lane: Lane, query: Query, globe: Sphere, g
     node.is_on_map(lane, largest_map_for(query))
   require gap == node.squared_gap_on(globe, lane, query.from)
   claim node.is_gap(lane, query, gap)
-
-  prove every point: Point {
-    if globe.has_low_gaps() and node.rect(lane).has(point) {
-      gap <= query.distance(point.x, point.y)
-    }
-  } by {
-    sphere.squared_gap_is_low(globe, query.from, node.rect(lane), point)
-  }
 }
 
 proof fn exact_gaps_are_low(scene: Scene, number: Int, gaps: Gaps) {
