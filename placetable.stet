@@ -291,6 +291,7 @@ const globe_signature = "NPG2"
 // its own signature, and in place of the map, its steps in a degree as a varint.
 pub fn PlaceTable.to_bytes(self) -> List<u8> {
   claim result.starts_with(if @globe is none { signature } else { globe_signature })
+  claim result.starts_with(globe_signature) == (@globe is not none)
 
   var out = List<u8>()
   if @globe is some(globe) {
