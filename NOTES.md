@@ -14,6 +14,10 @@ None.
 7. A table that an earlier version saved still opens, with the same places.
 8. A greatest distance removes the places beyond it from my answer, and changes nothing else.
 9. Saving and loading never changes a table's kind or its answers.
+10. From any point, a place at longitude 180 is exactly as far away as one at -180 and the same
+    latitude.
+11. A list of places that built before globes took longitude 180 still builds, and gives the same
+    answers.
 
 ## Other rules
 - A larger number is more important.
@@ -24,7 +28,13 @@ None.
 - A globe's distance is rounded to the nearest metre. Only within a millimetre of a half may it go
   either way, and then it goes the same way for the same two points, in either order.
 - A pole is one point, so its x changes no distance. A place there still comes back with its own x.
+- A place at longitude 180 comes back at 180, by rule 5. So it isn't a repeat of one at -180, and
+  comes after that one if they tie on everything else.
+- A globe's `extent` is 360 degrees wide, which is the turn that a query's x wraps by. A place at
+  longitude 180 is one step past its last column.
 - When a distance is asked for and both points are beyond a pole, the failure names the first.
 - A version from before globes refuses a saved globe, as `not_a_table`.
+- A version with globes, but from before they took longitude 180, refuses a saved globe that has a
+  place there, as `malformed`. It opens any other.
 - A flat table stays flat even if its map is the whole Earth, and saves the bytes that it did before
   there were globes.
