@@ -2,6 +2,8 @@
 //
 // Coordinates count from longitude -180 and the South Pole. Angles stay in whole steps for as long
 // as they can, so that the seam, the poles and the order of two points can't change a rounding.
+//
+// An x can be a whole turn, which is longitude 180, and is measured just as 0 is.
 
 import math { pi }
 import ./geometry { Point, Rect }
@@ -84,7 +86,7 @@ pub inline fn Sphere.gap(
 }
 
 pub spec fn Sphere.has(self, x: Int, y: Int) -> Bool {
-  0 <= x < 2 * @half_turn() and 0 <= y <= @half_turn()
+  0 <= x <= 2 * @half_turn() and 0 <= y <= @half_turn()
 }
 
 // No point in a box is nearer than its gap. The prover can't follow the trigonometry, so claims

@@ -12,11 +12,12 @@ test "the series is the sine, for up to a right angle either way" {
 test "a box's gap is the distance to its nearest point, for every box on a coarse grid" {
   set_time_limit(120s)
   sphere = Sphere { steps_per_degree: 1 }
-  (west, east) = each((0, 0), (0, 45), (100, 280), (350, 359), (0, 359))
+  (west, east) =
+    each((0, 0), (0, 45), (100, 280), (350, 359), (0, 359), (100, 360), (360, 360), (0, 360))
   for south in 0..=180 by 45 {
     for north in south..=180 by 45 {
       rect = Rect { west, east, south, north }
-      for x in 0..360 by 45 {
+      for x in 0..=360 by 45 {
         for y in [0, 1, 45, 70, 90, 135, 180] { expect_gap(sphere, rect, Point { x, y }) }
       }
     }
@@ -33,6 +34,14 @@ test "a box's gap is the distance to its nearest point, by the poles, the seam a
     for _ in 0..10 {
       rect = geometry.enclosing([sphere.any_point(edit rng), sphere.any_point(edit rng)], it => it)
       expect_gap(sphere, rect, sphere.any_point(edit rng))
+
+      // Boxes that reach longitude 180, from anywhere and from beside the seam.
+      seam = Point { x: 2 * sphere.half_turn(), y: rect.south }
+      for west in [rect.west, sphere.nudged(seam, edit rng).x, seam.x] {
+        for from in [sphere.any_point(edit rng), sphere.nudged(seam, edit rng)] {
+          expect_gap(sphere, Rect { ..rect, west, east: seam.x }, from)
+        }
+      }
 
       // A small box, from beside it and from beside its opposite.
       centre = sphere.any_point(edit rng)
