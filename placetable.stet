@@ -33,8 +33,8 @@ pub data Extent { west: Int = 0, south: Int = 0, width: Width, height: Height }
 // From 1 to 10,000,000.
 pub type StepsPerDegree = sphere.StepsPerDegree
 
-// A sphere of radius 6,371,000 metres. On it x is longitude, from -180 degrees up to but not
-// including 180, and y is latitude, from -90 to 90 degrees.
+// A sphere of radius 6,371,000 metres. On it x is longitude, from -180 to 180 degrees, and y is
+// latitude, from -90 to 90 degrees.
 pub data Globe { steps_per_degree: StepsPerDegree }
 
 // It has a `place`, its `distance()` and its `squared_distance`.
@@ -62,9 +62,10 @@ pub LoadError is Shown {
   }
 }
 
-// A flat table has no `globe`. A globe's `extent` is the whole Earth.
+// A flat table has no `globe`. A globe's `extent` is once around the whole Earth, so a place at
+// longitude 180 is one step past its last column.
 pub type PlaceTable { pub readonly extent: Extent, pub readonly globe: Globe? = none, tiers: Tiers }
-  claim @tiers.whole.tree.map_size == @extent.size()
+  claim @tiers.whole.tree.map_size == place_extent(@extent, @globe).size()
   claim if @globe is some(globe) { @extent == globe.extent() }
 
 // What's in the table's leaves. `build`, `places` and `nearest` all make their claims about this.
@@ -98,12 +99,12 @@ pub fn build(extent: Extent, places: [Place]) -> PlaceTable fails OffMap {
 }
 
 // Makes a table whose distances are metres on the ground. Like `build`, it fails if a place is off
-// the map, as one at longitude 180 is.
+// the map. One at longitude 180 is measured like one at -180, but comes back with its own x.
 pub fn build_globe(globe: Globe, places: [Place]) -> PlaceTable fails OffMap {
   spec steps = globe.steps_per_degree
 
   claim succeeds == places.all(
-    place => -180 * steps <= place.x < 180 * steps and -90 * steps <= place.y <= 90 * steps
+    place => -180 * steps <= place.x <= 180 * steps and -90 * steps <= place.y <= 90 * steps
   )
 
   claim if succeeds {
@@ -112,7 +113,8 @@ pub fn build_globe(globe: Globe, places: [Place]) -> PlaceTable fails OffMap {
       and is_permutation(result.spots(), result.extent.spots_of(places))
   }
 
-  PlaceTable { ..build(globe.extent(), places), globe }
+  extent = globe.extent()
+  PlaceTable { ..build(place_extent(extent, globe), places), extent, globe }
 }
 
 type PlacesOnMap { extent: Extent, places: [Place] }
@@ -181,7 +183,7 @@ pub fn PlaceTable.nearest(
   if above == Importance.max_value() { return [] }
 
   least_importance = if above is some(level) { level + 1 } else { 0 }
-  Extent { west, south, width, .. } = @extent
+  Extent { west, south, width, .. } = place_extent(@extent, @globe)
   surface = @globe.map(globe => globe.sphere())
   query = Query { from, west, south, width, count, least_importance, within, sphere: surface }
 
@@ -239,7 +241,7 @@ spec fn PlaceTable.query(
     from: Point { x: (x - west).floor_mod(width), y: y - south },
     west,
     south,
-    width,
+    width: if @globe is none { width } else { width + 1 },
     count,
     least_importance: if above is some(level) { level + 1 } else { 0 },
     within,
@@ -271,7 +273,8 @@ pub proof fn answers_use_distance(table: PlaceTable, globe: Globe, x: Int, y: In
   spec (west, south) = (table.extent.west, table.extent.south)
 
   require table.globe == globe, 0 <= y - south < table.extent.height
-  require table.extent.point_at(place.x, place.y) is not none
+  require place.x.abs() <= 180 * globe.steps_per_degree,
+    place.y.abs() <= 90 * globe.steps_per_degree
 
   claim table.query(x, y, 1, none, none).distance(place.x - west, place.y - south)
     == globe.distance(x, y, place.x, place.y) * globe.distance(x, y, place.x, place.y)
@@ -354,7 +357,8 @@ fn read_contents(bytes: [u8], is_globe: Bool) -> PlaceTable? {
   var input = cursor.new(bytes)
   globe = if is_globe { some(try read_globe(edit input)) } else { none }
   extent = if globe is some(found) { found.extent() } else { try read_extent(edit input) }
-  PlaceTable { extent, globe, tiers: try Tiers.read(input.rest, extent.size()) }
+  tiers = try Tiers.read(input.rest, place_extent(extent, globe).size())
+  PlaceTable { extent, globe, tiers }
 }
 
 fn read_first_format(bytes: [u8]) -> (Extent, List<Record>) fails LoadError {
@@ -409,6 +413,12 @@ fn Globe.sphere(self) -> Sphere { Sphere { steps_per_degree: @steps_per_degree }
 fn Globe.extent(self) -> Extent {
   steps = @steps_per_degree
   Extent { west: -180 * steps, south: -90 * steps, width: 360 * steps, height: 180 * steps + 1 }
+}
+
+// Where a table's places can be. On a globe that's a column more than a query's x wraps onto, so
+// that a place at longitude 180 keeps its x.
+fn place_extent(extent: Extent, globe: Globe?) -> Extent {
+  if globe is none { extent } else { Extent { ..extent, width: extent.width + 1 } }
 }
 
 fn Extent.size(self) -> MapSize { MapSize { width: @width, height: @height } }

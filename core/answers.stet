@@ -24,7 +24,8 @@ pub fn Neighbor.distance(self) -> Int {
   if root * root == @squared_distance { root } else { root + 1 }
 }
 
-// `from` counts from the map's corner, which is at (`west`, `south`). A flat map has no `sphere`.
+// `from` counts from the map's corner, which is at (`west`, `south`). A flat map has no `sphere`,
+// and wraps at `width`. On a globe that's a turn and one more column, for longitude 180.
 pub data Query {
   from: Point,
   west: Int = 0,

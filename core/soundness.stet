@@ -256,7 +256,7 @@ pub spec fn Tree.suits(self, query: Query) -> Bool {
 
 spec fn is_on_its_sphere(query: Query) -> Bool {
   if query.sphere is some(globe) {
-    query.width == 2 * globe.half_turn() and query.from.y <= globe.half_turn()
+    query.width == 2 * globe.half_turn() + 1 and query.from.y <= globe.half_turn()
   } else {
     true
   }

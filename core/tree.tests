@@ -79,13 +79,13 @@ test "a search skips boxes that are too far away, or hold nothing important enou
 test "a search of a globe skips such boxes too, from any side" {
   (equator, sphere) = (90_000, Sphere { steps_per_degree: 1000 })
   records = List.filled_by(1000, x => record_at(x, equator, if x == 3 { 1 } else { 0 }))
-  var tree = build(MapSize { width: 360_000, height: 180_001 }, Records { items: records }).0
+  var tree = build(MapSize { width: 360_001, height: 180_001 }, Records { items: records }).0
   tree.leaves.truncate(tree.starts[0].leaf(2))
   tree.leaves.grow_by(rows.padding, 0xff)
 
   nearby = Query {
     from: Point { x: 2, y: equator },
-    width: 360_000,
+    width: 360_001,
     count: 3,
     least_importance: 0,
     sphere,

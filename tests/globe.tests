@@ -59,14 +59,57 @@ test "the shortest way may cross a pole, but a query can't be beyond one" {
   expect table.nearest(0, -90_001) fails OffMap { x: 0, y: -90_001 }
 }
 
-test "a place beyond a pole or at longitude 180 is refused, and one on an edge isn't" {
-  for (x, y) in [(0, -90_001), (0, 90_001), (180_000, 0), (-180_001, 0)] {
+test "a place beyond a pole or past longitude 180 is refused, and one on an edge isn't" {
+  for (x, y) in [(0, -90_001), (0, 90_001), (180_001, 0), (-180_001, 0), (180_000, 90_001)] {
     expect placetable.build_globe(earth, [place("Off", x, y)]) fails OffMap { x, y }
   }
 
-  for (x, y) in [(0, -90_000), (0, 90_000), (179_999, 0), (-180_000, 0)] {
+  for (x, y) in [(0, -90_000), (0, 90_000), (179_999, 0), (180_000, 0), (-180_000, 0)] {
     expect placetable.build_globe(earth, [place("On", x, y)]).places() == [place("On", x, y)]
   }
+}
+
+test "a flat map of the whole Earth refuses a place at longitude 180" {
+  extent = Extent { west: -180_000, south: -90_000, width: 360_000, height: 180_001 }
+  expect placetable.build(extent, [place("Off", 180_000, 0)]) fails OffMap { x: 180_000, y: 0 }
+}
+
+test "a place at longitude 180 keeps its x, and is found from either side of the seam" {
+  places = [
+    place("Meridian", 180_000, -16_800, 1),
+    place("Waiyevo", -179_982, -16_790),
+    place("Savusavu", 179_333, -16_779, 2),
+  ]
+
+  table = globe_of(places)
+  expect table.size() == 3 and in_order(table.places()) == in_order(places)
+  expect metres(table.nearest(179_930, -16_770, 3))
+    == ["Meridian 8165", "Waiyevo 9629", "Savusavu 63566"]
+  expect metres(table.nearest(179_950, -16_800, 2)) == ["Meridian 5322", "Waiyevo 7324"]
+  expect metres(table.nearest(-179_950, -16_800, 2)) == ["Waiyevo 3583", "Meridian 5322"]
+  expect metres(table.nearest(-179_950, -16_800, 3, above: 0, within: 5322)) == ["Meridian 5322"]
+  expect table.nearest(-179_950, -16_800, 3, above: 0, within: 5321).is_empty()
+  for x in [180_000, -180_000, 540_000] {
+    expect with_metres(table.nearest(x, -16_800, within: 0)) == [(0, places[0])]
+  }
+}
+
+test "places at longitude 180 and -180 tie, and go by x only if all else is the same" {
+  table =
+    globe_of([place("B", 180_000, 0, 1), place("A", 178_000, 0, 1), place("C", -180_000, 0, 2)])
+  expect metres(table.nearest(179_000, 0, 3)) == ["C 111195", "A 111195", "B 111195"]
+
+  twins = globe_of([place("Twin", 180_000, 0), place("Twin", -180_000, 0)])
+  expect twins.nearest(each(179_000, -179_000), 0, 2).map(it => it.place.x) == [-180_000, 180_000]
+}
+
+test "the coarsest and the finest globe take a place at longitude 180" {
+  coarsest =
+    globe_of([place("Pole", 180, 90), place("Line", 180, 0)], Globe { steps_per_degree: 1 })
+  expect metres(coarsest.nearest(0, 0, 2)) == ["Pole 10007543", "Line 20015087"]
+
+  finest = globe_of([place("Line", 1_800_000_000, 0)], Globe { steps_per_degree: 10_000_000 })
+  expect metres(finest.nearest(each(1_799_999_000, -1_799_999_000), 0)) == ["Line 11"]
 }
 
 test "places around a pole tie, from any of its longitudes" {
