@@ -95,8 +95,9 @@ pub const far_extent = Extent {
 }
 
 // Where points are on a globe. The `landmarks` are every 45 degrees, so they include the poles, the
-// seam and each other's opposites. A `huddle` is close to one of those.
-pub type Region = anywhere | landmarks | huddle | polar | seam
+// seam and each other's opposites. A `huddle` is close to one of those. The `edges` are at
+// longitude 180 or -180, or a step from there, and often tie.
+pub type Region = anywhere | landmarks | huddle | polar | seam | edges
 
 pub fn Region.point(self, globe: Globe, edit rng: random.Rng) -> (Int, Int) {
   steps = globe.steps_per_degree
@@ -112,6 +113,10 @@ pub fn Region.point(self, globe: Globe, edit rng: random.Rng) -> (Int, Int) {
     }
     :polar => (x, y.sign() * (90 * steps - nudge))
     :seam => on_globe(globe, 180 * steps + rng.between(-nudge, nudge), y)
+    :edges => {
+      east = 180 * steps - rng.below(2)
+      (if rng.chance(0.5) { east } else { -east }, if rng.chance(0.5) { landmark.1 } else { y })
+    }
   }
 }
 

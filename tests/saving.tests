@@ -306,6 +306,11 @@ test "a globe that was saved with two tiers still opens, and is saved again as t
   }
 }
 
+test "a globe is built and saved as the bytes that it was before it took longitude 180" {
+  table = placetable.build_globe(Globe { steps_per_degree: 2 }, ranked_places())
+  expect table.to_bytes() == globe_file
+}
+
 const earth = Globe { steps_per_degree: 1000 }
 
 fn globe_bytes() -> List<u8> {
@@ -349,6 +354,25 @@ test "a globe whose steps are out of range, or too few for its places, is refuse
   leb128.put(edit forged, each(0, 500, 10_000_001, u64.max_value()))
   forged.extend(bytes[6..bytes.size - 4])
   expect placetable.load(with_checksum(forged)) fails :malformed
+}
+
+// Returns the trees of a flat table, whose map is the Earth and two more columns.
+fn trees_with(place: Place) -> List<u8> {
+  map = Extent { west: -180_000, south: -90_000, width: 360_002, height: 180_001 }
+  bytes = placetable.build(map, [place]).to_bytes()
+  copy bytes[16..bytes.size - 4]
+}
+
+test "a saved place can be at longitude 180 only on a globe, and never past it" {
+  (on, past) = (Place { name: "On", x: 180_000, y: 0 }, Place { name: "Past", x: 180_001, y: 0 })
+  round = placetable.build_globe(earth, [on])
+  bytes = round.to_bytes()
+  expect bytes == with_checksum(concat([bytes[..6], trees_with(on)]))
+  expect placetable.load(bytes).extent == round.extent
+  expect placetable.load(with_checksum(concat([bytes[..6], trees_with(past)]))) fails :malformed
+
+  flat = placetable.build(round.extent, []).to_bytes()
+  expect placetable.load(with_checksum(concat([flat[..16], trees_with(on)]))) fails :malformed
 }
 
 test "a globe with any one bit forged is refused, or still answers exactly" {
