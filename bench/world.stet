@@ -57,6 +57,14 @@ pub fn on_island(towns: [Place]) -> List<Place> {
   })
 }
 
+// Moves each place that's within a degree of the seam to longitude 180 or -180, on its own side.
+pub fn rounded_to_seam(towns: [Place]) -> List<Place> {
+  towns.map(town => Place {
+    ..town,
+    x: if town.x.abs() < 179_000_000 { town.x } else { town.x.sign() * 180_000_000 },
+  })
+}
+
 // Where photos are taken: a few kilometers from some place.
 pub fn points_near(places: [Place], count: Size) -> List<(Int, Int)> {
   var rng = random.new(2)

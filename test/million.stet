@@ -119,6 +119,7 @@ fn main() {
   check_globe("a globe", places)
   check_globe("a globe, from pole to pole", world.scattered(places, 90))
   check_globe("a globe with one island", world.on_island(places))
+  check_globe("a globe with places on the seam", world.rounded_to_seam(world.scattered(places, 90)))
 
   // These would be slow for a builder whose medians suffered from sorted input or from ties.
   check_world("on one parallel, in order", List.filled_by(200_000, i => Place {
