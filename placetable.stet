@@ -280,6 +280,19 @@ pub proof fn answers_use_distance(table: PlaceTable, globe: Globe, x: Int, y: In
     == globe.distance(x, y, place.x, place.y) * globe.distance(x, y, place.x, place.y)
 }
 
+// From any point, a query finds a place at longitude 180 as far away as one at -180.
+pub proof fn seam_is_one_meridian(table: PlaceTable, globe: Globe, x: Int, y: Int, place_y: Int) {
+  spec (west, south) = (table.extent.west, table.extent.south)
+  spec seam = 180 * globe.steps_per_degree
+
+  require table.globe == globe, 0 <= y - south < table.extent.height
+  require place_y.abs() <= 90 * globe.steps_per_degree
+
+  claim table.query(x, y, 1, none, none).distance(seam - west, place_y - south)
+    == table.query(x, y, 1, none, none).distance(-seam - west, place_y - south)
+  claim globe.distance(x, y, seam, place_y) == globe.distance(x, y, -seam, place_y)
+}
+
 // The last character is the format's version.
 const signature = "NPT2"
 const first_signature = "NPT1"
@@ -418,7 +431,10 @@ fn Globe.extent(self) -> Extent {
 // Where a table's places can be. On a globe that's a column more than a query's x wraps onto, so
 // that a place at longitude 180 keeps its x.
 fn place_extent(extent: Extent, globe: Globe?) -> Extent {
-  if globe is none { extent } else { Extent { ..extent, width: extent.width + 1 } }
+  claim never panics
+
+  earth = globe?.extent() else return extent
+  Extent { ..earth, width: earth.width + 1 }
 }
 
 fn Extent.size(self) -> MapSize { MapSize { width: @width, height: @height } }
