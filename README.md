@@ -29,12 +29,12 @@ demo/main.stet is an example with a flat map. `stet build demo/main.stet -o tmp/
 
 | Call | What it does |
 |-|-|
-| `build_globe(globe, places)` | Makes a globe. It fails with `OffMap` unless each x is from -180 degrees up to but not including 180, and each y is from -90 to 90. So give longitude 180 as -180. |
+| `build_globe(globe, places)` | Makes a globe. It fails with `OffMap` unless each x is from -180 to 180 degrees, and each y is from -90 to 90, with both ends included. A place at longitude 180 is found and measured like one at -180, and comes back with the x that you gave it. |
 | `build(extent, places)` | Makes a flat table, of a map such as `Extent { west: -50, south: 0, width: 100, height: 60 }`. It fails with `OffMap` if a place is outside that. |
 | `table.nearest(x, y, count, above, within)` | Returns up to `count` neighbors (1 by default), the nearest first. Ties go to the more important place, and then by name. With `above`, only places of greater importance count. With `within`, only those at most that far away do, in metres on a globe and in steps on a flat map. Any x is wrapped onto the map, but a y that's off it fails with `OffMap`. |
 | `neighbor.place`, `neighbor.distance()`, `neighbor.squared_distance` | On a globe, the distance is in whole metres, and the last is just its square. On a flat map the square is exact, and `distance()` is rounded up to whole steps. |
 | `globe.distance(x, y, other_x, other_y)` | Returns the metres between two points, as an answer would. It wraps or refuses them as a query does. |
-| `table.places()`, `table.size()`, `table.extent` | Return every place, how many there are, and the map. |
+| `table.places()`, `table.size()`, `table.extent` | Return every place, how many there are, and the map. A globe's is 360 degrees wide, so longitude 180 is one step past its last column. |
 | `table.globe` | Is the table's `Globe`, with its `steps_per_degree`, or none if the table is flat. |
 | `table.to_bytes()` | Returns the table as bytes. The same places give the same bytes, in any order. |
 | `load(bytes)` | Checks and copies those bytes, for a table of the same kind. It fails with a `LoadError` if they're damaged. A table from the first version still opens, but has to be built again, so save it anew to load it quickly. |
@@ -51,7 +51,7 @@ The builder cuts the map's boxes in two at their median, until at most 16 places
 Only the leaves and the names are saved. Loading measures the smallest box and the highest importance of each leaf, and of every fourth level above them, and notes where each leaf starts. That takes 2 to 4 bytes a place. A query measures 16 boxes or 16 places at once with vector instructions, and skips a box that's too far away or has nothing important enough.
 
 - On a flat map, a query for up to 15 places first ranks them by rounded distances. If any two that matter are too close to call, a slower search in whole numbers answers it instead. That one also takes larger counts.
-- A globe has the same trees as a flat table, and is saved in a few bytes less. Its queries all take that slower search, which measures to each box and place along the sphere.
+- A globe has the same trees as a flat table, with one more column for longitude 180, and is saved in a few bytes less. Its queries all take that slower search, which measures to each box and place along the sphere.
 - The most important thirty-second of the places also get a small tree of their own, as does the top quarter of those, and so on. A query with a high `above` stays in one of these, and so in the processor's cache. Only their order is saved.
 - Building and loading a large table use all of the cores. A query uses one.
 
@@ -101,6 +101,7 @@ These hold for every input. The claims are on the functions in placetable.stet, 
 - **`nearest` gives what measuring every place in the table would,** on a flat map or a globe. That covers the seam, the greatest distance, the order, ties by importance, name, x and y, how many places come back, repeated places and the squared distances. No place is at or below the chosen importance. It holds for both searches and every small tree, and for any table that `build` or `load` returns, even a forged one. On a globe, the measure is the one that `globe.distance` returns.
 - **A greatest distance removes the places beyond it, and changes nothing else.**
 - **`globe.distance` is the same in either order.** It never panics, and fails exactly when a y is beyond a pole. That it's the right number of metres is only tested.
+- **A place at longitude 180 is exactly as far away as one at -180** and the same latitude, from any point, in `nearest` and in `globe.distance`.
 - **`build` and `build_globe` lose and change nothing.** They fail exactly when a place is off the map. Otherwise the table has just the places that were given, each as often as it was given, and `places()` lists those. That covers writing and reading the packed bits.
 - **`nearest` and `places()` never panic,** and `nearest` fails exactly when y is off the map.
 - **Reading saved bytes never panics,** in any format, however they were damaged or forged.
@@ -118,7 +119,7 @@ The claims on `build` rely on three checks that it makes on every call, and it p
 
 ## What's only tested
 - That a globe's distance is the great circle's, to the nearest metre, and that a pole's x makes no difference. It's compared with another formula, and with distances that were worked out to 50 digits and are just over a millimetre from a half.
-- That saving and loading gives back the same places, map and steps in a degree, and so the same answers, and that `load` accepts what `to_bytes` wrote. tests/ keeps a saved globe and flat tables in both formats, which have to go on opening with the same places. A flat table has to be saved as the same bytes as before.
+- That saving and loading gives back the same places, map and steps in a degree, and so the same answers, and that `load` accepts what `to_bytes` wrote. tests/ keeps a saved globe and flat tables in both formats, which have to go on opening with the same places. A flat table has to be saved as the same bytes as before, and so does a globe with no place at longitude 180.
 - That `load` refuses damaged or truncated bytes. It's proved to accept only bytes that pass its CRC-32 check, but what that check catches is only tested. It's no defense against someone who changes the places on purpose and writes a new checksum.
 - That a loaded table's `size()` is the number of its places.
 - That the same places give the same bytes, in any order.
