@@ -96,29 +96,32 @@ bench/main.stet uses clustered places on a made-up Earth in millionths of a degr
 The nearest 16 take about three times as long as the nearest 15. A query has to look at every place that ties for nearest, at about 50 ns each. Beside 10,000 equally important places at one point it takes 0.5 ms, so leave out places whose unknown position is given as (0, 0). The middle of a ring of places is slow too, and takes 8 ms if there are a million. On a globe, a pole is the middle of every parallel.
 
 ## What's proved
-These hold for every input. The claims are on the functions in placetable.stet, core/answers.stet says what a right answer is, and the lemmas are in core/proofs/.
+These hold for every input, within the limits that follow them. The claims are on the functions in placetable.stet, core/answers.stet says what a right answer is, and the lemmas are in core/proofs/.
 
-- **`nearest` gives what measuring every place in the table would,** on a flat map or a globe. That covers the seam, the greatest distance, the order, ties by importance, name, x and y, how many places come back, repeated places and the squared distances. No place is at or below the chosen importance. It holds for both searches and every small tree, and for any table that `build` or `load` returns, even a forged one. On a globe, the measure is the one that `globe.distance` returns.
+- **`nearest` gives what measuring every place in the table would:** the right places at the right distances, in order, and as many as there should be. Ties go by importance, name, x and y, and no place is at or below the chosen importance. On a flat map, a distance is the shortest straight line, even across the seam. On a globe, it's what `globe.distance` returns.
 - **A greatest distance removes the places beyond it, and changes nothing else.**
-- **`globe.distance` is the same in either order.** It never panics, and fails exactly when a y is beyond a pole. That it's the right number of metres is only tested.
+- **`globe.distance` is the same in either order.** It never panics, and fails exactly when a y is beyond a pole.
 - **A place at longitude 180 is exactly as far away as one at -180** and the same latitude, from any point, in `nearest` and in `globe.distance`.
-- **`build` and `build_globe` lose and change nothing.** They fail exactly when a place is off the map. Otherwise the table has just the places that were given, each as often as it was given, and `places()` lists those. That covers writing and reading the packed bits.
+- **`build` and `build_globe` fail exactly when a place is off the map.** Otherwise `places()` lists just the places that were given, unchanged, and each as often as it was given. Part of that is checked on every call, as the next section says.
 - **`nearest` and `places()` never panic,** and `nearest` fails exactly when y is off the map.
-- **Reading saved bytes never panics,** in any format, however they were damaged or forged.
+- **The reading that `load` does never panics,** however the bytes were damaged or forged. For a table from the first version, `load` then has to build it again, which isn't covered.
 - **A saved globe never loads as a flat table,** nor a flat table as a globe.
 
 Where those proofs stop:
-- The first two rest on a fact that the prover doesn't know: multiplying an F32 by 1.0000007 moves its bits by at most 13. test/float_spacing.stet tries that on every F32 in range.
-- On a globe they also rest on this, which is only tested: no point in a box is nearer than the distance that's worked out to the box. core/sphere.tests tries boxes of all sizes, by the poles, the seam and the far side of the Earth. A millimetre is allowed for rounding.
-- Nothing is proved to finish, or to fit in memory. The exact search and the first format's reader call themselves once for each level of the tree, and aren't proved to fit on the stack.
-- Building isn't proved never to panic, and `load` builds a table that was in the first format once it has read it. So only the two readers have that claim, and `load` itself doesn't.
+- That `globe.distance` is the right number of metres is only tested. So it's only tested that a globe finds the nearest place on the ground, including one across the seam or a pole.
+- `nearest` is right about the places that its table holds, even if the table was forged. That a loaded table holds the places that you saved is only tested.
+- The first two rules rest on two facts about floating-point arithmetic, which are only tested:
+  - Multiplying an F32 by 1.0000007 moves its bits by at most 13. test/float_spacing.stet tries every F32 in range.
+  - On a globe, the search never takes a box to be farther away than a point inside it. core/sphere.tests tries boxes of all sizes, by the poles, the seam and the far side of the Earth.
+- Building and saving aren't proved never to panic.
+- Nothing is proved to finish, or to fit in memory. `nearest` and `load` can recurse once for each level of the tree, and aren't proved to fit on the stack.
 - A program that says `must not panic` can't use this package, not even `nearest` or `places()`. One that says `must only panic explicitly` can.
 
 ## What's checked at run time
-The claims on `build` rely on three checks that it makes on every call, and it panics if one fails: that ordering the places only moved them, that the leaves which it packed pass the same checks as loaded ones, and that each small tree lists every important place once.
+Every build checks three things, and panics if one is wrong: that putting the places in order lost and repeated none, that the packed places pass the same checks as loaded ones, and that each small tree lists every important place once. The proof that building keeps your places relies on those checks.
 
 ## What's only tested
-- That a globe's distance is the great circle's, to the nearest metre, and that a pole's x makes no difference. It's compared with another formula, and with distances that were worked out to 50 digits and are just over a millimetre from a half.
+- That a globe's distance is the great circle's, to the nearest metre, even across the seam or a pole, and that a pole's x makes no difference. It's compared with another formula, and with distances that were worked out to 50 digits and are just over a millimetre from a half.
 - That saving and loading gives back the same places, map and steps in a degree, and so the same answers, and that `load` accepts what `to_bytes` wrote. tests/ keeps a saved globe and flat tables in both formats, which have to go on opening with the same places. A flat table has to be saved as the same bytes as before, and so does a globe with no place at longitude 180.
 - That `load` refuses damaged or truncated bytes. It's proved to accept only bytes that pass its CRC-32 check, but what that check catches is only tested. It's no defense against someone who changes the places on purpose and writes a new checksum.
 - That a loaded table's `size()` is the number of its places.
