@@ -16,3 +16,21 @@ README.md names each of these gaps, and none breaks the spec.
 3. **Will tables come from anyone you don't trust?** With "Paris" changed to "Wrong" in a saved globe, and a new CRC-32, it loads and answers "Wrong".
 4. **Should a globe's `extent` hold all of its places?** `build(table.extent, table.places())` fails with `OffMap` if the globe has a place at longitude 180.
 5. **Do callers need `must not panic`?** `stet prove` refuses such a program for calling `nearest`, `places()` or `neighbor.distance()`. One that says `must only panic explicitly` passes.
+
+## 2027-01-07, of 2a8195e
+**No bug found.** The code is the same as in the review above, so this one looked where that didn't.
+
+- **JavaScript and Wasm.** 3,000 flat tables and globes, and 36,000 queries, matched measuring every place, and gave the same bytes and answers in native, development, JavaScript and Wasm builds. They had maps at the ends of an Int's range, and names with emoji, a NUL or a byte order mark. A globe of a million places gave the same bytes and answers through wrappers for Python, JavaScript and Wasm, and in Python after a fork.
+- **The largest inputs.** Tables of 2^24, 2^24 + 1 and 70 million places, one with 4.4 GB of names, and one with a single name of over 4 GB were built, saved, loaded and answered rightly.
+- **Awkward orders.** A million places that were sorted, rising and then falling, in a sawtooth, on a diagonal, by a pole or along the seam built in about 0.2 s at worst. Asking for all of a million took 0.4 s.
+- **As a dependency.** README.md's example ran and was released in a new project, after `stet add`. Tables made as constants at build time matched ones made at run time. Expired deadlines, nested parallel loops and 45 calls that were stopped by a CPU or memory limit spoiled no other call.
+- **The fact that a globe's proofs rest on.** Of 50 million boxes, mostly by the poles, the seam and the far side, none was taken to be farther away than its nearest point.
+- **Today's files in three earlier versions.** They opened or were refused as NOTES.md says.
+
+Not tried: arm64, Mac and Windows builds, whose runtimes weren't available, and a real browser.
+
+### For the owner to decide
+These add to the five above. README.md or NOTES.md names each, and neither breaks the spec.
+
+6. **Should the demo use a globe?** It captions photos from a flat table of longitudes and latitudes, and an app that copies it can name the wrong town. On its map, with North (0, 60600) and East (700, 60000), the nearest to (0, 60000) is North. A globe says East, at 38,918 m against 66,717 m.
+7. **Will new tables be sent to older apps?** The version from before longitude 180 (910948d) opens a globe of 100,000 places saved today. With one more place at (180000, 3), it refuses the whole file with "the place table's contents don't follow its format", which doesn't suggest updating the app.
