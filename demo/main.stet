@@ -18,6 +18,9 @@ const places: List<Place> = [
   Place { name: "Nuku'alofa", x: -175_202, y: -21_139, importance: capital },
 ]
 
+// An app would do this once, and ship the bytes.
+fn saved_table(all_places: [Place]) -> List<u8> { placetable.build(earth, all_places).to_bytes() }
+
 fn print_caption(table: PlaceTable, photo: Str, x: Int, y: Int) {
   nearest = table.nearest(x, y, 2).map(neighbor => neighbor.place.name).join(" and ")
   [larger] = table.nearest(x, y, above: village) else panic("the table has towns")
@@ -25,8 +28,7 @@ fn print_caption(table: PlaceTable, photo: Str, x: Int, y: Int) {
 }
 
 fn main() {
-  // An app would do this once, and ship the bytes.
-  bytes = placetable.build(earth, places).to_bytes()
+  bytes = saved_table(places)
   Console.print("{places.size} places in {bytes.size} bytes")
 
   table = placetable.load(bytes)

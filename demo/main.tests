@@ -10,3 +10,29 @@ test "the captions name places across the 180th meridian" {
     "whale.jpg: near Nuku'alofa and Lomaloma. The nearest town is Nuku'alofa.",
   ]
 }
+
+fn caption(all_places: [Place], photo: Str, x: Int, y: Int) -> Text {
+  var stdout = FakeStdout.new()
+  with Console = edit stdout, Log = FakeLog.new() {
+    print_caption(placetable.load(saved_table(all_places)), photo, x, y)
+  }
+
+  stdout.out.utf8_lossy().trim_suffix("\n")
+}
+
+test "a photo between two places names the nearer on the ground first" {
+  // Suva is 125,369 m away, and Savusavu is 127,830 m.
+  expect caption(places, "ferry.jpg", 179_600, -17_900)
+    == "ferry.jpg: near Suva and Savusavu. The nearest town is Suva."
+
+  // Waiyevo is 108,660 m away, and Lomaloma is 110,564 m.
+  expect caption(places, "boat.jpg", -179_100, -16_300)
+    == "boat.jpg: near Waiyevo and Lomaloma. The nearest town is Savusavu."
+}
+
+test "far from the equator, a degree east is nearer than a degree north" {
+  north = Place { name: "North", x: 0, y: 60_600, importance: town }
+  east = Place { name: "East", x: 700, y: 60_000, importance: town }
+  expect caption(places + [north, east], "fjord.jpg", 0, 60_000)
+    == "fjord.jpg: near East and North. The nearest town is East."
+}
