@@ -1,4 +1,8 @@
+import placetable { Globe }
+import random
 import system { FakeLog, FakeStdout }
+import ../tests/model { ask_all }
+import ../tests/samples { Region }
 
 test "the captions name places across the 180th meridian" {
   var stdout = FakeStdout.new()
@@ -35,4 +39,29 @@ test "far from the equator, a degree east is nearer than a degree north" {
   east = Place { name: "East", x: 700, y: 60_000, importance: town }
   expect caption(places + [north, east], "fjord.jpg", 0, 60_000)
     == "fjord.jpg: near East and North. The nearest town is East."
+}
+
+test "any photo's caption names the places that are nearest on the ground" (
+  region: Region,
+  photo_region: Region,
+  size: u8,
+  seed: u16,
+) {
+  globe = Globe { steps_per_degree: 1000 }
+  drawn = region.places(globe, size, seed).map(one => Place { ..one, name: "{one.x}/{one.y}" })
+  var rng = random.stream(seed, 1)
+  (x, y) = photo_region.point(globe, edit rng)
+
+  near = match ask_all(globe, drawn, x, y, 2) {
+    [] => ""
+    [(_, only)] => " near {only.name}."
+    [(_, first), (_, second), ..] => " near {first.name} and {second.name}."
+  }
+
+  larger = match ask_all(globe, drawn, x, y, 1, above: village) {
+    [] => ""
+    [(_, first), ..] => " The nearest town is {first.name}."
+  }
+
+  expect caption(drawn, "any.jpg", x, y) == "any.jpg:{near}{larger}"
 }
