@@ -18,6 +18,7 @@ None.
     latitude.
 11. A list of places that built before globes took longitude 180 still builds, and gives the same
     answers.
+12. The example names the places that are nearest on the ground.
 
 ## Other rules
 - A larger number is more important.
@@ -38,3 +39,4 @@ None.
   place there, as `malformed`. It opens any other.
 - A flat table stays flat even if its map is the whole Earth, and saves the bytes that it did before
   there were globes.
+- The example's caption leaves out the nearest town if its list has none.

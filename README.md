@@ -25,7 +25,7 @@ fn main() {
 }
 ```
 
-demo/main.stet is an example with a flat map. `stet build demo/main.stet -o tmp/demo` builds it.
+demo/main.stet is an example that captions photos from a globe. `stet build demo/main.stet -o tmp/demo` builds it.
 
 | Call | What it does |
 |-|-|

@@ -1,9 +1,10 @@
 // Captions a few photos from a trip to Fiji, whose islands lie on both sides of the 180th meridian.
 
-import placetable { Extent, Place, PlaceTable }
+import placetable { Globe, Place, PlaceTable }
 
-// In thousandths of a degree. The extra row is for the North Pole.
-const earth = Extent { west: -180_000, south: -90_000, width: 360_000, height: 180_001 }
+// x is longitude and y is latitude, in thousandths of a degree. Those need a globe, since a flat
+// map of them makes east-west distances too long.
+const earth = Globe { steps_per_degree: 1000 }
 
 const village = 0
 const town = 1
@@ -19,12 +20,19 @@ const places: List<Place> = [
 ]
 
 // An app would do this once, and ship the bytes.
-fn saved_table(all_places: [Place]) -> List<u8> { placetable.build(earth, all_places).to_bytes() }
+fn saved_table(all_places: [Place]) -> List<u8> {
+  placetable.build_globe(earth, all_places).to_bytes()
+}
 
 fn print_caption(table: PlaceTable, photo: Str, x: Int, y: Int) {
-  nearest = table.nearest(x, y, 2).map(neighbor => neighbor.place.name).join(" and ")
-  [larger] = table.nearest(x, y, above: village) else panic("the table has towns")
-  Console.print("{photo}: near {nearest}. The nearest town is {larger.place.name}.")
+  var caption = "{photo}:"
+  nearest = table.nearest(x, y, 2).map(neighbor => neighbor.place.name)
+  if not nearest.is_empty() { caption.add(" near {nearest.join(" and ")}.") }
+  if table.nearest(x, y, above: village) is [larger] {
+    caption.add(" The nearest town is {larger.place.name}.")
+  }
+
+  Console.print(caption)
 }
 
 fn main() {
