@@ -2,6 +2,7 @@
 // a test's clock is simulated.
 
 import placetable { Extent, Globe, Neighbor, Place, PlaceTable }
+import random
 
 const earth = Globe { steps_per_degree: 1000 }
 
@@ -88,4 +89,111 @@ fn check_examples() {
   check_cases("a million copies", copies, globe_of, [(Question { x: 5, y: 5, count: 5 }, five)])
 }
 
-fn main() { check_examples() }
+const flat_earth = Extent { west: -180_000, south: -90_000, width: 360_000, height: 180_001 }
+
+// With `long`, they only differ after 60 bytes.
+type Naming = numbered | long | few | repeated
+
+fn Naming.pick(self, edit rng: random.Rng) -> Text {
+  match self {
+    :numbered => "shop {rng.below(1 << 30)}"
+    :long => "{"shop ".repeat(12)}{rng.below(1 << 30)}"
+    :few => "é".repeat(rng.below(3))
+    :repeated => "Unknown"
+  }
+}
+
+// There's a pile two steps to each side of (x, y), or just to the east. Towns lie all around them,
+// and due north, south, east and west, so that the tree cuts a pile in every way that it can.
+fn drawn_places(size: Size, x: Int, y: Int, edit rng: random.Rng) -> List<Place> {
+  naming = Naming.all[rng.below(Naming.all.size)]
+  levels = [1, 1, 3, 1000][rng.below(4)]
+  has_two_piles = rng.chance(0.5)
+  town_count = [0, 100, size / 4, size][rng.below(4)]
+  List.filled_by(size + town_count, i => {
+    var east = if has_two_piles and rng.chance(0.5) { -2 } else { 2 }, north = 0
+    if i < town_count and rng.chance(0.9) { east += rng.between(-9000, 9000) }
+    if i < town_count and rng.chance(0.9) { north += rng.between(-9000, 9000) }
+    Place {
+      name: naming.pick(edit rng),
+      x: (x + east + 180_000).floor_mod(360_000) - 180_000,
+      y: y + north,
+      importance: u32(rng.below(levels)),
+    }
+  })
+}
+
+// The plain version of a query.
+fn measure_all(globe: Globe?, places: [Place], question: Question) -> List<Neighbor> {
+  var best = List<Neighbor>()
+  for place in places {
+    if question.above is some(level) and place.importance <= level { continue }
+    squared_distance = if globe is some(sphere) {
+      sphere.distance(question.x, question.y, place.x, place.y).pow(2)
+    } else {
+      eastward = (place.x - question.x).floor_mod(flat_earth.width)
+      min(eastward, flat_earth.width - eastward).pow(2) + (place.y - question.y).pow(2)
+    }
+
+    if question.within is some(limit) and squared_distance > limit * limit { continue }
+    key = (squared_distance, -Int(place.importance), place.name[..], place.x, place.y)
+    at = best.partition_point(n => {
+      (n.squared_distance, -Int(n.place.importance), n.place.name[..], n.place.x, n.place.y) <= key
+    })
+
+    if at < question.count { best.insert(at, Neighbor { place, squared_distance }) }
+    best.truncate(question.count)
+  }
+
+  best
+}
+
+fn check_drawn_piles(size: Size, seed: u16) {
+  var rng = random.new(seed)
+  (x, y) = [(2352, 48_857), (0, 0), (180_000, -16_800), (-70_000, 80_000)][rng.below(4)]
+  places = drawn_places(size, x, y, edit rng)
+  built = if seed % 2 == 0 { globe_of(places) } else { placetable.build(flat_earth, places) }
+  table = if rng.chance(0.5) { placetable.load(built.to_bytes()) } else { built }
+
+  label = "{size} places in piles, with seed {seed}"
+  for (east, north) in [(0, 0), (2, 0), (0, 7), (rng.between(-50, 50), rng.between(-50, 50))] {
+    level = places[rng.below(places.size)].importance
+    above = if rng.chance(0.3) { some(level.saturating_sub(1)) } else { none }
+    unlimited = Question { x: x + east, y: y + north, count: rng.between(1, 10), above }
+
+    // The limit is just at the answer's last place, or just short of it.
+    edge = unlimited.ask(table).last().map(neighbor => neighbor.distance()) else 0
+    for question in [unlimited, Question { ..unlimited, within: (edge - rng.below(2)).abs() }] {
+      if question.ask(table) != measure_all(table.globe, places, question) {
+        stop("{label}: wrong answer for ({question.x}, {question.y})")
+      }
+
+      check_time(label, table, question)
+    }
+  }
+}
+
+// From about one point in a thousand, a box on a globe seems a metre nearer than the pile in it.
+fn check_every_side() {
+  table = globe_of(numbered("shop ", 100_000, 2352, 48_857))
+  for x in 2300..2400 {
+    for y in 48_800..48_900 {
+      question = Question { x, y, count: 10 }
+      check_time("every side", table, question)
+
+      within = (earth.distance(x, y, 2352, 48_857) - 1).abs()
+      check_time("every side, out of reach", table, Question { ..question, within })
+    }
+  }
+
+  Console.print("every side: ok")
+}
+
+fn main() {
+  for seed in 0..100 { check_drawn_piles(10_000 + 500 * seed, u16(seed)) }
+  for seed in 100..106 { check_drawn_piles(1_000_000, u16(seed)) }
+  Console.print("drawn piles: ok")
+
+  check_every_side()
+  check_examples()
+}
