@@ -19,6 +19,10 @@ None.
 11. A list of places that built before globes took longitude 180 still builds, and gives the same
     answers.
 12. The example names the places that are nearest on the ground.
+13. However many places share a point, rule 1 holds, and a query for up to ten places beside them
+    averages under 0.1 ms.
+14. The same places save the same bytes as before, and a table whose places don't share points is no
+    slower to build, load or query.
 
 ## Other rules
 - A larger number is more important.

@@ -53,9 +53,10 @@ Only the leaves and the names are saved. Loading measures the smallest box and t
 - On a flat map, a query for up to 15 places first ranks them by rounded distances. If any two that matter are too close to call, a slower search in whole numbers answers it instead. That one also takes larger counts.
 - A globe has the same trees as a flat table, with one more column for longitude 180, and is saved in a few bytes less. Its queries all take that slower search, which measures to each box and place along the sphere.
 - The most important thirty-second of the places also get a small tree of their own, as does the top quarter of those, and so on. A query with a high `above` stays in one of these, and so in the processor's cache. Only their order is saved.
+- Where a box's places are all at one point, building and loading note the best of them. A query that wouldn't keep that one skips the box. None of this is saved, so older tables gain from it too.
 - Building and loading a large table use all of the cores. A query uses one.
 
-core/leaf.stet, core/tree.stet and core/tiers.stet describe the layout, and core/sphere.stet has the trigonometry.
+core/leaf.stet, core/tree.stet, core/piles.stet and core/tiers.stet describe the layout, and core/sphere.stet has the trigonometry.
 
 ## Size and speed
 These were measured on four cores with AVX-512, and vary by a tenth or more from run to run. With only AVX2, flat queries take about half as long again, and a globe's nearly twice as long.
@@ -93,12 +94,16 @@ bench/main.stet uses clustered places on a made-up Earth in millionths of a degr
 | The nearest ten, on land | 0.7 µs | 1.3 µs |
 | The nearest place, anywhere, and mostly far out at sea | 0.4 µs | 0.6 µs |
 
-The nearest 16 take about three times as long as the nearest 15. A query has to look at every place that ties for nearest, at about 50 ns each. Beside 10,000 equally important places at one point it takes 0.5 ms, so leave out places whose unknown position is given as (0, 0). The middle of a ring of places is slow too, and takes 8 ms if there are a million. On a globe, a pole is the middle of every parallel.
+The nearest 16 take about three times as long as the nearest 15.
+
+Any number of places can have the same x and y. Beside 10,000 or a million of them, a query for up to ten places takes about 10 µs, and took 30 µs in the worst case that was tried. A million of them add about 4 ms to building or loading.
+
+Places that tie from many different points are slow, since a query has to look at each of them, at about 50 ns a place. The middle of a ring of places takes 8 ms if there are a million. On a globe, a pole is the middle of every parallel, and places at a pole count as different points if their x differs.
 
 ## What's proved
 These hold for every input, within the limits that follow them. The claims are on the functions in placetable.stet, core/answers.stet says what a right answer is, and the lemmas are in core/proofs/.
 
-- **`nearest` gives what measuring every place in the table would:** the right places at the right distances, in order, and as many as there should be. Ties go by importance, name, x and y, and no place is at or below the chosen importance. On a flat map, a distance is the shortest straight line, even across the seam. On a globe, it's what `globe.distance` returns.
+- **`nearest` gives what measuring every place in the table would:** the right places at the right distances, in order, and as many as there should be. Ties go by importance, name, x and y, however many places share a point, and no place is at or below the chosen importance. On a flat map, a distance is the shortest straight line, even across the seam. On a globe, it's what `globe.distance` returns.
 - **A greatest distance removes the places beyond it, and changes nothing else.**
 - **`globe.distance` is the same in either order.** It never panics, and fails exactly when a y is beyond a pole.
 - **A place at longitude 180 is exactly as far away as one at -180** and the same latitude, from any point, in `nearest` and in `globe.distance`.
@@ -127,5 +132,7 @@ Every build checks three things, and panics if one is wrong: that putting the pl
 - That a loaded table's `size()` is the number of its places.
 - That the same places give the same bytes, in any order.
 - That boxes are tight and get skipped, and that the rounded search answers nearly every query itself. Only speed depends on those.
+- That a query beside places that share a point takes under 0.1 ms. test/piles.stet times it, with up to a million of them.
+- That the example's captions name the places that are nearest on the ground.
 
 Whole queries are also compared with a plain version, on maps from one point to the largest, on globes from the coarsest to the finest, and on a million places.

@@ -106,6 +106,16 @@ pub spec fn Query.distance(self, x: Int, y: Int) -> Int {
   geometry.exact_distance(@from, x, y, @width)
 }
 
+pub fn Query.squared_distance_to(self, point: Point) -> Int {
+  proved require point.x < @width
+  claim never panics
+  claim result == @distance(point.x, point.y)
+
+  globe = @sphere else return geometry.squared_distance(@from, point, @width)
+  metres = globe.metres(@from, u32(point.x), u32(point.y))
+  metres * metres
+}
+
 pub spec fn Query.is_neighbor(self, neighbor: Neighbor, spot: Spot) -> Bool {
   spot_of(neighbor.place, @west, @south) == spot
     and neighbor.squared_distance == @distance(spot.x, spot.y)

@@ -49,6 +49,7 @@ Arranged<S> is Source {
 pub fn build<S: Source>(map_size: MapSize, source: S) -> (Tree, List<u8>) {
   claim result.0.is_sound(result.1.size)
     and result.0.has_whole_names(result.1)
+    and result.0.has_right_leaders(result.1)
     and result.0.map_size == map_size
 
   claim result.0.size == source.spots().size
@@ -106,6 +107,7 @@ pub fn pack<S: Source>(map_size: MapSize, source: S) -> (Tree, List<u8>)? {
   claim if result is some((tree, names)) {
     tree.is_sound(names.size)
       and tree.has_whole_names(names)
+      and tree.has_right_leaders(names)
       and tree.map_size == map_size
       and tree.spots(names) == source.spots()
       and tree.size == source.spots().size
@@ -119,7 +121,7 @@ pub fn pack<S: Source>(map_size: MapSize, source: S) -> (Tree, List<u8>)? {
 
   Run { leaves, names } = take whole
   tree = try Tree.index(map_size, size, leaves, names)
-  (Tree { ..tree, leaves }, names)
+  (Tree { ..tree, leaves }.with_leaders(names), names)
 }
 
 // Makes a leaf of the places between each bound and the next.

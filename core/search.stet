@@ -29,7 +29,8 @@ type Search {
 
 // Returns the best first.
 pub inline fn Tree.nearest(self, names: Str, query: Query) -> List<Neighbor> {
-  proved require @is_sound(names.size), @has_whole_names(names), @suits(query)
+  proved require @is_sound(names.size), @has_whole_names(names), @has_right_leaders(names)
+  proved require @suits(query)
   claim never panics except ["deep recursion"]
   claim if floats_are_spaced() and query.has_low_gaps() { query.is_answer(@spots(names), result) }
 
@@ -47,7 +48,7 @@ pub inline fn Tree.nearest(self, names: Str, query: Query) -> List<Neighbor> {
 fn Tree.exact_search(self, names: Str, query: Query) -> List<Neighbor> {
   spec scene = @scene(names, query)
 
-  proved require scene.is_sound()
+  proved require scene.is_sound(), @has_right_leaders(names)
   claim never panics except ["deep recursion"]
   claim if query.has_low_gaps() { query.is_answer(@spots(names), result) }
 
@@ -87,7 +88,7 @@ simd fn Search.visit(edit self, tree: Tree, number: Size, scene: ProofOnly<Scene
   spec lanes = scene.lanes_of(number)
 
   proved require scene.is_sound(), identical(tree, scene.tree), number < tree.nodes.size
-  proved require @is_right(scene), @has_none_in(lanes)
+  proved require tree.has_right_leaders(scene.names), @is_right(scene), @has_none_in(lanes)
   claim never panics except ["deep recursion"]
   claim @is_right(scene) and is_searched(old self, self, scene, lanes)
 
@@ -109,8 +110,27 @@ simd fn Search.visit(edit self, tree: Tree, number: Size, scene: ProofOnly<Scene
 
     spec old_gaps = gaps
     gaps[nearest] = dealt_with
+
+    // A leaf has a number here too, counting on from the last node's.
+    child = tree.first_child(number) + nearest
+    if tree.leaders.get(child) is some(some(leader)) {
+      proof leader_is_on_map(scene, child, leader)
+      if not @would_keep(tree.record(@names, leader), scene) {
+        proof passing_loses_nothing(
+          old self,
+          self,
+          scene,
+          number,
+          old_gaps,
+          node.peak,
+          nearest,
+          leader,
+        )
+        continue
+      }
+    }
+
     if number < tree.first_lowest() {
-      child = tree.first_child(number) + nearest
       spec inner = scene.lanes_of(child)
       proof node_is_in_lane(scene, number, nearest)
       proof lane_is_fresh(old self, self, scene, lanes, old_gaps, node.peak, nearest, inner)
@@ -310,6 +330,21 @@ simd fn distances_on(globe: Sphere, leaf: Leaf, from: Point) -> Gaps {
 
 inline fn Search.wants(self, squared_distance: Int, importance: Importance) -> Bool {
   (importance >= @query.least_importance) & @cutoff.admits(squared_distance, importance)
+}
+
+fn Search.would_keep(self, record: Record, scene: ProofOnly<Scene>) -> Bool {
+  proved require @is_right(scene), record.point.x < @query.width
+  claim never panics
+  claim result or @rejects(record.spot())
+
+  // This is the usual case in a large pile, and saves a globe's trigonometry.
+  is_full = @best.size == @query.count
+  if is_full and record.point == @worst().record.point { return wins_tie(record, @worst().record) }
+
+  // Its box's gap won't do, since on a globe that can be a metre short.
+  squared_distance = @query.squared_distance_to(record.point)
+  @wants(squared_distance, record.importance)
+    and (not is_full or is_better(Found { record, squared_distance }, @worst()))
 }
 
 fn Search.keep(edit self, found: Found, scene: ProofOnly<Scene>) {

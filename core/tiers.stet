@@ -36,6 +36,7 @@ pub type Tier {
   pub readonly names: Text,
 }
   claim @tree.is_sound(@names.size) and @tree.has_whole_names(@names)
+  claim @tree.has_right_leaders(@names)
 
 pub spec fn Tier.spots(self) -> [Spot] { @tree.spots(@names) }
 
@@ -255,6 +256,7 @@ fn read_trees(bytes: [u8], names: [u8], map_size: MapSize) -> (Tree, List<Tier>)
   claim if succeeds and result is some((whole, smaller)) {
     whole.is_sound(names.size)
       and whole.has_whole_names(names)
+      and whole.has_right_leaders(names)
       and whole.map_size == map_size
       and are_tiers(whole.spots(names), map_size, smaller)
   }

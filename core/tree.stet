@@ -10,9 +10,9 @@
 // The root has whatever levels are left over. Nodes are numbered level by level from the root, and
 // a box's peak is the highest importance in it.
 
-part builder, indexing, keys, quick, search, soundness, walk
-part proofs/builder, proofs/names, proofs/paths, proofs/quick, proofs/rounding, proofs/scene
-part proofs/search
+part builder, indexing, keys, piles, quick, search, soundness, walk
+part proofs/builder, proofs/names, proofs/paths, proofs/piles, proofs/quick, proofs/rounding
+part proofs/scene, proofs/search
 
 import cursor { Cursor }
 import leb128
@@ -45,6 +45,9 @@ pub type Tree {
   starts: List<Starts>,
   // These end with `rows.padding` zeros.
   leaves: List<u8>,
+  // For each node and then each leaf, the position of its leader if it's a pile (see piles.stet).
+  // It's empty if there are no piles.
+  leaders: List<Size?> = [],
 }
 
 // The most is for the largest Size.
@@ -231,12 +234,15 @@ pub fn Tree.write(self, edit out: List<u8>) {
 pub fn Tree.read(edit input: Cursor, names: [u8], map_size: MapSize) -> Tree? {
   claim never panics
   claim if succeeds and result is some(tree) {
-    tree.is_sound(names.size) and tree.has_whole_names(names) and tree.map_size == map_size
+    tree.is_sound(names.size)
+      and tree.has_whole_names(names)
+      and tree.has_right_leaders(names)
+      and tree.map_size == map_size
   }
 
   size = input.varint_size()
   bytes = input.length_prefixed()
   (leaves, indexed) =
     jobs.both(bytes.size, () => bytes.list(), () => Tree.index(map_size, size, bytes, names))
-  Tree { ..try indexed, leaves }
+  Tree { ..try indexed, leaves }.with_leaders(names)
 }

@@ -148,3 +148,46 @@ test "the quick search is nearly always sure, and then agrees with the exact one
 
   expect sure_count >= 95
 }
+
+fn named_at(x: geometry.X, name: Str) -> Record { Record { ..record_at(x, 0), name } }
+
+test "leaders, worked by hand" {
+  // The first leaf is a pile, whose best is in its third slot. The second has a place at x = 1.
+  var records = List.filled(20, named_at(0, "b"))
+  records[2] = named_at(0, "a")
+  records[19] = named_at(1, "a")
+  (mixed, _) = pack(largest_map, Records { items: records }) else panic("they're on the map")
+  expect mixed.leaders == [none, some(2), none]
+
+  // Now the root is a pile too, and is led from its second leaf.
+  records[19] = record_at(0, 0, 1)
+  (whole, _) = pack(largest_map, Records { items: records }) else panic("they're on the map")
+  expect whole.leaders == [some(25), some(2), some(25)]
+}
+
+expect square_grid(each(2, 64), 1).leaders.is_empty()
+
+// Only a forged table has its piles out of order, or mixed up with each other.
+test "piles in any order give the same answers as the builder's" (seed: u16) {
+  set_time_limit(120s)
+  var rng = random.new(seed)
+  (size, run) = (1 + rng.below(700), 1 + rng.below(300))
+  records = List.filled_by(size, i => Record {
+    point: Point { x: i / run % 3, y: 0 },
+    importance: u32(rng.chance(0.01)),
+    name: "abcdefghijklmnopqrstuvwxyz".bytes[rng.below(26)..][..1],
+  })
+
+  map_size = MapSize { width: 361, height: 181 }
+  (forged, forged_names) = pack(map_size, Records { items: records }) else panic("it's off the map")
+  (built, built_names) = build(map_size, Records { items: records })
+  sphere = if rng.chance(0.5) { some(Sphere { steps_per_degree: 1 }) } else { none }
+  query = Query { from: Point { x: 1, y: 2 }, width: 361, count: size, least_importance: 0, sphere }
+
+  // Asking for every place passes over nothing.
+  all = built.nearest(built_names.utf8_lossy(), query)
+  for count in [1, 2, 10, run + 1] {
+    expect forged.nearest(forged_names.utf8_lossy(), Query { ..query, count })
+      == all.first_items(count)
+  }
+}

@@ -1,0 +1,110 @@
+// Why a search loses nothing by passing over a pile whose leader it wouldn't keep.
+
+part of tree
+
+// They're at one point, and the second doesn't come before the first.
+spec fn leads(first: Spot, second: Spot) -> Bool {
+  first.x == second.x and first.y == second.y and not ranks_before(0, second, 0, first)
+}
+
+// There's a place at the position, and it's in this leaf or under this node.
+spec fn Tree.is_under(self, id: Int, position: Int) -> Bool {
+  leaf_id = @nodes.size + position / lane_count
+  @has_position(position) and (id == leaf_id or lane_toward(@root_child_count, id, leaf_id) >= 0)
+}
+
+spec fn Tree.is_leader(self, names: [u8], id: Int, leader: Int) -> Bool {
+  opaque
+
+  claim if result { @has_position(leader) }
+
+  @has_position(leader) and every position in 0..lane_count * @leaf_total() {
+    if @is_under(id, position) { leads(@spot_at(names, leader), @spot_at(names, position)) }
+  }
+}
+
+// These are for the nodes or leaves from id `first` on.
+spec fn Tree.are_leaders(self, names: [u8], first: Int, leaders: [Size?]) -> Bool {
+  every at, each in leaders {
+    if each is some(leader) { @is_leader(names, first + at, leader) }
+  }
+}
+
+pub spec fn Tree.has_right_leaders(self, names: [u8]) -> Bool {
+  opaque
+
+  @are_leaders(names, 0, @leaders)
+}
+
+// A place that leads the leaders of a node's children leads the node.
+proof fn leader_leads_node(tree: Tree, names: [u8], node: Int, leaders: [Size?], best: Int) {
+  spec first = first_child_of(tree.root_child_count, node)
+
+  require tree.has_shape(), 0 <= node < tree.nodes.size, tree.has_position(best)
+  require leaders.size == child_count_of(tree.root_child_count, node)
+  require tree.are_leaders(names, first, leaders)
+  require every each in leaders {
+    each is some(leader) and leads(tree.spot_at(names, best), tree.spot_at(names, leader))
+  }
+
+  claim tree.is_leader(names, node, best)
+
+  prove every position in 0..lane_count * tree.leaf_total() {
+    if tree.is_under(node, position) {
+      leads(tree.spot_at(names, best), tree.spot_at(names, position))
+    }
+  } by {
+    leaf_id = tree.nodes.size + position / lane_count
+    lane = lane_toward(tree.root_child_count, node, leaf_id)
+    lane_leads_down(tree.root_child_count, node, lane, leaf_id)
+    prove tree.is_under(first + lane, position)
+    prove leaders[lane] is some(leader)
+      and leads(tree.spot_at(names, leader), tree.spot_at(names, position))
+  }
+}
+
+// The search has no use for this place.
+spec fn Search.rejects(self, spot: Spot) -> Bool {
+  (items, distance) = (@best.items(), @query.distance(spot.x, spot.y))
+  not @query.wants(spot)
+    or (items.size > 0
+      and items.size == @query.count
+      and not ranks_before(distance, spot, items[0].squared_distance, items[0].record.spot()))
+}
+
+proof fn leader_is_on_map(scene: Scene, id: Int, leader: Size) {
+  require scene.is_sound(), scene.tree.has_right_leaders(scene.names)
+  require 0 <= id < scene.tree.leaders.size, scene.tree.leaders[id] == leader
+  claim scene.tree.is_leader(scene.names, id, leader) and scene.spot(leader).x < scene.query.width
+
+  spot_is_whole(scene.tree, scene.names, leader)
+}
+
+proof fn passing_loses_nothing(
+  before: Search,
+  after: Search,
+  scene: Scene,
+  node: Int,
+  gaps: Gaps,
+  peaks: Row,
+  lane: Lane,
+  leader: Int,
+) {
+  spec (root_child_count, lanes) = (scene.tree.root_child_count, scene.lanes_of(node))
+
+  require scene.is_sound(), after.is_right(scene), after.rejects(scene.spot(leader))
+  require node >= 0, lane < child_count_of(root_child_count, node)
+  require scene.tree.is_leader(scene.names, first_child_of(root_child_count, node) + lane, leader)
+  require is_part_searched(before, after, scene, lanes, gaps, peaks)
+
+  claim is_part_searched(before, after, scene, lanes, gaps.with_item_at(lane, dealt_with), peaks)
+
+  prove every position in 0..scene.end() {
+    if scene.wants(position) and scene.lane(node, position) == lane {
+      after.has_settled(scene, position)
+    }
+  } by {
+    lane_leads_down(root_child_count, node, lane, scene.tree.nodes.size + position / lane_count)
+    prove leads(scene.spot(leader), scene.spot(position))
+  }
+}
