@@ -57,7 +57,6 @@ proof fn leader_leads_node(tree: Tree, names: [u8], node: Int, leaders: [Size?],
     leaf_id = tree.nodes.size + position / lane_count
     lane = lane_toward(tree.root_child_count, node, leaf_id)
     lane_leads_down(tree.root_child_count, node, lane, leaf_id)
-    prove tree.is_under(first + lane, position)
     prove leaders[lane] is some(leader)
       and leads(tree.spot_at(names, leader), tree.spot_at(names, position))
   }
@@ -105,6 +104,5 @@ proof fn passing_loses_nothing(
     }
   } by {
     lane_leads_down(root_child_count, node, lane, scene.tree.nodes.size + position / lane_count)
-    prove leads(scene.spot(leader), scene.spot(position))
   }
 }
