@@ -20,7 +20,7 @@ None.
     answers.
 12. The example names the places that are nearest on the ground.
 13. However many places share a point, rule 1 holds, and a query for up to ten places beside them
-    averages under 0.1 ms.
+    averages under 0.1 ms in an optimized build.
 14. The same places save the same bytes as before, and a table whose places don't share points is no
     slower to build, load or query.
 

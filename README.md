@@ -59,7 +59,7 @@ Only the leaves and the names are saved. Loading measures the smallest box and t
 core/leaf.stet, core/tree.stet, core/piles.stet and core/tiers.stet describe the layout, and core/sphere.stet has the trigonometry.
 
 ## Size and speed
-These were measured on four cores with AVX-512, and vary by a tenth or more from run to run. With only AVX2, flat queries take about half as long again, and a globe's nearly twice as long.
+These were measured on four cores with AVX-512, and vary by a tenth or more from run to run. With only AVX2, flat queries take about half as long again, and a globe's nearly twice as long. They're for an optimized build, as `stet build` makes. In a development build, as `stet run` makes, a globe's query beside places that share a point takes about five times as long, and can take over 0.1 ms.
 
 bench/globe.stet finds the nearest of a million places on a globe. These are the averages:
 
@@ -132,7 +132,7 @@ Every build checks three things, and panics if one is wrong: that putting the pl
 - That a loaded table's `size()` is the number of its places.
 - That the same places give the same bytes, in any order.
 - That boxes are tight and get skipped, and that the rounded search answers nearly every query itself. Only speed depends on those.
-- That a query beside places that share a point takes under 0.1 ms. test/piles.stet times it, with up to a million of them.
+- That a query beside places that share a point takes under 0.1 ms. test/piles.sh times it in an optimized build, with up to a million of them.
 - That the example's captions name the places that are nearest on the ground.
 
 Whole queries are also compared with a plain version, on maps from one point to the largest, on globes from the coarsest to the finest, and on a million places.
