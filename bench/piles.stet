@@ -3,8 +3,7 @@
 
 import placetable { Extent, Globe, Neighbor, Place, PlaceTable }
 import random
-
-const earth = Globe { steps_per_degree: 1000 }
+import ../tests/samples { earth, flat_earth, numbered }
 
 data Question { x: Int, y: Int, count: Size, above: u32? = none, within: Int? = none }
 
@@ -56,10 +55,6 @@ fn check_cases(
 
 fn globe_of(places: [Place]) -> PlaceTable { placetable.build_globe(earth, places) }
 
-fn numbered(prefix: Str, count: Size, x: Int, y: Int) -> List<Place> {
-  List.filled_by(count, i => Place { name: "{prefix}{i}", x, y })
-}
-
 fn check_examples() {
   paris = numbered("shop ", 10_000, 2352, 48_857) + [Place { name: "Louvre", x: 2338, y: 48_861 }]
   beside = Question { x: 2353, y: 48_857, count: 3 }
@@ -88,8 +83,6 @@ fn check_examples() {
   five = List.filled(5, "Unknown at 786").join(", ")
   check_cases("a million copies", copies, globe_of, [(Question { x: 5, y: 5, count: 5 }, five)])
 }
-
-const flat_earth = Extent { west: -180_000, south: -90_000, width: 360_000, height: 180_001 }
 
 // With `long`, they only differ after 60 bytes.
 type Naming = numbered | long | few | repeated

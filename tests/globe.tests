@@ -1,13 +1,7 @@
-import placetable { Extent, Globe, Neighbor, OffMap, Place, PlaceTable }
+import placetable { Globe, Neighbor, OffMap, Place, PlaceTable }
 import random
 import ./model { ask_all, with_metres }
-import ./samples { Region, in_order, on_globe }
-
-const earth = Globe { steps_per_degree: 1000 }
-
-fn place(name: Str, x: Int, y: Int, importance: u32 = 0) -> Place {
-  Place { name, x, y, importance }
-}
+import ./samples { Region, earth, flat_earth, in_order, on_globe, place }
 
 // The test runs both with this table and with the one that its bytes load as.
 fn built_or_loaded(take table: PlaceTable) -> PlaceTable {
@@ -28,9 +22,8 @@ test "a globe names the nearest town on the ground, and a flat map of the Earth 
   expect round.globe == earth
   expect metres(round.nearest(10_000, 60_000, 2)) == ["East 44478", "North 55597"]
 
-  extent = Extent { west: -180_000, south: -90_000, width: 360_000, height: 180_001 }
-  flat = built_or_loaded(placetable.build(extent, [east, north]))
-  expect flat.globe is none and round.extent == extent
+  flat = built_or_loaded(placetable.build(flat_earth, [east, north]))
+  expect flat.globe is none and round.extent == flat_earth
   expect flat.nearest(10_000, 60_000, 2) == [
     Neighbor { place: north, squared_distance: 250_000 },
     Neighbor { place: east, squared_distance: 640_000 },
@@ -70,8 +63,7 @@ test "a place beyond a pole or past longitude 180 is refused, and one on an edge
 }
 
 test "a flat map of the whole Earth refuses a place at longitude 180" {
-  extent = Extent { west: -180_000, south: -90_000, width: 360_000, height: 180_001 }
-  expect placetable.build(extent, [place("Off", 180_000, 0)]) fails OffMap { x: 180_000, y: 0 }
+  expect placetable.build(flat_earth, [place("Off", 180_000, 0)]) fails OffMap { x: 180_000, y: 0 }
 }
 
 test "a place at longitude 180 keeps its x, and is found from either side of the seam" {

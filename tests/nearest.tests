@@ -1,13 +1,9 @@
 import placetable { Extent, Neighbor, OffMap, Place, PlaceTable }
 import random
 import ./model { measure_all }
-import ./samples { Chart, Ranks, Sample, Spread }
+import ./samples { Chart, Ranks, Sample, Spread, place }
 
 const extent = Extent { width: 100, height: 50 }
-
-fn place(name: Str, x: Int, y: Int, importance: u32 = 0) -> Place {
-  Place { name, x, y, importance }
-}
 
 fn names(neighbors: [Neighbor]) -> List<Text> { neighbors.map(neighbor => neighbor.place.name) }
 

@@ -4,7 +4,8 @@ import placetable { Extent, Globe, Place }
 import random
 import ./model { ask_all, measure_all, with_metres }
 import ./samples {
-  Chart, Region, Sample, far_extent, far_places, in_order, ranked_extent, ranked_places,
+  Chart, Region, Sample, earth, far_extent, far_places, flat_earth, in_order, ranked_extent,
+  ranked_places,
 }
 
 fn with_checksum(bytes: [u8]) -> List<u8> { concat([bytes, crc.crc32(0, bytes).le_bytes()]) }
@@ -27,16 +28,15 @@ fn saved_file(format: Format, name: Str) -> List<u8> {
   copy bytes
 }
 
-type Writer = first_version | this_version
-
 fn sample_places(chart: Chart) -> List<Place> {
   Sample { chart, spread: :even, ranks: :few, seed: 3 }.places(33)
 }
 
-fn sample_bytes(chart: Chart, writer: Writer) -> List<u8> {
-  match writer {
-    :first_version => saved_file(:first, chart.name)
-    :this_version => placetable.build(chart.extent, sample_places(chart)).to_bytes()
+// Nothing writes the first format now, so those bytes come from a file.
+fn sample_bytes(chart: Chart, format: Format) -> List<u8> {
+  match format {
+    :first => saved_file(:first, chart.name)
+    :second => placetable.build(chart.extent, sample_places(chart)).to_bytes()
   }
 }
 
@@ -81,7 +81,7 @@ test "a table in today's format is saved again as the same bytes" {
 
 test "a flat table is built and saved as the bytes that it was before there were globes" {
   for chart in Chart.all {
-    expect sample_bytes(chart, :this_version) == saved_file(:second, chart.name)
+    expect sample_bytes(chart, :second) == saved_file(:second, chart.name)
   }
 
   expect placetable.build(ranked_extent, ranked_places()).to_bytes()
@@ -147,7 +147,7 @@ test "a table loads however few of its places are important" {
 }
 
 test "a table with a flipped bit is refused" {
-  var bytes = sample_bytes(:earth, each(Writer.all))
+  var bytes = sample_bytes(:earth, each(Format.all))
   for at in 0..bytes.size {
     bytes[at] ^= u8(1) << (at % 8)
     if at < 4 {
@@ -161,7 +161,7 @@ test "a table with a flipped bit is refused" {
 }
 
 test "a table that's too short or too long is refused, even with a new checksum" {
-  bytes = sample_bytes(:earth, each(Writer.all))
+  bytes = sample_bytes(:earth, each(Format.all))
   for size in 0..4 { expect placetable.load(bytes[..size]) fails :not_a_table }
   for size in 4..bytes.size { expect placetable.load(bytes[..size]) fails :wrong_checksum }
   for size in 4..bytes.size - 4 {
@@ -190,7 +190,7 @@ fn expect_refused_or_sound(bytes: [u8]) {
 
 test "a table with any one bit forged is refused, or still answers exactly" {
   set_time_limit(120s)
-  bytes = sample_bytes(each(:small, :largest), each(Writer.all))
+  bytes = sample_bytes(each(:small, :largest), each(Format.all))
   var forged = copy bytes[..bytes.size - 4]
   for bit in 0..8 * forged.size {
     forged[bit / 8] ^= u8(1) << (bit % 8)
@@ -201,10 +201,10 @@ test "a table with any one bit forged is refused, or still answers exactly" {
 
 test "a table with several bytes forged is refused, or still answers exactly" (
   chart: Chart,
-  writer: Writer,
+  format: Format,
   edits: List<(u16, u8)>,
 ) {
-  bytes = sample_bytes(chart, writer)
+  bytes = sample_bytes(chart, format)
   var forged = copy bytes[..bytes.size - 4]
   for (at, value) in edits {
     forged[at % forged.size] = value
@@ -311,8 +311,6 @@ test "a globe is built and saved as the bytes that it was before it took longitu
   expect table.to_bytes() == globe_file
 }
 
-const earth = Globe { steps_per_degree: 1000 }
-
 fn globe_bytes() -> List<u8> {
   placetable.build_globe(earth, Region.anywhere.places(earth, 33, 3)).to_bytes()
 }
@@ -358,7 +356,7 @@ test "a globe whose steps are out of range, or too few for its places, is refuse
 
 // Returns the trees of a flat table, whose map is the Earth and two more columns.
 fn trees_with(place: Place) -> List<u8> {
-  map = Extent { west: -180_000, south: -90_000, width: 360_002, height: 180_001 }
+  map = Extent { ..flat_earth, width: flat_earth.width + 2 }
   bytes = placetable.build(map, [place]).to_bytes()
   copy bytes[16..bytes.size - 4]
 }

@@ -1,7 +1,21 @@
-// Maps and places for the other tests.
+// Maps and places for the tests. It isn't a .tests file, so that a program can import it too.
 
 import placetable { Extent, Globe, Place }
 import random
+
+pub const earth = Globe { steps_per_degree: 1000 }
+
+// The same coordinates, on a flat map.
+pub const flat_earth = Extent { west: -180_000, south: -90_000, width: 360_000, height: 180_001 }
+
+pub fn place(name: Str, x: Int, y: Int, importance: u32 = 0) -> Place {
+  Place { name, x, y, importance }
+}
+
+// Returns places at one point, whose names are the prefix and a number from 0 up.
+pub fn numbered(prefix: Str, count: Size, x: Int, y: Int) -> List<Place> {
+  List.filled_by(count, i => Place { name: "{prefix}{i}", x, y })
+}
 
 pub table Chart | extent: Extent {
   dot           | Extent { width: 1, height: 1 }
