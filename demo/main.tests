@@ -41,6 +41,16 @@ test "far from the equator, a degree east is nearer than a degree north" {
     == "fjord.jpg: near East and North. The nearest town is East."
 }
 
+fn reef_caption(names: [Text]) -> Text {
+  caption(places.filter(place => names.has(place.name)), "reef.jpg", 179_930, -16_770)
+}
+
+test "a caption leaves out what a short list doesn't have" {
+  expect reef_caption(["Waiyevo", "Lomaloma"]) == "reef.jpg: near Waiyevo and Lomaloma."
+  expect reef_caption(["Suva"]) == "reef.jpg: near Suva. The nearest town is Suva."
+  expect reef_caption([]) == "reef.jpg:"
+}
+
 test "any photo's caption names the places that are nearest on the ground" (
   region: Region,
   photo_region: Region,

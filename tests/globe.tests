@@ -1,7 +1,7 @@
-import placetable { Globe, Neighbor, OffMap, Place, PlaceTable }
+import placetable { Extent, Globe, Neighbor, OffMap, Place, PlaceTable }
 import random
 import ./model { ask_all, with_metres }
-import ./samples { Region, earth, flat_earth, in_order, on_globe, place }
+import ./samples { Region, earth, flat_earth, in_order, numbered, on_globe, place }
 
 // The test runs both with this table and with the one that its bytes load as.
 fn built_or_loaded(take table: PlaceTable) -> PlaceTable {
@@ -122,7 +122,47 @@ test "places are ranked by their whole metres" {
   expect metres(table.nearest(0, 0, within: 100)) == ["Big 100"]
 }
 
+test "piles at longitude 180 and -180 take turns, from either side of the seam" {
+  table = globe_of(numbered("p", 100, 180_000, 0) + numbered("p", 100, -180_000, 0))
+  expect table.nearest(each(179_990, -179_990), 0, 4) == [
+    Neighbor { place: place("p0", -180_000, 0), squared_distance: 1_236_544 },
+    Neighbor { place: place("p0", 180_000, 0), squared_distance: 1_236_544 },
+    Neighbor { place: place("p1", -180_000, 0), squared_distance: 1_236_544 },
+    Neighbor { place: place("p1", 180_000, 0), squared_distance: 1_236_544 },
+  ]
+  expect metres(table.nearest(179_990, 0, 4)) == ["p0 1112", "p0 1112", "p1 1112", "p1 1112"]
+}
+
+test "piles at a pole tie, whatever their x" {
+  table = globe_of(numbered("n", 40, 0, 90_000) + numbered("m", 40, 90_000, 90_000))
+  found = table.nearest(-45_000, 89_000, 3)
+  expect metres(found) == ["m0 111195", "m1 111195", "m10 111195"]
+  expect found.all(neighbor => neighbor.place.x == 90_000)
+  expect table.nearest(-45_000, 89_000, 3, within: 111_194).is_empty()
+}
+
+test "a query's x wraps by a turn, which leaves out the column for longitude 180" {
+  table = globe_of([place("Edge", 1260, 0), place("Next", -1259, 0)], Globe { steps_per_degree: 7 })
+  expect metres(table.nearest(3779, 0, 2)) == ["Edge 15885", "Next 31770"]
+}
+
 expect placetable.build_globe(earth, []).nearest(0, 0).is_empty()
+
+test "an empty globe still has its steps, its extent and its poles" {
+  table = globe_of([], Globe { steps_per_degree: 7 })
+  expect table.globe == Globe { steps_per_degree: 7 } and table.size() == 0
+  expect table.extent == Extent { west: -1260, south: -630, width: 2520, height: 1261 }
+  expect table.nearest(0, 630).is_empty()
+  expect table.nearest(0, 631) fails OffMap { x: 0, y: 631 }
+}
+
+test "a query beyond a pole fails with its own x, even if it could find nothing" {
+  table = globe_of([place("Only", 0, 0)])
+  (x, y) = (540_000, 90_001)
+  expect table.nearest(x, y) fails OffMap { x: 540_000, y: 90_001 }
+  expect table.nearest(x, y, 0) fails OffMap { x: 540_000, y: 90_001 }
+  expect table.nearest(x, y, above: 4_294_967_295) fails OffMap { x: 540_000, y: 90_001 }
+}
 
 fn expect_exact_answers(globe: Globe, places: [Place], seed: u16) {
   table = globe_of(places, globe)

@@ -1,7 +1,7 @@
 import placetable { Extent, Neighbor, OffMap, Place, PlaceTable }
 import random
 import ./model { measure_all }
-import ./samples { Chart, Ranks, Sample, Spread, place }
+import ./samples { Chart, Ranks, Sample, Spread, numbered, place }
 
 const extent = Extent { width: 100, height: 50 }
 
@@ -33,6 +33,18 @@ test "ties go to the more important place, then by name, and then by x and y" {
   table = placetable.build(extent, ranked.reversed())
   count = each(1..=7)
   expect table.nearest(10, 10, count).map(neighbor => neighbor.place) == ranked[..count]
+}
+
+test "the places in a pile go by importance, and then by name" {
+  places = List.filled_by(40, i => place("s{i}", 5, 5, u32(i % 2)))
+  built = placetable.build(Extent { width: 10, height: 10 }, places)
+  odd = "s1 s11 s13 s15 s17 s19 s21 s23 s25 s27 s29 s3 s31 s33 s35 s37 s39 s5 s7 s9"
+  for table in [placetable.load(built.to_bytes()), built] {
+    found = table.nearest(2, 1, 22)
+    expect names(found).join(" ") == "{odd} s0 s10"
+    expect found.all(neighbor => neighbor.squared_distance == 25)
+    expect table.nearest(2, 1, 22, above: 0) == found[..20]
+  }
 }
 
 test "only places strictly above the chosen importance are found" {

@@ -171,6 +171,20 @@ test "a table that's too short or too long is refused, even with a new checksum"
   expect placetable.load(with_checksum(bytes)) fails :malformed
 }
 
+fn load_error(bytes: [u8]) -> Text {
+  _ = placetable.load(bytes) catch error { return "{error}" }
+  panic("it loaded")
+}
+
+test "a signature alone is refused, with the reason" {
+  expect load_error("NPG3") == "this isn't a place table, or it's in a later format"
+  for signature in ["NPG2", "NPT1", "NPT2"] {
+    expect load_error(signature) == "the place table is damaged or incomplete"
+    expect load_error(with_checksum(signature))
+      == "the place table's contents don't follow its format"
+  }
+}
+
 // A forger can always write different places, but mustn't be able to make a query panic or miss
 // one.
 fn expect_refused_or_sound(bytes: [u8]) {
