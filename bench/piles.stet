@@ -3,12 +3,20 @@
 
 import placetable { Extent, Globe, Neighbor, Place, PlaceTable }
 import random
+import ../tests/model { measure_all }
 import ../tests/samples { earth, flat_earth, numbered }
 
 data Question { x: Int, y: Int, count: Size, above: u32? = none, within: Int? = none }
 
 fn Question.ask(self, table: PlaceTable) -> List<Neighbor> {
   table.nearest(@x, @y, @count, @above, @within)
+}
+
+fn Question.ask_model(self, globe: Globe?, places: [Place]) -> List<Neighbor> {
+  match globe {
+    some(round) => measure_all(round, places, @x, @y, @count, @above, @within)
+    none => measure_all(flat_earth, places, @x, @y, @count, @above, @within)
+  }
 }
 
 fn stop(problem: LogLine) {
@@ -116,31 +124,6 @@ fn drawn_places(size: Size, x: Int, y: Int, edit rng: random.Rng) -> List<Place>
   })
 }
 
-// The plain version of a query.
-fn measure_all(globe: Globe?, places: [Place], question: Question) -> List<Neighbor> {
-  var best = List<Neighbor>()
-  for place in places {
-    if question.above is some(level) and place.importance <= level { continue }
-    squared_distance = if globe is some(sphere) {
-      sphere.distance(question.x, question.y, place.x, place.y).pow(2)
-    } else {
-      eastward = (place.x - question.x).floor_mod(flat_earth.width)
-      min(eastward, flat_earth.width - eastward).pow(2) + (place.y - question.y).pow(2)
-    }
-
-    if question.within is some(limit) and squared_distance > limit * limit { continue }
-    key = (squared_distance, -Int(place.importance), place.name[..], place.x, place.y)
-    at = best.partition_point(n => {
-      (n.squared_distance, -Int(n.place.importance), n.place.name[..], n.place.x, n.place.y) <= key
-    })
-
-    if at < question.count { best.insert(at, Neighbor { place, squared_distance }) }
-    best.truncate(question.count)
-  }
-
-  best
-}
-
 fn check_drawn_piles(size: Size, seed: u16) {
   var rng = random.new(seed)
   (x, y) = [(2352, 48_857), (0, 0), (180_000, -16_800), (-70_000, 80_000)][rng.below(4)]
@@ -157,7 +140,7 @@ fn check_drawn_piles(size: Size, seed: u16) {
     // The limit is just at the answer's last place, or just short of it.
     edge = unlimited.ask(table).last().map(neighbor => neighbor.distance()) else 0
     for question in [unlimited, Question { ..unlimited, within: (edge - rng.below(2)).abs() }] {
-      if question.ask(table) != measure_all(table.globe, places, question) {
+      if question.ask(table) != question.ask_model(table.globe, places) {
         stop("{label}: wrong answer for ({question.x}, {question.y})")
       }
 

@@ -1,7 +1,7 @@
 import placetable { Globe }
 import random
 import system { FakeLog, FakeStdout }
-import ../tests/model { ask_all }
+import ../tests/model { measure_all }
 import ../tests/samples { Region }
 
 test "the captions name places across the 180th meridian" {
@@ -62,15 +62,15 @@ test "any photo's caption names the places that are nearest on the ground" (
   var rng = random.stream(seed, 1)
   (x, y) = photo_region.point(globe, edit rng)
 
-  near = match ask_all(globe, drawn, x, y, 2) {
+  near = match measure_all(globe, drawn, x, y, 2) {
     [] => ""
-    [(_, only)] => " near {only.name}."
-    [(_, first), (_, second), ..] => " near {first.name} and {second.name}."
+    [only] => " near {only.place.name}."
+    [first, second, ..] => " near {first.place.name} and {second.place.name}."
   }
 
-  larger = match ask_all(globe, drawn, x, y, 1, above: village) {
+  larger = match measure_all(globe, drawn, x, y, 1, above: village) {
     [] => ""
-    [(_, first), ..] => " The nearest town is {first.name}."
+    [first, ..] => " The nearest town is {first.place.name}."
   }
 
   expect caption(drawn, "any.jpg", x, y) == "any.jpg:{near}{larger}"

@@ -1,35 +1,9 @@
 // Builds, saves, loads and queries large tables, and compares answers with measuring every place.
 
-import placetable { Extent, Neighbor, Place }
+import placetable { Extent, Place }
 import ../bench/gazetteer
 import ../bench/world
-
-// The plain version of a query. Unlike the model in tests/, it only sorts the best few.
-fn measure_all(
-  extent: Extent,
-  places: [Place],
-  x: Int,
-  y: Int,
-  count: Size,
-  above: u32?,
-) -> List<Neighbor> {
-  var best = List<Neighbor>()
-  for place in places {
-    if above is some(level) and place.importance <= level { continue }
-    direct = (place.x - x).abs()
-    across = min(direct, extent.width - direct)
-    squared_distance = across * across + (place.y - y) * (place.y - y)
-    if best.get(count - 1) is some(worst) and squared_distance > worst.squared_distance { continue }
-
-    best.push(Neighbor { place, squared_distance })
-    best.sort_by(
-      n => (n.squared_distance, -Int(n.place.importance), n.place.name[..], n.place.x, n.place.y)
-    )
-    best.truncate(count)
-  }
-
-  best
-}
+import ../tests/model { measure_all }
 
 fn check(label: Str, extent: Extent, places: [Place], points: [(Int, Int)], levels: [u32]) {
   bytes = placetable.build(extent, places).to_bytes()
@@ -64,22 +38,6 @@ fn check_world(label: Str, places: [Place]) {
   check(label, world.extent, places, points, [0, 1, 2, 3, 4, 5, 6])
 }
 
-// Returns the best 20, with their metres.
-fn ask_all(places: [Place], x: Int, y: Int, above: u32?) -> List<(Int, Place)> {
-  var best = List<(Int, Place)>()
-  for place in places {
-    if above is some(level) and place.importance <= level { continue }
-    metres = world.globe.distance(x, y, place.x, place.y)
-    if best.get(19) is some(worst) and metres > worst.0 { continue }
-
-    best.push((metres, place))
-    best.sort_by(((away, p)) => (away, -Int(p.importance), p.name[..], p.x, p.y))
-    best.truncate(20)
-  }
-
-  best
-}
-
 // Unlike a test, this runs the search's vector instructions.
 fn check_globe(label: Str, places: [Place]) {
   table = placetable.load(placetable.build_globe(world.globe, places).to_bytes())
@@ -93,16 +51,14 @@ fn check_globe(label: Str, places: [Place]) {
     + [(0, 90_000_000), (7, -90_000_000), (-165_000_000, -48_000_000)]
   for i, (x, y) in points {
     above = if i % 4 == 1 { some(u32(i / 4)) } else { none }
-    expected = ask_all(places, x, y, above)
-    within = expected[9].0
+    expected = measure_all(world.globe, places, x, y, 20, above)
+    within = expected[9].distance()
     for (found, wanted) in [
       (table.nearest(x, y, 1, above), copy expected[..1]),
       (table.nearest(x, y, 20, above), expected),
-      (table.nearest(x, y, 20, above, within), expected.filter(((away, _)) => away <= within)),
+      (table.nearest(x, y, 20, above, within), expected.filter(it => it.distance() <= within)),
     ] {
-      if found.map(neighbor => (neighbor.distance(), neighbor.place)) != wanted {
-        panic("{label}: wrong answer for ({x}, {y})")
-      }
+      if found != wanted { panic("{label}: wrong answer for ({x}, {y})") }
     }
   }
 

@@ -1,6 +1,6 @@
 import placetable { Extent, Globe, Neighbor, OffMap, Place, PlaceTable }
 import random
-import ./model { ask_all, with_metres }
+import ./model { measure_all }
 import ./samples { Region, earth, flat_earth, in_order, numbered, on_globe, place }
 
 // The test runs both with this table and with the one that its bytes load as.
@@ -82,7 +82,8 @@ test "a place at longitude 180 keeps its x, and is found from either side of the
   expect metres(table.nearest(-179_950, -16_800, 3, above: 0, within: 5322)) == ["Meridian 5322"]
   expect table.nearest(-179_950, -16_800, 3, above: 0, within: 5321).is_empty()
   for x in [180_000, -180_000, 540_000] {
-    expect with_metres(table.nearest(x, -16_800, within: 0)) == [(0, places[0])]
+    expect table.nearest(x, -16_800, within: 0)
+      == [Neighbor { place: places[0], squared_distance: 0 }]
   }
 }
 
@@ -176,16 +177,16 @@ fn expect_exact_answers(globe: Globe, places: [Place], seed: u16) {
 
   for (x, y) in points {
     above = if rng.chance(0.5) { some(u32(rng.below(5))) } else { none }
-    all = ask_all(globe, places, x, y, places.size, above)
+    all = measure_all(globe, places, x, y, places.size, above)
     for count in [1, 2, 20, places.size + 1] {
-      expect with_metres(table.nearest(x, y, count, above)) == all.first_items(count)
+      expect table.nearest(x, y, count, above) == all.first_items(count)
     }
 
     // This is at one of the places, or a metre to either side of it.
-    (edge, _) = rng.choice(all.first_items(30)) else continue
-    (count, within) = (1 + rng.below(40), (edge + rng.between(-1, 1)).abs())
-    expect with_metres(table.nearest(x, y, count, above, within))
-      == ask_all(globe, places, x, y, count, above, within)
+    edge = rng.choice(all.first_items(30)) else continue
+    (count, within) = (1 + rng.below(40), (edge.distance() + rng.between(-1, 1)).abs())
+    expect table.nearest(x, y, count, above, within)
+      == measure_all(globe, places, x, y, count, above, within)
   }
 }
 

@@ -109,7 +109,7 @@ test "a query's x can be any number" (sample: Sample, x: Int) {
   places = sample.places(40)
   table = placetable.build(map, places)
   for far in [x, Int.min_value(), Int.max_value(), map.west + map.width] {
-    expect table.nearest(far, map.south, 3) == measure_all(map, places, far, map.south, 3, none)
+    expect table.nearest(far, map.south, 3) == measure_all(map, places, far, map.south, 3)
   }
 }
 
@@ -162,6 +162,6 @@ test "a place that's nearer by a hair comes first" {
 
   table = placetable.build(map, places)
   for count in [1, 2, 5, 15, 16] {
-    expect table.nearest(x, y, count) == measure_all(map, places, x, y, count, none)
+    expect table.nearest(x, y, count) == measure_all(map, places, x, y, count)
   }
 }

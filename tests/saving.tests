@@ -2,7 +2,7 @@ import crc
 import leb128
 import placetable { Extent, Globe, Place }
 import random
-import ./model { ask_all, measure_all, with_metres }
+import ./model { measure_all }
 import ./samples {
   Chart, Region, Sample, earth, far_extent, far_places, flat_earth, in_order, ranked_extent,
   ranked_places,
@@ -199,7 +199,7 @@ fn expect_refused_or_sound(bytes: [u8]) {
     expect table.nearest(place.x, place.y, 1, above)[0].squared_distance == 0
   }
 
-  expect table.nearest(0, map.south, 4) == measure_all(map, places, 0, map.south, 4, none)
+  expect table.nearest(0, map.south, 4) == measure_all(map, places, 0, map.south, 4)
 }
 
 test "a table with any one bit forged is refused, or still answers exactly" {
@@ -315,8 +315,7 @@ test "a globe that was saved with two tiers still opens, and is saved again as t
   expect table.globe == globe and in_order(table.places()) == in_order(places)
   expect table.to_bytes() == globe_file
   for above in [u32(999), 2983, 3031] {
-    expect with_metres(table.nearest(7, 150, 70, above))
-      == ask_all(globe, places, 7, 150, 70, above)
+    expect table.nearest(7, 150, 70, above) == measure_all(globe, places, 7, 150, 70, above)
   }
 }
 
@@ -395,7 +394,6 @@ test "a globe with any one bit forged is refused, or still answers exactly" {
     forged[bit / 8] ^= u8(1) << (bit % 8)
     table = placetable.load(with_checksum(forged)) catch _ { continue }
     globe = table.globe else panic("it was opened as flat")
-    expect with_metres(table.nearest(bit * 97, 0, 4))
-      == ask_all(globe, table.places(), bit * 97, 0, 4)
+    expect table.nearest(bit * 97, 0, 4) == measure_all(globe, table.places(), bit * 97, 0, 4)
   }
 }
