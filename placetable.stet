@@ -12,6 +12,7 @@ import ./core/geometry { MapSize, Point }
 import ./core/jobs
 import ./core/leaf { Record, Spot }
 import ./core/sphere { Sphere }
+import ./core/surface { Surface }
 import ./core/tiers { Tiers }
 import ./core/tree { Records, Source, floats_are_spaced }
 
@@ -65,8 +66,12 @@ pub LoadError is Shown {
 // A flat table has no `globe`. A globe's `extent` is once around the whole Earth, so a place at
 // longitude 180 is one step past its last column.
 pub type PlaceTable { pub readonly extent: Extent, pub readonly globe: Globe? = none, tiers: Tiers }
-  claim @tiers.whole.tree.map_size == place_extent(@extent, @globe).size()
+  claim @tiers.whole.tree.map_size == @surface().size
   claim if @globe is some(globe) { @extent == globe.extent() }
+
+inline fn PlaceTable.surface(self) -> Surface {
+  if @globe is some(globe) { globe.surface() } else { @extent.surface() }
+}
 
 // What's in the table's leaves. `build`, `places` and `nearest` all make their claims about this.
 spec fn PlaceTable.spots(self) -> [Spot] { @tiers.whole.spots() }
@@ -90,12 +95,7 @@ pub fn build(extent: Extent, places: [Place]) -> PlaceTable fails OffMap {
       and is_permutation(result.spots(), extent.spots_of(places))
   }
 
-  if parallel.find_where(places, place => extent.point_at(place.x, place.y) is none)
-      is some(index) {
-    fail OffMap { x: places[index].x, y: places[index].y }
-  }
-
-  PlaceTable { extent, tiers: Tiers(extent.size(), PlacesOnMap { extent, places }) }
+  PlaceTable { extent, tiers: pack_places(places, extent.surface(), extent.west, extent.south) }
 }
 
 // Makes a table whose distances are metres on the ground. Like `build`, it fails if a place is off
@@ -114,7 +114,29 @@ pub fn build_globe(globe: Globe, places: [Place]) -> PlaceTable fails OffMap {
   }
 
   extent = globe.extent()
-  PlaceTable { ..build(place_extent(extent, globe), places), extent, globe }
+  tiers = pack_places(places, globe.surface(), extent.west, extent.south)
+  PlaceTable { extent, globe, tiers }
+}
+
+// Fails with the first place that's off the surface, whose corner is at (`west`, `south`).
+fn pack_places(places: [Place], surface: Surface, west: Int, south: Int) -> Tiers fails OffMap {
+  proved require west + surface.size.width <= Int.max_value()
+  proved require south + surface.size.height <= Int.max_value()
+  claim succeeds == places.all(place => surface.has(place.x - west, place.y - south))
+  claim if succeeds {
+    result.whole.tree.map_size == surface.size
+      and result.whole.tree.size == places.size
+      and is_permutation(result.whole.spots(), places.map(place => spot_of(place, west, south)))
+  }
+
+  size = surface.size
+  extent = Extent { west, south, width: size.width, height: size.height }
+  if parallel.find_where(places, place => extent.point_at(place.x, place.y) is none)
+      is some(index) {
+    fail OffMap { x: places[index].x, y: places[index].y }
+  }
+
+  Tiers(size, PlacesOnMap { extent, places })
 }
 
 type PlacesOnMap { extent: Extent, places: [Place] }
@@ -183,9 +205,8 @@ pub fn PlaceTable.nearest(
   if above == Importance.max_value() { return [] }
 
   least_importance = if above is some(level) { level + 1 } else { 0 }
-  Extent { west, south, width, .. } = place_extent(@extent, @globe)
-  surface = @globe.map(globe => globe.sphere())
-  query = Query { from, west, south, width, count, least_importance, within, sphere: surface }
+  Extent { west, south, .. } = @extent
+  query = Query { surface: @surface(), west, south, from, count, least_importance, within }
 
   tier = @tiers.tier_for(least_importance)
   neighbors = tier.tree.nearest(tier.names, query)
@@ -236,16 +257,18 @@ spec fn PlaceTable.query(
 ) -> Query {
   require 0 <= y - @extent.south < @extent.height, above != Importance.max_value()
 
-  Extent { west, south, width, .. } = @extent
+  Extent { west, south, width, height } = @extent
   Query {
-    from: Point { x: (x - west).floor_mod(width), y: y - south },
+    surface: match @globe {
+      some(globe) => Surface.round(globe.sphere())
+      none => Surface.flat(MapSize { width, height })
+    },
     west,
     south,
-    width: if @globe is none { width } else { width + 1 },
+    from: Point { x: (x - west).floor_mod(width), y: y - south },
     count,
     least_importance: if above is some(level) { level + 1 } else { 0 },
     within,
-    sphere: @globe.map(globe => globe.sphere()),
   }
 }
 
@@ -339,7 +362,7 @@ pub fn load(bytes: [u8]) -> PlaceTable fails LoadError {
   if not bytes.starts_with(first_signature) { return read_table(bytes) }
 
   (extent, records) = read_first_format(bytes)
-  PlaceTable { extent, tiers: Tiers(extent.size(), Records { items: records }) }
+  PlaceTable { extent, tiers: Tiers(extent.surface().size, Records { items: records }) }
 }
 
 fn read_table(bytes: [u8]) -> PlaceTable fails LoadError {
@@ -370,7 +393,8 @@ fn read_contents(bytes: [u8], is_globe: Bool) -> PlaceTable? {
   var input = cursor.new(bytes)
   globe = if is_globe { some(try read_globe(edit input)) } else { none }
   extent = if globe is some(found) { found.extent() } else { try read_extent(edit input) }
-  tiers = try Tiers.read(input.rest, place_extent(extent, globe).size())
+  surface = if globe is some(found) { found.surface() } else { extent.surface() }
+  tiers = try Tiers.read(input.rest, surface.size)
   PlaceTable { extent, globe, tiers }
 }
 
@@ -428,16 +452,11 @@ fn Globe.extent(self) -> Extent {
   Extent { west: -180 * steps, south: -90 * steps, width: 360 * steps, height: 180 * steps + 1 }
 }
 
-// Where a table's places can be. On a globe that's a column more than a query's x wraps onto, so
-// that a place at longitude 180 keeps its x.
-fn place_extent(extent: Extent, globe: Globe?) -> Extent {
-  claim never panics
+inline fn Globe.surface(self) -> Surface { Surface.round(@sphere()) }
 
-  earth = globe?.extent() else return extent
-  Extent { ..earth, width: earth.width + 1 }
+inline fn Extent.surface(self) -> Surface {
+  Surface.flat(MapSize { width: @width, height: @height })
 }
-
-fn Extent.size(self) -> MapSize { MapSize { width: @width, height: @height } }
 
 // Returns the point that a query means by (x, y).
 inline fn Extent.locate(self, x: Int, y: Int) -> Point fails OffMap {

@@ -2,9 +2,9 @@
 
 part proofs/answers
 
-import ./geometry { Point, Width }
+import ./geometry { Point }
 import ./leaf { Importance, Spot }
-import ./sphere { Sphere }
+import ./surface { Surface }
 
 pub data Place { name: Text, x: Int, y: Int, importance: Importance = 0 }
 
@@ -24,18 +24,16 @@ pub fn Neighbor.distance(self) -> Int {
   if root * root == @squared_distance { root } else { root + 1 }
 }
 
-// `from` counts from the map's corner, which is at (`west`, `south`). A flat map has no `sphere`,
-// and wraps at `width`. On a globe that's a turn and one more column, for longitude 180.
+// `from` counts from the surface's corner, which is at (`west`, `south`).
 pub data Query {
-  from: Point,
+  surface: Surface,
   west: Int = 0,
   south: Int = 0,
-  width: Width,
+  from: Point,
   count: Size,
   least_importance: Importance,
   within: Distance? = none,
-  sphere: Sphere? = none,
-} where from.x < width
+} where from.x < surface.size.width and from.y < surface.size.height
 
 // Whether a place this far away is near enough.
 pub spec fn Query.reaches(self, squared_distance: Int) -> Bool {
@@ -62,17 +60,9 @@ pub inline fn Query.drop_too_far(self, edit neighbors: List<Neighbor>) {
   neighbors.retain(neighbor => neighbor.squared_distance <= squared_reach)
 }
 
-// It's always so on a flat map.
-pub spec fn Query.has_low_gaps(self) -> Bool {
-  if @sphere is some(globe) { globe.has_low_gaps() } else { true }
-}
-
 // A place here has coordinates that fit in an Int.
 pub spec fn Query.fits(self, x: Int, y: Int) -> Bool {
-  0 <= x < @width
-    and 0 <= y < geometry.max_height
-    and @west + x <= Int.max_value()
-    and @south + y <= Int.max_value()
+  @surface.has(x, y) and @west + x <= Int.max_value() and @south + y <= Int.max_value()
 }
 
 pub inline fn Query.neighbor(
@@ -102,18 +92,7 @@ pub spec fn spot_of(place: Place, west: Int, south: Int) -> Spot {
 }
 
 pub spec fn Query.distance(self, x: Int, y: Int) -> Int {
-  if @sphere is some(globe) { return globe.exact_distance(@from, x, y) }
-  geometry.exact_distance(@from, x, y, @width)
-}
-
-pub fn Query.squared_distance_to(self, point: Point) -> Int {
-  proved require point.x < @width
-  claim never panics
-  claim result == @distance(point.x, point.y)
-
-  globe = @sphere else return geometry.squared_distance(@from, point, @width)
-  metres = globe.metres(@from, u32(point.x), u32(point.y))
-  metres * metres
+  @surface.exact_squared_distance(@from, x, y)
 }
 
 pub spec fn Query.is_neighbor(self, neighbor: Neighbor, spot: Spot) -> Bool {

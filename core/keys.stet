@@ -19,21 +19,21 @@ const beyond: u32 = 0x7000_0000
 type Probe { x: u32, y: u32, width: u32, least_importance: Importance }
 
 inline fn Probe.new(query: Query) -> Probe {
-  claim if query.sphere is none { result.is_for(query) }
+  claim if query.surface.sphere is none { result.is_for(query) }
 
   Probe {
     x: u32(query.from.x),
     y: u32(query.from.y),
-    width: u32.wrap(query.width),
+    width: u32.wrap(query.surface.size.width),
     least_importance: query.least_importance,
   }
 }
 
 spec fn Probe.is_for(self, query: Query) -> Bool {
-  query.sphere is none
+  query.surface.sphere is none
     and @x == query.from.x
     and @y == query.from.y
-    and @width == query.width % (1 << 32)
+    and @width == query.surface.size.width % (1 << 32)
     and @least_importance == query.least_importance
 }
 
@@ -64,11 +64,6 @@ inline fn without(keys: Row, key: u32) -> Row {
   rows.of(lane => if u32(lane) == key & 15 { no_key } else { keys[lane] })
 }
 
-spec fn largest_map_for(query: Query) -> MapSize {
-  height = if query.sphere is some(globe) { globe.half_turn() + 1 } else { geometry.max_height }
-  MapSize { width: query.width, height }
-}
-
 // Each key names its own lane, and only the first `count` lanes have one.
 spec fn are_lanes(keys: Row, count: Int) -> Bool {
   every lane in 0..lane_count {
@@ -97,7 +92,7 @@ spec fn is_gap_key(key: u32, node: Node, lane: Lane, query: Query) -> Bool {
 // Returns the keys of the gaps to a node's children, and the least of them.
 inline fn Probe.gaps(self, node: Node, count: LaneCount, query: ProofOnly<Query>) -> (Row, u32) {
   proved require @is_for(query)
-  proved require every lane in 0..count { node.is_on_map(lane, largest_map_for(query)) }
+  proved require every lane in 0..count { node.is_on_map(lane, query.surface.size) }
   claim never panics
   claim are_lanes(result.0, count) and is_least(result.1, result.0, count)
   claim every lane in 0..count { is_gap_key(result.0[lane], node, lane, query) }
@@ -150,7 +145,7 @@ spec fn is_key_for(key: Int, distance: Int) -> Bool {
 inline fn Probe.keys(self, places: Places, count: LaneCount, query: ProofOnly<Query>) -> Row {
   proved require @is_for(query)
   proved require every lane in 0..count {
-    places.x[lane] < query.width and places.y[lane] < geometry.max_height
+    places.x[lane] < query.surface.size.width and places.y[lane] < geometry.max_height
   }
 
   // Just the places that are important enough get a key, and it's right even across the seam.

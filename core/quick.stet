@@ -15,7 +15,7 @@ inline fn Tree.quick_search(self, names: Str, query: Query) -> List<Neighbor>? {
   claim if floats_are_spaced() and result is some(found) { query.is_answer(@spots(names), found) }
 
   // Its keys are for a flat map.
-  if query.sphere is not none { return none }
+  if query.surface.sphere is not none { return none }
 
   // A lane has to be able to say where a name is.
   if @size > max_quick_size or names.size > u32.max_value() { return none }
@@ -47,13 +47,13 @@ inline fn Places.combined(a: Places, b: Places, combine: fn(Row, Row) -> Row) ->
 }
 
 inline fn Places.neighbor(self, names: Str, query: Query, lane: Lane) -> Neighbor {
-  proved require @is_whole(names, query, lane), query.sphere is none
+  proved require @is_whole(names, query, lane), query.surface.sphere is none
   claim never panics
   claim query.is_neighbor(result, @spot(names, lane))
 
   name = names[@name_start[lane]..@name_end[lane]]
   point = Point { x: @x[lane], y: @y[lane] }
-  squared_distance = geometry.squared_distance(query.from, point, query.width)
+  squared_distance = geometry.squared_distance(query.from, point, query.surface.size.width)
   query.neighbor(name, point, @importance[lane], squared_distance)
 }
 

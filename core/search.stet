@@ -32,7 +32,9 @@ pub inline fn Tree.nearest(self, names: Str, query: Query) -> List<Neighbor> {
   proved require @is_sound(names.size), @has_whole_names(names), @has_right_leaders(names)
   proved require @suits(query)
   claim never panics except ["deep recursion"]
-  claim if floats_are_spaced() and query.has_low_gaps() { query.is_answer(@spots(names), result) }
+  claim if floats_are_spaced() and query.surface.has_low_gaps() {
+    query.is_answer(@spots(names), result)
+  }
 
   // The quick search can't tell just where a limit falls, and finds too few places to need one.
   var neighbors = @quick_search(names, query.unlimited()) else return @exact_search(names, query)
@@ -50,7 +52,7 @@ fn Tree.exact_search(self, names: Str, query: Query) -> List<Neighbor> {
 
   proved require scene.is_sound(), @has_right_leaders(names)
   claim never panics except ["deep recursion"]
-  claim if query.has_low_gaps() { query.is_answer(@spots(names), result) }
+  claim if query.surface.has_low_gaps() { query.is_answer(@spots(names), result) }
 
   if query.count == 0 { return [] }
 
@@ -66,7 +68,7 @@ fn Tree.exact_search(self, names: Str, query: Query) -> List<Neighbor> {
   best.sort_with(is_better)
   proof kept_are_whole(scene, finished, best)
   neighbors = List.filled_by(best.size, at => best[at].neighbor(query))
-  proof if query.has_low_gaps() { kept_are_answer(scene, finished, best, neighbors) }
+  proof if query.surface.has_low_gaps() { kept_are_answer(scene, finished, best, neighbors) }
   neighbors
 }
 
@@ -153,16 +155,15 @@ simd fn Search.visit(edit self, tree: Tree, number: Size, scene: ProofOnly<Scene
 }
 
 inline fn Node.exact_gaps(self, count: LaneCount, query: Query) -> Gaps {
-  proved require is_on_its_sphere(query)
-  proved require every lane in 0..count { @is_on_map(lane, largest_map_for(query)) }
+  proved require every lane in 0..count { @is_on_map(lane, query.surface.size) }
   claim never panics
   claim every lane in 0..lane_count { (result[lane] == dealt_with) == (lane >= count) }
   claim every lane in 0..count { @is_gap(lane, query, result[lane]) }
 
-  if query.sphere is some(globe) {
-    measured = @gaps_on(globe, count, query.from)
+  if query.surface.sphere is some(sphere) {
+    measured = @gaps_on(sphere, count, query.from)
     prove every lane in 0..count { @is_gap(lane, query, measured[lane]) } by {
-      globe_gap_is_low(self, lane, query, globe, measured[lane])
+      sphere_gap_is_low(self, lane, query, sphere, measured[lane])
     }
 
     return measured
@@ -176,14 +177,14 @@ inline fn Node.exact_gaps(self, count: LaneCount, query: Query) -> Gaps {
 
 // This and `distances_on` measure the unused lanes too, since a whole row is faster than part of
 // one.
-simd fn Node.gaps_on(self, globe: Sphere, count: LaneCount, from: Point) -> Gaps {
+simd fn Node.gaps_on(self, sphere: Sphere, count: LaneCount, from: Point) -> Gaps {
   claim never panics
   claim every lane in 0..lane_count { (result[lane] == dealt_with) == (lane >= count) }
-  claim every lane in 0..count { result[lane] == @squared_gap_on(globe, lane, from) }
+  claim every lane in 0..count { result[lane] == @squared_gap_on(sphere, lane, from) }
 
   var gaps = [dealt_with; lane_count]
   for lane in 0..lane_count {
-    metres = globe.gap(@west[lane], @east[lane], @south[lane], @north[lane], from)
+    metres = sphere.gap(@west[lane], @east[lane], @south[lane], @north[lane], from)
     gaps[lane] = if lane < count { metres * metres } else { dealt_with }
   }
 
@@ -191,11 +192,11 @@ simd fn Node.gaps_on(self, globe: Sphere, count: LaneCount, from: Point) -> Gaps
 }
 
 inline fn Node.exact_gap(self, lane: Lane, query: Query) -> Int {
-  proved require @is_on_map(lane, largest_map_for(query)), query.sphere is none
+  proved require @is_on_map(lane, query.surface.size), query.surface.sphere is none
   claim never panics
   claim result < dealt_with and @is_gap(lane, query, result)
 
-  @rect(lane).squared_gap(query.from, query.width)
+  @rect(lane).squared_gap(query.from, query.surface.size.width)
 }
 
 // For boxes and their peaks, or for places and their importances.
@@ -290,19 +291,19 @@ inline fn exact_distances(leaf: Leaf, query: Query) -> Gaps {
     }
   }
 
-  if query.sphere is some(globe) { return distances_on(globe, leaf, query.from) }
+  if query.surface.sphere is some(sphere) { return distances_on(sphere, leaf, query.from) }
 
   (xs, ys) = (leaf.x_offsets(), leaf.y_offsets())
   var distances = [dealt_with; lane_count]
   for slot in 0..leaf.count {
     point = Point { x: leaf.west + xs[slot], y: leaf.south + ys[slot] }
-    distances[slot] = geometry.squared_distance(query.from, point, query.width)
+    distances[slot] = geometry.squared_distance(query.from, point, query.surface.size.width)
   }
 
   distances
 }
 
-simd fn distances_on(globe: Sphere, leaf: Leaf, from: Point) -> Gaps {
+simd fn distances_on(sphere: Sphere, leaf: Leaf, from: Point) -> Gaps {
   proved require is_readable(leaf.bytes)
   proved require every slot in 0..leaf.count {
     x_in(leaf.bytes, slot) < geometry.max_width and y_in(leaf.bytes, slot) < geometry.max_height
@@ -312,7 +313,7 @@ simd fn distances_on(globe: Sphere, leaf: Leaf, from: Point) -> Gaps {
   claim every slot in 0..lane_count {
     result[slot]
       == if slot < leaf.count {
-        globe.exact_distance(from, x_in(leaf.bytes, slot), y_in(leaf.bytes, slot))
+        sphere.exact_distance(from, x_in(leaf.bytes, slot), y_in(leaf.bytes, slot))
       } else {
         dealt_with
       }
@@ -321,7 +322,7 @@ simd fn distances_on(globe: Sphere, leaf: Leaf, from: Point) -> Gaps {
   (xs, ys) = (leaf.x_offsets(), leaf.y_offsets())
   var distances = [dealt_with; lane_count]
   for slot in 0..lane_count {
-    metres = globe.metres(from, leaf.west +% xs[slot], leaf.south +% ys[slot])
+    metres = sphere.metres(from, leaf.west +% xs[slot], leaf.south +% ys[slot])
     distances[slot] = if slot < leaf.count { metres * metres } else { dealt_with }
   }
 
@@ -333,7 +334,7 @@ inline fn Search.wants(self, squared_distance: Int, importance: Importance) -> B
 }
 
 fn Search.would_keep(self, record: Record, scene: ProofOnly<Scene>) -> Bool {
-  proved require @is_right(scene), record.point.x < @query.width
+  proved require @is_right(scene), @query.surface.has(record.point.x, record.point.y)
   claim never panics
   claim result or @rejects(record.spot())
 
@@ -342,7 +343,7 @@ fn Search.would_keep(self, record: Record, scene: ProofOnly<Scene>) -> Bool {
   if is_full and record.point == @worst().record.point { return wins_tie(record, @worst().record) }
 
   // Its box's gap won't do, since on a globe that can be a metre short.
-  squared_distance = @query.squared_distance_to(record.point)
+  squared_distance = @query.surface.squared_distance(@query.from, record.point)
   @wants(squared_distance, record.importance)
     and (not is_full or is_better(Found { record, squared_distance }, @worst()))
 }
@@ -406,13 +407,15 @@ pub proof fn skipping_loses_nothing(
   peak: Importance,
   record: Record,
 ) {
-  require rect.east < query.width, rect.has(record.point), record.importance <= peak
-  require not Cutoff(worst).admits(rect.squared_gap(query.from, query.width), peak)
+  require rect.east < query.surface.size.width, rect.has(record.point), record.importance <= peak
+  require not Cutoff(worst).admits(rect.squared_gap(query.from, query.surface.size.width), peak)
 
   claim not is_better(
     Found {
       record,
-      squared_distance: geometry.squared_distance(query.from, record.point, query.width),
+      squared_distance: geometry.squared_distance(
+        query.from, record.point, query.surface.size.width,
+      ),
     },
     worst,
   )

@@ -247,17 +247,7 @@ pub spec fn Tree.is_mask(self, names: [u8], number: Int, least: Int, mask: u16) 
 
 // The query is for the tree's map.
 pub spec fn Tree.suits(self, query: Query) -> Bool {
-  query.width == @map_size.width
+  query.surface.size == @map_size
     and query.west + @map_size.width <= Int.max_value()
     and query.south + @map_size.height <= Int.max_value()
-    and @map_size.height <= largest_map_for(query).height
-    and is_on_its_sphere(query)
-}
-
-spec fn is_on_its_sphere(query: Query) -> Bool {
-  if query.sphere is some(globe) {
-    query.width == 2 * globe.half_turn() + 1 and query.from.y <= globe.half_turn()
-  } else {
-    true
-  }
 }

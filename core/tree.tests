@@ -1,4 +1,5 @@
 import random
+import ./surface { Surface }
 
 fn record_at(x: geometry.X, y: geometry.Y, importance: Importance = 0) -> Record {
   Record { point: Point { x, y }, importance, name: "" }
@@ -54,8 +55,8 @@ test "a search skips boxes that are too far away, or hold nothing important enou
   tree.leaves.grow_by(rows.padding, 0xff)
 
   nearby = Query {
+    surface: Surface.flat(largest_map),
     from: Point { x: 2, y: 9 },
-    width: largest_map.width,
     count: 3,
     least_importance: 0,
   }
@@ -84,11 +85,10 @@ test "a search of a globe skips such boxes too, from any side" {
   tree.leaves.grow_by(rows.padding, 0xff)
 
   nearby = Query {
+    surface: Surface.round(sphere),
     from: Point { x: 2, y: equator },
-    width: 360_001,
     count: 3,
     least_importance: 0,
-    sphere,
   }
 
   expect xs_of(tree.nearest("", nearby)) == [2, 3, 1]
@@ -129,13 +129,14 @@ test "the quick search is nearly always sure, and then agrees with the exact one
     record_at(rng.below(width), rng.below(width / 2), u32(rng.below(100)))
   })
 
-  (tree, _) = build(MapSize { width, height: width / 2 }, Records { items: records })
+  map_size = MapSize { width, height: width / 2 }
+  (tree, _) = build(map_size, Records { items: records })
   var sure_count = 0
   for i in 0..100 {
     from = Point { x: rng.below(width), y: rng.below(width / 2) }
     query = Query {
+      surface: Surface.flat(map_size),
       from,
-      width,
       count: 1 + i % 3 * i % max_quick_count,
       least_importance: u32(i % 2 * i),
     }
@@ -181,8 +182,9 @@ test "piles in any order give the same answers as the builder's" (seed: u16) {
   map_size = MapSize { width: 361, height: 181 }
   (forged, forged_names) = pack(map_size, Records { items: records }) else panic("it's off the map")
   (built, built_names) = build(map_size, Records { items: records })
-  sphere = if rng.chance(0.5) { some(Sphere { steps_per_degree: 1 }) } else { none }
-  query = Query { from: Point { x: 1, y: 2 }, width: 361, count: size, least_importance: 0, sphere }
+  sphere = Sphere { steps_per_degree: 1 }
+  surface = if rng.chance(0.5) { Surface.round(sphere) } else { Surface.flat(map_size) }
+  query = Query { surface, from: Point { x: 1, y: 2 }, count: size, least_importance: 0 }
 
   // Asking for every place passes over nothing.
   all = built.nearest(built_names.utf8_lossy(), query)

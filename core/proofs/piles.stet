@@ -74,7 +74,8 @@ spec fn Search.rejects(self, spot: Spot) -> Bool {
 proof fn leader_is_on_map(scene: Scene, id: Int, leader: Size) {
   require scene.is_sound(), scene.tree.has_right_leaders(scene.names)
   require 0 <= id < scene.tree.leaders.size, scene.tree.leaders[id] == leader
-  claim scene.tree.is_leader(scene.names, id, leader) and scene.spot(leader).x < scene.query.width
+  claim scene.tree.is_leader(scene.names, id, leader)
+  claim scene.query.surface.has(scene.spot(leader).x, scene.spot(leader).y)
 
   spot_is_whole(scene.tree, scene.names, leader)
 }

@@ -6,7 +6,7 @@ spec fn Scene.suits_quick_search(self) -> Bool {
   @is_sound()
     and @tree.size <= max_quick_size
     and @names.size <= u32.max_value()
-    and @query.sphere is none
+    and @query.surface.sphere is none
     and @query.within is none
 }
 

@@ -108,12 +108,12 @@ proof fn sides_give_key(across: u32, up: u32, lane: Lane, long_across: Int, long
 }
 
 proof fn place_key_is_close(probe: Probe, query: Query, x: u32, y: u32, lane: Lane) {
-  require probe.is_for(query), x < query.width, y < geometry.max_height
+  require probe.is_for(query), x < query.surface.size.width, y < geometry.max_height
   claim is_key_for(probe.key(x, y, lane), query.distance(x, y))
 
   direct = gap_between(x, x, probe.x)
-  across = geometry.columns_apart(query.from.x, x, query.width)
-  geometry.distance_has_sides(query.from, x, y, query.width)
+  across = geometry.columns_apart(query.from.x, x, query.surface.size.width)
+  geometry.distance_has_sides(query.from, x, y, query.surface.size.width)
   sides_give_key(
     min(direct, probe.width -% direct),
     y -% probe.y,
@@ -133,7 +133,7 @@ proof fn gap_key_is_low(
   up: u32,
   key: u32,
 ) {
-  require probe.is_for(query), node.is_on_map(lane, largest_map_for(query))
+  require probe.is_for(query), node.is_on_map(lane, query.surface.size)
   require direct == gap_between(node.west[lane], node.east[lane], probe.x)
   require around == probe.width -% (node.east[lane] -% node.west[lane]) -% direct
   require up == gap_between(node.south[lane], node.north[lane], probe.y)
@@ -146,8 +146,8 @@ proof fn gap_key_is_low(
       block(key) <= highest_key(query.distance(point.x, point.y))
     }
   } by {
-    across = geometry.columns_apart(query.from.x, point.x, query.width)
-    geometry.distance_has_sides(query.from, point.x, point.y, query.width)
+    across = geometry.columns_apart(query.from.x, point.x, query.surface.size.width)
+    geometry.distance_has_sides(query.from, point.x, point.y, query.surface.size.width)
     sides_give_key(min(direct, around), up, lane, across, (point.y - query.from.y).abs())
   }
 }

@@ -103,7 +103,7 @@ proof fn lane_covers_spot(scene: Scene, node: Int, position: Int) {
   claim scene.tree.nodes[node].west[lane]
     <= spot.x
     <= scene.tree.nodes[node].east[lane]
-    < scene.query.width
+    < scene.query.surface.size.width
   claim scene.tree.nodes[node].south[lane]
     <= spot.y
     <= scene.tree.nodes[node].north[lane]

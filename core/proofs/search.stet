@@ -100,7 +100,7 @@ spec fn Search.has_settled(self, scene: Scene, position: Int) -> Bool {
   opaque
 
   items = @best.items()
-  not scene.query.has_low_gaps()
+  not scene.query.surface.has_low_gaps()
     or @times_kept(position) > 0
     or (items.size > 0 and items.size == @query.count and not scene.beats(position, items[0]))
 }
@@ -131,7 +131,7 @@ spec fn is_searched(before: Search, after: Search, scene: Scene, lanes: [Int]) -
 spec fn Scene.is_within(self, position: Int, lane: Int, gaps: Gaps, peaks: Row) -> Bool {
   0 <= lane < lane_count
     and gaps[lane] != dealt_with
-    and (gaps[lane] <= @distance(position) or not @query.has_low_gaps())
+    and (gaps[lane] <= @distance(position) or not @query.surface.has_low_gaps())
     and @spot(position).importance <= peaks[lane]
 }
 
@@ -232,23 +232,21 @@ proof fn lane_is_fresh(
 spec fn Node.is_gap(self, lane: Lane, query: Query, gap: Int) -> Bool {
   opaque
 
-  not query.has_low_gaps() or every point: Point {
+  not query.surface.has_low_gaps() or every point: Point {
     if @west[lane] <= point.x <= @east[lane] and @south[lane] <= point.y <= @north[lane] {
       gap <= query.distance(point.x, point.y)
     }
   }
 }
 
-spec fn Node.squared_gap_on(self, globe: Sphere, lane: Lane, from: Point) -> Int {
-  metres = globe.gap(@west[lane], @east[lane], @south[lane], @north[lane], from)
+spec fn Node.squared_gap_on(self, sphere: Sphere, lane: Lane, from: Point) -> Int {
+  metres = sphere.gap(@west[lane], @east[lane], @south[lane], @north[lane], from)
   metres * metres
 }
 
-proof fn globe_gap_is_low(node: Node, lane: Lane, query: Query, globe: Sphere, gap: Int) {
-  require query.sphere == globe,
-    is_on_its_sphere(query),
-    node.is_on_map(lane, largest_map_for(query))
-  require gap == node.squared_gap_on(globe, lane, query.from)
+proof fn sphere_gap_is_low(node: Node, lane: Lane, query: Query, sphere: Sphere, gap: Int) {
+  require query.surface.sphere == sphere, node.is_on_map(lane, query.surface.size)
+  require gap == node.squared_gap_on(sphere, lane, query.from)
   claim node.is_gap(lane, query, gap)
 }
 
@@ -308,9 +306,8 @@ proof fn leaf_is_in_lane(scene: Scene, node: Int, lane: Int) {
 }
 
 spec fn is_leaf_on_map(bytes: [u8], query: Query) -> Bool {
-  is_readable(bytes) and every slot in 0..count_in(bytes) {
-    x_in(bytes, slot) < query.width and y_in(bytes, slot) < geometry.max_height
-  }
+  is_readable(bytes)
+    and every slot in 0..count_in(bytes) { query.surface.has(x_in(bytes, slot), y_in(bytes, slot)) }
 }
 
 proof fn leaf_is_on_map(scene: Scene, number: Int) {
@@ -435,7 +432,7 @@ proof fn kept_are_answer(scene: Scene, search: Search, best: [Found], neighbors:
   spec items = search.best.items()
 
   require scene.is_sound(), search.is_right(scene), is_permutation(best, items)
-  require scene.query.has_low_gaps()
+  require scene.query.surface.has_low_gaps()
   require every position in 0..scene.end() {
     if scene.wants(position) { search.has_settled(scene, position) }
   }
