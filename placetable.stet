@@ -299,7 +299,7 @@ pub proof fn answers_use_distance(table: PlaceTable, globe: Globe, x: Int, y: In
   require place.x.abs() <= 180 * globe.steps_per_degree,
     place.y.abs() <= 90 * globe.steps_per_degree
 
-  claim table.query(x, y, 1, none, none).distance(place.x - west, place.y - south)
+  claim table.query(x, y, 1, none, none).squared_distance(place.x - west, place.y - south)
     == globe.distance(x, y, place.x, place.y) * globe.distance(x, y, place.x, place.y)
 }
 
@@ -311,8 +311,8 @@ pub proof fn seam_is_one_meridian(table: PlaceTable, globe: Globe, x: Int, y: In
   require table.globe == globe, 0 <= y - south < table.extent.height
   require place_y.abs() <= 90 * globe.steps_per_degree
 
-  claim table.query(x, y, 1, none, none).distance(seam - west, place_y - south)
-    == table.query(x, y, 1, none, none).distance(-seam - west, place_y - south)
+  claim table.query(x, y, 1, none, none).squared_distance(seam - west, place_y - south)
+    == table.query(x, y, 1, none, none).squared_distance(-seam - west, place_y - south)
   claim globe.distance(x, y, seam, place_y) == globe.distance(x, y, -seam, place_y)
 }
 

@@ -72,7 +72,7 @@ pub inline fn Query.neighbor(
   importance: Importance,
   squared_distance: Int,
 ) -> Neighbor {
-  proved require @fits(point.x, point.y), squared_distance == @distance(point.x, point.y)
+  proved require @fits(point.x, point.y), squared_distance == @squared_distance(point.x, point.y)
   claim never panics
   claim @is_neighbor(result, Spot { x: point.x, y: point.y, importance, name: name.bytes })
 
@@ -91,32 +91,32 @@ pub spec fn spot_of(place: Place, west: Int, south: Int) -> Spot {
   }
 }
 
-pub spec fn Query.distance(self, x: Int, y: Int) -> Int {
+pub spec fn Query.squared_distance(self, x: Int, y: Int) -> Int {
   @surface.exact_squared_distance(@from, x, y)
 }
 
 pub spec fn Query.is_neighbor(self, neighbor: Neighbor, spot: Spot) -> Bool {
   spot_of(neighbor.place, @west, @south) == spot
-    and neighbor.squared_distance == @distance(spot.x, spot.y)
+    and neighbor.squared_distance == @squared_distance(spot.x, spot.y)
 }
 
 // The nearer place comes first, then the more important, then the earlier name.
-pub spec fn ranks_before(a_distance: Int, a: Spot, b_distance: Int, b: Spot) -> Bool {
+pub spec fn ranks_before(a_square: Int, a: Spot, b_square: Int, b: Spot) -> Bool {
   opaque
 
-  if a_distance != b_distance { return a_distance < b_distance }
+  if a_square != b_square { return a_square < b_square }
   if a.importance != b.importance { return a.importance > b.importance }
   if a.name != b.name { return a.name < b.name }
   if a.x != b.x { a.x < b.x } else { a.y < b.y }
 }
 
 pub spec fn Query.outranks(self, a: Spot, b: Spot) -> Bool {
-  ranks_before(@distance(a.x, a.y), a, @distance(b.x, b.y), b)
+  ranks_before(@squared_distance(a.x, a.y), a, @squared_distance(b.x, b.y), b)
 }
 
 // The place is important enough, and near enough.
 pub spec fn Query.wants(self, spot: Spot) -> Bool {
-  spot.importance >= @least_importance and @reaches(@distance(spot.x, spot.y))
+  spot.importance >= @least_importance and @reaches(@squared_distance(spot.x, spot.y))
 }
 
 // `found` is what you'd get by measuring all of the places, sorting those that are wanted, and

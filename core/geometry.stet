@@ -72,19 +72,19 @@ pub fn Rect.split(self, median: Point) -> (Rect, Rect) {
 }
 
 // The squared length of a straight line that doesn't wrap.
-spec fn flat_distance(x: Int, y: Int, to: Point) -> Int {
+spec fn squared_line(x: Int, y: Int, to: Point) -> Int {
   (x - to.x) * (x - to.x) + (y - to.y) * (y - to.y)
 }
 
 // The shortest of the direct line and the lines across the seam, one in each direction.
-pub spec fn exact_distance(from: Point, x: Int, y: Int, width: Int) -> Int {
+pub spec fn exact_squared_distance(from: Point, x: Int, y: Int, width: Int) -> Int {
   opaque
 
   claim result >= 0
 
   min(
-    flat_distance(x, y, from),
-    min(flat_distance(x - width, y, from), flat_distance(x + width, y, from)),
+    squared_line(x, y, from),
+    min(squared_line(x - width, y, from), squared_line(x + width, y, from)),
   )
 }
 
@@ -93,11 +93,11 @@ pub fn squared_distance(a: Point, b: Point, width: Width) -> Int {
 
   // It's the shortest of the direct line and the lines across the seam, one in each direction.
   claim result == min(
-    flat_distance(a.x, a.y, b),
-    min(flat_distance(a.x - width, a.y, b), flat_distance(a.x + width, a.y, b)),
+    squared_line(a.x, a.y, b),
+    min(squared_line(a.x - width, a.y, b), squared_line(a.x + width, a.y, b)),
   )
 
-  claim result == exact_distance(a, b.x, b.y, width) and result < Int.max_value()
+  claim result == exact_squared_distance(a, b.x, b.y, width) and result < Int.max_value()
 
   direct = (a.x - b.x).abs()
   squared_length(min(direct, width - direct), (a.y - b.y).abs())
@@ -135,7 +135,7 @@ pub proof fn distance_has_sides(from: Point, x: Int, y: Int, width: Width) {
 
   require from.x < width, 0 <= x < width, 0 <= y < max_height
 
-  claim exact_distance(from, x, y, width) == across * across + up * up
+  claim exact_squared_distance(from, x, y, width) == across * across + up * up
 
   prove squared_distance(from, Point { x, y }, width) == across * across + up * up
 }

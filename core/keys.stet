@@ -84,7 +84,7 @@ spec fn is_gap_key(key: u32, node: Node, lane: Lane, query: Query) -> Bool {
   node.peak[lane] < query.least_importance or every point: Point {
     if node.west[lane] <= point.x <= node.east[lane]
         and node.south[lane] <= point.y <= node.north[lane] {
-      block(key) <= highest_key(query.distance(point.x, point.y))
+      block(key) <= highest_key(query.squared_distance(point.x, point.y))
     }
   }
 }
@@ -137,9 +137,9 @@ inline fn Probe.gaps(self, node: Node, count: LaneCount, query: ProofOnly<Query>
 
 inline fn gap_between(low: u32, high: u32, at: u32) -> u32 { max(low, at) -% min(high, at) }
 
-// The key is this distance's, give or take rounding.
-spec fn is_key_for(key: Int, distance: Int) -> Bool {
-  lowest_key(distance) - lane_bits <= block(key) <= highest_key(distance)
+// The key is this squared distance's, give or take rounding.
+spec fn is_key_for(key: Int, square: Int) -> Bool {
+  lowest_key(square) - lane_bits <= block(key) <= highest_key(square)
 }
 
 inline fn Probe.keys(self, places: Places, count: LaneCount, query: ProofOnly<Query>) -> Row {
@@ -152,7 +152,7 @@ inline fn Probe.keys(self, places: Places, count: LaneCount, query: ProofOnly<Qu
   claim every lane in 0..lane_count {
     if lane < count and places.importance[lane] >= query.least_importance {
       result[lane] % 32 == lane
-        and is_key_for(result[lane], query.distance(places.x[lane], places.y[lane]))
+        and is_key_for(result[lane], query.squared_distance(places.x[lane], places.y[lane]))
     } else {
       result[lane] == no_key
     }
@@ -161,7 +161,7 @@ inline fn Probe.keys(self, places: Places, count: LaneCount, query: ProofOnly<Qu
   prove every lane in 0..count {
     is_key_for(
       @key(places.x[lane], places.y[lane], lane),
-      query.distance(places.x[lane], places.y[lane]),
+      query.squared_distance(places.x[lane], places.y[lane]),
     )
   } by {
     place_key_is_close(self, query, places.x[lane], places.y[lane], lane)

@@ -80,10 +80,11 @@ inline fn Found.neighbor(self, query: Query) -> Neighbor {
   query.neighbor(@record.text(), @record.point, @record.importance, @squared_distance)
 }
 
-// Stands for the gap of a box that has been dealt with. No real one is this large.
-const dealt_with = Int.max_value()
+// The squared gaps to a node's boxes, or the squared distances to a leaf's places.
+type Squares = [Int; lane_count]
 
-type Gaps = [Int; lane_count]
+// Stands for the square of a box or a place that has been dealt with. No real one is this large.
+const dealt_with = Int.max_value()
 
 // allow(may-not-terminate): each call goes down a level, and there are at most 13.
 simd fn Search.visit(edit self, tree: Tree, number: Size, scene: ProofOnly<Scene>) {
@@ -95,23 +96,24 @@ simd fn Search.visit(edit self, tree: Tree, number: Size, scene: ProofOnly<Scene
   claim @is_right(scene) and is_searched(old self, self, scene, lanes)
 
   node = tree.nodes[number]
-  var gaps = node.exact_gaps(tree.child_count(number), @query)
-  proof exact_gaps_are_low(scene, number, gaps)
+  var squares = node.squared_gaps(tree.child_count(number), @query)
+  proof gaps_are_low(scene, number, squares)
   loop {
     // A place in a box that has been dealt with is kept, or can't be among the best.
-    invariant @is_right(scene) and is_part_searched(old self, self, scene, lanes, gaps, node.peak)
-    invariant every lane in tree.child_count(number)..lane_count { gaps[lane] == dealt_with }
+    invariant @is_right(scene)
+      and is_part_searched(old self, self, scene, lanes, squares, node.peak)
+    invariant every lane in tree.child_count(number)..lane_count { squares[lane] == dealt_with }
 
     // The cutoff may have tightened since the last box.
-    spec all_gaps = gaps
-    @drop_unwanted(edit gaps, node.peak)
-    proof dropping_loses_nothing(old self, self, scene, lanes, all_gaps, gaps, node.peak)
+    spec all_squares = squares
+    @drop_unwanted(edit squares, node.peak)
+    proof dropping_loses_nothing(old self, self, scene, lanes, all_squares, squares, node.peak)
 
-    nearest = nearest_lane(gaps)
-    if gaps[nearest] == dealt_with { return }
+    nearest = nearest_lane(squares)
+    if squares[nearest] == dealt_with { return }
 
-    spec old_gaps = gaps
-    gaps[nearest] = dealt_with
+    spec old_squares = squares
+    squares[nearest] = dealt_with
 
     // A leaf has a number here too, counting on from the last node's.
     child = tree.first_child(number) + nearest
@@ -123,7 +125,7 @@ simd fn Search.visit(edit self, tree: Tree, number: Size, scene: ProofOnly<Scene
           self,
           scene,
           number,
-          old_gaps,
+          old_squares,
           node.peak,
           nearest,
           leader,
@@ -135,18 +137,18 @@ simd fn Search.visit(edit self, tree: Tree, number: Size, scene: ProofOnly<Scene
     if number < tree.first_lowest() {
       spec inner = scene.lanes_of(child)
       proof node_is_in_lane(scene, number, nearest)
-      proof lane_is_fresh(old self, self, scene, lanes, old_gaps, node.peak, nearest, inner)
+      proof lane_is_fresh(old self, self, scene, lanes, old_squares, node.peak, nearest, inner)
       @visit(tree, child, scene)
     } else {
       starts = tree.starts[number - tree.first_lowest()]
       tree.prefetch_leaf(starts, nearest)
       prefetch_names(@names, starts, nearest)
-      tree.prefetch_leaf(starts, nearest_lane(gaps))
+      tree.prefetch_leaf(starts, nearest_lane(squares))
 
       spec leaf_number = lane_count * (number - tree.first_lowest()) + nearest
       spec inner = scene.slots_of(leaf_number)
       proof leaf_is_in_lane(scene, number, nearest)
-      proof lane_is_fresh(old self, self, scene, lanes, old_gaps, node.peak, nearest, inner)
+      proof lane_is_fresh(old self, self, scene, lanes, old_squares, node.peak, nearest, inner)
       proof leaf_is_on_map(scene, leaf_number)
       prove is_readable(tree.leaves[starts.leaf(nearest)..])
       @scan(tree.leaf(starts, nearest), starts.names[nearest], scene, proof_only(leaf_number))
@@ -154,69 +156,70 @@ simd fn Search.visit(edit self, tree: Tree, number: Size, scene: ProofOnly<Scene
   }
 }
 
-inline fn Node.exact_gaps(self, count: LaneCount, query: Query) -> Gaps {
+inline fn Node.squared_gaps(self, count: LaneCount, query: Query) -> Squares {
   proved require every lane in 0..count { @is_on_map(lane, query.surface.size) }
   claim never panics
   claim every lane in 0..lane_count { (result[lane] == dealt_with) == (lane >= count) }
-  claim every lane in 0..count { @is_gap(lane, query, result[lane]) }
+  claim every lane in 0..count { @is_squared_gap(lane, query, result[lane]) }
 
   if query.surface.sphere is some(sphere) {
-    measured = @gaps_on(sphere, count, query.from)
-    prove every lane in 0..count { @is_gap(lane, query, measured[lane]) } by {
+    measured = @squared_gaps_on(sphere, count, query.from)
+    prove every lane in 0..count { @is_squared_gap(lane, query, measured[lane]) } by {
       sphere_gap_is_low(self, lane, query, sphere, measured[lane])
     }
 
     return measured
   }
 
-  var gaps = [dealt_with; lane_count]
-  for lane in 0..count { gaps[lane] = @exact_gap(lane, query) }
+  var squares = [dealt_with; lane_count]
+  for lane in 0..count { squares[lane] = @squared_gap(lane, query) }
 
-  gaps
+  squares
 }
 
-// This and `distances_on` measure the unused lanes too, since a whole row is faster than part of
-// one.
-simd fn Node.gaps_on(self, sphere: Sphere, count: LaneCount, from: Point) -> Gaps {
+// This and `squared_distances_on` measure the unused lanes too, since a whole row is faster than
+// part of one.
+simd fn Node.squared_gaps_on(self, sphere: Sphere, count: LaneCount, from: Point) -> Squares {
   claim never panics
   claim every lane in 0..lane_count { (result[lane] == dealt_with) == (lane >= count) }
   claim every lane in 0..count { result[lane] == @squared_gap_on(sphere, lane, from) }
 
-  var gaps = [dealt_with; lane_count]
+  var squares = [dealt_with; lane_count]
   for lane in 0..lane_count {
     metres = sphere.gap(@west[lane], @east[lane], @south[lane], @north[lane], from)
-    gaps[lane] = if lane < count { metres * metres } else { dealt_with }
+    squares[lane] = if lane < count { metres * metres } else { dealt_with }
   }
 
-  gaps
+  squares
 }
 
-inline fn Node.exact_gap(self, lane: Lane, query: Query) -> Int {
+inline fn Node.squared_gap(self, lane: Lane, query: Query) -> Int {
   proved require @is_on_map(lane, query.surface.size), query.surface.sphere is none
   claim never panics
-  claim result < dealt_with and @is_gap(lane, query, result)
+  claim result < dealt_with and @is_squared_gap(lane, query, result)
 
   @rect(lane).squared_gap(query.from, query.surface.size.width)
 }
 
 // For boxes and their peaks, or for places and their importances.
-inline fn Search.drop_unwanted(self, edit gaps: Gaps, peaks: Row) {
+inline fn Search.drop_unwanted(self, edit squares: Squares, peaks: Row) {
   claim every lane in 0..lane_count {
-    gaps[lane] == if @wants((old gaps)[lane], peaks[lane]) { (old gaps)[lane] } else { dealt_with }
+    squares[lane]
+      == if @wants((old squares)[lane], peaks[lane]) { (old squares)[lane] } else { dealt_with }
   }
 
   for lane in 0..lane_count {
-    gaps[lane] = if @wants(gaps[lane], peaks[lane]) { gaps[lane] } else { dealt_with }
+    squares[lane] = if @wants(squares[lane], peaks[lane]) { squares[lane] } else { dealt_with }
   }
 }
 
-inline fn nearest_lane(gaps: Gaps) -> Lane {
+inline fn nearest_lane(squares: Squares) -> Lane {
   claim never panics
-  claim every lane in 0..lane_count { gaps[result] <= gaps[lane] }
+  claim every lane in 0..lane_count { squares[result] <= squares[lane] }
 
   var least = dealt_with
-  for lane in 0..lane_count { least = min(least, gaps[lane]) }
-  masks.bitmask_x16(lane => gaps[lane] == least).trailing_zeros()
+  for lane in 0..lane_count { least = min(least, squares[lane]) }
+  masks.bitmask_x16(lane => squares[lane] == least).trailing_zeros()
 }
 
 inline fn Search.scan(
@@ -237,73 +240,64 @@ inline fn Search.scan(
 
   proof leaf_is_on_map(scene, number)
   importances = leaf.importances()
-  var distances = exact_distances(leaf, @query)
-  proof distances_are_low(scene, number, distances, importances)
+  var squares = squared_distances(leaf, @query)
+  proof distances_are_low(scene, number, squares, importances)
 
   // Taking the nearest first tightens the cutoff soonest, so that fewer are kept only to be
   // replaced.
   loop {
     // A place that has been dealt with is kept, or can't be among the best.
     invariant @is_right(scene)
-      and is_part_searched(old self, self, scene, slots, distances, importances)
+      and is_part_searched(old self, self, scene, slots, squares, importances)
     invariant every slot in 0..lane_count {
-      distances[slot] == dealt_with
-        or is_slot_distance(leaf.bytes, slot, scene.query, distances[slot])
+      squares[slot] == dealt_with or is_slot_square(leaf.bytes, slot, scene.query, squares[slot])
     }
 
-    spec all_distances = distances
-    @drop_unwanted(edit distances, importances)
-    proof dropping_loses_nothing(
-      old self,
-      self,
-      scene,
-      slots,
-      all_distances,
-      distances,
-      importances,
-    )
+    spec all_squares = squares
+    @drop_unwanted(edit squares, importances)
+    proof dropping_loses_nothing(old self, self, scene, slots, all_squares, squares, importances)
 
-    nearest = nearest_lane(distances)
-    squared_distance = distances[nearest]
+    nearest = nearest_lane(squares)
+    squared_distance = squares[nearest]
     if squared_distance == dealt_with { return }
 
-    spec old_distances = distances
-    distances[nearest] = dealt_with
+    spec old_squares = squares
+    squares[nearest] = dealt_with
     proof slot_is_sound(scene.tree, scene.names.size, number, nearest)
     record = leaf.record(nearest, @names[names_start..])
     found = Found { record, squared_distance, position: proof_only(lane_count * number + nearest) }
     spec inner = scene.just(found.position)
     proof cutoff_is_in_reach(self, scene, squared_distance)
     proof slot_is_found(scene, number, nearest, found)
-    proof lane_is_fresh(old self, self, scene, slots, old_distances, importances, nearest, inner)
+    proof lane_is_fresh(old self, self, scene, slots, old_squares, importances, nearest, inner)
     @keep(found, scene)
   }
 }
 
-inline fn exact_distances(leaf: Leaf, query: Query) -> Gaps {
+inline fn squared_distances(leaf: Leaf, query: Query) -> Squares {
   proved require is_leaf_on_map(leaf.bytes, query)
   claim never panics
   claim every slot in 0..lane_count {
     if slot < leaf.count {
-      is_slot_distance(leaf.bytes, slot, query, result[slot])
+      is_slot_square(leaf.bytes, slot, query, result[slot])
     } else {
       result[slot] == dealt_with
     }
   }
 
-  if query.surface.sphere is some(sphere) { return distances_on(sphere, leaf, query.from) }
+  if query.surface.sphere is some(sphere) { return squared_distances_on(sphere, leaf, query.from) }
 
   (xs, ys) = (leaf.x_offsets(), leaf.y_offsets())
-  var distances = [dealt_with; lane_count]
+  var squares = [dealt_with; lane_count]
   for slot in 0..leaf.count {
     point = Point { x: leaf.west + xs[slot], y: leaf.south + ys[slot] }
-    distances[slot] = geometry.squared_distance(query.from, point, query.surface.size.width)
+    squares[slot] = geometry.squared_distance(query.from, point, query.surface.size.width)
   }
 
-  distances
+  squares
 }
 
-simd fn distances_on(sphere: Sphere, leaf: Leaf, from: Point) -> Gaps {
+simd fn squared_distances_on(sphere: Sphere, leaf: Leaf, from: Point) -> Squares {
   proved require is_readable(leaf.bytes)
   proved require every slot in 0..leaf.count {
     x_in(leaf.bytes, slot) < geometry.max_width and y_in(leaf.bytes, slot) < geometry.max_height
@@ -313,20 +307,20 @@ simd fn distances_on(sphere: Sphere, leaf: Leaf, from: Point) -> Gaps {
   claim every slot in 0..lane_count {
     result[slot]
       == if slot < leaf.count {
-        sphere.exact_distance(from, x_in(leaf.bytes, slot), y_in(leaf.bytes, slot))
+        sphere.squared_metres(from, x_in(leaf.bytes, slot), y_in(leaf.bytes, slot))
       } else {
         dealt_with
       }
   }
 
   (xs, ys) = (leaf.x_offsets(), leaf.y_offsets())
-  var distances = [dealt_with; lane_count]
+  var squares = [dealt_with; lane_count]
   for slot in 0..lane_count {
     metres = sphere.metres(from, leaf.west +% xs[slot], leaf.south +% ys[slot])
-    distances[slot] = if slot < leaf.count { metres * metres } else { dealt_with }
+    squares[slot] = if slot < leaf.count { metres * metres } else { dealt_with }
   }
 
-  distances
+  squares
 }
 
 inline fn Search.wants(self, squared_distance: Int, importance: Importance) -> Bool {

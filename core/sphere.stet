@@ -31,7 +31,7 @@ pub inline fn Sphere.metres(self, from: Point, x: u32, y: u32) -> Metres {
 }
 
 // The square of `metres`, for claims.
-pub spec fn Sphere.exact_distance(self, from: Point, x: Int, y: Int) -> Int {
+pub spec fn Sphere.squared_metres(self, from: Point, x: Int, y: Int) -> Int {
   opaque
 
   claim 0 <= result < Int.max_value()

@@ -33,8 +33,8 @@ pub spec fn Surface.has(self, x: Int, y: Int) -> Bool {
 
 // What `squared_distance` should return, for claims.
 pub spec fn Surface.exact_squared_distance(self, from: Point, x: Int, y: Int) -> Int {
-  if @sphere is some(sphere) { return sphere.exact_distance(from, x, y) }
-  geometry.exact_distance(from, x, y, @size.width)
+  if @sphere is some(sphere) { return sphere.squared_metres(from, x, y) }
+  geometry.exact_squared_distance(from, x, y, @size.width)
 }
 
 pub fn Surface.squared_distance(self, from: Point, to: Point) -> Int {

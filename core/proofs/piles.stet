@@ -64,11 +64,11 @@ proof fn leader_leads_node(tree: Tree, names: [u8], node: Int, leaders: [Size?],
 
 // The search has no use for this place.
 spec fn Search.rejects(self, spot: Spot) -> Bool {
-  (items, distance) = (@best.items(), @query.distance(spot.x, spot.y))
+  (items, square) = (@best.items(), @query.squared_distance(spot.x, spot.y))
   not @query.wants(spot)
     or (items.size > 0
       and items.size == @query.count
-      and not ranks_before(distance, spot, items[0].squared_distance, items[0].record.spot()))
+      and not ranks_before(square, spot, items[0].squared_distance, items[0].record.spot()))
 }
 
 proof fn leader_is_on_map(scene: Scene, id: Int, leader: Size) {
@@ -85,7 +85,7 @@ proof fn passing_loses_nothing(
   after: Search,
   scene: Scene,
   node: Int,
-  gaps: Gaps,
+  squares: Squares,
   peaks: Row,
   lane: Lane,
   leader: Int,
@@ -95,9 +95,9 @@ proof fn passing_loses_nothing(
   require scene.is_sound(), after.is_right(scene), after.rejects(scene.spot(leader))
   require node >= 0, lane < child_count_of(root_child_count, node)
   require scene.tree.is_leader(scene.names, first_child_of(root_child_count, node) + lane, leader)
-  require is_part_searched(before, after, scene, lanes, gaps, peaks)
+  require is_part_searched(before, after, scene, lanes, squares, peaks)
 
-  claim is_part_searched(before, after, scene, lanes, gaps.with_item_at(lane, dealt_with), peaks)
+  claim is_part_searched(before, after, scene, lanes, squares.with_item_at(lane, dealt_with), peaks)
 
   prove every position in 0..scene.end() {
     if scene.wants(position) and scene.lane(node, position) == lane {

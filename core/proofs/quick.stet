@@ -20,7 +20,7 @@ spec fn Scene.highest(self, position: Int) -> Int {
 
   claim result <= 0x6000_0000
 
-  highest_key(@distance(position))
+  highest_key(@squared_distance(position))
 }
 
 // The place is under one of the node's lanes, whose key isn't too high for it.
@@ -209,7 +209,7 @@ spec fn Scene.has_block(self, position: Int, key_block: Int) -> Bool {
 
   claim if result { key_block <= @highest(position) }
 
-  is_key_for(key_block, @distance(position)) and key_block <= @highest(position)
+  is_key_for(key_block, @squared_distance(position)) and key_block <= @highest(position)
 }
 
 // The lane has a place that the query wants, and this is its key.
@@ -253,7 +253,7 @@ proof fn slot_is_keyed(scene: Scene, number: Int, places: Places, keys: Row, slo
   require places.is_slot(slot, bytes, names_offset(scene.tree.leaves, number))
   require if slot < count_in(bytes) and places.importance[slot] >= scene.query.least_importance {
     keys[slot] % 32 == slot
-      and is_key_for(keys[slot], scene.query.distance(places.x[slot], places.y[slot]))
+      and is_key_for(keys[slot], scene.query.squared_distance(places.x[slot], places.y[slot]))
   } else {
     keys[slot] == no_key
   }
@@ -336,7 +336,7 @@ proof fn far_ranks_after(scene: Scene, near: Int, key: u32, far: Int) {
     scene.may_have_key(far, key + slack)
   claim near != far and not scene.query.outranks(scene.spot(far), scene.spot(near))
 
-  slack_separates(block(key), scene.distance(near), scene.distance(far))
+  slack_separates(block(key), scene.squared_distance(near), scene.squared_distance(far))
 }
 
 proof fn nearest_is_answer(scene: Scene, one: Nearest, found: [Neighbor]) {

@@ -24,30 +24,30 @@ const max_drift = 13
 // A key without its lane.
 spec fn block(key: Int) -> Int { key / 32 * 32 }
 
-spec fn rounded_bits(distance: Int) -> Int {
+spec fn rounded_bits(square: Int) -> Int {
   opaque
 
   claim 0 <= result <= 0x5f80_0000
 
-  if distance <= 0 { return 0 }
-  prove 0.5 <= F32(min(distance, Int.max_value())) <= greatest_spaced
+  if square <= 0 { return 0 }
+  prove 0.5 <= F32(min(square, Int.max_value())) <= greatest_spaced
   prove greatest_spaced.bits() <= 0x5f80_0000
-  F32(min(distance, Int.max_value())).bits()
+  F32(min(square, Int.max_value())).bits()
 }
 
 // What a distance's bits can come to, whichever two sides it's worked out from.
-spec fn highest_key(distance: Int) -> Int {
+spec fn highest_key(square: Int) -> Int {
   opaque
 
   claim result <= 0x6000_0000
 
-  if floats_are_spaced() { rounded_bits(distance) + max_drift } else { 0x6000_0000 }
+  if floats_are_spaced() { rounded_bits(square) + max_drift } else { 0x6000_0000 }
 }
 
-spec fn lowest_key(distance: Int) -> Int {
+spec fn lowest_key(square: Int) -> Int {
   opaque
 
-  if floats_are_spaced() { rounded_bits(distance) - max_drift } else { 0 }
+  if floats_are_spaced() { rounded_bits(square) - max_drift } else { 0 }
 }
 
 proof fn bits_rise(near: Int, far: Int) {
@@ -71,24 +71,24 @@ proof fn slack_separates(key: Int, near: Int, far: Int) {
   if far <= near { bits_rise(far, near) }
 }
 
-proof fn rounding_is_small(across: i32, up: i32, distance: Int) {
-  require distance == across * across + up * up, 1 <= distance <= Int.max_value()
+proof fn rounding_is_small(across: i32, up: i32, square: Int) {
+  require square == across * across + up * up, 1 <= square <= Int.max_value()
   claim 0.5 <= rounded_square(across, up) <= 1e19
-  claim rounded_square(across, up) <= F32(distance) * 1.0000007
-  claim F32(distance) <= rounded_square(across, up) * 1.0000007
+  claim rounded_square(across, up) <= F32(square) * 1.0000007
+  claim F32(square) <= rounded_square(across, up) * 1.0000007
 }
 
-proof fn key_is_close(across: u32, up: u32, lane: Lane, distance: Int) {
+proof fn key_is_close(across: u32, up: u32, lane: Lane, square: Int) {
   spec (x, y) = (i32.wrap(across), i32.wrap(up))
 
-  require distance == x * x + y * y, distance <= Int.max_value()
+  require square == x * x + y * y, square <= Int.max_value()
 
-  claim is_key_for(key_of(across, up, lane), distance)
+  claim is_key_for(key_of(across, up, lane), square)
 
-  if distance == 0 {
+  if square == 0 {
     prove rounded_square(0, 0).bits() == 0
   } else {
-    rounding_is_small(x, y, distance)
+    rounding_is_small(x, y, square)
     prove rounded_square(x, y).bits() <= 0x6000_0000
   }
 }
@@ -96,20 +96,20 @@ proof fn key_is_close(across: u32, up: u32, lane: Lane, distance: Int) {
 // The sides may have wrapped, so each is only right apart from its sign.
 proof fn sides_give_key(across: u32, up: u32, lane: Lane, long_across: Int, long_up: Int) {
   spec (x, y) = (Int(i32.wrap(across)).abs(), Int(i32.wrap(up)).abs())
-  spec distance = long_across * long_across + long_up * long_up
+  spec square = long_across * long_across + long_up * long_up
 
   require x <= long_across <= 1 << 31, y <= long_up < 1 << 31
 
-  claim block(key_of(across, up, lane)) <= highest_key(distance)
-  claim if x == long_across and y == long_up { is_key_for(key_of(across, up, lane), distance) }
+  claim block(key_of(across, up, lane)) <= highest_key(square)
+  claim if x == long_across and y == long_up { is_key_for(key_of(across, up, lane), square) }
 
   key_is_close(across, up, lane, x * x + y * y)
-  bits_rise(x * x + y * y, distance)
+  bits_rise(x * x + y * y, square)
 }
 
 proof fn place_key_is_close(probe: Probe, query: Query, x: u32, y: u32, lane: Lane) {
   require probe.is_for(query), x < query.surface.size.width, y < geometry.max_height
-  claim is_key_for(probe.key(x, y, lane), query.distance(x, y))
+  claim is_key_for(probe.key(x, y, lane), query.squared_distance(x, y))
 
   direct = gap_between(x, x, probe.x)
   across = geometry.columns_apart(query.from.x, x, query.surface.size.width)
@@ -143,7 +143,7 @@ proof fn gap_key_is_low(
   prove every point: Point {
     if node.west[lane] <= point.x <= node.east[lane]
         and node.south[lane] <= point.y <= node.north[lane] {
-      block(key) <= highest_key(query.distance(point.x, point.y))
+      block(key) <= highest_key(query.squared_distance(point.x, point.y))
     }
   } by {
     across = geometry.columns_apart(query.from.x, point.x, query.surface.size.width)

@@ -32,8 +32,8 @@ proof fn wanted_is_whole(scene: Scene, position: Int) {
 
 spec fn Scene.spot(self, position: Int) -> Spot { @tree.spot_at(@names, position) }
 
-spec fn Scene.distance(self, position: Int) -> Int {
-  @query.distance(@spot(position).x, @spot(position).y)
+spec fn Scene.squared_distance(self, position: Int) -> Int {
+  @query.squared_distance(@spot(position).x, @spot(position).y)
 }
 
 spec fn Scene.end(self) -> Int { lane_count * @tree.leaf_total() }

@@ -53,7 +53,7 @@ proof fn ranking_is_order(items: [Found]) {
 spec fn Scene.is_found(self, found: Found) -> Bool {
   @wants(found.position)
     and found.record.spot() == @spot(found.position)
-    and found.squared_distance == @distance(found.position)
+    and found.squared_distance == @squared_distance(found.position)
 }
 
 spec fn times_in(items: [Found], position: Int) -> Int {
@@ -106,7 +106,12 @@ spec fn Search.has_settled(self, scene: Scene, position: Int) -> Bool {
 }
 
 spec fn Scene.beats(self, position: Int, found: Found) -> Bool {
-  ranks_before(@distance(position), @spot(position), found.squared_distance, found.record.spot())
+  ranks_before(
+    @squared_distance(position),
+    @spot(position),
+    found.squared_distance,
+    found.record.spot(),
+  )
 }
 
 spec fn Search.has_none_in(self, lanes: [Int]) -> Bool {
@@ -128,19 +133,19 @@ spec fn is_searched(before: Search, after: Search, scene: Scene, lanes: [Int]) -
 }
 
 // The place is no nearer than its lane's gap, and no more important than its peak.
-spec fn Scene.is_within(self, position: Int, lane: Int, gaps: Gaps, peaks: Row) -> Bool {
+spec fn Scene.is_within(self, position: Int, lane: Int, squares: Squares, peaks: Row) -> Bool {
   0 <= lane < lane_count
-    and gaps[lane] != dealt_with
-    and (gaps[lane] <= @distance(position) or not @query.surface.has_low_gaps())
+    and squares[lane] != dealt_with
+    and (squares[lane] <= @squared_distance(position) or not @query.surface.has_low_gaps())
     and @spot(position).importance <= peaks[lane]
 }
 
-spec fn Scene.is_all_within(self, lanes: [Int], gaps: Gaps, peaks: Row) -> Bool {
+spec fn Scene.is_all_within(self, lanes: [Int], squares: Squares, peaks: Row) -> Bool {
   opaque
 
   every position, lane in lanes {
     lane < lane_count
-      and if lane >= 0 and @wants(position) { @is_within(position, lane, gaps, peaks) }
+      and if lane >= 0 and @wants(position) { @is_within(position, lane, squares, peaks) }
   }
 }
 
@@ -150,13 +155,13 @@ spec fn is_part_searched(
   after: Search,
   scene: Scene,
   lanes: [Int],
-  gaps: Gaps,
+  squares: Squares,
   peaks: Row,
 ) -> Bool {
   opaque
 
   every position, lane in lanes {
-    is_on_course(before, after, scene, position, lane, gaps, peaks)
+    is_on_course(before, after, scene, position, lane, squares, peaks)
   }
 }
 
@@ -166,7 +171,7 @@ spec fn is_on_course(
   scene: Scene,
   position: Int,
   lane: Int,
-  gaps: Gaps,
+  squares: Squares,
   peaks: Row,
 ) -> Bool {
   if lane >= lane_count { return false }
@@ -175,11 +180,11 @@ spec fn is_on_course(
       and if scene.wants(position) and before.has_settled(scene, position) {
         after.has_settled(scene, position)
       }
-  } else if gaps[lane] == dealt_with {
+  } else if squares[lane] == dealt_with {
     not scene.wants(position) or after.has_settled(scene, position)
   } else {
     after.times_kept(position) == 0
-      and (not scene.wants(position) or scene.is_within(position, lane, gaps, peaks))
+      and (not scene.wants(position) or scene.is_within(position, lane, squares, peaks))
   }
 }
 
@@ -188,16 +193,17 @@ proof fn dropping_loses_nothing(
   after: Search,
   scene: Scene,
   lanes: [Int],
-  old_gaps: Gaps,
-  gaps: Gaps,
+  old_squares: Squares,
+  squares: Squares,
   peaks: Row,
 ) {
-  require after.is_right(scene), is_part_searched(before, after, scene, lanes, old_gaps, peaks)
+  require after.is_right(scene), is_part_searched(before, after, scene, lanes, old_squares, peaks)
   require every lane in 0..lane_count {
-    gaps[lane] == if after.wants(old_gaps[lane], peaks[lane]) { old_gaps[lane] } else { dealt_with }
+    squares[lane]
+      == if after.wants(old_squares[lane], peaks[lane]) { old_squares[lane] } else { dealt_with }
   }
 
-  claim is_part_searched(before, after, scene, lanes, gaps, peaks)
+  claim is_part_searched(before, after, scene, lanes, squares, peaks)
 }
 
 // The inner lanes have just the positions of this one of the outer lanes.
@@ -218,23 +224,23 @@ proof fn lane_is_fresh(
   after: Search,
   scene: Scene,
   lanes: [Int],
-  gaps: Gaps,
+  squares: Squares,
   peaks: Row,
   taken: Lane,
   inner: [Int],
 ) {
-  require is_part_searched(before, after, scene, lanes, gaps, peaks)
-  require gaps[taken] != dealt_with, fills_lane(inner, lanes, taken)
+  require is_part_searched(before, after, scene, lanes, squares, peaks)
+  require squares[taken] != dealt_with, fills_lane(inner, lanes, taken)
   claim after.has_none_in(inner)
 }
 
 // No point in the lane's box is nearer than this.
-spec fn Node.is_gap(self, lane: Lane, query: Query, gap: Int) -> Bool {
+spec fn Node.is_squared_gap(self, lane: Lane, query: Query, square: Int) -> Bool {
   opaque
 
   not query.surface.has_low_gaps() or every point: Point {
     if @west[lane] <= point.x <= @east[lane] and @south[lane] <= point.y <= @north[lane] {
-      gap <= query.distance(point.x, point.y)
+      square <= query.squared_distance(point.x, point.y)
     }
   }
 }
@@ -244,23 +250,24 @@ spec fn Node.squared_gap_on(self, sphere: Sphere, lane: Lane, from: Point) -> In
   metres * metres
 }
 
-proof fn sphere_gap_is_low(node: Node, lane: Lane, query: Query, sphere: Sphere, gap: Int) {
+proof fn sphere_gap_is_low(node: Node, lane: Lane, query: Query, sphere: Sphere, square: Int) {
   require query.surface.sphere == sphere, node.is_on_map(lane, query.surface.size)
-  require gap == node.squared_gap_on(sphere, lane, query.from)
-  claim node.is_gap(lane, query, gap)
+  require square == node.squared_gap_on(sphere, lane, query.from)
+  claim node.is_squared_gap(lane, query, square)
 }
 
-proof fn exact_gaps_are_low(scene: Scene, number: Int, gaps: Gaps) {
+proof fn gaps_are_low(scene: Scene, number: Int, squares: Squares) {
   require scene.is_sound(), 0 <= number < scene.tree.nodes.size
   require every lane in 0..child_count_of(scene.tree.root_child_count, number) {
-    gaps[lane] != dealt_with and scene.tree.nodes[number].is_gap(lane, scene.query, gaps[lane])
+    squares[lane] != dealt_with
+      and scene.tree.nodes[number].is_squared_gap(lane, scene.query, squares[lane])
   }
 
-  claim scene.is_all_within(scene.lanes_of(number), gaps, scene.tree.nodes[number].peak)
+  claim scene.is_all_within(scene.lanes_of(number), squares, scene.tree.nodes[number].peak)
 
   node = scene.tree.nodes[number]
   prove every position, lane in scene.lanes_of(number) {
-    if lane >= 0 and scene.wants(position) { scene.is_within(position, lane, gaps, node.peak) }
+    if lane >= 0 and scene.wants(position) { scene.is_within(position, lane, squares, node.peak) }
   } by {
     lane_covers_spot(scene, number, position)
   }
@@ -318,21 +325,21 @@ proof fn leaf_is_on_map(scene: Scene, number: Int) {
   leaf_is_sound(scene.tree, scene.names.size, number)
 }
 
-spec fn is_slot_distance(bytes: [u8], slot: Int, query: Query, distance: Int) -> Bool {
+spec fn is_slot_square(bytes: [u8], slot: Int, query: Query, square: Int) -> Bool {
   slot < count_in(bytes)
-    and distance < dealt_with
-    and distance == query.distance(x_in(bytes, slot), y_in(bytes, slot))
+    and square < dealt_with
+    and square == query.squared_distance(x_in(bytes, slot), y_in(bytes, slot))
 }
 
-proof fn distances_are_low(scene: Scene, number: Int, distances: Gaps, importances: Row) {
+proof fn distances_are_low(scene: Scene, number: Int, squares: Squares, importances: Row) {
   spec bytes = leaf_bytes(scene.tree.leaves, number)
 
   require every slot in 0..lane_count {
     importances[slot] == importance_in(bytes, slot)
-      and (slot >= count_in(bytes) or is_slot_distance(bytes, slot, scene.query, distances[slot]))
+      and (slot >= count_in(bytes) or is_slot_square(bytes, slot, scene.query, squares[slot]))
   }
 
-  claim scene.is_all_within(scene.slots_of(number), distances, importances)
+  claim scene.is_all_within(scene.slots_of(number), squares, importances)
 }
 
 proof fn slot_is_found(scene: Scene, number: Int, slot: Lane, found: Found) {
@@ -340,7 +347,7 @@ proof fn slot_is_found(scene: Scene, number: Int, slot: Lane, found: Found) {
   spec names = from_byte(scene.names, names_offset(scene.tree.leaves, number))
 
   require 0 <= number < scene.tree.leaf_total(), found.position == lane_count * number + slot
-  require is_slot_distance(bytes, slot, scene.query, found.squared_distance)
+  require is_slot_square(bytes, slot, scene.query, found.squared_distance)
   require found.record.spot() == leaf.spot_in(bytes, names, slot)
   require importance_in(bytes, slot) >= scene.query.least_importance
   require scene.query.reaches(found.squared_distance)
@@ -418,7 +425,7 @@ proof fn twice_is_counted(items: [Found], earlier: Int, later: Int) {
 spec fn Found.is_whole(self, query: Query) -> Bool {
   query.fits(@record.point.x, @record.point.y)
     and is_utf8(@record.name)
-    and @squared_distance == query.distance(@record.point.x, @record.point.y)
+    and @squared_distance == query.squared_distance(@record.point.x, @record.point.y)
 }
 
 proof fn kept_are_whole(scene: Scene, search: Search, best: [Found]) {
