@@ -47,10 +47,7 @@ Arranged<S> is Source {
 
 // Returns the tree of the places, and its names. The same places give the same tree, in any order.
 pub fn build<S: Source>(map_size: MapSize, source: S) -> (Tree, List<u8>) {
-  claim result.0.is_sound(result.1.size)
-    and result.0.has_whole_names(result.1)
-    and result.0.has_right_leaders(result.1)
-    and result.0.map_size == map_size
+  claim result.0.is_finished(result.1) and result.0.map_size == map_size
 
   claim result.0.size == source.spots().size
 
@@ -105,9 +102,7 @@ fn has_each_index_once(entries: [Entry]) -> Bool {
 // map, and may if a name isn't UTF-8.
 pub fn pack<S: Source>(map_size: MapSize, source: S) -> (Tree, List<u8>)? {
   claim if result is some((tree, names)) {
-    tree.is_sound(names.size)
-      and tree.has_whole_names(names)
-      and tree.has_right_leaders(names)
+    tree.is_finished(names)
       and tree.map_size == map_size
       and tree.spots(names) == source.spots()
       and tree.size == source.spots().size
@@ -120,8 +115,8 @@ pub fn pack<S: Source>(map_size: MapSize, source: S) -> (Tree, List<u8>)? {
   whole.leaves.grow_by(rows.padding, 0)
 
   Run { leaves, names } = take whole
-  tree = try Tree.index(map_size, size, leaves, names)
-  (Tree { ..tree, leaves }.with_leaders(names), names)
+  index = try index_leaves(map_size, size, leaves, names)
+  (Tree(index, leaves, names), names)
 }
 
 // Makes a leaf of the places between each bound and the next.

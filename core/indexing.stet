@@ -11,16 +11,24 @@ const nodes_per_job = 32
 // How many bytes ahead to prefetch, in a pass over the leaves or the names.
 const read_ahead = 2048
 
-// Returns none unless there are `size` places, all on the map, and each has a whole name. The tree
-// doesn't have its leaves yet, so that the caller can be copying them meanwhile.
-fn Tree.index(map_size: MapSize, size: Size, leaves: [u8], names: [u8]) -> Tree? {
+// What `Tree.new` needs to know about a tree's leaves. Its fields become the tree's.
+type LeafIndex {
+  size: Size,
+  map_size: MapSize,
+  root_child_count: LaneCount,
+  nodes: List<Node>,
+  starts: List<Starts>,
+}
+
+// Returns none unless there are `size` places, all on the map, and each has a whole name. It only
+// borrows the leaves, so that another core can be copying them meanwhile.
+fn index_leaves(map_size: MapSize, size: Size, leaves: [u8], names: [u8]) -> LeafIndex? {
   claim never panics
-  claim if result is some(tree) {
-    tree.indexes(leaves, names.size)
-      and tree.size == size
-      and tree.map_size == map_size
-      and are_whole_names(leaves, names, 0, tree.leaf_total())
-      and tree.leaf_total() == 1 << depth_for(size)
+  claim if result is some(index) {
+    index.is_for(leaves, names)
+      and index.size == size
+      and index.map_size == map_size
+      and index.leaf_total() == 1 << depth_for(size)
   }
 
   Shape { root_child_count, first_lowest, lowest_count, leaves_per_node } = Shape(size)
@@ -38,7 +46,6 @@ fn Tree.index(map_size: MapSize, size: Size, leaves: [u8], names: [u8]) -> Tree?
     return none
   }
 
-  var tree = Tree { size, map_size, root_child_count, nodes: [], starts, leaves: [] }
   spec lowest = nodes[first_lowest..]
 
   proof all_names_are_whole(leaves, names, lowest_count, leaves_per_node)
@@ -52,12 +59,12 @@ fn Tree.index(map_size: MapSize, size: Size, leaves: [u8], names: [u8]) -> Tree?
       covers_its_children(nodes, root_child_count, done)
     }
 
-    first = tree.first_child(number)
-    nodes[number] = parent_of(nodes[first..first + tree.child_count(number)], proof_only(map_size))
+    first = first_child(root_child_count, number)
+    end = first + child_count(root_child_count, number)
+    nodes[number] = parent_of(nodes[first..end], proof_only(map_size))
   }
 
-  tree.nodes = nodes
-  tree
+  LeafIndex { size, map_size, root_child_count, nodes, starts }
 }
 
 // How many nodes there are, and how many children they have.

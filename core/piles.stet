@@ -10,16 +10,6 @@
 
 part of tree
 
-fn Tree.with_leaders(take self, names: [u8]) -> Tree {
-  proved require @is_sound(names.size)
-  claim never panics
-  claim identical(result, Tree { ..old self, leaders: result.leaders })
-  claim result.has_right_leaders(names)
-
-  @leaders = if @has_pile() { @find_leaders(names) } else { [] }
-  self
-}
-
 // Only speed depends on this.
 simd fn Tree.has_pile(self) -> Bool {
   proved require @has_shape()

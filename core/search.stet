@@ -29,8 +29,7 @@ type Search {
 
 // Returns the best first.
 pub inline fn Tree.nearest(self, names: Str, query: Query) -> List<Neighbor> {
-  proved require @is_sound(names.size), @has_whole_names(names), @has_right_leaders(names)
-  proved require @suits(query)
+  proved require @is_finished(names), @suits(query)
   claim never panics except ["deep recursion"]
   claim if floats_are_spaced() and query.surface.has_low_gaps() {
     query.is_answer(@spots(names), result)
@@ -50,7 +49,7 @@ pub inline fn Tree.nearest(self, names: Str, query: Query) -> List<Neighbor> {
 fn Tree.exact_search(self, names: Str, query: Query) -> List<Neighbor> {
   spec scene = @scene(names, query)
 
-  proved require scene.is_sound(), @has_right_leaders(names)
+  proved require scene.is_sound()
   claim never panics except ["deep recursion"]
   claim if query.surface.has_low_gaps() { query.is_answer(@spots(names), result) }
 
@@ -91,7 +90,7 @@ simd fn Search.visit(edit self, tree: Tree, number: Size, scene: ProofOnly<Scene
   spec lanes = scene.lanes_of(number)
 
   proved require scene.is_sound(), identical(tree, scene.tree), number < tree.nodes.size
-  proved require tree.has_right_leaders(scene.names), @is_right(scene), @has_none_in(lanes)
+  proved require @is_right(scene), @has_none_in(lanes)
   claim never panics except ["deep recursion"]
   claim @is_right(scene) and is_searched(old self, self, scene, lanes)
 
@@ -115,7 +114,6 @@ simd fn Search.visit(edit self, tree: Tree, number: Size, scene: ProofOnly<Scene
     spec old_squares = squares
     squares[nearest] = dealt_with
 
-    // A leaf has a number here too, counting on from the last node's.
     child = tree.first_child(number) + nearest
     if tree.leaders.get(child) is some(some(leader)) {
       proof leader_is_on_map(scene, child, leader)

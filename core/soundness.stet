@@ -4,6 +4,11 @@
 
 part of tree
 
+// All that a query relies on. It's so of every tree that `Tree.new` returns.
+pub spec fn Tree.is_finished(self, names: [u8]) -> Bool {
+  @is_sound(names.size) and @has_whole_names(names) and @has_right_leaders(names)
+}
+
 // Where a leaf starts, found by stepping over those before it.
 spec fn leaf_offset(leaves: [u8], number: Int) -> Int {
   decreases number
@@ -186,23 +191,31 @@ spec fn is_index(
     }
 }
 
+spec fn leaf_total_of(nodes: [Node], starts: [Starts], root_child_count: Int) -> Int {
+  if nodes.size == starts.size { root_child_count } else { lane_count * starts.size }
+}
+
+spec fn LeafIndex.leaf_total(self) -> Int { leaf_total_of(@nodes, @starts, @root_child_count) }
+
+spec fn LeafIndex.is_for(self, leaves: [u8], names: [u8]) -> Bool {
+  is_shape(@size, @root_child_count, @nodes.size - @starts.size, @starts.size)
+    and is_index(@nodes, @starts, @root_child_count, @map_size, leaves, names.size)
+    and are_whole_names(leaves, names, 0, @leaf_total())
+}
+
 pub spec fn Tree.has_shape(self) -> Bool {
   is_shape(@size, @root_child_count, @nodes.size - @starts.size, @starts.size)
 }
 
-spec fn Tree.indexes(self, leaves: [u8], names_size: Int) -> Bool {
-  @has_shape() and is_index(@nodes, @starts, @root_child_count, @map_size, leaves, names_size)
-}
-
 // Every leaf can be read, and each box and peak covers what's directly under it.
-pub spec fn Tree.is_sound(self, names_size: Int) -> Bool { @indexes(@leaves, names_size) }
-
-pub spec fn Tree.leaf_total(self) -> Int {
-  if @nodes.size == @starts.size { @root_child_count } else { lane_count * @starts.size }
+pub spec fn Tree.is_sound(self, names_size: Int) -> Bool {
+  @has_shape() and is_index(@nodes, @starts, @root_child_count, @map_size, @leaves, names_size)
 }
+
+pub spec fn Tree.leaf_total(self) -> Int { leaf_total_of(@nodes, @starts, @root_child_count) }
 
 // No name ends in the middle of a character.
-pub spec fn Tree.has_whole_names(self, names: [u8]) -> Bool {
+spec fn Tree.has_whole_names(self, names: [u8]) -> Bool {
   are_whole_names(@leaves, names, 0, @leaf_total())
 }
 

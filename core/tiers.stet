@@ -35,8 +35,7 @@ pub type Tier {
   pub readonly tree: Tree,
   pub readonly names: Text,
 }
-  claim @tree.is_sound(@names.size) and @tree.has_whole_names(@names)
-  claim @tree.has_right_leaders(@names)
+  claim @tree.is_finished(@names)
 
 pub spec fn Tier.spots(self) -> [Spot] { @tree.spots(@names) }
 
@@ -254,9 +253,7 @@ pub fn Tiers.read(bytes: [u8], map_size: MapSize) -> Tiers? {
 fn read_trees(bytes: [u8], names: [u8], map_size: MapSize) -> (Tree, List<Tier>)? {
   claim never panics
   claim if succeeds and result is some((whole, smaller)) {
-    whole.is_sound(names.size)
-      and whole.has_whole_names(names)
-      and whole.has_right_leaders(names)
+    whole.is_finished(names)
       and whole.map_size == map_size
       and are_tiers(whole.spots(names), map_size, smaller)
   }

@@ -47,7 +47,21 @@ pub type Tree {
   leaves: List<u8>,
   // For each node and then each leaf, the position of its leader if it's a pile (see piles.stet).
   // It's empty if there are no piles.
-  leaders: List<Size?> = [],
+  leaders: List<Size?>,
+}
+
+// Every tree is made here, whether its leaves were just packed or were loaded.
+fn Tree.new(take index: LeafIndex, take leaves: List<u8>, names: [u8]) -> Tree {
+  proved require index.is_for(leaves, names)
+  claim never panics
+  claim result.is_finished(names)
+  claim result.size == old index.size and result.map_size == old index.map_size
+  claim result.leaves == old leaves and result.leaf_total() == (old index).leaf_total()
+
+  LeafIndex { size, map_size, root_child_count, nodes, starts } = take index
+  var tree = Tree { size, map_size, root_child_count, nodes, starts, leaves, leaders: [] }
+  if tree.has_pile() { tree.leaders = tree.find_leaders(names) }
+  tree
 }
 
 // The most is for the largest Size.
@@ -67,12 +81,17 @@ fn depth_for(place_count: Size) -> Depth {
 // The nodes from this one on have leaves as their children.
 inline fn Tree.first_lowest(self) -> Int { @nodes.size - @starts.size }
 
-inline fn Tree.child_count(self, node: Size) -> LaneCount {
-  if node == 0 { @root_child_count } else { lane_count }
+inline fn Tree.child_count(self, node: Size) -> LaneCount { child_count(@root_child_count, node) }
+
+inline fn Tree.first_child(self, node: Size) -> Int { first_child(@root_child_count, node) }
+
+inline fn child_count(root_child_count: LaneCount, node: Size) -> LaneCount {
+  if node == 0 { root_child_count } else { lane_count }
 }
 
-inline fn Tree.first_child(self, node: Size) -> Int {
-  max(1, 1 + @root_child_count + lane_count * (node - 1))
+// A leaf has a number here too, counting on from the last node's.
+inline fn first_child(root_child_count: LaneCount, node: Size) -> Int {
+  max(1, 1 + root_child_count + lane_count * (node - 1))
 }
 
 inline fn Node.rect(self, lane: Lane) -> Rect {
@@ -132,7 +151,7 @@ pub inline fn Tree.record(self, names: [u8], position: Size) -> Record {
 
 // Returns every place in the tree's order, on a map whose corner is at (`west`, `south`).
 pub fn Tree.places(self, names: Str, west: Int, south: Int) -> List<Place> {
-  proved require @is_sound(names.size), @has_whole_names(names)
+  proved require @is_finished(names)
   proved require west + @map_size.width <= Int.max_value(),
     south + @map_size.height <= Int.max_value()
   claim never panics
@@ -234,15 +253,12 @@ pub fn Tree.write(self, edit out: List<u8>) {
 pub fn Tree.read(edit input: Cursor, names: [u8], map_size: MapSize) -> Tree? {
   claim never panics
   claim if succeeds and result is some(tree) {
-    tree.is_sound(names.size)
-      and tree.has_whole_names(names)
-      and tree.has_right_leaders(names)
-      and tree.map_size == map_size
+    tree.is_finished(names) and tree.map_size == map_size
   }
 
   size = input.varint_size()
   bytes = input.length_prefixed()
-  (leaves, indexed) =
-    jobs.both(bytes.size, () => bytes.list(), () => Tree.index(map_size, size, bytes, names))
-  Tree { ..try indexed, leaves }.with_leaders(names)
+  (leaves, index) =
+    jobs.both(bytes.size, () => bytes.list(), () => index_leaves(map_size, size, bytes, names))
+  Tree(try index, leaves, names)
 }

@@ -30,7 +30,7 @@ spec fn Tree.are_leaders(self, names: [u8], first: Int, leaders: [Size?]) -> Boo
   }
 }
 
-pub spec fn Tree.has_right_leaders(self, names: [u8]) -> Bool {
+spec fn Tree.has_right_leaders(self, names: [u8]) -> Bool {
   opaque
 
   @are_leaders(names, 0, @leaders)
@@ -72,7 +72,7 @@ spec fn Search.rejects(self, spot: Spot) -> Bool {
 }
 
 proof fn leader_is_on_map(scene: Scene, id: Int, leader: Size) {
-  require scene.is_sound(), scene.tree.has_right_leaders(scene.names)
+  require scene.is_sound()
   require 0 <= id < scene.tree.leaders.size, scene.tree.leaders[id] == leader
   claim scene.tree.is_leader(scene.names, id, leader)
   claim scene.query.surface.has(scene.spot(leader).x, scene.spot(leader).y)

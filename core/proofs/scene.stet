@@ -7,10 +7,7 @@ spec data Scene { tree: Tree, names: List<u8>, query: Query }
 spec fn Tree.scene(self, names: [u8], query: Query) -> Scene { Scene { tree: self, names, query } }
 
 spec fn Scene.is_sound(self) -> Bool {
-  @tree.is_sound(@names.size)
-    and @tree.has_whole_names(@names)
-    and is_text(@names)
-    and @tree.suits(@query)
+  @tree.is_finished(@names) and is_text(@names) and @tree.suits(@query)
 }
 
 // This keeps UTF-8's rules out of the proofs that don't need them.
