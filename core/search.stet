@@ -85,6 +85,7 @@ type Squares = [Int; lane_count]
 // Stands for the square of a box or a place that has been dealt with. No real one is this large.
 const dealt_with = Int.max_value()
 
+// Searches the boxes of a node, the nearest first.
 // allow(may-not-terminate): each call goes down a level, and there are at most 13.
 simd fn Search.visit(edit self, tree: Tree, number: Size, scene: ProofOnly<Scene>) {
   spec lanes = scene.lanes_of(number)
@@ -103,55 +104,90 @@ simd fn Search.visit(edit self, tree: Tree, number: Size, scene: ProofOnly<Scene
       and is_part_searched(old self, self, scene, lanes, squares, node.peak)
     invariant every lane in tree.child_count(number)..lane_count { squares[lane] == dealt_with }
 
-    // The cutoff may have tightened since the last box.
-    spec all_squares = squares
-    @drop_unwanted(edit squares, node.peak)
-    proof dropping_loses_nothing(old self, self, scene, lanes, all_squares, squares, node.peak)
+    lane = @pick_nearest(edit squares, node.peak) else return
+    proof child_is_fresh(old self, self, scene, number, squares, lane)
+    squares[lane] = dealt_with
 
-    nearest = nearest_lane(squares)
-    if squares[nearest] == dealt_with { return }
-
-    spec old_squares = squares
-    squares[nearest] = dealt_with
-
-    child = tree.first_child(number) + nearest
-    if tree.leaders.get(child) is some(some(leader)) {
-      proof leader_is_on_map(scene, child, leader)
-      if not @would_keep(tree.record(@names, leader), scene) {
-        proof passing_loses_nothing(
-          old self,
-          self,
-          scene,
-          number,
-          old_squares,
-          node.peak,
-          nearest,
-          leader,
-        )
-        continue
-      }
-    }
-
+    if @can_pass_over_pile(tree, number, lane, scene) { continue }
     if number < tree.first_lowest() {
-      spec inner = scene.lanes_of(child)
-      proof node_is_in_lane(scene, number, nearest)
-      proof lane_is_fresh(old self, self, scene, lanes, old_squares, node.peak, nearest, inner)
-      @visit(tree, child, scene)
+      @visit(tree, tree.first_child(number) + lane, scene)
     } else {
-      starts = tree.starts[number - tree.first_lowest()]
-      tree.prefetch_leaf(starts, nearest)
-      prefetch_names(@names, starts, nearest)
-      tree.prefetch_leaf(starts, nearest_lane(squares))
-
-      spec leaf_number = lane_count * (number - tree.first_lowest()) + nearest
-      spec inner = scene.slots_of(leaf_number)
-      proof leaf_is_in_lane(scene, number, nearest)
-      proof lane_is_fresh(old self, self, scene, lanes, old_squares, node.peak, nearest, inner)
-      proof leaf_is_on_map(scene, leaf_number)
-      prove is_readable(tree.leaves[starts.leaf(nearest)..])
-      @scan(tree.leaf(starts, nearest), starts.names[nearest], scene, proof_only(leaf_number))
+      @visit_leaf(tree, number, lane, nearest_lane(squares), scene)
     }
   }
+}
+
+// Returns the nearest box or place that's still wanted. The cutoff may have tightened since the
+// last one, so this first marks those that aren't as dealt with.
+inline fn Search.pick_nearest(self, edit squares: Squares, peaks: Row) -> Lane? {
+  claim never panics
+  claim every lane in 0..lane_count {
+    squares[lane]
+      == if @wants((old squares)[lane], peaks[lane]) { (old squares)[lane] } else { dealt_with }
+  }
+
+  claim match result {
+    some(lane) => squares[lane] != dealt_with
+    none => every lane in 0..lane_count { squares[lane] == dealt_with }
+  }
+
+  for lane in 0..lane_count {
+    squares[lane] = if @wants(squares[lane], peaks[lane]) { squares[lane] } else { dealt_with }
+  }
+
+  nearest = nearest_lane(squares)
+  if squares[nearest] == dealt_with { none } else { nearest }
+}
+
+// Whether the box in this lane of a node is a pile whose leader wouldn't be kept (see piles.stet).
+inline fn Search.can_pass_over_pile(
+  self,
+  tree: Tree,
+  number: Size,
+  lane: Lane,
+  scene: ProofOnly<Scene>,
+) -> Bool {
+  proved require scene.is_sound(), identical(tree, scene.tree), @is_right(scene)
+  proved require number < tree.nodes.size, lane < tree.child_count(number)
+  claim never panics
+  claim if result { @has_settled_lane(scene, number, lane) }
+
+  child = tree.first_child(number) + lane
+  some(some(leader)) = tree.leaders.get(child) else return false
+  proof leader_is_on_map(scene, child, leader)
+  if @would_keep(tree.record(@names, leader), scene) { return false }
+
+  proof passing_loses_nothing(self, scene, number, lane, leader)
+  true
+}
+
+// Fetches and scans the leaf in this lane of a node. The one in `next_lane` is fetched meanwhile.
+inline fn Search.visit_leaf(
+  edit self,
+  tree: Tree,
+  number: Size,
+  lane: Lane,
+  next_lane: Lane,
+  scene: ProofOnly<Scene>,
+) {
+  spec leaf_number = lane_count * (number - tree.first_lowest()) + lane
+  spec slots = scene.slots_of(leaf_number)
+
+  proved require scene.is_sound(), identical(tree, scene.tree), @is_right(scene)
+  proved require tree.first_lowest() <= number < tree.nodes.size, lane < tree.child_count(number)
+  proved require @has_none_in(slots)
+  claim never panics
+  claim @is_right(scene) and is_searched(old self, self, scene, slots)
+
+  starts = tree.starts[number - tree.first_lowest()]
+  tree.prefetch_leaf(starts, lane)
+  prefetch_names(@names, starts, lane)
+  tree.prefetch_leaf(starts, next_lane)
+
+  proof leaf_is_in_lane(scene, number, lane)
+  proof leaf_is_on_map(scene, leaf_number)
+  prove is_readable(tree.leaves[starts.leaf(lane)..])
+  @scan(tree.leaf(starts, lane), starts.names[lane], scene, proof_only(leaf_number))
 }
 
 inline fn Node.squared_gaps(self, count: LaneCount, query: Query) -> Squares {
@@ -199,18 +235,6 @@ inline fn Node.squared_gap(self, lane: Lane, query: Query) -> Int {
   @rect(lane).squared_gap(query.from, query.surface.size.width)
 }
 
-// For boxes and their peaks, or for places and their importances.
-inline fn Search.drop_unwanted(self, edit squares: Squares, peaks: Row) {
-  claim every lane in 0..lane_count {
-    squares[lane]
-      == if @wants((old squares)[lane], peaks[lane]) { (old squares)[lane] } else { dealt_with }
-  }
-
-  for lane in 0..lane_count {
-    squares[lane] = if @wants(squares[lane], peaks[lane]) { squares[lane] } else { dealt_with }
-  }
-}
-
 inline fn nearest_lane(squares: Squares) -> Lane {
   claim never panics
   claim every lane in 0..lane_count { squares[result] <= squares[lane] }
@@ -252,13 +276,10 @@ inline fn Search.scan(
     }
 
     spec all_squares = squares
-    @drop_unwanted(edit squares, importances)
+    nearest = @pick_nearest(edit squares, importances) else return
     proof dropping_loses_nothing(old self, self, scene, slots, all_squares, squares, importances)
 
-    nearest = nearest_lane(squares)
     squared_distance = squares[nearest]
-    if squared_distance == dealt_with { return }
-
     spec old_squares = squares
     squares[nearest] = dealt_with
     proof slot_is_sound(scene.tree, scene.names.size, number, nearest)

@@ -80,28 +80,26 @@ proof fn leader_is_on_map(scene: Scene, id: Int, leader: Size) {
   spot_is_whole(scene.tree, scene.names, leader)
 }
 
-proof fn passing_loses_nothing(
-  before: Search,
-  after: Search,
-  scene: Scene,
-  node: Int,
-  squares: Squares,
-  peaks: Row,
-  lane: Lane,
-  leader: Int,
-) {
-  spec (root_child_count, lanes) = (scene.tree.root_child_count, scene.lanes_of(node))
+spec fn Search.has_settled_lane(self, scene: Scene, node: Int, lane: Int) -> Bool {
+  every position in 0..scene.end() {
+    if scene.wants(position) and scene.lane(node, position) == lane {
+      @has_settled(scene, position)
+    }
+  }
+}
 
-  require scene.is_sound(), after.is_right(scene), after.rejects(scene.spot(leader))
+proof fn passing_loses_nothing(search: Search, scene: Scene, node: Int, lane: Lane, leader: Int) {
+  spec root_child_count = scene.tree.root_child_count
+
+  require scene.is_sound(), search.is_right(scene), search.rejects(scene.spot(leader))
   require node >= 0, lane < child_count_of(root_child_count, node)
   require scene.tree.is_leader(scene.names, first_child_of(root_child_count, node) + lane, leader)
-  require is_part_searched(before, after, scene, lanes, squares, peaks)
 
-  claim is_part_searched(before, after, scene, lanes, squares.with_item_at(lane, dealt_with), peaks)
+  claim search.has_settled_lane(scene, node, lane)
 
   prove every position in 0..scene.end() {
     if scene.wants(position) and scene.lane(node, position) == lane {
-      after.has_settled(scene, position)
+      search.has_settled(scene, position)
     }
   } by {
     lane_leads_down(root_child_count, node, lane, scene.tree.nodes.size + position / lane_count)

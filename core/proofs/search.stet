@@ -312,6 +312,33 @@ proof fn leaf_is_in_lane(scene: Scene, node: Int, lane: Int) {
   leaf_is_sound(scene.tree, scene.names.size, number)
 }
 
+// Nothing is kept yet from the node or the leaf in a lane that hasn't been dealt with.
+proof fn child_is_fresh(
+  before: Search,
+  after: Search,
+  scene: Scene,
+  node: Int,
+  squares: Squares,
+  lane: Lane,
+) {
+  spec (tree, lanes) = (scene.tree, scene.lanes_of(node))
+  spec index = node - (tree.nodes.size - tree.starts.size)
+  spec inner = if index < 0 {
+    scene.lanes_of(first_child_of(tree.root_child_count, node) + lane)
+  } else {
+    scene.slots_of(lane_count * index + lane)
+  }
+
+  require scene.is_sound(), 0 <= node < tree.nodes.size
+  require lane < child_count_of(tree.root_child_count, node), squares[lane] != dealt_with
+  require is_part_searched(before, after, scene, lanes, squares, tree.nodes[node].peak)
+
+  claim fills_lane(inner, lanes, lane) and after.has_none_in(inner)
+
+  if index < 0 { node_is_in_lane(scene, node, lane) } else { leaf_is_in_lane(scene, node, lane) }
+  lane_is_fresh(before, after, scene, lanes, squares, tree.nodes[node].peak, lane, inner)
+}
+
 spec fn is_leaf_on_map(bytes: [u8], query: Query) -> Bool {
   is_readable(bytes)
     and every slot in 0..count_in(bytes) { query.surface.has(x_in(bytes, slot), y_in(bytes, slot)) }
