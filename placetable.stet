@@ -2,19 +2,17 @@
 
 pub module
 
-import crc
-import cursor
-import leb128
 import parallel
 import ./core/answers { Query, spot_of }
-import ./core/first_format
 import ./core/geometry { MapSize, Point }
-import ./core/jobs
 import ./core/leaf { Record, Spot }
 import ./core/sphere { Sphere }
 import ./core/surface { Surface }
 import ./core/tiers { Tiers }
 import ./core/tree { Records, Source, floats_are_spaced }
+import ./formats/first_format
+import ./formats/frame
+import ./formats/second_format { flat_signature, globe_signature }
 
 // A map can be up to 2^32 wide and 2^31 high.
 pub type Width = geometry.Width
@@ -65,7 +63,11 @@ pub LoadError is Shown {
 
 // A flat table has no `globe`. A globe's `extent` is once around the whole Earth, so a place at
 // longitude 180 is one step past its last column.
-pub type PlaceTable { pub readonly extent: Extent, pub readonly globe: Globe? = none, tiers: Tiers }
+pub type PlaceTable {
+  pub readonly extent: Extent,
+  pub readonly globe: Globe? = none,
+  internal readonly tiers: Tiers,
+}
   claim @tiers.whole.tree.map_size == @surface().size
   claim if @globe is some(globe) { @extent == globe.extent() }
 
@@ -95,7 +97,7 @@ pub fn build(extent: Extent, places: [Place]) -> PlaceTable fails OffMap {
       and is_permutation(result.spots(), extent.spots_of(places))
   }
 
-  PlaceTable { extent, tiers: pack_places(places, extent.surface(), extent.west, extent.south) }
+  PlaceTable.flat(extent, pack_places(places, extent.surface(), extent.west, extent.south))
 }
 
 // Makes a table whose distances are metres on the ground. Like `build`, it fails if a place is off
@@ -114,8 +116,7 @@ pub fn build_globe(globe: Globe, places: [Place]) -> PlaceTable fails OffMap {
   }
 
   extent = globe.extent()
-  tiers = pack_places(places, globe.surface(), extent.west, extent.south)
-  PlaceTable { extent, globe, tiers }
+  PlaceTable.round(globe, pack_places(places, globe.surface(), extent.west, extent.south))
 }
 
 // Fails with the first place that's off the surface, whose corner is at (`west`, `south`).
@@ -316,132 +317,40 @@ pub proof fn seam_is_one_meridian(table: PlaceTable, globe: Globe, x: Int, y: In
   claim globe.distance(x, y, seam, place_y) == globe.distance(x, y, -seam, place_y)
 }
 
-// The last character is the format's version.
-const signature = "NPT2"
-const first_signature = "NPT1"
-
-// A version from before globes refuses this, since it knows only the other two.
-const globe_signature = "NPG2"
-
 // Returns the table as bytes for `load`. The same places give the same bytes, in any order.
-//
-// They're the signature, the map's west and south as zigzag varints, its width and height as
-// varints, the trees (see core/tiers.stet), and a little-endian CRC-32 of all that. A globe has
-// its own signature, and in place of the map, its steps in a degree as a varint.
 pub fn PlaceTable.to_bytes(self) -> List<u8> {
-  claim result.starts_with(if @globe is none { signature } else { globe_signature })
+  claim result.starts_with(if @globe is none { flat_signature } else { globe_signature })
   claim result.starts_with(globe_signature) == (@globe is not none)
 
-  var out = List<u8>()
-  if @globe is some(globe) {
-    out.extend(globe_signature)
-    leb128.put(edit out, u64(globe.steps_per_degree))
-  } else {
-    out.extend(signature)
-    leb128.put_zigzag(edit out, @extent.west)
-    leb128.put_zigzag(edit out, @extent.south)
-    leb128.put(edit out, u64(@extent.width))
-    leb128.put(edit out, u64(@extent.height))
-  }
-
-  @tiers.write(edit out)
-  out.put_le32(crc.crc32(0, out))
-  out
+  second_format.write(self)
 }
 
 // Checks every record, so that no query on the table can go wrong later. The places stay packed.
 // A table in the first format has to be built again, which takes longer.
 pub fn load(bytes: [u8]) -> PlaceTable fails LoadError {
-  claim if succeeds { has_checksum(bytes) }
+  claim if succeeds { frame.has_checksum(bytes) }
 
   // With the claim on `to_bytes`, a table never loads as the other kind.
   claim if succeeds {
     (result.globe is not none) == bytes.starts_with(globe_signature)
   }
 
-  if not bytes.starts_with(first_signature) { return read_table(bytes) }
+  if not bytes.starts_with(first_format.signature) { return second_format.read(bytes) }
 
-  (extent, records) = read_first_format(bytes)
-  PlaceTable { extent, tiers: Tiers(extent.surface().size, Records { items: records }) }
+  (extent, records) = first_format.read(bytes)
+  PlaceTable.flat(extent, Tiers(extent.surface().size, Records { items: records }))
 }
 
-fn read_table(bytes: [u8]) -> PlaceTable fails LoadError {
-  claim never panics
-  claim if succeeds { has_checksum(bytes) }
-  claim if succeeds {
-    (result.globe is not none) == bytes.starts_with(globe_signature)
-  }
+internal fn PlaceTable.flat(extent: Extent, take tiers: Tiers) -> PlaceTable {
+  proved require tiers.whole.tree.map_size == extent.surface().size
 
-  is_globe = bytes.starts_with(globe_signature)
-  if not (is_globe or bytes.starts_with(signature)) { fail :not_a_table }
-  contents = contents_of(bytes)
-
-  // Reading is safe on any bytes, so it needn't wait for the checksum.
-  (is_intact, table) = jobs.both(
-    bytes.size,
-    () => has_checksum(bytes),
-    () => {
-      read_contents(contents, is_globe) catch cursor.Error(_) { none }
-    },
-  )
-
-  if not is_intact { fail :wrong_checksum }
-  table else fail :malformed
+  PlaceTable { extent, tiers }
 }
 
-fn read_contents(bytes: [u8], is_globe: Bool) -> PlaceTable? {
-  var input = cursor.new(bytes)
-  globe = if is_globe { some(try read_globe(edit input)) } else { none }
-  extent = if globe is some(found) { found.extent() } else { try read_extent(edit input) }
-  surface = if globe is some(found) { found.surface() } else { extent.surface() }
-  tiers = try Tiers.read(input.rest, surface.size)
-  PlaceTable { extent, globe, tiers }
-}
+internal fn PlaceTable.round(globe: Globe, take tiers: Tiers) -> PlaceTable {
+  proved require tiers.whole.tree.map_size == globe.surface().size
 
-fn read_first_format(bytes: [u8]) -> (Extent, List<Record>) fails LoadError {
-  // Its reader calls itself, once for each time that the places were halved.
-  claim never panics except ["deep recursion"]
-  claim if succeeds { has_checksum(bytes) }
-
-  contents = contents_of(bytes)
-  if not has_checksum(bytes) { fail :wrong_checksum }
-
-  found = read_records(contents) catch cursor.Error(_) { none }
-  found else fail :malformed
-}
-
-fn read_records(bytes: [u8]) -> (Extent, List<Record>)? {
-  var input = cursor.new(bytes)
-  extent = try read_extent(edit input)
-  records = try first_format.read(edit input, extent.width, extent.height)
-  if not input.is_at_end() { return none }
-  (extent, records)
-}
-
-const checksum_size = 4
-
-// Returns what's between the signature and the checksum.
-fn contents_of(bytes: [u8]) -> [u8] fails LoadError {
-  if bytes.size < signature.size + checksum_size { fail :wrong_checksum }
-  bytes[signature.size..bytes.size - checksum_size]
-}
-
-fn has_checksum(bytes: [u8]) -> Bool {
-  end = bytes.size - checksum_size
-  end >= 0 and bytes.load_le32(end) == crc.crc32(0, bytes[..end])
-}
-
-fn read_globe(edit input: cursor.Cursor) -> Globe? {
-  Globe { steps_per_degree: try StepsPerDegree.of(input.varint_size()) }
-}
-
-fn read_extent(edit input: cursor.Cursor) -> Extent? {
-  west = input.zigzag_varint()
-  south = input.zigzag_varint()
-  width = try Width.of(input.varint_size())
-  height = try Height.of(input.varint_size())
-  if west > Int.max_value() - width or south > Int.max_value() - height { return none }
-  Extent { west, south, width, height }
+  PlaceTable { extent: globe.extent(), globe, tiers }
 }
 
 fn Globe.sphere(self) -> Sphere { Sphere { steps_per_degree: @steps_per_degree } }
@@ -452,9 +361,9 @@ fn Globe.extent(self) -> Extent {
   Extent { west: -180 * steps, south: -90 * steps, width: 360 * steps, height: 180 * steps + 1 }
 }
 
-inline fn Globe.surface(self) -> Surface { Surface.round(@sphere()) }
+internal inline fn Globe.surface(self) -> Surface { Surface.round(@sphere()) }
 
-inline fn Extent.surface(self) -> Surface {
+internal inline fn Extent.surface(self) -> Surface {
   Surface.flat(MapSize { width: @width, height: @height })
 }
 

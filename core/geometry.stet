@@ -57,20 +57,6 @@ pub fn Rect.offset_of(self, point: Point) -> Point {
 // close to square, and needs no record of which side was cut.
 pub fn Rect.is_wide(self) -> Bool { @east - @west >= @north - @south }
 
-// Cuts the box through a point. Both halves include the cut, as other points may lie on it.
-pub fn Rect.split(self, median: Point) -> (Rect, Rect) {
-  require @has(median)
-
-  // The halves cover the box, and nothing outside it.
-  claim every point: Point { @has(point) == (result.0.has(point) or result.1.has(point)) }
-
-  if @is_wide() {
-    (Rect { ..self, east: median.x }, Rect { ..self, west: median.x })
-  } else {
-    (Rect { ..self, north: median.y }, Rect { ..self, south: median.y })
-  }
-}
-
 // The squared length of a straight line that doesn't wrap.
 spec fn squared_line(x: Int, y: Int, to: Point) -> Int {
   (x - to.x) * (x - to.x) + (y - to.y) * (y - to.y)

@@ -29,11 +29,3 @@ test "a box's gap is the distance to its nearest point" {
     }
   }
 }
-
-test "a box is cut across its longer side" {
-  wide = Rect { west: 0, east: 9, south: 0, north: 4 }
-  expect wide.split(at(3, 1)) == (Rect { ..wide, east: 3 }, Rect { ..wide, west: 3 })
-
-  tall = Rect { ..wide, north: 10 }
-  expect tall.split(at(3, 1)) == (Rect { ..tall, north: 1 }, Rect { ..tall, south: 1 })
-}

@@ -132,7 +132,7 @@ simd fn find_starts(
     for lane in 0..leaves_per_node {
       invariant 13 * (index + lane) <= at <= leaves.size and name_at <= names_size
       invariant 0 <= place_count <= 2 * at
-      invariant 0 <= at - starts.first_leaf <= lane * max_leaf_size
+      invariant 0 <= at - starts.first_leaf <= lane * max_leaf_bytes
       invariant at == leaf_offset(leaves, lane_count * index + lane)
       invariant name_at == names_offset(leaves, lane_count * index + lane)
       invariant every done in 0..lane {

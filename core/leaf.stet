@@ -17,7 +17,7 @@ import ./rows { FieldWidth, Lane, LaneCount, LaneWidth, Row, lane_count }
 const header_size = 13
 
 // Of a leaf whose fields are all as wide as they can be.
-pub const max_leaf_size = header_size + lane_count * (3 * 32 + 56) / 8
+pub const max_leaf_bytes = header_size + lane_count * (3 * 32 + 56) / 8
 
 pub type Importance = u32
 
@@ -222,7 +222,7 @@ inline fn Leaf.ends_start(self) -> Int {
 
 // In bytes.
 pub inline fn Leaf.size(self) -> Int {
-  claim result == size_of(@bytes) and result <= max_leaf_size
+  claim result == size_of(@bytes) and result <= max_leaf_bytes
 
   @ends_start() + rows.packed_size(@count, @end_width)
 }

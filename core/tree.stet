@@ -24,7 +24,7 @@ import ./geometry { MapSize, Point, Rect }
 import ./jobs
 import ./leaf {
   Importance, Leaf, Record, Spot, count_in, is_run, run_spots, has_ordered_names, importance_in,
-  is_readable, max_leaf_size, names_before, names_size_of, size_of, x_in, y_in,
+  is_readable, max_leaf_bytes, names_before, names_size_of, size_of, x_in, y_in,
 }
 import ./rows { Lane, LaneCount, Row, lane_count }
 import ./sphere { Sphere }

@@ -1,11 +1,13 @@
-// Reads the places out of a tree that was saved in the first format, NPT1. Nothing writes it now.
+// Reads the places out of a table that was saved in the first format. Nothing writes it now.
+//
+// Inside the frame (see frame.stet) is a flat map, and then a tree that's unlike today's:
 //
 //   5 varints        the first box's west, east, south and north, and its peak
 //   3 sections       the names, the medians and the leaves, each after its length as a varint
 //   2 bytes a level  how many bits its medians' x and y take
 //
 // Each box was cut across its longer side, through its median place, until the boxes held at most
-// `max_leaf_size` places. A box's peak is the highest importance in it. A record is a run of bit
+// `max_leaf_places` places. A box's peak is the highest importance in it. A record is a run of bit
 // fields, lowest bit first, and its x and y count from the southwest corner of its own box.
 //
 //   names    Each after its length as a varint: a box's low half, its median, and its high half.
@@ -16,11 +18,36 @@
 
 import cursor { Cursor }
 import cursor/low_bits
-import ./geometry { Height, Point, Rect, Width }
-import ./leaf { Importance, Record, Widths, bits_for }
-import ./rows { LaneWidth }
+import ../core/geometry { Height, Point, Rect, Width }
+import ../core/leaf { Importance, Record, Widths, bits_for }
+import ../core/rows { LaneWidth }
+import ../placetable { Extent, LoadError }
+import ./frame
 
-const max_leaf_size = 15
+pub const signature = "NPT1"
+
+const max_leaf_places = 15
+
+// The bytes have to start with `signature`.
+pub fn read(bytes: [u8]) -> (Extent, List<Record>) fails LoadError {
+  // `read_box` calls itself, once for each time that the places were halved.
+  claim never panics except ["deep recursion"]
+  claim if succeeds { frame.has_checksum(bytes) }
+
+  contents = frame.contents(bytes)
+  if not frame.has_checksum(bytes) { fail :wrong_checksum }
+
+  found = read_map_and_tree(contents) catch cursor.Error(_) { none }
+  found else fail :malformed
+}
+
+fn read_map_and_tree(contents: [u8]) -> (Extent, List<Record>)? {
+  var input = cursor.new(contents)
+  extent = try frame.read_extent(edit input)
+  records = try read_tree(edit input, extent.width, extent.height)
+  if not input.is_at_end() { return none }
+  (extent, records)
+}
 
 // Packed fields, and the bit where the next one starts.
 type Fields { bytes: [u8], at: Int } where 0 <= at <= 8 * bytes.size
@@ -49,7 +76,7 @@ type Level { medians: Fields, widths: Widths }
 type Reader { names: List<Str>, levels: List<Level>, leaves: Fields, records: List<Record> }
 
 // Returns none unless the bytes hold a sound tree on a map of this size.
-pub fn read(edit input: Cursor, width: Width, height: Height) -> List<Record>? {
+fn read_tree(edit input: Cursor, width: Width, height: Height) -> List<Record>? {
   claim never panics except ["deep recursion"]
 
   (west, east) = (input.varint_size(), input.varint_size())
@@ -62,7 +89,7 @@ pub fn read(edit input: Cursor, width: Width, height: Height) -> List<Record>? {
   leaves = input.length_prefixed()
 
   var levels = List<Level>(), medians_end = 0
-  while names.size >> levels.size > max_leaf_size {
+  while names.size >> levels.size > max_leaf_places {
     invariant 0 <= medians_end <= 8 * medians.size
     invariant levels.size <= 56 and names.size + 1 >= 1 << levels.size
 
@@ -110,10 +137,27 @@ fn Reader.read_box(edit self, rect: Rect, peak: Importance, count: Size, depth: 
   high_peak = level.medians.next(level.widths.importance) else return false
   if max(importance, max(low_peak, high_peak)) > peak { return false }
 
-  (low, high) = rect.split(point)
+  (low, high) = split_box(rect, point)
   if not @read_box(low, low_peak, count / 2, depth + 1) { return false }
   @add(point, importance)
   @read_box(high, high_peak, count - count / 2 - 1, depth + 1)
+}
+
+// Cuts the box through a point. Both halves include the cut, as other points may lie on it.
+fn split_box(rect: Rect, median: Point) -> (Rect, Rect) {
+  require rect.has(median)
+  claim never panics
+
+  // The halves cover the box, and nothing outside it.
+  claim every point: Point {
+    rect.has(point) == (result.0.has(point) or result.1.has(point))
+  }
+
+  if rect.is_wide() {
+    (Rect { ..rect, east: median.x }, Rect { ..rect, west: median.x })
+  } else {
+    (Rect { ..rect, north: median.y }, Rect { ..rect, south: median.y })
+  }
 }
 
 fn Reader.read_leaf(edit self, rect: Rect, peak: Importance, count: Size) -> Bool {
