@@ -1,6 +1,11 @@
 // Finds the places that are nearest to a point, from a compact table and without a server.
+//
+// This file has the public calls and their claims. The terms that those use are in
+// table/claims.stet.
 
 pub module
+
+part table/building, table/claims, table/coordinates
 
 import parallel
 import ./core/answers { Query, spot_of }
@@ -62,7 +67,7 @@ pub LoadError is Shown {
 }
 
 // A flat table has no `globe`. A globe's `extent` is once around the whole Earth, so a place at
-// longitude 180 is one step past its last column.
+// longitude 180 is one step past its last column (see core/surface.stet).
 pub type PlaceTable {
   pub readonly extent: Extent,
   pub readonly globe: Globe? = none,
@@ -71,18 +76,8 @@ pub type PlaceTable {
   claim @tiers.whole.tree.map_size == @surface().size
   claim if @globe is some(globe) { @extent == globe.extent() }
 
-inline fn PlaceTable.surface(self) -> Surface {
-  if @globe is some(globe) { globe.surface() } else { @extent.surface() }
-}
-
-// What's in the table's leaves. `build`, `places` and `nearest` all make their claims about this.
-spec fn PlaceTable.spots(self) -> [Spot] { @tiers.whole.spots() }
-
-spec fn Extent.spots_of(self, places: [Place]) -> [Spot] {
-  places.map(place => spot_of(place, @west, @south))
-}
-
-// Fails if a place is off the map. Wrapping it would change the x that comes back.
+// Makes a flat table. It fails if a place is off the map, since wrapping it would change the x that
+// comes back.
 pub fn build(extent: Extent, places: [Place]) -> PlaceTable fails OffMap {
   claim succeeds == places.all(
     place => 0 <= place.x - extent.west < extent.width
@@ -117,44 +112,6 @@ pub fn build_globe(globe: Globe, places: [Place]) -> PlaceTable fails OffMap {
 
   extent = globe.extent()
   PlaceTable.round(globe, pack_places(places, globe.surface(), extent.west, extent.south))
-}
-
-// Fails with the first place that's off the surface, whose corner is at (`west`, `south`).
-fn pack_places(places: [Place], surface: Surface, west: Int, south: Int) -> Tiers fails OffMap {
-  proved require west + surface.size.width <= Int.max_value()
-  proved require south + surface.size.height <= Int.max_value()
-  claim succeeds == places.all(place => surface.has(place.x - west, place.y - south))
-  claim if succeeds {
-    result.whole.tree.map_size == surface.size
-      and result.whole.tree.size == places.size
-      and is_permutation(result.whole.spots(), places.map(place => spot_of(place, west, south)))
-  }
-
-  size = surface.size
-  extent = Extent { west, south, width: size.width, height: size.height }
-  if parallel.find_where(places, place => extent.point_at(place.x, place.y) is none)
-      is some(index) {
-    fail OffMap { x: places[index].x, y: places[index].y }
-  }
-
-  Tiers(size, PlacesOnMap { extent, places })
-}
-
-type PlacesOnMap { extent: Extent, places: [Place] }
-  claim every place in @places {
-    0 <= place.x - @extent.west < @extent.width and 0 <= place.y - @extent.south < @extent.height
-  }
-
-PlacesOnMap is Source {
-  spec fn spots(self) -> [Spot] { @extent.spots_of(@places) }
-
-  inline fn size(self) -> Size { @places.size }
-
-  inline fn record(self, index: Size) -> Record {
-    place = @places[index]
-    point = Point { x: place.x - @extent.west, y: place.y - @extent.south }
-    Record { point, importance: place.importance, name: place.name }
-  }
 }
 
 pub fn PlaceTable.size(self) -> Size { @tiers.whole.tree.size }
@@ -220,59 +177,6 @@ pub fn PlaceTable.nearest(
   neighbors
 }
 
-// A greatest distance removes the places beyond it, and changes nothing else.
-pub proof fn within_only_removes(
-  table: PlaceTable,
-  x: Int,
-  y: Int,
-  count: Size,
-  above: Importance?,
-  limit: Distance,
-) {
-  require table.has_trusted_floats(), 0 <= y - table.extent.south < table.extent.height
-  claim table.nearest(x, y, count, above, limit)
-    == table.nearest(x, y, count, above).filter(found => found.squared_distance <= limit * limit)
-
-  if above != Importance.max_value() {
-    answers.limit_changes_nothing_else(
-      table.query(x, y, count, above, limit),
-      table.spots(),
-      table.nearest(x, y, count, above),
-      table.nearest(x, y, count, above, limit),
-    )
-  }
-}
-
-// The facts about floats that the prover doesn't know, and that are tested instead.
-spec fn PlaceTable.has_trusted_floats(self) -> Bool {
-  floats_are_spaced() and if @globe is some(globe) { globe.sphere().has_low_gaps() } else { true }
-}
-
-spec fn PlaceTable.query(
-  self,
-  x: Int,
-  y: Int,
-  count: Size,
-  above: Importance?,
-  within: Distance?,
-) -> Query {
-  require 0 <= y - @extent.south < @extent.height, above != Importance.max_value()
-
-  Extent { west, south, width, height } = @extent
-  Query {
-    surface: match @globe {
-      some(globe) => Surface.round(globe.sphere())
-      none => Surface.flat(MapSize { width, height })
-    },
-    west,
-    south,
-    from: Point { x: (x - west).floor_mod(width), y: y - south },
-    count,
-    least_importance: if above is some(level) { level + 1 } else { 0 },
-    within,
-  }
-}
-
 // Returns the whole metres between two points, along the great circle. Any x is wrapped, but it
 // fails if a y is beyond a pole.
 pub fn Globe.distance(self, x: Int, y: Int, other_x: Int, other_y: Int) -> Int fails OffMap {
@@ -285,36 +189,6 @@ pub fn Globe.distance(self, x: Int, y: Int, other_x: Int, other_y: Int) -> Int f
   extent = @extent()
   (from, to) = (extent.locate(x, y), extent.locate(other_x, other_y))
   @sphere().metres(from, u32(to.x), u32(to.y))
-}
-
-pub proof fn distance_is_symmetric(globe: Globe, x: Int, y: Int, other_x: Int, other_y: Int) {
-  require y.abs() <= 90 * globe.steps_per_degree, other_y.abs() <= 90 * globe.steps_per_degree
-  claim globe.distance(x, y, other_x, other_y) == globe.distance(other_x, other_y, x, y)
-}
-
-// What `nearest` ranks a globe's places by, and returns, is the distance that a caller can ask for.
-pub proof fn answers_use_distance(table: PlaceTable, globe: Globe, x: Int, y: Int, place: Place) {
-  spec (west, south) = (table.extent.west, table.extent.south)
-
-  require table.globe == globe, 0 <= y - south < table.extent.height
-  require place.x.abs() <= 180 * globe.steps_per_degree,
-    place.y.abs() <= 90 * globe.steps_per_degree
-
-  claim table.query(x, y, 1, none, none).squared_distance(place.x - west, place.y - south)
-    == globe.distance(x, y, place.x, place.y) * globe.distance(x, y, place.x, place.y)
-}
-
-// From any point, a query finds a place at longitude 180 as far away as one at -180.
-pub proof fn seam_is_one_meridian(table: PlaceTable, globe: Globe, x: Int, y: Int, place_y: Int) {
-  spec (west, south) = (table.extent.west, table.extent.south)
-  spec seam = 180 * globe.steps_per_degree
-
-  require table.globe == globe, 0 <= y - south < table.extent.height
-  require place_y.abs() <= 90 * globe.steps_per_degree
-
-  claim table.query(x, y, 1, none, none).squared_distance(seam - west, place_y - south)
-    == table.query(x, y, 1, none, none).squared_distance(-seam - west, place_y - south)
-  claim globe.distance(x, y, seam, place_y) == globe.distance(x, y, -seam, place_y)
 }
 
 // Returns the table as bytes for `load`. The same places give the same bytes, in any order.
@@ -339,55 +213,4 @@ pub fn load(bytes: [u8]) -> PlaceTable fails LoadError {
 
   (extent, records) = first_format.read(bytes)
   PlaceTable.flat(extent, Tiers(extent.surface().size, Records { items: records }))
-}
-
-internal fn PlaceTable.flat(extent: Extent, take tiers: Tiers) -> PlaceTable {
-  proved require tiers.whole.tree.map_size == extent.surface().size
-
-  PlaceTable { extent, tiers }
-}
-
-internal fn PlaceTable.round(globe: Globe, take tiers: Tiers) -> PlaceTable {
-  proved require tiers.whole.tree.map_size == globe.surface().size
-
-  PlaceTable { extent: globe.extent(), globe, tiers }
-}
-
-fn Globe.sphere(self) -> Sphere { Sphere { steps_per_degree: @steps_per_degree } }
-
-// The extra row is for the North Pole.
-fn Globe.extent(self) -> Extent {
-  steps = @steps_per_degree
-  Extent { west: -180 * steps, south: -90 * steps, width: 360 * steps, height: 180 * steps + 1 }
-}
-
-internal inline fn Globe.surface(self) -> Surface { Surface.round(@sphere()) }
-
-internal inline fn Extent.surface(self) -> Surface {
-  Surface.flat(MapSize { width: @width, height: @height })
-}
-
-// Returns the point that a query means by (x, y).
-inline fn Extent.locate(self, x: Int, y: Int) -> Point fails OffMap {
-  @point_at(@wrapped(x), y) else fail OffMap { x, y }
-}
-
-// Counts from the map's southwest corner, or returns none if the point is off the map.
-fn Extent.point_at(self, x: Int, y: Int) -> Point? {
-  claim never panics
-  claim (result is not none) == (0 <= x - @west < @width and 0 <= y - @south < @height)
-  claim if result is some(point) { @west + point.x == x and @south + point.y == y }
-
-  if not (@west <= x < @west + @width and @south <= y < @south + @height) { return none }
-  Point { x: x - @west, y: y - @south }
-}
-
-// Moves x onto the map, by whole turns around it.
-fn Extent.wrapped(self, x: Int) -> Int {
-  claim never panics
-  claim 0 <= result - @west < @width and (x - result) % @width == 0
-  claim result - @west == (x - @west).floor_mod(@width)
-
-  if @west <= x < @west + @width { return x }  // This saves most queries a wide division.
-  @west + Int((i128(x) - @west).floor_mod(@width))
 }
