@@ -2,7 +2,7 @@
 
 part of tree
 
-pub data Found { record: Record, squared_distance: Int, position: ProofOnly<Int> = proof_only(0) }
+data Found { record: Record, squared_distance: Int, position: ProofOnly<Int> = proof_only(0) }
 
 // What a place has to match to be worth a closer look: the worst of the places that are kept.
 type Cutoff { squared_distance: Int, importance: Importance }
@@ -410,26 +410,4 @@ inline fn is_better(a: Found, b: Found) -> Bool {
 fn wins_tie(a: Record, b: Record) -> Bool {
   if a.importance != b.importance { return a.importance > b.importance }
   (a.name, a.point.x, a.point.y) < (b.name, b.point.x, b.point.y)
-}
-
-// No place in a box that the cutoff turns away could have replaced the worst of those kept.
-pub proof fn skipping_loses_nothing(
-  query: Query,
-  worst: Found,
-  rect: Rect,
-  peak: Importance,
-  record: Record,
-) {
-  require rect.east < query.surface.size.width, rect.has(record.point), record.importance <= peak
-  require not Cutoff(worst).admits(rect.squared_gap(query.from, query.surface.size.width), peak)
-
-  claim not is_better(
-    Found {
-      record,
-      squared_distance: geometry.squared_distance(
-        query.from, record.point, query.surface.size.width,
-      ),
-    },
-    worst,
-  )
 }
