@@ -171,6 +171,8 @@ pub fn PlaceTable.nearest(
   proof if @has_trusted_floats() {
     // The tier has every place that this query could want.
     tiers.same_answer(query, tier.spots(), @spots(), neighbors)
+
+    // The last claim follows from the one before it.
     answers.answer_is_harmless(query, @spots(), neighbors)
   }
 

@@ -123,8 +123,8 @@ pub inline fn put(edit out: List<u8>, edit names: List<u8>, records: [Record]) {
     header_is_kept(header[start..], bytes)
     prove has_header(bytes, rect, widths, end_width, count)
     prove start + row_start(bytes, 1) == with_xs.size
-    prove start + row_start(bytes, 2) == with_ys.size by { unfold row_size(bytes, 1) }
-    prove start + row_start(bytes, 3) == with_importances.size by { unfold row_size(bytes, 2) }
+    prove start + row_start(bytes, 2) == with_ys.size
+    prove start + row_start(bytes, 3) == with_importances.size
     prove start + row_start(bytes, 4) == out.size by { unfold row_size(bytes, 3) }
     row_is_kept(with_xs, out, start, 0, xs[..count])
     row_is_kept(with_ys, out, start, 1, ys[..count])

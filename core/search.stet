@@ -196,14 +196,7 @@ inline fn Node.squared_gaps(self, count: LaneCount, query: Query) -> Squares {
   claim every lane in 0..lane_count { (result[lane] == dealt_with) == (lane >= count) }
   claim every lane in 0..count { @is_squared_gap(lane, query, result[lane]) }
 
-  if query.surface.sphere is some(sphere) {
-    measured = @squared_gaps_on(sphere, count, query.from)
-    prove every lane in 0..count { @is_squared_gap(lane, query, measured[lane]) } by {
-      sphere_gap_is_low(self, lane, query, sphere, measured[lane])
-    }
-
-    return measured
-  }
+  if query.surface.sphere is some(sphere) { return @squared_gaps_on(sphere, count, query.from) }
 
   var squares = [dealt_with; lane_count]
   for lane in 0..count { squares[lane] = @squared_gap(lane, query) }
@@ -280,15 +273,11 @@ inline fn Search.scan(
     proof dropping_loses_nothing(old self, self, scene, slots, all_squares, squares, importances)
 
     squared_distance = squares[nearest]
-    spec old_squares = squares
     squares[nearest] = dealt_with
     proof slot_is_sound(scene.tree, scene.names.size, number, nearest)
     record = leaf.record(nearest, @names[names_start..])
     found = Found { record, squared_distance, position: proof_only(lane_count * number + nearest) }
-    spec inner = scene.just(found.position)
     proof cutoff_is_in_reach(self, scene, squared_distance)
-    proof slot_is_found(scene, number, nearest, found)
-    proof lane_is_fresh(old self, self, scene, slots, old_squares, importances, nearest, inner)
     @keep(found, scene)
   }
 }

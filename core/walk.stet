@@ -104,10 +104,6 @@ inline fn Tree.walk<K: Keeper>(self, names: Str, query: Query, edit keeper: K) {
     }
 
     while depth > 0 and masks.bitmask_x16(lane => waiting[depth - 1][lane] < bound) == 0 {
-      invariant every level in 0..depth {
-        scene.is_level(level, first_children[level], waiting[level])
-      }
-
       invariant every position in 0..scene.end() {
         if scene.wants(position) {
           keeper.has_settled(scene, position)

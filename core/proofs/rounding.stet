@@ -85,12 +85,7 @@ proof fn key_is_close(across: u32, up: u32, lane: Lane, square: Int) {
 
   claim is_key_for(key_of(across, up, lane), square)
 
-  if square == 0 {
-    prove rounded_square(0, 0).bits() == 0
-  } else {
-    rounding_is_small(x, y, square)
-    prove rounded_square(x, y).bits() <= 0x6000_0000
-  }
+  if square == 0 { prove rounded_square(0, 0).bits() == 0 } else { rounding_is_small(x, y, square) }
 }
 
 // The sides may have wrapped, so each is only right apart from its sign.

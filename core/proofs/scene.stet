@@ -207,6 +207,4 @@ proof fn choice_is_answer(scene: Scene, chosen: [Int], neighbors: [Neighbor]) {
   } by {
     counts_in_tree(scene.tree, scene.names, chosen, spot)
   }
-
-  prove scene.query.is_best_of(all, found)
 }

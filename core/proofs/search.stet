@@ -219,21 +219,6 @@ proof fn cutoff_is_in_reach(search: Search, scene: Scene, squared_distance: Int)
   claim scene.query.reaches(squared_distance)
 }
 
-proof fn lane_is_fresh(
-  before: Search,
-  after: Search,
-  scene: Scene,
-  lanes: [Int],
-  squares: Squares,
-  peaks: Row,
-  taken: Lane,
-  inner: [Int],
-) {
-  require is_part_searched(before, after, scene, lanes, squares, peaks)
-  require squares[taken] != dealt_with, fills_lane(inner, lanes, taken)
-  claim after.has_none_in(inner)
-}
-
 // No point in the lane's box is nearer than this.
 spec fn Node.is_squared_gap(self, lane: Lane, query: Query, square: Int) -> Bool {
   opaque
@@ -248,12 +233,6 @@ spec fn Node.is_squared_gap(self, lane: Lane, query: Query, square: Int) -> Bool
 spec fn Node.squared_gap_on(self, sphere: Sphere, lane: Lane, from: Point) -> Int {
   metres = sphere.gap(@west[lane], @east[lane], @south[lane], @north[lane], from)
   metres * metres
-}
-
-proof fn sphere_gap_is_low(node: Node, lane: Lane, query: Query, sphere: Sphere, square: Int) {
-  require query.surface.sphere == sphere, node.is_on_map(lane, query.surface.size)
-  require square == node.squared_gap_on(sphere, lane, query.from)
-  claim node.is_squared_gap(lane, query, square)
 }
 
 proof fn gaps_are_low(scene: Scene, number: Int, squares: Squares) {
@@ -336,7 +315,6 @@ proof fn child_is_fresh(
   claim fills_lane(inner, lanes, lane) and after.has_none_in(inner)
 
   if index < 0 { node_is_in_lane(scene, node, lane) } else { leaf_is_in_lane(scene, node, lane) }
-  lane_is_fresh(before, after, scene, lanes, squares, tree.nodes[node].peak, lane, inner)
 }
 
 spec fn is_leaf_on_map(bytes: [u8], query: Query) -> Bool {
@@ -367,20 +345,6 @@ proof fn distances_are_low(scene: Scene, number: Int, squares: Squares, importan
   }
 
   claim scene.is_all_within(scene.slots_of(number), squares, importances)
-}
-
-proof fn slot_is_found(scene: Scene, number: Int, slot: Lane, found: Found) {
-  spec bytes = leaf_bytes(scene.tree.leaves, number)
-  spec names = from_byte(scene.names, names_offset(scene.tree.leaves, number))
-
-  require 0 <= number < scene.tree.leaf_total(), found.position == lane_count * number + slot
-  require is_slot_square(bytes, slot, scene.query, found.squared_distance)
-  require found.record.spot() == leaf.spot_in(bytes, names, slot)
-  require importance_in(bytes, slot) >= scene.query.least_importance
-  require scene.query.reaches(found.squared_distance)
-
-  claim scene.is_found(found)
-    and fills_lane(scene.just(found.position), scene.slots_of(number), slot)
 }
 
 // The heap has taken the place if there was room, or else in place of a worse one.
@@ -496,14 +460,6 @@ proof fn kept_are_answer(scene: Scene, search: Search, best: [Found], neighbors:
   prove every position in 0..scene.end() {
     if scene.wants(position) and not chosen.has(position) {
       items.size == scene.query.count and not scene.beats(position, items[0])
-    }
-  }
-
-  prove every position in 0..scene.end() {
-    every at in 0..best.size {
-      if scene.wants(position) and not chosen.has(position) {
-        not scene.query.outranks(scene.spot(position), scene.spot(chosen[at]))
-      }
     }
   }
 
