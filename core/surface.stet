@@ -23,6 +23,8 @@ pub type Surface { pub readonly size: MapSize, pub readonly sphere: Sphere? }
 pub inline fn Surface.flat(size: MapSize) -> Surface { Surface { size, sphere: none } }
 
 pub inline fn Surface.round(sphere: Sphere) -> Surface {
+  claim never panics
+
   size = MapSize { width: 2 * sphere.half_turn() + 1, height: sphere.half_turn() + 1 }
   Surface { size, sphere }
 }

@@ -4,6 +4,8 @@
 part of placetable
 
 inline fn PlaceTable.surface(self) -> Surface {
+  claim never panics
+
   if @globe is some(globe) { globe.surface() } else { @extent.surface() }
 }
 
