@@ -1,5 +1,5 @@
-// Checks and times queries beside piles, which are places that share a point. It's a program
-// because a test's clock is simulated. test/piles.sh builds it and runs it.
+// Checks and times queries beside piles, which are places that share a point. This is a test, but
+// it needs the real clock and an optimized build, so test/piles.sh builds it and runs it.
 
 import placetable { Extent, Globe, Neighbor, Place, PlaceTable }
 import random
